@@ -1,0 +1,42 @@
+// A small council for the tests to vary.
+import time { Date }
+import ./council { Appointment, Council, Period, Post, Scheme }
+
+pub fn date(text: Str) -> Date { Date.parse(text) else panic("a test's date is valid") }
+
+// An empty `to` leaves the appointment open.
+pub fn appointed(id: Str, member: Str, post: Str, from: Str, to: Str = "") -> Appointment {
+  Appointment { id, member, role: :post(post), from: date(from), to: end_date(to) }
+}
+
+pub fn end_date(text: Str) -> Date? {
+  if text.is_empty() { none } else { date(text) }
+}
+
+// Three of its four posts can be paid, at 2,000, 1,000, 500 and 300 a month.
+pub fn small_council(take appointments: List<Appointment>) -> Council {
+  Council {
+    scheme: Scheme {
+      cap: 3,
+      posts: [
+        Post { name: "Leader", allowance: 24_000 },
+        Post { name: "Deputy", allowance: 12_000 },
+        Post { name: "Planning", allowance: 6_000 },
+        Post { name: "Audit", allowance: 3_600 },
+      ],
+    },
+    period: Period { from: date("2026-04-01"), to: date("2026-06-30") },
+    members: ["Ann", "Bo", "Cy", "Di", "Ed"],
+    appointments,
+  }
+}
+
+// Ann, Bo, Cy and Di hold the four posts, in that order, from before the period.
+pub fn full_council() -> Council {
+  small_council([
+    appointed("A", "Ann", "Leader", "2025-05-20"),
+    appointed("B", "Bo", "Deputy", "2025-05-20"),
+    appointed("C", "Cy", "Planning", "2025-05-20"),
+    appointed("D", "Di", "Audit", "2025-05-20"),
+  ])
+}
