@@ -11,18 +11,29 @@ pub data Council {
 }
 
 pub data Scheme {
-  cap: Size,          // how many posts may be paid on one day
-  posts: List<Post>,  // in the order in which they take the capped places
+  cap: Size,                // how many posts may be paid on one day
+  posts: List<Post>,        // in the order in which they take the capped places
+  long_vacancy_days: Size,  // a vacancy of at least this many days is long
 }
 
 // A post has one holder at a time.
 pub data Post {
   name: Text,
-  allowance: Amount,  // for a whole year
+  allowance: Amount,     // for a whole year
+  deputy: Text? = none,  // the post whose holder covers a long vacancy in this one
 }
 
 // The days to work out.
-pub data Period { from: Date, to: Date } where from <= to, "the period ends before it begins"
+pub data Period {
+  from: Date,
+  to: Date,
+  // A vacancy that's still open is known to have lasted to this day, if that's after `to`.
+  known_until: Date? = none,
+} where from <= to, "the period ends before it begins"
+
+pub fn Period.last_known_day(self) -> Date {
+  if @known_until is some(day) and day > @to { day } else { @to }
+}
 
 pub data Appointment { id: Text, member: Text, role: Role, from: Date, to: Date? = none }
 

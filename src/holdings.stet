@@ -1,19 +1,55 @@
 // Works out who holds which post on a day.
 import time { Date }
-import ./council { Appointment, Council }
+import ./council { Appointment, Council, Period, Post }
 import ./places { Holding, Roster }
 
-// The posts that are held on this day, in the scheme's order.
+// A run of days in which nobody holds a post, as day numbers.
+data Vacancy { first: Int, last: Int }
+
+// The whole vacancy that this day falls in, which may reach outside the period. Returns none if
+// somebody holds the post.
+fn vacancy_at(period: Period, appointments: [Appointment], post: Str, day: Date) -> Vacancy? {
+  var first: Int? = none, last: Int? = none
+  for appointment in appointments {
+    if not appointment.is_to_post(post) { continue }
+    if appointment.from > day {
+      day_before = appointment.from.day_number() - 1
+      last = min(day_before, last else day_before)
+    } else if appointment.to is some(to) and to < day {
+      day_after = to.day_number() + 1
+      first = max(day_after, first else day_after)
+    } else {
+      return none
+    }
+  }
+
+  Vacancy {
+    first: first else period.from.day_number(),
+    last: last else period.last_known_day().day_number(),
+  }
+}
+
+// The post whose holder acts in this one on this day, if a long vacancy calls for that.
+fn acting_deputy(council: Council, appointments: [Appointment], post: Post, day: Date) -> Text? {
+  deputy = try post.deputy
+  vacancy = try vacancy_at(council.period, appointments, post.name, day)
+  if vacancy.last - vacancy.first + 1 >= council.scheme.long_vacancy_days { deputy } else { none }
+}
+
+// The posts that are held or covered on this day, in the scheme's order.
 fn holdings_on(council: Council, appointments: [Appointment], day: Date) -> List<Holding> {
   var holdings = List<Holding>()
   for post in council.scheme.posts {
+    deputy = acting_deputy(council, appointments, post, day)
+    filled_from = deputy else post.name
     for appointment in appointments {
-      if not (appointment.is_to_post(post.name) and appointment.covers(day)) { continue }
+      if not (appointment.is_to_post(filled_from) and appointment.covers(day)) { continue }
       holdings.push(Holding {
         member: appointment.member,
         post: post.name,
         appointment: appointment.id,
         allowance: post.allowance,
+        is_acting: deputy is not none,
       })
     }
   }

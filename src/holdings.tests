@@ -25,3 +25,63 @@ test "a resignation frees a place from the next day" {
   expect paid_on(council, "2026-04-15") == "Ann: Leader, Bo: Deputy, Cy: Planning"
   expect paid_on(council, "2026-04-16") == "Ann: Leader, Bo: Deputy, Di: Audit"
 }
+
+// Ann leaves on `last_day`, and Ed becomes Leader on `next_day`, or nobody does if that's empty.
+fn leaderless(last_day: Str, next_day: Str) -> Council {
+  var council = full_council()
+  council.appointments[0].to = date(last_day)
+  if not next_day.is_empty() {
+    council.appointments.push(appointed("E", "Ed", "Leader", next_day))
+  }
+
+  council
+}
+
+const promoted = "Bo: Leader, Cy: Planning, Di: Audit"
+const not_promoted = "Bo: Deputy, Cy: Planning, Di: Audit"
+
+test "a deputy is promoted for the whole of a long vacancy" {
+  council = leaderless("2026-04-30", "2026-05-29")
+  expect paid_on(council, "2026-04-30") == "Ann: Leader, Bo: Deputy, Cy: Planning"
+  expect paid_on(council, each("2026-05-01", "2026-05-28")) == promoted
+  expect paid_on(council, "2026-05-29") == "Ed: Leader, Bo: Deputy, Cy: Planning"
+}
+
+test "a vacancy that's one day short isn't long" {
+  expect paid_on(leaderless("2026-04-30", "2026-05-28"), "2026-05-27") == not_promoted
+}
+
+test "a vacancy's days outside the period count" {
+  expect paid_on(leaderless("2026-03-01", "2026-04-02"), "2026-04-01") == promoted
+  expect paid_on(leaderless("2026-06-29", "9999-12-31"), "2026-06-30") == promoted
+}
+
+test "an open vacancy counts only as far as it's known to have lasted" {
+  var council = leaderless("2026-06-20", "")
+  expect paid_on(council, "2026-06-21") == not_promoted
+  council.period.known_until = date("2026-07-17")
+  expect paid_on(council, "2026-06-21") == not_promoted
+  council.period.known_until = date("2026-07-18")
+  expect paid_on(council, "2026-06-21") == promoted
+}
+
+test "a post with no earlier holder is vacant from the start of the period" {
+  var council = full_council()
+  council.appointments[0].from = date("2026-04-28")
+  expect paid_on(council, "2026-04-01") == not_promoted
+  council.appointments[0].from = date("2026-04-29")
+  expect paid_on(council, "2026-04-01") == promoted
+}
+
+test "a deputy is promoted only while they are the deputy" {
+  var council = leaderless("2026-04-30", "")
+  council.appointments[1].to = date("2026-05-05")
+  expect paid_on(council, "2026-05-05") == promoted
+  expect paid_on(council, "2026-05-06") == "Cy: Planning, Di: Audit"
+}
+
+test "a deputy who acts up leaves no vacancy behind" {
+  var council = leaderless("2026-04-30", "")
+  council.scheme.posts[1].deputy = "Audit"
+  expect paid_on(council, "2026-05-01") == promoted
+}

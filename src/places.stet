@@ -6,7 +6,8 @@ pub data Holding {
   member: Text,
   post: Text,
   appointment: Text,
-  allowance: Amount,  // for a whole year
+  allowance: Amount,        // for a whole year
+  is_acting: Bool = false,  // They cover it as a deputy, and `appointment` is to their own post.
 }
 
 pub type Status =

@@ -18,8 +18,9 @@ pub fn small_council(take appointments: List<Appointment>) -> Council {
   Council {
     scheme: Scheme {
       cap: 3,
+      long_vacancy_days: 28,
       posts: [
-        Post { name: "Leader", allowance: 24_000 },
+        Post { name: "Leader", allowance: 24_000, deputy: "Deputy" },
         Post { name: "Deputy", allowance: 12_000 },
         Post { name: "Planning", allowance: 6_000 },
         Post { name: "Audit", allowance: 3_600 },
