@@ -14,6 +14,7 @@ pub data Scheme {
   cap: Size,                // how many posts may be paid on one day
   posts: List<Post>,        // in the order in which they take the capped places
   long_vacancy_days: Size,  // a vacancy of at least this many days is long
+  groups: List<Text> = [],  // the party groups
 }
 
 // A post has one holder at a time.
@@ -21,7 +22,11 @@ pub data Post {
   name: Text,
   allowance: Amount,     // for a whole year
   deputy: Text? = none,  // the post whose holder covers a long vacancy in this one
+  reserved_for: GroupRule? = none,
 }
+
+// A post is only payable while its holder is in this party group, and the group is large enough.
+pub data GroupRule { group: Text, min_size: Size = 1 }
 
 // The days to work out.
 pub data Period {
@@ -35,12 +40,15 @@ pub fn Period.last_known_day(self) -> Date {
   if @known_until is some(day) and day > @to { day } else { @to }
 }
 
+// A member's time in a post, or in a party group. The same corrections apply to both.
 pub data Appointment { id: Text, member: Text, role: Role, from: Date, to: Date? = none }
 
-pub type Role = post(Text)
+pub type Role = post(Text) | group(Text)
 
 pub fn is_within(day: Date, from: Date, to: Date?) -> Bool { from <= day and day <= (to else day) }
 
 pub fn Appointment.covers(self, day: Date) -> Bool { is_within(day, @from, @to) }
 
 pub fn Appointment.is_to_post(self, post: Str) -> Bool { @role is :post(name) and name == post }
+
+pub fn Appointment.is_to_group(self, group: Str) -> Bool { @role is :group(name) and name == group }

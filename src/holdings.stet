@@ -36,6 +36,19 @@ fn acting_deputy(council: Council, appointments: [Appointment], post: Post, day:
   if vacancy.last - vacancy.first + 1 >= council.scheme.long_vacancy_days { deputy } else { none }
 }
 
+// Whether this member meets the post's rule about party groups on this day.
+fn is_eligible(appointments: [Appointment], post: Post, member: Str, day: Date) -> Bool {
+  rule = post.reserved_for else return true
+  var group = Set<Str>()
+  for appointment in appointments {
+    if appointment.covers(day) and appointment.is_to_group(rule.group) {
+      group.add(appointment.member)
+    }
+  }
+
+  group.has(member) and group.size >= rule.min_size
+}
+
 // The posts that are held or covered on this day, in the scheme's order.
 fn holdings_on(council: Council, appointments: [Appointment], day: Date) -> List<Holding> {
   var holdings = List<Holding>()
@@ -50,6 +63,7 @@ fn holdings_on(council: Council, appointments: [Appointment], day: Date) -> List
         appointment: appointment.id,
         allowance: post.allowance,
         is_acting: deputy is not none,
+        is_eligible: is_eligible(appointments, post, appointment.member, day),
       })
     }
   }

@@ -1,4 +1,5 @@
-import ./samples { appointed, date, full_council, small_council }
+import ./council { GroupRule }
+import ./samples { appointed, date, full_council, joined, small_council }
 
 // Who is paid for what on this day, as in "Ann: Leader, Bo: Deputy".
 fn paid_on(council: Council, day: Str) -> Text {
@@ -84,4 +85,35 @@ test "a deputy who acts up leaves no vacancy behind" {
   var council = leaderless("2026-04-30", "")
   council.scheme.posts[1].deputy = "Audit"
   expect paid_on(council, "2026-05-01") == promoted
+}
+
+// Planning is reserved for a Red group of at least two, which is Cy and Ed.
+fn with_red_planning() -> Council {
+  var council = full_council()
+  council.scheme.posts[2].reserved_for = GroupRule { group: "Red", min_size: 2 }
+  council.appointments.push(joined("RC", "Cy", "Red", "2025-05-20"))
+  council.appointments.push(joined("RE", "Ed", "Red", "2025-05-20"))
+  council
+}
+
+test "a reserved post's place is freed if its holder leaves the group, or the group shrinks" {
+  var council = with_red_planning()
+  council.appointments[each(4, 5)].to = date("2026-04-15")
+  expect paid_on(council, "2026-04-15") == "Ann: Leader, Bo: Deputy, Cy: Planning"
+  expect paid_on(council, "2026-04-16") == "Ann: Leader, Bo: Deputy, Di: Audit"
+}
+
+test "a member who isn't eligible for their best-paid post draws their next best" {
+  var council = with_red_planning()
+  council.appointments[3].member = "Cy"
+  council.appointments[5].role = :group("Blue")
+  expect paid_on(council, "2026-04-01") == "Ann: Leader, Bo: Deputy, Cy: Audit"
+}
+
+test "a deputy has to meet the rule of the post that they cover" {
+  var council = leaderless("2026-04-30", "")
+  council.scheme.posts[0].reserved_for = GroupRule { group: "Red" }
+  council.appointments.push(joined("RB", "Bo", "Red", "2026-05-10"))
+  expect paid_on(council, "2026-05-09") == not_promoted
+  expect paid_on(council, "2026-05-10") == promoted
 }

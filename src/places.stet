@@ -6,14 +6,16 @@ pub data Holding {
   member: Text,
   post: Text,
   appointment: Text,
-  allowance: Amount,        // for a whole year
-  is_acting: Bool = false,  // They cover it as a deputy, and `appointment` is to their own post.
+  allowance: Amount,         // for a whole year
+  is_acting: Bool = false,   // They cover it as a deputy, and `appointment` is to their own post.
+  is_eligible: Bool = true,  // They meet the post's rule about party groups.
 }
 
 pub type Status =
   | paid
   | outside_cap     // It's the member's best-paid post, but earlier posts fill every place.
   | has_other_post  // The member has a better-paid post, or an earlier one that pays the same.
+  | not_eligible
   | no_allowance
 
 pub data Place { holding: Holding, status: Status }
@@ -31,23 +33,26 @@ pub type Roster { pub readonly cap: Size, pub readonly places: List<Place> }
     }
   }
 
-// Whether the holding at `at` is its member's best-paid. Of two that pay the same, the earlier is.
+// Whether the holding at `at` is the best-paid that its member is eligible for. Of two that pay the
+// same, the earlier is.
 fn is_best_paid(holdings: [Holding], at: Int) -> Bool {
   require 0 <= at < holdings.size
 
   own = holdings[at]
-  not holdings[..at].any(other => other.allowance >= own.allowance and other.member == own.member)
-    and not holdings[at..].any(
-      other => other.allowance > own.allowance and other.member == own.member
-    )
+  for index, other in holdings {
+    is_better = other.allowance > own.allowance or (other.allowance == own.allowance and index < at)
+    if is_better and other.is_eligible and other.member == own.member { return false }
+  }
+
+  true
 }
 
 // Whether the holding at `at` competes for a place.
 spec fn is_candidate(holdings: [Holding], at: Int) -> Bool {
-  0 <= at < holdings.size and holdings[at].allowance > 0 and every i in 0..holdings.size {
-    if holdings[i].member == holdings[at].member {
-      holdings[i].allowance < holdings[at].allowance
-        or (holdings[i].allowance == holdings[at].allowance and at <= i)
+  own = holdings.get(at) else return false
+  own.is_eligible and own.allowance > 0 and every i in 0..holdings.size {
+    if holdings[i].member == own.member and holdings[i].is_eligible {
+      holdings[i].allowance < own.allowance or (holdings[i].allowance == own.allowance and at <= i)
     }
   }
 }
@@ -86,6 +91,8 @@ pub fn fill_places(holdings: [Holding], cap: Size) -> Roster {
 
     status: Status = if holding.allowance == 0 {
       :no_allowance
+    } else if not holding.is_eligible {
+      :not_eligible
     } else if not is_best_paid(holdings, at) {
       :has_other_post
     } else if free == 0 {

@@ -9,6 +9,10 @@ pub fn appointed(id: Str, member: Str, post: Str, from: Str, to: Str = "") -> Ap
   Appointment { id, member, role: :post(post), from: date(from), to: end_date(to) }
 }
 
+pub fn joined(id: Str, member: Str, group: Str, from: Str, to: Str = "") -> Appointment {
+  Appointment { id, member, role: :group(group), from: date(from), to: end_date(to) }
+}
+
 pub fn end_date(text: Str) -> Date? {
   if text.is_empty() { none } else { date(text) }
 }
@@ -19,6 +23,7 @@ pub fn small_council(take appointments: List<Appointment>) -> Council {
     scheme: Scheme {
       cap: 3,
       long_vacancy_days: 28,
+      groups: ["Red", "Blue"],
       posts: [
         Post { name: "Leader", allowance: 24_000, deputy: "Deputy" },
         Post { name: "Deputy", allowance: 12_000 },
