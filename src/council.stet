@@ -7,7 +7,8 @@ pub data Council {
   scheme: Scheme,
   period: Period,
   members: List<Text>,
-  appointments: List<Appointment>,
+  appointments: List<Appointment>,     // as they were first recorded
+  corrections: List<Correction> = [],  // in the order in which they came to light
 }
 
 pub data Scheme {
@@ -42,8 +43,26 @@ pub fn Period.last_known_day(self) -> Date {
 
 // A member's time in a post, or in a party group. The same corrections apply to both.
 pub data Appointment { id: Text, member: Text, role: Role, from: Date, to: Date? = none }
+  where from <= (to else from), "the appointment ends before it begins"
 
 pub type Role = post(Text) | group(Text)
+
+pub type Correction = add(Appointment) | redate(NewDates) | cancel(Cancellation)
+
+// A date that's none stays as it was, and a `to` of `some(none)` takes the end away.
+pub data NewDates { id: Text, from: Date? = none, to: Date?? = none }
+
+// The appointment never took effect.
+pub data Cancellation { id: Text }
+
+// The id of the appointment that it's about.
+pub fn Correction.id(self) -> Str {
+  match self {
+    :add(appointment) => appointment.id
+    :redate(dates) => dates.id
+    :cancel(canceled) => canceled.id
+  }
+}
 
 pub fn is_within(day: Date, from: Date, to: Date?) -> Bool { from <= day and day <= (to else day) }
 

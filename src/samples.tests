@@ -1,6 +1,6 @@
 // A small council for the tests to vary.
 import time { Date }
-import ./council { Appointment, Council, Period, Post, Scheme }
+import ./council { Appointment, Correction, Council, NewDates, Period, Post, Scheme }
 
 pub fn date(text: Str) -> Date { Date.parse(text) else panic("a test's date is valid") }
 
@@ -12,6 +12,10 @@ pub fn appointed(id: Str, member: Str, post: Str, from: Str, to: Str = "") -> Ap
 pub fn joined(id: Str, member: Str, group: Str, from: Str, to: Str = "") -> Appointment {
   Appointment { id, member, role: :group(group), from: date(from), to: end_date(to) }
 }
+
+pub fn started(id: Str, day: Str) -> Correction { :redate(NewDates { id, from: date(day) }) }
+
+pub fn ended(id: Str, day: Str) -> Correction { :redate(NewDates { id, to: some(date(day)) }) }
 
 pub fn end_date(text: Str) -> Date? {
   if text.is_empty() { none } else { date(text) }
