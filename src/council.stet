@@ -9,6 +9,7 @@ pub data Council {
   members: List<Text>,
   appointments: List<Appointment>,     // as they were first recorded
   corrections: List<Correction> = [],  // in the order in which they came to light
+  waivers: List<Waiver> = [],
 }
 
 pub data Scheme {
@@ -63,6 +64,16 @@ pub fn Correction.id(self) -> Str {
     :cancel(canceled) => canceled.id
   }
 }
+
+// A member's formal notice that they give up their allowance, whichever post it's for.
+pub data Waiver {
+  member: Text,
+  from: Date,
+  to: Date? = none,
+  yearly: Amount? = none,  // how much a year they give up, or none for all of it
+} where from <= (to else from), "the waiver ends before it begins"
+
+pub fn Waiver.covers(self, day: Date) -> Bool { is_within(day, @from, @to) }
 
 pub fn is_within(day: Date, from: Date, to: Date?) -> Bool { from <= day and day <= (to else day) }
 

@@ -1,6 +1,7 @@
 // A small council for the tests to vary.
 import time { Date }
-import ./council { Appointment, Correction, Council, NewDates, Period, Post, Scheme }
+import ./council { Appointment, Correction, Council, NewDates, Period, Post, Scheme, Waiver }
+import ./money { Amount }
 
 pub fn date(text: Str) -> Date { Date.parse(text) else panic("a test's date is valid") }
 
@@ -16,6 +17,10 @@ pub fn joined(id: Str, member: Str, group: Str, from: Str, to: Str = "") -> Appo
 pub fn started(id: Str, day: Str) -> Correction { :redate(NewDates { id, from: date(day) }) }
 
 pub fn ended(id: Str, day: Str) -> Correction { :redate(NewDates { id, to: some(date(day)) }) }
+
+pub fn waiver(member: Str, from: Str, to: Str = "", yearly: Amount? = none) -> Waiver {
+  Waiver { member, from: date(from), to: end_date(to), yearly }
+}
 
 pub fn end_date(text: Str) -> Date? {
   if text.is_empty() { none } else { date(text) }
