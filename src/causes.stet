@@ -1,0 +1,45 @@
+// Shares out the gap between what was paid and what's due among the corrections that opened it.
+import ./money { Amount, Money }
+
+// The part of the gap that one correction caused, by its taking `dues[step]` to `dues[step + 1]`.
+pub data Share { step: Size, amount: Money }
+
+// `unexplained` is the part that was wrong by every version of the record.
+pub data Explanation { shares: List<Share>, unexplained: Money }
+
+// Whether `part` is in the same direction as `whole`, and no larger.
+pub spec fn is_part_of(part: Int, whole: Int) -> Bool { 0 <= part <= whole or whole <= part <= 0 }
+
+// `dues` is what was due by the first record, and then after each correction.
+//
+// It walks back from the last version toward what was paid, and blames each correction whose
+// undoing comes closer than any so far. So a change that was later reversed isn't listed, and nor
+// is one that payroll has already caught up with.
+pub fn explain(paid: Amount, dues: [Amount]) -> Explanation {
+  require dues.size > 0
+  spec gap = dues[dues.size - 1].units - paid.units
+  claim result.shares.sum(share => share.amount.units) + result.unexplained.units == gap
+  claim every share in result.shares { share.amount != 0 and is_part_of(share.amount.units, gap) }
+
+  // A correction is blamed for no more than it moved the member's pay, and in that direction.
+  claim every share in result.shares {
+    share.step + 1 < dues.size
+      and is_part_of(share.amount.units, dues[share.step + 1].units - dues[share.step].units)
+  }
+
+  claim every due in dues { is_part_of(result.unexplained.units, due.units - paid.units) }
+
+  var shares = List<Share>(), level = dues[dues.size - 1]
+  for step in reverse 0..dues.size - 1 {
+    invariant shares.sum(share => share.amount.units) + level.units - paid.units == gap
+    invariant every i in step..dues.size {
+      is_part_of(level.units - paid.units, dues[i].units - paid.units)
+    }
+
+    closer = dues[step].clamp(min(paid, level), max(paid, level))
+    if closer != level { shares.insert(0, Share { step, amount: level - closer }) }
+    level = closer
+  }
+
+  Explanation { shares, unexplained: level - paid }
+}
