@@ -1,7 +1,7 @@
 // What the clerk enters. Every `from` and `to` includes that day, and no `to` means "until further
 // notice".
-import time { Date }
-import ./money { Amount }
+import time { Date, YearMonth }
+import ./money { Amount, Money }
 
 pub data Council {
   scheme: Scheme,
@@ -10,6 +10,7 @@ pub data Council {
   appointments: List<Appointment>,     // as they were first recorded
   corrections: List<Correction> = [],  // in the order in which they came to light
   waivers: List<Waiver> = [],
+  payments: List<Payment> = [],
 }
 
 pub data Scheme {
@@ -37,6 +38,8 @@ pub data Period {
   // A vacancy that's still open is known to have lasted to this day, if that's after `to`.
   known_until: Date? = none,
 } where from <= to, "the period ends before it begins"
+
+pub fn Period.months(self) -> List<YearMonth> { @from.year_month().through(@to.year_month()) }
 
 pub fn Period.last_known_day(self) -> Date {
   if @known_until is some(day) and day > @to { day } else { @to }
@@ -74,6 +77,9 @@ pub data Waiver {
 } where from <= (to else from), "the waiver ends before it begins"
 
 pub fn Waiver.covers(self, day: Date) -> Bool { is_within(day, @from, @to) }
+
+// `month` is the one that the money was for, whenever it changed hands. A recovery is negative.
+pub data Payment { member: Text, month: YearMonth, amount: Money }
 
 pub fn is_within(day: Date, from: Date, to: Date?) -> Bool { from <= day and day <= (to else day) }
 

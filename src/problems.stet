@@ -1,5 +1,5 @@
 // The reasons why a council's entries can't be worked out.
-import time { Date }
+import time { Date, YearMonth }
 
 pub type Kind = member | post | group | appointment
 
@@ -10,6 +10,9 @@ pub type Problem =
   | own_deputy(post: Text)
   | two_holders(first: Text, second: Text, day: Date)
   | two_groups(first: Text, second: Text, day: Date)
+  | paid_outside_period(member: Text, month: YearMonth)
+  | recovered_more_than_paid(member: Text, month: YearMonth)
+  | paid_too_much(member: Text, month: YearMonth)
 
 pub Problem is Shown {
   fn text(self) -> Text {
@@ -23,6 +26,15 @@ pub Problem is Shown {
       }
       :two_groups(first, second, day) => {
         "appointments \"{first}\" and \"{second}\" both put one member in a group on {day}"
+      }
+      :paid_outside_period(member, month) => {
+        "a payment to \"{member}\" is for {month}, which is outside the period"
+      }
+      :recovered_more_than_paid(member, month) => {
+        "more was recovered from \"{member}\" for {month} than was paid"
+      }
+      :paid_too_much(member, month) => {
+        "the payments to \"{member}\" for {month} come to over 100 billion"
       }
     }
   }

@@ -1,9 +1,13 @@
 // A small council for the tests to vary.
-import time { Date }
-import ./council { Appointment, Correction, Council, NewDates, Period, Post, Scheme, Waiver }
-import ./money { Amount }
+import time { Date, YearMonth }
+import ./council {
+  Appointment, Correction, Council, NewDates, Payment, Period, Post, Scheme, Waiver,
+}
+import ./money { Amount, Money }
 
 pub fn date(text: Str) -> Date { Date.parse(text) else panic("a test's date is valid") }
+
+pub fn month(text: Str) -> YearMonth { date("{text}-01").year_month() }
 
 // An empty `to` leaves the appointment open.
 pub fn appointed(id: Str, member: Str, post: Str, from: Str, to: Str = "") -> Appointment {
@@ -20,6 +24,10 @@ pub fn ended(id: Str, day: Str) -> Correction { :redate(NewDates { id, to: some(
 
 pub fn waiver(member: Str, from: Str, to: Str = "", yearly: Amount? = none) -> Waiver {
   Waiver { member, from: date(from), to: end_date(to), yearly }
+}
+
+pub fn payment(member: Str, for_month: Str, amount: Money) -> Payment {
+  Payment { member, month: month(for_month), amount }
 }
 
 pub fn end_date(text: Str) -> Date? {
