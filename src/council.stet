@@ -41,6 +41,11 @@ pub data Period {
 
 pub fn Period.months(self) -> List<YearMonth> { @from.year_month().through(@to.year_month()) }
 
+// The days of this month that fall in the period.
+pub fn Period.days_of(self, month: YearMonth) -> List<Date> {
+  max(@from, month.first_day()).through(min(@to, month.last_day()))
+}
+
 pub fn Period.last_known_day(self) -> Date {
   if @known_until is some(day) and day > @to { day } else { @to }
 }
@@ -58,15 +63,6 @@ pub data NewDates { id: Text, from: Date? = none, to: Date?? = none }
 
 // The appointment never took effect.
 pub data Cancellation { id: Text }
-
-// The id of the appointment that it's about.
-pub fn Correction.id(self) -> Str {
-  match self {
-    :add(appointment) => appointment.id
-    :redate(dates) => dates.id
-    :cancel(canceled) => canceled.id
-  }
-}
 
 // A member's formal notice that they give up their allowance, whichever post it's for.
 pub data Waiver {

@@ -1,0 +1,115 @@
+// Compares what each member was paid with what was due, and says why they differ.
+import time { Date, YearMonth }
+import ./causes { is_part_of }
+import ./checks
+import ./corrections
+import ./council { Appointment, Correction, Council }
+import ./holdings
+import ./money { Amount, Money }
+import ./pay { Day, Pay }
+import ./payments { Payroll }
+
+pub type Cause = correction(Corrected) | payment(Mispaid)
+
+pub data Corrected {
+  number: Int,  // the correction's place in the council's list, from 1
+  correction: Correction,
+  appointment: Appointment,  // as the correction left it, or as it was if that canceled it
+}
+
+// The payments were wrong by every version of the record.
+pub data Mispaid {
+  appointments: List<Text>,  // the ids of those that were payable in the month
+}
+
+// Arrears are positive, and a recovery is negative.
+pub data Difference { amount: Money, cause: Cause }
+
+pub data MonthAccount { month: YearMonth, pay: Pay, paid: Amount, differences: List<Difference> }
+
+// It has the months in which the member earned or was paid anything.
+pub data Account { member: Text, months: List<MonthAccount> }
+
+// What the council owes the member.
+pub fn Account.arrears(self) -> Money { @months.sum(each => max(each.pay.due() - each.paid, 0)) }
+
+// What the member owes the council.
+pub fn Account.recoveries(self) -> Money { @months.sum(each => max(each.paid - each.pay.due(), 0)) }
+
+// A month's rosters by each version of the record. `causes[i]` turned `versions[i]` into the next.
+data History { versions: List<List<Day>>, causes: List<Corrected> }
+  where versions.size == causes.size + 1
+
+fn days_by(council: Council, appointments: [Appointment], dates: [Date]) -> List<Day> {
+  dates.map(date => Day { date, roster: holdings.roster_on(council, appointments, date) })
+}
+
+// Leaves out the corrections that make no difference to this month.
+fn history_of(council: Council, month: YearMonth) -> History {
+  dates = council.period.days_of(month)
+  var appointments = council.appointments, causes = List<Corrected>()
+  var versions: List<List<Day>> = [days_by(council, appointments, dates)]
+  for index, correction in council.corrections {
+    appointment = corrections.apply(edit appointments, correction)
+    days = days_by(council, appointments, dates)
+    if days != versions[versions.size - 1] {
+      versions.push(days)
+      causes.push(Corrected { number: index + 1, correction, appointment })
+    }
+  }
+
+  History { versions, causes }
+}
+
+fn payable_appointments(days: [Day], member: Str) -> List<Text> {
+  var ids = List<Text>()
+  for day in days {
+    if day.roster.paid_post(member) is some(holding) { ids.push_unique(holding.appointment) }
+  }
+
+  ids
+}
+
+fn month_account(
+  council: Council,
+  month: YearMonth,
+  history: History,
+  member: Str,
+  paid: Amount,
+) -> MonthAccount {
+  pays = history.versions.map(days => pay.month_pay(month, days, council.waivers, member))
+  explanation = causes.explain(paid, pays.map(each => each.due()))
+  var differences = explanation.shares.map(share => Difference {
+    amount: share.amount,
+    cause: :correction(history.causes[share.step]),
+  })
+
+  latest = history.causes.size
+  if explanation.unexplained != 0 {
+    appointments = payable_appointments(history.versions[latest], member)
+    differences.push(Difference {
+      amount: explanation.unexplained,
+      cause: :payment(Mispaid { appointments }),
+    })
+  }
+
+  MonthAccount { month, pay: pays[latest], paid, differences }
+}
+
+// Returns an account for each member, in the order of the council's list. It fails with a Problem
+// if the entries can't be worked out.
+pub fn reconcile(council: Council) -> List<Account> {
+  checks.check_entries(council)
+  payroll = Payroll.of(council)
+  var accounts = council.members.map(member => Account { member, months: [] })
+  for month in council.period.months() {
+    history = history_of(council, month)
+    for edit account in accounts {
+      paid = payroll.paid(account.member, month)
+      entry = month_account(council, month, history, account.member, paid)
+      if entry.pay.earned > 0 or paid > 0 { account.months.push(entry) }
+    }
+  }
+
+  accounts
+}

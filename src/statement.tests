@@ -1,0 +1,111 @@
+import ./council { Cancellation, GroupRule }
+import ./problems { Problem }
+import ./samples { appointed, date, ended, full_council, joined, payment, started, waiver }
+
+// The sample council in April and May, paid as it was first recorded.
+fn paid_council(take changes: List<Correction>) -> Council {
+  var sample = Council { ..full_council(), corrections: changes }
+  sample.period.to = date("2026-05-31")
+  for month in ["2026-04", "2026-05"] {
+    sample.payments.push(payment("Ann", month, 2_000))
+    sample.payments.push(payment("Bo", month, 1_000))
+    sample.payments.push(payment("Cy", month, 500))
+  }
+
+  sample
+}
+
+// Each difference, with the id of the appointment that caused it.
+fn differences(sample: Council) -> List<Text> {
+  var lines = List<Text>()
+  for account in reconcile(sample) {
+    for entry in account.months {
+      for difference in entry.differences {
+        cause = match difference.cause {
+          :correction(corrected) => corrected.appointment.id
+          :payment(mispaid) => "mispaid({mispaid.appointments.join(" ")})"
+        }
+
+        lines.push("{account.member} {entry.month} {difference.amount} {cause}")
+      }
+    }
+  }
+
+  lines
+}
+
+test "nothing is owed if nothing changed" { expect differences(paid_council([])).is_empty() }
+
+test "a resignation is the cause of the promotion and the refilled place that follow it" {
+  sample = paid_council([ended("A", "2026-04-15")])
+  expect differences(sample) == [
+    "Ann 2026-04 -1000.00 A",
+    "Ann 2026-05 -2000.00 A",
+    "Bo 2026-04 500.00 A",
+    "Bo 2026-05 1000.00 A",
+    "Di 2026-04 150.00 A",
+    "Di 2026-05 300.00 A",
+  ]
+  expect reconcile(sample).map(account => (account.arrears(), account.recoveries()))
+    == [(0, 3_000), (1_500, 0), (0, 0), (450, 0), (0, 0)]
+}
+
+test "a handover is blamed on the same appointments, whichever half came to light first" {
+  var sample =
+    paid_council([ended("A", "2026-04-30"), :add(appointed("E", "Ed", "Leader", "2026-05-01"))])
+  if each(false, true) { sample.corrections.reverse() }
+  expect differences(sample) == ["Ann 2026-05 -2000.00 A", "Ed 2026-05 2000.00 E"]
+}
+
+test "a changed party group is the cause of what it costs others" {
+  var sample = paid_council([ended("RE", "2026-04-30")])
+  sample.scheme.posts[2].reserved_for = GroupRule { group: "Red", min_size: 2 }
+  sample.appointments.push(joined("RC", "Cy", "Red", "2025-05-20"))
+  sample.appointments.push(joined("RE", "Ed", "Red", "2025-05-20"))
+  expect differences(sample) == ["Cy 2026-05 -500.00 RE", "Di 2026-05 300.00 RE"]
+}
+
+test "a month's difference may have several causes" {
+  sample = paid_council([started("C", "2026-04-04"), ended("C", "2026-04-24")])
+  expect differences(sample).first_items(2) == ["Cy 2026-04 -50.00 C", "Cy 2026-04 -100.00 C"]
+}
+
+test "waived money doesn't come back when a place is refilled or a deputy is promoted" {
+  var sample = paid_council([:cancel(Cancellation { id: "A" })])
+  sample.waivers = [waiver("Di", "2026-01-01"), waiver("Bo", "2026-05-01", yearly: 12_000)]
+  expect differences(sample)
+    == ["Ann 2026-04 -2000.00 A", "Ann 2026-05 -2000.00 A", "Bo 2026-04 1000.00 A"]
+}
+
+test "a waived post keeps its place, and what was paid for it is recovered" {
+  var sample = paid_council([])
+  sample.waivers = [waiver("Cy", "2026-05-01")]
+  expect differences(sample) == ["Cy 2026-05 -500.00 mispaid(C)"]
+}
+
+test "a payment that no version of the record supports is listed as such" {
+  var sample = paid_council([])
+  sample.payments[0].member = "Ed"
+  expect differences(sample) == ["Ann 2026-04 2000.00 mispaid(A)", "Ed 2026-04 -2000.00 mispaid()"]
+}
+
+test "a period may begin and end inside a month" {
+  var sample = paid_council([])
+  sample.period.from = date("2026-04-16")
+  sample.period.to = date("2026-05-01")
+  expect reconcile(sample)[2].months.map(entry => entry.pay.earned) == [250, 16.13]
+}
+
+test "the calendar's last month can be worked out" {
+  var sample = full_council()
+  sample.period.to = date("9999-12-31")
+  sample.period.from = date("9999-12-01")
+  sample.corrections = [ended("A", "9999-12-31")]
+  expect reconcile(sample)[0].arrears() == 2_000
+}
+
+test "entries are checked first" {
+  expect reconcile(paid_council([
+    :add(appointed("E", "Ed", "Leader", "2026-05-01")),
+  ])) fails Problem.two_holders("A", "E", date("2026-05-01"))
+}
