@@ -1,5 +1,6 @@
 // What the clerk enters. Every `from` and `to` includes that day, and no `to` means "until further
 // notice".
+import json { Json }
 import time { Date, YearMonth }
 import ./money { Amount, Money }
 
@@ -12,6 +13,11 @@ pub data Council {
   waivers: List<Waiver> = [],
   payments: List<Payment> = [],
 }
+
+pub Council is Json
+
+// Refuses a field that it doesn't know, since skipping a misspelled "waivers" would pay them out.
+pub fn from_json(text: [u8]) -> Council { json.decode_strict<Council>(text) }
 
 pub data Scheme {
   cap: Size,                // how many posts may be paid on one day
@@ -58,8 +64,11 @@ pub type Role = post(Text) | group(Text)
 
 pub type Correction = add(Appointment) | redate(NewDates) | cancel(Cancellation)
 
+pub Correction is Json { tag = :member("change") }
+
 // A date that's none stays as it was, and a `to` of `some(none)` takes the end away.
 pub data NewDates { id: Text, from: Date? = none, to: Date?? = none }
+  where from is not none or to is not none, "the correction gives no date"
 
 // The appointment never took effect.
 pub data Cancellation { id: Text }
