@@ -1,0 +1,38 @@
+#!/bin/sh
+# Runs a four-year term of a very large council: 120 members, 60 posts that change hands every year,
+# and 100 corrections. It starts in an empty folder.
+set -eu
+
+awk 'function entry(text) { printf "%s%s\n", comma, text; comma = "," }
+function section(name) { printf "], \"%s\": [\n", name; comma = "" }
+BEGIN {
+  print "{\"period\": {\"from\": \"2024-01-01\", \"to\": \"2027-12-31\"},"
+  print "\"scheme\": {\"cap\": 40, \"long_vacancy_days\": 28, \"groups\": [\"G0\", \"G1\"], \"posts\": ["
+  for (p = 0; p < 60; p++) {
+    extra = p < 10 ? sprintf(", \"deputy\": \"Post %d\"", p + 10) : ""
+    if (p % 10 == 0) extra = extra ", \"reserved_for\": {\"group\": \"G0\", \"min_size\": 12}"
+    entry(sprintf("{\"name\": \"Post %d\", \"allowance\": 12000%s}", p, extra))
+  }
+  print "]}, \"members\": ["; comma = ""
+  for (m = 0; m < 120; m++) entry(sprintf("\"Member %d\"", m))
+  section("appointments")
+  for (m = 0; m < 120; m++)
+    entry(sprintf("{\"id\": \"G%d\", \"member\": \"Member %d\", \"role\": {\"group\": \"G%d\"}, \"from\": \"2024-01-01\"}", m, m, m % 2))
+  for (y = 2024; y < 2028; y++) for (p = 0; p < 60; p++)
+    entry(sprintf("{\"id\": \"%d/%d\", \"member\": \"Member %d\", \"role\": {\"post\": \"Post %d\"}, \"from\": \"%d-01-01\", \"to\": \"%d-12-31\"}", y, p, (p + 30 * y) % 120, p, y, y))
+  section("corrections")
+  for (y = 2024; y < 2028; y++) for (p = 20; p < 45; p++)
+    entry(sprintf("{\"change\": \"redate\", \"id\": \"%d/%d\", \"to\": \"%d-06-30\"}", y, p, y))
+  section("payments")
+  for (y = 2024; y < 2028; y++) for (m = 1; m <= 12; m++) for (p = 0; p < 40; p++)
+    entry(sprintf("{\"member\": \"Member %d\", \"month\": \"%d-%02d\", \"amount\": 1000}", (p + 30 * y) % 120, y, m))
+  print "]}"
+}' > council.json
+
+# For the last six months of each year, 20 paid members have resigned and 15 posts take their places.
+"$PROGRAM" statement council.json > out
+[ "$(grep -c ' ended ' out)" = $((4 * 6 * (20 + 15))) ]
+if grep -q 'not paid as recorded' out; then exit 1; fi
+
+"$PROGRAM" schedule council.json > out
+[ "$(grep -c -- '-07-01 .* payable$' out)" = $((4 * 15)) ]
