@@ -1,6 +1,7 @@
 // Works out who holds which post on a day.
 import time { Date }
 import ./council { Appointment, Council, Period, Post }
+import ./money { Amount }
 import ./places { Holding, Roster }
 
 // A run of days in which nobody holds a post, as day numbers.
@@ -72,8 +73,36 @@ fn holdings_on(council: Council, appointments: [Appointment], day: Date) -> List
 }
 
 // Who holds what on this day, and who is paid, if these are the council's appointments.
-pub fn roster_on(council: Council, appointments: [Appointment], day: Date) -> Roster {
+fn roster_on(council: Council, appointments: [Appointment], day: Date) -> Roster {
   claim result.cap == council.scheme.cap
 
   places.fill_places(holdings_on(council, appointments, day), council.scheme.cap)
+}
+
+pub data Day { date: Date, roster: Frozen<Roster> }
+
+// The yearly allowance of the one post that this member is paid for on the day.
+pub fn Day.allowance(self, member: Str) -> Amount { @roster.paid_post(member)?.allowance else 0 }
+
+// The roster for each of these dates.
+pub fn days_by(council: Council, appointments: [Appointment], dates: [Date]) -> List<Day> {
+  var days = List<Day>()
+  for date in dates {
+    // A vacancy is long or short as a whole, so only a start or an end can change the roster.
+    roster = if days.last() is some(previous) and is_unchanged(appointments, previous.date, date) {
+      previous.roster
+    } else {
+      Frozen.of(roster_on(council, appointments, date))
+    }
+
+    days.push(Day { date, roster })
+  }
+
+  days
+}
+
+// Whether `date` is the day after `previous`, with the same appointments in force.
+fn is_unchanged(appointments: [Appointment], previous: Date, date: Date) -> Bool {
+  time.days_between(previous, date) == 1
+    and appointments.all(each => each.from != date and each.to != previous)
 }

@@ -1,18 +1,13 @@
 // Turns a month's rosters into money, less what the member waived.
 import time { Date, YearMonth }
 import ./council { Waiver }
+import ./holdings { Day }
 import ./money { Amount, Money }
-import ./places { Roster }
-
-pub data Day { date: Date, roster: Roster }
 
 // What a member's posts earned in a month, and how much of that they gave up.
 pub data Pay { earned: Amount, waived: Amount } where waived <= earned
 
 pub fn Pay.due(self) -> Amount { @earned - @waived }
-
-// The yearly allowance of the one post that this member is paid for on the day.
-fn Day.allowance(self, member: Str) -> Amount { @roster.paid_post(member)?.allowance else 0 }
 
 // The yearly pence that this member's notices give up on the day, which may be more than there is.
 spec fn given_up(waivers: [Waiver], member: Str, date: Date, allowance: Amount) -> Int {

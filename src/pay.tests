@@ -4,7 +4,7 @@ import ./samples { date, waiver }
 // Ann's pay for a post that she holds on these days of one month.
 fn pay_for(allowance: Amount, from: Str, to: Str, waivers: [Waiver] = []) -> Pay {
   roster = fill_places([Holding { member: "Ann", post: "Leader", appointment: "A", allowance }], 1)
-  days = date(from).through(date(to)).map(each => Day { date: each, roster })
+  days = date(from).through(date(to)).map(each => Day { date: each, roster: Frozen.of(roster) })
   month_pay(date(from).year_month(), days, waivers, "Ann")
 }
 

@@ -15,15 +15,16 @@ pub fn spells(council: Council) -> List<Spell> {
   checks.check_entries(council)
   appointments = corrections.corrected(council)
   var found = List<Spell>(), running = List<Int>()  // the positions of yesterday's spells
-  for day in council.period.from.through(council.period.to) {
+  dates = council.period.from.through(council.period.to)
+  for day in holdings.days_by(council, appointments, dates) {
     var today = List<Int>()
-    for place in holdings.roster_on(council, appointments, day).places {
+    for place in day.roster.places {
       if running.first_where(at => found[at].place == place) is some(at) {
-        found[at].to = day
+        found[at].to = day.date
         today.push(at)
       } else {
         today.push(found.size)
-        found.push(Spell { from: day, to: day, place })
+        found.push(Spell { from: day.date, to: day.date, place })
       }
     }
 

@@ -1,12 +1,12 @@
 // Compares what each member was paid with what was due, and says why they differ.
-import time { Date, YearMonth }
+import time { YearMonth }
 import ./causes { is_part_of }
 import ./checks
 import ./corrections
 import ./council { Appointment, Correction, Council }
-import ./holdings
+import ./holdings { Day, days_by }
 import ./money { Amount, Money }
-import ./pay { Day, Pay }
+import ./pay { Pay }
 import ./payments { Payroll }
 
 pub type Cause = correction(Corrected) | payment(Mispaid)
@@ -39,10 +39,6 @@ pub fn Account.recoveries(self) -> Money { @months.sum(each => max(each.paid - e
 // A month's rosters by each version of the record. `causes[i]` turned `versions[i]` into the next.
 data History { versions: List<List<Day>>, causes: List<Corrected> }
   where versions.size == causes.size + 1
-
-fn days_by(council: Council, appointments: [Appointment], dates: [Date]) -> List<Day> {
-  dates.map(date => Day { date, roster: holdings.roster_on(council, appointments, date) })
-}
 
 // Leaves out the corrections that make no difference to this month.
 fn history_of(council: Council, month: YearMonth) -> History {
