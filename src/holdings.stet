@@ -10,6 +10,8 @@ data Vacancy { first: Int, last: Int }
 // The whole vacancy that this day falls in, which may reach outside the period. Returns none if
 // somebody holds the post.
 fn vacancy_at(period: Period, appointments: [Appointment], post: Str, day: Date) -> Vacancy? {
+  claim (result is none) == appointments.any(each => each.is_to_post(post) and each.covers(day))
+
   var first: Int? = none, last: Int? = none
   for appointment in appointments {
     if not appointment.is_to_post(post) { continue }
@@ -52,6 +54,13 @@ fn is_eligible(appointments: [Appointment], post: Post, member: Str, day: Date) 
 
 // The posts that are held or covered on this day, in the scheme's order.
 fn holdings_on(council: Council, appointments: [Appointment], day: Date) -> List<Holding> {
+  // Nobody acts in a post that somebody holds.
+  claim every holding in result {
+    if holding.is_acting {
+      not appointments.any(each => each.is_to_post(holding.post) and each.covers(day))
+    }
+  }
+
   var holdings = List<Holding>()
   for post in council.scheme.posts {
     deputy = acting_deputy(council, appointments, post, day)
@@ -86,8 +95,18 @@ pub fn Day.allowance(self, member: Str) -> Amount { @roster.paid_post(member)?.a
 
 // The roster for each of these dates.
 pub fn days_by(council: Council, appointments: [Appointment], dates: [Date]) -> List<Day> {
+  claim result.size == dates.size
+  claim every i, day in result {
+    day.date == dates[i] and day.roster.cap == council.scheme.cap
+  }
+
   var days = List<Day>()
-  for date in dates {
+  for at, date in dates {
+    invariant days.size == at
+    invariant every i, day in days {
+      day.date == dates[i] and day.roster.cap == council.scheme.cap
+    }
+
     // A vacancy is long or short as a whole, so only a start or an end can change the roster.
     roster = if days.last() is some(previous) and is_unchanged(appointments, previous.date, date) {
       previous.roster

@@ -6,7 +6,7 @@ import ./corrections
 import ./council { Appointment, Correction, Council }
 import ./holdings { Day, days_by }
 import ./money { Amount, Money }
-import ./pay { Pay }
+import ./pay { Pay, has_waived_all }
 import ./payments { Payroll }
 
 pub type Cause = correction(Corrected) | payment(Mispaid)
@@ -36,12 +36,36 @@ pub fn Account.arrears(self) -> Money { @months.sum(each => max(each.pay.due() -
 // What the member owes the council.
 pub fn Account.recoveries(self) -> Money { @months.sum(each => max(each.paid - each.pay.due(), 0)) }
 
+// The differences come to exactly the gap between what was paid and what's due, and none of them
+// goes the other way.
+spec fn settles(entry: MonthAccount) -> Bool {
+  gap = entry.pay.due().units - entry.paid.units
+  entry.differences.sum(difference => difference.amount.units) == gap
+    and every difference in entry.differences { is_part_of(difference.amount.units, gap) }
+}
+
+// A member who gave up their whole allowance for the month is listed with no arrears for it.
+spec fn honors_waivers(council: Council, member: Str, entry: MonthAccount) -> Bool {
+  dates = council.period.days_of(entry.month)
+  if every date in dates { has_waived_all(council.waivers, member, date) } {
+    every difference in entry.differences { difference.amount <= 0 }
+  } else {
+    true
+  }
+}
+
 // A month's rosters by each version of the record. `causes[i]` turned `versions[i]` into the next.
 data History { versions: List<List<Day>>, causes: List<Corrected> }
   where versions.size == causes.size + 1
 
 // Leaves out the corrections that make no difference to this month.
 fn history_of(council: Council, month: YearMonth) -> History {
+  claim if succeeds {
+    every days in result.versions {
+      every day in days { council.period.days_of(month).has(day.date) }
+    }
+  }
+
   dates = council.period.days_of(month)
   var appointments = council.appointments, causes = List<Corrected>()
   var versions: List<List<Day>> = [days_by(council, appointments, dates)]
@@ -73,6 +97,13 @@ fn month_account(
   member: Str,
   paid: Amount,
 ) -> MonthAccount {
+  claim result.month == month and result.paid == paid and settles(result)
+  claim if history.versions[history.causes.size].all(
+    day => has_waived_all(council.waivers, member, day.date)
+  ) {
+    result.pay.due() == 0
+  }
+
   pays = history.versions.map(days => pay.month_pay(month, days, council.waivers, member))
   explanation = causes.explain(paid, pays.map(each => each.due()))
   var differences = explanation.shares.map(share => Difference {
@@ -95,6 +126,14 @@ fn month_account(
 // Returns an account for each member, in the order of the council's list. It fails with a Problem
 // if the entries can't be worked out.
 pub fn reconcile(council: Council) -> List<Account> {
+  claim if succeeds {
+    every account in result {
+      every entry in account.months {
+        settles(entry) and honors_waivers(council, account.member, entry)
+      }
+    }
+  }
+
   checks.check_entries(council)
   payroll = Payroll.of(council)
   var accounts = council.members.map(member => Account { member, months: [] })
