@@ -31,7 +31,7 @@ pub fn explain(paid: Amount, dues: [Amount]) -> Explanation {
 
   var shares = List<Share>(), level = dues[dues.size - 1]
   for step in reverse 0..dues.size - 1 {
-    invariant shares.sum(share => share.amount.units) + level.units - paid.units == gap
+    // `level` is the closest that any later version comes to what was paid, without passing it.
     invariant every i in step..dues.size {
       is_part_of(level.units - paid.units, dues[i].units - paid.units)
     }

@@ -101,12 +101,7 @@ pub fn days_by(council: Council, appointments: [Appointment], dates: [Date]) -> 
   }
 
   var days = List<Day>()
-  for at, date in dates {
-    invariant days.size == at
-    invariant every i, day in days {
-      day.date == dates[i] and day.roster.cap == council.scheme.cap
-    }
-
+  for date in dates {
     // A vacancy is long or short as a whole, so only a start or an end can change the roster.
     roster = if days.last() is some(previous) and is_unchanged(appointments, previous.date, date) {
       previous.roster

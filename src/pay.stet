@@ -33,10 +33,7 @@ fn waived_part(waivers: [Waiver], member: Str, date: Date, allowance: Amount) ->
   claim if has_waived_all(waivers, member, date) { result == allowance }
 
   var left = allowance
-  for at, waiver in waivers {
-    invariant left.units
-      == max(0, allowance.units - given_up(waivers[..at], member, date, allowance))
-
+  for waiver in waivers {
     if waiver.member == member and waiver.covers(date) {
       left -= min(left, waiver.yearly else left)
     }
@@ -65,7 +62,6 @@ pub fn month_pay(month: YearMonth, days: [Day], waivers: [Waiver], member: Str) 
 
   var earned: Money = 0, waived: Money = 0
   for at, day in days {
-    invariant 0 <= waived <= earned
     invariant earned.units - waived.units == days[..at].sum(each => unwaived(each, waivers, member))
     invariant if days.all(each => has_waived_all(waivers, member, each.date)) { earned == waived }
 

@@ -78,16 +78,6 @@ pub fn fill_places(holdings: [Holding], cap: Size) -> Roster {
   var places = List<Place>(), free = cap
   for at, holding in holdings {
     invariant places.size == at and places.count(place => place.status == :paid) == cap - free
-    invariant every i in 0..at {
-      places[i].holding == holdings[i]
-        and (places[i].status is :paid | :outside_cap) == is_candidate(holdings, i)
-    }
-
-    invariant every i in 0..at {
-      if places[i].status == :outside_cap {
-        free == 0 and every later in i..at { places[later].status != :paid }
-      }
-    }
 
     status: Status = if holding.allowance == 0 {
       :no_allowance
