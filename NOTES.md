@@ -25,3 +25,28 @@ SPEC.md is a short brief. These are the answers that the program gives today.
 5. A deputy is paid for a post only while it stands vacant, and only if the vacancy is long.
 6. Once the listed arrears and recoveries are settled, each member has had exactly what was due.
 7. A difference is only blamed on an appointment whose correction moved that member's pay that way.
+
+## Other rules
+- Of a member's two posts that pay the same, they draw the earlier in the scheme's order.
+- A post with no allowance takes no capped place.
+- A deputy who is promoted draws the vacant post's allowance at that post's place in the order, and
+  has to meet its rule about party groups. Their own post doesn't become vacant.
+- A vacancy runs from one recorded holder to the next, even outside the period. With no earlier
+  holder it begins with the period, and with no later one it ends with the period or `known_until`.
+- A group's size is the number of members recorded in it that day, so enter all of them.
+- A waiver covers whichever post the member draws. Partial waivers that overlap add up.
+- What a month earned and what was waived are each rounded to a penny, with a half going up. So
+  twelve months may differ from the yearly allowance by a few pence.
+- Differences are by month. A member's arrears in one month and recovery in another are both listed.
+- A correction that a later one undid, or that payroll has caught up with, isn't listed as a cause.
+  Where it takes two corrections to change someone's pay, the later one is named.
+- A difference that no correction explains, such as a missed payment or one that ignored a waiver, is
+  listed as "not paid as recorded", with the appointments that were payable that month.
+- A member who earned nothing and was paid nothing is left out of the printed statement.
+- After every correction, a post may have one holder at a time, and a member one group. The record may
+  clash before that.
+- A name has to be spelled as it's listed, and two listed names can't differ only in case.
+- A statement refuses a payment for a month outside the period, and a month in which more was
+  recovered than paid. A schedule doesn't look at the payments.
+- An allowance, a waiver or a month's payments to one member can't exceed 100 billion, which keeps
+  totals in range.
