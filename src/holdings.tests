@@ -117,3 +117,9 @@ test "a deputy has to meet the rule of the post that they cover" {
   expect paid_on(council, "2026-05-09") == not_promoted
   expect paid_on(council, "2026-05-10") == promoted
 }
+
+test "a member who is entered twice in a group counts once" {
+  var council = with_red_planning()
+  council.appointments[5].member = "Cy"
+  expect paid_on(council, "2026-04-01") == "Ann: Leader, Bo: Deputy, Di: Audit"
+}

@@ -148,7 +148,7 @@ fn paid_posts(sample: Council, record: [Appointment], day: Int) -> Map<Text, Pos
     }
 
     if post.reserved_for is some(rule) {
-      group = holders(record, :group(rule.group), day)
+      group = Set.of(holders(record, :group(rule.group), day))
       people.retain(person => group.has(person) and group.size >= rule.min_size)
     }
 
@@ -247,9 +247,7 @@ test "settling a statement leaves each member with what the model says is due" (
   expect settlement(statement.reconcile(sample)).is_empty()
 }
 
-test "if payroll followed the first record, every difference names a corrected appointment" (
-  seed: u64,
-) {
+fn expect_only_corrections_are_blamed(seed: u64) {
   var sample = draw_council(seed).0
   sample.payments = as_payments(dues(sample, sample.appointments))
   for account in statement.reconcile(sample) {
@@ -263,6 +261,16 @@ test "if payroll followed the first record, every difference names a corrected a
       }
     }
   }
+}
+
+test "if payroll followed the first record, every difference names a corrected appointment" (
+  seed: u64,
+) {
+  expect_only_corrections_are_blamed(seed)
+}
+
+test "that holds if the first record has a member in one group twice" {
+  expect_only_corrections_are_blamed(3073)
 }
 
 test "the generated councils reach every status, and promote deputies" {
