@@ -44,7 +44,7 @@ SPEC.md is a short brief. These are the answers that the program gives today.
   listed as "not paid as recorded", with the appointments that were payable that month.
 - A member who earned nothing and was paid nothing is left out of the printed statement.
 - After every correction, a post may have one holder at a time, and a member one group. The record may
-  clash before that.
+  clash before that, and then a post's holders take places in the order in which they were entered.
 - A name has to be spelled as it's listed, and two listed names can't differ only in case.
 - A statement refuses a payment for a month outside the period, and a month in which more was
   recovered than paid. A schedule doesn't look at the payments.

@@ -138,7 +138,7 @@ fn range_of(from: Int, end: Int) -> List<Int> { List.filled_by(end - from, i => 
 
 // The post that each member is paid for on this day.
 fn paid_posts(sample: Council, record: [Appointment], day: Int) -> Map<Text, Post> {
-  var best = Map<Text, Post>()
+  var best = Map<Text, Post>(), queue = List<(Text, Post)>()
   for post in sample.scheme.posts {
     var people = holders(record, :post(post.name), day)
     if people.is_empty() and post.deputy is some(deputy) {
@@ -153,15 +153,14 @@ fn paid_posts(sample: Council, record: [Appointment], day: Int) -> Map<Text, Pos
     }
 
     for person in people {
+      queue.push((person, post))
       if post.allowance > (best.get(person)?.allowance else 0) { best[person] = post }
     }
   }
 
   var paid = Map<Text, Post>()
-  for post in sample.scheme.posts {
-    for person, chosen in best {
-      if chosen == post and paid.size < sample.scheme.cap { paid[person] = post }
-    }
+  for (person, post) in queue {
+    if best.get(person) == post and paid.size < sample.scheme.cap { paid[person] = post }
   }
 
   paid
@@ -271,6 +270,10 @@ test "if payroll followed the first record, every difference names a corrected a
 
 test "that holds if the first record has a member in one group twice" {
   expect_only_corrections_are_blamed(3073)
+}
+
+test "that holds if the first record has more holders of one post than there are places" {
+  expect_only_corrections_are_blamed(3858603631346972817)
 }
 
 test "the generated councils reach every status, and promote deputies" {
