@@ -1,20 +1,7 @@
 # Notes
 
 ## Open questions
-SPEC.md is a short brief. These are the answers that the program gives today.
-
-1. **Does a member whose best-paid post misses the cap fall back to a lesser post?** No: they draw
-   "only their best-paid post", so they draw nothing. This can only arise if the scheme lists a
-   lower-paid post ahead of a better-paid one, and then a promotion can cost a member their pay.
-2. **Does a waived allowance free a capped place?** No. The post keeps its place.
-3. **From when is a deputy promoted?** From the first day that they covered, once the vacancy has
-   proved long, and not only from the day when it became long.
-4. **What does a party group change?** A post may be reserved for a group, and may need that group
-   to have a minimum size. A holder who doesn't qualify draws nothing for it, but the post isn't
-   vacant until their appointment ends.
-5. **What is a day worth?** A twelfth of the yearly allowance, divided by the days in that month, so
-   that whole months match a monthly payroll. Some schemes divide by the days in the year.
-6. **Is the basic allowance covered?** No, only responsibility allowances.
+None.
 
 ## Rules that must always hold
 1. No member draws two responsibility allowances for the same day, and the one that they draw is
@@ -27,6 +14,13 @@ SPEC.md is a short brief. These are the answers that the program gives today.
 7. A difference is only blamed on an appointment whose correction moved that member's pay that way.
 
 ## Other rules
+- Only responsibility allowances are covered, and not the basic allowance.
+- A member whose best-paid post misses the cap draws nothing, and doesn't fall back to a lesser post.
+- A waived allowance doesn't free a capped place. The post keeps it.
+- Once a vacancy has proved long, its deputy is promoted from the first day that they covered.
+- A post may be reserved for a party group, and may need that group to have a minimum size. A holder
+  who doesn't qualify draws nothing for it, but the post isn't vacant until their appointment ends.
+- A day is worth a twelfth of the yearly allowance, divided by the days in that month.
 - Of a member's two posts that pay the same, they draw the earlier in the scheme's order.
 - A post with no allowance takes no capped place.
 - A deputy who is promoted draws the vacant post's allowance at that post's place in the order, and

@@ -40,7 +40,7 @@ left out. `from` and `to` both include their day, and no `to` means that it hasn
 
 Once a statement is settled, add its lines to `payments`, and they won't be listed again. One file
 has one set of rates, so use a file for each period between changes to the scheme.
-[NOTES.md](NOTES.md) has the finer rules, and the questions that the brief left open.
+[NOTES.md](NOTES.md) has the finer rules, and any open questions.
 
 ## The library
 
