@@ -61,3 +61,105 @@ test "every kind of correction can be entered" with scenarios {
     expect printed.contains("A7: Flo Reid as Leader was recorded late, from 2026-06-01")
   })
 }
+
+fn end(id: Str, day: Str) -> Text {
+  `{"change": "redate", "id": "` + id + `", "to": "` + day + `"}`
+}
+
+fn reopen(id: Str) -> Text { `{"change": "redate", "id": "` + id + `", "to": null}` }
+
+fn add_flo_as_planning_chair(id: Str, from: Str) -> Text {
+  """
+    \{"change": "add", "id": "{id}", "member": "Flo Reid", "role": \{"post": "Planning Chair"},
+      "from": "{from}"}
+    """
+}
+
+// The lines of the statement's first table, for the example with only these corrections.
+fn lines_after(changes: [Text], more_payments: Str = "") -> List<Text> {
+  (before, rest) = example.cut_text(`"corrections": [`)
+  after = rest?.cut(']').1 else panic("the example has corrections")
+  input = "{before}\"corrections\": [{changes.join(", ")}]{after}".replace(
+    `"payments": [`,
+    `"payments": [` + more_payments,
+  )
+  run_command("statement -", input: input).stdout.cut_text("\n\n").0.lines()[1..].map(line => line)
+}
+
+test "an end that was taken away isn't blamed" with scenarios {
+  with_tool(() => {
+    expect lines_after([end("A4", "2026-04-30"), end("A3", "2026-04-30"), reopen("A4")]) == [
+      "Cy Okafor  2026-05             600.00  A3: Cy Okafor as Opposition Leader ended 2026-04-30",
+      "Cy Okafor  2026-06             600.00  A3: Cy Okafor as Opposition Leader ended 2026-04-30",
+      "Ed Novak   2026-05   300.00            A3: Cy Okafor as Opposition Leader ended 2026-04-30",
+      "Ed Novak   2026-06   300.00            A3: Cy Okafor as Opposition Leader ended 2026-04-30",
+    ]
+  })
+}
+
+test "an end that was corrected is given by its final date" with scenarios {
+  with_tool(() => {
+    expect lines_after([end("A1", "2026-05-15"), end("A1", "2026-05-31")]) == [
+      "Ann Price  2026-06            2,000.00  A1: Ann Price as Leader ended 2026-05-31",
+      "Bo Singh   2026-06  1,000.00            A1: Ann Price as Leader ended 2026-05-31",
+      "Ed Novak   2026-06    300.00            A1: Ann Price as Leader ended 2026-05-31",
+    ]
+  })
+}
+
+test "an appointment's corrections count in the place of the last" with scenarios {
+  changes = [end("A4", "2026-04-30"), end("A3", "2026-04-30"), end("A4", "2026-05-31")]
+  with_tool(() => {
+    expect lines_after(changes) == [
+      "Cy Okafor  2026-05             600.00  A3: Cy Okafor as Opposition Leader ended 2026-04-30",
+      "Cy Okafor  2026-06             600.00  A3: Cy Okafor as Opposition Leader ended 2026-04-30",
+      "Di Evans   2026-06             500.00  A4: Di Evans as Planning Chair ended 2026-05-31",
+      "Ed Novak   2026-05   300.00            A3: Cy Okafor as Opposition Leader ended 2026-04-30",
+      "Ed Novak   2026-06   300.00            A3: Cy Okafor as Opposition Leader ended 2026-04-30",
+      "Flo Reid   2026-06   100.00            A3: Cy Okafor as Opposition Leader ended 2026-04-30",
+    ]
+  })
+}
+
+test "an appointment that was added and then canceled isn't blamed" with scenarios {
+  changes: List<Text> = [
+    end("A4", "2026-05-31"),
+    add_flo_as_planning_chair("A7", "2026-05-20"),
+    add_flo_as_planning_chair("A8", "2026-06-01"),
+    `{"change": "cancel", "id": "A7"}`,
+  ]
+  with_tool(() => {
+    expect lines_after(changes) == [
+      "Di Evans  2026-06             500.00  A4: Di Evans as Planning Chair ended 2026-05-31",
+      "Flo Reid  2026-06   400.00            A8: Flo Reid as Planning Chair was recorded late, from 2026-06-01",
+    ]
+  })
+}
+
+test "an appointment that was added and then redated is given by its final first day"
+    with scenarios {
+  changes: List<Text> = [
+    end("A4", "2026-05-31"),
+    add_flo_as_planning_chair("A7", "2026-05-20"),
+    `{"change": "redate", "id": "A7", "from": "2026-06-01"}`,
+  ]
+  with_tool(() => {
+    expect lines_after(changes) == [
+      "Di Evans  2026-06             500.00  A4: Di Evans as Planning Chair ended 2026-05-31",
+      "Flo Reid  2026-06   400.00            A7: Flo Reid as Planning Chair was recorded late, from 2026-06-01",
+    ]
+  })
+}
+
+test "if payroll followed a mistaken correction, its undoing is blamed" with scenarios {
+  followed = """
+    \{"member": "Di Evans", "month": "2026-06", "amount": -500.00},
+    \{"member": "Ed Novak", "month": "2026-06", "amount": 300.00},
+    """
+  with_tool(() => {
+    expect lines_after([end("A4", "2026-05-31"), reopen("A4")], followed) == [
+      "Di Evans  2026-06   500.00            A4: Di Evans as Planning Chair hasn't ended",
+      "Ed Novak  2026-06             300.00  A4: Di Evans as Planning Chair hasn't ended",
+    ]
+  })
+}
