@@ -7,7 +7,7 @@ import ./council { Period, Post, Role, Scheme, Waiver }
 import ./money { Amount, Money }
 import ./places { Status }
 import ./schedule
-import ./statement { Account }
+import ./statement { Account, Corrected }
 
 // Day 0 is 21 January 2028. The period is days 0 to 49, so it has a leap February and two part
 // months.
@@ -253,11 +253,7 @@ fn expect_only_corrections_are_blamed(seed: u64) {
     for difference in account.months.flat_map(entry => entry.differences) {
       :correction(cause) = difference.cause else panic("a payment was blamed")
       expect cause.correction == sample.corrections[cause.number - 1]
-      expect cause.appointment.id == match cause.correction {
-        :add(added) => added.id
-        :redate(dates) => dates.id
-        :cancel(canceled) => canceled.id
-      }
+      expect cause.appointment.id == named_by(cause.correction)
     }
   }
 }
@@ -282,6 +278,203 @@ test "the generated councils reach every status, and promote deputies" {
     .map(spell => spell.place)
   expect Status.all.all(status => places.any(place => place.status == status))
   expect places.any(place => place.holding.is_acting and place.status == :paid)
+}
+
+// A council's entries, and its record before any correction and after each.
+data Story { sample: Council, versions: List<List<Appointment>> }
+
+fn entry_for(record: [Appointment], id: Str) -> Appointment? {
+  record.first_where(each => each.id == id)
+}
+
+fn with_entry(record: [Appointment], id: Str, entry: Appointment?) -> List<Appointment> {
+  kept = entry else return record.filter(each => each.id != id)
+  if entry_for(record, id) is none { return record + [kept] }
+  record.map(each => if each.id == id { kept } else { each })
+}
+
+fn named_by(correction: Correction) -> Text {
+  match correction {
+    :add(added) => added.id
+    :redate(dates) => dates.id
+    :cancel(canceled) => canceled.id
+  }
+}
+
+fn Story.latest(self) -> List<Appointment> { @versions[@versions.size - 1] }
+
+// The one correction that takes an appointment from `was` to `now`, giving just what differs.
+fn change_between(id: Str, was: Appointment?, now: Appointment?) -> Correction? {
+  if was == now { return none }
+  after = now else return :cancel(Cancellation { id })
+  before = was else return :add(after)
+  if (before.member, before.role) != (after.member, after.role) { return :add(after) }
+  :redate(NewDates {
+    id,
+    from: if before.from == after.from { none } else { after.from },
+    to: if before.to == after.to { none } else { some(after.to) },
+  })
+}
+
+// Enters whatever corrections make the appointment stand like this.
+fn Story.correct(edit self, id: Str, entry: Appointment?) {
+  was = entry_for(@latest(), id)
+  correction = change_between(id, was, entry) else return
+  if correction is :add(_) and was is not none { @correct(id, none) }
+  @sample.corrections.push(correction)
+  @versions.push(with_entry(@latest(), id, entry))
+}
+
+// A council whose clerk gets a few appointments wrong again and again, before putting them right.
+fn draw_second_thoughts(seed: u64) -> Story {
+  (drawn, truth) = draw_council(seed)
+  var rng = random.new(~seed)
+  var story = Story { sample: Council { ..drawn, corrections: [] }, versions: [drawn.appointments] }
+
+  var troubled = List<Appointment>()
+  for _ in 0..min(3, truth.size) {
+    actual = truth[rng.below(1 + rng.below(truth.size))]
+    troubled.push(
+      if rng.below(4) == 0 { Appointment { ..actual, id: "Y{actual.id}" } } else { actual }
+    )
+  }
+
+  var steps = List<(Text, Appointment?)>()
+  for correction in drawn.corrections {
+    steps.push((named_by(correction), entry_for(truth, named_by(correction))))
+  }
+
+  for actual in troubled {
+    for _ in 0..1 + rng.below(2) {
+      day = date(rng.below(60) - 10)
+      mistaken: Appointment? = match rng.below(6) {
+        0 => none
+        1 => Appointment { ..actual, member: pick(edit rng, members) }
+        2 => Appointment { ..actual, from: min(day, actual.to else day) }
+        3 => Appointment { ..actual, from: day, to: none }
+        else => Appointment { ..actual, to: max(day, actual.from) }
+      }
+
+      steps.push((actual.id, mistaken))
+    }
+
+    steps.push((actual.id, entry_for(truth, actual.id)))
+  }
+
+  rng.shuffle(edit steps)
+  for (id, entry) in steps { story.correct(id, entry) }
+  for (id, _) in steps { story.correct(id, entry_for(truth, id)) }
+
+  story
+}
+
+// Each month's payroll follows some version of the record, and some payments fit none.
+fn Story.pay(edit self, seed: u64, due_by_version: [Map<(Text, YearMonth), Int>]) {
+  var rng = random.new(seed / 2)
+  for month in @sample.period.months() {
+    followed = due_by_version[rng.below(1 + rng.below(due_by_version.size))]
+    for member in members {
+      pence = if rng.below(5) == 0 {
+        rng.below(40_000)
+      } else {
+        followed.get((member, month)) else 0
+      }
+
+      @sample.payments.push(Payment { member, month, amount: Money.units(pence) })
+    }
+  }
+}
+
+// The latest version that fits what was paid, or that comes closest.
+fn followed_version(paid: Int, due_by_version: [Int]) -> Int {
+  var followed = 0
+  for version, due in due_by_version {
+    if (due - paid).abs() <= (due_by_version[followed] - paid).abs() { followed = version }
+  }
+
+  followed
+}
+
+// Each appointment's corrections since this version as one, with what's due once it's made.
+fn merged_steps(story: Story, since: Int) -> List<(Corrected, Map<(Text, YearMonth), Int>)> {
+  ids = story.sample.corrections.map(named_by)
+  var steps = List<(Corrected, Map<(Text, YearMonth), Int>)>(), record = story.versions[since]
+  for at in since..ids.size {
+    if ids[at + 1..].has(ids[at]) { continue }
+    was = entry_for(story.versions[since], ids[at])
+    now = entry_for(story.latest(), ids[at])
+    correction = change_between(ids[at], was, now) else continue
+    appointment = now else was else panic("they differ")
+    record = with_entry(record, ids[at], now)
+    steps.push((Corrected { number: at + 1, correction, appointment }, dues(story.sample, record)))
+  }
+
+  steps
+}
+
+// How much of the gap in a month's pay is there by every one of these versions.
+fn lasting_gap(paid: Int, due_by_version: [Int]) -> Int {
+  gaps = due_by_version.map(due => due - paid)
+  if gaps.all(gap => gap > 0) or gaps.all(gap => gap < 0) {
+    gaps.min_by(gap => gap.abs()) else 0
+  } else {
+    0
+  }
+}
+
+// A line of a statement in pence, with no cause if it's put down to the payments.
+data Line { pence: Int, cause: Corrected? }
+
+fn lines_of(accounts: [Account], member: Str, month: YearMonth) -> List<Line> {
+  account = accounts.first_where(each => each.member == member) else panic("each member has one")
+  entry = account.months.first_where(each => each.month == month) else return []
+  entry.differences.map(difference => Line {
+    pence: difference.amount.units,
+    cause: if difference.cause is :correction(cause) { cause } else { none },
+  })
+}
+
+test "when corrections are corrected, each line is the one that the model gives" (seed: u64) {
+  set_time_limit(120s)
+  var story = draw_second_thoughts(seed)
+  due_by_version = story.versions.map(record => dues(story.sample, record))
+  story.pay(seed, due_by_version)
+  accounts = statement.reconcile(story.sample)
+  ids = story.sample.corrections.map(named_by)
+  var merged = Map<Int, List<(Corrected, Map<(Text, YearMonth), Int>)>>()
+  for Payment { member, month, amount } in story.sample.payments {
+    recorded = due_by_version.map(due => due.get((member, month)) else 0)
+    since = if Set.of(ids).size == ids.size { 0 } else { followed_version(amount.units, recorded) }
+    steps = merged.get_or_insert_by(since, () => merged_steps(story, since))
+    levels = [recorded[since]] + steps.map(((_, due)) => due.get((member, month)) else 0)
+    gaps = List.filled_by(levels.size, at => lasting_gap(amount.units, levels[at..]))
+    var expected = List<Line>()
+    for at, (cause, _) in steps {
+      expected.push(Line { pence: gaps[at + 1] - gaps[at], cause })
+    }
+
+    expected.push(Line { pence: gaps[0], cause: none })
+    expect lines_of(accounts, member, month) == expected.filter(line => line.pence != 0)
+  }
+}
+
+test "no appointment is blamed that stands as it did when payroll last agreed with the record" (
+  seed: u64,
+) {
+  set_time_limit(120s)
+  var story = draw_second_thoughts(seed)
+  due_by_version = story.versions.map(record => dues(story.sample, record))
+  story.pay(seed, due_by_version)
+  accounts = statement.reconcile(story.sample)
+  for Payment { member, month, amount } in story.sample.payments {
+    agreed =
+      due_by_version.find_last_where(due => (due.get((member, month)) else 0) == amount.units)
+    version = story.versions[agreed else continue]
+    for line in lines_of(accounts, member, month) {
+      id = line.cause?.appointment.id else panic("a payment that fits was blamed")
+      expect entry_for(version, id) != entry_for(story.latest(), id)
+    }
+  }
 }
 
 type Seat = Int where 0 <= it <= 3

@@ -54,6 +54,27 @@ spec fn honors_waivers(council: Council, member: Str, entry: MonthAccount) -> Bo
   }
 }
 
+// Whether all that the cause says about its appointment is so in this record.
+spec fn is_true_of(record: [Appointment], cause: Corrected) -> Bool {
+  named = cause.appointment
+  match cause.correction {
+    :add(added) => record.has(named) and added == named
+    :redate(dates) => {
+      record.has(named)
+        and dates.id == named.id
+        and (dates.from is none or dates.from == named.from)
+        and (dates.to is none or dates.to == some(named.to))
+    }
+    :cancel(canceled) => canceled.id == named.id and every each in record { each.id != named.id }
+  }
+}
+
+spec fn has_true_causes(record: [Appointment], entry: MonthAccount) -> Bool {
+  every difference in entry.differences {
+    if difference.cause is :correction(cause) { is_true_of(record, cause) }
+  }
+}
+
 // A month's rosters by each version of the record. `causes[i]` turned `versions[i]` into the next.
 data History { versions: List<List<Day>>, causes: List<Corrected> }
   where versions.size == causes.size + 1
@@ -131,6 +152,13 @@ pub fn reconcile(council: Council) -> List<Account> {
       every entry in account.months {
         settles(entry) and honors_waivers(council, account.member, entry)
       }
+    }
+  }
+
+  // Whatever a cause says about an appointment is true of the record after every correction.
+  claim if succeeds {
+    every account in result {
+      every entry in account.months { has_true_causes(corrections.corrected(council), entry) }
     }
   }
 
