@@ -1,7 +1,13 @@
 # Notes
 
 ## Open questions
-None.
+1. **If a payment fits no version of the record, should the part that's left be put down to an earlier
+   correction?** Say that 500.00 was overpaid after a resignation, and 400.00 has been recovered. The
+   final record comes closest, so by the rule of the closest version the last 100.00 has no correction
+   to blame, and reads "paid when no post was payable". But a statement in which no appointment is
+   corrected twice has to stay as it was, and that names the resignation. So today the closest version
+   is used only if some appointment in the file, anyone's, is corrected more than once. The amounts
+   are the same either way.
 
 ## Rules that must always hold
 1. No member draws two responsibility allowances for the same day, and the one that they draw is
@@ -12,6 +18,9 @@ None.
 5. A deputy is paid for a post only while it stands vacant, and only if the vacancy is long.
 6. Once the listed arrears and recoveries are settled, each member has had exactly what was due.
 7. A difference is only blamed on an appointment whose correction moved that member's pay that way.
+8. Whatever a cause says about an appointment is true of the record after every correction.
+9. A correction that was withdrawn before payroll acted on it is never blamed. README.md says how the
+   version that payroll acted on is told.
 
 ## Other rules
 - Only responsibility allowances are covered, and not the basic allowance.
@@ -32,8 +41,16 @@ None.
 - What a month earned and what was waived are each rounded to a penny, with a half going up. So
   twelve months may differ from the yearly allowance by a few pence.
 - Differences are by month. A member's arrears in one month and recovery in another are both listed.
-- A correction that a later one undid, or that payroll has caught up with, isn't listed as a cause.
-  Where it takes two corrections to change someone's pay, the later one is named.
+- A member's month looks only at the corrections since the version that its payment followed. All of
+  one appointment's count as one, in the place of the last, which takes it from that version to how it
+  finally stands. If that makes no difference to the month, the appointment isn't named.
+- A cause gives only final dates. Several corrections give those that ended up different, and a single
+  one gives those that it stated. An appointment that was added and then redated "was recorded late,
+  from" its final first day.
+- Where payroll followed a mistaken correction, its undoing is named ("hasn't ended", "was canceled").
+- An id that's canceled and added again is one appointment. If it's now for another member or role, it
+  "was recorded late".
+- Where it takes corrections to two appointments to change someone's pay, the later one is named.
 - A difference that no correction explains, such as a missed payment or one that ignored a waiver, is
   listed as "not paid as recorded", with the appointments that were payable that month.
 - A member who earned nothing and was paid nothing is left out of the printed statement.

@@ -42,6 +42,17 @@ Once a statement is settled, add its lines to `payments`, and they won't be list
 has one set of rates, so use a file for each period between changes to the scheme.
 [NOTES.md](NOTES.md) has the finer rules, and any open questions.
 
+## Which corrections are blamed
+
+A correction may itself be corrected. A member's month is put down to what has changed since the
+version of the record that its payment followed, and a cause gives only final dates.
+
+**Payments don't say which version they followed.** So the library takes the latest version that fits
+what the member was paid for that month, or that comes closest if none fits. If a mistaken correction
+happens to give that very amount, payroll is taken to have followed it, and its undoing may be named.
+This never affects what's owed. If no appointment is corrected more than once, the part of a payment
+that fits no version may also be put down to an earlier correction.
+
 ## The library
 
 Build a `Council` (src/council.stet), or read one with `council.from_json`. `statement.reconcile`

@@ -10,7 +10,28 @@ pub data Explanation { shares: List<Share>, unexplained: Money }
 // Whether `part` is in the same direction as `whole`, and no larger.
 pub spec fn is_part_of(part: Int, whole: Int) -> Bool { 0 <= part <= whole or whole <= part <= 0 }
 
-// `dues` is what was due by the first record, and then after each correction.
+// The position of the last of `dues` that equals what was paid, or that comes closest if none does.
+pub fn latest_closest(paid: Amount, dues: [Amount]) -> Int {
+  require dues.size > 0
+  claim 0 <= result < dues.size
+  spec best = (dues[result].units - paid.units).abs()
+  claim every i, due in dues {
+    if i <= result {
+      best <= (due.units - paid.units).abs()
+    } else {
+      best < (due.units - paid.units).abs()
+    }
+  }
+
+  var closest = 0
+  for at, due in dues {
+    if (due - paid).abs() <= (dues[closest] - paid).abs() { closest = at }
+  }
+
+  closest
+}
+
+// `dues` is what was due by one version of the record, and then after each correction to it.
 //
 // It walks back from the last version toward what was paid, and blames each correction whose
 // undoing comes closer than any so far. So a change that was later reversed isn't listed, and nor

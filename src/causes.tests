@@ -25,3 +25,10 @@ test "a payment that was wrong all along is unexplained" {
   expect explain(0, [100]) == blamed([], 100)
   expect explain(90, [100, 150]) == blamed([(0, 50)], 10)
 }
+
+test latest_closest {
+  100, [100, 300, 100, 250] => 2
+  100, [100, 0, 250]        => 0
+  100, [0, 120, 300]        => 1
+  100, [90, 110, 300]       => 1
+}

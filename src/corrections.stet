@@ -1,13 +1,20 @@
 // Applies what the clerk learned later to the appointments as they were first recorded.
-import ./council { Appointment, Correction, Council }
+import ./council { Appointment, Cancellation, Correction, Council, NewDates }
 import ./problems { Problem }
+
+// What one or more corrections did to an appointment.
+pub data Corrected {
+  number: Int,               // the last one's place in the council's list, from 1
+  correction: Correction,    // all of them as one
+  appointment: Appointment,  // as they left it, or as it was before them if they canceled it
+}
 
 fn position(appointments: [Appointment], id: Str) -> Int {
   appointments.find_where(each => each.id == id) else fail Problem.unknown(:appointment, id)
 }
 
 // Returns the appointment as the correction left it, or as it was if it's canceled.
-pub fn apply(edit appointments: List<Appointment>, correction: Correction) -> Appointment {
+fn apply(edit appointments: List<Appointment>, correction: Correction) -> Appointment {
   match correction {
     :add(added) => {
       if appointments.any(each => each.id == added.id) {
@@ -29,9 +36,122 @@ pub fn apply(edit appointments: List<Appointment>, correction: Correction) -> Ap
   }
 }
 
+// The appointments after the first `count` corrections.
+pub fn version(council: Council, count: Int) -> List<Appointment> {
+  var appointments = council.appointments
+  for correction in council.corrections[..count] { _ = apply(edit appointments, correction) }
+  appointments
+}
+
 // The appointments after every correction.
 pub fn corrected(council: Council) -> List<Appointment> {
-  var appointments = council.appointments
-  for correction in council.corrections { _ = apply(edit appointments, correction) }
-  appointments
+  version(council, council.corrections.size)
+}
+
+fn id_of(correction: Correction) -> Str {
+  match correction {
+    :add(added) => added.id
+    :redate(dates) => dates.id
+    :cancel(canceled) => canceled.id
+  }
+}
+
+// Whether the correction at this index is followed by another to the same appointment.
+fn is_superseded(council: Council, index: Int) -> Bool {
+  id = id_of(council.corrections[index])
+  council.corrections[index + 1..].any(later => id_of(later) == id)
+}
+
+// Whether any appointment is corrected more than once.
+pub fn has_repeats(council: Council) -> Bool {
+  Set.of(council.corrections.map(each => id_of(each))).size < council.corrections.size
+}
+
+// Each correction by itself, even if a later one withdrew it.
+pub fn as_entered(council: Council) -> List<Corrected> {
+  var appointments = council.appointments, entered = List<Corrected>()
+  for index, correction in council.corrections {
+    appointment = apply(edit appointments, correction)
+    entered.push(Corrected { number: index + 1, correction, appointment })
+  }
+
+  entered
+}
+
+// Whether all that the cause says about its appointment is so in this record.
+pub spec fn is_true_of(record: [Appointment], cause: Corrected) -> Bool {
+  named = cause.appointment
+  match cause.correction {
+    :add(added) => record.has(named) and added == named
+    :redate(dates) => {
+      record.has(named)
+        and dates.id == named.id
+        and (dates.from is none or dates.from == named.from)
+        and (dates.to is none or dates.to == some(named.to))
+    }
+    :cancel(canceled) => canceled.id == named.id and every each in record { each.id != named.id }
+  }
+}
+
+// The correction that takes an appointment from `was` to `now`. It gives the dates that differ, and
+// any that `stated` gives.
+fn redating(was: Appointment, now: Appointment, stated: NewDates?) -> Correction {
+  :redate(NewDates {
+    id: now.id,
+    from: if was.from != now.from or (stated is some(dates) and dates.from is not none) {
+      now.from
+    } else {
+      none
+    },
+    to: if was.to != now.to or (stated is some(dates) and dates.to is not none) {
+      some(now.to)
+    } else {
+      none
+    },
+  })
+}
+
+// Leaves out the first `count` corrections, and counts each appointment's others as one, in the
+// place of the last. An appointment that they leave as it was has none.
+pub fn merged_since(council: Council, count: Int) -> List<Corrected> {
+  claim if succeeds {
+    every cause in result { is_true_of(corrected(council), cause) }
+  }
+
+  start = version(council, count)
+  latest = corrected(council)
+  var merged = List<Corrected>()
+  for index in count..council.corrections.size {
+    if is_superseded(council, index) { continue }
+    last = council.corrections[index]
+    id = id_of(last)
+    is_only = council.corrections[count..index].all(earlier => id_of(earlier) != id)
+    stated: NewDates? = if is_only and last is :redate(dates) { dates } else { none }
+    before = start.first_where(each => each.id == id)
+    after = latest.first_where(each => each.id == id)
+    if before == after { continue }
+    correction: Correction = match (before, after) {
+      (_, none) => :cancel(Cancellation { id })
+      // An id that was canceled may have been used again, for another member or role.
+      (some(was), some(now)) if was.member == now.member and was.role == now.role => {
+        redating(was, now, stated)
+      }
+      (_, some(now)) => :add(now)
+    }
+
+    appointment = after else before else panic("the two differ")
+    merged.push(Corrected { number: index + 1, correction, appointment })
+  }
+
+  merged
+}
+
+// Makes the appointment stand as these corrections left it.
+pub fn Corrected.replay(self, edit appointments: List<Appointment>) {
+  at = appointments.find_where(each => each.id == @appointment.id) else {
+    appointments.push(@appointment)
+    return
+  }
+
+  if @correction is :cancel(_) { appointments.remove(at) } else { appointments[at] = @appointment }
 }

@@ -2,8 +2,8 @@
 import time { YearMonth }
 import ./causes { is_part_of }
 import ./checks
-import ./corrections
-import ./council { Appointment, Correction, Council }
+import ./corrections { is_true_of }
+import ./council { Appointment, Council }
 import ./holdings { Day, days_by }
 import ./money { Amount, Money }
 import ./pay { Pay, has_waived_all }
@@ -11,13 +11,9 @@ import ./payments { Payroll }
 
 pub type Cause = correction(Corrected) | payment(Mispaid)
 
-pub data Corrected {
-  number: Int,  // the correction's place in the council's list, from 1
-  correction: Correction,
-  appointment: Appointment,  // as the correction left it, or as it was if that canceled it
-}
+pub type Corrected = corrections.Corrected
 
-// The payments were wrong by every version of the record.
+// The payments were wrong in a way that no correction explains.
 pub data Mispaid {
   appointments: List<Text>,  // the ids of those that were payable in the month
 }
@@ -54,21 +50,6 @@ spec fn honors_waivers(council: Council, member: Str, entry: MonthAccount) -> Bo
   }
 }
 
-// Whether all that the cause says about its appointment is so in this record.
-spec fn is_true_of(record: [Appointment], cause: Corrected) -> Bool {
-  named = cause.appointment
-  match cause.correction {
-    :add(added) => record.has(named) and added == named
-    :redate(dates) => {
-      record.has(named)
-        and dates.id == named.id
-        and (dates.from is none or dates.from == named.from)
-        and (dates.to is none or dates.to == some(named.to))
-    }
-    :cancel(canceled) => canceled.id == named.id and every each in record { each.id != named.id }
-  }
-}
-
 spec fn has_true_causes(record: [Appointment], entry: MonthAccount) -> Bool {
   every difference in entry.differences {
     if difference.cause is :correction(cause) { is_true_of(record, cause) }
@@ -79,27 +60,47 @@ spec fn has_true_causes(record: [Appointment], entry: MonthAccount) -> Bool {
 data History { versions: List<List<Day>>, causes: List<Corrected> }
   where versions.size == causes.size + 1
 
-// Leaves out the corrections that make no difference to this month.
-fn history_of(council: Council, month: YearMonth) -> History {
+// Makes these changes to the record as it stood after `since` corrections. It leaves out those that
+// make no difference to this month.
+fn history_of(council: Council, month: YearMonth, since: Int, changes: [Corrected]) -> History {
   claim if succeeds {
     every days in result.versions {
       every day in days { council.period.days_of(month).has(day.date) }
     }
   }
 
+  claim if succeeds {
+    every cause in result.causes { changes.has(cause) }
+  }
+
   dates = council.period.days_of(month)
-  var appointments = council.appointments, causes = List<Corrected>()
+  var appointments = corrections.version(council, since), causes = List<Corrected>()
   var versions: List<List<Day>> = [days_by(council, appointments, dates)]
-  for index, correction in council.corrections {
-    appointment = corrections.apply(edit appointments, correction)
+  for change in changes {
+    change.replay(edit appointments)
     days = days_by(council, appointments, dates)
     if days != versions[versions.size - 1] {
       versions.push(days)
-      causes.push(Corrected { number: index + 1, correction, appointment })
+      causes.push(change)
     }
   }
 
   History { versions, causes }
+}
+
+// How many corrections the record had when the member was paid, given its history as it was
+// entered. Payments don't say, so this takes the latest version that comes closest to what was
+// paid.
+fn corrections_followed(
+  council: Council,
+  month: YearMonth,
+  entered: History,
+  member: Str,
+  paid: Amount,
+) -> Int {
+  dues = entered.versions.map(days => pay.month_pay(month, days, council.waivers, member).due())
+  next = entered.causes.get(causes.latest_closest(paid, dues)) else return council.corrections.size
+  next.number - 1
 }
 
 fn payable_appointments(days: [Day], member: Str) -> List<Text> {
@@ -164,11 +165,26 @@ pub fn reconcile(council: Council) -> List<Account> {
 
   checks.check_entries(council)
   payroll = Payroll.of(council)
+
+  // If no correction was corrected, none can be out of date, and so all of them are looked at.
+  has_repeats = corrections.has_repeats(council)
   var accounts = council.members.map(member => Account { member, months: [] })
   for month in council.period.months() {
-    history = history_of(council, month)
+    entered: History? = if has_repeats {
+      history_of(council, month, 0, corrections.as_entered(council))
+    } else {
+      none
+    }
+
+    var histories = Map<Int, History>()  // by how many corrections they leave out
     for edit account in accounts {
       paid = payroll.paid(account.member, month)
+      since =
+        entered.map(each => corrections_followed(council, month, each, account.member, paid)) else 0
+      history = histories.get_or_insert_by(
+        since,
+        () => history_of(council, month, since, corrections.merged_since(council, since)),
+      )
       entry = month_account(council, month, history, account.member, paid)
       if entry.pay.earned > 0 or paid > 0 { account.months.push(entry) }
     }

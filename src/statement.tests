@@ -1,4 +1,4 @@
-import ./council { Cancellation, GroupRule }
+import ./council { Cancellation, Correction, GroupRule }
 import ./problems { Problem }
 import ./samples { appointed, date, ended, full_council, joined, payment, started, waiver }
 
@@ -66,8 +66,33 @@ test "a changed party group is the cause of what it costs others" {
 }
 
 test "a month's difference may have several causes" {
+  sample = paid_council([started("C", "2026-04-04"), ended("B", "2026-04-24")])
+  expect differences(sample).last_items(3)
+    == ["Di 2026-04 30.00 C", "Di 2026-04 60.00 B", "Di 2026-05 300.00 B"]
+}
+
+test "one appointment's corrections are one cause" {
   sample = paid_council([started("C", "2026-04-04"), ended("C", "2026-04-24")])
-  expect differences(sample).first_items(2) == ["Cy 2026-04 -50.00 C", "Cy 2026-04 -100.00 C"]
+  expect differences(sample).first_items(2) == ["Cy 2026-04 -150.00 C", "Cy 2026-05 -500.00 C"]
+}
+
+test "if no version fits a payment, only the corrections since the closest are blamed" {
+  var sample = paid_council([ended("C", "2026-04-24"), ended("C", "2026-04-18")])
+  sample.payments.push(payment("Cy", "2026-04", -90))
+  expect differences(sample).first_items(2)
+    == ["Cy 2026-04 -100.00 C", "Cy 2026-04 -10.00 mispaid(C)"]
+}
+
+test "what's left of a recovery keeps its cause if no appointment is corrected twice" {
+  var sample = paid_council([ended("C", "2026-04-30")])
+  sample.payments.push(payment("Cy", "2026-05", -400))
+  expect differences(sample) == ["Cy 2026-05 -100.00 C", "Di 2026-05 300.00 C"]
+}
+
+test "a small underpayment isn't put down to a correction that was withdrawn" {
+  var sample = paid_council([started("C", "2026-05-01"), started("C", "2025-05-20")])
+  sample.payments.push(payment("Cy", "2026-04", -10))
+  expect differences(sample) == ["Cy 2026-04 10.00 mispaid(C)"]
 }
 
 test "waived money doesn't come back when a place is refilled or a deputy is promoted" {
