@@ -62,9 +62,14 @@ fn is_superseded(council: Council, index: Int) -> Bool {
   council.corrections[index + 1..].any(later => id_of(later) == id)
 }
 
-// Whether any appointment is corrected more than once.
-pub fn has_repeats(council: Council) -> Bool {
-  Set.of(council.corrections.map(each => id_of(each))).size < council.corrections.size
+// The places in the council's list, from 1, of the corrections that were themselves corrected.
+pub fn superseded(council: Council) -> List<Int> {
+  var numbers = List<Int>()
+  for index in 0..council.corrections.size {
+    if is_superseded(council, index) { numbers.push(index + 1) }
+  }
+
+  numbers
 }
 
 // Each correction by itself, even if a later one withdrew it.

@@ -112,10 +112,12 @@ fn payable_appointments(days: [Day], member: Str) -> List<Text> {
   ids
 }
 
+// The first `since` corrections aren't blamed.
 fn month_account(
   council: Council,
   month: YearMonth,
   history: History,
+  since: Int,
   member: Str,
   paid: Amount,
 ) -> MonthAccount {
@@ -126,11 +128,12 @@ fn month_account(
     result.pay.due() == 0
   }
 
-  pays = history.versions.map(days => pay.month_pay(month, days, council.waivers, member))
+  first = history.causes.count(cause => cause.number <= since)
+  pays = history.versions[first..].map(days => pay.month_pay(month, days, council.waivers, member))
   explanation = causes.explain(paid, pays.map(each => each.due()))
   var differences = explanation.shares.map(share => Difference {
     amount: share.amount,
-    cause: :correction(history.causes[share.step]),
+    cause: :correction(history.causes[first + share.step]),
   })
 
   latest = history.causes.size
@@ -142,7 +145,7 @@ fn month_account(
     })
   }
 
-  MonthAccount { month, pay: pays[latest], paid, differences }
+  MonthAccount { month, pay: pays[latest - first], paid, differences }
 }
 
 // Returns an account for each member, in the order of the council's list. It fails with a Problem
@@ -166,26 +169,31 @@ pub fn reconcile(council: Council) -> List<Account> {
   checks.check_entries(council)
   payroll = Payroll.of(council)
 
-  // If no correction was corrected, none can be out of date, and so all of them are looked at.
-  has_repeats = corrections.has_repeats(council)
+  superseded = corrections.superseded(council)
   var accounts = council.members.map(member => Account { member, months: [] })
   for month in council.period.months() {
-    entered: History? = if has_repeats {
-      history_of(council, month, 0, corrections.as_entered(council))
-    } else {
+    // If no correction was corrected, none can be out of date, and so all of them are looked at.
+    entered: History? = if superseded.is_empty() {
       none
+    } else {
+      history_of(council, month, 0, corrections.as_entered(council))
     }
 
-    var histories = Map<Int, History>()  // by how many corrections they leave out
+    var histories = Map<Int, History>()  // by how many corrections they start after
     for edit account in accounts {
       paid = payroll.paid(account.member, month)
       since =
         entered.map(each => corrections_followed(council, month, each, account.member, paid)) else 0
+
+      // Merging from further back gives the same later steps, unless that takes in a superseded
+      // correction. So members can share a history, which is slow to work out.
+      start = superseded.last_where(number => number <= since) else 0
       history = histories.get_or_insert_by(
-        since,
-        () => history_of(council, month, since, corrections.merged_since(council, since)),
+        start,
+        () => history_of(council, month, start, corrections.merged_since(council, start)),
       )
-      entry = month_account(council, month, history, account.member, paid)
+
+      entry = month_account(council, month, history, since, account.member, paid)
       if entry.pay.earned > 0 or paid > 0 { account.months.push(entry) }
     }
   }

@@ -34,5 +34,13 @@ BEGIN {
 [ "$(grep -c ' ended ' out)" = $((4 * 6 * (20 + 15))) ]
 if grep -q 'not paid as recorded' out; then exit 1; fi
 
+# The statement is the same if ten of those ends were first entered wrongly.
+awk '{ print } /"corrections"/ {
+  for (p = 20; p < 30; p++)
+    printf "{\"change\": \"redate\", \"id\": \"2024/%d\", \"to\": \"2024-03-31\"},\n", p
+}' council.json > twice.json
+"$PROGRAM" statement twice.json > again
+diff out again
+
 "$PROGRAM" schedule council.json > out
 [ "$(grep -c -- '-07-01 .* payable$' out)" = $((4 * 15)) ]
