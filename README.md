@@ -81,9 +81,15 @@ Proved, for every call that returns:
   waived, even under partial waivers. That the statement uses the corrected posts is only tested.
 - A month's differences add up to exactly what's due less what was paid, and all go the same way.
 - Given what was due before and after each correction, none is blamed for more than it moved that
-  member's pay, or in the other direction. Naming its appointment is only tested.
+  member's pay, or in the other direction.
+- In the library's accounts, a cause that names a correction is true of the record after every
+  correction: it has the dates that are given, and a canceled appointment isn't in it.
+- Given what each version made due, the one that's picked is the latest that comes closest to what was
+  paid. Choosing the appointment to name from there, and so never blaming a withdrawn correction, is
+  only tested.
 
 Only tested: promoting deputies, party groups, applying corrections, adding up payments and totals,
-refusing bad entries, reading JSON and the printed reports. The schedule and the money are compared
-with a plain day-by-day model on generated councils. Arithmetic is checked at run time where it isn't
-proved to fit. A four-year term with 120 members, 60 posts and 100 corrections takes about a second.
+refusing bad entries, reading JSON and the printed reports. The schedule, the money and the causes are
+compared with a plain day-by-day model on generated councils. Arithmetic is checked at run time where
+it isn't proved to fit. A four-year term with 120 members, 60 posts and 100 corrections takes about a
+second, or about eight if every one of those is corrected again.

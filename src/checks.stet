@@ -61,6 +61,8 @@ fn check_no_clashes(appointments: [Appointment]) {
 }
 
 pub fn check_entries(council: Council) {
+  claim if succeeds { corrections.corrected(council) succeeds }
+
   check_scheme(council.scheme)
   check_distinct(:member, council.members)
   check_distinct(:appointment, council.appointments.map(appointment => appointment.id))

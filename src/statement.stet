@@ -60,15 +60,16 @@ spec fn has_true_causes(record: [Appointment], entry: MonthAccount) -> Bool {
 data History { versions: List<List<Day>>, causes: List<Corrected> }
   where versions.size == causes.size + 1
 
+spec fn is_of_month(council: Council, month: YearMonth, history: History) -> Bool {
+  every days in history.versions {
+    every day in days { council.period.days_of(month).has(day.date) }
+  }
+}
+
 // Makes these changes to the record as it stood after `since` corrections. It leaves out those that
 // make no difference to this month.
 fn history_of(council: Council, month: YearMonth, since: Int, changes: [Corrected]) -> History {
-  claim if succeeds {
-    every days in result.versions {
-      every day in days { council.period.days_of(month).has(day.date) }
-    }
-  }
-
+  claim if succeeds { is_of_month(council, month, result) }
   claim if succeeds {
     every cause in result.causes { changes.has(cause) }
   }
@@ -128,6 +129,10 @@ fn month_account(
     result.pay.due() == 0
   }
 
+  claim every difference in result.differences {
+    if difference.cause is :correction(cause) { history.causes.has(cause) }
+  }
+
   first = history.causes.count(cause => cause.number <= since)
   pays = history.versions[first..].map(days => pay.month_pay(month, days, council.waivers, member))
   explanation = causes.explain(paid, pays.map(each => each.due()))
@@ -146,6 +151,57 @@ fn month_account(
   }
 
   MonthAccount { month, pay: pays[latest - first], paid, differences }
+}
+
+// Each member's account for this month, in the order of the council's list.
+fn month_accounts(council: Council, month: YearMonth, payroll: Payroll) -> List<MonthAccount> {
+  proved require corrections.corrected(council) succeeds
+  claim if succeeds {
+    result.size == council.members.size and every i, entry in result {
+      settles(entry)
+        and honors_waivers(council, council.members[i], entry)
+        and has_true_causes(corrections.corrected(council), entry)
+    }
+  }
+
+  // If no correction was corrected, none can be out of date, and so all of them are looked at.
+  superseded = corrections.superseded(council)
+  entered: History? = if superseded.is_empty() {
+    none
+  } else {
+    history_of(council, month, 0, corrections.as_entered(council))
+  }
+
+  var entries = List<MonthAccount>()
+  var histories = Map<Int, History>()  // by how many corrections they start after
+  for at, member in council.members {
+    invariant every _, history in histories {
+      is_of_month(council, month, history)
+        and every cause in history.causes { is_true_of(corrections.corrected(council), cause) }
+    }
+
+    invariant entries.size == at
+    invariant every i, entry in entries {
+      settles(entry)
+        and honors_waivers(council, council.members[i], entry)
+        and has_true_causes(corrections.corrected(council), entry)
+    }
+
+    paid = payroll.paid(member, month)
+    since = entered.map(each => corrections_followed(council, month, each, member, paid)) else 0
+
+    // Merging from further back gives the same later steps, unless that takes in a superseded
+    // correction. So members can share a history, which is slow to work out.
+    start = superseded.last_where(number => number <= since) else 0
+    history = histories.get_or_insert_by(
+      start,
+      () => history_of(council, month, start, corrections.merged_since(council, start)),
+    )
+
+    entries.push(month_account(council, month, history, since, member, paid))
+  }
+
+  entries
 }
 
 // Returns an account for each member, in the order of the council's list. It fails with a Problem
@@ -168,33 +224,21 @@ pub fn reconcile(council: Council) -> List<Account> {
 
   checks.check_entries(council)
   payroll = Payroll.of(council)
-
-  superseded = corrections.superseded(council)
   var accounts = council.members.map(member => Account { member, months: [] })
   for month in council.period.months() {
-    // If no correction was corrected, none can be out of date, and so all of them are looked at.
-    entered: History? = if superseded.is_empty() {
-      none
-    } else {
-      history_of(council, month, 0, corrections.as_entered(council))
+    invariant every account in accounts {
+      every entry in account.months {
+        settles(entry)
+          and honors_waivers(council, account.member, entry)
+          and has_true_causes(corrections.corrected(council), entry)
+      }
     }
 
-    var histories = Map<Int, History>()  // by how many corrections they start after
-    for edit account in accounts {
-      paid = payroll.paid(account.member, month)
-      since =
-        entered.map(each => corrections_followed(council, month, each, account.member, paid)) else 0
+    invariant accounts.size == council.members.size
+    invariant every i, account in accounts { account.member == council.members[i] }
 
-      // Merging from further back gives the same later steps, unless that takes in a superseded
-      // correction. So members can share a history, which is slow to work out.
-      start = superseded.last_where(number => number <= since) else 0
-      history = histories.get_or_insert_by(
-        start,
-        () => history_of(council, month, start, corrections.merged_since(council, start)),
-      )
-
-      entry = month_account(council, month, history, since, account.member, paid)
-      if entry.pay.earned > 0 or paid > 0 { account.months.push(entry) }
+    for at, entry in month_accounts(council, month, payroll) {
+      if entry.pay.earned > 0 or entry.paid > 0 { accounts[at].months.push(entry) }
     }
   }
 
