@@ -82,8 +82,9 @@ Proved, for every call that returns:
 - A month's differences add up to exactly what's due less what was paid, and all go the same way.
 - Given what was due before and after each correction, none is blamed for more than it moved that
   member's pay, or in the other direction.
-- In the library's accounts, a cause that names a correction is true of the record after every
-  correction: it has the dates that are given, and a canceled appointment isn't in it.
+- A cause that names a correction is true of the record after every correction: its member, role and
+  dates are the final ones, or the appointment that it calls canceled is gone. Its printed wording is
+  only tested.
 - Given what each version made due, the one that's picked is the latest that comes closest to what was
   paid. Choosing the appointment to name from there, and so never blaming a withdrawn correction, is
   only tested.
