@@ -2,7 +2,7 @@
 import time { Date, epoch_day }
 import ./council { Appointment, Council, Period, Post }
 import ./money { Amount }
-import ./places { Holding, Roster }
+import ./places { Holding, Place, Roster, places_of }
 
 // Whether the appointment includes the day with this number.
 pub spec fn is_in_force(appointment: Appointment, day: Int) -> Bool {
@@ -46,6 +46,69 @@ pub spec fn is_long_vacant(council: Council, record: [Appointment], post: Str, d
 
 pub spec fn is_in_period(period: Period, date: Date) -> Bool {
   epoch_day(period.from) <= epoch_day(date) <= epoch_day(period.to)
+}
+
+spec fn is_in_group(appointment: Appointment, group: Str, day: Int) -> Bool {
+  appointment.role is :group(name) and name == group and is_in_force(appointment, day)
+}
+
+spec fn members_of(record: [Appointment], group: Str, day: Int) -> SpecSet<Text> {
+  claim every member: Text {
+    result.has(member)
+      == any each in record { each.member == member and is_in_group(each, group, day) }
+  }
+
+  last = record.last() else return SpecSet<Text>()
+  others = members_of(record[..record.size - 1], group, day)
+  if is_in_group(last, group, day) { others.with_key(last.member) } else { others }
+}
+
+spec fn qualifies(record: [Appointment], post: Post, member: Text, day: Int) -> Bool {
+  rule = post.reserved_for else return true
+  group = members_of(record, rule.group, day)
+  group.has(member) and group.size() >= rule.min_size
+}
+
+spec fn is_covered(council: Council, record: [Appointment], post: Post, day: Int) -> Bool {
+  post.deputy is not none and is_long_vacant(council, record, post.name, day)
+}
+
+spec fn holding_of(
+  council: Council,
+  record: [Appointment],
+  post: Post,
+  holder: Appointment,
+  day: Int,
+) -> Holding {
+  Holding {
+    member: holder.member,
+    post: post.name,
+    appointment: holder.id,
+    allowance: post.allowance,
+    is_acting: is_covered(council, record, post, day),
+    is_eligible: qualifies(record, post, holder.member, day),
+  }
+}
+
+spec fn holders_of(record: [Appointment], post: Str, day: Int) -> [Appointment] {
+  record.filter(each => holds(each, post, day))
+}
+
+// A post is filled by its holder, or in a long vacancy by its deputy.
+spec fn holdings_of(council: Council, record: [Appointment], post: Post, day: Int) -> [Holding] {
+  filled_from = if is_covered(council, record, post, day) {
+    post.deputy else post.name
+  } else {
+    post.name
+  }
+
+  holders_of(record, filled_from, day).map(holder => holding_of(council, record, post, holder, day))
+}
+
+// What the rules make of a day, by this record. Its posts compete in the scheme's order.
+pub spec fn places_on(council: Council, record: [Appointment], day: Int) -> [Place] {
+  holdings = council.scheme.posts.flat_map(post => holdings_of(council, record, post, day))
+  places_of(holdings, council.scheme.cap)
 }
 
 // A run of days in which nobody holds a post, as day numbers.
@@ -118,9 +181,16 @@ fn acting_deputy(council: Council, appointments: [Appointment], post: Post, day:
 
 // Whether this member meets the post's rule about party groups on this day.
 fn is_eligible(appointments: [Appointment], post: Post, member: Str, day: Date) -> Bool {
+  claim result == qualifies(appointments, post, member, epoch_day(day))
+
   rule = post.reserved_for else return true
   var group = Set<Str>()
-  for appointment in appointments {
+  for at, appointment in appointments {
+    spec so_far = members_of(appointments[..at], rule.group, epoch_day(day))
+
+    invariant group.size == so_far.size()
+      and every name: Text { group.has(name) == so_far.has(name) }
+
     if appointment.covers(day) and appointment.is_to_group(rule.group) {
       group.add(appointment.member)
     }
@@ -131,6 +201,12 @@ fn is_eligible(appointments: [Appointment], post: Post, member: Str, day: Date) 
 
 // The posts that are held or covered on this day, in the scheme's order.
 fn holdings_on(council: Council, appointments: [Appointment], day: Date) -> List<Holding> {
+  claim if is_in_period(council.period, day) {
+    result == council.scheme.posts.flat_map(
+      post => holdings_of(council, appointments, post, epoch_day(day))
+    )
+  }
+
   // Nobody acts in a post that somebody holds.
   claim every holding in result {
     if holding.is_acting {
@@ -146,10 +222,23 @@ fn holdings_on(council: Council, appointments: [Appointment], day: Date) -> List
   }
 
   var holdings = List<Holding>()
-  for post in council.scheme.posts {
+  for at, post in council.scheme.posts {
+    invariant if is_in_period(council.period, day) {
+      holdings == council.scheme.posts[..at].flat_map(
+        each => holdings_of(council, appointments, each, epoch_day(day))
+      )
+    }
+
+    spec earlier = holdings
     deputy = acting_deputy(council, appointments, post, day)
     filled_from = deputy else post.name
-    for appointment in appointments {
+    for seen, appointment in appointments {
+      invariant if is_in_period(council.period, day) {
+        holdings
+          == earlier + holders_of(appointments[..seen], filled_from, epoch_day(day))
+            .map(holder => holding_of(council, appointments, post, holder, epoch_day(day)))
+      }
+
       if not (appointment.is_to_post(filled_from) and appointment.covers(day)) { continue }
       holdings.push(Holding {
         member: appointment.member,
@@ -168,6 +257,9 @@ fn holdings_on(council: Council, appointments: [Appointment], day: Date) -> List
 // Who holds what on this day, and who is paid, if these are the council's appointments.
 fn roster_on(council: Council, appointments: [Appointment], day: Date) -> Roster {
   claim result.cap == council.scheme.cap
+  claim if is_in_period(council.period, day) {
+    result.places == places_on(council, appointments, epoch_day(day))
+  }
 
   places.fill_places(holdings_on(council, appointments, day), council.scheme.cap)
 }

@@ -57,10 +57,41 @@ spec fn is_candidate(holdings: [Holding], at: Int) -> Bool {
   }
 }
 
+spec fn candidates_before(holdings: [Holding], at: Int) -> Int {
+  range_list(0, at).count(i => is_candidate(holdings, i))
+}
+
+// The first `cap` candidates are paid.
+spec fn status_of(holdings: [Holding], cap: Int, at: Int) -> Status {
+  require 0 <= at < holdings.size
+
+  if is_candidate(holdings, at) {
+    if candidates_before(holdings, at) < cap { :paid } else { :outside_cap }
+  } else if holdings[at].allowance == 0 {
+    :no_allowance
+  } else if holdings[at].is_eligible {
+    :has_other_post
+  } else {
+    :not_eligible
+  }
+}
+
+// Each of these holdings with its status.
+pub spec fn places_of(holdings: [Holding], cap: Int) -> [Place] {
+  claim result.size == holdings.size
+  claim every i, place in result {
+    place.holding == holdings[i] and place.status == status_of(holdings, cap, i)
+  }
+
+  range_list(0, holdings.size)
+    .map(i => Place { holding: holdings[i], status: status_of(holdings, cap, i) })
+}
+
 // Gives the capped places to the members' best-paid posts. `holdings` is in the scheme's order.
 pub fn fill_places(holdings: [Holding], cap: Size) -> Roster {
   claim result.cap == cap and result.places.size == holdings.size
   claim every i in 0..holdings.size { result.places[i].holding == holdings[i] }
+  claim result.places == places_of(holdings, cap)
 
   // Each member's best-paid post is either paid or waiting for a place, and no other post is.
   claim every i in 0..holdings.size {
@@ -78,6 +109,8 @@ pub fn fill_places(holdings: [Holding], cap: Size) -> Roster {
   var places = List<Place>(), free = cap
   for at, holding in holdings {
     invariant places.size == at and places.count(place => place.status == :paid) == cap - free
+    invariant cap - free == min(cap, candidates_before(holdings, at))
+    invariant every i, place in places { place.status == status_of(holdings, cap, i) }
 
     status: Status = if holding.allowance == 0 {
       :no_allowance
