@@ -1,4 +1,6 @@
 // Works out who holds which post on a day.
+part proofs/holdings
+
 import time { Date, epoch_day }
 import ./council { Appointment, Council, Period, Post }
 import ./money { Amount }
@@ -269,6 +271,18 @@ pub data Day { date: Date, roster: Frozen<Roster> }
 // The yearly allowance of the one post that this member is paid for on the day.
 pub fn Day.allowance(self, member: Str) -> Amount { @roster.paid_post(member)?.allowance else 0 }
 
+// Whether these are the rosters that the rules give for these dates, by this record.
+pub spec fn are_days_by(
+  council: Council,
+  record: [Appointment],
+  dates: [Date],
+  days: [Day],
+) -> Bool {
+  days.size == dates.size and every i, day in days {
+    day.date == dates[i] and day.roster.places == places_on(council, record, epoch_day(dates[i]))
+  }
+}
+
 // The roster for each of these dates.
 pub fn days_by(council: Council, appointments: [Appointment], dates: [Date]) -> List<Day> {
   claim result.size == dates.size
@@ -276,10 +290,19 @@ pub fn days_by(council: Council, appointments: [Appointment], dates: [Date]) -> 
     day.date == dates[i] and day.roster.cap == council.scheme.cap
   }
 
+  claim if every date in dates { is_in_period(council.period, date) } {
+    are_days_by(council, appointments, dates, result)
+  }
+
   var days = List<Day>()
-  for date in dates {
+  for at, date in dates {
+    invariant if every each in dates { is_in_period(council.period, each) } {
+      are_days_by(council, appointments, dates[..at], days)
+    }
+
     // A vacancy is long or short as a whole, so only a start or an end can change the roster.
     roster = if days.last() is some(previous) and is_unchanged(appointments, previous.date, date) {
+      proof quiet_day_keeps_places(council, appointments, epoch_day(previous.date))
       previous.roster
     } else {
       Frozen.of(roster_on(council, appointments, date))
@@ -293,6 +316,10 @@ pub fn days_by(council: Council, appointments: [Appointment], dates: [Date]) -> 
 
 // Whether `date` is the day after `previous`, with the same appointments in force.
 fn is_unchanged(appointments: [Appointment], previous: Date, date: Date) -> Bool {
+  claim if result {
+    epoch_day(date) == epoch_day(previous) + 1 and is_quiet_after(appointments, epoch_day(previous))
+  }
+
   time.days_between(previous, date) == 1
     and appointments.all(each => each.from != date and each.to != previous)
 }
