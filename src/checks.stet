@@ -1,14 +1,47 @@
 // Refuses entries that are misspelled or that contradict each other, since any answer worked out
 // from them would pay the wrong people.
+import time { epoch_day }
 import unicode
-import ./corrections
+import ./corrections { final_record, has_unique_ids }
+import ./holdings { is_in_force }
 import ./council { Appointment, Council, Scheme }
 import ./problems { Kind, Problem }
 
+pub spec fn are_distinct(names: [Text]) -> Bool {
+  every j in 0..names.size {
+    every i in 0..j { names[i] != names[j] }
+  }
+}
+
+spec fn are_exclusive(first: Appointment, second: Appointment) -> Bool {
+  match (first.role, second.role) {
+    (:post(one), :post(other)) => one == other
+    (:group(_), :group(_)) => first.member == second.member
+    else => false
+  }
+}
+
+// On no day has a post two holders, or a member two groups.
+pub spec fn has_no_clashes(record: [Appointment]) -> Bool {
+  every j in 0..record.size {
+    every i in 0..j { are_apart(record[i], record[j]) }
+  }
+}
+
+spec fn are_apart(first: Appointment, second: Appointment) -> Bool {
+  not are_exclusive(first, second)
+    or every day: Int { not (is_in_force(first, day) and is_in_force(second, day)) }
+}
+
 // Names that differ only in case or outer spaces are one name, or a member could draw under both.
 fn check_distinct(kind: Kind, names: [Text]) {
+  claim if succeeds { are_distinct(names) }
+
   var seen = Set<Text>()
-  for name in names {
+  for at, name in names {
+    invariant are_distinct(names[..at])
+    invariant every earlier in names[..at] { seen.has(unicode.name_key(earlier)) }
+
     if not seen.add(unicode.name_key(name)) { fail Problem.listed_twice(kind, name) }
   }
 }
@@ -43,10 +76,18 @@ fn check_appointment(council: Council, appointment: Appointment) {
 
 // A post has one holder at a time, and a member has one group.
 fn check_no_clashes(appointments: [Appointment]) {
+  claim succeeds == has_no_clashes(appointments)
+
   for at, second in appointments {
-    for first in appointments[..at] {
+    invariant has_no_clashes(appointments[..at])
+
+    for seen, first in appointments[..at] {
+      invariant every i in 0..seen { are_apart(appointments[i], second) }
+
       day = max(first.from, second.from)
       if not (first.covers(day) and second.covers(day)) { continue }
+      prove is_in_force(first, epoch_day(day)) and is_in_force(second, epoch_day(day))
+      prove are_apart(appointments[seen], appointments[at]) == not are_exclusive(first, second)
       match (first.role, second.role) {
         (:post(one), :post(other)) if one == other => {
           fail Problem.two_holders(first.id, second.id, day)
@@ -61,7 +102,14 @@ fn check_no_clashes(appointments: [Appointment]) {
 }
 
 pub fn check_entries(council: Council) {
-  claim if succeeds { corrections.corrected(council) succeeds }
+  claim if succeeds {
+    are_distinct(council.members) and has_unique_ids(council.appointments)
+  }
+
+  claim if succeeds { has_no_clashes(final_record(council)) }
+  claim if succeeds {
+    every each in final_record(council) { council.members.has(each.member) }
+  }
 
   check_scheme(council.scheme)
   check_distinct(:member, council.members)
@@ -72,6 +120,8 @@ pub fn check_entries(council: Council) {
   }
 
   for waiver in council.waivers { check_listed(:member, council.members, waiver.member) }
+
+  proof corrections.members_stay_listed(council, council.corrections.size)
 
   // Earlier versions of the record may clash, since that's what some corrections are there to mend.
   check_no_clashes(corrections.corrected(council))

@@ -1,4 +1,6 @@
 // Applies what the clerk learned later to the appointments as they were first recorded.
+part proofs/corrections
+
 import ./council { Appointment, Cancellation, Correction, Council, NewDates }
 import ./problems { Problem }
 
@@ -9,12 +11,58 @@ pub data Corrected {
   appointment: Appointment,  // as they left it, or as it was before them if they canceled it
 }
 
+spec fn redated(appointment: Appointment, dates: NewDates) -> Appointment {
+  from = dates.from else appointment.from
+  to = if dates.to is some(new_end) { new_end } else { appointment.to }
+  if from <= (to else from) { Appointment { ..appointment, from, to } } else { appointment }
+}
+
+// The record after one correction. The code refuses one that can't apply.
+spec fn applied(record: [Appointment], correction: Correction) -> [Appointment] {
+  match correction {
+    :add(added) => if place_of(record, added.id) is none { record + [added] } else { record }
+    :redate(dates) => {
+      at = place_of(record, dates.id) else return record
+      record.with_item_at(at, redated(record[at], dates))
+    }
+    :cancel(canceled) => {
+      at = place_of(record, canceled.id) else return record
+      record.without(at)
+    }
+  }
+}
+
+spec fn place_of(record: [Appointment], id: Str) -> Int? {
+  record.find_where(each => each.id == id)
+}
+
+// The record after the first `count` corrections.
+pub spec fn record_after(council: Council, count: Int) -> [Appointment] {
+  decreases max(count, 0)
+
+  last = council.corrections.get(count - 1) else return council.appointments
+  applied(record_after(council, count - 1), last)
+}
+
+// The record after every correction.
+pub spec fn final_record(council: Council) -> [Appointment] {
+  record_after(council, council.corrections.size)
+}
+
+pub spec fn has_unique_ids(record: [Appointment]) -> Bool {
+  every j in 0..record.size {
+    every i in 0..j { record[i].id != record[j].id }
+  }
+}
+
 fn position(appointments: [Appointment], id: Str) -> Int {
   appointments.find_where(each => each.id == id) else fail Problem.unknown(:appointment, id)
 }
 
 // Returns the appointment as the correction left it, or as it was if it's canceled.
 fn apply(edit appointments: List<Appointment>, correction: Correction) -> Appointment {
+  claim if succeeds { appointments == applied(old appointments, correction) }
+
   match correction {
     :add(added) => {
       if appointments.any(each => each.id == added.id) {
@@ -38,13 +86,22 @@ fn apply(edit appointments: List<Appointment>, correction: Correction) -> Appoin
 
 // The appointments after the first `count` corrections.
 pub fn version(council: Council, count: Int) -> List<Appointment> {
+  claim if succeeds { result == record_after(council, count) }
+
   var appointments = council.appointments
-  for correction in council.corrections[..count] { _ = apply(edit appointments, correction) }
+  for at, correction in council.corrections[..count] {
+    invariant appointments == record_after(council, at)
+
+    _ = apply(edit appointments, correction)
+  }
+
   appointments
 }
 
 // The appointments after every correction.
 pub fn corrected(council: Council) -> List<Appointment> {
+  claim if succeeds { result == final_record(council) }
+
   version(council, council.corrections.size)
 }
 
@@ -120,7 +177,7 @@ fn redating(was: Appointment, now: Appointment, stated: NewDates?) -> Correction
 // place of the last. An appointment that they leave as it was has none.
 pub fn merged_since(council: Council, count: Int) -> List<Corrected> {
   claim if succeeds {
-    every cause in result { is_true_of(corrected(council), cause) }
+    every cause in result { is_true_of(final_record(council), cause) }
   }
 
   start = version(council, count)

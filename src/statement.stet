@@ -2,7 +2,7 @@
 import time { YearMonth }
 import ./causes { is_part_of }
 import ./checks
-import ./corrections { is_true_of }
+import ./corrections { final_record, is_true_of }
 import ./council { Appointment, Council }
 import ./holdings { Day, days_by }
 import ./money { Amount, Money }
@@ -155,12 +155,11 @@ fn month_account(
 
 // Each member's account for this month, in the order of the council's list.
 fn month_accounts(council: Council, month: YearMonth, payroll: Payroll) -> List<MonthAccount> {
-  proved require corrections.corrected(council) succeeds
   claim if succeeds {
     result.size == council.members.size and every i, entry in result {
       settles(entry)
         and honors_waivers(council, council.members[i], entry)
-        and has_true_causes(corrections.corrected(council), entry)
+        and has_true_causes(final_record(council), entry)
     }
   }
 
@@ -177,14 +176,14 @@ fn month_accounts(council: Council, month: YearMonth, payroll: Payroll) -> List<
   for at, member in council.members {
     invariant every _, history in histories {
       is_of_month(council, month, history)
-        and every cause in history.causes { is_true_of(corrections.corrected(council), cause) }
+        and every cause in history.causes { is_true_of(final_record(council), cause) }
     }
 
     invariant entries.size == at
     invariant every i, entry in entries {
       settles(entry)
         and honors_waivers(council, council.members[i], entry)
-        and has_true_causes(corrections.corrected(council), entry)
+        and has_true_causes(final_record(council), entry)
     }
 
     paid = payroll.paid(member, month)
@@ -218,7 +217,7 @@ pub fn reconcile(council: Council) -> List<Account> {
   // Whatever a cause says about an appointment is true of the record after every correction.
   claim if succeeds {
     every account in result {
-      every entry in account.months { has_true_causes(corrections.corrected(council), entry) }
+      every entry in account.months { has_true_causes(final_record(council), entry) }
     }
   }
 
@@ -230,7 +229,7 @@ pub fn reconcile(council: Council) -> List<Account> {
       every entry in account.months {
         settles(entry)
           and honors_waivers(council, account.member, entry)
-          and has_true_causes(corrections.corrected(council), entry)
+          and has_true_causes(final_record(council), entry)
       }
     }
 
