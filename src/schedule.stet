@@ -1,35 +1,178 @@
 // Each member's posts day by day, after every correction.
-import time { Date }
-import ./checks
-import ./corrections
-import ./council { Council }
-import ./holdings
+part proofs/schedule
+
+import time { Date, epoch_day }
+import ./checks { are_distinct }
+import ./corrections { final_record }
+import ./council { Appointment, Council }
+import ./holdings { Day, is_long_vacant, places_on }
 import ./places { Place }
 
 // A run of days on which a member held or covered a post, and its status stayed the same.
 pub data Spell { from: Date, to: Date, place: Place }
 
+spec fn covers(spell: Spell, day: Int) -> Bool {
+  epoch_day(spell.from) <= day <= epoch_day(spell.to)
+}
+
+// Whether the spells that cover this day have these places, and no others.
+spec fn shows(spells: [Spell], day: Int, places: [Place]) -> Bool {
+  (every spell in spells {
+    if covers(spell, day) { places.has(spell.place) }
+  })
+    and every place in places {
+      any spell in spells { covers(spell, day) and spell.place == place }
+    }
+}
+
+// A `member` of none stands for anyone.
+spec fn is_paid_to(place: Place, member: Text?) -> Bool {
+  place.status == :paid and (member is none or member == place.holding.member)
+}
+
+spec fn paid_spells(spells: [Spell], day: Int, member: Text?) -> Int {
+  spells.count(spell => covers(spell, day) and is_paid_to(spell.place, member))
+}
+
+spec fn is_between(spells: [Spell], first: Int, last: Int) -> Bool {
+  every spell in spells {
+    first <= epoch_day(spell.from) <= epoch_day(spell.to) <= last
+  }
+}
+
+spec fn keeps_limits(spells: [Spell], day: Int, cap: Int) -> Bool {
+  paid_spells(spells, day, none) <= cap
+    and every member: Text { paid_spells(spells, day, member) <= 1 }
+}
+
+spec fn acts_only_if_long_vacant(council: Council, record: [Appointment], spell: Spell) -> Bool {
+  not spell.place.holding.is_acting or every day in epoch_day(spell.from)..=epoch_day(spell.to) {
+    is_long_vacant(council, record, spell.place.holding.post, day)
+  }
+}
+
+// Gives each of the day's places a spell, which is one of those at `running` if it can be. Returns
+// their positions.
+fn add_day(edit found: List<Spell>, running: [Int], day: Day) -> List<Int> {
+  spec date = epoch_day(day.date)
+  proved require every spell in found { epoch_day(spell.from) <= epoch_day(spell.to) < date }
+  proved require every at in running {
+    0 <= at < found.size and epoch_day(found[at].to) == date - 1
+  }
+
+  claim is_carried_on(old found, found, date)
+  claim shows(found, date, day.roster.places)
+  claim every member: Text? {
+    paid_spells(found, date, member) <= paid_places(day.roster.places, member)
+  }
+
+  claim every at in result { 0 <= at < found.size and epoch_day(found[at].to) == date }
+
+  var today = List<Int>()
+  for seen, place in day.roster.places {
+    invariant is_carried_on(old found, found, date)
+    invariant today.size == seen and every i, at in today {
+      0 <= at < found.size
+        and epoch_day(found[at].to) == date
+        and found[at].place == day.roster.places[i]
+    }
+
+    invariant every spell in found {
+      if covers(spell, date) { day.roster.places.has(spell.place) }
+    }
+
+    invariant every member: Text? {
+      paid_spells(found, date, member) <= paid_places(day.roster.places[..seen], member)
+    }
+
+    if running.first_where(at => found[at].place == place) is some(at) {
+      found[at].to = day.date
+      today.push(at)
+    } else {
+      today.push(found.size)
+      found.push(Spell { from: day.date, to: day.date, place })
+    }
+  }
+
+  today
+}
+
 // Returns the period's spells by member, in the order of the council's list, and then by date. It
 // fails with a Problem if the entries can't be worked out.
 pub fn spells(council: Council) -> List<Spell> {
+  spec first = epoch_day(council.period.from)
+  spec last = epoch_day(council.period.to)
+
+  // Each day of the period has the places that the rules give it, after every correction.
+  claim if succeeds {
+    every day in first..=last {
+      shows(result, day, places_on(council, final_record(council), day))
+    }
+  }
+
+  claim if succeeds { is_between(result, first, last) }
+
+  // Paid posts never outnumber the cap, and no member draws two allowances.
+  claim if succeeds {
+    every day in first..=last { keeps_limits(result, day, council.scheme.cap) }
+  }
+
+  // A deputy only acts in a post while it's vacant, and only if the vacancy is long.
+  claim if succeeds {
+    every spell in result {
+      acts_only_if_long_vacant(council, final_record(council), spell)
+    }
+  }
+
   checks.check_entries(council)
   appointments = corrections.corrected(council)
   var found = List<Spell>(), running = List<Int>()  // the positions of yesterday's spells
   dates = council.period.from.through(council.period.to)
-  for day in holdings.days_by(council, appointments, dates) {
-    var today = List<Int>()
-    for place in day.roster.places {
-      if running.first_where(at => found[at].place == place) is some(at) {
-        found[at].to = day.date
-        today.push(at)
-      } else {
-        today.push(found.size)
-        found.push(Spell { from: day.date, to: day.date, place })
-      }
+  for at, day in holdings.days_by(council, appointments, dates) {
+    invariant is_between(found, first, first + at - 1)
+    invariant every i in running {
+      0 <= i < found.size and epoch_day(found[i].to) == first + at - 1
     }
 
-    running = today
+    invariant every past in first..first + at {
+      shows(found, past, places_on(council, appointments, past))
+    }
+
+    invariant every past in first..first + at { keeps_limits(found, past, council.scheme.cap) }
+
+    spec before = found
+    running = add_day(edit found, running, day)
+    prove every past in first..first + at {
+      shows(found, past, places_on(council, appointments, past))
+        and keeps_limits(found, past, council.scheme.cap)
+    } by {
+      past_stays(
+        before,
+        found,
+        first + at,
+        past,
+        places_on(council, appointments, past),
+        council.scheme.cap,
+      )
+    }
+
+    proof roster_keeps_limits(found, day)
   }
+
+  prove every spell in found {
+    council.members.has(spell.place.holding.member)
+      and acts_only_if_long_vacant(council, appointments, spell)
+  } by {
+    spell_is_from_record(council, appointments, found, spell)
+  }
+
+  prove every day in first..=last {
+    keeps_limits(grouped(council.members, found), day, council.scheme.cap)
+  } by {
+    grouping_keeps_limits(council.members, found, day, council.scheme.cap)
+  }
+
+  proof grouping_keeps_spells(council.members, found)
 
   council.members.flat_map(member => found.filter(spell => spell.place.holding.member == member))
 }

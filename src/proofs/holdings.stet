@@ -91,3 +91,14 @@ proof fn quiet_day_keeps_places(council: Council, record: [Appointment], day: In
     )
   }
 }
+
+// Each place comes from an appointment in force, and nobody acts in a post unless it's long vacant.
+pub proof fn place_is_from_record(council: Council, record: [Appointment], day: Int, place: Place) {
+  require places_on(council, record, day).has(place)
+  claim any each in record { each.member == place.holding.member }
+  claim if place.holding.is_acting { is_long_vacant(council, record, place.holding.post, day) }
+
+  prove any post in council.scheme.posts {
+    holdings_of(council, record, post, day).has(place.holding)
+  }
+}
