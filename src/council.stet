@@ -1,7 +1,7 @@
 // What the clerk enters. Every `from` and `to` includes that day, and no `to` means "until further
 // notice".
 import json { Json }
-import time { Date, YearMonth }
+import time { Date, YearMonth, epoch_day }
 import ./money { Amount, Money }
 
 pub data Council {
@@ -45,10 +45,38 @@ pub data Period {
   known_until: Date? = none,
 } where from <= to, "the period ends before it begins"
 
-pub fn Period.months(self) -> List<YearMonth> { @from.year_month().through(@to.year_month()) }
+pub fn Period.months(self) -> List<YearMonth> {
+  claim every month: YearMonth {
+    result.has(month) == (@from.year_month() <= month <= @to.year_month())
+  }
+
+  claim every j in 0..result.size {
+    every i in 0..j { result[i] < result[j] }
+  }
+
+  months = @from.year_month().through(@to.year_month())
+  spec first = month_number(@from.year_month())
+  prove months.size == month_number(@to.year_month()) - first + 1
+  prove every i, month in months { month_number(month) == first + i }
+  prove every month: YearMonth {
+    if @from.year_month() <= month <= @to.year_month() { months.has(month) }
+  } by {
+    prove months[month_number(month) - first] == month
+  }
+
+  months
+}
+
+spec fn month_number(month: YearMonth) -> Int { 12 * month.year + month.month }
 
 // The days of this month that fall in the period.
 pub fn Period.days_of(self, month: YearMonth) -> List<Date> {
+  claim every date: Date {
+    result.has(date) == (@from <= date <= @to and date.year_month() == month)
+  }
+
+  claim every i, date in result { epoch_day(date) == epoch_day(result[0]) + i }
+
   max(@from, month.first_day()).through(min(@to, month.last_day()))
 }
 

@@ -1,7 +1,7 @@
 // Turns a month's rosters into money, less what the member waived.
-import time { Date, YearMonth }
-import ./council { Waiver }
-import ./holdings { Day }
+import time { Date, YearMonth, epoch_day }
+import ./council { Appointment, Council, Waiver }
+import ./holdings { Day, are_days_by, places_on }
 import ./money { Amount, Money }
 
 // What a member's posts earned in a month, and how much of that they gave up.
@@ -27,6 +27,110 @@ pub spec fn has_waived_all(waivers: [Waiver], member: Str, date: Date) -> Bool {
   waivers.any(waiver => waiver.member == member and waiver.yearly is none and waiver.covers(date))
 }
 
+// The yearly allowance that the rules give this member on the day, by this record.
+spec fn allowance_by(council: Council, record: [Appointment], member: Str, date: Date) -> Amount {
+  places = places_on(council, record, epoch_day(date))
+  paid = places.first_where(place => place.status == :paid and place.holding.member == member)
+    else return 0
+  paid.holding.allowance
+}
+
+spec fn waived_pence(waivers: [Waiver], member: Str, date: Date, allowance: Amount) -> Int {
+  min(allowance.units, given_up(waivers, member, date, allowance))
+}
+
+// A day is worth one of this many parts of the yearly allowance.
+pub spec fn parts_in(month: YearMonth) -> Int { 12 * time.days_in_month(month.year, month.month) }
+
+// What days with this total of yearly pence are worth, to the nearest penny, with a half going up.
+spec fn worth(total: Int, month: YearMonth) -> Int {
+  (2 * total + parts_in(month)) / (2 * parts_in(month))
+}
+
+pub spec fn earned_by(
+  council: Council,
+  record: [Appointment],
+  member: Str,
+  month: YearMonth,
+) -> Int {
+  worth(
+    council.period.days_of(month).sum(date => allowance_by(council, record, member, date).units),
+    month,
+  )
+}
+
+pub spec fn waived_by(
+  council: Council,
+  record: [Appointment],
+  member: Str,
+  month: YearMonth,
+) -> Int {
+  worth(
+    council.period.days_of(month).sum(
+      date => waived_pence(
+        council.waivers,
+        member,
+        date,
+        allowance_by(council, record, member, date),
+      )
+    ),
+    month,
+  )
+}
+
+// What the rules make due to this member for the month, in pence, by this record.
+pub spec fn due_by(council: Council, record: [Appointment], member: Str, month: YearMonth) -> Int {
+  earned_by(council, record, member, month) - waived_by(council, record, member, month)
+}
+
+pub spec fn is_pay_for(
+  month: YearMonth,
+  days: [Day],
+  waivers: [Waiver],
+  member: Str,
+  pay: Pay,
+) -> Bool {
+  pay.earned.units == worth(days.sum(day => day.allowance(member).units), month)
+    and pay.waived.units == worth(
+      days.sum(day => waived_pence(waivers, member, day.date, day.allowance(member))),
+      month,
+    )
+}
+
+// Given the right days, `month_pay` gives what the rules do.
+pub proof fn pay_follows_record(
+  council: Council,
+  record: [Appointment],
+  member: Str,
+  month: YearMonth,
+  days: [Day],
+  pay: Pay,
+) {
+  spec dates = council.period.days_of(month)
+
+  require are_days_by(council, record, dates, days),
+    is_pay_for(month, days, council.waivers, member, pay)
+
+  claim pay.earned.units == earned_by(council, record, member, month)
+  claim pay.waived.units == waived_by(council, record, member, month)
+
+  prove every i, day in days {
+    day.allowance(member) == allowance_by(council, record, member, dates[i])
+  }
+
+  prove days.sum(day => day.allowance(member).units)
+    == dates.sum(date => allowance_by(council, record, member, date).units)
+  prove days.sum(day => waived_pence(council.waivers, member, day.date, day.allowance(member)))
+    == dates.sum(
+      date => waived_pence(
+        council.waivers,
+        member,
+        date,
+        allowance_by(council, record, member, date),
+      )
+    )
+}
+
 // How much of a yearly allowance this member has given up on the day.
 fn waived_part(waivers: [Waiver], member: Str, date: Date, allowance: Amount) -> Amount {
   claim result.units == min(allowance.units, given_up(waivers, member, date, allowance))
@@ -45,12 +149,15 @@ fn waived_part(waivers: [Waiver], member: Str, date: Date, allowance: Amount) ->
 // What some days of a month are worth, given the total of their yearly allowances. Each month is a
 // twelfth of a year, and half a penny rounds up.
 fn pro_rata(total: Money, month: YearMonth) -> Amount {
+  claim if total >= 0 { result.units == worth(total.units, month) }
+
   total.div(12 * time.days_in_month(month.year, month.month), :half_up)
 }
 
 // `days` are the days of `month` that fall in the period.
 pub fn month_pay(month: YearMonth, days: [Day], waivers: [Waiver], member: Str) -> Pay {
   require days.size <= 31
+  claim is_pay_for(month, days, waivers, member, result)
 
   // What's due is less than a penny from the exact worth of the days' unwaived allowances.
   spec parts = 12 * time.days_in_month(month.year, month.month)
@@ -64,6 +171,9 @@ pub fn month_pay(month: YearMonth, days: [Day], waivers: [Waiver], member: Str) 
   for at, day in days {
     invariant earned.units - waived.units == days[..at].sum(each => unwaived(each, waivers, member))
     invariant if days.all(each => has_waived_all(waivers, member, each.date)) { earned == waived }
+    invariant earned.units == days[..at].sum(each => each.allowance(member).units)
+    invariant waived.units
+      == days[..at].sum(each => waived_pence(waivers, member, each.date, each.allowance(member)))
 
     allowance = day.allowance(member)
     earned += allowance
