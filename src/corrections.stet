@@ -55,6 +55,42 @@ pub spec fn has_unique_ids(record: [Appointment]) -> Bool {
   }
 }
 
+pub spec fn entry_for(record: [Appointment], id: Str) -> Appointment? {
+  at = place_of(record, id) else return none
+  record[at]
+}
+
+// The record with this appointment standing as `entry`, or gone if that's none.
+spec fn with_entry(record: [Appointment], id: Str, entry: Appointment?) -> [Appointment] {
+  match (place_of(record, id), entry) {
+    (some(at), some(now)) => record.with_item_at(at, now)
+    (some(at), none) => record.without(at)
+    (none, some(now)) => record + [now]
+    (none, none) => record
+  }
+}
+
+// Whether no correction after the first `count` is to this appointment.
+pub spec fn is_settled(council: Council, id: Str, count: Int) -> Bool {
+  every i, correction in council.corrections { i < count or id_of(correction) != id }
+}
+
+// The record after `since` corrections, except that each appointment that the first `count` settle
+// stands as it finally does.
+pub spec fn caught_up(council: Council, since: Int, count: Int) -> [Appointment] {
+  decreases max(count - since, 0)
+
+  if count <= since { return record_after(council, since) }
+  before = caught_up(council, since, count - 1)
+  last = council.corrections.get(count - 1) else return before
+  id = id_of(last)
+  if is_settled(council, id, count) {
+    with_entry(before, id, entry_for(final_record(council), id))
+  } else {
+    before
+  }
+}
+
 fn position(appointments: [Appointment], id: Str) -> Int {
   appointments.find_where(each => each.id == id) else fail Problem.unknown(:appointment, id)
 }

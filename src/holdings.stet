@@ -2,6 +2,8 @@
 part proofs/holdings
 
 import time { Date, epoch_day }
+import ./checks { has_no_clashes }
+import ./corrections { has_unique_ids }
 import ./council { Appointment, Council, Period, Post }
 import ./money { Amount }
 import ./places { Holding, Place, Roster, places_of }

@@ -1,4 +1,4 @@
-// Why one day's roster can stand for another's.
+// Why one roster can stand for another: the next day's, or that of a reordered record.
 part of holdings
 
 // Whether the same appointments are in force on the next day.
@@ -101,4 +101,118 @@ pub proof fn place_is_from_record(council: Council, record: [Appointment], day: 
   prove any post in council.scheme.posts {
     holdings_of(council, record, post, day).has(place.holding)
   }
+}
+
+// Whether `other` has the same appointments as a record that was accepted, in any order.
+pub spec fn is_reordering(other: [Appointment], record: [Appointment]) -> Bool {
+  has_no_clashes(record)
+    and has_unique_ids(other)
+    and every each: Appointment { other.has(each) == record.has(each) }
+}
+
+proof fn has_one_holder(record: [Appointment], post: Str, day: Int) {
+  require every j in 0..record.size {
+    every i in 0..j {
+      not (holds(record[i], post, day) and holds(record[j], post, day))
+    }
+  }
+
+  claim holders_of(record, post, day).size <= 1
+
+  if record.size > 0 { has_one_holder(record[..record.size - 1], post, day) }
+}
+
+proof fn order_keeps_holders(other: [Appointment], record: [Appointment], post: Str, date: Date) {
+  spec day = epoch_day(date)
+
+  require is_reordering(other, record)
+
+  claim holders_of(other, post, day) == holders_of(record, post, day)
+
+  prove every j in 0..record.size {
+    every i in 0..j {
+      not (holds(record[i], post, day) and holds(record[j], post, day))
+    }
+  }
+
+  prove every a in other {
+    every b in other {
+      if holds(a, post, day) and holds(b, post, day) { a == b }
+    }
+  } by {
+    prove record.has(a)
+  }
+
+  has_one_holder(record, post, day)
+  has_one_holder(other, post, day)
+  filter_is(record, each => holds(each, post, day))
+  filter_is(other, each => holds(each, post, day))
+  if holders_of(other, post, day).first() is some(holder) {
+    prove holders_of(record, post, day).has(holder)
+  }
+
+  if holders_of(record, post, day).first() is some(holder) {
+    prove holders_of(other, post, day).has(holder)
+  }
+}
+
+proof fn order_keeps_holdings(
+  council: Council,
+  other: [Appointment],
+  record: [Appointment],
+  post: Post,
+  date: Date,
+) {
+  spec day = epoch_day(date)
+
+  require is_reordering(other, record)
+
+  claim holdings_of(council, other, post, day) == holdings_of(council, record, post, day)
+
+  prove every each in other { record.has(each) }
+  prove every each in record { other.has(each) }
+  prove every any_day: Int {
+    is_vacant(council.period, other, post.name, any_day)
+      == is_vacant(council.period, record, post.name, any_day)
+  }
+
+  prove is_covered(council, other, post, day) == is_covered(council, record, post, day)
+  if post.reserved_for is some(rule) {
+    prove members_of(other, rule.group, day) == members_of(record, rule.group, day)
+  }
+
+  prove every member: Text {
+    qualifies(other, post, member, day) == qualifies(record, post, member, day)
+  }
+
+  order_keeps_holders(other, record, post.name, date)
+  order_keeps_holders(other, record, post.deputy else post.name, date)
+}
+
+// The order of the appointments makes no difference, unless they clash.
+pub proof fn order_keeps_places(
+  council: Council,
+  other: [Appointment],
+  record: [Appointment],
+  date: Date,
+) {
+  spec day = epoch_day(date)
+
+  require is_reordering(other, record)
+
+  claim places_on(council, other, day) == places_on(council, record, day)
+
+  posts = council.scheme.posts
+  prove every post in posts {
+    holdings_of(council, other, post, day) == holdings_of(council, record, post, day)
+  } by {
+    order_keeps_holdings(council, other, record, post, date)
+  }
+
+  flat_map_same(
+    posts,
+    post => holdings_of(council, other, post, day),
+    posts,
+    post => holdings_of(council, record, post, day),
+  )
 }
