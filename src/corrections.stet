@@ -91,6 +91,25 @@ pub spec fn caught_up(council: Council, since: Int, count: Int) -> [Appointment]
   }
 }
 
+pub spec fn with_change(record: [Appointment], change: Corrected) -> [Appointment] {
+  entry: Appointment? = if change.correction is :cancel(_) { none } else { change.appointment }
+  with_entry(record, change.appointment.id, entry)
+}
+
+// The record after those of the changes that are numbered up to `count`.
+pub spec fn replayed(record: [Appointment], changes: [Corrected], count: Int) -> [Appointment] {
+  last = changes.last() else return record
+  before = replayed(record, changes[..changes.size - 1], count)
+  if last.number <= count { with_change(before, last) } else { before }
+}
+
+// Whether the changes' numbers rise, from above `since` to at most `count`.
+pub spec fn are_numbered(changes: [Corrected], since: Int, count: Int) -> Bool {
+  every j, change in changes {
+    since < change.number <= count and every i in 0..j { changes[i].number < change.number }
+  }
+}
+
 fn position(appointments: [Appointment], id: Str) -> Int {
   appointments.find_where(each => each.id == id) else fail Problem.unknown(:appointment, id)
 }
@@ -98,6 +117,10 @@ fn position(appointments: [Appointment], id: Str) -> Int {
 // Returns the appointment as the correction left it, or as it was if it's canceled.
 fn apply(edit appointments: List<Appointment>, correction: Correction) -> Appointment {
   claim if succeeds { appointments == applied(old appointments, correction) }
+  claim if succeeds {
+    appointments
+      == with_change(old appointments, Corrected { number: 0, correction, appointment: result })
+  }
 
   match correction {
     :add(added) => {
@@ -151,6 +174,8 @@ fn id_of(correction: Correction) -> Str {
 
 // Whether the correction at this index is followed by another to the same appointment.
 fn is_superseded(council: Council, index: Int) -> Bool {
+  claim result == not is_settled(council, id_of(council.corrections[index]), index + 1)
+
   id = id_of(council.corrections[index])
   council.corrections[index + 1..].any(later => id_of(later) == id)
 }
@@ -167,8 +192,21 @@ pub fn superseded(council: Council) -> List<Int> {
 
 // Each correction by itself, even if a later one withdrew it.
 pub fn as_entered(council: Council) -> List<Corrected> {
+  claim if succeeds { are_numbered(result, 0, council.corrections.size) }
+  claim if succeeds {
+    every count in 0..=council.corrections.size {
+      replayed(council.appointments, result, count) == record_after(council, count)
+    }
+  }
+
   var appointments = council.appointments, entered = List<Corrected>()
   for index, correction in council.corrections {
+    invariant appointments == record_after(council, index) and are_numbered(entered, 0, index)
+    invariant every count in 0..=index {
+      replayed(council.appointments, entered, count) == record_after(council, count)
+    }
+
+    proof replay_has_ended(council.appointments, entered, index, index + 1)
     appointment = apply(edit appointments, correction)
     entered.push(Corrected { number: index + 1, correction, appointment })
   }
@@ -189,6 +227,13 @@ pub spec fn is_true_of(record: [Appointment], cause: Corrected) -> Bool {
     }
     :cancel(canceled) => canceled.id == named.id and every each in record { each.id != named.id }
   }
+}
+
+// Whether the cause is numbered for a correction to its appointment, and no later one is to that.
+pub spec fn is_last_word(council: Council, cause: Corrected) -> Bool {
+  council.corrections.get(cause.number - 1) is some(correction)
+    and id_of(correction) == cause.appointment.id
+    and is_settled(council, cause.appointment.id, cause.number)
 }
 
 // The correction that takes an appointment from `was` to `now`. It gives the dates that differ, and
@@ -216,10 +261,30 @@ pub fn merged_since(council: Council, count: Int) -> List<Corrected> {
     every cause in result { is_true_of(final_record(council), cause) }
   }
 
+  claim if succeeds { are_numbered(result, count, council.corrections.size) }
+  claim if succeeds {
+    every cause in result { is_last_word(council, cause) }
+  }
+
+  claim if succeeds and has_unique_ids(council.appointments) {
+    every later in count..=council.corrections.size {
+      replayed(record_after(council, count), result, later) == caught_up(council, count, later)
+    }
+  }
+
   start = version(council, count)
   latest = corrected(council)
   var merged = List<Corrected>()
   for index in count..council.corrections.size {
+    invariant are_numbered(merged, count, index)
+    invariant every cause in merged { is_last_word(council, cause) }
+    invariant if has_unique_ids(council.appointments) {
+      every later in count..=index {
+        replayed(start, merged, later) == caught_up(council, count, later)
+      }
+    }
+
+    proof replay_has_ended(start, merged, index, index + 1)
     if is_superseded(council, index) { continue }
     last = council.corrections[index]
     id = id_of(last)
@@ -227,6 +292,15 @@ pub fn merged_since(council: Council, count: Int) -> List<Corrected> {
     stated: NewDates? = if is_only and last is :redate(dates) { dates } else { none }
     before = start.first_where(each => each.id == id)
     after = latest.first_where(each => each.id == id)
+    prove before == entry_for(start, id) and after == entry_for(latest, id)
+    prove if has_unique_ids(council.appointments) {
+      entry_for(caught_up(council, count, index), id) == before
+    } by {
+      caught_up_entry(council, count, index, id)
+    }
+
+    prove caught_up(council, count, index + 1)
+      == with_entry(caught_up(council, count, index), id, after)
     if before == after { continue }
     correction: Correction = match (before, after) {
       (_, none) => :cancel(Cancellation { id })
@@ -246,8 +320,10 @@ pub fn merged_since(council: Council, count: Int) -> List<Corrected> {
 
 // Makes the appointment stand as these corrections left it.
 pub fn Corrected.replay(self, edit appointments: List<Appointment>) {
+  claim appointments == with_change(old appointments, self)
+
   at = appointments.find_where(each => each.id == @appointment.id) else {
-    appointments.push(@appointment)
+    if @correction is not :cancel(_) { appointments.push(@appointment) }
     return
   }
 

@@ -137,3 +137,12 @@ pub proof fn catching_up_ends_at_final(council: Council, since: Int) {
     entry_is_member(final_record(council), each)
   }
 }
+
+pub proof fn replay_has_ended(record: [Appointment], changes: [Corrected], count: Int, later: Int) {
+  require count <= later, every change in changes { change.number <= count }
+  claim replayed(record, changes, later) == replayed(record, changes, count)
+
+  if changes.size > 0 {
+    replay_has_ended(record, changes[..changes.size - 1], count, later)
+  }
+}
