@@ -182,6 +182,8 @@ fn is_superseded(council: Council, index: Int) -> Bool {
 
 // The places in the council's list, from 1, of the corrections that were themselves corrected.
 pub fn superseded(council: Council) -> List<Int> {
+  claim every number in result { 0 < number <= council.corrections.size }
+
   var numbers = List<Int>()
   for index in 0..council.corrections.size {
     if is_superseded(council, index) { numbers.push(index + 1) }

@@ -1,13 +1,17 @@
 // Compares what each member was paid with what was due, and says why they differ.
+part proofs/statement
+
 import time { YearMonth }
 import ./causes { is_part_of }
-import ./checks
-import ./corrections { final_record, is_true_of }
+import ./checks { has_no_clashes }
+import ./corrections {
+  are_numbered, caught_up, final_record, has_unique_ids, is_true_of, record_after, replayed,
+}
 import ./council { Appointment, Council }
-import ./holdings { Day, days_by }
+import ./holdings { Day, are_days_by, days_by }
 import ./money { Amount, Money }
-import ./pay { Pay, has_waived_all }
-import ./payments { Payroll }
+import ./pay { Pay, due_by, earned_by, has_waived_all, is_pay_for, waived_by }
+import ./payments { Payroll, adds_up, paid_to }
 
 pub type Cause = correction(Corrected) | payment(Mispaid)
 
@@ -56,6 +60,21 @@ spec fn has_true_causes(record: [Appointment], entry: MonthAccount) -> Bool {
   }
 }
 
+// Its amounts are those that the rules give after every correction, and the member's payments.
+spec fn has_true_amounts(council: Council, member: Str, entry: MonthAccount) -> Bool {
+  entry.pay.earned.units == earned_by(council, final_record(council), member, entry.month)
+    and entry.pay.waived.units == waived_by(council, final_record(council), member, entry.month)
+    and entry.paid.units == paid_to(council.payments, member, entry.month)
+}
+
+// All that's claimed of one month of a member's account.
+spec fn is_right(council: Council, member: Str, entry: MonthAccount) -> Bool {
+  has_true_amounts(council, member, entry)
+    and settles(entry)
+    and honors_waivers(council, member, entry)
+    and has_true_causes(final_record(council), entry)
+}
+
 // A month's rosters by each version of the record. `causes[i]` turned `versions[i]` into the next.
 data History { versions: List<List<Day>>, causes: List<Corrected> }
   where versions.size == causes.size + 1
@@ -66,20 +85,58 @@ spec fn is_of_month(council: Council, month: YearMonth, history: History) -> Boo
   }
 }
 
+// The month's rosters once the corrections numbered up to `count` are made.
+spec fn days_after(history: History, count: Int) -> [Day] {
+  history.versions[history.causes.count(cause => cause.number <= count)]
+}
+
+// Whether the history has the right rosters at each step from the record after `since` corrections
+// to the final one.
+spec fn catches_up(council: Council, month: YearMonth, since: Int, history: History) -> Bool {
+  are_numbered(history.causes, 0, council.corrections.size)
+    and every count in since..=council.corrections.size {
+      are_days_by(
+        council,
+        caught_up(council, since, count),
+        council.period.days_of(month),
+        days_after(history, count),
+      )
+    }
+}
+
 // Makes these changes to the record as it stood after `since` corrections. It leaves out those that
 // make no difference to this month.
 fn history_of(council: Council, month: YearMonth, since: Int, changes: [Corrected]) -> History {
+  proved require are_numbered(changes, since, council.corrections.size)
   claim if succeeds { is_of_month(council, month, result) }
   claim if succeeds {
     every cause in result.causes { changes.has(cause) }
   }
 
+  claim if succeeds { are_numbered(result.causes, since, council.corrections.size) }
+  claim if succeeds {
+    replays(council, month, since, changes, result.versions, result.causes)
+  }
+
   dates = council.period.days_of(month)
   var appointments = corrections.version(council, since), causes = List<Corrected>()
   var versions: List<List<Day>> = [days_by(council, appointments, dates)]
-  for change in changes {
+  for at, change in changes {
+    spec done = if at == 0 { since } else { changes[at - 1].number }
+
+    invariant versions.size == causes.size + 1 and are_numbered(causes, since, done)
+    invariant appointments == replayed(record_after(council, since), changes[..at], done)
+    invariant replays(council, month, since, changes[..at], versions, causes)
+
+    proof corrections.replay_has_ended(
+      record_after(council, since),
+      changes[..at],
+      done,
+      change.number,
+    )
     change.replay(edit appointments)
     days = days_by(council, appointments, dates)
+    proof replays_one_more(council, month, since, changes[..at + 1], versions, causes, days)
     if days != versions[versions.size - 1] {
       versions.push(days)
       causes.push(change)
@@ -123,6 +180,13 @@ fn month_account(
   paid: Amount,
 ) -> MonthAccount {
   claim result.month == month and result.paid == paid and settles(result)
+  claim is_pay_for(
+    month,
+    history.versions[history.causes.size],
+    council.waivers,
+    member,
+    result.pay,
+  )
   claim if history.versions[history.causes.size].all(
     day => has_waived_all(council.waivers, member, day.date)
   ) {
@@ -155,11 +219,10 @@ fn month_account(
 
 // Each member's account for this month, in the order of the council's list.
 fn month_accounts(council: Council, month: YearMonth, payroll: Payroll) -> List<MonthAccount> {
+  proved require is_accepted(council) and adds_up(payroll, council.payments)
   claim if succeeds {
     result.size == council.members.size and every i, entry in result {
-      settles(entry)
-        and honors_waivers(council, council.members[i], entry)
-        and has_true_causes(final_record(council), entry)
+      entry.month == month and is_right(council, council.members[i], entry)
     }
   }
 
@@ -174,16 +237,15 @@ fn month_accounts(council: Council, month: YearMonth, payroll: Payroll) -> List<
   var entries = List<MonthAccount>()
   var histories = Map<Int, History>()  // by how many corrections they start after
   for at, member in council.members {
-    invariant every _, history in histories {
+    invariant every start, history in histories {
       is_of_month(council, month, history)
+        and catches_up(council, month, start, history)
         and every cause in history.causes { is_true_of(final_record(council), cause) }
     }
 
     invariant entries.size == at
     invariant every i, entry in entries {
-      settles(entry)
-        and honors_waivers(council, council.members[i], entry)
-        and has_true_causes(final_record(council), entry)
+      entry.month == month and is_right(council, council.members[i], entry)
     }
 
     paid = payroll.paid(member, month)
@@ -197,7 +259,17 @@ fn month_accounts(council: Council, month: YearMonth, payroll: Payroll) -> List<
       () => history_of(council, month, start, corrections.merged_since(council, start)),
     )
 
-    entries.push(month_account(council, month, history, since, member, paid))
+    entry = month_account(council, month, history, since, member, paid)
+    proof last_version_is_final(council, month, start, history)
+    proof pay.pay_follows_record(
+      council,
+      final_record(council),
+      member,
+      month,
+      history.versions[history.causes.size],
+      entry.pay,
+    )
+    entries.push(entry)
   }
 
   entries
@@ -214,6 +286,13 @@ pub fn reconcile(council: Council) -> List<Account> {
     }
   }
 
+  // What was earned, waived and paid is what the rules give, after every correction.
+  claim if succeeds {
+    every account in result {
+      every entry in account.months { has_true_amounts(council, account.member, entry) }
+    }
+  }
+
   // Whatever a cause says about an appointment is true of the record after every correction.
   claim if succeeds {
     every account in result {
@@ -226,11 +305,7 @@ pub fn reconcile(council: Council) -> List<Account> {
   var accounts = council.members.map(member => Account { member, months: [] })
   for month in council.period.months() {
     invariant every account in accounts {
-      every entry in account.months {
-        settles(entry)
-          and honors_waivers(council, account.member, entry)
-          and has_true_causes(final_record(council), entry)
-      }
+      every entry in account.months { is_right(council, account.member, entry) }
     }
 
     invariant accounts.size == council.members.size

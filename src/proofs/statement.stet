@@ -1,0 +1,88 @@
+// Why a month's history, which skips and shares versions of the record, gives the rules' amounts.
+part of statement
+
+spec fn is_accepted(council: Council) -> Bool {
+  has_unique_ids(council.appointments) and has_no_clashes(final_record(council))
+}
+
+spec fn causes_up_to(causes: [Corrected], count: Int) -> Int {
+  causes.count(cause => cause.number <= count)
+}
+
+// Whether a history with these parts has the right rosters at each step of these changes.
+spec fn replays(
+  council: Council,
+  month: YearMonth,
+  since: Int,
+  changes: [Corrected],
+  versions: [List<Day>],
+  causes: [Corrected],
+) -> Bool {
+  versions.size == causes.size + 1 and every count in since..=council.corrections.size {
+    are_days_by(
+      council,
+      replayed(record_after(council, since), changes, count),
+      council.period.days_of(month),
+      versions[causes_up_to(causes, count)],
+    )
+  }
+}
+
+proof fn replays_one_more(
+  council: Council,
+  month: YearMonth,
+  since: Int,
+  changes: [Corrected],
+  versions: [List<Day>],
+  causes: [Corrected],
+  days: List<Day>,
+) {
+  require changes.size > 0, are_numbered(changes, since, council.corrections.size)
+
+  spec last = changes[changes.size - 1]
+  spec start = record_after(council, since)
+
+  require replays(council, month, since, changes[..changes.size - 1], versions, causes)
+  require every cause in causes { cause.number < last.number }
+  require are_days_by(
+    council,
+    replayed(start, changes, last.number),
+    council.period.days_of(month),
+    days,
+  )
+
+  claim replays(council, month, since, changes, versions + [days], causes + [last])
+  claim if days == versions[causes.size] {
+    replays(council, month, since, changes, versions, causes)
+  }
+
+  prove every count in last.number..=council.corrections.size {
+    replayed(start, changes, count) == replayed(start, changes, last.number)
+      and causes_up_to(causes, count) == causes.size
+  } by {
+    corrections.replay_has_ended(start, changes, last.number, count)
+  }
+
+  prove every count in since..last.number {
+    replayed(start, changes, count) == replayed(start, changes[..changes.size - 1], count)
+  }
+}
+
+proof fn last_version_is_final(council: Council, month: YearMonth, since: Int, history: History) {
+  require is_accepted(council),
+    0 <= since <= council.corrections.size,
+    catches_up(council, month, since, history)
+
+  spec dates = council.period.days_of(month)
+  claim are_days_by(council, final_record(council), dates, history.versions[history.causes.size])
+
+  record = caught_up(council, since, council.corrections.size)
+  prove days_after(history, council.corrections.size) == history.versions[history.causes.size]
+  corrections.catching_up_ends_at_final(council, since)
+  prove every date in dates {
+    holdings.places_on(council, record, time.epoch_day(date))
+      == holdings.places_on(council, final_record(council), time.epoch_day(date))
+  } by {
+    holdings.order_keeps_places(council, record, final_record(council), date)
+  }
+}
