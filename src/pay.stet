@@ -83,6 +83,39 @@ pub spec fn due_by(council: Council, record: [Appointment], member: Str, month: 
   earned_by(council, record, member, month) - waived_by(council, record, member, month)
 }
 
+// The yearly pence that this member earns and hasn't given up, added up over the month's days.
+pub spec fn unwaived_by(
+  council: Council,
+  record: [Appointment],
+  member: Str,
+  month: YearMonth,
+) -> Int {
+  council.period.days_of(month).sum(date => {
+    allowance = allowance_by(council, record, member, date)
+    max(0, allowance.units - given_up(council.waivers, member, date, allowance))
+  })
+}
+
+// Rounding leaves what's due less than a penny from the exact worth of what wasn't waived.
+pub proof fn due_is_unwaived(
+  council: Council,
+  record: [Appointment],
+  member: Str,
+  month: YearMonth,
+) {
+  spec exact = unwaived_by(council, record, member, month)
+  spec due = due_by(council, record, member, month)
+  claim (due - 1) * parts_in(month) < exact < (due + 1) * parts_in(month)
+
+  dates = council.period.days_of(month)
+  earned = dates.sum(date => allowance_by(council, record, member, date).units)
+  waived = dates.sum(
+    date => waived_pence(council.waivers, member, date, allowance_by(council, record, member, date))
+  )
+  prove exact == earned - waived
+  prove 0 <= waived <= earned
+}
+
 pub spec fn is_pay_for(
   month: YearMonth,
   days: [Day],

@@ -10,7 +10,9 @@ import ./corrections {
 import ./council { Appointment, Council }
 import ./holdings { Day, are_days_by, days_by }
 import ./money { Amount, Money }
-import ./pay { Pay, due_by, earned_by, has_waived_all, is_pay_for, waived_by }
+import ./pay {
+  Pay, due_by, earned_by, has_waived_all, is_pay_for, parts_in, unwaived_by, waived_by,
+}
 import ./payments { Payroll, adds_up, paid_to }
 
 pub type Cause = correction(Corrected) | payment(Mispaid)
@@ -54,6 +56,18 @@ spec fn honors_waivers(council: Council, member: Str, entry: MonthAccount) -> Bo
   }
 }
 
+spec fn listed_arrears(entry: MonthAccount) -> Int {
+  entry.differences.sum(difference => max(difference.amount.units, 0))
+}
+
+// Arrears never take a member a penny past the exact worth of what they didn't waive, whichever
+// days and amounts their waivers cover.
+spec fn returns_nothing_waived(council: Council, member: Str, entry: MonthAccount) -> Bool {
+  exact = unwaived_by(council, final_record(council), member, entry.month)
+  listed_arrears(entry) == 0
+    or (entry.paid.units + listed_arrears(entry) - 1) * parts_in(entry.month) < exact
+}
+
 spec fn has_true_causes(record: [Appointment], entry: MonthAccount) -> Bool {
   every difference in entry.differences {
     if difference.cause is :correction(cause) { is_true_of(record, cause) }
@@ -72,6 +86,7 @@ spec fn is_right(council: Council, member: Str, entry: MonthAccount) -> Bool {
   has_true_amounts(council, member, entry)
     and settles(entry)
     and honors_waivers(council, member, entry)
+    and returns_nothing_waived(council, member, entry)
     and has_true_causes(final_record(council), entry)
 }
 
@@ -269,6 +284,7 @@ fn month_accounts(council: Council, month: YearMonth, payroll: Payroll) -> List<
       history.versions[history.causes.size],
       entry.pay,
     )
+    proof arrears_are_unwaived(council, member, entry)
     entries.push(entry)
   }
 
@@ -283,6 +299,13 @@ pub fn reconcile(council: Council) -> List<Account> {
       every entry in account.months {
         settles(entry) and honors_waivers(council, account.member, entry)
       }
+    }
+  }
+
+  // Money that a member waived never comes back as arrears.
+  claim if succeeds {
+    every account in result {
+      every entry in account.months { returns_nothing_waived(council, account.member, entry) }
     }
   }
 

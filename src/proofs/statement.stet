@@ -86,3 +86,16 @@ proof fn last_version_is_final(council: Council, month: YearMonth, since: Int, h
     holdings.order_keeps_places(council, record, final_record(council), date)
   }
 }
+
+proof fn lines_go_one_way(entry: MonthAccount) {
+  require settles(entry)
+  claim listed_arrears(entry) == max(entry.pay.due().units - entry.paid.units, 0)
+}
+
+proof fn arrears_are_unwaived(council: Council, member: Str, entry: MonthAccount) {
+  require settles(entry), has_true_amounts(council, member, entry)
+  claim returns_nothing_waived(council, member, entry)
+
+  lines_go_one_way(entry)
+  pay.due_is_unwaived(council, final_record(council), member, entry.month)
+}
