@@ -33,10 +33,38 @@ pub data MonthAccount { month: YearMonth, pay: Pay, paid: Amount, differences: L
 pub data Account { member: Text, months: List<MonthAccount> }
 
 // What the council owes the member.
-pub fn Account.arrears(self) -> Money { @months.sum(each => max(each.pay.due() - each.paid, 0)) }
+pub fn Account.arrears(self) -> Money {
+  claim if every entry in @months { settles(entry) } {
+    result.units == @months.sum(entry => listed_arrears(entry))
+  }
+
+  prove every entry in @months {
+    if settles(entry) {
+      listed_arrears(entry) == max(entry.pay.due().units - entry.paid.units, 0)
+    }
+  } by {
+    lines_go_one_way(entry)
+  }
+
+  @months.sum(each => max(each.pay.due() - each.paid, 0))
+}
 
 // What the member owes the council.
-pub fn Account.recoveries(self) -> Money { @months.sum(each => max(each.paid - each.pay.due(), 0)) }
+pub fn Account.recoveries(self) -> Money {
+  claim if every entry in @months { settles(entry) } {
+    result.units == @months.sum(entry => listed_recoveries(entry))
+  }
+
+  prove every entry in @months {
+    if settles(entry) {
+      listed_recoveries(entry) == max(entry.paid.units - entry.pay.due().units, 0)
+    }
+  } by {
+    lines_go_one_way(entry)
+  }
+
+  @months.sum(each => max(each.paid - each.pay.due(), 0))
+}
 
 // The differences come to exactly the gap between what was paid and what's due, and none of them
 // goes the other way.
@@ -58,6 +86,10 @@ spec fn honors_waivers(council: Council, member: Str, entry: MonthAccount) -> Bo
 
 spec fn listed_arrears(entry: MonthAccount) -> Int {
   entry.differences.sum(difference => max(difference.amount.units, 0))
+}
+
+spec fn listed_recoveries(entry: MonthAccount) -> Int {
+  entry.differences.sum(difference => max(-difference.amount.units, 0))
 }
 
 // Arrears never take a member a penny past the exact worth of what they didn't waive, whichever
@@ -88,6 +120,34 @@ spec fn is_right(council: Council, member: Str, entry: MonthAccount) -> Bool {
     and honors_waivers(council, member, entry)
     and returns_nothing_waived(council, member, entry)
     and has_true_causes(final_record(council), entry)
+}
+
+spec fn listed_for(entries: [MonthAccount], month: YearMonth) -> Int {
+  entries.sum(entry => if entry.month == month {
+    listed_arrears(entry) - listed_recoveries(entry)
+  } else {
+    0
+  })
+}
+
+spec fn has_money(council: Council, member: Str, month: YearMonth) -> Bool {
+  earned_by(council, final_record(council), member, month) > 0
+    or paid_to(council.payments, member, month) > 0
+}
+
+// The entries are for those of these months in which the member earned or was paid anything. Once
+// they're settled, the member has had exactly what was due, in those months and in the rest.
+spec fn is_complete(
+  council: Council,
+  member: Str,
+  entries: [MonthAccount],
+  months: [YearMonth],
+) -> Bool {
+  entries.map(entry => entry.month) == months.filter(month => has_money(council, member, month))
+    and every month in months {
+      paid_to(council.payments, member, month) + listed_for(entries, month)
+        == due_by(council, final_record(council), member, month)
+    }
 }
 
 // A month's rosters by each version of the record. `causes[i]` turned `versions[i]` into the next.
@@ -302,6 +362,14 @@ pub fn reconcile(council: Council) -> List<Account> {
     }
   }
 
+  // No member or month is left out, or listed twice.
+  claim if succeeds {
+    result.size == council.members.size and every i, account in result {
+      account.member == council.members[i]
+        and is_complete(council, account.member, account.months, council.period.months())
+    }
+  }
+
   // Money that a member waived never comes back as arrears.
   claim if succeeds {
     every account in result {
@@ -326,15 +394,30 @@ pub fn reconcile(council: Council) -> List<Account> {
   checks.check_entries(council)
   payroll = Payroll.of(council)
   var accounts = council.members.map(member => Account { member, months: [] })
-  for month in council.period.months() {
+  months = council.period.months()
+  for done, month in months {
     invariant every account in accounts {
       every entry in account.months { is_right(council, account.member, entry) }
     }
 
     invariant accounts.size == council.members.size
     invariant every i, account in accounts { account.member == council.members[i] }
+    invariant every account in accounts {
+      is_complete(council, account.member, account.months, months[..done])
+    }
 
     for at, entry in month_accounts(council, month, payroll) {
+      invariant every i, account in accounts {
+        is_complete(
+          council,
+          account.member,
+          account.months,
+          months[..if i < at { done + 1 } else { done }],
+        )
+      }
+
+      proof one_more_month(council, accounts[at].member, accounts[at].months, months[..done], entry)
+      prove months[..done + 1] == months[..done] + [entry.month]
       if entry.pay.earned > 0 or entry.paid > 0 { accounts[at].months.push(entry) }
     }
   }

@@ -90,6 +90,7 @@ proof fn last_version_is_final(council: Council, month: YearMonth, since: Int, h
 proof fn lines_go_one_way(entry: MonthAccount) {
   require settles(entry)
   claim listed_arrears(entry) == max(entry.pay.due().units - entry.paid.units, 0)
+  claim listed_recoveries(entry) == max(entry.paid.units - entry.pay.due().units, 0)
 }
 
 proof fn arrears_are_unwaived(council: Council, member: Str, entry: MonthAccount) {
@@ -98,4 +99,25 @@ proof fn arrears_are_unwaived(council: Council, member: Str, entry: MonthAccount
 
   lines_go_one_way(entry)
   pay.due_is_unwaived(council, final_record(council), member, entry.month)
+}
+
+proof fn one_more_month(
+  council: Council,
+  member: Str,
+  entries: [MonthAccount],
+  months: [YearMonth],
+  entry: MonthAccount,
+) {
+  require is_complete(council, member, entries, months), not months.has(entry.month)
+  require settles(entry), has_true_amounts(council, member, entry)
+
+  spec kept = if entry.pay.earned > 0 or entry.paid > 0 { entries + [entry] } else { entries }
+  claim is_complete(council, member, kept, months + [entry.month])
+
+  lines_go_one_way(entry)
+  prove every each in entries { months.has(each.month) } by {
+    prove entries.map(other => other.month).has(each.month)
+  }
+
+  prove listed_for(entries, entry.month) == 0
 }
