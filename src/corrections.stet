@@ -75,6 +75,12 @@ pub spec fn is_settled(council: Council, id: Str, count: Int) -> Bool {
   every i, correction in council.corrections { i < count or id_of(correction) != id }
 }
 
+// Whether the correction with this number, from 1, is followed by another to the same appointment.
+pub spec fn is_corrected_again(council: Council, number: Int) -> Bool {
+  council.corrections.get(number - 1) is some(correction)
+    and not is_settled(council, id_of(correction), number)
+}
+
 // The record after `since` corrections, except that each appointment that the first `count` settle
 // stands as it finally does.
 pub spec fn caught_up(council: Council, since: Int, count: Int) -> [Appointment] {
@@ -182,7 +188,17 @@ fn is_superseded(council: Council, index: Int) -> Bool {
 
 // The places in the council's list, from 1, of the corrections that were themselves corrected.
 pub fn superseded(council: Council) -> List<Int> {
-  claim every number in result { 0 < number <= council.corrections.size }
+  claim every number in result {
+    0 < number <= council.corrections.size and is_corrected_again(council, number)
+  }
+
+  claim every number in 1..=council.corrections.size {
+    if is_corrected_again(council, number) { result.has(number) }
+  }
+
+  claim every j in 0..result.size {
+    every i in 0..j { result[i] < result[j] }
+  }
 
   var numbers = List<Int>()
   for index in 0..council.corrections.size {

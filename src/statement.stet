@@ -5,7 +5,8 @@ import time { YearMonth }
 import ./causes { is_part_of }
 import ./checks { has_no_clashes }
 import ./corrections {
-  are_numbered, caught_up, final_record, has_unique_ids, is_true_of, record_after, replayed,
+  are_numbered, caught_up, final_record, has_unique_ids, is_corrected_again, is_true_of,
+  record_after, replayed,
 }
 import ./council { Appointment, Council }
 import ./holdings { Day, are_days_by, days_by }
@@ -150,6 +151,57 @@ spec fn is_complete(
     }
 }
 
+// How far what the record made due, after `count` corrections, is from what the member was paid.
+spec fn miss_after(council: Council, member: Str, month: YearMonth, count: Int) -> Int {
+  (
+    due_by(council, record_after(council, count), member, month)
+      - paid_to(council.payments, member, month)
+  ).abs()
+}
+
+// Whether no version up to `last` comes closer to what was paid than this one, and no later one
+// comes as close.
+spec fn is_latest_closest(
+  council: Council,
+  member: Str,
+  month: YearMonth,
+  last: Int,
+  count: Int,
+) -> Bool {
+  best = miss_after(council, member, month, count)
+  0 <= count <= last and every other in 0..=last {
+    miss = miss_after(council, member, month, other)
+    if other <= count { best <= miss } else { best < miss }
+  }
+}
+
+spec fn latest_closest(council: Council, member: Str, month: YearMonth, last: Int) -> Int {
+  require last >= 0
+  claim is_latest_closest(council, member, month, last, result)
+  decreases last
+
+  if last == 0 { return 0 }
+  earlier = latest_closest(council, member, month, last - 1)
+  if miss_after(council, member, month, last) <= miss_after(council, member, month, earlier) {
+    last
+  } else {
+    earlier
+  }
+}
+
+spec fn has_repeats(council: Council) -> Bool {
+  any number in 1..=council.corrections.size { is_corrected_again(council, number) }
+}
+
+// How many corrections a member's month isn't put down to, since its payment followed them.
+spec fn followed(council: Council, member: Str, month: YearMonth) -> Int {
+  if has_repeats(council) {
+    latest_closest(council, member, month, council.corrections.size)
+  } else {
+    0
+  }
+}
+
 // A month's rosters by each version of the record. `causes[i]` turned `versions[i]` into the next.
 data History { versions: List<List<Day>>, causes: List<Corrected> }
   where versions.size == causes.size + 1
@@ -231,7 +283,27 @@ fn corrections_followed(
   member: Str,
   paid: Amount,
 ) -> Int {
+  proved require is_as_entered(council, month, entered)
+  proved require paid.units == paid_to(council.payments, member, month)
+  claim is_latest_closest(council, member, month, council.corrections.size, result)
+
   dues = entered.versions.map(days => pay.month_pay(month, days, council.waivers, member).due())
+  prove every count in 0..=council.corrections.size {
+    dues[causes_up_to(entered.causes, count)].units
+      == due_by(council, record_after(council, count), member, month)
+  } by {
+    days = days_after(entered, count)
+    pay.pay_follows_record(
+      council,
+      record_after(council, count),
+      member,
+      month,
+      days,
+      pay.month_pay(month, days, council.waivers, member),
+    )
+  }
+
+  proof causes_are_counted(entered.causes, council.corrections.size)
   next = entered.causes.get(causes.latest_closest(paid, dues)) else return council.corrections.size
   next.number - 1
 }
@@ -254,6 +326,8 @@ fn month_account(
   member: Str,
   paid: Amount,
 ) -> MonthAccount {
+  proved require 0 <= since <= council.corrections.size
+    and catches_up(council, month, since, history)
   claim result.month == month and result.paid == paid and settles(result)
   claim is_pay_for(
     month,
@@ -303,6 +377,7 @@ fn month_accounts(council: Council, month: YearMonth, payroll: Payroll) -> List<
 
   // If no correction was corrected, none can be out of date, and so all of them are looked at.
   superseded = corrections.superseded(council)
+  prove has_repeats(council) == not superseded.is_empty()
   entered: History? = if superseded.is_empty() {
     none
   } else {
@@ -326,6 +401,8 @@ fn month_accounts(council: Council, month: YearMonth, payroll: Payroll) -> List<
     paid = payroll.paid(member, month)
     since = entered.map(each => corrections_followed(council, month, each, member, paid)) else 0
 
+    proof followed_is_found(council, member, month, since)
+
     // Merging from further back gives the same later steps, unless that takes in a superseded
     // correction. So members can share a history, which is slow to work out.
     start = superseded.last_where(number => number <= since) else 0
@@ -334,8 +411,9 @@ fn month_accounts(council: Council, month: YearMonth, payroll: Payroll) -> List<
       () => history_of(council, month, start, corrections.merged_since(council, start)),
     )
 
+    proof history_is_shared(council, month, start, since, history)
     entry = month_account(council, month, history, since, member, paid)
-    proof last_version_is_final(council, month, start, history)
+    proof last_version_is_final(council, month, since, history)
     proof pay.pay_follows_record(
       council,
       final_record(council),

@@ -146,3 +146,24 @@ pub proof fn replay_has_ended(record: [Appointment], changes: [Corrected], count
     replay_has_ended(record, changes[..changes.size - 1], count, later)
   }
 }
+
+// Catching up from further back gives the same records, unless that takes in a correction that was
+// itself corrected.
+pub proof fn catching_up_is_shared(council: Council, start: Int, since: Int, count: Int) {
+  require has_unique_ids(council.appointments),
+    0 <= start <= since <= count <= council.corrections.size
+  require every number in start + 1..=since { not is_corrected_again(council, number) }
+  claim caught_up(council, start, count) == caught_up(council, since, count)
+  decreases count
+
+  if count > since {
+    catching_up_is_shared(council, start, since, count - 1)
+  } else if since > start {
+    catching_up_is_shared(council, start, since - 1, since - 1)
+    last = council.corrections[since - 1]
+    prove not is_corrected_again(council, since)
+    settled_is_final(council, id_of(last), since)
+    ids_stay_unique(council, since - 1)
+    correction_changes_one(record_after(council, since - 1), last)
+  }
+}

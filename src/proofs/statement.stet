@@ -121,3 +121,88 @@ proof fn one_more_month(
 
   prove listed_for(entries, entry.month) == 0
 }
+
+// Whether the history has the right rosters for each version of the record as it was entered.
+spec fn is_as_entered(council: Council, month: YearMonth, history: History) -> Bool {
+  are_numbered(history.causes, 0, council.corrections.size)
+    and every count in 0..=council.corrections.size {
+      are_days_by(
+        council,
+        record_after(council, count),
+        council.period.days_of(month),
+        days_after(history, count),
+      )
+    }
+}
+
+proof fn counted_causes_come_first(causes: [Corrected], last: Int, count: Int) {
+  require are_numbered(causes, 0, last)
+  claim every i, cause in causes { (i < causes_up_to(causes, count)) == (cause.number <= count) }
+
+  if causes.size > 0 {
+    counted_causes_come_first(causes[..causes.size - 1], last, count)
+  }
+}
+
+proof fn causes_are_counted(causes: [Corrected], last: Int) {
+  require are_numbered(causes, 0, last)
+  claim causes_up_to(causes, last) == causes.size
+  claim every count in 0..=last {
+    every i, cause in causes { (i < causes_up_to(causes, count)) == (cause.number <= count) }
+  }
+
+  claim every i, cause in causes {
+    causes_up_to(causes, cause.number - 1) == i and causes_up_to(causes, cause.number) == i + 1
+  }
+
+  prove every count in 0..=last {
+    every i, cause in causes { (i < causes_up_to(causes, count)) == (cause.number <= count) }
+  } by {
+    counted_causes_come_first(causes, last, count)
+  }
+
+  prove every i, cause in causes {
+    causes_up_to(causes, cause.number - 1) == i and causes_up_to(causes, cause.number) == i + 1
+  } by {
+    counted_causes_come_first(causes, last, cause.number - 1)
+    counted_causes_come_first(causes, last, cause.number)
+    if i > 0 { prove causes[i - 1].number < cause.number }
+    if i + 1 < causes.size { prove causes[i + 1].number > cause.number }
+  }
+}
+
+proof fn history_is_shared(
+  council: Council,
+  month: YearMonth,
+  start: Int,
+  since: Int,
+  history: History,
+) {
+  require is_accepted(council), 0 <= start <= since <= council.corrections.size
+  require every number in start + 1..=since { not is_corrected_again(council, number) }
+  require catches_up(council, month, start, history)
+  claim catches_up(council, month, since, history)
+
+  prove every count in since..=council.corrections.size {
+    caught_up(council, start, count) == caught_up(council, since, count)
+  } by {
+    corrections.catching_up_is_shared(council, start, since, count)
+  }
+}
+
+proof fn followed_is_found(council: Council, member: Str, month: YearMonth, since: Int) {
+  spec last = council.corrections.size
+
+  require if has_repeats(council) {
+    is_latest_closest(council, member, month, last, since)
+  } else {
+    since == 0
+  }
+
+  claim since == followed(council, member, month)
+
+  if has_repeats(council) {
+    other = latest_closest(council, member, month, last)
+    prove miss_after(council, member, month, since) == miss_after(council, member, month, other)
+  }
+}
