@@ -5,8 +5,8 @@ import time { YearMonth }
 import ./causes { is_part_of }
 import ./checks { has_no_clashes }
 import ./corrections {
-  are_numbered, caught_up, final_record, has_unique_ids, is_corrected_again, is_true_of,
-  record_after, replayed,
+  are_numbered, caught_up, final_record, has_unique_ids, is_corrected_again, is_last_word,
+  is_true_of, record_after, replayed,
 }
 import ./council { Appointment, Council }
 import ./holdings { Day, are_days_by, days_by }
@@ -121,6 +121,7 @@ spec fn is_right(council: Council, member: Str, entry: MonthAccount) -> Bool {
     and honors_waivers(council, member, entry)
     and returns_nothing_waived(council, member, entry)
     and has_true_causes(final_record(council), entry)
+    and blames_fairly(council, member, entry)
 }
 
 spec fn listed_for(entries: [MonthAccount], month: YearMonth) -> Int {
@@ -199,6 +200,41 @@ spec fn followed(council: Council, member: Str, month: YearMonth) -> Int {
     latest_closest(council, member, month, council.corrections.size)
   } else {
     0
+  }
+}
+
+spec fn due_caught_up(
+  council: Council,
+  member: Str,
+  month: YearMonth,
+  since: Int,
+  count: Int,
+) -> Int {
+  due_by(council, caught_up(council, since, count), member, month)
+}
+
+// Going from the version after `since` corrections to the final one, an appointment at a time, the
+// one that's named moved the member's pay that way, and at least that far.
+spec fn moved_pay(
+  council: Council,
+  member: Str,
+  month: YearMonth,
+  since: Int,
+  difference: Difference,
+) -> Bool {
+  :correction(cause) = difference.cause else return true
+  before = due_caught_up(council, member, month, since, cause.number - 1)
+  after = due_caught_up(council, member, month, since, cause.number)
+  since < cause.number
+    and is_last_word(council, cause)
+    and difference.amount != 0
+    and is_part_of(difference.amount.units, after - before)
+}
+
+spec fn blames_fairly(council: Council, member: Str, entry: MonthAccount) -> Bool {
+  since = followed(council, member, entry.month)
+  every difference in entry.differences {
+    moved_pay(council, member, entry.month, since, difference)
   }
 }
 
@@ -328,7 +364,12 @@ fn month_account(
 ) -> MonthAccount {
   proved require 0 <= since <= council.corrections.size
     and catches_up(council, month, since, history)
+  proved require every cause in history.causes { is_last_word(council, cause) }
   claim result.month == month and result.paid == paid and settles(result)
+  claim every difference in result.differences {
+    moved_pay(council, member, month, since, difference)
+  }
+
   claim is_pay_for(
     month,
     history.versions[history.causes.size],
@@ -348,11 +389,38 @@ fn month_account(
 
   first = history.causes.count(cause => cause.number <= since)
   pays = history.versions[first..].map(days => pay.month_pay(month, days, council.waivers, member))
+  proof causes_are_counted(history.causes, council.corrections.size)
+  prove every count in since..=council.corrections.size {
+    first <= causes_up_to(history.causes, count)
+      and pays[causes_up_to(history.causes, count) - first].due().units
+        == due_caught_up(council, member, month, since, count)
+  } by {
+    pay.pay_follows_record(
+      council,
+      caught_up(council, since, count),
+      member,
+      month,
+      days_after(history, count),
+      pays[causes_up_to(history.causes, count) - first],
+    )
+  }
+
   explanation = causes.explain(paid, pays.map(each => each.due()))
   var differences = explanation.shares.map(share => Difference {
     amount: share.amount,
     cause: :correction(history.causes[first + share.step]),
   })
+
+  prove every i, share in explanation.shares {
+    moved_pay(council, member, month, since, differences[i])
+  } by {
+    cause = history.causes[first + share.step]
+    prove since < cause.number <= council.corrections.size
+    prove pays[share.step].due().units
+      == due_caught_up(council, member, month, since, cause.number - 1)
+    prove pays[share.step + 1].due().units
+      == due_caught_up(council, member, month, since, cause.number)
+  }
 
   latest = history.causes.size
   if explanation.unexplained != 0 {
@@ -390,7 +458,9 @@ fn month_accounts(council: Council, month: YearMonth, payroll: Payroll) -> List<
     invariant every start, history in histories {
       is_of_month(council, month, history)
         and catches_up(council, month, start, history)
-        and every cause in history.causes { is_true_of(final_record(council), cause) }
+        and every cause in history.causes {
+          is_true_of(final_record(council), cause) and is_last_word(council, cause)
+        }
     }
 
     invariant entries.size == at
@@ -466,6 +536,14 @@ pub fn reconcile(council: Council) -> List<Account> {
   claim if succeeds {
     every account in result {
       every entry in account.months { has_true_causes(final_record(council), entry) }
+    }
+  }
+
+  // A difference is only blamed on an appointment whose correction moved that member's pay that
+  // way.
+  claim if succeeds {
+    every account in result {
+      every entry in account.months { blames_fairly(council, account.member, entry) }
     }
   }
 
