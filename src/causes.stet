@@ -48,6 +48,11 @@ pub fn explain(paid: Amount, dues: [Amount]) -> Explanation {
       and is_part_of(share.amount.units, dues[share.step + 1].units - dues[share.step].units)
   }
 
+  // None is blamed that came before a version that fits what was paid.
+  claim every share in result.shares {
+    every i in share.step + 1..dues.size { dues[i] != paid }
+  }
+
   claim every due in dues { is_part_of(result.unexplained.units, due.units - paid.units) }
 
   var shares = List<Share>(), level = dues[dues.size - 1]

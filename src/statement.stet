@@ -5,8 +5,8 @@ import time { YearMonth }
 import ./causes { is_part_of }
 import ./checks { has_no_clashes }
 import ./corrections {
-  are_numbered, caught_up, final_record, has_unique_ids, is_corrected_again, is_last_word,
-  is_true_of, record_after, replayed,
+  are_numbered, caught_up, entry_for, final_record, has_unique_ids, is_corrected_again,
+  is_last_word, is_true_of, record_after, replayed,
 }
 import ./council { Appointment, Council }
 import ./holdings { Day, are_days_by, days_by }
@@ -122,6 +122,8 @@ spec fn is_right(council: Council, member: Str, entry: MonthAccount) -> Bool {
     and returns_nothing_waived(council, member, entry)
     and has_true_causes(final_record(council), entry)
     and blames_fairly(council, member, entry)
+    and blames_nothing_withdrawn(council, member, entry)
+    and trusts_payroll(council, member, entry)
 }
 
 spec fn listed_for(entries: [MonthAccount], month: YearMonth) -> Int {
@@ -235,6 +237,32 @@ spec fn blames_fairly(council: Council, member: Str, entry: MonthAccount) -> Boo
   since = followed(council, member, entry.month)
   every difference in entry.differences {
     moved_pay(council, member, entry.month, since, difference)
+  }
+}
+
+// No appointment is named that finally stands as it did in the version that the payment followed,
+// whatever was done to it in between.
+spec fn blames_nothing_withdrawn(council: Council, member: Str, entry: MonthAccount) -> Bool {
+  as_followed = record_after(council, followed(council, member, entry.month))
+  every difference in entry.differences {
+    if difference.cause is :correction(cause) {
+      entry_for(as_followed, cause.appointment.id)
+        != entry_for(final_record(council), cause.appointment.id)
+    }
+  }
+}
+
+spec fn blames_only_after(entry: MonthAccount, count: Int) -> Bool {
+  every difference in entry.differences {
+    difference.cause is :correction(cause) and cause.number > count
+  }
+}
+
+// If the member was paid just what some version made due, every line names a later correction. So
+// neither payroll nor a correction that it caught up with is blamed.
+spec fn trusts_payroll(council: Council, member: Str, entry: MonthAccount) -> Bool {
+  every count in 0..=council.corrections.size {
+    if miss_after(council, member, entry.month, count) == 0 { blames_only_after(entry, count) }
   }
 }
 
@@ -370,6 +398,12 @@ fn month_account(
     moved_pay(council, member, month, since, difference)
   }
 
+  claim every count in since..=council.corrections.size {
+    if due_caught_up(council, member, month, since, count) == paid.units {
+      blames_only_after(result, count)
+    }
+  }
+
   claim is_pay_for(
     month,
     history.versions[history.causes.size],
@@ -493,6 +527,8 @@ fn month_accounts(council: Council, month: YearMonth, payroll: Payroll) -> List<
       entry.pay,
     )
     proof arrears_are_unwaived(council, member, entry)
+    proof withdrawn_moves_nothing(council, member, entry)
+    proof fitting_version_is_followed(council, member, entry)
     entries.push(entry)
   }
 
@@ -544,6 +580,16 @@ pub fn reconcile(council: Council) -> List<Account> {
   claim if succeeds {
     every account in result {
       every entry in account.months { blames_fairly(council, account.member, entry) }
+    }
+  }
+
+  // A correction that was withdrawn before payroll acted on it is never blamed.
+  claim if succeeds {
+    every account in result {
+      every entry in account.months {
+        blames_nothing_withdrawn(council, account.member, entry)
+          and trusts_payroll(council, account.member, entry)
+      }
     }
   }
 

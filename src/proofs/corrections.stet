@@ -167,3 +167,18 @@ pub proof fn catching_up_is_shared(council: Council, start: Int, since: Int, cou
     correction_changes_one(record_after(council, since - 1), last)
   }
 }
+
+// Catching up with a correction changes nothing if its appointment ends as it began.
+pub proof fn undone_changes_nothing(council: Council, since: Int, cause: Corrected) {
+  spec id = cause.appointment.id
+
+  require has_unique_ids(council.appointments),
+    0 <= since < cause.number,
+    is_last_word(council, cause)
+
+  claim if entry_for(record_after(council, since), id) == entry_for(final_record(council), id) {
+    caught_up(council, since, cause.number) == caught_up(council, since, cause.number - 1)
+  }
+
+  caught_up_entry(council, since, cause.number - 1, id)
+}

@@ -206,3 +206,46 @@ proof fn followed_is_found(council: Council, member: Str, month: YearMonth, sinc
     prove miss_after(council, member, month, since) == miss_after(council, member, month, other)
   }
 }
+
+proof fn withdrawn_moves_nothing(council: Council, member: Str, entry: MonthAccount) {
+  require is_accepted(council), blames_fairly(council, member, entry)
+  claim blames_nothing_withdrawn(council, member, entry)
+
+  since = followed(council, member, entry.month)
+  prove every difference in entry.differences {
+    if difference.cause is :correction(cause) {
+      entry_for(record_after(council, since), cause.appointment.id)
+        != entry_for(final_record(council), cause.appointment.id)
+    }
+  } by {
+    if difference.cause is :correction(named) {
+      corrections.undone_changes_nothing(council, since, named)
+    }
+  }
+}
+
+proof fn fitting_version_is_followed(council: Council, member: Str, entry: MonthAccount) {
+  spec since = followed(council, member, entry.month)
+
+  require is_accepted(council), entry.paid.units == paid_to(council.payments, member, entry.month)
+  require every count in since..=council.corrections.size {
+    if due_caught_up(council, member, entry.month, since, count) == entry.paid.units {
+      blames_only_after(entry, count)
+    }
+  }
+
+  claim trusts_payroll(council, member, entry)
+
+  prove every count in 0..=council.corrections.size {
+    if miss_after(council, member, entry.month, count) == 0 { blames_only_after(entry, count) }
+  } by {
+    if has_repeats(council) {
+      prove count <= since and miss_after(council, member, entry.month, since) == 0
+      prove due_caught_up(council, member, entry.month, since, since) == entry.paid.units
+      prove blames_only_after(entry, since)
+    } else {
+      corrections.catching_up_is_shared(council, 0, count, count)
+      prove due_caught_up(council, member, entry.month, since, count) == entry.paid.units
+    }
+  }
+}
