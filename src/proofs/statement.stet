@@ -5,6 +5,45 @@ spec fn is_accepted(council: Council) -> Bool {
   has_unique_ids(council.appointments) and has_no_clashes(final_record(council))
 }
 
+// All that's claimed of one month of a member's account.
+spec fn is_right(council: Council, member: Str, entry: MonthAccount) -> Bool {
+  opaque
+
+  has_true_amounts(council, member, entry)
+    and settles(entry)
+    and honors_waivers(council, member, entry)
+    and returns_nothing_waived(council, member, entry)
+    and has_true_causes(final_record(council), entry)
+    and blames_fairly(council, member, entry)
+    and blames_nothing_withdrawn(council, member, entry)
+    and trusts_payroll(council, member, entry)
+}
+
+spec fn is_of_month(council: Council, month: YearMonth, history: History) -> Bool {
+  every days in history.versions {
+    every day in days { council.period.days_of(month).has(day.date) }
+  }
+}
+
+// The month's rosters once the corrections numbered up to `count` are made.
+spec fn days_after(history: History, count: Int) -> [Day] {
+  history.versions[history.causes.count(cause => cause.number <= count)]
+}
+
+// Whether the history has the right rosters at each step from the record after `since` corrections
+// to the final one.
+spec fn catches_up(council: Council, month: YearMonth, since: Int, history: History) -> Bool {
+  are_numbered(history.causes, 0, council.corrections.size)
+    and every count in since..=council.corrections.size {
+      are_days_by(
+        council,
+        caught_up(council, since, count),
+        council.period.days_of(month),
+        days_after(history, count),
+      )
+    }
+}
+
 spec fn causes_up_to(causes: [Corrected], count: Int) -> Int {
   causes.count(cause => cause.number <= count)
 }
@@ -248,4 +287,30 @@ proof fn fitting_version_is_followed(council: Council, member: Str, entry: Month
       prove due_caught_up(council, member, entry.month, since, count) == entry.paid.units
     }
   }
+}
+
+// What `month_account` claims of a history that catches up is enough for all the rules.
+proof fn account_is_right(council: Council, member: Str, history: History, entry: MonthAccount) {
+  spec month = entry.month
+  spec since = followed(council, member, month)
+  spec days = history.versions[history.causes.size]
+
+  require is_accepted(council), catches_up(council, month, since, history)
+  require entry.paid.units == paid_to(council.payments, member, month)
+  require is_pay_for(month, days, council.waivers, member, entry.pay)
+  require settles(entry), honors_waivers(council, member, entry)
+  require has_true_causes(final_record(council), entry), blames_fairly(council, member, entry)
+  require every count in since..=council.corrections.size {
+    if due_caught_up(council, member, month, since, count) == entry.paid.units {
+      blames_only_after(entry, count)
+    }
+  }
+
+  claim is_right(council, member, entry)
+
+  last_version_is_final(council, month, since, history)
+  pay.pay_follows_record(council, final_record(council), member, month, days, entry.pay)
+  arrears_are_unwaived(council, member, entry)
+  withdrawn_moves_nothing(council, member, entry)
+  fitting_version_is_followed(council, member, entry)
 }

@@ -1,0 +1,189 @@
+// What a statement has to say, in the terms that `reconcile` claims. None of this is ever run.
+part of statement
+
+// The differences come to exactly the gap between what was paid and what's due, and none of them
+// goes the other way.
+spec fn settles(entry: MonthAccount) -> Bool {
+  gap = entry.pay.due().units - entry.paid.units
+  entry.differences.sum(difference => difference.amount.units) == gap
+    and every difference in entry.differences { is_part_of(difference.amount.units, gap) }
+}
+
+// A member who gave up their whole allowance for the month is listed with no arrears for it.
+spec fn honors_waivers(council: Council, member: Str, entry: MonthAccount) -> Bool {
+  dates = council.period.days_of(entry.month)
+  if every date in dates { has_waived_all(council.waivers, member, date) } {
+    every difference in entry.differences { difference.amount <= 0 }
+  } else {
+    true
+  }
+}
+
+spec fn listed_arrears(entry: MonthAccount) -> Int {
+  entry.differences.sum(difference => max(difference.amount.units, 0))
+}
+
+spec fn listed_recoveries(entry: MonthAccount) -> Int {
+  entry.differences.sum(difference => max(-difference.amount.units, 0))
+}
+
+// Arrears never take a member a penny past the exact worth of what they didn't waive, whichever
+// days and amounts their waivers cover.
+spec fn returns_nothing_waived(council: Council, member: Str, entry: MonthAccount) -> Bool {
+  exact = unwaived_by(council, final_record(council), member, entry.month)
+  listed_arrears(entry) == 0
+    or (entry.paid.units + listed_arrears(entry) - 1) * parts_in(entry.month) < exact
+}
+
+spec fn has_true_causes(record: [Appointment], entry: MonthAccount) -> Bool {
+  every difference in entry.differences {
+    if difference.cause is :correction(cause) { is_true_of(record, cause) }
+  }
+}
+
+// Its amounts are those that the rules give after every correction, and the member's payments.
+spec fn has_true_amounts(council: Council, member: Str, entry: MonthAccount) -> Bool {
+  entry.pay.earned.units == earned_by(council, final_record(council), member, entry.month)
+    and entry.pay.waived.units == waived_by(council, final_record(council), member, entry.month)
+    and entry.paid.units == paid_to(council.payments, member, entry.month)
+}
+
+spec fn listed_for(entries: [MonthAccount], month: YearMonth) -> Int {
+  entries.sum(entry => if entry.month == month {
+    listed_arrears(entry) - listed_recoveries(entry)
+  } else {
+    0
+  })
+}
+
+spec fn has_money(council: Council, member: Str, month: YearMonth) -> Bool {
+  earned_by(council, final_record(council), member, month) > 0
+    or paid_to(council.payments, member, month) > 0
+}
+
+// The entries are for those of these months in which the member earned or was paid anything. Once
+// they're settled, the member has had exactly what was due, in those months and in the rest.
+spec fn is_complete(
+  council: Council,
+  member: Str,
+  entries: [MonthAccount],
+  months: [YearMonth],
+) -> Bool {
+  entries.map(entry => entry.month) == months.filter(month => has_money(council, member, month))
+    and every month in months {
+      paid_to(council.payments, member, month) + listed_for(entries, month)
+        == due_by(council, final_record(council), member, month)
+    }
+}
+
+// How far what the record made due, after `count` corrections, is from what the member was paid.
+spec fn miss_after(council: Council, member: Str, month: YearMonth, count: Int) -> Int {
+  (
+    due_by(council, record_after(council, count), member, month)
+      - paid_to(council.payments, member, month)
+  ).abs()
+}
+
+// Whether no version up to `last` comes closer to what was paid than this one, and no later one
+// comes as close.
+spec fn is_latest_closest(
+  council: Council,
+  member: Str,
+  month: YearMonth,
+  last: Int,
+  count: Int,
+) -> Bool {
+  best = miss_after(council, member, month, count)
+  0 <= count <= last and every other in 0..=last {
+    miss = miss_after(council, member, month, other)
+    if other <= count { best <= miss } else { best < miss }
+  }
+}
+
+spec fn latest_closest(council: Council, member: Str, month: YearMonth, last: Int) -> Int {
+  require last >= 0
+  claim is_latest_closest(council, member, month, last, result)
+  decreases last
+
+  if last == 0 { return 0 }
+  earlier = latest_closest(council, member, month, last - 1)
+  if miss_after(council, member, month, last) <= miss_after(council, member, month, earlier) {
+    last
+  } else {
+    earlier
+  }
+}
+
+spec fn has_repeats(council: Council) -> Bool {
+  any number in 1..=council.corrections.size { is_corrected_again(council, number) }
+}
+
+// How many corrections a member's month isn't put down to, since its payment followed them.
+spec fn followed(council: Council, member: Str, month: YearMonth) -> Int {
+  if has_repeats(council) {
+    latest_closest(council, member, month, council.corrections.size)
+  } else {
+    0
+  }
+}
+
+spec fn due_caught_up(
+  council: Council,
+  member: Str,
+  month: YearMonth,
+  since: Int,
+  count: Int,
+) -> Int {
+  due_by(council, caught_up(council, since, count), member, month)
+}
+
+// Going from the version after `since` corrections to the final one, an appointment at a time, the
+// one that's named moved the member's pay that way, and at least that far.
+spec fn moved_pay(
+  council: Council,
+  member: Str,
+  month: YearMonth,
+  since: Int,
+  difference: Difference,
+) -> Bool {
+  :correction(cause) = difference.cause else return true
+  before = due_caught_up(council, member, month, since, cause.number - 1)
+  after = due_caught_up(council, member, month, since, cause.number)
+  since < cause.number
+    and is_last_word(council, cause)
+    and difference.amount != 0
+    and is_part_of(difference.amount.units, after - before)
+}
+
+spec fn blames_fairly(council: Council, member: Str, entry: MonthAccount) -> Bool {
+  since = followed(council, member, entry.month)
+  every difference in entry.differences {
+    moved_pay(council, member, entry.month, since, difference)
+  }
+}
+
+// No appointment is named that finally stands as it did in the version that the payment followed,
+// whatever was done to it in between.
+spec fn blames_nothing_withdrawn(council: Council, member: Str, entry: MonthAccount) -> Bool {
+  as_followed = record_after(council, followed(council, member, entry.month))
+  every difference in entry.differences {
+    if difference.cause is :correction(cause) {
+      entry_for(as_followed, cause.appointment.id)
+        != entry_for(final_record(council), cause.appointment.id)
+    }
+  }
+}
+
+spec fn blames_only_after(entry: MonthAccount, count: Int) -> Bool {
+  every difference in entry.differences {
+    difference.cause is :correction(cause) and cause.number > count
+  }
+}
+
+// If the member was paid just what some version made due, every line names a later correction. So
+// neither payroll nor a correction that it caught up with is blamed.
+spec fn trusts_payroll(council: Council, member: Str, entry: MonthAccount) -> Bool {
+  every count in 0..=council.corrections.size {
+    if miss_after(council, member, entry.month, count) == 0 { blames_only_after(entry, count) }
+  }
+}
