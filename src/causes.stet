@@ -48,6 +48,10 @@ pub fn explain(paid: Amount, dues: [Amount]) -> Explanation {
       and is_part_of(share.amount.units, dues[share.step + 1].units - dues[share.step].units)
   }
 
+  claim every j, share in result.shares {
+    every i in 0..j { result.shares[i].step < share.step }
+  }
+
   // None is blamed that came before a version that fits what was paid.
   claim every share in result.shares {
     every i in share.step + 1..dues.size { dues[i] != paid }
@@ -60,6 +64,10 @@ pub fn explain(paid: Amount, dues: [Amount]) -> Explanation {
     // `level` is the closest that any later version comes to what was paid, without passing it.
     invariant every i in step..dues.size {
       is_part_of(level.units - paid.units, dues[i].units - paid.units)
+    }
+
+    invariant every j, share in shares {
+      step <= share.step and every i in 0..j { shares[i].step < share.step }
     }
 
     closer = dues[step].clamp(min(paid, level), max(paid, level))

@@ -1,7 +1,7 @@
 // Compares what each member was paid with what was due, and says why they differ.
 part statement_rules, proofs/statement
 
-import time { YearMonth }
+import time { YearMonth, epoch_day }
 import ./causes { is_part_of }
 import ./checks { has_no_clashes }
 import ./corrections {
@@ -9,12 +9,13 @@ import ./corrections {
   is_last_word, is_true_of, record_after, replayed,
 }
 import ./council { Appointment, Council }
-import ./holdings { Day, are_days_by, days_by }
+import ./holdings { Day, are_days_by, days_by, places_on }
 import ./money { Amount, Money }
 import ./pay {
   Pay, due_by, earned_by, has_waived_all, is_pay_for, parts_in, unwaived_by, waived_by,
 }
 import ./payments { Payroll, adds_up, paid_to }
+import ./places { Place }
 
 pub type Cause = correction(Corrected) | payment(Mispaid)
 
@@ -149,8 +150,12 @@ fn corrections_followed(
 }
 
 fn payable_appointments(days: [Day], member: Str) -> List<Text> {
+  claim are_payable(result, days, member)
+
   var ids = List<Text>()
-  for day in days {
+  for at, day in days {
+    invariant are_payable(ids, days[..at], member)
+
     if day.roster.paid_post(member) is some(holding) { ids.push_unique(holding.appointment) }
   }
 
@@ -170,6 +175,8 @@ fn month_account(
     and catches_up(council, month, since, history)
   proved require every cause in history.causes { is_last_word(council, cause) }
   claim result.month == month and result.paid == paid and settles(result)
+  claim is_in_order(result.differences)
+    and lists_payable_on(history.versions[history.causes.size], member, result)
   claim every difference in result.differences {
     moved_pay(council, member, month, since, difference)
   }
@@ -335,7 +342,10 @@ pub fn reconcile(council: Council) -> List<Account> {
   // Whatever a cause says about an appointment is true of the record after every correction.
   claim if succeeds {
     every account in result {
-      every entry in account.months { has_true_causes(final_record(council), entry) }
+      every entry in account.months {
+        has_true_causes(final_record(council), entry)
+          and lists_payable(council, account.member, entry)
+      }
     }
   }
 

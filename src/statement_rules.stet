@@ -41,6 +41,25 @@ spec fn has_true_causes(record: [Appointment], entry: MonthAccount) -> Bool {
   }
 }
 
+spec fn pays_for(places: [Place], member: Str, id: Str) -> Bool {
+  any place in places {
+    place.status == :paid and place.holding.member == member and place.holding.appointment == id
+  }
+}
+
+// A line that blames the payments gives just the appointments that were payable that month.
+spec fn lists_payable(council: Council, member: Str, entry: MonthAccount) -> Bool {
+  every difference in entry.differences {
+    if difference.cause is :payment(mispaid) {
+      every id: Text {
+        mispaid.appointments.has(id) == any date in council.period.days_of(entry.month) {
+          pays_for(places_on(council, final_record(council), epoch_day(date)), member, id)
+        }
+      }
+    }
+  }
+}
+
 // Its amounts are those that the rules give after every correction, and the member's payments.
 spec fn has_true_amounts(council: Council, member: Str, entry: MonthAccount) -> Bool {
   entry.pay.earned.units == earned_by(council, final_record(council), member, entry.month)
@@ -155,9 +174,19 @@ spec fn moved_pay(
     and is_part_of(difference.amount.units, after - before)
 }
 
+// Each line but the last names a correction, in the order of the council's list and so only once.
+spec fn is_in_order(differences: [Difference]) -> Bool {
+  every j, later in differences {
+    every i in 0..j {
+      differences[i].cause is :correction(first)
+        and not (later.cause is :correction(second) and second.number <= first.number)
+    }
+  }
+}
+
 spec fn blames_fairly(council: Council, member: Str, entry: MonthAccount) -> Bool {
   since = followed(council, member, entry.month)
-  every difference in entry.differences {
+  is_in_order(entry.differences) and every difference in entry.differences {
     moved_pay(council, member, entry.month, since, difference)
   }
 }

@@ -14,6 +14,7 @@ spec fn is_right(council: Council, member: Str, entry: MonthAccount) -> Bool {
     and honors_waivers(council, member, entry)
     and returns_nothing_waived(council, member, entry)
     and has_true_causes(final_record(council), entry)
+    and lists_payable(council, member, entry)
     and blames_fairly(council, member, entry)
     and blames_nothing_withdrawn(council, member, entry)
     and trusts_payroll(council, member, entry)
@@ -119,8 +120,8 @@ proof fn last_version_is_final(council: Council, month: YearMonth, since: Int, h
   prove days_after(history, council.corrections.size) == history.versions[history.causes.size]
   corrections.catching_up_ends_at_final(council, since)
   prove every date in dates {
-    holdings.places_on(council, record, time.epoch_day(date))
-      == holdings.places_on(council, final_record(council), time.epoch_day(date))
+    places_on(council, record, epoch_day(date))
+      == places_on(council, final_record(council), epoch_day(date))
   } by {
     holdings.order_keeps_places(council, record, final_record(council), date)
   }
@@ -289,6 +290,38 @@ proof fn fitting_version_is_followed(council: Council, member: Str, entry: Month
   }
 }
 
+spec fn are_payable(ids: [Text], days: [Day], member: Str) -> Bool {
+  every id: Text {
+    ids.has(id) == any day in days { pays_for(day.roster.places, member, id) }
+  }
+}
+
+spec fn lists_payable_on(days: [Day], member: Str, entry: MonthAccount) -> Bool {
+  every difference in entry.differences {
+    if difference.cause is :payment(mispaid) { are_payable(mispaid.appointments, days, member) }
+  }
+}
+
+proof fn payable_follows_record(council: Council, member: Str, days: [Day], entry: MonthAccount) {
+  spec dates = council.period.days_of(entry.month)
+
+  require are_days_by(council, final_record(council), dates, days),
+    lists_payable_on(days, member, entry)
+
+  claim lists_payable(council, member, entry)
+
+  prove every id: Text {
+    (any day in days { pays_for(day.roster.places, member, id) }) == any date in dates {
+      pays_for(places_on(council, final_record(council), epoch_day(date)), member, id)
+    }
+  } by {
+    prove every i, date in dates {
+      pays_for(days[i].roster.places, member, id)
+        == pays_for(places_on(council, final_record(council), epoch_day(date)), member, id)
+    }
+  }
+}
+
 // What `month_account` claims of a history that catches up is enough for all the rules.
 proof fn account_is_right(council: Council, member: Str, history: History, entry: MonthAccount) {
   spec month = entry.month
@@ -298,7 +331,9 @@ proof fn account_is_right(council: Council, member: Str, history: History, entry
   require is_accepted(council), catches_up(council, month, since, history)
   require entry.paid.units == paid_to(council.payments, member, month)
   require is_pay_for(month, days, council.waivers, member, entry.pay)
-  require settles(entry), honors_waivers(council, member, entry)
+  require settles(entry),
+    honors_waivers(council, member, entry),
+    lists_payable_on(days, member, entry)
   require has_true_causes(final_record(council), entry), blames_fairly(council, member, entry)
   require every count in since..=council.corrections.size {
     if due_caught_up(council, member, month, since, count) == entry.paid.units {
@@ -310,6 +345,7 @@ proof fn account_is_right(council: Council, member: Str, history: History, entry
 
   last_version_is_final(council, month, since, history)
   pay.pay_follows_record(council, final_record(council), member, month, days, entry.pay)
+  payable_follows_record(council, member, days, entry)
   arrears_are_unwaived(council, member, entry)
   withdrawn_moves_nothing(council, member, entry)
   fitting_version_is_followed(council, member, entry)
