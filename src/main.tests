@@ -46,6 +46,47 @@ test "a mistake in the entries exits with 1, and prints no report" with scenario
   })
 }
 
+test "a refusal says which entries contradict each other" with scenarios {
+  with_tool(() => {
+    expect_correction_refused(
+      end("A1", "2020-01-01"),
+      `a correction makes "A1" end before it begins`,
+    )
+    expect_correction_refused(
+      add_flo_as_planning_chair("A7", "2026-05-20"),
+      `appointments "A4" and "A7" both fill one post on 2026-05-20`,
+    )
+    expect_correction_refused(
+      `{"change": "add", "id": "G9", "member": "Ed Novak", "role": {"group": "Green"}, "from": "2026-04-30"}`,
+      `appointments "G2" and "G9" both put one member in a group on 2026-04-30`,
+    )
+    expect_payment_refused(
+      "2026-07",
+      "1",
+      `a payment to "Ann Price" is for 2026-07, which is outside the period`,
+    )
+    expect_payment_refused(
+      "2026-04",
+      "-2000.01",
+      `more was recovered from "Ann Price" for 2026-04 than was paid`,
+    )
+    expect_payment_refused(
+      "2026-04",
+      "100000000000",
+      `the payments to "Ann Price" for 2026-04 come to over 100 billion`,
+    )
+  })
+}
+
+fn expect_correction_refused(correction: Str, message: Str) {
+  expect_refusal(`"corrections": [`, `"corrections": [` + "{correction},", message)
+}
+
+fn expect_payment_refused(month: Str, amount: Str, message: Str) {
+  payment = `{"member": "Ann Price", "month": "` + month + `", "amount": ` + amount + "},"
+  expect_refusal(`"payments": [`, `"payments": [` + payment, message)
+}
+
 test "every kind of correction can be entered" with scenarios {
   more = """
     "2026-04-30"},

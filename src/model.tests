@@ -6,6 +6,7 @@ import ./council { Appointment, Cancellation, Correction, Council, GroupRule, Ne
 import ./council { Period, Post, Role, Scheme, Waiver }
 import ./money { Amount, Money }
 import ./places { Status }
+import ./report
 import ./schedule
 import ./statement { Account, Corrected }
 
@@ -218,6 +219,18 @@ test "the schedule pays the same posts as the model, on every day" (seed: u64) {
   }
 }
 
+test "the printed schedule calls the same posts payable as the model, on every day" (seed: u64) {
+  (sample, truth) = draw_council(seed)
+  printed = report.schedule_text(schedule.spells(sample))
+  rows = printed.lines().filter(row => row.ends_with("  payable")).map(row => row.words().list())
+  for day in 0..period_days {
+    today = "{date(day)}"
+    actual = rows.filter(row => row[1] <= today <= row[2]).map(row => "{row[0]} {row[3]}")
+    expected = paid_posts(sample, truth, day).map((member, post) => "{member} {post.name}")
+    expect actual.sorted() == expected.sorted()
+  }
+}
+
 test "settling a statement leaves each member with what the model says is due" (
   seed: u64,
   mispaid: List<(Seat, MonthOfPeriod, u16)>,
@@ -244,6 +257,57 @@ test "settling a statement leaves each member with what the model says is due" (
   expected.retain((_, pence) => pence != 0)
   expect had == expected
   expect settlement(statement.reconcile(sample)).is_empty()
+}
+
+fn pence_in(figure: Str) -> Int {
+  if figure.is_blank() { return 0 }
+  figure.trim().replace(",", "").replace(".", "").to_int() else panic("it's a figure")
+}
+
+// What the table of differences lists for each member and month, read by where its columns are.
+fn printed_differences(rows: [Str]) -> Map<(Text, YearMonth), Int> {
+  var listed = Map<(Text, YearMonth), Int>()
+  for row in rows[1..] {
+    month_at = rows[0].cut_text("Month").0.size
+    arrears_end = rows[0].cut_text("Arrears").0.size + "Arrears".size
+    cause_at = rows[0].cut_text("Cause").0.size
+    month = YearMonth.parse(row[month_at..month_at + 7]) else panic("it's a month")
+    arrears = pence_in(row[month_at + 7..arrears_end])
+    recovery = pence_in(row[arrears_end..cause_at])
+    expect min(arrears, recovery) == 0 and max(arrears, recovery) > 0
+    listed.get_or_insert((row[..month_at].trim(), month), 0) += arrears - recovery
+  }
+
+  listed
+}
+
+test "the printed statement lists and totals what the model says is owed" (seed: u64) {
+  (drawn, truth) = draw_council(seed)
+  paid = dues(drawn, drawn.appointments)
+  due = dues(drawn, truth)
+  var owed = due
+  for key, pence in paid { owed.get_or_insert(key, 0) -= pence }
+  owed.retain((_, pence) => pence != 0)
+
+  accounts = statement.reconcile(Council { ..drawn, payments: as_payments(paid) })
+  printed = report.statement_text(accounts)
+  (differences, totals) = printed.cut_text("\n\n")
+  expect printed_differences(differences.lines()) == owed
+
+  rows = (totals else panic("there are two tables")).lines().map(row => row.words().list())
+  for member in members {
+    had = paid.filter((key, _) => key.0 == member).values().sum()
+    gaps = owed.filter((key, _) => key.0 == member).values()
+    row = rows.first_where(each => each[0] == member) else {
+      expect had == 0 and gaps.is_empty()
+      continue
+    }
+
+    figures = row[1..].map(figure => pence_in(figure))
+    expect figures[0] - figures[1] == had + gaps.sum()
+    expect figures[2..]
+      == [had, gaps.sum(gap => max(gap, 0)), gaps.sum(gap => max(-gap, 0)), gaps.sum()]
+  }
 }
 
 fn expect_only_corrections_are_blamed(seed: u64) {
