@@ -39,7 +39,6 @@ fn check_distinct(kind: Kind, names: [Text]) {
 
   var seen = Set<Text>()
   for at, name in names {
-    invariant are_distinct(names[..at])
     invariant every earlier in names[..at] { seen.has(unicode.name_key(earlier)) }
 
     if not seen.add(unicode.name_key(name)) { fail Problem.listed_twice(kind, name) }
@@ -79,8 +78,6 @@ fn check_no_clashes(appointments: [Appointment]) {
   claim succeeds == has_no_clashes(appointments)
 
   for at, second in appointments {
-    invariant has_no_clashes(appointments[..at])
-
     for seen, first in appointments[..at] {
       invariant every i in 0..seen { are_apart(appointments[i], second) }
 

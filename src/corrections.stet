@@ -154,11 +154,7 @@ pub fn version(council: Council, count: Int) -> List<Appointment> {
   claim if succeeds { result == record_after(council, count) }
 
   var appointments = council.appointments
-  for at, correction in council.corrections[..count] {
-    invariant appointments == record_after(council, at)
-
-    _ = apply(edit appointments, correction)
-  }
+  for correction in council.corrections[..count] { _ = apply(edit appointments, correction) }
 
   appointments
 }
@@ -220,9 +216,6 @@ pub fn as_entered(council: Council) -> List<Corrected> {
   var appointments = council.appointments, entered = List<Corrected>()
   for index, correction in council.corrections {
     invariant appointments == record_after(council, index) and are_numbered(entered, 0, index)
-    invariant every count in 0..=index {
-      replayed(council.appointments, entered, count) == record_after(council, count)
-    }
 
     proof replay_has_ended(council.appointments, entered, index, index + 1)
     appointment = apply(edit appointments, correction)
@@ -294,8 +287,6 @@ pub fn merged_since(council: Council, count: Int) -> List<Corrected> {
   latest = corrected(council)
   var merged = List<Corrected>()
   for index in count..council.corrections.size {
-    invariant are_numbered(merged, count, index)
-    invariant every cause in merged { is_last_word(council, cause) }
     invariant if has_unique_ids(council.appointments) {
       every later in count..=index {
         replayed(start, merged, later) == caught_up(council, count, later)

@@ -226,13 +226,7 @@ fn holdings_on(council: Council, appointments: [Appointment], day: Date) -> List
   }
 
   var holdings = List<Holding>()
-  for at, post in council.scheme.posts {
-    invariant if is_in_period(council.period, day) {
-      holdings == council.scheme.posts[..at].flat_map(
-        each => holdings_of(council, appointments, each, epoch_day(day))
-      )
-    }
-
+  for post in council.scheme.posts {
     spec earlier = holdings
     deputy = acting_deputy(council, appointments, post, day)
     filled_from = deputy else post.name
@@ -298,6 +292,7 @@ pub fn days_by(council: Council, appointments: [Appointment], dates: [Date]) -> 
 
   var days = List<Day>()
   for at, date in dates {
+    // The day before's roster is right, which is what lets it be reused.
     invariant if every each in dates { is_in_period(council.period, each) } {
       are_days_by(council, appointments, dates[..at], days)
     }

@@ -113,7 +113,6 @@ pub proof fn due_is_unwaived(
     date => waived_pence(council.waivers, member, date, allowance_by(council, record, member, date))
   )
   prove exact == earned - waived
-  prove 0 <= waived <= earned
 }
 
 pub spec fn is_pay_for(
@@ -151,8 +150,6 @@ pub proof fn pay_follows_record(
     day.allowance(member) == allowance_by(council, record, member, dates[i])
   }
 
-  prove days.sum(day => day.allowance(member).units)
-    == dates.sum(date => allowance_by(council, record, member, date).units)
   prove days.sum(day => waived_pence(council.waivers, member, day.date, day.allowance(member)))
     == dates.sum(
       date => waived_pence(

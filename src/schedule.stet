@@ -70,15 +70,10 @@ fn add_day(edit found: List<Spell>, running: [Int], day: Day) -> List<Int> {
 
   var today = List<Int>()
   for seen, place in day.roster.places {
-    invariant is_carried_on(old found, found, date)
     invariant today.size == seen and every i, at in today {
       0 <= at < found.size
         and epoch_day(found[at].to) == date
         and found[at].place == day.roster.places[i]
-    }
-
-    invariant every spell in found {
-      if covers(spell, date) { day.roster.places.has(spell.place) }
     }
 
     invariant every member: Text? {

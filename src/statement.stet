@@ -40,14 +40,6 @@ pub fn Account.arrears(self) -> Money {
     result.units == @months.sum(entry => listed_arrears(entry))
   }
 
-  prove every entry in @months {
-    if settles(entry) {
-      listed_arrears(entry) == max(entry.pay.due().units - entry.paid.units, 0)
-    }
-  } by {
-    lines_go_one_way(entry)
-  }
-
   @months.sum(each => max(each.pay.due() - each.paid, 0))
 }
 
@@ -55,14 +47,6 @@ pub fn Account.arrears(self) -> Money {
 pub fn Account.recoveries(self) -> Money {
   claim if every entry in @months { settles(entry) } {
     result.units == @months.sum(entry => listed_recoveries(entry))
-  }
-
-  prove every entry in @months {
-    if settles(entry) {
-      listed_recoveries(entry) == max(entry.paid.units - entry.pay.due().units, 0)
-    }
-  } by {
-    lines_go_one_way(entry)
   }
 
   @months.sum(each => max(each.paid - each.pay.due(), 0))
@@ -153,9 +137,7 @@ fn payable_appointments(days: [Day], member: Str) -> List<Text> {
   claim are_payable(result, days, member)
 
   var ids = List<Text>()
-  for at, day in days {
-    invariant are_payable(ids, days[..at], member)
-
+  for day in days {
     if day.roster.paid_post(member) is some(holding) { ids.push_unique(holding.appointment) }
   }
 
@@ -233,10 +215,6 @@ fn month_account(
   } by {
     cause = history.causes[first + share.step]
     prove since < cause.number <= council.corrections.size
-    prove pays[share.step].due().units
-      == due_caught_up(council, member, month, since, cause.number - 1)
-    prove pays[share.step + 1].due().units
-      == due_caught_up(council, member, month, since, cause.number)
   }
 
   latest = history.causes.size
@@ -280,6 +258,7 @@ fn month_accounts(council: Council, month: YearMonth, payroll: Payroll) -> List<
         }
     }
 
+    // The members so far have accounts that keep every rule.
     invariant entries.size == at
     invariant every i, entry in entries {
       entry.month == month and is_right(council, council.members[i], entry)
@@ -376,24 +355,13 @@ pub fn reconcile(council: Council) -> List<Account> {
       every entry in account.months { is_right(council, account.member, entry) }
     }
 
-    invariant accounts.size == council.members.size
     invariant every i, account in accounts { account.member == council.members[i] }
     invariant every account in accounts {
       is_complete(council, account.member, account.months, months[..done])
     }
 
     for at, entry in month_accounts(council, month, payroll) {
-      invariant every i, account in accounts {
-        is_complete(
-          council,
-          account.member,
-          account.months,
-          months[..if i < at { done + 1 } else { done }],
-        )
-      }
-
       proof one_more_month(council, accounts[at].member, accounts[at].months, months[..done], entry)
-      prove months[..done + 1] == months[..done] + [entry.month]
       if entry.pay.earned > 0 or entry.paid > 0 { accounts[at].months.push(entry) }
     }
   }

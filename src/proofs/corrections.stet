@@ -13,11 +13,6 @@ pub proof fn members_stay_listed(council: Council, count: Int) {
   if count > 0 { members_stay_listed(council, count - 1) }
 }
 
-proof fn entry_is_member(record: [Appointment], each: Appointment) {
-  require has_unique_ids(record)
-  claim record.has(each) == (entry_for(record, each.id) == each)
-}
-
 proof fn with_entry_changes_one(record: [Appointment], id: Text, entry: Appointment?) {
   require has_unique_ids(record), if entry is some(now) { now.id == id }
 
@@ -25,19 +20,6 @@ proof fn with_entry_changes_one(record: [Appointment], id: Text, entry: Appointm
   claim has_unique_ids(after)
   claim every other: Text {
     entry_for(after, other) == if other == id { entry } else { entry_for(record, other) }
-  }
-
-  prove has_unique_ids(after)
-  prove every each: Appointment {
-    after.has(each) == if each.id == id { entry == each } else { record.has(each) }
-  }
-
-  prove every other: Text {
-    entry_for(after, other) == if other == id { entry } else { entry_for(record, other) }
-  } by {
-    if entry_for(after, other) is some(each) { entry_is_member(record, each) }
-    if entry_for(record, other) is some(each) { entry_is_member(after, each) }
-    if entry is some(each) { entry_is_member(after, each) }
   }
 }
 
@@ -74,10 +56,7 @@ pub proof fn ids_stay_unique(council: Council, count: Int) {
   claim has_unique_ids(record_after(council, count))
   decreases max(count, 0)
 
-  if council.corrections.get(count - 1) is some(last) {
-    ids_stay_unique(council, count - 1)
-    correction_changes_one(record_after(council, count - 1), last)
-  }
+  if council.corrections.get(count - 1) is some(last) { ids_stay_unique(council, count - 1) }
 }
 
 proof fn settled_is_final(council: Council, id: Text, count: Int) {
@@ -116,7 +95,6 @@ proof fn caught_up_entry(council: Council, since: Int, count: Int, id: Text) {
       last,
       entry_for(final_record(council), last),
     )
-    prove is_settled(council, id, count - 1) == (is_settled(council, id, count) and id != last)
   }
 }
 
@@ -130,11 +108,8 @@ pub proof fn catching_up_ends_at_final(council: Council, since: Int) {
   claim every each: Appointment { record.has(each) == final_record(council).has(each) }
 
   ids_stay_unique(council, council.corrections.size)
-  caught_up_entry(council, since, council.corrections.size, "")
   prove every each: Appointment { record.has(each) == final_record(council).has(each) } by {
     caught_up_entry(council, since, council.corrections.size, each.id)
-    entry_is_member(record, each)
-    entry_is_member(final_record(council), each)
   }
 }
 
@@ -161,7 +136,6 @@ pub proof fn catching_up_is_shared(council: Council, start: Int, since: Int, cou
   } else if since > start {
     catching_up_is_shared(council, start, since - 1, since - 1)
     last = council.corrections[since - 1]
-    prove not is_corrected_again(council, since)
     settled_is_final(council, id_of(last), since)
     ids_stay_unique(council, since - 1)
     correction_changes_one(record_after(council, since - 1), last)

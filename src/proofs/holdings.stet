@@ -37,9 +37,6 @@ proof fn quiet_day_keeps_holdings(council: Council, record: [Appointment], post:
   require is_quiet_in_period(council.period, record, day)
   claim holdings_of(council, record, post, day) == holdings_of(council, record, post, day + 1)
 
-  prove is_vacant(council.period, record, post.name, day)
-    == is_vacant(council.period, record, post.name, day + 1)
-
   if is_long_vacant(council, record, post.name, day) {
     long_vacancy_spreads(council, record, post.name, day, day + 1)
   }
@@ -48,12 +45,9 @@ proof fn quiet_day_keeps_holdings(council: Council, record: [Appointment], post:
     long_vacancy_spreads(council, record, post.name, day + 1, day)
   }
 
-  prove is_covered(council, record, post, day) == is_covered(council, record, post, day + 1)
   if post.reserved_for is some(rule) { quiet_day_keeps_group(record, rule.group, day) }
-  prove every member: Text {
-    qualifies(record, post, member, day) == qualifies(record, post, member, day + 1)
-  }
 
+  // Whoever fills the post is the same, be it the holder or the deputy.
   quiet_day_keeps_holders(record, post.name, day)
   quiet_day_keeps_holders(record, post.deputy else post.name, day)
 }
@@ -61,8 +55,6 @@ proof fn quiet_day_keeps_holdings(council: Council, record: [Appointment], post:
 proof fn quiet_day_keeps_holders(record: [Appointment], post: Str, day: Int) {
   require is_quiet_after(record, day)
   claim holders_of(record, post, day) == holders_of(record, post, day + 1)
-
-  filter_same(record, each => holds(each, post, day), each => holds(each, post, day + 1))
 }
 
 proof fn quiet_day_keeps_group(record: [Appointment], group: Str, day: Int) {
@@ -82,13 +74,6 @@ proof fn quiet_day_keeps_places(council: Council, record: [Appointment], day: In
     } by {
       quiet_day_keeps_holdings(council, record, post, day)
     }
-
-    flat_map_same(
-      posts,
-      post => holdings_of(council, record, post, day),
-      posts,
-      post => holdings_of(council, record, post, day + 1),
-    )
   }
 }
 
@@ -144,16 +129,6 @@ proof fn order_keeps_holders(other: [Appointment], record: [Appointment], post: 
   }
 
   has_one_holder(record, post, day)
-  has_one_holder(other, post, day)
-  filter_is(record, each => holds(each, post, day))
-  filter_is(other, each => holds(each, post, day))
-  if holders_of(other, post, day).first() is some(holder) {
-    prove holders_of(record, post, day).has(holder)
-  }
-
-  if holders_of(record, post, day).first() is some(holder) {
-    prove holders_of(other, post, day).has(holder)
-  }
 }
 
 proof fn order_keeps_holdings(
@@ -185,6 +160,7 @@ proof fn order_keeps_holdings(
     qualifies(other, post, member, day) == qualifies(record, post, member, day)
   }
 
+  // Whoever fills the post is the same, be it the holder or the deputy.
   order_keeps_holders(other, record, post.name, date)
   order_keeps_holders(other, record, post.deputy else post.name, date)
 }
@@ -208,11 +184,4 @@ pub proof fn order_keeps_places(
   } by {
     order_keeps_holdings(council, other, record, post, date)
   }
-
-  flat_map_same(
-    posts,
-    post => holdings_of(council, other, post, day),
-    posts,
-    post => holdings_of(council, record, post, day),
-  )
 }

@@ -47,14 +47,7 @@ proof fn past_stays(
   require shows(before, past, places), keeps_limits(before, past, cap)
   claim shows(after, past, places), keeps_limits(after, past, cap)
 
-  prove every i, spell in before {
-    after[i].place == spell.place and covers(after[i], past) == covers(spell, past)
-  }
-
   past_count_stays(before, after, day, past, none)
-  prove every member: Text { paid_spells(after, past, member) <= 1 } by {
-    past_count_stays(before, after, day, past, member)
-  }
 }
 
 proof fn paid_at_most_once(places: [Place], member: Text) {
@@ -76,7 +69,6 @@ proof fn roster_keeps_limits(found: [Spell], day: Day) {
 
   claim keeps_limits(found, epoch_day(day.date), day.roster.cap)
 
-  count_same(day.roster.places, place => is_paid_to(place, none), place => place.status == :paid)
   prove every member: Text { paid_spells(found, epoch_day(day.date), member) <= 1 } by {
     paid_at_most_once(day.roster.places, member)
   }
@@ -117,8 +109,6 @@ proof fn grouping_adds_none(members: [Text], found: [Spell], day: Int, member: T
     earlier = members[..members.size - 1]
     grouping_adds_none(earlier, found, day, member)
     one_more_member(earlier, last, found, day, member)
-    prove members == earlier + [last]
-    prove grouped(members, found) == grouped(earlier, found) + spells_of(found, last)
   }
 }
 
@@ -154,7 +144,6 @@ proof fn spell_is_from_record(
   claim any each in record { each.member == spell.place.holding.member }
   claim acts_only_if_long_vacant(council, record, spell)
 
-  prove every day in first..=last { places_on(council, record, day).has(spell.place) }
   holdings.place_is_from_record(council, record, first, spell.place)
   prove every day in first..=last {
     if spell.place.holding.is_acting {

@@ -102,10 +102,6 @@ proof fn replays_one_more(
   } by {
     corrections.replay_has_ended(start, changes, last.number, count)
   }
-
-  prove every count in since..last.number {
-    replayed(start, changes, count) == replayed(start, changes[..changes.size - 1], count)
-  }
 }
 
 proof fn last_version_is_final(council: Council, month: YearMonth, since: Int, history: History) {
@@ -117,7 +113,6 @@ proof fn last_version_is_final(council: Council, month: YearMonth, since: Int, h
   claim are_days_by(council, final_record(council), dates, history.versions[history.causes.size])
 
   record = caught_up(council, since, council.corrections.size)
-  prove days_after(history, council.corrections.size) == history.versions[history.causes.size]
   corrections.catching_up_ends_at_final(council, since)
   prove every date in dates {
     places_on(council, record, epoch_day(date))
@@ -137,7 +132,6 @@ proof fn arrears_are_unwaived(council: Council, member: Str, entry: MonthAccount
   require settles(entry), has_true_amounts(council, member, entry)
   claim returns_nothing_waived(council, member, entry)
 
-  lines_go_one_way(entry)
   pay.due_is_unwaived(council, final_record(council), member, entry.month)
 }
 
@@ -175,15 +169,6 @@ spec fn is_as_entered(council: Council, month: YearMonth, history: History) -> B
     }
 }
 
-proof fn counted_causes_come_first(causes: [Corrected], last: Int, count: Int) {
-  require are_numbered(causes, 0, last)
-  claim every i, cause in causes { (i < causes_up_to(causes, count)) == (cause.number <= count) }
-
-  if causes.size > 0 {
-    counted_causes_come_first(causes[..causes.size - 1], last, count)
-  }
-}
-
 proof fn causes_are_counted(causes: [Corrected], last: Int) {
   require are_numbered(causes, 0, last)
   claim causes_up_to(causes, last) == causes.size
@@ -193,21 +178,6 @@ proof fn causes_are_counted(causes: [Corrected], last: Int) {
 
   claim every i, cause in causes {
     causes_up_to(causes, cause.number - 1) == i and causes_up_to(causes, cause.number) == i + 1
-  }
-
-  prove every count in 0..=last {
-    every i, cause in causes { (i < causes_up_to(causes, count)) == (cause.number <= count) }
-  } by {
-    counted_causes_come_first(causes, last, count)
-  }
-
-  prove every i, cause in causes {
-    causes_up_to(causes, cause.number - 1) == i and causes_up_to(causes, cause.number) == i + 1
-  } by {
-    counted_causes_come_first(causes, last, cause.number - 1)
-    counted_causes_come_first(causes, last, cause.number)
-    if i > 0 { prove causes[i - 1].number < cause.number }
-    if i + 1 < causes.size { prove causes[i + 1].number > cause.number }
   }
 }
 
@@ -240,11 +210,6 @@ proof fn followed_is_found(council: Council, member: Str, month: YearMonth, sinc
   }
 
   claim since == followed(council, member, month)
-
-  if has_repeats(council) {
-    other = latest_closest(council, member, month, last)
-    prove miss_after(council, member, month, since) == miss_after(council, member, month, other)
-  }
 }
 
 proof fn withdrawn_moves_nothing(council: Council, member: Str, entry: MonthAccount) {
@@ -280,12 +245,9 @@ proof fn fitting_version_is_followed(council: Council, member: Str, entry: Month
     if miss_after(council, member, entry.month, count) == 0 { blames_only_after(entry, count) }
   } by {
     if has_repeats(council) {
-      prove count <= since and miss_after(council, member, entry.month, since) == 0
       prove due_caught_up(council, member, entry.month, since, since) == entry.paid.units
-      prove blames_only_after(entry, since)
     } else {
       corrections.catching_up_is_shared(council, 0, count, count)
-      prove due_caught_up(council, member, entry.month, since, count) == entry.paid.units
     }
   }
 }
@@ -309,17 +271,6 @@ proof fn payable_follows_record(council: Council, member: Str, days: [Day], entr
     lists_payable_on(days, member, entry)
 
   claim lists_payable(council, member, entry)
-
-  prove every id: Text {
-    (any day in days { pays_for(day.roster.places, member, id) }) == any date in dates {
-      pays_for(places_on(council, final_record(council), epoch_day(date)), member, id)
-    }
-  } by {
-    prove every i, date in dates {
-      pays_for(days[i].roster.places, member, id)
-        == pays_for(places_on(council, final_record(council), epoch_day(date)), member, id)
-    }
-  }
 }
 
 // What `month_account` claims of a history that catches up is enough for all the rules.
