@@ -2,7 +2,7 @@
 part proofs/schedule
 
 import time { Date, epoch_day }
-import ./checks { are_distinct }
+import ./checks { are_distinct, has_no_clashes }
 import ./corrections { final_record }
 import ./council { Appointment, Council }
 import ./holdings { Day, is_long_vacant, places_on }
@@ -105,7 +105,9 @@ pub fn spells(council: Council) -> List<Spell> {
     }
   }
 
-  claim if succeeds { is_between(result, first, last) }
+  claim if succeeds {
+    is_between(result, first, last) and has_no_clashes(final_record(council))
+  }
 
   // Paid posts never outnumber the cap, and no member draws two allowances.
   claim if succeeds {

@@ -296,6 +296,13 @@ pub fn reconcile(council: Council) -> List<Account> {
     }
   }
 
+  // The record has no clashes, and every payment belongs to some account.
+  claim if succeeds {
+    has_no_clashes(final_record(council)) and every payment in council.payments {
+      council.members.has(payment.member) and council.period.months().has(payment.month)
+    }
+  }
+
   // No member or month is left out, or listed twice.
   claim if succeeds {
     result.size == council.members.size and every i, account in result {
