@@ -72,25 +72,51 @@ pub fn print_balances(json: Str) {
 
 ## What's proved, and what's tested
 
-Proved, for every call that returns:
-- On no day is a member paid for two posts, and paid posts never outnumber the scheme's cap.
-- Of a day's eligible posts, only each member's best-paid competes for a place. It goes unpaid only
-  if earlier posts fill every place. Finding those posts, in the scheme's order, is only tested.
-- A member who waived their whole allowance for a month is listed with no arrears for that month.
-- Given a month's paid posts, what's due is less than a penny from the exact worth of what wasn't
-  waived, even under partial waivers. That the statement uses the corrected posts is only tested.
-- A month's differences add up to exactly what's due less what was paid, and all go the same way.
-- Given what was due before and after each correction, none is blamed for more than it moved that
-  member's pay, or in the other direction.
-- A cause that names a correction is true of the record after every correction: its member, role and
-  dates are the final ones, or the appointment that it calls canceled is gone. Its printed wording is
-  only tested.
-- Given what each version made due, the one that's picked is the latest that comes closest to what was
-  paid. Choosing the appointment to name from there, and so never blaming a withdrawn correction, is
-  only tested.
+The proofs run from a `Council` to what `schedule.spells` and `statement.reconcile` return, and cover
+every call that returns. They use a plain statement of the rules, kept apart from the code: the
+`spec fn`s, of which `final_record`, `places_on` and `due_by` are the ones to read first.
 
-Only tested: promoting deputies, party groups, applying corrections, adding up payments and totals,
-refusing bad entries, reading JSON and the printed reports. The schedule, the money and the causes are
-compared with a plain day-by-day model on generated councils. Arithmetic is checked at run time where
-it isn't proved to fit. A four-year term with 120 members, 60 posts and 100 corrections takes about a
-second, or about eight if every one of those is corrected again.
+Proved of a schedule:
+- Each day of the period shows the posts that the rules give it by the record after every correction,
+  and no others. That includes party groups, and days that reuse the day before's roster.
+- On no day is a member paid for two posts, and paid posts never outnumber the scheme's cap.
+- Only each member's best-paid eligible post competes for a place, and the places go to those posts in
+  the scheme's order. One goes unpaid only if earlier posts fill every place.
+- A deputy acts in a post exactly when it's vacant, and known to be for `long_vacancy_days` in a row.
+
+Proved of a statement's amounts:
+- What a month earned and what was waived come from those same days, to the penny. What was paid is
+  the sum of the member's payments for it.
+- Once the lines are settled, each member has had exactly what was due for each month of the period.
+  No month with earnings or pay is left out or repeated, and a month's lines all go the same way. An
+  account's `arrears` and `recoveries` are the totals of its lines.
+- With its arrears, a month's pay is less than a penny above the exact worth of what wasn't waived,
+  whichever days and amounts the waivers cover. A month that's wholly waived has no arrears at all.
+
+Proved of its causes (src/statement_rules.stet):
+- A named correction moved that member's pay for the month that way, and at least that far. That's
+  measured from the version that the payment followed, putting one appointment right at a time, in
+  the order of their last corrections. A month names an appointment only once.
+- Only an appointment's last correction is named, and never if the appointment finally stands as it
+  did in the version that the payment followed. That version is the one described above, so this
+  can't show what payroll really did. If no appointment is corrected twice, it's the first record.
+- If a member was paid just what some version made due, each line names a later correction, and none
+  blames the payments. A line that does blame them lists the appointments that were payable.
+- A cause that names a correction is true of the record after every correction: its member, role and
+  dates are the final ones, or the appointment that it calls canceled is gone.
+
+It's also proved that neither answers if the final record gives a post two holders, or a member two
+groups, and that a statement refuses a payment to an unlisted member or outside the period.
+
+Only tested:
+- That valid entries are accepted, the other refusals, and every refusal's wording.
+- Reading JSON, the exit codes, and the printed reports, with their totals and their causes' wording.
+- That a schedule's days are joined into the longest runs, and the order of those runs.
+- Which of its true dates a cause gives, and whether it reads as added or redated.
+- That a named correction gets its whole share, and how much is put down to a payment that fits no
+  version.
+
+The schedule, the money, the causes and the printed amounts are also compared with a plain day-by-day
+model on generated councils. Arithmetic and indexes are checked at run time where they aren't proved
+to fit. A four-year term with 120 members, 60 posts and 100 corrections takes about a second, or about
+eight if every one of those is corrected again.
