@@ -102,6 +102,24 @@ test "waived money doesn't come back when a place is refilled or a deputy is pro
     == ["Ann 2026-04 -2000.00 A", "Ann 2026-05 -2000.00 A", "Bo 2026-04 1000.00 A"]
 }
 
+test "a promotion brings no arrears if the member had waived all of those days" {
+  var sample = paid_council([ended("A", "2026-05-03")])
+  sample.waivers = [waiver("Bo", "2026-05-04")]
+  sample.payments.retain(made => made.member != "Bo")
+  sample.payments.extend([payment("Bo", "2026-04", 1_000), payment("Bo", "2026-05", 96.77)])
+  expect differences(Council { ..sample, corrections: [] }).is_empty()
+  expect differences(sample) == ["Ann 2026-05 -1806.45 A", "Di 2026-05 270.97 A"]
+}
+
+test "a promotion brings no arrears if the member waived the rise" {
+  var sample = paid_council([ended("A", "2026-04-30")])
+  sample.scheme.posts[0].allowance = 20_000
+  sample.scheme.posts[1].allowance = 10_000
+  sample.waivers = [waiver("Bo", "2026-05-01", yearly: 10_000)]
+  sample.payments = [payment("Bo", "2026-04", 833.33), payment("Bo", "2026-05", 833.33)]
+  expect reconcile(sample)[1].arrears() == 0
+}
+
 test "a waived post keeps its place, and what was paid for it is recovered" {
   var sample = paid_council([])
   sample.waivers = [waiver("Cy", "2026-05-01")]
