@@ -314,7 +314,10 @@ pub fn reconcile(council: Council) -> List<Account> {
   // Money that a member waived never comes back as arrears.
   claim if succeeds {
     every account in result {
-      every entry in account.months { returns_nothing_waived(council, account.member, entry) }
+      every entry in account.months {
+        returns_nothing_waived(council, account.member, entry)
+          and owes_only_for_unwaived(council, account.member, entry)
+      }
     }
   }
 

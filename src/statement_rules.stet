@@ -27,12 +27,24 @@ spec fn listed_recoveries(entry: MonthAccount) -> Int {
   entry.differences.sum(difference => max(-difference.amount.units, 0))
 }
 
-// Arrears never take a member a penny past the exact worth of what they didn't waive, whichever
-// days and amounts their waivers cover.
+// Arrears never take a member more than half a penny past the exact worth of what they didn't
+// waive, whichever days and amounts their waivers cover.
 spec fn returns_nothing_waived(council: Council, member: Str, entry: MonthAccount) -> Bool {
   exact = unwaived_by(council, final_record(council), member, entry.month)
-  listed_arrears(entry) == 0
-    or (entry.paid.units + listed_arrears(entry) - 1) * parts_in(entry.month) < exact
+  settled = entry.paid.units + listed_arrears(entry)
+  listed_arrears(entry) == 0 or (2 * settled - 1) * parts_in(entry.month) <= 2 * exact
+}
+
+// A correction only brings arrears if it raised the part of the member's pay that they didn't
+// waive.
+spec fn owes_only_for_unwaived(council: Council, member: Str, entry: MonthAccount) -> Bool {
+  since = followed(council, member, entry.month)
+  every difference in entry.differences {
+    if difference.amount > 0 and difference.cause is :correction(cause) {
+      unwaived_by(council, caught_up(council, since, cause.number - 1), member, entry.month)
+        < unwaived_by(council, caught_up(council, since, cause.number), member, entry.month)
+    }
+  }
 }
 
 spec fn has_true_causes(record: [Appointment], entry: MonthAccount) -> Bool {

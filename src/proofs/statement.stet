@@ -13,6 +13,7 @@ spec fn is_right(council: Council, member: Str, entry: MonthAccount) -> Bool {
     and settles(entry)
     and honors_waivers(council, member, entry)
     and returns_nothing_waived(council, member, entry)
+    and owes_only_for_unwaived(council, member, entry)
     and has_true_causes(final_record(council), entry)
     and lists_payable(council, member, entry)
     and blames_fairly(council, member, entry)
@@ -130,7 +131,9 @@ proof fn lines_go_one_way(entry: MonthAccount) {
 
 proof fn arrears_are_unwaived(council: Council, member: Str, entry: MonthAccount) {
   require settles(entry), has_true_amounts(council, member, entry)
+  require blames_fairly(council, member, entry)
   claim returns_nothing_waived(council, member, entry)
+  claim owes_only_for_unwaived(council, member, entry)
 
   pay.due_is_unwaived(council, final_record(council), member, entry.month)
 }
