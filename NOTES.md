@@ -38,8 +38,9 @@
   holder it begins with the period, and with no later one it ends with the period or `known_until`.
 - A group's size is the number of members recorded in it that day, so enter all of them.
 - A waiver covers whichever post the member draws. Partial waivers that overlap add up.
-- What a month earned and what was waived are each rounded to a penny, with a half going up. So
-  twelve months may differ from the yearly allowance by a few pence.
+- What a month earned and what's due for it are each rounded to a penny, with a half going up, and
+  what was waived is the difference. So twelve months may differ from the yearly allowance, or from a
+  yearly waiver, by a few pence.
 - Differences are by month. A member's arrears in one month and recovery in another are both listed.
 - A member's month looks only at the corrections since the version that its payment followed. All of
   one appointment's count as one, in the place of the last, which takes it from that version to how it

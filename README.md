@@ -90,8 +90,9 @@ Proved of a statement's amounts:
 - Once the lines are settled, each member has had exactly what was due for each month of the period.
   No month with earnings or pay is left out or repeated, and a month's lines all go the same way. An
   account's `arrears` and `recoveries` are the totals of its lines.
-- With its arrears, a month's pay is less than a penny above the exact worth of what wasn't waived,
-  whichever days and amounts the waivers cover. A month that's wholly waived has no arrears at all.
+- What's due for a month is the worth of what wasn't waived, to the nearest penny, whichever days and
+  amounts the waivers cover, and arrears never take a member past it. A correction only brings arrears
+  if it raised that unwaived part. A month that's wholly waived has no arrears at all.
 
 Proved of its causes (src/statement_rules.stet):
 - A named correction moved that member's pay for the month that way, and at least that far. That's

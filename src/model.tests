@@ -186,7 +186,7 @@ fn dues(sample: Council, record: [Appointment]) -> Map<(Text, YearMonth), Int> {
   var due = Map<(Text, YearMonth), Int>()
   for key, total in earned {
     parts = 12 * if key.1.month == 2 { 29 } else { 31 }
-    due[key] = (total + parts / 2) / parts - ((waived.get(key) else 0) + parts / 2) / parts
+    due[key] = (total - (waived.get(key) else 0) + parts / 2) / parts
   }
 
   due

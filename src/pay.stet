@@ -35,10 +35,6 @@ spec fn allowance_by(council: Council, record: [Appointment], member: Str, date:
   paid.holding.allowance
 }
 
-spec fn waived_pence(waivers: [Waiver], member: Str, date: Date, allowance: Amount) -> Int {
-  min(allowance.units, given_up(waivers, member, date, allowance))
-}
-
 // A day is worth one of this many parts of the yearly allowance.
 pub spec fn parts_in(month: YearMonth) -> Int { 12 * time.days_in_month(month.year, month.month) }
 
@@ -59,30 +55,6 @@ pub spec fn earned_by(
   )
 }
 
-pub spec fn waived_by(
-  council: Council,
-  record: [Appointment],
-  member: Str,
-  month: YearMonth,
-) -> Int {
-  worth(
-    council.period.days_of(month).sum(
-      date => waived_pence(
-        council.waivers,
-        member,
-        date,
-        allowance_by(council, record, member, date),
-      )
-    ),
-    month,
-  )
-}
-
-// What the rules make due to this member for the month, in pence, by this record.
-pub spec fn due_by(council: Council, record: [Appointment], member: Str, month: YearMonth) -> Int {
-  earned_by(council, record, member, month) - waived_by(council, record, member, month)
-}
-
 // The yearly pence that this member earns and hasn't given up, added up over the month's days.
 pub spec fn unwaived_by(
   council: Council,
@@ -96,7 +68,12 @@ pub spec fn unwaived_by(
   })
 }
 
-// Rounding leaves what's due less than a penny from the exact worth of what wasn't waived.
+// What the rules make due to this member for the month, in pence, by this record.
+pub spec fn due_by(council: Council, record: [Appointment], member: Str, month: YearMonth) -> Int {
+  worth(unwaived_by(council, record, member, month), month)
+}
+
+// Rounding adds at most half a penny to the exact worth of what wasn't waived.
 pub proof fn due_is_unwaived(
   council: Council,
   record: [Appointment],
@@ -105,14 +82,7 @@ pub proof fn due_is_unwaived(
 ) {
   spec exact = unwaived_by(council, record, member, month)
   spec due = due_by(council, record, member, month)
-  claim (due - 1) * parts_in(month) < exact < (due + 1) * parts_in(month)
-
-  dates = council.period.days_of(month)
-  earned = dates.sum(date => allowance_by(council, record, member, date).units)
-  waived = dates.sum(
-    date => waived_pence(council.waivers, member, date, allowance_by(council, record, member, date))
-  )
-  prove exact == earned - waived
+  claim (2 * due - 1) * parts_in(month) <= 2 * exact < (2 * due + 1) * parts_in(month)
 }
 
 pub spec fn is_pay_for(
@@ -123,10 +93,7 @@ pub spec fn is_pay_for(
   pay: Pay,
 ) -> Bool {
   pay.earned.units == worth(days.sum(day => day.allowance(member).units), month)
-    and pay.waived.units == worth(
-      days.sum(day => waived_pence(waivers, member, day.date, day.allowance(member))),
-      month,
-    )
+    and pay.due().units == worth(days.sum(day => unwaived(day, waivers, member)), month)
 }
 
 // Given the right days, `month_pay` gives what the rules do.
@@ -144,21 +111,14 @@ pub proof fn pay_follows_record(
     is_pay_for(month, days, council.waivers, member, pay)
 
   claim pay.earned.units == earned_by(council, record, member, month)
-  claim pay.waived.units == waived_by(council, record, member, month)
+  claim pay.due().units == due_by(council, record, member, month)
 
   prove every i, day in days {
     day.allowance(member) == allowance_by(council, record, member, dates[i])
   }
 
-  prove days.sum(day => waived_pence(council.waivers, member, day.date, day.allowance(member)))
-    == dates.sum(
-      date => waived_pence(
-        council.waivers,
-        member,
-        date,
-        allowance_by(council, record, member, date),
-      )
-    )
+  prove days.sum(day => unwaived(day, council.waivers, member))
+    == unwaived_by(council, record, member, month)
 }
 
 // How much of a yearly allowance this member has given up on the day.
@@ -189,10 +149,10 @@ pub fn month_pay(month: YearMonth, days: [Day], waivers: [Waiver], member: Str) 
   require days.size <= 31
   claim is_pay_for(month, days, waivers, member, result)
 
-  // What's due is less than a penny from the exact worth of the days' unwaived allowances.
-  spec parts = 12 * time.days_in_month(month.year, month.month)
-  claim (result.due().units - 1) * parts < days.sum(day => unwaived(day, waivers, member))
-  claim (result.due().units + 1) * parts > days.sum(day => unwaived(day, waivers, member))
+  // What's due is within half a penny of the exact worth of the days' unwaived allowances.
+  spec exact = days.sum(day => unwaived(day, waivers, member))
+  claim (2 * result.due().units - 1) * parts_in(month) <= 2 * exact
+  claim (2 * result.due().units + 1) * parts_in(month) > 2 * exact
 
   // A member who gave up everything is due nothing at all.
   claim if days.all(day => has_waived_all(waivers, member, day.date)) { result.due() == 0 }
@@ -202,14 +162,13 @@ pub fn month_pay(month: YearMonth, days: [Day], waivers: [Waiver], member: Str) 
     invariant earned.units - waived.units == days[..at].sum(each => unwaived(each, waivers, member))
     invariant if days.all(each => has_waived_all(waivers, member, each.date)) { earned == waived }
     invariant earned.units == days[..at].sum(each => each.allowance(member).units)
-    invariant waived.units
-      == days[..at].sum(each => waived_pence(waivers, member, each.date, each.allowance(member)))
 
     allowance = day.allowance(member)
     earned += allowance
     waived += waived_part(waivers, member, day.date, allowance)
   }
 
-  // The waived part is rounded by itself, so that rounding can't hand back a penny of it.
-  Pay { earned: pro_rata(earned, month), waived: pro_rata(waived, month) }
+  // What's due is rounded by itself, so that no change to the waived part can move it.
+  gross = pro_rata(earned, month)
+  Pay { earned: gross, waived: gross - pro_rata(earned - waived, month) }
 }

@@ -38,9 +38,14 @@ test "partial waivers add up, as far as the whole allowance" {
   expect april_due(3_600, [part, part, part]) == 0
 }
 
-test "rounding doesn't hand back a waived penny" {
+test "what's left of an allowance pays just what an allowance of that size does" {
   expect pay_for(1_000, "2026-04-01", "2026-04-30", [waiver("Ann", "2026-01-01", yearly: 500)])
-    == Pay { earned: 83.33, waived: 41.67 }
+    == Pay { earned: 83.33, waived: 41.66 }
+
+  left: Amount = each(500, 1_000)
+  given_up: Amount = each(500, 1_000)
+  expect april_due(left + given_up, [waiver("Ann", "2026-01-01", yearly: given_up)])
+    == april_due(left, [])
 }
 
 test "the largest allowance fits" {

@@ -11,9 +11,7 @@ import ./corrections {
 import ./council { Appointment, Council }
 import ./holdings { Day, are_days_by, days_by, places_on }
 import ./money { Amount, Money }
-import ./pay {
-  Pay, due_by, earned_by, has_waived_all, is_pay_for, parts_in, unwaived_by, waived_by,
-}
+import ./pay { Pay, due_by, earned_by, has_waived_all, is_pay_for, parts_in, unwaived_by }
 import ./payments { Payroll, adds_up, paid_to }
 import ./places { Place }
 

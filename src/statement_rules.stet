@@ -75,7 +75,7 @@ spec fn lists_payable(council: Council, member: Str, entry: MonthAccount) -> Boo
 // Its amounts are those that the rules give after every correction, and the member's payments.
 spec fn has_true_amounts(council: Council, member: Str, entry: MonthAccount) -> Bool {
   entry.pay.earned.units == earned_by(council, final_record(council), member, entry.month)
-    and entry.pay.waived.units == waived_by(council, final_record(council), member, entry.month)
+    and entry.pay.due().units == due_by(council, final_record(council), member, entry.month)
     and entry.paid.units == paid_to(council.payments, member, entry.month)
 }
 
