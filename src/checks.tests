@@ -1,4 +1,4 @@
-import ./council { GroupRule }
+import ./council { Cancellation, GroupRule }
 import ./samples { appointed, date, ended, full_council, joined, waiver }
 
 // Why the sample council is refused after this change, or "" if it isn't.
@@ -27,6 +27,21 @@ test "no name is listed twice, however it's typed" {
   expect refusal(it => it.scheme.posts[3].name = "leader") == `the post "leader" is listed twice`
   expect refusal(it => it.scheme.groups.push("Red")) == `the group "Red" is listed twice`
   expect refusal(it => it.appointments[1].id = "A") == `the appointment "A" is listed twice`
+}
+
+test "an id that's added later can't be one that's in use, however it's typed" {
+  id = each("A", "a", "A ")
+  var sample = full_council()
+  sample.corrections.push(:add(joined(id, "Ed", "Red", "2026-04-01")))
+  expect check_entries(sample) fails Problem.listed_twice(:appointment, id)
+
+  // The clerk may have meant the new one, and this would cancel the Leader.
+  sample.corrections.push(:cancel(Cancellation { id: "A" }))
+  expect check_entries(sample) fails Problem.listed_twice(:appointment, id)
+
+  // Once it's canceled, the id is free.
+  sample.corrections.reverse()
+  check_entries(sample)
 }
 
 test "a post can't be its own deputy" {
