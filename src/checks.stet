@@ -2,7 +2,7 @@
 // from them would pay the wrong people.
 import time { epoch_day }
 import unicode
-import ./corrections { final_record, has_unique_ids }
+import ./corrections { final_record, has_unique_ids, record_after }
 import ./holdings { is_in_force }
 import ./council { Appointment, Council, Scheme }
 import ./problems { Kind, Problem }
@@ -10,6 +10,20 @@ import ./problems { Kind, Problem }
 pub spec fn are_distinct(names: [Text]) -> Bool {
   every j in 0..names.size {
     every i in 0..j { names[i] != names[j] }
+  }
+}
+
+// No two differ only in case or outer spaces.
+spec fn are_unlike(names: [Text]) -> Bool {
+  every j in 0..names.size {
+    every i in 0..j { unicode.name_key(names[i]) != unicode.name_key(names[j]) }
+  }
+}
+
+// No version of the record has two ids that a correction could mistake for each other.
+pub spec fn has_clear_ids(council: Council) -> Bool {
+  every count in 0..=council.corrections.size {
+    are_unlike(record_after(council, count).map(each => each.id))
   }
 }
 
@@ -35,7 +49,7 @@ spec fn are_apart(first: Appointment, second: Appointment) -> Bool {
 
 // Names that differ only in case or outer spaces are one name, or a member could draw under both.
 fn check_distinct(kind: Kind, names: [Text]) {
-  claim if succeeds { are_distinct(names) }
+  claim if succeeds { are_distinct(names) and are_unlike(names) }
 
   var seen = Set<Text>()
   for at, name in names {
@@ -104,6 +118,7 @@ pub fn check_entries(council: Council) {
   }
 
   claim if succeeds { has_no_clashes(final_record(council)) }
+  claim if succeeds { has_clear_ids(council) }
   claim if succeeds {
     every each in final_record(council) { council.members.has(each.member) }
   }
