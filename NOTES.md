@@ -57,7 +57,8 @@
 - A member who earned nothing and was paid nothing is left out of the printed statement.
 - After every correction, a post may have one holder at a time, and a member one group. The record may
   clash before that, and then a post's holders take places in the order in which they were entered.
-- A name has to be spelled as it's listed, and two listed names can't differ only in case.
+- A name has to be spelled as it's listed, and two listed names can't differ only in case. Nor can
+  two appointments' ids, in any version of the record.
 - A statement refuses a payment for a month outside the period, and a month in which more was
   recovered than paid. A schedule doesn't look at the payments.
 - An allowance, a waiver or a month's payments to one member can't exceed 100 billion, which keeps

@@ -87,6 +87,25 @@ fn check_appointment(council: Council, appointment: Appointment) {
   }
 }
 
+// Ids are compared in every version of the record, since a correction may name one in any of them.
+fn check_ids(council: Council) {
+  claim if succeeds {
+    has_unique_ids(council.appointments) and has_clear_ids(council)
+  }
+
+  var record = council.appointments
+  check_distinct(:appointment, record.map(each => each.id))
+  for at, correction in council.corrections {
+    invariant record == record_after(council, at)
+    invariant every count in 0..=at {
+      are_unlike(record_after(council, count).map(each => each.id))
+    }
+
+    _ = corrections.apply(edit record, correction)
+    check_distinct(:appointment, record.map(each => each.id))
+  }
+}
+
 // A post has one holder at a time, and a member has one group.
 fn check_no_clashes(appointments: [Appointment]) {
   claim succeeds == has_no_clashes(appointments)
@@ -125,7 +144,7 @@ pub fn check_entries(council: Council) {
 
   check_scheme(council.scheme)
   check_distinct(:member, council.members)
-  check_distinct(:appointment, council.appointments.map(appointment => appointment.id))
+  check_ids(council)
   for appointment in council.appointments { check_appointment(council, appointment) }
   for correction in council.corrections {
     if correction is :add(added) { check_appointment(council, added) }

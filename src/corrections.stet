@@ -121,7 +121,7 @@ fn position(appointments: [Appointment], id: Str) -> Int {
 }
 
 // Returns the appointment as the correction left it, or as it was if it's canceled.
-fn apply(edit appointments: List<Appointment>, correction: Correction) -> Appointment {
+pub fn apply(edit appointments: List<Appointment>, correction: Correction) -> Appointment {
   claim if succeeds { appointments == applied(old appointments, correction) }
   claim if succeeds {
     appointments
