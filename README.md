@@ -107,7 +107,8 @@ Proved of its causes (src/statement_rules.stet):
   dates are the final ones, or the appointment that it calls canceled is gone.
 
 It's also proved that neither answers if the final record gives a post two holders, or a member two
-groups, and that a statement refuses a payment to an unlisted member or outside the period.
+groups, and that a statement refuses a waiver or a payment for an unlisted member, and a payment
+outside the period.
 
 Only tested:
 - That valid entries are accepted, the other refusals, and every refusal's wording.

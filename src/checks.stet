@@ -142,6 +142,10 @@ pub fn check_entries(council: Council) {
     every each in final_record(council) { council.members.has(each.member) }
   }
 
+  claim if succeeds {
+    every waiver in council.waivers { council.members.has(waiver.member) }
+  }
+
   check_scheme(council.scheme)
   check_distinct(:member, council.members)
   check_ids(council)

@@ -319,6 +319,11 @@ pub fn reconcile(council: Council) -> List<Account> {
     }
   }
 
+  // Nor is a waiver passed over because its member's name is misspelled.
+  claim if succeeds {
+    every waiver in council.waivers { council.members.has(waiver.member) }
+  }
+
   // What was earned, waived and paid is what the rules give, after every correction.
   claim if succeeds {
     every account in result {
