@@ -8,6 +8,26 @@
    corrected twice has to stay as it was, and that names the resignation. So today the closest version
    is used only if some appointment in the file, anyone's, is corrected more than once. The amounts
    are the same either way.
+2. **Should a cause be measured against a record in which a post has two holders?** Give the example
+   just these corrections: add A7, a new member as Leader from 2026-06-01; end A4 on 2026-05-31; end A1
+   on 2026-05-31. Di Evans resigned, but her recovery for June is put down to A7, since the two Leaders
+   had already pushed her outside the cap. Today corrections count in the order entered, as was asked
+   for. The alternative is to count a handover's two halves together, which would name A4. The amounts
+   are the same either way.
+3. **Should the version that payroll followed be told from the whole month's payments?** Give the
+   example just these corrections: end A4 on 2026-05-31; add X, Flo Reid as Planning Chair from
+   2026-06-01; cancel X. Ed Novak's arrears for June read "X: … was canceled", since the nothing that
+   he was paid fits the version with X. Di's and Flo's payments show that payroll never acted on X, so
+   this goes against the aim of rule 9, and it can happen to anyone who was outside the cap. Today each
+   member's payment is matched by itself, as was asked for. Matching them together would name A4. The
+   amounts are the same either way.
+4. **What is a payment for, if the period has only part of its month?** Today it's all set against the
+   days in the period. So if the example begins on 2026-04-16, half of each April payment is listed as
+   a recovery, "not paid as recorded". The alternatives are to share the payment out by days, or to
+   refuse one that doesn't say which days it's for.
+5. **Do other projects need to import the library?** Today its modules can only be imported from inside
+   this project, which is laid out as a command, and `stet add` refuses it. Making it a package means
+   choosing which of its types and functions are public.
 
 ## Rules that must always hold
 1. No member draws two responsibility allowances for the same day, and the one that they draw is

@@ -39,7 +39,8 @@ left out. `from` and `to` both include their day, and no `to` means that it hasn
 | `payments`? | `member`, the `month` that it was for, and `amount`, which is negative for a recovery |
 
 Once a statement is settled, add its lines to `payments`, and they won't be listed again. One file
-has one set of rates, so use a file for each period between changes to the scheme.
+has one set of rates, so use a file for each period between changes to the scheme. If a period has
+only part of a month, enter only what was paid for those days, or the rest is listed as a recovery.
 [NOTES.md](NOTES.md) has the finer rules, and any open questions.
 
 ## Which corrections are blamed
@@ -53,11 +54,16 @@ happens to give that very amount, payroll is taken to have followed it, and its 
 This never affects what's owed. If no appointment is corrected more than once, the part of a payment
 that fits no version may also be put down to an earlier correction.
 
+Corrections count in the order entered, so enter an outgoing holder's end before their successor's
+appointment. While a post has two holders, both take capped places, and the successor may be named for
+a loss that a later correction really caused.
+
 ## The library
 
 Build a `Council` (src/council.stet), or read one with `council.from_json`. `statement.reconcile`
 returns each member's account, and `schedule.spells` their posts as runs of days. Both are pure, and
 fail with a `Problem` (src/problems.stet) if the entries are misspelled or contradict each other.
+These modules are imported by path, since the project isn't a package that `stet add` can take.
 
 ```stet
 import ./council
@@ -97,7 +103,8 @@ Proved of a statement's amounts:
 Proved of its causes (src/statement_rules.stet):
 - A named correction moved that member's pay for the month that way, and at least that far. That's
   measured from the version that the payment followed, putting one appointment right at a time, in
-  the order of their last corrections. A month names an appointment only once.
+  the order of their last corrections, even if a post has two holders along the way. A month names an
+  appointment only once.
 - Only an appointment's last correction is named, and never if the appointment finally stands as it
   did in the version that the payment followed. That version is the one described above, so this
   can't show what payroll really did. If no appointment is corrected twice, it's the first record.
@@ -114,11 +121,12 @@ Only tested:
 - That valid entries are accepted, the other refusals, and every refusal's wording.
 - Reading JSON, the exit codes, and the printed reports, with their totals and their causes' wording.
 - That a schedule's days are joined into the longest runs, and the order of those runs.
-- Which of its true dates a cause gives, and whether it reads as added or redated.
+- Which of its true dates a cause gives, whether it reads as added or redated, and the member and role
+  that it gives for a canceled appointment.
 - That a named correction gets its whole share, and how much is put down to a payment that fits no
   version.
 
 The schedule, the money, the causes and the printed amounts are also compared with a plain day-by-day
 model on generated councils. Arithmetic and indexes are checked at run time where they aren't proved
 to fit. A four-year term with 120 members, 60 posts and 100 corrections takes about a second, or about
-eight if every one of those is corrected again.
+eight if every one of those is corrected again. With 400, many to the same appointments, it's about 40.
