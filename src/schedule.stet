@@ -76,6 +76,7 @@ fn add_day(edit found: List<Spell>, running: [Int], day: Day) -> List<Int> {
         and found[at].place == day.roster.places[i]
     }
 
+    // Each paid place adds at most one paid spell.
     invariant every member: Text? {
       paid_spells(found, date, member) <= paid_places(day.roster.places[..seen], member)
     }

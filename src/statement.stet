@@ -256,8 +256,9 @@ fn month_accounts(council: Council, month: YearMonth, payroll: Payroll) -> List<
         }
     }
 
-    // The members so far have accounts that keep every rule.
     invariant entries.size == at
+
+    // The members so far have accounts that keep every rule.
     invariant every i, entry in entries {
       entry.month == month and is_right(council, council.members[i], entry)
     }

@@ -151,13 +151,8 @@ proof fn order_keeps_holdings(
       == is_vacant(council.period, record, post.name, any_day)
   }
 
-  prove is_covered(council, other, post, day) == is_covered(council, record, post, day)
   if post.reserved_for is some(rule) {
     prove members_of(other, rule.group, day) == members_of(record, rule.group, day)
-  }
-
-  prove every member: Text {
-    qualifies(other, post, member, day) == qualifies(record, post, member, day)
   }
 
   // Whoever fills the post is the same, be it the holder or the deputy.
