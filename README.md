@@ -129,4 +129,5 @@ Only tested:
 The schedule, the money, the causes and the printed amounts are also compared with a plain day-by-day
 model on generated councils. Arithmetic and indexes are checked at run time where they aren't proved
 to fit. A four-year term with 120 members, 60 posts and 100 corrections takes about a second, or about
-eight if every one of those is corrected again. With 400, many to the same appointments, it's about 40.
+eight if every one of those is corrected again. The time grows faster than the corrections do: 400,
+many of them to the same appointments, take about 40 seconds.
