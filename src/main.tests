@@ -116,15 +116,22 @@ fn add_flo_as_planning_chair(id: Str, from: Str) -> Text {
     """
 }
 
-// The lines of the statement's first table, for the example with only these corrections.
-fn lines_after(changes: [Text], more_payments: Str = "") -> List<Text> {
-  (before, rest) = example.cut_text(`"corrections": [`)
-  after = rest?.cut(']').1 else panic("the example has corrections")
-  input = "{before}\"corrections\": [{changes.join(", ")}]{after}".replace(
-    `"payments": [`,
-    `"payments": [` + more_payments,
-  )
+// These entries, with just these items in one of their lists.
+fn with_list(entries: Str, name: Str, items: [Text]) -> Text {
+  (before, rest) = entries.cut_text("\"{name}\": [")
+  after = rest?.cut(']').1 else panic("the example has that list")
+  "{before}\"{name}\": [{items.join(", ")}]{after}"
+}
+
+// The lines of the statement's first table.
+fn lines_in(input: Str) -> List<Text> {
   run_command("statement -", input: input).stdout.cut_text("\n\n").0.lines()[1..].map(line => line)
+}
+
+// Those lines for the example with only these corrections.
+fn lines_after(changes: [Text], more_payments: Str = "") -> List<Text> {
+  input = with_list(example, "corrections", changes)
+  lines_in(input.replace(`"payments": [`, `"payments": [` + more_payments))
 }
 
 test "an end that was taken away isn't blamed" with scenarios {
@@ -202,5 +209,38 @@ test "if payroll followed a mistaken correction, its undoing is blamed" with sce
       "Di Evans  2026-06   500.00            A4: Di Evans as Planning Chair hasn't ended",
       "Ed Novak  2026-06             300.00  A4: Di Evans as Planning Chair hasn't ended",
     ]
+  })
+}
+
+// The example with no corrections, for this period.
+fn example_for(from: Str, to: Str) -> Text {
+  with_list(example, "corrections", []).replace(
+    `"from": "2026-04-01", "to": "2026-06-30"`,
+    `"from": "` + from + `", "to": "` + to + `"`,
+  )
+}
+
+fn expect_whole_months_asked_for(input: Str, from: Str, to: Str) {
+  message = "a statement needs whole months, so make the period run from {from} to {to}"
+  expect run_command("statement -", input: input)
+    == CommandResult { exit_code: 1, stderr: "allowances: {message}\n" }
+}
+
+test "a statement refuses part of a month, and a schedule takes it" with scenarios {
+  (from, to) = each(("2026-04-16", "2026-06-30"), ("2026-04-01", "2026-06-15"))
+  input = example_for(from, to)
+  with_tool(() => {
+    expect_whole_months_asked_for(input, "2026-04-01", "2026-06-30")
+    expect run_command("schedule -", input: input).stdout
+      .contains("Ann Price  {from}  {to}  Leader")
+  })
+}
+
+test "a leap February is only whole with its 29th" with scenarios {
+  short = with_list(example_for("2028-02-01", "2028-02-28"), "payments", [])
+  with_tool(() => {
+    expect_whole_months_asked_for(short, "2028-02-01", "2028-02-29")
+    expect lines_in(short.replace("2028-02-28", "2028-02-29"))[0]
+      == "Ann Price  2028-02  2,000.00            A1: not paid as recorded"
   })
 }
