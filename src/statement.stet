@@ -1,7 +1,7 @@
 // Compares what each member was paid with what was due, and says why they differ.
 part statement_rules, proofs/statement
 
-import time { YearMonth, epoch_day }
+import time { Date, YearMonth, epoch_day }
 import ./causes { is_part_of }
 import ./checks { has_no_clashes }
 import ./corrections {
@@ -300,6 +300,11 @@ pub fn reconcile(council: Council) -> List<Account> {
     has_no_clashes(final_record(council)) and every payment in council.payments {
       council.members.has(payment.member) and council.period.months().has(payment.month)
     }
+  }
+
+  // A month's payment is never set against part of that month.
+  claim if succeeds {
+    every month in council.period.months() { is_worked_out_whole(council, month) }
   }
 
   // No member or month is left out, or listed twice.

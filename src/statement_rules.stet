@@ -79,6 +79,13 @@ spec fn has_true_amounts(council: Council, member: Str, entry: MonthAccount) -> 
     and entry.paid.units == paid_to(council.payments, member, entry.month)
 }
 
+// Every day of the month is among those that its pay is worked out from.
+spec fn is_worked_out_whole(council: Council, month: YearMonth) -> Bool {
+  every date: Date {
+    if date.year_month() == month { council.period.days_of(month).has(date) }
+  }
+}
+
 spec fn listed_for(entries: [MonthAccount], month: YearMonth) -> Int {
   entries.sum(entry => if entry.month == month {
     listed_arrears(entry) - listed_recoveries(entry)
