@@ -21,11 +21,7 @@
    this goes against the aim of rule 9, and it can happen to anyone who was outside the cap. Today each
    member's payment is matched by itself, as was asked for. Matching them together would name A4. The
    amounts are the same either way.
-4. **What is a payment for, if the period has only part of its month?** Today it's all set against the
-   days in the period. So if the example begins on 2026-04-16, half of each April payment is listed as
-   a recovery, "not paid as recorded". The alternatives are to share the payment out by days, or to
-   refuse one that doesn't say which days it's for.
-5. **Do other projects need to import the library?** Today its modules can only be imported from inside
+4. **Do other projects need to import the library?** Today its modules can only be imported from inside
    this project, which is laid out as a command, and `stet add` refuses it. Making it a package means
    choosing which of its types and functions are public.
 
@@ -41,6 +37,7 @@
 8. Whatever a cause says about an appointment is true of the record after every correction.
 9. A correction that was withdrawn before payroll acted on it is never blamed. README.md says how the
    version that payroll acted on is told.
+10. A month's payment is never set against part of that month.
 
 ## Other rules
 - Only responsibility allowances are covered, and not the basic allowance.

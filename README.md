@@ -38,9 +38,14 @@ left out. `from` and `to` both include their day, and no `to` means that it hasn
 | `waivers`? | `member`, `from`, `to`?, and `yearly`?, the amount a year that's given up if it isn't all of it |
 | `payments`? | `member`, the `month` that it was for, and `amount`, which is negative for a recovery |
 
-Once a statement is settled, add its lines to `payments`, and they won't be listed again. One file
-has one set of rates, so use a file for each period between changes to the scheme. If a period has
-only part of a month, enter only what was paid for those days, or the rest is listed as a recovery.
+Once a statement is settled, add its lines to `payments`, and they won't be listed again.
+
+Payments are for whole months, so a statement's period has to begin on a month's first day and end on
+a month's last. Any other is refused, with the dates of the whole months that cover it. A schedule
+takes any period, and appointments, waivers and `known_until` take any day. One file has one set of
+rates, so use a file for each period between changes to the scheme. It follows that **a change of
+scheme inside a month can't be worked out.**
+
 [NOTES.md](NOTES.md) has the finer rules, and any open questions.
 
 ## Which corrections are blamed

@@ -4,7 +4,7 @@ import time { epoch_day }
 import unicode
 import ./corrections { final_record, has_unique_ids, record_after }
 import ./holdings { is_in_force }
-import ./council { Appointment, Council, Scheme }
+import ./council { Appointment, Council, Period, Scheme }
 import ./problems { Kind, Problem }
 
 pub spec fn are_distinct(names: [Text]) -> Bool {
@@ -129,6 +129,17 @@ fn check_no_clashes(appointments: [Appointment]) {
       }
     }
   }
+}
+
+// Payments are for whole months, so they can't be set against a period that has only part of one.
+pub fn check_whole_months(period: Period) {
+  claim succeeds
+    == (period.from.day == 1
+      and period.to.day == time.days_in_month(period.to.year, period.to.month))
+
+  from = period.from.year_month().first_day()
+  to = period.to.year_month().last_day()
+  if period.from != from or period.to != to { fail Problem.part_month(from, to) }
 }
 
 pub fn check_entries(council: Council) {

@@ -10,8 +10,8 @@ import ./report
 import ./schedule
 import ./statement { Account, Corrected }
 
-// Day 0 is 21 January 2028. The period is days 0 to 49, so it has a leap February and two part
-// months.
+// Day 0 is 21 January 2028. A schedule's period is days 0 to 49, so it has a leap February and two
+// part months. A statement's has the whole of those months.
 const period_days = 50
 const members: List<Text> = ["Ann", "Bo", "Cy", "Di"]
 const groups: List<Text> = ["Red", "Blue"]
@@ -19,6 +19,8 @@ const groups: List<Text> = ["Red", "Blue"]
 fn date(day: Int) -> Date {
   Date { year: 2028, month: 1, day: 21 }.plus_days(day) else panic("it's near 2028")
 }
+
+fn day_of(when: Date) -> Int { time.days_between(date(0), when) }
 
 fn pick<T: Copy + Owned>(edit rng: random.Rng, choices: [T]) -> T {
   choices[rng.below(choices.size)]
@@ -118,6 +120,12 @@ fn draw_council(seed: u64) -> (Council, List<Appointment>) {
   (sample, truth)
 }
 
+// The same for whole months, which a statement needs.
+fn draw_quarter(seed: u64) -> (Council, List<Appointment>) {
+  (drawn, truth) = draw_council(seed)
+  (Council { ..drawn, period: Period { ..drawn.period, from: date(-20), to: date(70) } }, truth)
+}
+
 fn holders(record: [Appointment], role: Role, day: Int) -> List<Text> {
   today = date(day)
   record
@@ -128,11 +136,11 @@ fn holders(record: [Appointment], role: Role, day: Int) -> List<Text> {
 // Walks out from a vacant day to the holders on either side.
 fn vacancy_length(sample: Council, record: [Appointment], post: Str, day: Int) -> Int {
   is_held = range_of(-40, 80).map(each => not holders(record, :post(post), each).is_empty())
-  first = if is_held[..day + 40].find_last_where(held => held) is some(at) { at - 39 } else { 0 }
+  last_held = is_held[..day + 40].find_last_where(held => held)
+  first = if last_held is some(at) { at - 39 } else { day_of(sample.period.from) }
   if is_held[day + 40..].find_where(held => held) is some(ahead) { return day + ahead - first }
 
-  known = time.days_between(date(0), sample.period.known_until else date(0))
-  max(known, period_days - 1) - first + 1
+  day_of(max(sample.period.to, sample.period.known_until else sample.period.to)) - first + 1
 }
 
 fn range_of(from: Int, end: Int) -> List<Int> { List.filled_by(end - from, i => from + i) }
@@ -170,9 +178,8 @@ fn paid_posts(sample: Council, record: [Appointment], day: Int) -> Map<Text, Pos
 // What each member is due for each month, in pence.
 fn dues(sample: Council, record: [Appointment]) -> Map<(Text, YearMonth), Int> {
   var earned = Map<(Text, YearMonth), Int>(), waived = Map<(Text, YearMonth), Int>()
-  for day in 0..period_days {
-    today = date(day)
-    for member, post in paid_posts(sample, record, day) {
+  for today in sample.period.from.through(sample.period.to) {
+    for member, post in paid_posts(sample, record, day_of(today)) {
       given_up = sample.waivers
         .filter(
           each => each.member == member and each.from <= today and (each.to else today) >= today
@@ -235,7 +242,7 @@ test "settling a statement leaves each member with what the model says is due" (
   seed: u64,
   mispaid: List<(Seat, MonthOfPeriod, u16)>,
 ) {
-  (drawn, truth) = draw_council(seed)
+  (drawn, truth) = draw_quarter(seed)
   var sample = drawn
   sample.payments = as_payments(dues(sample, sample.appointments))
   for (seat, month, pence) in mispaid {
@@ -282,7 +289,7 @@ fn printed_differences(rows: [Str]) -> Map<(Text, YearMonth), Int> {
 }
 
 test "the printed statement lists and totals what the model says is owed" (seed: u64) {
-  (drawn, truth) = draw_council(seed)
+  (drawn, truth) = draw_quarter(seed)
   paid = dues(drawn, drawn.appointments)
   due = dues(drawn, truth)
   var owed = due
@@ -311,7 +318,7 @@ test "the printed statement lists and totals what the model says is owed" (seed:
 }
 
 fn expect_only_corrections_are_blamed(seed: u64) {
-  var sample = draw_council(seed).0
+  var sample = draw_quarter(seed).0
   sample.payments = as_payments(dues(sample, sample.appointments))
   for account in statement.reconcile(sample) {
     for difference in account.months.flat_map(entry => entry.differences) {
@@ -391,7 +398,7 @@ fn Story.correct(edit self, id: Str, entry: Appointment?) {
 
 // A council whose clerk gets a few appointments wrong again and again, before putting them right.
 fn draw_second_thoughts(seed: u64) -> Story {
-  (drawn, truth) = draw_council(seed)
+  (drawn, truth) = draw_quarter(seed)
   var rng = random.new(~seed)
   var story = Story { sample: Council { ..drawn, corrections: [] }, versions: [drawn.appointments] }
 

@@ -10,6 +10,7 @@ pub type Problem =
   | own_deputy(post: Text)
   | two_holders(first: Text, second: Text, day: Date)
   | two_groups(first: Text, second: Text, day: Date)
+  | part_month(from: Date, to: Date)  // the whole months that cover the period
   | paid_outside_period(member: Text, month: YearMonth)
   | recovered_more_than_paid(member: Text, month: YearMonth)
   | paid_too_much(member: Text, month: YearMonth)
@@ -26,6 +27,9 @@ pub Problem is Shown {
       }
       :two_groups(first, second, day) => {
         "appointments \"{first}\" and \"{second}\" both put one member in a group on {day}"
+      }
+      :part_month(from, to) => {
+        "a statement needs whole months, so make the period run from {from} to {to}"
       }
       :paid_outside_period(member, month) => {
         "a payment to \"{member}\" is for {month}, which is outside the period"

@@ -366,6 +366,7 @@ pub fn reconcile(council: Council) -> List<Account> {
   }
 
   checks.check_entries(council)
+  checks.check_whole_months(council.period)
   payroll = Payroll.of(council)
   var accounts = council.members.map(member => Account { member, months: [] })
   months = council.period.months()

@@ -132,11 +132,21 @@ test "a payment that no version of the record supports is listed as such" {
   expect differences(sample) == ["Ann 2026-04 2000.00 mispaid(A)", "Ed 2026-04 -2000.00 mispaid()"]
 }
 
-test "a period may begin and end inside a month" {
+test "a period with part of a month is refused, with the whole months that cover it" {
   var sample = paid_council([])
-  sample.period.from = date("2026-04-16")
-  sample.period.to = date("2026-05-01")
-  expect reconcile(sample)[2].months.map(entry => entry.pay.earned) == [250, 16.13]
+  (from, to) =
+    each(("2026-04-02", "2026-05-31"), ("2026-04-01", "2026-05-30"), ("2026-04-30", "2026-05-01"))
+  sample.period.from = date(from)
+  sample.period.to = date(to)
+  expect reconcile(sample) fails Problem.part_month(date("2026-04-01"), date("2026-05-31"))
+}
+
+test "an appointment, a waiver and `known_until` may fall inside a month" {
+  var sample = paid_council([started("C", "2026-04-16"), ended("C", "2026-05-01")])
+  sample.period.known_until = date("2026-06-10")
+  sample.waivers = [waiver("Cy", "2026-04-25", "2026-04-27")]
+  expect reconcile(sample)[2].months.map(entry => (entry.pay.earned, entry.pay.waived))
+    == [(250, 50), (16.13, 0)]
 }
 
 test "the calendar's last month can be worked out" {
