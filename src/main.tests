@@ -109,11 +109,17 @@ fn end(id: Str, day: Str) -> Text {
 
 fn reopen(id: Str) -> Text { `{"change": "redate", "id": "` + id + `", "to": null}` }
 
-fn add_flo_as_planning_chair(id: Str, from: Str) -> Text {
+fn cancel(id: Str) -> Text { `{"change": "cancel", "id": "` + id + `"}` }
+
+fn add(id: Str, member: Str, post: Str, from: Str) -> Text {
   """
-    \{"change": "add", "id": "{id}", "member": "Flo Reid", "role": \{"post": "Planning Chair"},
+    \{"change": "add", "id": "{id}", "member": "{member}", "role": \{"post": "{post}"},
       "from": "{from}"}
     """
+}
+
+fn add_flo_as_planning_chair(id: Str, from: Str) -> Text {
+  add(id, "Flo Reid", "Planning Chair", from)
 }
 
 // These entries, with just these items in one of their lists.
@@ -128,10 +134,12 @@ fn lines_in(input: Str) -> List<Text> {
   run_command("statement -", input: input).stdout.cut_text("\n\n").0.lines()[1..].map(line => line)
 }
 
-// Those lines for the example with only these corrections.
+// Those lines for the example with only these corrections, and with Gil Shaw as a member too.
 fn lines_after(changes: [Text], more_payments: Str = "") -> List<Text> {
   input = with_list(example, "corrections", changes)
-  lines_in(input.replace(`"payments": [`, `"payments": [` + more_payments))
+    .replace(`"Flo Reid"]`, `"Flo Reid", "Gil Shaw"]`)
+    .replace(`"payments": [`, `"payments": [` + more_payments)
+  lines_in(input)
 }
 
 test "an end that was taken away isn't blamed" with scenarios {
@@ -174,7 +182,7 @@ test "an appointment that was added and then canceled isn't blamed" with scenari
     end("A4", "2026-05-31"),
     add_flo_as_planning_chair("A7", "2026-05-20"),
     add_flo_as_planning_chair("A8", "2026-06-01"),
-    `{"change": "cancel", "id": "A7"}`,
+    cancel("A7"),
   ]
   with_tool(() => {
     expect lines_after(changes) == [
@@ -209,6 +217,52 @@ test "if payroll followed a mistaken correction, its undoing is blamed" with sce
       "Di Evans  2026-06   500.00            A4: Di Evans as Planning Chair hasn't ended",
       "Ed Novak  2026-06             300.00  A4: Di Evans as Planning Chair hasn't ended",
     ]
+  })
+}
+
+test "a reshuffle that's entered from the minutes names each half of a handover" with scenarios {
+  var changes: List<Text> = [
+    add("A7", "Flo Reid", "Planning Chair", "2026-06-01"),
+    add("A8", "Ed Novak", "Leader", "2026-06-01"),
+    end("A4", "2026-05-31"),
+    end("A1", "2026-05-31"),
+  ]
+  if each(false, true) {
+    changes.extend([end("A3", "2026-09-30"), end("A3", "2026-10-31")])
+  }
+
+  with_tool(() => {
+    expect lines_after(changes) == [
+      "Ann Price  2026-06            2,000.00  A1: Ann Price as Leader ended 2026-05-31",
+      "Di Evans   2026-06              500.00  A4: Di Evans as Planning Chair ended 2026-05-31",
+      "Ed Novak   2026-06    300.00            A1: Ann Price as Leader ended 2026-05-31",
+      "Ed Novak   2026-06  1,700.00            A8: Ed Novak as Leader was recorded late, from 2026-06-01",
+      "Flo Reid   2026-06    400.00            A7: Flo Reid as Planning Chair was recorded late, from 2026-06-01",
+    ]
+  })
+}
+
+test "a successor who is entered early isn't blamed for someone else's resignation" with scenarios {
+  changes: List<Text> = [
+    add("A7", "Gil Shaw", "Leader", "2026-06-01"),
+    end("A4", "2026-05-31"),
+    end("A1", "2026-05-31"),
+  ]
+  with_tool(() => {
+    expect lines_after(changes) == [
+      "Ann Price  2026-06            2,000.00  A1: Ann Price as Leader ended 2026-05-31",
+      "Di Evans   2026-06              500.00  A4: Di Evans as Planning Chair ended 2026-05-31",
+      "Ed Novak   2026-06    300.00            A4: Di Evans as Planning Chair ended 2026-05-31",
+      "Gil Shaw   2026-06  2,000.00            A7: Gil Shaw as Leader was recorded late, from 2026-06-01",
+    ]
+  })
+}
+
+test "a version in which a post has two holders is taken if no other fits" with scenarios {
+  changes: List<Text> = [add("A7", "Gil Shaw", "Leader", "2026-06-01"), cancel("A7")]
+  with_tool(() => {
+    expect lines_after(changes, `{"member": "Gil Shaw", "month": "2026-06", "amount": 2000.00},`)
+      == ["Gil Shaw  2026-06           2,000.00  A7: Gil Shaw as Leader was canceled"]
   })
 }
 
