@@ -456,28 +456,47 @@ fn Story.pay(edit self, seed: u64, due_by_version: [Map<(Text, YearMonth), Int>]
   }
 }
 
-// The latest version that fits what was paid, or that comes closest.
-fn followed_version(paid: Int, due_by_version: [Int]) -> Int {
-  var followed = 0
-  for version, due in due_by_version {
-    if (due - paid).abs() <= (due_by_version[followed] - paid).abs() { followed = version }
-  }
-
-  followed
+// Whether another appointment in the record has this one's post on any of its days.
+fn shares_its_post(record: [Appointment], entry: Appointment?) -> Bool {
+  own = entry else return false
+  own.role is :post(_) and record.any(other => {
+    is_apart = (other.to is some(to) and to < own.from) or (own.to is some(to) and to < other.from)
+    other.id != own.id and other.role == own.role and not is_apart
+  })
 }
 
-// Each appointment's corrections since this version as one, with what's due once it's made.
+// Of the versions that fit what was paid, or that come closest, the latest in which no post has two
+// holders, or else the latest.
+fn followed_version(story: Story, paid: Int, due_by_version: [Int]) -> Int {
+  misses = due_by_version.map(due => (due - paid).abs())
+  closest = range_of(0, misses.size).filter(version => misses[version] == misses.min())
+  closest.last_where(version => {
+    not story.versions[version].any(each => shares_its_post(story.versions[version], each))
+  }) else closest[closest.size - 1]
+}
+
+// Each appointment's corrections since this version as one, in the order in which they count, with
+// what's due once it's made.
 fn merged_steps(story: Story, since: Int) -> List<(Corrected, Map<(Text, YearMonth), Int>)> {
   ids = story.sample.corrections.map(named_by)
-  var steps = List<(Corrected, Map<(Text, YearMonth), Int>)>(), record = story.versions[since]
+  var left = List<Corrected>()
   for at in since..ids.size {
     if ids[at + 1..].has(ids[at]) { continue }
     was = entry_for(story.versions[since], ids[at])
     now = entry_for(story.latest(), ids[at])
     correction = change_between(ids[at], was, now) else continue
     appointment = now else was else panic("they differ")
-    record = with_entry(record, ids[at], now)
-    steps.push((Corrected { number: at + 1, correction, appointment }, dues(story.sample, record)))
+    left.push(Corrected { number: at + 1, correction, appointment })
+  }
+
+  var steps = List<(Corrected, Map<(Text, YearMonth), Int>)>(), record = story.versions[since]
+  while not left.is_empty() {
+    free = left.find_where(
+      each => not shares_its_post(record, entry_for(story.latest(), each.appointment.id))
+    )
+    next = left.remove(free else 0)
+    record = with_entry(record, next.appointment.id, entry_for(story.latest(), next.appointment.id))
+    steps.push((next, dues(story.sample, record)))
   }
 
   steps
@@ -515,7 +534,12 @@ test "when corrections are corrected, each line is the one that the model gives"
   var merged = Map<Int, List<(Corrected, Map<(Text, YearMonth), Int>)>>()
   for Payment { member, month, amount } in story.sample.payments {
     recorded = due_by_version.map(due => due.get((member, month)) else 0)
-    since = if Set.of(ids).size == ids.size { 0 } else { followed_version(amount.units, recorded) }
+    since = if Set.of(ids).size == ids.size {
+      0
+    } else {
+      followed_version(story, amount.units, recorded)
+    }
+
     steps = merged.get_or_insert_by(since, () => merged_steps(story, since))
     levels = [recorded[since]] + steps.map(((_, due)) => due.get((member, month)) else 0)
     gaps = List.filled_by(levels.size, at => lasting_gap(amount.units, levels[at..]))
@@ -544,6 +568,57 @@ test "no appointment is blamed that stands as it did when payroll last agreed wi
     for line in lines_of(accounts, member, month) {
       id = line.cause?.appointment.id else panic("a payment that fits was blamed")
       expect entry_for(version, id) != entry_for(story.latest(), id)
+    }
+  }
+}
+
+// Five posts have a holder each. Some pass to a newcomer, and the halves of those handovers are
+// entered in any order. An end may first be entered as a later day.
+fn draw_reshuffle(seed: u64) -> Council {
+  var rng = random.new(seed)
+  var sample = Council {
+    scheme: Scheme { cap: rng.below(6), long_vacancy_days: 0, posts: [] },
+    period: Period { from: date(-20), to: date(70) },
+    members: [],
+    appointments: [],
+  }
+
+  var slips = List<Correction>()
+  for index in 0..5 {
+    sample.scheme.posts.push(Post { name: "P{index}", allowance: pounds(edit rng) })
+    sample.members.extend(["Old {index}", "New {index}"])
+    outgoing = Appointment {
+      id: "O{index}",
+      member: "Old {index}",
+      role: :post("P{index}"),
+      from: date(-30),
+    }
+
+    sample.appointments.push(outgoing)
+    if rng.below(4) == 0 { continue }
+
+    day = rng.below(80) - 20
+    incoming = Appointment { ..outgoing, id: "N{index}", member: "New {index}", from: date(day) }
+    sample.corrections.push(:add(incoming))
+    sample.corrections.push(:redate(NewDates { id: outgoing.id, to: some(date(day - 1)) }))
+    if rng.below(6) == 0 {
+      slips.push(:redate(NewDates { id: outgoing.id, to: some(date(75)) }))
+    }
+  }
+
+  rng.shuffle(edit sample.corrections)
+  sample.corrections = slips + sample.corrections
+  sample.payments = as_payments(dues(sample, sample.appointments))
+  sample
+}
+
+test "handovers are put down to each member's own appointment, in whatever order they're entered" (
+  seed: u64,
+) {
+  for account in statement.reconcile(draw_reshuffle(seed)) {
+    for difference in account.months.flat_map(entry => entry.differences) {
+      :correction(cause) = difference.cause else panic("a payment was blamed")
+      expect cause.appointment.member == account.member
     }
   }
 }
