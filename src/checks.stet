@@ -42,7 +42,7 @@ pub spec fn has_no_clashes(record: [Appointment]) -> Bool {
   }
 }
 
-spec fn are_apart(first: Appointment, second: Appointment) -> Bool {
+pub spec fn are_apart(first: Appointment, second: Appointment) -> Bool {
   not are_exclusive(first, second)
     or every day: Int { not (is_in_force(first, day) and is_in_force(second, day)) }
 }

@@ -61,7 +61,7 @@ pub spec fn entry_for(record: [Appointment], id: Str) -> Appointment? {
 }
 
 // The record with this appointment standing as `entry`, or gone if that's none.
-spec fn with_entry(record: [Appointment], id: Str, entry: Appointment?) -> [Appointment] {
+pub spec fn with_entry(record: [Appointment], id: Str, entry: Appointment?) -> [Appointment] {
   match (place_of(record, id), entry) {
     (some(at), some(now)) => record.with_item_at(at, now)
     (some(at), none) => record.without(at)
@@ -166,7 +166,7 @@ pub fn corrected(council: Council) -> List<Appointment> {
   version(council, council.corrections.size)
 }
 
-fn id_of(correction: Correction) -> Str {
+pub fn id_of(correction: Correction) -> Str {
   match correction {
     :add(added) => added.id
     :redate(dates) => dates.id
@@ -175,7 +175,7 @@ fn id_of(correction: Correction) -> Str {
 }
 
 // Whether the correction at this index is followed by another to the same appointment.
-fn is_superseded(council: Council, index: Int) -> Bool {
+pub fn is_superseded(council: Council, index: Int) -> Bool {
   claim result == not is_settled(council, id_of(council.corrections[index]), index + 1)
 
   id = id_of(council.corrections[index])
@@ -327,14 +327,22 @@ pub fn merged_since(council: Council, count: Int) -> List<Corrected> {
   merged
 }
 
+// Makes the appointment with this id stand as `entry`, or removes it if that's none.
+pub fn set_entry(edit appointments: List<Appointment>, id: Str, entry: Appointment?) {
+  claim appointments == with_entry(old appointments, id, entry)
+
+  at = appointments.find_where(each => each.id == id) else {
+    if entry is some(added) { appointments.push(added) }
+    return
+  }
+
+  if entry is some(now) { appointments[at] = now } else { appointments.remove(at) }
+}
+
 // Makes the appointment stand as these corrections left it.
 pub fn Corrected.replay(self, edit appointments: List<Appointment>) {
   claim appointments == with_change(old appointments, self)
 
-  at = appointments.find_where(each => each.id == @appointment.id) else {
-    if @correction is not :cancel(_) { appointments.push(@appointment) }
-    return
-  }
-
-  if @correction is :cancel(_) { appointments.remove(at) } else { appointments[at] = @appointment }
+  entry: Appointment? = if @correction is :cancel(_) { none } else { @appointment }
+  set_entry(edit appointments, @appointment.id, entry)
 }

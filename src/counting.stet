@@ -1,0 +1,152 @@
+// Decides the order in which corrections count, from each version of the record to the final one.
+import ./checks { are_apart }
+import ./corrections { entry_for, final_record, is_corrected_again, record_after, with_entry }
+import ./council { Appointment, Council }
+import ./holdings { is_in_force }
+
+// Whether another appointment in the record has this one's post on any of its days.
+spec fn has_rival(record: [Appointment], own: Appointment) -> Bool {
+  own.role is :post(_) and any other in record { other.id != own.id and not are_apart(other, own) }
+}
+
+// The id that the correction with this number, from 1, is to.
+spec fn id_at(council: Council, number: Int) -> Str {
+  correction = council.corrections.get(number - 1) else return ""
+  corrections.id_of(correction)
+}
+
+// The numbers of each appointment's last correction, if that's after the first `since`.
+spec fn left_after(council: Council, since: Int) -> [Int] {
+  range_list(since + 1, council.corrections.size + 1)
+    .filter(number => not is_corrected_again(council, number))
+}
+
+// The record after `since` corrections, except that each appointment stands as it finally does if
+// its last correction is among the first `count` and isn't pending.
+spec fn put_right_to(council: Council, since: Int, pending: [Int], count: Int) -> [Appointment] {
+  decreases max(count - since, 0)
+
+  if count <= since { return record_after(council, since) }
+  before = put_right_to(council, since, pending, count - 1)
+  if is_corrected_again(council, count) or pending.has(count) { return before }
+  id = id_at(council, count)
+  with_entry(before, id, entry_for(final_record(council), id))
+}
+
+// The record after `since` corrections, with every appointment put right but those that are
+// pending.
+pub spec fn put_right(council: Council, since: Int, pending: [Int]) -> [Appointment] {
+  put_right_to(council, since, pending, council.corrections.size)
+}
+
+// Whether this correction's appointment, as it finally stands, would share its post.
+spec fn must_wait(council: Council, since: Int, pending: [Int], number: Int) -> Bool {
+  entry_for(final_record(council), id_at(council, number)) is some(own)
+    and has_rival(put_right(council, since, pending), own)
+}
+
+// The next to count is the earliest that needn't wait, or the earliest of all if every one must.
+spec fn next_place(council: Council, since: Int, pending: [Int]) -> Int {
+  pending.find_where(number => not must_wait(council, since, pending, number)) else 0
+}
+
+// The corrections that are still to count after this many steps from the version `since`.
+pub spec fn pending_after(council: Council, since: Int, steps: Int) -> [Int] {
+  decreases max(steps, 0)
+
+  if steps <= 0 { return left_after(council, since) }
+  pending = pending_after(council, since, steps - 1)
+  if pending.is_empty() { pending } else { pending.without(next_place(council, since, pending)) }
+}
+
+// How the appointment that a correction is to finally stands, and whether it's the last to that
+// one.
+data Outcome { id: Text, entry: Appointment?, is_last: Bool }
+
+// A record that's partly put right. It's the one after `since` corrections, with each appointment
+// standing as it finally does unless its last correction is numbered in `pending`.
+pub data Stage { since: Int, pending: List<Int> }
+
+// Counts the correction with this number, which is at this place among those that are pending.
+pub data Step { number: Int, place: Int }
+
+// The way from one version of the record to the final one, an appointment at a time.
+pub data Route { record: List<Appointment>, first: Stage, steps: List<Step> }
+
+// `routes[count]` starts from the version after that many corrections.
+pub type Plan { outcomes: List<Outcome>, pub readonly routes: List<Route> }
+
+fn shares_post(record: [Appointment], own: Appointment) -> Bool {
+  own.role is :post(_) and record.any(other => {
+    day = max(other.from, own.from)
+    other.role == own.role and other.id != own.id and other.covers(day) and own.covers(day)
+  })
+}
+
+// Puts these corrections in the order in which they count, starting from this record.
+fn steps_from(
+  take record: List<Appointment>,
+  take pending: List<Int>,
+  outcomes: [Outcome],
+) -> List<Step> {
+  var steps = List<Step>()
+  while not pending.is_empty() {
+    place = pending.find_where(
+      number => not (outcomes[number - 1].entry is some(own) and shares_post(record, own))
+    ) else 0
+    number = pending.remove(place)
+    corrections.set_entry(edit record, outcomes[number - 1].id, outcomes[number - 1].entry)
+    steps.push(Step { number, place })
+  }
+
+  steps
+}
+
+fn outcomes_of(council: Council) -> List<Outcome> {
+  latest = corrections.corrected(council)
+  var outcomes = List<Outcome>()
+  for index, correction in council.corrections {
+    id = corrections.id_of(correction)
+    outcomes.push(Outcome {
+      id,
+      entry: latest.first_where(each => each.id == id),
+      is_last: not corrections.is_superseded(council, index),
+    })
+  }
+
+  outcomes
+}
+
+pub fn Plan.of(council: Council) -> Plan {
+  outcomes = outcomes_of(council)
+  var routes = List<Route>(), since = 0
+  for count in 0..council.corrections.size + 1 {
+    // A version is a stage of the one before it, unless its last correction is corrected again.
+    // Naming it that way lets routes share their stages.
+    if count > 0 and not outcomes[count - 1].is_last { since = count }
+
+    var pending = List<Int>()
+    for index in count..outcomes.size {
+      if outcomes[index].is_last { pending.push(index + 1) }
+    }
+
+    record = corrections.version(council, count)
+    steps = steps_from(record, pending, outcomes)
+    routes.push(Route { record, first: Stage { since, pending }, steps })
+  }
+
+  Plan { outcomes, routes }
+}
+
+// The appointments as they stand at this stage.
+pub fn Plan.record_at(self, stage: Stage) -> List<Appointment> {
+  var record = @routes[stage.since].record
+  for index in stage.since..@outcomes.size {
+    outcome = @outcomes[index]
+    if outcome.is_last and not stage.pending.has(index + 1) {
+      corrections.set_entry(edit record, outcome.id, outcome.entry)
+    }
+  }
+
+  record
+}

@@ -1,0 +1,84 @@
+import ./council { Cancellation, Correction, NewDates }
+import ./samples { appointed, date, ended, full_council, joined, started }
+
+// The numbers of these corrections to the sample council, as they count from the version `since`.
+fn order_of(take changes: List<Correction>, since: Int = 0) -> List<Int> {
+  plan = Plan.of(Council { ..full_council(), corrections: changes })
+  plan.routes[since].steps.map(step => step.number)
+}
+
+fn ed_as(post: Str, from: Str, to: Str = "") -> Correction {
+  :add(appointed("E", "Ed", post, from, to))
+}
+
+fn cancel(id: Str) -> Correction { :cancel(Cancellation { id }) }
+
+test "an appointment's corrections count once, in the place of the last" {
+  changes = [ended("A", "2026-04-30"), ended("B", "2026-04-30"), ended("A", "2026-05-31")]
+  expect order_of(changes) == [2, 3]
+  expect order_of(changes, 2) == [3]
+  expect order_of(changes, 3).is_empty()
+}
+
+test "a successor waits for the old holder's end, and no longer" {
+  changes = [
+    ed_as("Leader", "2026-06-01"),
+    ended("C", "2026-05-31"),
+    ended("A", "2026-05-31"),
+    ended("D", "2026-05-31"),
+  ]
+  expect order_of(changes) == [2, 3, 1, 4]
+}
+
+test "one shared day is enough to wait, even outside the period" {
+  expect order_of([ed_as("Leader", "2025-01-01", "2025-05-20"), started("A", "2025-05-21")])
+    == [2, 1]
+  expect order_of([ed_as("Leader", "2025-01-01", "2025-05-19"), started("A", "2025-05-21")])
+    == [1, 2]
+}
+
+test "it's the appointment as it finally stands that waits" {
+  changes = [
+    ed_as("Leader", "2026-06-01"),
+    :redate(NewDates { id: "E", from: date("2025-01-01"), to: some(date("2025-01-31")) }),
+    ended("A", "2026-05-31"),
+  ]
+  expect order_of(changes) == [2, 3]
+}
+
+test "a party group isn't a post, and never waits" {
+  changes: List<Correction> = [
+    :add(joined("R", "Ann", "Red", "2026-01-01")),
+    :add(joined("S", "Bo", "Red", "2026-01-01")),
+    :add(joined("T", "Ann", "Blue", "2026-05-01")),
+    ended("R", "2026-04-30"),
+  ]
+  expect order_of(changes, 1) == [2, 3, 4]
+}
+
+test "if every correction must wait, the earliest counts" {
+  changes = [
+    cancel("C"),
+    cancel("D"),
+    :add(appointed("C", "Cy", "Audit", "2025-05-20")),
+    :add(appointed("D", "Di", "Planning", "2025-05-20")),
+    ended("A", "2026-05-31"),
+  ]
+  expect order_of(changes) == [5, 3, 4]
+}
+
+test "a route's first stage is its version of the record" {
+  sample = Council {
+    ..full_council(),
+    corrections: [
+      ed_as("Leader", "2026-06-01"),
+      cancel("B"),
+      ended("A", "2026-04-30"),
+      ended("A", "2026-05-31"),
+    ],
+  }
+
+  plan = Plan.of(sample)
+  count = each(0..5)
+  expect plan.record_at(plan.routes[count].first) == corrections.version(sample, count)
+}
