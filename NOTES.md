@@ -8,20 +8,14 @@
    corrected twice has to stay as it was, and that names the resignation. So today the closest version
    is used only if some appointment in the file, anyone's, is corrected more than once. The amounts
    are the same either way.
-2. **Should a cause be measured against a record in which a post has two holders?** Give the example
-   just these corrections: add A7, a new member as Leader from 2026-06-01; end A4 on 2026-05-31; end A1
-   on 2026-05-31. Di Evans resigned, but her recovery for June is put down to A7, since the two Leaders
-   had already pushed her outside the cap. Today corrections count in the order entered, as was asked
-   for. The alternative is to count a handover's two halves together, which would name A4. The amounts
-   are the same either way.
-3. **Should the version that payroll followed be told from the whole month's payments?** Give the
+2. **Should the version that payroll followed be told from the whole month's payments?** Give the
    example just these corrections: end A4 on 2026-05-31; add X, Flo Reid as Planning Chair from
    2026-06-01; cancel X. Ed Novak's arrears for June read "X: … was canceled", since the nothing that
    he was paid fits the version with X. Di's and Flo's payments show that payroll never acted on X, so
    this goes against the aim of rule 9, and it can happen to anyone who was outside the cap. Today each
    member's payment is matched by itself, as was asked for. Matching them together would name A4. The
    amounts are the same either way.
-4. **Do other projects need to import the library?** Today its modules can only be imported from inside
+3. **Do other projects need to import the library?** Today its modules can only be imported from inside
    this project, which is laid out as a command, and `stet add` refuses it. Making it a package means
    choosing which of its types and functions are public.
 
@@ -38,6 +32,7 @@
 9. A correction that was withdrawn before payroll acted on it is never blamed. README.md says how the
    version that payroll acted on is told.
 10. A month's payment is never set against part of that month.
+11. Where the corrections can be counted without giving a post a second holder, they are.
 
 ## Other rules
 - Only responsibility allowances are covered, and not the basic allowance.
@@ -68,7 +63,8 @@
 - Where payroll followed a mistaken correction, its undoing is named ("hasn't ended", "was canceled").
 - An id that's canceled and added again is one appointment. If it's now for another member or role, it
   "was recorded late".
-- Where it takes corrections to two appointments to change someone's pay, the later one is named.
+- Only posts make a correction wait, and on any day, even one outside the period. A party group never
+  does. A member's lines for a month are listed in the order in which the corrections count.
 - A difference that no correction explains, such as a missed payment or one that ignored a waiver, is
   listed as "not paid as recorded", with the appointments that were payable that month.
 - A member who earned nothing and was paid nothing is left out of the printed statement.

@@ -53,15 +53,21 @@ scheme inside a month can't be worked out.**
 A correction may itself be corrected. A member's month is put down to what has changed since the
 version of the record that its payment followed, and a cause gives only final dates.
 
-**Payments don't say which version they followed.** So the library takes the latest version that fits
-what the member was paid for that month, or that comes closest if none fits. If a mistaken correction
+**Payments don't say which version they followed.** So the library takes the version that fits what
+the member was paid for that month, or that comes closest if none fits. Of several, it takes the latest
+in which no post has two holders, or the latest of all if each has such a post. If a mistaken correction
 happens to give that very amount, payroll is taken to have followed it, and its undoing may be named.
 This never affects what's owed. If no appointment is corrected more than once, the part of a payment
 that fits no version may also be put down to an earlier correction.
 
-Corrections count in the order entered, so enter an outgoing holder's end before their successor's
-appointment. While a post has two holders, both take capped places, and the successor may be named for
-a loss that a later correction really caused.
+Corrections count in the order entered, each appointment's as one, in the place of its last. But they
+wait while the appointment, as it finally stands, would share its post with another holder on any day.
+So a reshuffle can be entered from the minutes, new holders first. Each time, the earliest that needn't
+wait counts next. Where a change of pay takes two appointments, the later in this order is named.
+
+If every one must wait, as when two ids are canceled and added again with their posts swapped, the
+earliest counts anyway. That post then has two holders for a while, who both take capped places, and
+so it may be named for a loss that a later correction really caused.
 
 ## The library
 

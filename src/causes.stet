@@ -10,26 +10,35 @@ pub data Explanation { shares: List<Share>, unexplained: Money }
 // Whether `part` is in the same direction as `whole`, and no larger.
 pub spec fn is_part_of(part: Int, whole: Int) -> Bool { 0 <= part <= whole or whole <= part <= 0 }
 
-// The position of the last of `dues` that equals what was paid, or that comes closest if none does.
-pub fn latest_closest(paid: Amount, dues: [Amount]) -> Int {
-  require dues.size > 0
-  claim 0 <= result < dues.size
-  spec best = (dues[result].units - paid.units).abs()
-  claim every i, due in dues {
-    if i <= result {
-      best <= (due.units - paid.units).abs()
+// What a member was due by one version of the record, and whether a post has two holders in it.
+pub data Version { due: Amount, has_two_holders: Bool }
+
+// The position of the version that a payment is taken to have followed. Of those that fit it, or
+// that come closest, it's the last in which no post has two holders, or else the last.
+pub fn latest_closest(paid: Amount, versions: [Version]) -> Int {
+  require versions.size > 0
+  claim 0 <= result < versions.size
+  spec best = (versions[result].due.units - paid.units).abs()
+  claim every i, other in versions {
+    miss = (other.due.units - paid.units).abs()
+    if miss != best {
+      best < miss
+    } else if other.has_two_holders != versions[result].has_two_holders {
+      other.has_two_holders
     } else {
-      best < (due.units - paid.units).abs()
+      i <= result
     }
   }
 
   var closest = 0
-  for at, due in dues {
-    if (due - paid).abs() <= (dues[closest] - paid).abs() { closest = at }
+  for at, version in versions {
+    if version.rank(paid) <= versions[closest].rank(paid) { closest = at }
   }
 
   closest
 }
+
+fn Version.rank(self, paid: Amount) -> (Money, Bool) { ((@due - paid).abs(), @has_two_holders) }
 
 // `dues` is what was due by one version of the record, and then after each correction to it.
 //

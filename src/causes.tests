@@ -26,9 +26,20 @@ test "a payment that was wrong all along is unexplained" {
   expect explain(90, [100, 150]) == blamed([(0, 50)], 10)
 }
 
-test latest_closest {
-  100, [100, 300, 100, 250] => 2
-  100, [100, 0, 250]        => 0
-  100, [0, 120, 300]        => 1
-  100, [90, 110, 300]       => 1
+// The version that a payment of 100 followed, if those at `shared` give a post two holders.
+fn followed(dues: [Amount], shared: [Int]) -> Int {
+  latest_closest(100, List.filled_by(dues.size, at => Version {
+    due: dues[at],
+    has_two_holders: shared.has(at),
+  }))
+}
+
+test followed {
+  [100, 300, 100, 250], []    => 2
+  [100, 0, 250], []           => 0
+  [0, 120, 300], []           => 1
+  [90, 110, 300], []          => 1
+  [100, 100, 100, 250], [2]   => 1
+  [90, 110, 300], [1]         => 0
+  [99, 100, 100, 250], [1, 2] => 2
 }

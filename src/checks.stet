@@ -101,7 +101,7 @@ fn check_ids(council: Council) {
       are_unlike(record_after(council, count).map(each => each.id))
     }
 
-    _ = corrections.apply(edit record, correction)
+    corrections.apply(edit record, correction)
     check_distinct(:appointment, record.map(each => each.id))
   }
 }

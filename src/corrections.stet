@@ -81,52 +81,12 @@ pub spec fn is_corrected_again(council: Council, number: Int) -> Bool {
     and not is_settled(council, id_of(correction), number)
 }
 
-// The record after `since` corrections, except that each appointment that the first `count` settle
-// stands as it finally does.
-pub spec fn caught_up(council: Council, since: Int, count: Int) -> [Appointment] {
-  decreases max(count - since, 0)
-
-  if count <= since { return record_after(council, since) }
-  before = caught_up(council, since, count - 1)
-  last = council.corrections.get(count - 1) else return before
-  id = id_of(last)
-  if is_settled(council, id, count) {
-    with_entry(before, id, entry_for(final_record(council), id))
-  } else {
-    before
-  }
-}
-
-pub spec fn with_change(record: [Appointment], change: Corrected) -> [Appointment] {
-  entry: Appointment? = if change.correction is :cancel(_) { none } else { change.appointment }
-  with_entry(record, change.appointment.id, entry)
-}
-
-// The record after those of the changes that are numbered up to `count`.
-pub spec fn replayed(record: [Appointment], changes: [Corrected], count: Int) -> [Appointment] {
-  last = changes.last() else return record
-  before = replayed(record, changes[..changes.size - 1], count)
-  if last.number <= count { with_change(before, last) } else { before }
-}
-
-// Whether the changes' numbers rise, from above `since` to at most `count`.
-pub spec fn are_numbered(changes: [Corrected], since: Int, count: Int) -> Bool {
-  every j, change in changes {
-    since < change.number <= count and every i in 0..j { changes[i].number < change.number }
-  }
-}
-
 fn position(appointments: [Appointment], id: Str) -> Int {
   appointments.find_where(each => each.id == id) else fail Problem.unknown(:appointment, id)
 }
 
-// Returns the appointment as the correction left it, or as it was if it's canceled.
-pub fn apply(edit appointments: List<Appointment>, correction: Correction) -> Appointment {
+pub fn apply(edit appointments: List<Appointment>, correction: Correction) {
   claim if succeeds { appointments == applied(old appointments, correction) }
-  claim if succeeds {
-    appointments
-      == with_change(old appointments, Corrected { number: 0, correction, appointment: result })
-  }
 
   match correction {
     :add(added) => {
@@ -135,7 +95,6 @@ pub fn apply(edit appointments: List<Appointment>, correction: Correction) -> Ap
       }
 
       appointments.push(added)
-      added
     }
     :redate(dates) => {
       edit appointment = appointments[position(appointments, dates.id)]
@@ -143,7 +102,6 @@ pub fn apply(edit appointments: List<Appointment>, correction: Correction) -> Ap
       to = if dates.to is some(new_end) { new_end } else { appointment.to }
       if to is some(last) and last < from { fail Problem.ends_before_it_begins(dates.id) }
       appointment = Appointment { ..appointment, from, to }
-      appointment
     }
     :cancel(canceled) => appointments.remove(position(appointments, canceled.id))
   }
@@ -154,7 +112,7 @@ pub fn version(council: Council, count: Int) -> List<Appointment> {
   claim if succeeds { result == record_after(council, count) }
 
   var appointments = council.appointments
-  for correction in council.corrections[..count] { _ = apply(edit appointments, correction) }
+  for correction in council.corrections[..count] { apply(edit appointments, correction) }
 
   appointments
 }
@@ -204,27 +162,6 @@ pub fn superseded(council: Council) -> List<Int> {
   numbers
 }
 
-// Each correction by itself, even if a later one withdrew it.
-pub fn as_entered(council: Council) -> List<Corrected> {
-  claim if succeeds { are_numbered(result, 0, council.corrections.size) }
-  claim if succeeds {
-    every count in 0..=council.corrections.size {
-      replayed(council.appointments, result, count) == record_after(council, count)
-    }
-  }
-
-  var appointments = council.appointments, entered = List<Corrected>()
-  for index, correction in council.corrections {
-    invariant appointments == record_after(council, index) and are_numbered(entered, 0, index)
-
-    proof replay_has_ended(council.appointments, entered, index, index + 1)
-    appointment = apply(edit appointments, correction)
-    entered.push(Corrected { number: index + 1, correction, appointment })
-  }
-
-  entered
-}
-
 // Whether all that the cause says about its appointment is so in this record.
 pub spec fn is_true_of(record: [Appointment], cause: Corrected) -> Bool {
   named = cause.appointment
@@ -265,66 +202,30 @@ fn redating(was: Appointment, now: Appointment, stated: NewDates?) -> Correction
   })
 }
 
-// Leaves out the first `count` corrections, and counts each appointment's others as one, in the
-// place of the last. An appointment that they leave as it was has none.
-pub fn merged_since(council: Council, count: Int) -> List<Corrected> {
-  claim if succeeds {
-    every cause in result { is_true_of(final_record(council), cause) }
+// One appointment's corrections since the first `count`, as one. `number` is the last of them, and
+// they take it from `before` to `after`. Returns none if they leave it as it was.
+pub fn merged(
+  council: Council,
+  count: Int,
+  number: Int,
+  before: Appointment?,
+  after: Appointment?,
+) -> Corrected? {
+  if before == after { return none }
+  last = council.corrections[number - 1]
+  id = id_of(last)
+  is_only = council.corrections[count..number - 1].all(earlier => id_of(earlier) != id)
+  stated: NewDates? = if is_only and last is :redate(dates) { dates } else { none }
+  correction: Correction = match (before, after) {
+    (_, none) => :cancel(Cancellation { id })
+    // An id that was canceled may have been used again, for another member or role.
+    (some(was), some(now)) if was.member == now.member and was.role == now.role => {
+      redating(was, now, stated)
+    }
+    (_, some(now)) => :add(now)
   }
 
-  claim if succeeds { are_numbered(result, count, council.corrections.size) }
-  claim if succeeds {
-    every cause in result { is_last_word(council, cause) }
-  }
-
-  claim if succeeds and has_unique_ids(council.appointments) {
-    every later in count..=council.corrections.size {
-      replayed(record_after(council, count), result, later) == caught_up(council, count, later)
-    }
-  }
-
-  start = version(council, count)
-  latest = corrected(council)
-  var merged = List<Corrected>()
-  for index in count..council.corrections.size {
-    invariant if has_unique_ids(council.appointments) {
-      every later in count..=index {
-        replayed(start, merged, later) == caught_up(council, count, later)
-      }
-    }
-
-    proof replay_has_ended(start, merged, index, index + 1)
-    if is_superseded(council, index) { continue }
-    last = council.corrections[index]
-    id = id_of(last)
-    is_only = council.corrections[count..index].all(earlier => id_of(earlier) != id)
-    stated: NewDates? = if is_only and last is :redate(dates) { dates } else { none }
-    before = start.first_where(each => each.id == id)
-    after = latest.first_where(each => each.id == id)
-    prove before == entry_for(start, id) and after == entry_for(latest, id)
-    prove if has_unique_ids(council.appointments) {
-      entry_for(caught_up(council, count, index), id) == before
-    } by {
-      caught_up_entry(council, count, index, id)
-    }
-
-    prove caught_up(council, count, index + 1)
-      == with_entry(caught_up(council, count, index), id, after)
-    if before == after { continue }
-    correction: Correction = match (before, after) {
-      (_, none) => :cancel(Cancellation { id })
-      // An id that was canceled may have been used again, for another member or role.
-      (some(was), some(now)) if was.member == now.member and was.role == now.role => {
-        redating(was, now, stated)
-      }
-      (_, some(now)) => :add(now)
-    }
-
-    appointment = after else before else panic("the two differ")
-    merged.push(Corrected { number: index + 1, correction, appointment })
-  }
-
-  merged
+  Corrected { number, correction, appointment: after else before else panic("the two differ") }
 }
 
 // Makes the appointment with this id stand as `entry`, or removes it if that's none.
@@ -337,12 +238,4 @@ pub fn set_entry(edit appointments: List<Appointment>, id: Str, entry: Appointme
   }
 
   if entry is some(now) { appointments[at] = now } else { appointments.remove(at) }
-}
-
-// Makes the appointment stand as these corrections left it.
-pub fn Corrected.replay(self, edit appointments: List<Appointment>) {
-  claim appointments == with_change(old appointments, self)
-
-  entry: Appointment? = if @correction is :cancel(_) { none } else { @appointment }
-  set_entry(edit appointments, @appointment.id, entry)
 }

@@ -1,4 +1,5 @@
 import ./council { Cancellation, NewDates }
+import ./counting { Plan }
 import ./samples { appointed, date, ended, small_council, started }
 
 fn after(take changes: List<Correction>) -> List<Appointment> {
@@ -36,34 +37,35 @@ test "a correction that can't apply is refused" {
 }
 
 // These corrections to Ann's appointment "A", merged after the first `count`.
-fn merged(take changes: List<Correction>, count: Int = 0) -> List<Correction> {
+fn as_one(take changes: List<Correction>, count: Int = 0) -> List<Correction> {
   var council = small_council([appointed("A", "Ann", "Leader", "2026-04-10", "2026-05-10")])
   council.corrections = changes
-  merged_since(council, count).map(each => each.correction)
+  plan = Plan.of(council)
+  plan.routes[count].steps.filter_map(step => plan.cause(council, count, step.number)?.correction)
 }
 
 const cancel_a: Correction = :cancel(Cancellation { id: "A" })
 
 test "merged corrections give the dates that ended up different" {
   changes = [started("A", "2026-04-01"), ended("A", "2026-05-01"), started("A", "2026-04-10")]
-  expect merged(changes) == [ended("A", "2026-05-01")]
-  expect merged(changes, 1)
+  expect as_one(changes) == [ended("A", "2026-05-01")]
+  expect as_one(changes, 1)
     == [:redate(NewDates { id: "A", from: date("2026-04-10"), to: some(date("2026-05-01")) })]
-  expect merged([ended("A", "2026-05-01"), ended("A", "2026-05-10")]).is_empty()
-  expect merged([ended("A", "2026-05-01"), cancel_a]) == [cancel_a]
+  expect as_one([ended("A", "2026-05-01"), ended("A", "2026-05-10")]).is_empty()
+  expect as_one([ended("A", "2026-05-01"), cancel_a]) == [cancel_a]
 }
 
 test "an appointment's only correction keeps a date that it merely repeats" {
   both: Correction = :redate(NewDates { id: "A", from: date("2026-04-10"), to: some(none) })
-  expect merged([both]) == [both]
+  expect as_one([both]) == [both]
 }
 
 test "an id that's canceled and added again is compared with how it stood before" {
-  expect merged([cancel_a, :add(appointed("A", "Ann", "Leader", "2026-04-10", "2026-05-10"))])
+  expect as_one([cancel_a, :add(appointed("A", "Ann", "Leader", "2026-04-10", "2026-05-10"))])
     .is_empty()
-  expect merged([cancel_a, :add(appointed("A", "Ann", "Leader", "2026-04-10", "2026-05-01"))])
+  expect as_one([cancel_a, :add(appointed("A", "Ann", "Leader", "2026-04-10", "2026-05-01"))])
     == [ended("A", "2026-05-01")]
 
   other: Correction = :add(appointed("A", "Bo", "Leader", "2026-04-10", "2026-05-10"))
-  expect merged([cancel_a, other]) == [other]
+  expect as_one([cancel_a, other]) == [other]
 }

@@ -1,12 +1,19 @@
 // Decides the order in which corrections count, from each version of the record to the final one.
 import ./checks { are_apart }
-import ./corrections { entry_for, final_record, is_corrected_again, record_after, with_entry }
+import ./corrections {
+  Corrected, entry_for, final_record, is_corrected_again, record_after, with_entry,
+}
 import ./council { Appointment, Council }
 import ./holdings { is_in_force }
 
 // Whether another appointment in the record has this one's post on any of its days.
 spec fn has_rival(record: [Appointment], own: Appointment) -> Bool {
   own.role is :post(_) and any other in record { other.id != own.id and not are_apart(other, own) }
+}
+
+// Whether some post has two holders on some day.
+pub spec fn has_shared_post(record: [Appointment]) -> Bool {
+  any each in record { has_rival(record, each) }
 }
 
 // The id that the correction with this number, from 1, is to.
@@ -59,6 +66,27 @@ pub spec fn pending_after(council: Council, since: Int, steps: Int) -> [Int] {
   if pending.is_empty() { pending } else { pending.without(next_place(council, since, pending)) }
 }
 
+// How many steps lead from the version `since` to the final one.
+pub spec fn step_count(council: Council, since: Int) -> Int { left_after(council, since).size }
+
+// The record after this many of those steps.
+pub spec fn caught_up(council: Council, since: Int, steps: Int) -> [Appointment] {
+  put_right(council, since, pending_after(council, since, steps))
+}
+
+// The number of the correction that counts at this step, the first of which is 0.
+pub spec fn counted_at(council: Council, since: Int, step: Int) -> Int {
+  pending = pending_after(council, since, step)
+  pending.get(next_place(council, since, pending)) else 0
+}
+
+// The step at which the correction with this number counts, or -1 if it doesn't.
+pub spec fn step_of(council: Council, since: Int, number: Int) -> Int {
+  range_list(0, step_count(council, since))
+      .find_where(step => counted_at(council, since, step) == number)
+    else -1
+}
+
 // How the appointment that a correction is to finally stands, and whether it's the last to that
 // one.
 data Outcome { id: Text, entry: Appointment?, is_last: Bool }
@@ -71,7 +99,12 @@ pub data Stage { since: Int, pending: List<Int> }
 pub data Step { number: Int, place: Int }
 
 // The way from one version of the record to the final one, an appointment at a time.
-pub data Route { record: List<Appointment>, first: Stage, steps: List<Step> }
+pub data Route {
+  record: List<Appointment>,  // that version
+  has_two_holders: Bool,      // of any post, on any day
+  first: Stage,
+  steps: List<Step>,
+}
 
 // `routes[count]` starts from the version after that many corrections.
 pub type Plan { outcomes: List<Outcome>, pub readonly routes: List<Route> }
@@ -132,7 +165,8 @@ pub fn Plan.of(council: Council) -> Plan {
 
     record = corrections.version(council, count)
     steps = steps_from(record, pending, outcomes)
-    routes.push(Route { record, first: Stage { since, pending }, steps })
+    has_two_holders = record.any(each => shares_post(record, each))
+    routes.push(Route { record, has_two_holders, first: Stage { since, pending }, steps })
   }
 
   Plan { outcomes, routes }
@@ -149,4 +183,12 @@ pub fn Plan.record_at(self, stage: Stage) -> List<Appointment> {
   }
 
   record
+}
+
+// What the corrections since the version `since` did to the appointment whose last one has this
+// number. Returns none if they left it as it was.
+pub fn Plan.cause(self, council: Council, since: Int, number: Int) -> Corrected? {
+  outcome = @outcomes[number - 1]
+  before = @routes[since].record.first_where(each => each.id == outcome.id)
+  corrections.merged(council, since, number, before, outcome.entry)
 }

@@ -5,10 +5,12 @@ import time { Date, YearMonth, epoch_day }
 import ./causes { is_part_of }
 import ./checks { has_no_clashes }
 import ./corrections {
-  are_numbered, caught_up, entry_for, final_record, has_unique_ids, is_corrected_again,
-  is_last_word, is_true_of, record_after, replayed,
+  entry_for, final_record, has_unique_ids, is_corrected_again, is_last_word, is_true_of,
+  record_after,
 }
 import ./council { Appointment, Council }
+import ./counting { Plan, caught_up, has_shared_post, step_of }
+import ./dues { Dues }
 import ./holdings { Day, are_days_by, days_by, places_on }
 import ./money { Amount, Money }
 import ./pay { Pay, due_by, earned_by, has_waived_all, is_pay_for, parts_in, unwaived_by }
@@ -50,87 +52,6 @@ pub fn Account.recoveries(self) -> Money {
   @months.sum(each => max(each.paid - each.pay.due(), 0))
 }
 
-// A month's rosters by each version of the record. `causes[i]` turned `versions[i]` into the next.
-data History { versions: List<List<Day>>, causes: List<Corrected> }
-  where versions.size == causes.size + 1
-
-// Makes these changes to the record as it stood after `since` corrections. It leaves out those that
-// make no difference to this month.
-fn history_of(council: Council, month: YearMonth, since: Int, changes: [Corrected]) -> History {
-  proved require are_numbered(changes, since, council.corrections.size)
-  claim if succeeds { is_of_month(council, month, result) }
-  claim if succeeds {
-    every cause in result.causes { changes.has(cause) }
-  }
-
-  claim if succeeds { are_numbered(result.causes, since, council.corrections.size) }
-  claim if succeeds {
-    replays(council, month, since, changes, result.versions, result.causes)
-  }
-
-  dates = council.period.days_of(month)
-  var appointments = corrections.version(council, since), causes = List<Corrected>()
-  var versions: List<List<Day>> = [days_by(council, appointments, dates)]
-  for at, change in changes {
-    spec done = if at == 0 { since } else { changes[at - 1].number }
-
-    invariant versions.size == causes.size + 1 and are_numbered(causes, since, done)
-    invariant appointments == replayed(record_after(council, since), changes[..at], done)
-    invariant replays(council, month, since, changes[..at], versions, causes)
-
-    proof corrections.replay_has_ended(
-      record_after(council, since),
-      changes[..at],
-      done,
-      change.number,
-    )
-    change.replay(edit appointments)
-    days = days_by(council, appointments, dates)
-    proof replays_one_more(council, month, since, changes[..at + 1], versions, causes, days)
-    if days != versions[versions.size - 1] {
-      versions.push(days)
-      causes.push(change)
-    }
-  }
-
-  History { versions, causes }
-}
-
-// How many corrections the record had when the member was paid, given its history as it was
-// entered. Payments don't say, so this takes the latest version that comes closest to what was
-// paid.
-fn corrections_followed(
-  council: Council,
-  month: YearMonth,
-  entered: History,
-  member: Str,
-  paid: Amount,
-) -> Int {
-  proved require is_as_entered(council, month, entered)
-  proved require paid.units == paid_to(council.payments, member, month)
-  claim is_latest_closest(council, member, month, council.corrections.size, result)
-
-  dues = entered.versions.map(days => pay.month_pay(month, days, council.waivers, member).due())
-  prove every count in 0..=council.corrections.size {
-    dues[causes_up_to(entered.causes, count)].units
-      == due_by(council, record_after(council, count), member, month)
-  } by {
-    days = days_after(entered, count)
-    pay.pay_follows_record(
-      council,
-      record_after(council, count),
-      member,
-      month,
-      days,
-      pay.month_pay(month, days, council.waivers, member),
-    )
-  }
-
-  proof causes_are_counted(entered.causes, council.corrections.size)
-  next = entered.causes.get(causes.latest_closest(paid, dues)) else return council.corrections.size
-  next.number - 1
-}
-
 fn payable_appointments(days: [Day], member: Str) -> List<Text> {
   claim are_payable(result, days, member)
 
@@ -142,143 +63,67 @@ fn payable_appointments(days: [Day], member: Str) -> List<Text> {
   ids
 }
 
-// The first `since` corrections aren't blamed.
-fn month_account(
+// Shares out the gap in a member's month among the corrections since the version that their payment
+// followed. `days` are the month's rosters by the final record.
+fn differences_for(
   council: Council,
-  month: YearMonth,
-  history: History,
-  since: Int,
-  member: Str,
+  plan: Plan,
+  edit dues: Dues,
+  days: [Day],
+  seat: Int,
   paid: Amount,
-) -> MonthAccount {
-  proved require 0 <= since <= council.corrections.size
-    and catches_up(council, month, since, history)
-  proved require every cause in history.causes { is_last_word(council, cause) }
-  claim result.month == month and result.paid == paid and settles(result)
-  claim is_in_order(result.differences)
-    and lists_payable_on(history.versions[history.causes.size], member, result)
-  claim every difference in result.differences {
-    moved_pay(council, member, month, since, difference)
+) -> List<Difference> {
+  // If no correction was corrected, none can be out of date, and so all of them are looked at.
+  since = if corrections.superseded(council).is_empty() {
+    0
+  } else {
+    causes.latest_closest(paid, dues.by_version(council, plan, seat))
   }
 
-  claim every count in since..=council.corrections.size {
-    if due_caught_up(council, member, month, since, count) == paid.units {
-      blames_only_after(result, count)
-    }
+  explanation = causes.explain(paid, dues.along(council, plan, since, seat))
+  var differences = List<Difference>()
+  for share in explanation.shares {
+    cause = plan.cause(council, since, plan.routes[since].steps[share.step].number)
+      else panic("a step that moves someone's pay changes its appointment")
+    differences.push(Difference { amount: share.amount, cause: :correction(cause) })
   }
 
-  claim is_pay_for(
-    month,
-    history.versions[history.causes.size],
-    council.waivers,
-    member,
-    result.pay,
-  )
-  claim if history.versions[history.causes.size].all(
-    day => has_waived_all(council.waivers, member, day.date)
-  ) {
-    result.pay.due() == 0
-  }
-
-  claim every difference in result.differences {
-    if difference.cause is :correction(cause) { history.causes.has(cause) }
-  }
-
-  first = history.causes.count(cause => cause.number <= since)
-  pays = history.versions[first..].map(days => pay.month_pay(month, days, council.waivers, member))
-  proof causes_are_counted(history.causes, council.corrections.size)
-  prove every count in since..=council.corrections.size {
-    first <= causes_up_to(history.causes, count)
-      and pays[causes_up_to(history.causes, count) - first].due().units
-        == due_caught_up(council, member, month, since, count)
-  } by {
-    pay.pay_follows_record(
-      council,
-      caught_up(council, since, count),
-      member,
-      month,
-      days_after(history, count),
-      pays[causes_up_to(history.causes, count) - first],
-    )
-  }
-
-  explanation = causes.explain(paid, pays.map(each => each.due()))
-  var differences = explanation.shares.map(share => Difference {
-    amount: share.amount,
-    cause: :correction(history.causes[first + share.step]),
-  })
-
-  prove every i, share in explanation.shares {
-    moved_pay(council, member, month, since, differences[i])
-  } by {
-    cause = history.causes[first + share.step]
-    prove since < cause.number <= council.corrections.size
-  }
-
-  latest = history.causes.size
   if explanation.unexplained != 0 {
-    appointments = payable_appointments(history.versions[latest], member)
+    appointments = payable_appointments(days, council.members[seat])
     differences.push(Difference {
       amount: explanation.unexplained,
       cause: :payment(Mispaid { appointments }),
     })
   }
 
-  MonthAccount { month, pay: pays[latest - first], paid, differences }
+  differences
 }
 
 // Each member's account for this month, in the order of the council's list.
-fn month_accounts(council: Council, month: YearMonth, payroll: Payroll) -> List<MonthAccount> {
+fn month_accounts(
+  council: Council,
+  plan: Plan,
+  month: YearMonth,
+  payroll: Payroll,
+) -> List<MonthAccount> {
   proved require is_accepted(council) and adds_up(payroll, council.payments)
-  claim if succeeds {
-    result.size == council.members.size and every i, entry in result {
-      entry.month == month and is_right(council, council.members[i], entry)
-    }
+  claim result.size == council.members.size and every i, entry in result {
+    entry.month == month and is_right(council, council.members[i], entry)
   }
 
-  // If no correction was corrected, none can be out of date, and so all of them are looked at.
-  superseded = corrections.superseded(council)
-  prove has_repeats(council) == not superseded.is_empty()
-  entered: History? = if superseded.is_empty() {
-    none
-  } else {
-    history_of(council, month, 0, corrections.as_entered(council))
-  }
-
-  var entries = List<MonthAccount>()
-  var histories = Map<Int, History>()  // by how many corrections they start after
-  for at, member in council.members {
-    invariant every start, history in histories {
-      is_of_month(council, month, history)
-        and catches_up(council, month, start, history)
-        and every cause in history.causes {
-          is_true_of(final_record(council), cause) and is_last_word(council, cause)
-        }
-    }
-
-    invariant entries.size == at
-
-    // The members so far have accounts that keep every rule.
-    invariant every i, entry in entries {
-      entry.month == month and is_right(council, council.members[i], entry)
-    }
-
+  latest = plan.routes[council.corrections.size].record
+  days = days_by(council, latest, council.period.days_of(month))
+  var entries = List<MonthAccount>(), dues = Dues(month)
+  for seat, member in council.members {
+    owed = pay.month_pay(month, days, council.waivers, member)
     paid = payroll.paid(member, month)
-    since = entered.map(each => corrections_followed(council, month, each, member, paid)) else 0
-    proof followed_is_found(council, member, month, since)
+    differences: List<Difference> = if paid == owed.due() {
+      []
+    } else {
+      differences_for(council, plan, edit dues, days, seat, paid)
+    }
 
-    // Merging from further back gives the same later steps, unless that takes in a superseded
-    // correction. So members can share a history, which is slow to work out.
-    start = superseded.last_where(number => number <= since) else 0
-    history = histories.get_or_insert_by(
-      start,
-      () => history_of(council, month, start, corrections.merged_since(council, start)),
-    )
-
-    proof history_is_shared(council, month, start, since, history)
-    entry = month_account(council, month, history, since, member, paid)
-    proof account_is_right(council, member, history, entry)
-    entries.push(entry)
+    entries.push(MonthAccount { month, pay: owed, paid, differences })
   }
 
   entries
@@ -368,6 +213,7 @@ pub fn reconcile(council: Council) -> List<Account> {
   checks.check_entries(council)
   checks.check_whole_months(council.period)
   payroll = Payroll.of(council)
+  plan = Plan.of(council)
   var accounts = council.members.map(member => Account { member, months: [] })
   months = council.period.months()
   for done, month in months {
@@ -380,7 +226,7 @@ pub fn reconcile(council: Council) -> List<Account> {
       is_complete(council, account.member, account.months, months[..done])
     }
 
-    for at, entry in month_accounts(council, month, payroll) {
+    for at, entry in month_accounts(council, plan, month, payroll) {
       proof one_more_month(council, accounts[at].member, accounts[at].months, months[..done], entry)
       if entry.pay.earned > 0 or entry.paid > 0 { accounts[at].months.push(entry) }
     }

@@ -41,8 +41,9 @@ spec fn owes_only_for_unwaived(council: Council, member: Str, entry: MonthAccoun
   since = followed(council, member, entry.month)
   every difference in entry.differences {
     if difference.amount > 0 and difference.cause is :correction(cause) {
-      unwaived_by(council, caught_up(council, since, cause.number - 1), member, entry.month)
-        < unwaived_by(council, caught_up(council, since, cause.number), member, entry.month)
+      step = step_of(council, since, cause.number)
+      unwaived_by(council, caught_up(council, since, step), member, entry.month)
+        < unwaived_by(council, caught_up(council, since, step + 1), member, entry.month)
     }
   }
 }
@@ -122,34 +123,35 @@ spec fn miss_after(council: Council, member: Str, month: YearMonth, count: Int) 
   ).abs()
 }
 
-// Whether no version up to `last` comes closer to what was paid than this one, and no later one
-// comes as close.
-spec fn is_latest_closest(
+// Whether the version after `count` corrections comes closer to what was paid than the `other`. Of
+// two that come as close, one in which no post has two holders is the likelier, or else the later.
+spec fn is_as_likely(
   council: Council,
   member: Str,
   month: YearMonth,
-  last: Int,
   count: Int,
+  other: Int,
 ) -> Bool {
-  best = miss_after(council, member, month, count)
-  0 <= count <= last and every other in 0..=last {
-    miss = miss_after(council, member, month, other)
-    if other <= count { best <= miss } else { best < miss }
-  }
+  miss = miss_after(council, member, month, count)
+  other_miss = miss_after(council, member, month, other)
+  if miss != other_miss { return miss < other_miss }
+
+  is_shared = has_shared_post(record_after(council, count))
+  if is_shared != has_shared_post(record_after(council, other)) { return not is_shared }
+
+  count >= other
 }
 
+// The version up to `last` that fits what was paid, or that comes closest.
 spec fn latest_closest(council: Council, member: Str, month: YearMonth, last: Int) -> Int {
   require last >= 0
-  claim is_latest_closest(council, member, month, last, result)
+  claim 0 <= result <= last
+  claim every other in 0..=last { is_as_likely(council, member, month, result, other) }
   decreases last
 
   if last == 0 { return 0 }
   earlier = latest_closest(council, member, month, last - 1)
-  if miss_after(council, member, month, last) <= miss_after(council, member, month, earlier) {
-    last
-  } else {
-    earlier
-  }
+  if is_as_likely(council, member, month, last, earlier) { last } else { earlier }
 }
 
 spec fn has_repeats(council: Council) -> Bool {
@@ -170,9 +172,9 @@ spec fn due_caught_up(
   member: Str,
   month: YearMonth,
   since: Int,
-  count: Int,
+  steps: Int,
 ) -> Int {
-  due_by(council, caught_up(council, since, count), member, month)
+  due_by(council, caught_up(council, since, steps), member, month)
 }
 
 // Going from the version after `since` corrections to the final one, an appointment at a time, the
@@ -185,27 +187,33 @@ spec fn moved_pay(
   difference: Difference,
 ) -> Bool {
   :correction(cause) = difference.cause else return true
-  before = due_caught_up(council, member, month, since, cause.number - 1)
-  after = due_caught_up(council, member, month, since, cause.number)
-  since < cause.number
+  step = step_of(council, since, cause.number)
+  before = due_caught_up(council, member, month, since, step)
+  after = due_caught_up(council, member, month, since, step + 1)
+  step >= 0
+    and since < cause.number
     and is_last_word(council, cause)
     and difference.amount != 0
     and is_part_of(difference.amount.units, after - before)
 }
 
-// Each line but the last names a correction, in the order of the council's list and so only once.
-spec fn is_in_order(differences: [Difference]) -> Bool {
+// Each line but the last names a correction, in the order in which they count and so only once.
+spec fn is_in_order(council: Council, since: Int, differences: [Difference]) -> Bool {
   every j, later in differences {
     every i in 0..j {
       differences[i].cause is :correction(first)
-        and not (later.cause is :correction(second) and second.number <= first.number)
+        and if later.cause is :correction(second) {
+          step_of(council, since, first.number) < step_of(council, since, second.number)
+        } else {
+          true
+        }
     }
   }
 }
 
 spec fn blames_fairly(council: Council, member: Str, entry: MonthAccount) -> Bool {
   since = followed(council, member, entry.month)
-  is_in_order(entry.differences) and every difference in entry.differences {
+  is_in_order(council, since, entry.differences) and every difference in entry.differences {
     moved_pay(council, member, entry.month, since, difference)
   }
 }
@@ -229,9 +237,19 @@ spec fn blames_only_after(entry: MonthAccount, count: Int) -> Bool {
 }
 
 // If the member was paid just what some version made due, every line names a later correction. So
-// neither payroll nor a correction that it caught up with is blamed.
+// neither payroll nor a correction that it caught up with is blamed. A version in which a post has
+// two holders only counts if no other fits.
 spec fn trusts_payroll(council: Council, member: Str, entry: MonthAccount) -> Bool {
-  every count in 0..=council.corrections.size {
-    if miss_after(council, member, entry.month, count) == 0 { blames_only_after(entry, count) }
+  last = council.corrections.size
+  has_sound_fit = any count in 0..=last {
+    miss_after(council, member, entry.month, count) == 0
+      and not has_shared_post(record_after(council, count))
+  }
+
+  every count in 0..=last {
+    is_passed_over = has_sound_fit and has_shared_post(record_after(council, count))
+    if miss_after(council, member, entry.month, count) == 0 and not is_passed_over {
+      blames_only_after(entry, count)
+    }
   }
 }

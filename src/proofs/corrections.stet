@@ -71,88 +71,3 @@ proof fn settled_is_final(council: Council, id: Text, count: Int) {
     correction_changes_one(record_after(council, count), council.corrections[count])
   }
 }
-
-proof fn caught_up_entry(council: Council, since: Int, count: Int, id: Text) {
-  require has_unique_ids(council.appointments), 0 <= since <= count <= council.corrections.size
-  claim has_unique_ids(caught_up(council, since, count))
-  claim entry_for(caught_up(council, since, count), id)
-    == if is_settled(council, id, count) {
-      entry_for(final_record(council), id)
-    } else {
-      entry_for(record_after(council, since), id)
-    }
-
-  decreases count
-
-  if count == since {
-    ids_stay_unique(council, since)
-    if is_settled(council, id, count) { settled_is_final(council, id, count) }
-  } else {
-    caught_up_entry(council, since, count - 1, id)
-    last = id_of(council.corrections[count - 1])
-    with_entry_changes_one(
-      caught_up(council, since, count - 1),
-      last,
-      entry_for(final_record(council), last),
-    )
-  }
-}
-
-// From any version, catching up with every correction gives the final appointments, though perhaps
-// in another order.
-pub proof fn catching_up_ends_at_final(council: Council, since: Int) {
-  require has_unique_ids(council.appointments), 0 <= since <= council.corrections.size
-
-  spec record = caught_up(council, since, council.corrections.size)
-  claim has_unique_ids(record) and has_unique_ids(final_record(council))
-  claim every each: Appointment { record.has(each) == final_record(council).has(each) }
-
-  ids_stay_unique(council, council.corrections.size)
-  prove every each: Appointment { record.has(each) == final_record(council).has(each) } by {
-    caught_up_entry(council, since, council.corrections.size, each.id)
-  }
-}
-
-pub proof fn replay_has_ended(record: [Appointment], changes: [Corrected], count: Int, later: Int) {
-  require count <= later, every change in changes { change.number <= count }
-  claim replayed(record, changes, later) == replayed(record, changes, count)
-
-  if changes.size > 0 {
-    replay_has_ended(record, changes[..changes.size - 1], count, later)
-  }
-}
-
-// Catching up from further back gives the same records, unless that takes in a correction that was
-// itself corrected.
-pub proof fn catching_up_is_shared(council: Council, start: Int, since: Int, count: Int) {
-  require has_unique_ids(council.appointments),
-    0 <= start <= since <= count <= council.corrections.size
-  require every number in start + 1..=since { not is_corrected_again(council, number) }
-  claim caught_up(council, start, count) == caught_up(council, since, count)
-  decreases count
-
-  if count > since {
-    catching_up_is_shared(council, start, since, count - 1)
-  } else if since > start {
-    catching_up_is_shared(council, start, since - 1, since - 1)
-    last = council.corrections[since - 1]
-    settled_is_final(council, id_of(last), since)
-    ids_stay_unique(council, since - 1)
-    correction_changes_one(record_after(council, since - 1), last)
-  }
-}
-
-// Catching up with a correction changes nothing if its appointment ends as it began.
-pub proof fn undone_changes_nothing(council: Council, since: Int, cause: Corrected) {
-  spec id = cause.appointment.id
-
-  require has_unique_ids(council.appointments),
-    0 <= since < cause.number,
-    is_last_word(council, cause)
-
-  claim if entry_for(record_after(council, since), id) == entry_for(final_record(council), id) {
-    caught_up(council, since, cause.number) == caught_up(council, since, cause.number - 1)
-  }
-
-  caught_up_entry(council, since, cause.number - 1, id)
-}
