@@ -266,6 +266,30 @@ test "a version in which a post has two holders is taken if no other fits" with 
   })
 }
 
+test "what's left of a recovery keeps its cause when someone else is corrected twice"
+    with scenarios {
+  changes = [end("A4", "2026-05-31"), end("A6", "2026-09-30"), end("A6", "2026-10-31")]
+  with_tool(() => {
+    expect lines_after(changes, `{"member": "Di Evans", "month": "2026-06", "amount": -400.00},`)
+      == [
+        "Di Evans  2026-06             100.00  A4: Di Evans as Planning Chair ended 2026-05-31",
+        "Ed Novak  2026-06   300.00            A4: Di Evans as Planning Chair ended 2026-05-31",
+      ]
+  })
+}
+
+test "what's left of a recovery keeps its cause when that was corrected twice" with scenarios {
+  changes = [end("A1", "2026-05-15"), end("A1", "2026-05-31")]
+  with_tool(() => {
+    expect lines_after(changes, `{"member": "Ann Price", "month": "2026-06", "amount": -1500.00},`)
+      == [
+        "Ann Price  2026-06              500.00  A1: Ann Price as Leader ended 2026-05-31",
+        "Bo Singh   2026-06  1,000.00            A1: Ann Price as Leader ended 2026-05-31",
+        "Ed Novak   2026-06    300.00            A1: Ann Price as Leader ended 2026-05-31",
+      ]
+  })
+}
+
 // The example with no corrections, for this period.
 fn example_for(from: Str, to: Str) -> Text {
   with_list(example, "corrections", []).replace(
