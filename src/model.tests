@@ -572,6 +572,24 @@ test "no appointment is blamed that stands as it did when payroll last agreed wi
   }
 }
 
+test "a month that was paid by the first record and partly settled has a cause for the rest" (
+  seed: u64,
+) {
+  story = draw_second_thoughts(seed)
+  var sample = story.sample, rng = random.new(seed)
+  sample.payments = as_payments(dues(sample, sample.appointments))
+  for line in settlement(statement.reconcile(sample)) {
+    part = Money.units(line.amount.units * rng.below(11) / 10)
+    sample.payments.push(Payment { ..line, amount: part })
+  }
+
+  for account in statement.reconcile(sample) {
+    for difference in account.months.flat_map(entry => entry.differences) {
+      expect difference.cause is :correction(_)
+    }
+  }
+}
+
 // Five posts have a holder each. Some pass to a newcomer, and the halves of those handovers are
 // entered in any order. An end may first be entered as a later day.
 fn draw_reshuffle(seed: u64) -> Council {

@@ -210,6 +210,13 @@ pub fn reconcile(council: Council) -> List<Account> {
     }
   }
 
+  // Settling part of a month's difference never leaves the rest without a cause.
+  claim if succeeds {
+    every account in result {
+      every entry in account.months { explains_part_settled(council, account.member, entry) }
+    }
+  }
+
   checks.check_entries(council)
   checks.check_whole_months(council.period)
   payroll = Payroll.of(council)

@@ -253,3 +253,14 @@ spec fn trusts_payroll(council: Council, member: Str, entry: MonthAccount) -> Bo
     }
   }
 }
+
+// If the member has had what the first record made due, and then any part of the difference from
+// what's finally due, every line names a correction.
+spec fn explains_part_settled(council: Council, member: Str, entry: MonthAccount) -> Bool {
+  first = due_by(council, council.appointments, member, entry.month)
+  if is_part_of(entry.paid.units - first, entry.pay.due().units - first) {
+    every difference in entry.differences { difference.cause is :correction(_) }
+  } else {
+    true
+  }
+}
