@@ -1,23 +1,7 @@
 # Notes
 
 ## Open questions
-1. **If a payment fits no version of the record, should the part that's left be put down to an earlier
-   correction?** Say that 500.00 was overpaid after a resignation, and 400.00 has been recovered. The
-   final record comes closest, so by the rule of the closest version the last 100.00 has no correction
-   to blame, and reads "paid when no post was payable". But a statement in which no appointment is
-   corrected twice has to stay as it was, and that names the resignation. So today the closest version
-   is used only if some appointment in the file, anyone's, is corrected more than once. The amounts
-   are the same either way.
-2. **Should the version that payroll followed be told from the whole month's payments?** Give the
-   example just these corrections: end A4 on 2026-05-31; add X, Flo Reid as Planning Chair from
-   2026-06-01; cancel X. Ed Novak's arrears for June read "X: … was canceled", since the nothing that
-   he was paid fits the version with X. Di's and Flo's payments show that payroll never acted on X, so
-   this goes against the aim of rule 9, and it can happen to anyone who was outside the cap. Today each
-   member's payment is matched by itself, as was asked for. Matching them together would name A4. The
-   amounts are the same either way.
-3. **Do other projects need to import the library?** Today its modules can only be imported from inside
-   this project, which is laid out as a command, and `stet add` refuses it. Making it a package means
-   choosing which of its types and functions are public.
+None.
 
 ## Rules that must always hold
 1. No member draws two responsibility allowances for the same day, and the one that they draw is
@@ -33,6 +17,8 @@
    version that payroll acted on is told.
 10. A month's payment is never set against part of that month.
 11. Where the corrections can be counted without giving a post a second holder, they are.
+12. If a month was paid by the record as first entered, settling part of its difference never leaves
+    the rest without a cause.
 
 ## Other rules
 - Only responsibility allowances are covered, and not the basic allowance.

@@ -53,12 +53,17 @@ scheme inside a month can't be worked out.**
 A correction may itself be corrected. A member's month is put down to what has changed since the
 version of the record that its payment followed, and a cause gives only final dates.
 
-**Payments don't say which version they followed.** So the library takes the version that fits what
-the member was paid for that month, or that comes closest if none fits. Of several, it takes the latest
-in which no post has two holders, or the latest of all if each has such a post. If a mistaken correction
-happens to give that very amount, payroll is taken to have followed it, and its undoing may be named.
-This never affects what's owed. If no appointment is corrected more than once, the part of a payment
-that fits no version may also be put down to an earlier correction.
+**Payments don't say which version they followed, so that's a guess.** It never affects what's owed.
+The library starts from the version that fits what the member was paid for that month, or that comes
+closest. Of several, it takes the latest in which no post has two holders, or the latest of all if each
+has such a post. If starting from the record as first entered leaves less of the month unexplained, it
+starts there instead, so what's left of a part-settled difference keeps its cause.
+
+Each member's payment is matched by itself. If a mistaken correction happens to give that very amount,
+payroll is taken to have followed it, and its undoing may be named, even if other members' payments
+show otherwise. That's likeliest for someone who was outside the cap and was paid nothing. In the
+example, end A4, add another Planning Chair and then cancel them: Ed Novak's arrears name that
+cancellation, and not A4.
 
 Corrections count in the order entered, each appointment's as one, in the place of its last. But they
 wait while the appointment, as it finally stands, would share its post with another holder on any day.

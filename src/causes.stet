@@ -10,6 +10,11 @@ pub data Explanation { shares: List<Share>, unexplained: Money }
 // Whether `part` is in the same direction as `whole`, and no larger.
 pub spec fn is_part_of(part: Int, whole: Int) -> Bool { 0 <= part <= whole or whole <= part <= 0 }
 
+// How much of the gap from what was paid is there by every one of these dues.
+pub spec fn lasting_gap(paid: Int, dues: [Int]) -> Int {
+  max((dues.min() else paid) - paid, 0) + min((dues.max() else paid) - paid, 0)
+}
+
 // What a member was due by one version of the record, and whether a post has two holders in it.
 pub data Version { due: Amount, has_two_holders: Bool }
 
@@ -67,6 +72,7 @@ pub fn explain(paid: Amount, dues: [Amount]) -> Explanation {
   }
 
   claim every due in dues { is_part_of(result.unexplained.units, due.units - paid.units) }
+  claim result.unexplained.units == lasting_gap(paid.units, dues.map(due => due.units))
 
   var shares = List<Share>(), level = dues[dues.size - 1]
   for step in reverse 0..dues.size - 1 {

@@ -140,28 +140,6 @@ pub fn is_superseded(council: Council, index: Int) -> Bool {
   council.corrections[index + 1..].any(later => id_of(later) == id)
 }
 
-// The places in the council's list, from 1, of the corrections that were themselves corrected.
-pub fn superseded(council: Council) -> List<Int> {
-  claim every number in result {
-    0 < number <= council.corrections.size and is_corrected_again(council, number)
-  }
-
-  claim every number in 1..=council.corrections.size {
-    if is_corrected_again(council, number) { result.has(number) }
-  }
-
-  claim every j in 0..result.size {
-    every i in 0..j { result[i] < result[j] }
-  }
-
-  var numbers = List<Int>()
-  for index in 0..council.corrections.size {
-    if is_superseded(council, index) { numbers.push(index + 1) }
-  }
-
-  numbers
-}
-
 // Whether all that the cause says about its appointment is so in this record.
 pub spec fn is_true_of(record: [Appointment], cause: Corrected) -> Bool {
   named = cause.appointment

@@ -530,25 +530,24 @@ test "when corrections are corrected, each line is the one that the model gives"
   due_by_version = story.versions.map(record => dues(story.sample, record))
   story.pay(seed, due_by_version)
   accounts = statement.reconcile(story.sample)
-  ids = story.sample.corrections.map(named_by)
   var merged = Map<Int, List<(Corrected, Map<(Text, YearMonth), Int>)>>()
   for Payment { member, month, amount } in story.sample.payments {
     recorded = due_by_version.map(due => due.get((member, month)) else 0)
-    since = if Set.of(ids).size == ids.size {
-      0
-    } else {
-      followed_version(story, amount.units, recorded)
-    }
-
-    steps = merged.get_or_insert_by(since, () => merged_steps(story, since))
-    levels = [recorded[since]] + steps.map(((_, due)) => due.get((member, month)) else 0)
-    gaps = List.filled_by(levels.size, at => lasting_gap(amount.units, levels[at..]))
     var expected = List<Line>()
-    for at, (cause, _) in steps {
-      expected.push(Line { pence: gaps[at + 1] - gaps[at], cause })
+    for since in [followed_version(story, amount.units, recorded), 0] {
+      steps = merged.get_or_insert_by(since, () => merged_steps(story, since))
+      levels = [recorded[since]] + steps.map(((_, due)) => due.get((member, month)) else 0)
+      gaps = List.filled_by(levels.size, at => lasting_gap(amount.units, levels[at..]))
+      if expected.last() is some(left) and left.pence.abs() <= gaps[0].abs() { continue }
+
+      expected.clear()
+      for at, (cause, _) in steps {
+        expected.push(Line { pence: gaps[at + 1] - gaps[at], cause })
+      }
+
+      expected.push(Line { pence: gaps[0], cause: none })
     }
 
-    expected.push(Line { pence: gaps[0], cause: none })
     expect lines_of(accounts, member, month) == expected.filter(line => line.pence != 0)
   }
 }

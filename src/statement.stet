@@ -2,14 +2,13 @@
 part statement_rules, proofs/statement
 
 import time { Date, YearMonth, epoch_day }
-import ./causes { is_part_of }
+import ./causes { Explanation, is_part_of, lasting_gap }
 import ./checks { has_no_clashes }
 import ./corrections {
-  entry_for, final_record, has_unique_ids, is_corrected_again, is_last_word, is_true_of,
-  record_after,
+  entry_for, final_record, has_unique_ids, is_last_word, is_true_of, record_after,
 }
 import ./council { Appointment, Council }
-import ./counting { Plan, caught_up, has_shared_post, step_of }
+import ./counting { Plan, caught_up, has_shared_post, step_count, step_of }
 import ./dues { Dues }
 import ./holdings { Day, are_days_by, days_by, places_on }
 import ./money { Amount, Money }
@@ -63,6 +62,26 @@ fn payable_appointments(days: [Day], member: Str) -> List<Text> {
   ids
 }
 
+// How many corrections a member's payment is taken to have followed, and how the later ones explain
+// the gap. A payment that was partly settled may come closest to a version that it never followed,
+// so the first record is taken if that leaves less unexplained.
+fn best_explanation(
+  council: Council,
+  plan: Plan,
+  edit dues: Dues,
+  seat: Int,
+  paid: Amount,
+) -> (Int, Explanation) {
+  closest = causes.latest_closest(paid, dues.by_version(council, plan, seat))
+  from_closest = causes.explain(paid, dues.along(council, plan, closest, seat))
+  if from_closest.unexplained != 0 {
+    from_first = causes.explain(paid, dues.along(council, plan, 0, seat))
+    if from_first.unexplained.abs() < from_closest.unexplained.abs() { return (0, from_first) }
+  }
+
+  (closest, from_closest)
+}
+
 // Shares out the gap in a member's month among the corrections since the version that their payment
 // followed. `days` are the month's rosters by the final record.
 fn differences_for(
@@ -73,14 +92,7 @@ fn differences_for(
   seat: Int,
   paid: Amount,
 ) -> List<Difference> {
-  // If no correction was corrected, none can be out of date, and so all of them are looked at.
-  since = if corrections.superseded(council).is_empty() {
-    0
-  } else {
-    causes.latest_closest(paid, dues.by_version(council, plan, seat))
-  }
-
-  explanation = causes.explain(paid, dues.along(council, plan, since, seat))
+  (since, explanation) = best_explanation(council, plan, edit dues, seat, paid)
   var differences = List<Difference>()
   for share in explanation.shares {
     cause = plan.cause(council, since, plan.routes[since].steps[share.step].number)

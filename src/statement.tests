@@ -76,11 +76,17 @@ test "one appointment's corrections are one cause" {
   expect differences(sample).first_items(2) == ["Cy 2026-04 -150.00 C", "Cy 2026-05 -500.00 C"]
 }
 
-test "if no version fits a payment, only the corrections since the closest are blamed" {
+test "the first record is started from if it leaves less unexplained than the closest version" {
   var sample = paid_council([ended("C", "2026-04-24"), ended("C", "2026-04-18")])
   sample.payments.push(payment("Cy", "2026-04", -90))
+  expect differences(sample).first_items(2) == ["Cy 2026-04 -110.00 C", "Cy 2026-05 -500.00 C"]
+}
+
+test "otherwise only the corrections since the closest version are blamed" {
+  var sample = paid_council([started("C", "2026-04-16"), started("C", "2026-04-07")])
+  sample.payments.push(payment("Cy", "2026-04", -260))
   expect differences(sample).first_items(2)
-    == ["Cy 2026-04 -100.00 C", "Cy 2026-04 -10.00 mispaid(C)"]
+    == ["Cy 2026-04 150.00 C", "Cy 2026-04 10.00 mispaid(C)"]
 }
 
 test "what's left of a recovery keeps its cause if no appointment is corrected twice" {

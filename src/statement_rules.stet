@@ -154,17 +154,19 @@ spec fn latest_closest(council: Council, member: Str, month: YearMonth, last: In
   if is_as_likely(council, member, month, last, earlier) { last } else { earlier }
 }
 
-spec fn has_repeats(council: Council) -> Bool {
-  any number in 1..=council.corrections.size { is_corrected_again(council, number) }
+// The part of a member's month that's wrong at every step from the version after `since`
+// corrections.
+spec fn unexplained_from(council: Council, member: Str, month: YearMonth, since: Int) -> Int {
+  dues = range_list(0, step_count(council, since) + 1)
+    .map(steps => due_caught_up(council, member, month, since, steps))
+  lasting_gap(paid_to(council.payments, member, month), dues)
 }
 
 // How many corrections a member's month isn't put down to, since its payment followed them.
 spec fn followed(council: Council, member: Str, month: YearMonth) -> Int {
-  if has_repeats(council) {
-    latest_closest(council, member, month, council.corrections.size)
-  } else {
-    0
-  }
+  closest = latest_closest(council, member, month, council.corrections.size)
+  from_closest = unexplained_from(council, member, month, closest)
+  if unexplained_from(council, member, month, 0).abs() < from_closest.abs() { 0 } else { closest }
 }
 
 spec fn due_caught_up(
