@@ -72,7 +72,7 @@ fn best_explanation(
   seat: Int,
   paid: Amount,
 ) -> (Int, Explanation) {
-  closest = causes.latest_closest(paid, dues.by_version(council, plan, seat))
+  closest = dues.closest_version(council, plan, seat, paid)
   from_closest = causes.explain(paid, dues.along(council, plan, closest, seat))
   if from_closest.unexplained != 0 {
     from_first = causes.explain(paid, dues.along(council, plan, 0, seat))
@@ -129,12 +129,7 @@ fn month_accounts(
   for seat, member in council.members {
     owed = pay.month_pay(month, days, council.waivers, member)
     paid = payroll.paid(member, month)
-    differences: List<Difference> = if paid == owed.due() {
-      []
-    } else {
-      differences_for(council, plan, edit dues, days, seat, paid)
-    }
-
+    differences = differences_for(council, plan, edit dues, days, seat, paid)
     entries.push(MonthAccount { month, pay: owed, paid, differences })
   }
 

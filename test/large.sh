@@ -44,3 +44,21 @@ diff out again
 
 "$PROGRAM" schedule council.json > out
 [ "$(grep -c -- '-07-01 .* payable$' out)" = $((4 * 15)) ]
+
+# Each year, twelve posts change hands in April, and the minutes give the new holders first.
+awk '/"corrections"/ {
+  print
+  for (y = 2024; y < 2028; y++) {
+    for (p = 20; p < 32; p++)
+      printf "%s{\"change\": \"add\", \"id\": \"new %d/%d\", \"member\": \"Member %d\", \"role\": {\"post\": \"Post %d\"}, \"from\": \"%d-04-01\", \"to\": \"%d-12-31\"}\n", n++ ? "," : "", y, p, (p + 60 + 30 * y) % 120, p, y, y
+    for (p = 31; p >= 20; p--)
+      printf ",{\"change\": \"redate\", \"id\": \"%d/%d\", \"to\": \"%d-03-31\"}\n", y, p, y
+  }
+  next
+}
+!/"redate"/' council.json > minutes.json
+
+# For the other nine months, each old and new holder has one line, which names their own appointment.
+"$PROGRAM" statement minutes.json > out
+[ "$(grep -c ': ' out)" = $((4 * 9 * 24)) ]
+[ "$(grep -c '^\(Member [0-9]*\) .*: \1 as ' out)" = $((4 * 9 * 24)) ]
