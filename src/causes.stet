@@ -12,7 +12,16 @@ pub spec fn is_part_of(part: Int, whole: Int) -> Bool { 0 <= part <= whole or wh
 
 // How much of the gap from what was paid is there by every one of these dues.
 pub spec fn lasting_gap(paid: Int, dues: [Int]) -> Int {
-  max((dues.min() else paid) - paid, 0) + min((dues.max() else paid) - paid, 0)
+  claim every due in dues { is_part_of(result, due - paid) }
+  claim result == 0 or any due in dues { result == due - paid }
+  claim if result == 0 and dues.size > 0 {
+    dues.any(due => due <= paid) and dues.any(due => due >= paid)
+  }
+
+  last = dues.last() else return 0
+  if dues.size == 1 { return last - paid }
+  others = lasting_gap(paid, dues[..dues.size - 1])
+  max(min(others, last - paid), 0) + min(max(others, last - paid), 0)
 }
 
 // What a member was due by one version of the record, and whether a post has two holders in it.
@@ -81,6 +90,7 @@ pub fn explain(paid: Amount, dues: [Amount]) -> Explanation {
       is_part_of(level.units - paid.units, dues[i].units - paid.units)
     }
 
+    invariant level == paid or any i in step..dues.size { dues[i] == level }
     invariant every j, share in shares {
       step <= share.step and every i in 0..j { shares[i].step < share.step }
     }
@@ -90,5 +100,10 @@ pub fn explain(paid: Amount, dues: [Amount]) -> Explanation {
     level = closer
   }
 
+  spec lasting = lasting_gap(paid.units, dues.map(due => due.units))
+  prove every i, due in dues { dues.map(each => each.units)[i] == due.units }
+  prove every due in dues { is_part_of(lasting, due.units - paid.units) }
+  prove is_part_of(level.units - paid.units, lasting)
+  prove is_part_of(lasting, level.units - paid.units)
   Explanation { shares, unexplained: level - paid }
 }

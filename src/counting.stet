@@ -1,7 +1,11 @@
 // Decides the order in which corrections count, from each version of the record to the final one.
-import ./checks { are_apart }
+part proofs/counting
+
+import time { epoch_day }
+import ./checks { are_apart, has_no_clashes }
 import ./corrections {
-  Corrected, entry_for, final_record, is_corrected_again, record_after, with_entry,
+  Corrected, entry_for, final_record, has_unique_ids, is_corrected_again, is_last_word, is_settled,
+  is_true_of, record_after, with_entry,
 }
 import ./council { Appointment, Council }
 import ./holdings { is_in_force }
@@ -87,6 +91,35 @@ pub spec fn step_of(council: Council, since: Int, number: Int) -> Int {
     else -1
 }
 
+// Where the corrections can be counted without giving a post a second holder, they are. `order` is
+// any such way to count them.
+pub proof fn gives_no_second_holder(council: Council, since: Int, order: [Int], step: Int) {
+  require has_unique_ids(council.appointments), has_no_clashes(final_record(council))
+  require 0 <= since <= council.corrections.size, 0 <= step < step_count(council, since)
+  require every number in left_after(council, since) { order.has(number) }
+  require every at, number in order { not must_wait(council, since, order[at..], number) }
+  claim not must_wait(
+    council,
+    since,
+    pending_after(council, since, step),
+    counted_at(council, since, step),
+  )
+
+  // Of those that are pending, the first in `order` needn't wait.
+  pending = pending_after(council, since, step)
+  one_fewer_is_pending(council, since, step)
+  prove every number in pending { order.has(number) } by {
+    prove range_list(since + 1, council.corrections.size + 1)[number - since - 1] == number
+    prove left_after(council, since).has(number)
+  }
+
+  prove order.has(pending[0])
+  at = order.find_where(number => pending.has(number)) else 0
+  prove pending.has(order[at])
+  prove every number in pending { order[at..].has(number) }
+  waiting_ends(council, since, order[at..], pending, order[at])
+}
+
 // How the appointment that a correction is to finally stands, and whether it's the last to that
 // one.
 data Outcome { id: Text, entry: Appointment?, is_last: Bool }
@@ -109,33 +142,85 @@ pub data Route {
 // `routes[count]` starts from the version after that many corrections.
 pub type Plan { outcomes: List<Outcome>, pub readonly routes: List<Route> }
 
-fn shares_post(record: [Appointment], own: Appointment) -> Bool {
-  own.role is :post(_) and record.any(other => {
-    day = max(other.from, own.from)
-    other.role == own.role and other.id != own.id and other.covers(day) and own.covers(day)
-  })
+fn are_rivals(other: Appointment, own: Appointment) -> Bool {
+  claim result == (own.role is :post(_) and other.id != own.id and not are_apart(other, own))
+
+  day = max(other.from, own.from)
+  prove (other.covers(day) and own.covers(day))
+    == (is_in_force(other, epoch_day(day)) and is_in_force(own, epoch_day(day)))
+  own.role is :post(_)
+    and other.role == own.role
+    and other.id != own.id
+    and other.covers(day)
+    and own.covers(day)
 }
 
-// Puts these corrections in the order in which they count, starting from this record.
-fn steps_from(
-  take record: List<Appointment>,
-  take pending: List<Int>,
-  outcomes: [Outcome],
-) -> List<Step> {
-  var steps = List<Step>()
+fn shares_post(record: [Appointment], own: Appointment) -> Bool {
+  claim result == has_rival(record, own)
+
+  record.any(other => are_rivals(other, own))
+}
+
+fn Outcome.waits(self, record: [Appointment]) -> Bool {
+  @entry is some(own) and shares_post(record, own)
+}
+
+// The version after `count` corrections is a stage of earlier ones too, back to the last correction
+// that's corrected again. Naming it by the earliest lets routes share their stages.
+fn first_stage(council: Council, outcomes: [Outcome], count: Int) -> Stage {
+  proved require are_outcomes(council, outcomes) and 0 <= count <= council.corrections.size
+  claim 0 <= result.since <= count and result.pending == left_after(council, count)
+  claim every number in result.since + 1..=count { not is_corrected_again(council, number) }
+
+  var pending = List<Int>()
+  for number in count + 1..outcomes.size + 1 {
+    if outcomes[number - 1].is_last { pending.push(number) }
+  }
+
+  superseded = outcomes[..count].find_last_where(outcome => not outcome.is_last)
+  Stage { since: if superseded is some(index) { index + 1 } else { 0 }, pending }
+}
+
+// The route from the version after `count` corrections.
+fn route_from(council: Council, outcomes: [Outcome], count: Int) -> Route {
+  proved require has_unique_ids(council.appointments) and are_outcomes(council, outcomes)
+  proved require 0 <= count <= council.corrections.size
+  claim if succeeds { is_route(council, count, result) }
+
+  record = corrections.version(council, count)
+  first = first_stage(council, outcomes, count)
+  var so_far = copy record, pending = copy first.pending, steps = List<Step>()
+  proof route_starts_at_version(council, count)
+  proof corrections.ids_stay_unique(council, count)
   while not pending.is_empty() {
-    place = pending.find_where(
-      number => not (outcomes[number - 1].entry is some(own) and shares_post(record, own))
-    ) else 0
+    invariant steps.size + pending.size == step_count(council, count)
+    invariant pending == pending_after(council, count, steps.size)
+      and are_steps(council, count, steps)
+    invariant is_like(so_far, put_right(council, count, pending))
+
+    proof one_fewer_is_pending(council, count, steps.size)
+    place = pending.find_where(number => not outcomes[number - 1].waits(so_far)) else 0
+    prove every number in pending {
+      outcomes[number - 1].waits(so_far) == must_wait(council, count, pending, number)
+    } by {
+      if outcomes[number - 1].entry is some(own) {
+        like_has_same_rivals(so_far, put_right(council, count, pending), own)
+      }
+    }
+
+    prove place == next_place(council, count, pending)
+    proof step_changes_one(council, count, pending, place, so_far)
     number = pending.remove(place)
-    corrections.set_entry(edit record, outcomes[number - 1].id, outcomes[number - 1].entry)
+    corrections.set_entry(edit so_far, outcomes[number - 1].id, outcomes[number - 1].entry)
     steps.push(Step { number, place })
   }
 
-  steps
+  Route { record, has_two_holders: record.any(each => shares_post(record, each)), first, steps }
 }
 
 fn outcomes_of(council: Council) -> List<Outcome> {
+  claim if succeeds { are_outcomes(council, result) }
+
   latest = corrections.corrected(council)
   var outcomes = List<Outcome>()
   for index, correction in council.corrections {
@@ -151,31 +236,30 @@ fn outcomes_of(council: Council) -> List<Outcome> {
 }
 
 pub fn Plan.of(council: Council) -> Plan {
+  proved require has_unique_ids(council.appointments)
+  claim if succeeds { is_plan(council, result) }
+
   outcomes = outcomes_of(council)
-  var routes = List<Route>(), since = 0
-  for count in 0..council.corrections.size + 1 {
-    // A version is a stage of the one before it, unless its last correction is corrected again.
-    // Naming it that way lets routes share their stages.
-    if count > 0 and not outcomes[count - 1].is_last { since = count }
-
-    var pending = List<Int>()
-    for index in count..outcomes.size {
-      if outcomes[index].is_last { pending.push(index + 1) }
-    }
-
-    record = corrections.version(council, count)
-    steps = steps_from(record, pending, outcomes)
-    has_two_holders = record.any(each => shares_post(record, each))
-    routes.push(Route { record, has_two_holders, first: Stage { since, pending }, steps })
-  }
+  var routes = List<Route>()
+  for count in 0..council.corrections.size + 1 { routes.push(route_from(council, outcomes, count)) }
 
   Plan { outcomes, routes }
 }
 
 // The appointments as they stand at this stage.
 pub fn Plan.record_at(self, stage: Stage) -> List<Appointment> {
+  claim every council: Council {
+    if is_plan(council, self) { result == put_right(council, stage.since, stage.pending) }
+  }
+
   var record = @routes[stage.since].record
   for index in stage.since..@outcomes.size {
+    invariant every council: Council {
+      if is_plan(council, self) {
+        record == put_right_to(council, stage.since, stage.pending, index)
+      }
+    }
+
     outcome = @outcomes[index]
     if outcome.is_last and not stage.pending.has(index + 1) {
       corrections.set_entry(edit record, outcome.id, outcome.entry)
@@ -188,6 +272,13 @@ pub fn Plan.record_at(self, stage: Stage) -> List<Appointment> {
 // What the corrections since the version `since` did to the appointment whose last one has this
 // number. Returns none if they left it as it was.
 pub fn Plan.cause(self, council: Council, since: Int, number: Int) -> Corrected? {
+  proved require is_plan(council, self) and not is_corrected_again(council, number)
+  claim if result is some(cause) {
+    cause.number == number
+      and is_last_word(council, cause)
+      and is_true_of(final_record(council), cause)
+  }
+
   outcome = @outcomes[number - 1]
   before = @routes[since].record.first_where(each => each.id == outcome.id)
   corrections.merged(council, since, number, before, outcome.entry)

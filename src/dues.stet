@@ -1,23 +1,75 @@
 // Works out what members would be due for a month, by each version and stage of the record.
+part proofs/dues
+
 import time { YearMonth }
 import ./causes { Version }
-import ./council { Council }
-import ./counting { Plan, Stage }
+import ./corrections { record_after }
+import ./council { Appointment, Council }
+import ./counting {
+  Plan, Stage, caught_up, has_shared_post, is_plan, pending_after, put_right, step_count,
+}
 import ./holdings { Day }
 import ./money { Amount }
-import ./pay
+import ./pay { due_by, due_on }
+import ./payments { paid_to }
+
+// How far what the record made due, after `count` corrections, is from what the member was paid.
+pub spec fn miss_after(council: Council, member: Str, month: YearMonth, count: Int) -> Int {
+  (
+    due_by(council, record_after(council, count), member, month)
+      - paid_to(council.payments, member, month)
+  ).abs()
+}
+
+// Whether the version after `count` corrections comes closer to what was paid than the `other`. Of
+// two that come as close, one in which no post has two holders is the likelier, or else the later.
+pub spec fn is_as_likely(
+  council: Council,
+  member: Str,
+  month: YearMonth,
+  count: Int,
+  other: Int,
+) -> Bool {
+  miss = miss_after(council, member, month, count)
+  other_miss = miss_after(council, member, month, other)
+  if miss != other_miss { return miss < other_miss }
+
+  is_shared = has_shared_post(record_after(council, count))
+  if is_shared != has_shared_post(record_after(council, other)) { return not is_shared }
+
+  count >= other
+}
 
 // A month's rosters, and what they make due to each member, in the order of the council's list.
 data Reckoning { days: List<Day>, dues: List<Amount> }
 
 // A month is slow to work out, and most routes pass through the same stages. So this keeps every
 // member's due at each stage that it has seen.
-pub type Dues { month: YearMonth, by_stage: Map<Stage, List<Amount>>, last: Reckoning? }
+pub type Dues {
+  pub readonly month: YearMonth,
+  by_stage: Map<Stage, List<Amount>>,
+  last: Reckoning?,
+}
 
 pub fn Dues.new(month: YearMonth) -> Dues { Dues { month, by_stage: Map(), last: none } }
 
 fn Dues.work_out(edit self, council: Council, plan: Plan, stage: Stage) -> List<Amount> {
+  proved require is_plan(council, plan) and are_kept(council, @month, self)
+  claim are_kept(council, old @month, self) and are_dues_at(council, @month, stage, result)
+
   days = holdings.days_by(council, plan.record_at(stage), council.period.days_of(@month))
+  prove every member in council.members {
+    due_on(@month, days, council.waivers, member)
+      == due_by(council, put_right(council, stage.since, stage.pending), member, @month)
+  } by {
+    pay.pay_follows_record(
+      council,
+      put_right(council, stage.since, stage.pending),
+      member,
+      @month,
+      days,
+    )
+  }
 
   // Most corrections make no difference to most months.
   if @last is some(last) and last.days == days { return last.dues }
@@ -29,11 +81,32 @@ fn Dues.work_out(edit self, council: Council, plan: Plan, stage: Stage) -> List<
 
 // `seat` is the member's place in the council's list.
 fn Dues.at(edit self, council: Council, plan: Plan, stage: Stage, seat: Int) -> Amount {
+  proved require is_plan(council, plan) and are_kept(council, @month, self)
+  claim are_kept(council, old @month, self) and 0 <= seat < council.members.size
+  claim result.units == due_by(
+    council,
+    put_right(council, stage.since, stage.pending),
+    council.members[seat],
+    @month,
+  )
+
   if @by_stage.get(stage) is some(dues) { return dues[seat] }
 
   dues = @work_out(council, plan, stage)
   @by_stage[stage] = dues
   dues[seat]
+}
+
+// What the member was due by the version after `count` corrections.
+fn Dues.by_version(edit self, council: Council, plan: Plan, count: Int, seat: Int) -> Version {
+  proved require is_plan(council, plan) and are_kept(council, @month, self)
+  claim are_kept(council, old @month, self)
+  claim is_version(council, council.members[seat], @month, count, result)
+
+  route = plan.routes[count]
+  proof counting.route_starts_at_version(council, count)
+  proof counting.stage_is_caught_up(council, plan, count, 0)
+  Version { due: @at(council, plan, route.first, seat), has_two_holders: route.has_two_holders }
 }
 
 // The version that fits what the member was paid, or that comes closest, as a count of corrections.
@@ -44,15 +117,34 @@ pub fn Dues.closest_version(
   seat: Int,
   paid: Amount,
 ) -> Int {
+  proved require is_plan(council, plan) and are_kept(council, @month, self)
+  proved require 0 <= seat < council.members.size
+  spec member = council.members[seat]
+  proved require paid.units == paid_to(council.payments, member, @month)
+  claim are_kept(council, old @month, self) and 0 <= result <= council.corrections.size
+  claim every other in 0..=council.corrections.size {
+    is_as_likely(council, member, @month, result, other)
+  }
+
   // This is how most payments are found, and it spares working out the other versions.
   for count, route in reverse plan.routes {
-    if not route.has_two_holders and @at(council, plan, route.first, seat) == paid { return count }
+    invariant are_kept(council, old @month, self)
+    invariant every later in count..plan.routes.size {
+      has_shared_post(record_after(council, later))
+        or miss_after(council, member, @month, later) != 0
+    }
+
+    if not route.has_two_holders and @by_version(council, plan, count, seat).due == paid {
+      return count
+    }
   }
 
   var versions = List<Version>()
-  for route in plan.routes {
-    due = @at(council, plan, route.first, seat)
-    versions.push(Version { due, has_two_holders: route.has_two_holders })
+  for count in 0..plan.routes.size {
+    invariant are_kept(council, old @month, self) and versions.size == count
+    invariant every i, version in versions { is_version(council, member, @month, i, version) }
+
+    versions.push(@by_version(council, plan, count, seat))
   }
 
   causes.latest_closest(paid, versions)
@@ -60,9 +152,24 @@ pub fn Dues.closest_version(
 
 // What the member was due by the version after `since` corrections, and after each step from there.
 pub fn Dues.along(edit self, council: Council, plan: Plan, since: Int, seat: Int) -> List<Amount> {
+  proved require is_plan(council, plan) and are_kept(council, @month, self)
+  claim are_kept(council, old @month, self) and result.size == step_count(council, since) + 1
+  claim every steps, due in result {
+    due.units == due_by(council, caught_up(council, since, steps), council.members[seat], @month)
+  }
+
   var stage = plan.routes[since].first
+  proof counting.stage_is_caught_up(council, plan, since, 0)
   var dues: List<Amount> = [@at(council, plan, stage, seat)]
-  for step in plan.routes[since].steps {
+  for done, step in plan.routes[since].steps {
+    invariant are_kept(council, old @month, self) and dues.size == done + 1
+    invariant stage.since == plan.routes[since].first.since
+      and stage.pending == pending_after(council, since, done)
+    invariant every steps, due in dues {
+      due.units == due_by(council, caught_up(council, since, steps), council.members[seat], @month)
+    }
+
+    proof counting.stage_is_caught_up(council, plan, since, done + 1)
     stage.pending.remove(step.place)
     dues.push(@at(council, plan, stage, seat))
   }

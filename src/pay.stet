@@ -85,6 +85,15 @@ pub proof fn due_is_unwaived(
   claim (2 * due - 1) * parts_in(month) <= 2 * exact < (2 * due + 1) * parts_in(month)
 }
 
+pub spec fn earned_on(month: YearMonth, days: [Day], member: Str) -> Int {
+  worth(days.sum(day => day.allowance(member).units), month)
+}
+
+// What's due to this member for these days of the month, in pence.
+pub spec fn due_on(month: YearMonth, days: [Day], waivers: [Waiver], member: Str) -> Int {
+  worth(days.sum(day => unwaived(day, waivers, member)), month)
+}
+
 pub spec fn is_pay_for(
   month: YearMonth,
   days: [Day],
@@ -92,8 +101,8 @@ pub spec fn is_pay_for(
   member: Str,
   pay: Pay,
 ) -> Bool {
-  pay.earned.units == worth(days.sum(day => day.allowance(member).units), month)
-    and pay.due().units == worth(days.sum(day => unwaived(day, waivers, member)), month)
+  pay.earned.units == earned_on(month, days, member)
+    and pay.due().units == due_on(month, days, waivers, member)
 }
 
 // Given the right days, `month_pay` gives what the rules do.
@@ -103,15 +112,13 @@ pub proof fn pay_follows_record(
   member: Str,
   month: YearMonth,
   days: [Day],
-  pay: Pay,
 ) {
   spec dates = council.period.days_of(month)
 
-  require are_days_by(council, record, dates, days),
-    is_pay_for(month, days, council.waivers, member, pay)
+  require are_days_by(council, record, dates, days)
 
-  claim pay.earned.units == earned_by(council, record, member, month)
-  claim pay.due().units == due_by(council, record, member, month)
+  claim earned_on(month, days, member) == earned_by(council, record, member, month)
+  claim due_on(month, days, council.waivers, member) == due_by(council, record, member, month)
 
   prove every i, day in days {
     day.allowance(member) == allowance_by(council, record, member, dates[i])

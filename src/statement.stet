@@ -2,14 +2,14 @@
 part statement_rules, proofs/statement
 
 import time { Date, YearMonth, epoch_day }
-import ./causes { Explanation, is_part_of, lasting_gap }
+import ./causes { Explanation, Share, is_part_of, lasting_gap }
 import ./checks { has_no_clashes }
 import ./corrections {
   entry_for, final_record, has_unique_ids, is_last_word, is_true_of, record_after,
 }
 import ./council { Appointment, Council }
-import ./counting { Plan, caught_up, has_shared_post, step_count, step_of }
-import ./dues { Dues }
+import ./counting { Plan, caught_up, has_shared_post, is_plan, step_count, step_of }
+import ./dues { Dues, are_kept, is_as_likely, miss_after }
 import ./holdings { Day, are_days_by, days_by, places_on }
 import ./money { Amount, Money }
 import ./pay { Pay, due_by, earned_by, has_waived_all, is_pay_for, parts_in, unwaived_by }
@@ -62,6 +62,27 @@ fn payable_appointments(days: [Day], member: Str) -> List<Text> {
   ids
 }
 
+// Shares out a member's month among the steps from the version after `since` corrections.
+fn explanation_from(
+  council: Council,
+  plan: Plan,
+  edit dues: Dues,
+  since: Int,
+  seat: Int,
+  paid: Amount,
+) -> Explanation {
+  spec member = council.members[seat]
+  proved require is_plan(council, plan) and are_kept(council, dues.month, dues)
+  proved require 0 <= since <= council.corrections.size and 0 <= seat < council.members.size
+  proved require paid.units == paid_to(council.payments, member, dues.month)
+  claim are_kept(council, old dues.month, dues)
+  claim explains(council, member, dues.month, since, result)
+
+  levels = dues.along(council, plan, since, seat)
+  prove levels.map(due => due.units) == dues_from(council, member, dues.month, since)
+  causes.explain(paid, levels)
+}
+
 // How many corrections a member's payment is taken to have followed, and how the later ones explain
 // the gap. A payment that was partly settled may come closest to a version that it never followed,
 // so the first record is taken if that leaves less unexplained.
@@ -72,39 +93,54 @@ fn best_explanation(
   seat: Int,
   paid: Amount,
 ) -> (Int, Explanation) {
+  spec member = council.members[seat]
+  proved require is_plan(council, plan) and are_kept(council, dues.month, dues)
+  proved require 0 <= seat < council.members.size
+  proved require paid.units == paid_to(council.payments, member, dues.month)
+  claim are_kept(council, old dues.month, dues)
+  claim result.0 == followed(council, member, dues.month)
+  claim explains(council, member, dues.month, result.0, result.1)
+
   closest = dues.closest_version(council, plan, seat, paid)
-  from_closest = causes.explain(paid, dues.along(council, plan, closest, seat))
+  prove closest == latest_closest(council, member, dues.month, council.corrections.size)
+  from_closest = explanation_from(council, plan, edit dues, closest, seat, paid)
   if from_closest.unexplained != 0 {
-    from_first = causes.explain(paid, dues.along(council, plan, 0, seat))
+    from_first = explanation_from(council, plan, edit dues, 0, seat, paid)
     if from_first.unexplained.abs() < from_closest.unexplained.abs() { return (0, from_first) }
   }
 
   (closest, from_closest)
 }
 
-// Shares out the gap in a member's month among the corrections since the version that their payment
-// followed. `days` are the month's rosters by the final record.
+// The lines that give this explanation of a member's month. `days` are its final rosters.
 fn differences_for(
   council: Council,
   plan: Plan,
-  edit dues: Dues,
+  since: Int,
+  explanation: Explanation,
   days: [Day],
-  seat: Int,
-  paid: Amount,
+  member: Str,
 ) -> List<Difference> {
-  (since, explanation) = best_explanation(council, plan, edit dues, seat, paid)
+  proved require is_plan(council, plan) and 0 <= since <= council.corrections.size
+  proved require every share in explanation.shares { share.step < step_count(council, since) }
+  claim are_lines_of(council, since, explanation, days, member, result)
+
   var differences = List<Difference>()
   for share in explanation.shares {
+    invariant every i, difference in differences {
+      is_line_of(council, since, explanation.shares[i], difference)
+    }
+
+    proof counting.each_counts_once(council, since, share.step)
     cause = plan.cause(council, since, plan.routes[since].steps[share.step].number)
       else panic("a step that moves someone's pay changes its appointment")
     differences.push(Difference { amount: share.amount, cause: :correction(cause) })
   }
 
   if explanation.unexplained != 0 {
-    appointments = payable_appointments(days, council.members[seat])
     differences.push(Difference {
       amount: explanation.unexplained,
-      cause: :payment(Mispaid { appointments }),
+      cause: :payment(Mispaid { appointments: payable_appointments(days, member) }),
     })
   }
 
@@ -118,19 +154,36 @@ fn month_accounts(
   month: YearMonth,
   payroll: Payroll,
 ) -> List<MonthAccount> {
-  proved require is_accepted(council) and adds_up(payroll, council.payments)
+  proved require is_accepted(council)
+    and is_plan(council, plan)
+    and adds_up(payroll, council.payments)
   claim result.size == council.members.size and every i, entry in result {
     entry.month == month and is_right(council, council.members[i], entry)
   }
 
   latest = plan.routes[council.corrections.size].record
   days = days_by(council, latest, council.period.days_of(month))
+  prove are_days_by(council, final_record(council), council.period.days_of(month), days)
   var entries = List<MonthAccount>(), dues = Dues(month)
   for seat, member in council.members {
-    owed = pay.month_pay(month, days, council.waivers, member)
+    invariant are_kept(council, month, dues) and entries.size == seat
+
+    // The members so far have accounts that keep every rule.
+    invariant every i, entry in entries {
+      entry.month == month and is_right(council, council.members[i], entry)
+    }
+
     paid = payroll.paid(member, month)
-    differences = differences_for(council, plan, edit dues, days, seat, paid)
-    entries.push(MonthAccount { month, pay: owed, paid, differences })
+    (since, explanation) = best_explanation(council, plan, edit dues, seat, paid)
+    entry = MonthAccount {
+      month,
+      pay: pay.month_pay(month, days, council.waivers, member),
+      paid,
+      differences: differences_for(council, plan, since, explanation, days, member),
+    }
+
+    proof account_is_right(council, member, days, explanation, entry)
+    entries.push(entry)
   }
 
   entries

@@ -115,33 +115,6 @@ spec fn is_complete(
     }
 }
 
-// How far what the record made due, after `count` corrections, is from what the member was paid.
-spec fn miss_after(council: Council, member: Str, month: YearMonth, count: Int) -> Int {
-  (
-    due_by(council, record_after(council, count), member, month)
-      - paid_to(council.payments, member, month)
-  ).abs()
-}
-
-// Whether the version after `count` corrections comes closer to what was paid than the `other`. Of
-// two that come as close, one in which no post has two holders is the likelier, or else the later.
-spec fn is_as_likely(
-  council: Council,
-  member: Str,
-  month: YearMonth,
-  count: Int,
-  other: Int,
-) -> Bool {
-  miss = miss_after(council, member, month, count)
-  other_miss = miss_after(council, member, month, other)
-  if miss != other_miss { return miss < other_miss }
-
-  is_shared = has_shared_post(record_after(council, count))
-  if is_shared != has_shared_post(record_after(council, other)) { return not is_shared }
-
-  count >= other
-}
-
 // The version up to `last` that fits what was paid, or that comes closest.
 spec fn latest_closest(council: Council, member: Str, month: YearMonth, last: Int) -> Int {
   require last >= 0
@@ -154,16 +127,21 @@ spec fn latest_closest(council: Council, member: Str, month: YearMonth, last: In
   if is_as_likely(council, member, month, last, earlier) { last } else { earlier }
 }
 
-// The part of a member's month that's wrong at every step from the version after `since`
-// corrections.
-spec fn unexplained_from(council: Council, member: Str, month: YearMonth, since: Int) -> Int {
-  dues = range_list(0, step_count(council, since) + 1)
+// What the member is due by the version after `since` corrections, and after each step from there.
+spec fn dues_from(council: Council, member: Str, month: YearMonth, since: Int) -> [Int] {
+  range_list(0, step_count(council, since) + 1)
     .map(steps => due_caught_up(council, member, month, since, steps))
-  lasting_gap(paid_to(council.payments, member, month), dues)
+}
+
+// The part of a member's month that's wrong by all of those.
+spec fn unexplained_from(council: Council, member: Str, month: YearMonth, since: Int) -> Int {
+  lasting_gap(paid_to(council.payments, member, month), dues_from(council, member, month, since))
 }
 
 // How many corrections a member's month isn't put down to, since its payment followed them.
 spec fn followed(council: Council, member: Str, month: YearMonth) -> Int {
+  claim 0 <= result <= council.corrections.size
+
   closest = latest_closest(council, member, month, council.corrections.size)
   from_closest = unexplained_from(council, member, month, closest)
   if unexplained_from(council, member, month, 0).abs() < from_closest.abs() { 0 } else { closest }

@@ -13,7 +13,7 @@ pub proof fn members_stay_listed(council: Council, count: Int) {
   if count > 0 { members_stay_listed(council, count - 1) }
 }
 
-proof fn with_entry_changes_one(record: [Appointment], id: Text, entry: Appointment?) {
+pub proof fn with_entry_changes_one(record: [Appointment], id: Text, entry: Appointment?) {
   require has_unique_ids(record), if entry is some(now) { now.id == id }
 
   spec after = with_entry(record, id, entry)
@@ -36,7 +36,7 @@ spec fn corrected_entry(record: [Appointment], correction: Correction) -> Appoin
   }
 }
 
-proof fn correction_changes_one(record: [Appointment], correction: Correction) {
+pub proof fn correction_changes_one(record: [Appointment], correction: Correction) {
   require has_unique_ids(record)
 
   spec id = id_of(correction)
@@ -59,7 +59,7 @@ pub proof fn ids_stay_unique(council: Council, count: Int) {
   if council.corrections.get(count - 1) is some(last) { ids_stay_unique(council, count - 1) }
 }
 
-proof fn settled_is_final(council: Council, id: Text, count: Int) {
+pub proof fn settled_is_final(council: Council, id: Text, count: Int) {
   require has_unique_ids(council.appointments), 0 <= count <= council.corrections.size
   require is_settled(council, id, count)
   claim entry_for(record_after(council, count), id) == entry_for(final_record(council), id)

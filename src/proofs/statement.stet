@@ -19,6 +19,7 @@ spec fn is_right(council: Council, member: Str, entry: MonthAccount) -> Bool {
     and blames_fairly(council, member, entry)
     and blames_nothing_withdrawn(council, member, entry)
     and trusts_payroll(council, member, entry)
+    and explains_part_settled(council, member, entry)
 }
 
 proof fn lines_go_one_way(entry: MonthAccount) {
@@ -76,4 +77,180 @@ proof fn payable_follows_record(council: Council, member: Str, days: [Day], entr
     lists_payable_on(days, member, entry)
 
   claim lists_payable(council, member, entry)
+}
+
+// Whether this shares out the member's month among the steps from the version `since`.
+spec fn explains(
+  council: Council,
+  member: Str,
+  month: YearMonth,
+  since: Int,
+  explanation: Explanation,
+) -> Bool {
+  gap = due_caught_up(council, member, month, since, step_count(council, since))
+    - paid_to(council.payments, member, month)
+  explanation.unexplained.units == unexplained_from(council, member, month, since)
+    and is_part_of(explanation.unexplained.units, gap)
+    and explanation.shares.sum(share => share.amount.units) + explanation.unexplained.units == gap
+    and every j, share in explanation.shares {
+      before = due_caught_up(council, member, month, since, share.step)
+      after = due_caught_up(council, member, month, since, share.step + 1)
+      share.step < step_count(council, since)
+        and share.amount != 0
+        and is_part_of(share.amount.units, gap)
+        and is_part_of(share.amount.units, after - before)
+        and every i in 0..j { explanation.shares[i].step < share.step }
+    }
+}
+
+spec fn is_line_of(council: Council, since: Int, share: Share, difference: Difference) -> Bool {
+  difference.amount == share.amount
+    and difference.cause is :correction(cause)
+    and since < cause.number
+    and step_of(council, since, cause.number) == share.step
+    and is_last_word(council, cause)
+    and is_true_of(final_record(council), cause)
+}
+
+// A line for each share, and then one for what's unexplained.
+spec fn are_lines_of(
+  council: Council,
+  since: Int,
+  explanation: Explanation,
+  days: [Day],
+  member: Str,
+  differences: [Difference],
+) -> Bool {
+  differences.size == explanation.shares.size + (if explanation.unexplained == 0 { 0 } else { 1 })
+    and every i, difference in differences {
+      if i < explanation.shares.size {
+        is_line_of(council, since, explanation.shares[i], difference)
+      } else {
+        difference.amount == explanation.unexplained
+          and difference.cause is :payment(mispaid)
+          and are_payable(mispaid.appointments, days, member)
+      }
+    }
+}
+
+proof fn last_step_is_final(council: Council, member: Str, month: YearMonth, since: Int) {
+  require is_accepted(council), 0 <= since <= council.corrections.size
+  claim due_caught_up(council, member, month, since, step_count(council, since))
+    == due_by(council, final_record(council), member, month)
+
+  record = caught_up(council, since, step_count(council, since))
+  counting.route_ends_at_final(council, since)
+  prove every date in council.period.days_of(month) {
+    places_on(council, record, epoch_day(date))
+      == places_on(council, final_record(council), epoch_day(date))
+  } by {
+    holdings.order_keeps_places(council, record, final_record(council), date)
+  }
+}
+
+// A payment that's between a version's due and the final one is wholly explained from there.
+proof fn between_is_explained(council: Council, member: Str, month: YearMonth, since: Int) {
+  require is_accepted(council), 0 <= since <= council.corrections.size
+
+  spec first = due_by(council, record_after(council, since), member, month)
+  spec last = due_by(council, final_record(council), member, month)
+  claim if is_part_of(paid_to(council.payments, member, month) - first, last - first) {
+    unexplained_from(council, member, month, since) == 0
+  }
+
+  counting.route_starts_at_version(council, since)
+  last_step_is_final(council, member, month, since)
+  dues = dues_from(council, member, month, since)
+  prove dues[0] == first and dues[step_count(council, since)] == last
+}
+
+proof fn withdrawn_moves_nothing(council: Council, member: Str, entry: MonthAccount) {
+  require is_accepted(council), blames_fairly(council, member, entry)
+  claim blames_nothing_withdrawn(council, member, entry)
+
+  since = followed(council, member, entry.month)
+  prove every difference in entry.differences {
+    if difference.cause is :correction(cause) {
+      entry_for(record_after(council, since), cause.appointment.id)
+        != entry_for(final_record(council), cause.appointment.id)
+    }
+  } by {
+    if difference.cause is :correction(named) {
+      counting.undone_changes_nothing(council, since, named)
+    }
+  }
+}
+
+proof fn payroll_is_blamed_last(council: Council, member: Str, entry: MonthAccount) {
+  spec since = followed(council, member, entry.month)
+
+  require is_accepted(council), has_true_amounts(council, member, entry)
+  require if unexplained_from(council, member, entry.month, since) == 0 {
+    blames_only_after(entry, since)
+  }
+
+  claim trusts_payroll(council, member, entry)
+  claim explains_part_settled(council, member, entry)
+
+  closest = latest_closest(council, member, entry.month, council.corrections.size)
+  between_is_explained(council, member, entry.month, closest)
+  between_is_explained(council, member, entry.month, 0)
+}
+
+proof fn lines_follow_shares(
+  council: Council,
+  member: Str,
+  days: [Day],
+  explanation: Explanation,
+  entry: MonthAccount,
+) {
+  spec since = followed(council, member, entry.month)
+
+  require is_accepted(council), has_true_amounts(council, member, entry)
+  require explains(council, member, entry.month, since, explanation)
+  require are_lines_of(council, since, explanation, days, member, entry.differences)
+
+  claim settles(entry)
+  claim blames_fairly(council, member, entry)
+  claim has_true_causes(final_record(council), entry) and lists_payable_on(days, member, entry)
+  claim if unexplained_from(council, member, entry.month, since) == 0 {
+    blames_only_after(entry, since)
+  }
+
+  last_step_is_final(council, member, entry.month, since)
+  prove entry.differences[..explanation.shares.size].sum(difference => difference.amount.units)
+    == explanation.shares.sum(share => share.amount.units)
+}
+
+// The final rosters' pay, with the lines of the best explanation, keeps all the rules.
+proof fn account_is_right(
+  council: Council,
+  member: Str,
+  days: [Day],
+  explanation: Explanation,
+  entry: MonthAccount,
+) {
+  spec month = entry.month
+  spec since = followed(council, member, month)
+
+  require is_accepted(council),
+    are_days_by(council, final_record(council), council.period.days_of(month), days)
+  require entry.paid.units == paid_to(council.payments, member, month)
+  require is_pay_for(month, days, council.waivers, member, entry.pay)
+  require if days.all(day => has_waived_all(council.waivers, member, day.date)) {
+    entry.pay.due() == 0
+  }
+
+  require explains(council, member, month, since, explanation)
+  require are_lines_of(council, since, explanation, days, member, entry.differences)
+
+  claim is_right(council, member, entry)
+
+  pay.pay_follows_record(council, final_record(council), member, month, days)
+  lines_follow_shares(council, member, days, explanation, entry)
+  payable_follows_record(council, member, days, entry)
+  arrears_are_unwaived(council, member, entry)
+  withdrawn_moves_nothing(council, member, entry)
+  payroll_is_blamed_last(council, member, entry)
+  prove honors_waivers(council, member, entry)
 }

@@ -1,0 +1,321 @@
+// Facts about the stages between a version of the record and the final one.
+part of counting
+
+spec fn are_outcomes(council: Council, outcomes: [Outcome]) -> Bool {
+  outcomes.size == council.corrections.size and every i, outcome in outcomes {
+    outcome.id == id_at(council, i + 1)
+      and outcome.entry == entry_for(final_record(council), outcome.id)
+      and outcome.is_last == not is_corrected_again(council, i + 1)
+  }
+}
+
+spec fn are_steps(council: Council, since: Int, steps: [Step]) -> Bool {
+  every i, step in steps {
+    step.place == next_place(council, since, pending_after(council, since, i))
+      and step.number == counted_at(council, since, i)
+  }
+}
+
+// Whether the route is the one that the rules give from the version after `count` corrections.
+spec fn is_route(council: Council, count: Int, route: Route) -> Bool {
+  route.record == record_after(council, count)
+    and route.has_two_holders == has_shared_post(route.record)
+    and 0 <= route.first.since <= count
+    and (every number in route.first.since + 1..=count { not is_corrected_again(council, number) })
+    and route.first.pending == left_after(council, count)
+    and route.steps.size == step_count(council, count)
+    and are_steps(council, count, route.steps)
+}
+
+pub spec fn is_plan(council: Council, plan: Plan) -> Bool {
+  has_unique_ids(council.appointments)
+    and are_outcomes(council, plan.outcomes)
+    and plan.routes.size == council.corrections.size + 1
+    and every count, route in plan.routes { is_route(council, count, route) }
+}
+
+// Whether these are the numbers, in order, of last corrections that come after the first `since`.
+spec fn are_left(council: Council, since: Int, pending: [Int]) -> Bool {
+  every j, number in pending {
+    since < number <= council.corrections.size
+      and not is_corrected_again(council, number)
+      and every i in 0..j { pending[i] < number }
+  }
+}
+
+proof fn one_fewer_is_pending(council: Council, since: Int, steps: Int) {
+  require 0 <= since <= council.corrections.size, 0 <= steps <= step_count(council, since)
+  claim pending_after(council, since, steps).size == step_count(council, since) - steps
+  claim are_left(council, since, pending_after(council, since, steps))
+  decreases steps
+
+  if steps > 0 { one_fewer_is_pending(council, since, steps - 1) }
+}
+
+// Whether the appointment's last correction is in `since + 1..=count`, and isn't pending.
+spec fn is_counted(council: Council, since: Int, pending: [Int], count: Int, id: Str) -> Bool {
+  any number in since + 1..=count {
+    id_at(council, number) == id
+      and not is_corrected_again(council, number)
+      and not pending.has(number)
+  }
+}
+
+proof fn entry_put_right(council: Council, since: Int, pending: [Int], count: Int, id: Text) {
+  require has_unique_ids(council.appointments), 0 <= since <= count <= council.corrections.size
+
+  spec record = put_right_to(council, since, pending, count)
+  claim has_unique_ids(record)
+  claim entry_for(record, id)
+    == if is_counted(council, since, pending, count, id) {
+      entry_for(final_record(council), id)
+    } else {
+      entry_for(record_after(council, since), id)
+    }
+
+  claim if pending.is_empty() and is_settled(council, id, count) {
+    entry_for(record, id) == entry_for(final_record(council), id)
+  }
+
+  decreases count
+
+  if count == since {
+    corrections.ids_stay_unique(council, since)
+    if is_settled(council, id, count) { corrections.settled_is_final(council, id, count) }
+  } else {
+    entry_put_right(council, since, pending, count - 1, id)
+    last = id_at(council, count)
+    corrections.with_entry_changes_one(
+      put_right_to(council, since, pending, count - 1),
+      last,
+      entry_for(final_record(council), last),
+    )
+  }
+}
+
+// Whether the two records have the same appointments, perhaps in another order.
+spec fn is_like(record: [Appointment], other: [Appointment]) -> Bool {
+  has_unique_ids(record)
+    and has_unique_ids(other)
+    and every id: Text { entry_for(record, id) == entry_for(other, id) }
+}
+
+proof fn like_has_the_same(record: [Appointment], other: [Appointment]) {
+  require is_like(record, other)
+  claim every each: Appointment { record.has(each) == other.has(each) }
+
+  prove every each: Appointment { record.has(each) == other.has(each) } by {
+    prove entry_for(record, each.id) == entry_for(other, each.id)
+  }
+}
+
+proof fn like_has_same_rivals(record: [Appointment], other: [Appointment], own: Appointment) {
+  require is_like(record, other)
+  claim has_rival(record, own) == has_rival(other, own)
+
+  like_has_the_same(record, other)
+  prove every each in record { other.has(each) }
+  prove every each in other { record.has(each) }
+}
+
+proof fn step_changes_one(
+  council: Council,
+  since: Int,
+  pending: [Int],
+  place: Int,
+  record: [Appointment],
+) {
+  require has_unique_ids(council.appointments), 0 <= since <= council.corrections.size
+  require are_left(council, since, pending), 0 <= place < pending.size
+  require is_like(record, put_right(council, since, pending))
+
+  spec id = id_at(council, pending[place])
+  spec after = with_entry(record, id, entry_for(final_record(council), id))
+  claim is_like(after, put_right(council, since, pending.without(place)))
+
+  last = council.corrections.size
+  corrections.with_entry_changes_one(record, id, entry_for(final_record(council), id))
+  entry_put_right(council, since, pending.without(place), last, id)
+  prove every other: Text {
+    entry_for(after, other) == entry_for(put_right(council, since, pending.without(place)), other)
+  } by {
+    entry_put_right(council, since, pending, last, other)
+    entry_put_right(council, since, pending.without(place), last, other)
+    prove is_counted(council, since, pending.without(place), last, other)
+      == (other == id or is_counted(council, since, pending, last, other))
+  }
+}
+
+proof fn nothing_is_counted_at_first(council: Council, since: Int, count: Int) {
+  require 0 <= since <= count <= council.corrections.size
+  claim put_right_to(council, since, left_after(council, since), count)
+    == record_after(council, since)
+  decreases count
+
+  if count > since {
+    nothing_is_counted_at_first(council, since, count - 1)
+    prove range_list(since + 1, council.corrections.size + 1)[count - since - 1] == count
+    prove is_corrected_again(council, count) or left_after(council, since).has(count)
+  }
+}
+
+pub proof fn route_starts_at_version(council: Council, since: Int) {
+  require 0 <= since <= council.corrections.size
+  claim caught_up(council, since, 0) == record_after(council, since)
+
+  nothing_is_counted_at_first(council, since, council.corrections.size)
+}
+
+// Every route ends with the final appointments, though perhaps in another order.
+pub proof fn route_ends_at_final(council: Council, since: Int) {
+  require has_unique_ids(council.appointments), 0 <= since <= council.corrections.size
+
+  spec record = caught_up(council, since, step_count(council, since))
+  claim has_unique_ids(record)
+  claim every each: Appointment { record.has(each) == final_record(council).has(each) }
+
+  last = council.corrections.size
+  pending = pending_after(council, since, step_count(council, since))
+  one_fewer_is_pending(council, since, step_count(council, since))
+  corrections.ids_stay_unique(council, last)
+  entry_put_right(council, since, pending, last, "")
+  prove every id: Text {
+    entry_for(record, id) == entry_for(final_record(council), id)
+  } by {
+    entry_put_right(council, since, pending, last, id)
+  }
+
+  like_has_the_same(record, final_record(council))
+}
+
+// Starting further back gives the same stages, unless that takes in a correction that was itself
+// corrected.
+proof fn stages_are_shared(council: Council, start: Int, since: Int, pending: [Int], count: Int) {
+  require has_unique_ids(council.appointments),
+    0 <= start <= since <= count <= council.corrections.size
+  require every number in start + 1..=since { not is_corrected_again(council, number) }
+  require every number in pending { number > since }
+  claim put_right_to(council, start, pending, count) == put_right_to(council, since, pending, count)
+  decreases count
+
+  if count > since {
+    stages_are_shared(council, start, since, pending, count - 1)
+  } else if since > start {
+    stages_are_shared(council, start, since - 1, pending, since - 1)
+    last = council.corrections[since - 1]
+    corrections.settled_is_final(council, corrections.id_of(last), since)
+    corrections.ids_stay_unique(council, since - 1)
+    corrections.correction_changes_one(record_after(council, since - 1), last)
+  }
+}
+
+// A route's stages, as it names them, are the records that the rules give.
+pub proof fn stage_is_caught_up(council: Council, plan: Plan, since: Int, steps: Int) {
+  require is_plan(council, plan), 0 <= since <= council.corrections.size
+  require 0 <= steps <= step_count(council, since)
+  claim put_right(council, plan.routes[since].first.since, pending_after(council, since, steps))
+    == caught_up(council, since, steps)
+  claim pending_after(council, since, steps).size == step_count(council, since) - steps
+
+  one_fewer_is_pending(council, since, steps)
+  stages_are_shared(
+    council,
+    plan.routes[since].first.since,
+    since,
+    pending_after(council, since, steps),
+    council.corrections.size,
+  )
+}
+
+proof fn counted_is_not_pending(council: Council, since: Int, step: Int, later: Int) {
+  require 0 <= since <= council.corrections.size, 0 <= step < later <= step_count(council, since)
+  claim not pending_after(council, since, later).has(counted_at(council, since, step))
+  decreases later
+
+  one_fewer_is_pending(council, since, later - 1)
+  if later > step + 1 { counted_is_not_pending(council, since, step, later - 1) }
+}
+
+// Each step counts an appointment's last correction, and no other step counts that.
+pub proof fn each_counts_once(council: Council, since: Int, step: Int) {
+  require 0 <= since <= council.corrections.size, 0 <= step < step_count(council, since)
+
+  spec number = counted_at(council, since, step)
+  claim since < number <= council.corrections.size and not is_corrected_again(council, number)
+  claim step_of(council, since, number) == step
+
+  one_fewer_is_pending(council, since, step)
+  prove every earlier in 0..step { counted_at(council, since, earlier) != number } by {
+    counted_is_not_pending(council, since, earlier, step)
+  }
+
+  prove range_list(0, step_count(council, since))[step] == step
+}
+
+proof fn undone_keeps_stage(council: Council, since: Int, pending: [Int], place: Int, count: Int) {
+  require has_unique_ids(council.appointments), 0 <= since <= count <= council.corrections.size
+  require are_left(council, since, pending), 0 <= place < pending.size
+
+  spec id = id_at(council, pending[place])
+
+  require entry_for(record_after(council, since), id) == entry_for(final_record(council), id)
+
+  claim put_right_to(council, since, pending.without(place), count)
+    == put_right_to(council, since, pending, count)
+
+  decreases count
+
+  if count > since {
+    undone_keeps_stage(council, since, pending, place, count - 1)
+    entry_put_right(council, since, pending, count - 1, id)
+  }
+}
+
+// Counting a correction changes nothing if its appointment ends as it began.
+pub proof fn undone_changes_nothing(council: Council, since: Int, cause: Corrected) {
+  spec id = cause.appointment.id
+  spec step = step_of(council, since, cause.number)
+
+  require has_unique_ids(council.appointments), 0 <= since <= council.corrections.size
+  require step >= 0, is_last_word(council, cause)
+
+  claim if entry_for(record_after(council, since), id) == entry_for(final_record(council), id) {
+    caught_up(council, since, step + 1) == caught_up(council, since, step)
+  }
+
+  if entry_for(record_after(council, since), id) == entry_for(final_record(council), id) {
+    pending = pending_after(council, since, step)
+    one_fewer_is_pending(council, since, step)
+    undone_keeps_stage(
+      council,
+      since,
+      pending,
+      next_place(council, since, pending),
+      council.corrections.size,
+    )
+  }
+}
+
+// An appointment that needn't wait can't come to, as more are put right.
+proof fn waiting_ends(council: Council, since: Int, pending: [Int], fewer: [Int], number: Int) {
+  require has_unique_ids(council.appointments), has_no_clashes(final_record(council))
+  require 0 <= since <= council.corrections.size
+  require every other in since + 1..=council.corrections.size {
+    if fewer.has(other) { pending.has(other) }
+  }
+
+  claim if must_wait(council, since, fewer, number) { must_wait(council, since, pending, number) }
+
+  last = council.corrections.size
+  if entry_for(final_record(council), id_at(council, number)) is some(own) {
+    prove every other in put_right(council, since, fewer) {
+      final_record(council).has(other) or put_right(council, since, pending).has(other)
+    } by {
+      entry_put_right(council, since, fewer, last, other.id)
+      entry_put_right(council, since, pending, last, other.id)
+      prove entry_for(put_right(council, since, fewer), other.id) == other
+    }
+
+    prove every other in final_record(council) { other.id == own.id or are_apart(other, own) }
+  }
+}
