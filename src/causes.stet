@@ -90,7 +90,6 @@ pub fn explain(paid: Amount, dues: [Amount]) -> Explanation {
       is_part_of(level.units - paid.units, dues[i].units - paid.units)
     }
 
-    invariant level == paid or any i in step..dues.size { dues[i] == level }
     invariant every j, share in shares {
       step <= share.step and every i in 0..j { shares[i].step < share.step }
     }
@@ -100,10 +99,6 @@ pub fn explain(paid: Amount, dues: [Amount]) -> Explanation {
     level = closer
   }
 
-  spec lasting = lasting_gap(paid.units, dues.map(due => due.units))
-  prove every i, due in dues { dues.map(each => each.units)[i] == due.units }
-  prove every due in dues { is_part_of(lasting, due.units - paid.units) }
-  prove is_part_of(level.units - paid.units, lasting)
-  prove is_part_of(lasting, level.units - paid.units)
+  prove is_part_of(lasting_gap(paid.units, dues.map(due => due.units)), level.units - paid.units)
   Explanation { shares, unexplained: level - paid }
 }

@@ -110,13 +110,10 @@ pub proof fn gives_no_second_holder(council: Council, since: Int, order: [Int], 
   one_fewer_is_pending(council, since, step)
   prove every number in pending { order.has(number) } by {
     prove range_list(since + 1, council.corrections.size + 1)[number - since - 1] == number
-    prove left_after(council, since).has(number)
   }
 
   prove order.has(pending[0])
   at = order.find_where(number => pending.has(number)) else 0
-  prove pending.has(order[at])
-  prove every number in pending { order[at..].has(number) }
   waiting_ends(council, since, order[at..], pending, order[at])
 }
 
@@ -193,9 +190,10 @@ fn route_from(council: Council, outcomes: [Outcome], count: Int) -> Route {
   proof route_starts_at_version(council, count)
   proof corrections.ids_stay_unique(council, count)
   while not pending.is_empty() {
-    invariant steps.size + pending.size == step_count(council, count)
     invariant pending == pending_after(council, count, steps.size)
       and are_steps(council, count, steps)
+
+    // Appointments may have been added in another order, which makes no difference to who waits.
     invariant is_like(so_far, put_right(council, count, pending))
 
     proof one_fewer_is_pending(council, count, steps.size)

@@ -128,7 +128,6 @@ pub fn Dues.closest_version(
 
   // This is how most payments are found, and it spares working out the other versions.
   for count, route in reverse plan.routes {
-    invariant are_kept(council, old @month, self)
     invariant every later in count..plan.routes.size {
       has_shared_post(record_after(council, later))
         or miss_after(council, member, @month, later) != 0

@@ -114,8 +114,6 @@ proof fn like_has_same_rivals(record: [Appointment], other: [Appointment], own: 
   claim has_rival(record, own) == has_rival(other, own)
 
   like_has_the_same(record, other)
-  prove every each in record { other.has(each) }
-  prove every each in other { record.has(each) }
 }
 
 proof fn step_changes_one(
@@ -155,7 +153,6 @@ proof fn nothing_is_counted_at_first(council: Council, since: Int, count: Int) {
   if count > since {
     nothing_is_counted_at_first(council, since, count - 1)
     prove range_list(since + 1, council.corrections.size + 1)[count - since - 1] == count
-    prove is_corrected_again(council, count) or left_after(council, since).has(count)
   }
 }
 
@@ -313,9 +310,6 @@ proof fn waiting_ends(council: Council, since: Int, pending: [Int], fewer: [Int]
     } by {
       entry_put_right(council, since, fewer, last, other.id)
       entry_put_right(council, since, pending, last, other.id)
-      prove entry_for(put_right(council, since, fewer), other.id) == other
     }
-
-    prove every other in final_record(council) { other.id == own.id or are_apart(other, own) }
   }
 }
