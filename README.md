@@ -79,17 +79,39 @@ so it may be named for a loss that a later correction really caused.
 Build a `Council` (src/council.stet), or read one with `council.from_json`. `statement.reconcile`
 returns each member's account, and `schedule.spells` their posts as runs of days. Both are pure, and
 fail with a `Problem` (src/problems.stet) if the entries are misspelled or contradict each other.
-These modules are imported by path, since the project isn't a package that `stet add` can take.
+
+The project isn't a package that `stet add` can take, so another project takes in a copy. With this
+one in a folder named `allowances`, run these from the folder that holds it. For a project that you
+already have, leave out the first line and use its name in place of `payroll`.
+
+```sh
+stet new payroll tool empty
+mkdir -p payroll/src/allowances/proofs
+cp allowances/src/*.stet payroll/src/allowances/
+cp allowances/src/proofs/*.stet payroll/src/allowances/proofs/
+rm payroll/src/allowances/main.stet
+```
+
+Then import its modules by path. Put this in payroll/src/main.stet:
 
 ```stet
-import ./council
-import ./statement
+import io
+import ./allowances/council
+import ./allowances/statement
 
-pub fn print_balances(json: Str) {
-  for account in statement.reconcile(council.from_json(json)) {
+fn main() {
+  for account in statement.reconcile(council.from_json(io.read_stdin())) {
     Console.print("{account.member}: {account.arrears() - account.recoveries()}")
   }
 }
+```
+
+These build it and run it on the example. Its first line is `Ann Price: -2000.00`.
+
+```sh
+cd payroll
+stet build
+tmp/main < ../allowances/examples/council.json
 ```
 
 ## What's proved, and what's tested
