@@ -142,14 +142,12 @@ pub type Plan { outcomes: List<Outcome>, pub readonly routes: List<Route> }
 fn are_rivals(other: Appointment, own: Appointment) -> Bool {
   claim result == (own.role is :post(_) and other.id != own.id and not are_apart(other, own))
 
+  if other.role != own.role or own.role is not :post(_) or other.id == own.id { return false }
+
   day = max(other.from, own.from)
   prove (other.covers(day) and own.covers(day))
     == (is_in_force(other, epoch_day(day)) and is_in_force(own, epoch_day(day)))
-  own.role is :post(_)
-    and other.role == own.role
-    and other.id != own.id
-    and other.covers(day)
-    and own.covers(day)
+  other.covers(day) and own.covers(day)
 }
 
 fn shares_post(record: [Appointment], own: Appointment) -> Bool {
