@@ -40,17 +40,16 @@ None.
   what was waived is the difference. So twelve months may differ from the yearly allowance, or from a
   yearly waiver, by a few pence.
 - Differences are by month. A member's arrears in one month and recovery in another are both listed.
-- A member's month looks only at the corrections since the version that its payment followed. All of
-  one appointment's count as one, in the place of the last, which takes it from that version to how it
-  finally stands. If that makes no difference to the month, the appointment isn't named.
+- An appointment's corrections count as one, which takes it from the version that the payment followed
+  to how it finally stands. If that makes no difference to the month, the appointment isn't named.
 - A cause gives only final dates. Several corrections give those that ended up different, and a single
   one gives those that it stated. An appointment that was added and then redated "was recorded late,
   from" its final first day.
 - Where payroll followed a mistaken correction, its undoing is named ("hasn't ended", "was canceled").
 - An id that's canceled and added again is one appointment. If it's now for another member or role, it
   "was recorded late".
-- Only posts make a correction wait, and on any day, even one outside the period. A party group never
-  does. A member's lines for a month are listed in the order in which the corrections count.
+- A post that's shared on any day, even one outside the period, makes a correction wait, and makes a
+  version the less likely of two that fit. A member who is in two party groups does neither.
 - A difference that no correction explains, such as a missed payment or one that ignored a waiver, is
   listed as "not paid as recorded", with the appointments that were payable that month.
 - A member who earned nothing and was paid nothing is left out of the printed statement.

@@ -59,11 +59,11 @@ closest. Of several, it takes the latest in which no post has two holders, or th
 has such a post. If starting from the record as first entered leaves less of the month unexplained, it
 starts there instead, so what's left of a part-settled difference keeps its cause.
 
-Each member's payment is matched by itself. If a mistaken correction happens to give that very amount,
-payroll is taken to have followed it, and its undoing may be named, even if other members' payments
-show otherwise. That's likeliest for someone who was outside the cap and was paid nothing. In the
-example, end A4, add another Planning Chair and then cancel them: Ed Novak's arrears name that
-cancellation, and not A4.
+Each member's payment is matched by itself. If a mistaken correction happens to give that amount, or
+the closest to it, payroll is taken to have followed it, and its undoing may be named, even if other
+members' payments show otherwise. That's likeliest for someone who was outside the cap and was paid
+nothing. Give the example just three corrections, which end A4 on 2026-05-31, add a successor and
+cancel them, and Ed Novak's arrears name that cancellation, and not A4.
 
 Corrections count in the order entered, each appointment's as one, in the place of its last. But they
 wait while the appointment, as it finally stands, would share its post with another holder on any day.
@@ -138,25 +138,28 @@ Proved of a statement's amounts:
   amounts the waivers cover, and arrears never take a member past it. A correction only brings arrears
   if it raised that unwaived part. A month that's wholly waived has no arrears at all.
 
-Proved of its causes (src/statement_rules.stet):
+Proved of its causes (src/statement_rules.stet and src/counting.stet):
 - A named correction moved that member's pay for the month that way, and at least that far. That's
   measured from the version that the payment followed, putting one appointment right at a time, in
-  the order of their last corrections, even if a post has two holders along the way. A month names an
-  appointment only once.
+  the order described above. A month's lines are in that order, and name an appointment only once.
+- If, from that version, there's any order in which no appointment shares its post as it's put right,
+  then none does in the order that's used.
 - Only an appointment's last correction is named, and never if the appointment finally stands as it
-  did in the version that the payment followed. That version is the one described above, so this
-  can't show what payroll really did. If no appointment is corrected twice, it's the first record.
+  did in the version that the payment followed. That version is the guess described above, so this
+  can't show what payroll really did.
 - If a member was paid just what some version made due, each line names a later correction, and none
+  blames the payments. A version in which a post has two holders only counts here if no other fits.
+- If a member has had what the first record made due, and then any part of the difference, no line
   blames the payments. A line that does blame them lists the appointments that were payable.
 - A cause that names a correction is true of the record after every correction: its member, role and
   dates are the final ones, or the appointment that it calls canceled is gone.
 
 It's also proved that neither answers if the final record gives a post two holders, or a member two
-groups, and that a statement refuses a waiver or a payment for an unlisted member, and a payment
-outside the period.
+groups, and that a statement refuses a period with part of a month, a waiver or a payment for an
+unlisted member, and a payment outside the period.
 
 Only tested:
-- That valid entries are accepted, the other refusals, and every refusal's wording.
+- That valid entries are accepted, the other refusals, and every refusal's wording and dates.
 - Reading JSON, the exit codes, and the printed reports, with their totals and their causes' wording.
 - That a schedule's days are joined into the longest runs, and the order of those runs.
 - Which of its true dates a cause gives, whether it reads as added or redated, and the member and role
@@ -167,5 +170,6 @@ Only tested:
 The schedule, the money, the causes and the printed amounts are also compared with a plain day-by-day
 model on generated councils. Arithmetic and indexes are checked at run time where they aren't proved
 to fit. A four-year term with 120 members, 60 posts and 100 corrections takes about a second, or about
-eight if every one of those is corrected again. The time grows faster than the corrections do: 400,
-many of them to the same appointments, take about 40 seconds.
+four if every one of those is corrected again. The time grows faster than the corrections do. A
+reshuffle of every post in every year, which is 480, takes about three seconds, and 400 with many to
+the same appointments take about 30.
