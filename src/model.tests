@@ -552,23 +552,31 @@ test "when corrections are corrected, each line is the one that the model gives"
   }
 }
 
-test "no appointment is blamed that stands as it did when payroll last agreed with the record" (
-  seed: u64,
-) {
-  set_time_limit(120s)
+fn expect_nothing_blamed_that_payroll_had(seed: u64) {
   var story = draw_second_thoughts(seed)
   due_by_version = story.versions.map(record => dues(story.sample, record))
   story.pay(seed, due_by_version)
   accounts = statement.reconcile(story.sample)
   for Payment { member, month, amount } in story.sample.payments {
-    agreed =
-      due_by_version.find_last_where(due => (due.get((member, month)) else 0) == amount.units)
-    version = story.versions[agreed else continue]
+    recorded = due_by_version.map(due => due.get((member, month)) else 0)
+    if not recorded.has(amount.units) { continue }
+    version = story.versions[followed_version(story, amount.units, recorded)]
     for line in lines_of(accounts, member, month) {
       id = line.cause?.appointment.id else panic("a payment that fits was blamed")
       expect entry_for(version, id) != entry_for(story.latest(), id)
     }
   }
+}
+
+test "no appointment is blamed that stands as it did when payroll last agreed with the record" (
+  seed: u64,
+) {
+  set_time_limit(120s)
+  expect_nothing_blamed_that_payroll_had(seed)
+}
+
+test "that holds if a later version fits too, but gives a post two holders" {
+  expect_nothing_blamed_that_payroll_had(7141067967459596878)
 }
 
 test "a month that was paid by the first record and partly settled has a cause for the rest" (
