@@ -1,24 +1,28 @@
 # Notes
 
 ## Open questions
-None.
+- Should an allowance past the limit be refused if a later correction brings it back? It is: the limit
+  applies after each amendment, in every version of the record, and even outside the period.
 
 ## Rules that must always hold
 1. No member draws two responsibility allowances for the same day, and the one that they draw is
-   their best-paid.
-2. Paid posts never outnumber the cap.
-3. A freed place goes to the next eligible post in the scheme's order.
-4. Money that a member formally waived never comes back as arrears.
+   their best-paid by that day's scheme.
+2. Paid posts never outnumber that day's cap.
+3. A freed place goes to the next eligible post in that day's order.
+4. Money that a member formally waived never comes back as arrears, even through an amendment.
 5. A deputy is paid for a post only while it stands vacant, and only if the vacancy is long.
 6. Once the listed arrears and recoveries are settled, each member has had exactly what was due.
-7. A difference is only blamed on an appointment whose correction moved that member's pay that way.
-8. Whatever a cause says about an appointment is true of the record after every correction.
+7. A difference is only blamed on an appointment or an amendment whose correction moved that member's
+   pay that way. So an amendment that was recorded in time and never corrected is never named.
+8. Whatever a cause says about an appointment or an amendment is true of the record after every
+   correction.
 9. A correction that was withdrawn before payroll acted on it is never blamed. README.md says how the
    version that payroll acted on is told.
 10. A month's payment is never set against part of that month.
 11. Where the corrections can be counted without giving a post a second holder, they are.
 12. If a month was paid by the record as first entered, settling part of its difference never leaves
     the rest without a cause.
+13. An amendment never changes what anyone earns for a day before its `from`.
 
 ## Other rules
 - Only responsibility allowances are covered, and not the basic allowance.
@@ -35,13 +39,17 @@ None.
 - A vacancy runs from one recorded holder to the next, even outside the period. With no earlier
   holder it begins with the period, and with no later one it ends with the period or `known_until`.
 - A group's size is the number of members recorded in it that day, so enter all of them.
-- A waiver covers whichever post the member draws. Partial waivers that overlap add up.
+- An amendment doesn't interrupt a vacancy, even if it takes the post's allowance to or from 0.
+- An amendment that changes nothing, such as an `uplift` of 0 or empty `allowances`, is accepted.
+- A waiver covers whichever post the member draws. Partial waivers that overlap add up. A full waiver
+  covers any rise, and a `yearly` one stays its fixed amount.
 - What a month earned and what's due for it are each rounded to a penny, with a half going up, and
   what was waived is the difference. So twelve months may differ from the yearly allowance, or from a
   yearly waiver, by a few pence.
 - Differences are by month. A member's arrears in one month and recovery in another are both listed.
-- An appointment's corrections count as one, which takes it from the version that the payment followed
-  to how it finally stands. If that makes no difference to the month, the appointment isn't named.
+- An appointment's or an amendment's corrections count as one, which takes it from the version that
+  the payment followed to how it finally stands. If that makes no difference to the month, it isn't
+  named.
 - A cause gives only final dates. Several corrections give those that ended up different, and a single
   one gives those that it stated. An appointment that was added and then redated "was recorded late,
   from" its final first day.
@@ -56,8 +64,14 @@ None.
 - After every correction, a post may have one holder at a time, and a member one group. The record may
   clash before that, and then a post's holders take places in the order in which they were entered.
 - A name has to be spelled as it's listed, and two listed names can't differ only in case. Nor can
-  two appointments' ids, in any version of the record.
+  two ids, in any version of the record. An appointment and an amendment can't share an id anywhere in
+  the file, whatever its case.
+- Once "S1" is canceled, "s1" is free, but it's another id, and doesn't keep S1's turn on its day.
+- A `redate` of an amendment is refused with any `to`, even `null`. A mistake in an amendment is refused
+  even if that amendment is later canceled.
 - A statement refuses a payment for a month outside the period, and a month in which more was
-  recovered than paid. A schedule doesn't look at the payments.
+  recovered than paid. A schedule and `rates` don't look at the payments.
 - An allowance, a waiver or a month's payments to one member can't exceed 100 billion, which keeps
-  totals in range.
+  totals in range. Putting amendments right one at a time can pass through a mix that no version of the
+  record has. If that would take an allowance past the limit, it's counted at the limit. That can only
+  affect which correction is named, and never what's owed.
