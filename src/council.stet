@@ -37,6 +37,33 @@ pub data Post {
 // A post is only payable while its holder is in this party group, and the group is large enough.
 pub data GroupRule { group: Text, min_size: Size = 1 }
 
+// A change to the scheme, which lasts from this day on. What it leaves out stays as it was.
+pub data Amendment {
+  id: Text,
+  from: Date,
+  uplift: Uplift? = none,
+  allowances: Allowances? = none,  // These override the uplift.
+  cap: Size? = none,
+  order: List<Text>? = none,  // every post's name, once
+}
+  where uplift is not none or allowances is not none or cap is not none or order is not none,
+    "the amendment gives no uplift, allowances, cap or order"
+
+// The percentage by which every post's allowance changes.
+pub type Uplift = Decimal(2) where -100 <= it <= 100
+
+// Posts' names, with their new yearly amounts. It's a list because a proof can't put one Map in the
+// place of an equal one, but in JSON it's an object.
+pub data Allowances { by_post: List<(Text, Amount)> }
+
+pub Allowances is StandIn {
+  fn stand_in(self) -> Map<Text, Amount> { Map.of_pairs(@by_post) }
+
+  fn from_stand_in(take amounts: Map<Text, Amount>) -> Allowances? {
+    Allowances { by_post: amounts.map((post, amount) => (post, amount)) }
+  }
+}
+
 // The days to work out.
 pub data Period {
   from: Date,

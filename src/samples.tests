@@ -1,7 +1,8 @@
 // A small council for the tests to vary.
 import time { Date, YearMonth }
 import ./council {
-  Appointment, Correction, Council, NewDates, Payment, Period, Post, Scheme, Waiver,
+  Allowances, Amendment, Appointment, Correction, Council, NewDates, Payment, Period, Post, Scheme,
+  Uplift, Waiver,
 }
 import ./money { Amount, Money }
 
@@ -16,6 +17,14 @@ pub fn appointed(id: Str, member: Str, post: Str, from: Str, to: Str = "") -> Ap
 
 pub fn joined(id: Str, member: Str, group: Str, from: Str, to: Str = "") -> Appointment {
   Appointment { id, member, role: :group(group), from: date(from), to: end_date(to) }
+}
+
+pub fn award(id: Str, from: Str, uplift: Uplift) -> Amendment {
+  Amendment { id, from: date(from), uplift }
+}
+
+pub fn set_to(id: Str, from: Str, post: Str, amount: Amount) -> Amendment {
+  Amendment { id, from: date(from), allowances: Allowances { by_post: [(post, amount)] } }
 }
 
 pub fn started(id: Str, day: Str) -> Correction { :redate(NewDates { id, from: date(day) }) }

@@ -1,0 +1,106 @@
+// Works out a day's scheme from the original and its amendments.
+import time { Date, epoch_day }
+import ./council { Amendment, Post, Scheme }
+import ./money { Amount, Money, max_amount }
+
+// The yearly pence that the amendment gives this post. An uplift is rounded to the nearest penny,
+// with a half going up.
+spec fn pence_after(post: Post, amendment: Amendment) -> Int {
+  claim result >= 0
+
+  if amendment.allowances is some(listed)
+      and listed.by_post.first_where(each => each.0 == post.name) is some(named) {
+    return named.1.units
+  }
+
+  uplift = amendment.uplift else return post.allowance.units
+  (post.allowance.units * (10_000 + uplift.units) + 5_000) / 10_000
+}
+
+spec fn post_after(post: Post, amendment: Amendment) -> Post {
+  Post { ..post, allowance: Money.units(min(pence_after(post, amendment), max_amount.units)) }
+}
+
+spec fn in_order(posts: [Post], order: [Text]) -> [Post] {
+  claim result.size <= order.size
+
+  order.filter_map(name => posts.first_where(post => post.name == name))
+}
+
+spec fn amended(scheme: Scheme, amendment: Amendment) -> Scheme {
+  posts = scheme.posts.map(post => post_after(post, amendment))
+  Scheme {
+    ..scheme,
+    cap: amendment.cap else scheme.cap,
+    posts: if amendment.order is some(order) { in_order(posts, order) } else { posts },
+  }
+}
+
+spec fn amended_in_turn(original: Scheme, amendments: [Amendment]) -> Scheme {
+  last = amendments.last() else return original
+  amended(amended_in_turn(original, amendments[..amendments.size - 1]), last)
+}
+
+// Those that have begun by this day, in order of `from`. Two from the same day keep their order.
+spec fn begun_by(amendments: [Amendment], day: Int) -> [Amendment] {
+  amendments.filter(each => epoch_day(each.from) <= day).sorted_by(each => epoch_day(each.from))
+}
+
+// The scheme that the rules give for the day with this number.
+pub spec fn scheme_by(original: Scheme, amendments: [Amendment], day: Int) -> Scheme {
+  amended_in_turn(original, begun_by(amendments, day))
+}
+
+// What the amendment makes of this post's allowance, which may be past the limit.
+fn new_allowance(post: Post, amendment: Amendment) -> Money {
+  claim result.units == pence_after(post, amendment)
+
+  if amendment.allowances is some(listed) {
+    for (name, amount) in listed.by_post {
+      if name == post.name { return amount }
+    }
+  }
+
+  uplift = amendment.uplift else return post.allowance
+  allowance: Money = post.allowance
+  (allowance * (10_000 + uplift.units)).div(10_000, :half_up)
+}
+
+fn apply(edit scheme: Scheme, amendment: Amendment) {
+  claim scheme == amended(old scheme, amendment)
+
+  // A version of the record that passes the limit is refused. But a stage between two versions can
+  // mix their amendments and pass it, which is no mistake of the clerk's, and only decides a cause.
+  for edit post in scheme.posts {
+    post.allowance = min(new_allowance(post, amendment), max_amount)
+  }
+
+  if amendment.cap is some(cap) { scheme.cap = cap }
+  if amendment.order is some(order) {
+    scheme.posts = order.map(name => {
+      scheme.posts.first_where(post => post.name == name) else panic("the order was checked")
+    })
+  }
+}
+
+// The amendments that apply on this day, in the order in which they do.
+fn in_force(amendments: [Amendment], day: Date) -> List<Amendment> {
+  claim result == begun_by(amendments, epoch_day(day))
+
+  amendments.filter(each => each.from <= day).sorted_by(each => each.from.day_number())
+}
+
+// `amendments` are in the order in which their ids were first entered.
+pub fn scheme_on(original: Scheme, amendments: [Amendment], day: Date) -> Scheme {
+  claim result == scheme_by(original, amendments, epoch_day(day))
+
+  var scheme = original
+  begun = in_force(amendments, day)
+  for at, amendment in begun {
+    invariant scheme == amended_in_turn(original, begun[..at])
+
+    apply(edit scheme, amendment)
+  }
+
+  scheme
+}
