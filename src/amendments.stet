@@ -2,6 +2,7 @@
 import time { Date, epoch_day }
 import ./council { Amendment, Post, Scheme }
 import ./money { Amount, Money, max_amount }
+import ./problems { Problem }
 
 // The yearly pence that the amendment gives this post. An uplift is rounded to the nearest penny,
 // with a half going up.
@@ -41,14 +42,28 @@ spec fn amended_in_turn(original: Scheme, amendments: [Amendment]) -> Scheme {
   amended(amended_in_turn(original, amendments[..amendments.size - 1]), last)
 }
 
-// Those that have begun by this day, in order of `from`. Two from the same day keep their order.
+// Two from the same day keep their order.
+spec fn by_date(amendments: [Amendment]) -> [Amendment] {
+  amendments.sorted_by(each => epoch_day(each.from))
+}
+
 spec fn begun_by(amendments: [Amendment], day: Int) -> [Amendment] {
-  amendments.filter(each => epoch_day(each.from) <= day).sorted_by(each => epoch_day(each.from))
+  by_date(amendments.filter(each => epoch_day(each.from) <= day))
 }
 
 // The scheme that the rules give for the day with this number.
 pub spec fn scheme_by(original: Scheme, amendments: [Amendment], day: Int) -> Scheme {
   amended_in_turn(original, begun_by(amendments, day))
+}
+
+// Whether no amendment takes an allowance past the limit, so that `post_after` cuts none short.
+pub spec fn keeps_limit(original: Scheme, amendments: [Amendment]) -> Bool {
+  sorted = by_date(amendments)
+  every at, amendment in sorted {
+    every post in amended_in_turn(original, sorted[..at]).posts {
+      pence_after(post, amendment) <= max_amount.units
+    }
+  }
 }
 
 // What the amendment makes of this post's allowance, which may be past the limit.
@@ -83,11 +98,10 @@ fn apply(edit scheme: Scheme, amendment: Amendment) {
   }
 }
 
-// The amendments that apply on this day, in the order in which they do.
-fn in_force(amendments: [Amendment], day: Date) -> List<Amendment> {
-  claim result == begun_by(amendments, epoch_day(day))
+fn in_turn(amendments: [Amendment]) -> List<Amendment> {
+  claim result == by_date(amendments)
 
-  amendments.filter(each => each.from <= day).sorted_by(each => each.from.day_number())
+  amendments.sorted_by(each => each.from.day_number())
 }
 
 // `amendments` are in the order in which their ids were first entered.
@@ -95,7 +109,7 @@ pub fn scheme_on(original: Scheme, amendments: [Amendment], day: Date) -> Scheme
   claim result == scheme_by(original, amendments, epoch_day(day))
 
   var scheme = original
-  begun = in_force(amendments, day)
+  begun = in_turn(amendments.filter(each => each.from <= day))
   for at, amendment in begun {
     invariant scheme == amended_in_turn(original, begun[..at])
 
@@ -103,4 +117,20 @@ pub fn scheme_on(original: Scheme, amendments: [Amendment], day: Date) -> Scheme
   }
 
   scheme
+}
+
+// Refuses amendments that take an allowance past the limit, on any day.
+pub fn check_limit(original: Scheme, amendments: [Amendment]) {
+  claim succeeds == keeps_limit(original, amendments)
+
+  var scheme = copy original
+  for at, amendment in in_turn(amendments) {
+    invariant scheme == amended_in_turn(original, by_date(amendments)[..at])
+
+    if scheme.posts.first_where(post => new_allowance(post, amendment) > max_amount) is some(post) {
+      fail Problem.raised_too_far(amendment.id, post.name)
+    }
+
+    apply(edit scheme, amendment)
+  }
 }

@@ -2,9 +2,10 @@
 // from them would pay the wrong people.
 import time { epoch_day }
 import unicode
+import ./amendments
 import ./corrections { final_record, has_unique_ids, record_after }
 import ./holdings { is_in_force }
-import ./council { Appointment, Council, Period, Scheme }
+import ./council { Amendment, Appointment, Council, Period, Scheme }
 import ./problems { Kind, Problem }
 
 pub spec fn are_distinct(names: [Text]) -> Bool {
@@ -87,6 +88,34 @@ fn check_appointment(council: Council, appointment: Appointment) {
   }
 }
 
+fn check_amendment(scheme: Scheme, amendment: Amendment) {
+  post_names = scheme.posts.map(post => post.name)
+  if amendment.allowances is some(listed) {
+    for (name, _) in listed.by_post { check_listed(:post, post_names, name) }
+    check_distinct(:post, listed.by_post.map(each => each.0))
+  }
+
+  if amendment.order is some(order) {
+    for name in order { check_listed(:post, post_names, name) }
+    check_distinct(:post, order)
+    if post_names.first_where(name => not order.has(name)) is some(missing) {
+      fail Problem.left_out_of_order(amendment.id, missing)
+    }
+  }
+}
+
+// No id is both an appointment's and an amendment's, even if one of them is canceled first.
+fn check_kinds_of_ids(council: Council) {
+  var taken = Set.of(council.appointments.map(each => unicode.name_key(each.id)))
+  for correction in council.corrections {
+    if correction is :add(added) { taken.add(unicode.name_key(added.id)) }
+  }
+
+  for amendment in council.amendments {
+    if taken.has(unicode.name_key(amendment.id)) { fail Problem.serves_both(amendment.id) }
+  }
+}
+
 // Ids are compared in every version of the record, since a correction may name one in any of them.
 fn check_ids(council: Council) {
   claim if succeeds {
@@ -159,7 +188,11 @@ pub fn check_entries(council: Council) {
 
   check_scheme(council.scheme)
   check_distinct(:member, council.members)
+  check_kinds_of_ids(council)
   check_ids(council)
+  check_distinct(:amendment, council.amendments.map(each => each.id))
+  for amendment in council.amendments { check_amendment(council.scheme, amendment) }
+  amendments.check_limit(council.scheme, council.amendments)
   for appointment in council.appointments { check_appointment(council, appointment) }
   for correction in council.corrections {
     if correction is :add(added) { check_appointment(council, added) }

@@ -1,5 +1,5 @@
-import ./council { Cancellation, GroupRule }
-import ./samples { appointed, date, ended, full_council, joined, waiver }
+import ./council { Allowances, Cancellation, GroupRule }
+import ./samples { appointed, award, date, ended, full_council, joined, set_to, waiver }
 
 // Why the sample council is refused after this change, or "" if it isn't.
 fn refusal(change: fn(edit Council)) -> Text {
@@ -66,4 +66,52 @@ test "a member has one group at a time" {
 
   sample.corrections.push(ended("R", "2026-04-30"))
   check_entries(sample)
+}
+
+fn refusal_of(amendments: [Amendment]) -> Text { refusal(it => it.amendments.extend(amendments)) }
+
+fn reordered(take order: List<Text>) -> Amendment {
+  Amendment { id: "S", from: date("2026-05-01"), order }
+}
+
+test "an amendment's amounts are for listed posts, each once" {
+  leader = set_to("S", "2026-05-01", "Leader", 1)
+  expect refusal_of([leader]) == ""
+  expect refusal_of([set_to("S", "2026-05-01", "leader", 1)]) == `there's no post "leader"`
+
+  twice = Allowances { by_post: [("Leader", 1), ("Leader", 2)] }
+  expect refusal_of([Amendment { ..leader, allowances: twice }])
+    == `the post "Leader" is listed twice`
+}
+
+test "an order has every post once" {
+  expect refusal_of([reordered(["Audit", "Planning", "Deputy", "Leader"])]) == ""
+  expect refusal_of([reordered([])]) == `the order in "S" leaves out "Leader"`
+  expect refusal_of([reordered(["Leader", "Deputy", "Planning"])])
+    == `the order in "S" leaves out "Audit"`
+  expect refusal_of([reordered(["Leader", "Deputy", "Planning", "Audit", "Audit"])])
+    == `the post "Audit" is listed twice`
+  expect refusal_of([reordered(["Leader", "Deputy", "Planning", "Audit", "Mayor"])])
+    == `there's no post "Mayor"`
+}
+
+test "an amendment's id isn't another's, or an appointment's, however it's typed" {
+  expect refusal_of([award("S", "2026-05-01", 1), award("s", "2026-06-01", 1)])
+    == `the amendment "s" is listed twice`
+
+  id = each("A", "a", "E", "e ")
+  var sample = Council { ..full_council(), amendments: [award(id, "2026-05-01", 1)] }
+  sample.corrections.push(:add(joined("E", "Ed", "Red", "2026-04-01")))
+  expect check_entries(sample) fails Problem.serves_both(id)
+}
+
+test "no allowance may pass the limit, even for a moment or after the period" {
+  largest = set_to("S", "2026-05-01", "Audit", 100_000_000_000)
+  rise = award("T", each("2026-05-01", "2030-01-01"), 0.01)
+  expect refusal_of([largest]) == ""
+  expect refusal_of([largest, rise, Amendment { ..rise, id: "U", uplift: -50 }])
+    == `"T" takes the allowance of "Audit" over 100 billion`
+
+  // An uplift that's overridden is never applied.
+  expect refusal_of([largest, Amendment { ..rise, allowances: largest.allowances }]) == ""
 }

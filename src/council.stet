@@ -9,6 +9,7 @@ pub data Council {
   period: Period,
   members: List<Text>,
   appointments: List<Appointment>,     // as they were first recorded
+  amendments: List<Amendment> = [],    // those that were recorded in time
   corrections: List<Correction> = [],  // in the order in which they came to light
   waivers: List<Waiver> = [],
   payments: List<Payment> = [],

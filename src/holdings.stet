@@ -2,9 +2,10 @@
 part proofs/holdings
 
 import time { Date, epoch_day }
+import ./amendments { scheme_by, scheme_on }
 import ./checks { has_no_clashes }
 import ./corrections { has_unique_ids }
-import ./council { Appointment, Council, Period, Post }
+import ./council { Amendment, Appointment, Council, Period, Post }
 import ./money { Amount }
 import ./places { Holding, Place, Roster, places_of }
 
@@ -109,10 +110,10 @@ spec fn holdings_of(council: Council, record: [Appointment], post: Post, day: In
   holders_of(record, filled_from, day).map(holder => holding_of(council, record, post, holder, day))
 }
 
-// What the rules make of a day, by this record. Its posts compete in the scheme's order.
+// What the rules make of a day, by this record. Its posts compete in that day's order.
 pub spec fn places_on(council: Council, record: [Appointment], day: Int) -> [Place] {
-  holdings = council.scheme.posts.flat_map(post => holdings_of(council, record, post, day))
-  places_of(holdings, council.scheme.cap)
+  scheme = scheme_by(council.scheme, council.amendments, day)
+  places_of(scheme.posts.flat_map(post => holdings_of(council, record, post, day)), scheme.cap)
 }
 
 // A run of days in which nobody holds a post, as day numbers.
@@ -203,12 +204,15 @@ fn is_eligible(appointments: [Appointment], post: Post, member: Str, day: Date) 
   group.has(member) and group.size >= rule.min_size
 }
 
-// The posts that are held or covered on this day, in the scheme's order.
-fn holdings_on(council: Council, appointments: [Appointment], day: Date) -> List<Holding> {
+// Those of the day's posts that are held or covered, in their order.
+fn holdings_on(
+  council: Council,
+  appointments: [Appointment],
+  posts: [Post],
+  day: Date,
+) -> List<Holding> {
   claim if is_in_period(council.period, day) {
-    result == council.scheme.posts.flat_map(
-      post => holdings_of(council, appointments, post, epoch_day(day))
-    )
+    result == posts.flat_map(post => holdings_of(council, appointments, post, epoch_day(day)))
   }
 
   // Nobody acts in a post that somebody holds.
@@ -226,7 +230,7 @@ fn holdings_on(council: Council, appointments: [Appointment], day: Date) -> List
   }
 
   var holdings = List<Holding>()
-  for post in council.scheme.posts {
+  for post in posts {
     spec earlier = holdings
     deputy = acting_deputy(council, appointments, post, day)
     filled_from = deputy else post.name
@@ -254,12 +258,13 @@ fn holdings_on(council: Council, appointments: [Appointment], day: Date) -> List
 
 // Who holds what on this day, and who is paid, if these are the council's appointments.
 fn roster_on(council: Council, appointments: [Appointment], day: Date) -> Roster {
-  claim result.cap == council.scheme.cap
+  claim result.cap == scheme_by(council.scheme, council.amendments, epoch_day(day)).cap
   claim if is_in_period(council.period, day) {
     result.places == places_on(council, appointments, epoch_day(day))
   }
 
-  places.fill_places(holdings_on(council, appointments, day), council.scheme.cap)
+  scheme = scheme_on(council.scheme, council.amendments, day)
+  places.fill_places(holdings_on(council, appointments, scheme.posts, day), scheme.cap)
 }
 
 pub data Day { date: Date, roster: Frozen<Roster> }
@@ -283,7 +288,8 @@ pub spec fn are_days_by(
 pub fn days_by(council: Council, appointments: [Appointment], dates: [Date]) -> List<Day> {
   claim result.size == dates.size
   claim every i, day in result {
-    day.date == dates[i] and day.roster.cap == council.scheme.cap
+    day.date == dates[i]
+      and day.roster.cap == scheme_by(council.scheme, council.amendments, epoch_day(day.date)).cap
   }
 
   claim if every date in dates { is_in_period(council.period, date) } {
@@ -297,8 +303,10 @@ pub fn days_by(council: Council, appointments: [Appointment], dates: [Date]) -> 
       are_days_by(council, appointments, dates[..at], days)
     }
 
-    // A vacancy is long or short as a whole, so only a start or an end can change the roster.
-    roster = if days.last() is some(previous) and is_unchanged(appointments, previous.date, date) {
+    // A vacancy is long or short as a whole, so only a start, an end or an amendment can change
+    // the roster.
+    roster = if days.last() is some(previous)
+        and is_unchanged(appointments, council.amendments, previous.date, date) {
       proof quiet_day_keeps_places(council, appointments, epoch_day(previous.date))
       previous.roster
     } else {
@@ -311,12 +319,18 @@ pub fn days_by(council: Council, appointments: [Appointment], dates: [Date]) -> 
   days
 }
 
-// Whether `date` is the day after `previous`, with the same appointments in force.
-fn is_unchanged(appointments: [Appointment], previous: Date, date: Date) -> Bool {
+// Whether `date` is the day after `previous`, with the same appointments and amendments in force.
+fn is_unchanged(
+  appointments: [Appointment],
+  amendments: [Amendment],
+  previous: Date,
+  date: Date,
+) -> Bool {
   claim if result {
     epoch_day(date) == epoch_day(previous) + 1 and is_quiet_after(appointments, epoch_day(previous))
   }
 
   time.days_between(previous, date) == 1
     and appointments.all(each => each.from != date and each.to != previous)
+    and amendments.all(each => each.from != date)
 }

@@ -1,13 +1,16 @@
 // The reasons why a council's entries can't be worked out.
 import time { Date, YearMonth }
 
-pub type Kind = member | post | group | appointment
+pub type Kind = member | post | group | appointment | amendment
 
 pub type Problem =
   | unknown(kind: Kind, name: Text)
   | listed_twice(kind: Kind, name: Text)
   | ends_before_it_begins(appointment: Text)
   | own_deputy(post: Text)
+  | serves_both(id: Text)  // an appointment and an amendment
+  | left_out_of_order(amendment: Text, post: Text)
+  | raised_too_far(amendment: Text, post: Text)
   | two_holders(first: Text, second: Text, day: Date)
   | two_groups(first: Text, second: Text, day: Date)
   | part_month(from: Date, to: Date)  // the whole months that cover the period
@@ -22,6 +25,9 @@ pub Problem is Shown {
       :listed_twice(kind, name) => "the {kind.name} \"{name}\" is listed twice"
       :ends_before_it_begins(id) => "a correction makes \"{id}\" end before it begins"
       :own_deputy(post) => "\"{post}\" is its own deputy"
+      :serves_both(id) => "the id \"{id}\" is used for both an appointment and an amendment"
+      :left_out_of_order(id, post) => "the order in \"{id}\" leaves out \"{post}\""
+      :raised_too_far(id, post) => "\"{id}\" takes the allowance of \"{post}\" over 100 billion"
       :two_holders(first, second, day) => {
         "appointments \"{first}\" and \"{second}\" both fill one post on {day}"
       }

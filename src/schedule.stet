@@ -8,7 +8,8 @@ import ./council { Appointment, Council }
 import ./holdings { Day, is_long_vacant, places_on }
 import ./places { Place }
 
-// A run of days on which a member held or covered a post, and its status stayed the same.
+// A run of days on which a member held or covered a post, and its allowance and status stayed the
+// same.
 pub data Spell { from: Date, to: Date, place: Place }
 
 spec fn covers(spell: Spell, day: Int) -> Bool {

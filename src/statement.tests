@@ -1,6 +1,8 @@
 import ./council { Cancellation, Correction, GroupRule }
 import ./problems { Problem }
-import ./samples { appointed, date, ended, full_council, joined, payment, started, waiver }
+import ./samples {
+  appointed, award, date, ended, full_council, joined, payment, set_to, started, waiver,
+}
 
 // The sample council in April and May, paid as it was first recorded.
 fn paid_council(take changes: List<Correction>) -> Council {
@@ -136,6 +138,19 @@ test "a payment that no version of the record supports is listed as such" {
   var sample = paid_council([])
   sample.payments[0].member = "Ed"
   expect differences(sample) == ["Ann 2026-04 2000.00 mispaid(A)", "Ed 2026-04 -2000.00 mispaid()"]
+}
+
+test "an amendment that was recorded in time is never named" {
+  var sample = paid_council([])
+  sample.amendments = [set_to("S", "2026-05-01", "Planning", 7_200)]
+  expect differences(sample) == ["Cy 2026-05 100.00 mispaid(C)"]
+}
+
+test "a month with two rates is rounded once" {
+  var sample = paid_council([])
+  sample.scheme.posts[0].allowance = 0.10
+  sample.amendments = [award("S", "2026-04-16", 10)]
+  expect reconcile(sample)[0].months[0].pay.earned == 0.01
 }
 
 test "a period with part of a month is refused, with the whole months that cover it" {
