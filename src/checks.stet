@@ -2,11 +2,12 @@
 // from them would pay the wrong people.
 import time { epoch_day }
 import unicode
-import ./amendments
+import ./amendments { keeps_limit }
 import ./corrections { final_record, has_unique_ids, record_after }
 import ./holdings { is_in_force }
 import ./council { Amendment, Appointment, Council, Period, Scheme }
 import ./problems { Kind, Problem }
+import ./records { amendments_in, appointments_in, first_record }
 
 pub spec fn are_distinct(names: [Text]) -> Bool {
   every j in 0..names.size {
@@ -24,7 +25,14 @@ spec fn are_unlike(names: [Text]) -> Bool {
 // No version of the record has two ids that a correction could mistake for each other.
 pub spec fn has_clear_ids(council: Council) -> Bool {
   every count in 0..=council.corrections.size {
-    are_unlike(record_after(council, count).map(each => each.id))
+    are_unlike(record_after(council, count).map(each => each.id()))
+  }
+}
+
+// No version of the record takes an allowance past the limit.
+pub spec fn is_within_limit(council: Council) -> Bool {
+  every count in 0..=council.corrections.size {
+    keeps_limit(council.scheme, amendments_in(council, record_after(council, count)))
   }
 }
 
@@ -119,19 +127,37 @@ fn check_kinds_of_ids(council: Council) {
 // Ids are compared in every version of the record, since a correction may name one in any of them.
 fn check_ids(council: Council) {
   claim if succeeds {
-    has_unique_ids(council.appointments) and has_clear_ids(council)
+    has_unique_ids(first_record(council)) and has_clear_ids(council)
   }
 
-  var record = council.appointments
-  check_distinct(:appointment, record.map(each => each.id))
+  var record = records.as_first_recorded(council)
+  check_distinct(:appointment, council.appointments.map(each => each.id))
+  check_distinct(:amendment, record.map(each => each.id()))
   for at, correction in council.corrections {
     invariant record == record_after(council, at)
     invariant every count in 0..=at {
-      are_unlike(record_after(council, count).map(each => each.id))
+      are_unlike(record_after(council, count).map(each => each.id()))
     }
 
     corrections.apply(edit record, correction)
-    check_distinct(:appointment, record.map(each => each.id))
+    check_distinct(:appointment, record.map(each => each.id()))
+  }
+}
+
+// Payroll may have followed any version of the record, so each has to have possible allowances.
+fn check_allowances(council: Council) {
+  claim if succeeds { is_within_limit(council) }
+
+  var record = records.as_first_recorded(council)
+  amendments.check_limit(council.scheme, records.amendments_of(council, record))
+  for at, correction in council.corrections {
+    invariant record == record_after(council, at)
+    invariant every count in 0..=at {
+      keeps_limit(council.scheme, amendments_in(council, record_after(council, count)))
+    }
+
+    corrections.apply(edit record, correction)
+    amendments.check_limit(council.scheme, records.amendments_of(council, record))
   }
 }
 
@@ -173,13 +199,13 @@ pub fn check_whole_months(period: Period) {
 
 pub fn check_entries(council: Council) {
   claim if succeeds {
-    are_distinct(council.members) and has_unique_ids(council.appointments)
+    are_distinct(council.members) and has_unique_ids(first_record(council))
   }
 
-  claim if succeeds { has_no_clashes(final_record(council)) }
-  claim if succeeds { has_clear_ids(council) }
+  claim if succeeds { has_no_clashes(appointments_in(final_record(council))) }
+  claim if succeeds { has_clear_ids(council) and is_within_limit(council) }
   claim if succeeds {
-    every each in final_record(council) { council.members.has(each.member) }
+    every each in appointments_in(final_record(council)) { council.members.has(each.member) }
   }
 
   claim if succeeds {
@@ -190,9 +216,8 @@ pub fn check_entries(council: Council) {
   check_distinct(:member, council.members)
   check_kinds_of_ids(council)
   check_ids(council)
-  check_distinct(:amendment, council.amendments.map(each => each.id))
   for amendment in council.amendments { check_amendment(council.scheme, amendment) }
-  amendments.check_limit(council.scheme, council.amendments)
+  check_allowances(council)
   for appointment in council.appointments { check_appointment(council, appointment) }
   for correction in council.corrections {
     if correction is :add(added) { check_appointment(council, added) }
@@ -203,5 +228,5 @@ pub fn check_entries(council: Council) {
   proof corrections.members_stay_listed(council, council.corrections.size)
 
   // Earlier versions of the record may clash, since that's what some corrections are there to mend.
-  check_no_clashes(corrections.corrected(council))
+  check_no_clashes(records.appointments_of(corrections.corrected(council)))
 }

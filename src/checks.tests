@@ -1,5 +1,6 @@
-import ./council { Allowances, Cancellation, GroupRule }
-import ./samples { appointed, award, date, ended, full_council, joined, set_to, waiver }
+import time { Date }
+import ./council { Allowances, Cancellation, GroupRule, NewDates }
+import ./samples { appointed, award, date, ended, full_council, joined, set_to, started, waiver }
 
 // Why the sample council is refused after this change, or "" if it isn't.
 fn refusal(change: fn(edit Council)) -> Text {
@@ -114,4 +115,24 @@ test "no allowance may pass the limit, even for a moment or after the period" {
 
   // An uplift that's overridden is never applied.
   expect refusal_of([largest, Amendment { ..rise, allowances: largest.allowances }]) == ""
+}
+
+test "the limit holds in every version of the record" {
+  var sample = full_council()
+  sample.amendments = [
+    award("S", "2026-04-01", 1),
+    set_to("T", "2026-05-01", "Audit", 100_000_000_000),
+  ]
+  check_entries(sample)
+
+  sample.corrections = [started("S", "2026-06-01")]
+  if each(false, true) { sample.corrections.push(started("S", "2026-04-01")) }
+  expect check_entries(sample) fails Problem.raised_too_far("S", "Audit")
+}
+
+test "an amendment can't be given an end, or have one taken away" {
+  var sample = Council { ..full_council(), amendments: [award("S", "2026-04-01", 1)] }
+  to: Date? = each(some(date("2026-06-30")), none)
+  sample.corrections = [:redate(NewDates { id: "S", from: date("2026-05-01"), to: some(to) })]
+  expect check_entries(sample) fails Problem.amendment_given_end("S")
 }

@@ -1,8 +1,10 @@
-// Applies what the clerk learned later to the appointments as they were first recorded.
+// Applies what the clerk learned later to the appointments and amendments as they were first
+// recorded.
 part proofs/corrections
 
-import ./council { Appointment, Cancellation, Correction, Council, NewDates }
+import ./council { Amendment, Appointment, Cancellation, Correction, Council, NewDates }
 import ./problems { Problem }
+import ./records { Entry, first_record }
 
 // What one or more corrections did to an appointment.
 pub data Corrected {
@@ -11,16 +13,49 @@ pub data Corrected {
   appointment: Appointment,  // as they left it, or as it was before them if they canceled it
 }
 
-spec fn redated(appointment: Appointment, dates: NewDates) -> Appointment {
-  from = dates.from else appointment.from
-  to = if dates.to is some(new_end) { new_end } else { appointment.to }
-  if from <= (to else from) { Appointment { ..appointment, from, to } } else { appointment }
+// What one or more corrections did to an amendment.
+pub data Amended {
+  number: Int,           // the last one's place in the council's list, from 1
+  amendment: Amendment,  // as they left it, or as it was before them if they canceled it
+  is_canceled: Bool,
+}
+
+// The corrections that a line of a statement names.
+pub type Named = appointment(Corrected) | amendment(Amended)
+
+pub spec fn Named.number(self) -> Int {
+  match self {
+    :appointment(corrected) => corrected.number
+    :amendment(amended) => amended.number
+  }
+}
+
+pub spec fn Named.id(self) -> Str {
+  match self {
+    :appointment(corrected) => corrected.appointment.id
+    :amendment(amended) => amended.amendment.id
+  }
+}
+
+spec fn redated(entry: Entry, dates: NewDates) -> Entry {
+  match entry {
+    :appointment(was) => {
+      from = dates.from else was.from
+      to = if dates.to is some(new_end) { new_end } else { was.to }
+      if from <= (to else from) { :appointment(Appointment { ..was, from, to }) } else { entry }
+    }
+    :amendment(was) => :amendment(Amendment { ..was, from: dates.from else was.from })
+  }
 }
 
 // The record after one correction. The code refuses one that can't apply.
-spec fn applied(record: [Appointment], correction: Correction) -> [Appointment] {
+spec fn applied(record: [Entry], correction: Correction) -> [Entry] {
   match correction {
-    :add(added) => if place_of(record, added.id) is none { record + [added] } else { record }
+    :add(added) => if place_of(record, added.id) is none {
+      record + [Entry.appointment(added)]
+    } else {
+      record
+    }
     :redate(dates) => {
       at = place_of(record, dates.id) else return record
       record.with_item_at(at, redated(record[at], dates))
@@ -32,36 +67,34 @@ spec fn applied(record: [Appointment], correction: Correction) -> [Appointment] 
   }
 }
 
-spec fn place_of(record: [Appointment], id: Str) -> Int? {
-  record.find_where(each => each.id == id)
-}
+spec fn place_of(record: [Entry], id: Str) -> Int? { record.find_where(each => each.id() == id) }
 
 // The record after the first `count` corrections.
-pub spec fn record_after(council: Council, count: Int) -> [Appointment] {
+pub spec fn record_after(council: Council, count: Int) -> [Entry] {
   decreases max(count, 0)
 
-  last = council.corrections.get(count - 1) else return council.appointments
+  last = council.corrections.get(count - 1) else return first_record(council)
   applied(record_after(council, count - 1), last)
 }
 
 // The record after every correction.
-pub spec fn final_record(council: Council) -> [Appointment] {
+pub spec fn final_record(council: Council) -> [Entry] {
   record_after(council, council.corrections.size)
 }
 
-pub spec fn has_unique_ids(record: [Appointment]) -> Bool {
+pub spec fn has_unique_ids(record: [Entry]) -> Bool {
   every j in 0..record.size {
-    every i in 0..j { record[i].id != record[j].id }
+    every i in 0..j { record[i].id() != record[j].id() }
   }
 }
 
-pub spec fn entry_for(record: [Appointment], id: Str) -> Appointment? {
+pub spec fn entry_for(record: [Entry], id: Str) -> Entry? {
   at = place_of(record, id) else return none
   record[at]
 }
 
-// The record with this appointment standing as `entry`, or gone if that's none.
-pub spec fn with_entry(record: [Appointment], id: Str, entry: Appointment?) -> [Appointment] {
+// The record with this id standing as `entry`, or gone if that's none.
+pub spec fn with_entry(record: [Entry], id: Str, entry: Entry?) -> [Entry] {
   match (place_of(record, id), entry) {
     (some(at), some(now)) => record.with_item_at(at, now)
     (some(at), none) => record.without(at)
@@ -70,55 +103,66 @@ pub spec fn with_entry(record: [Appointment], id: Str, entry: Appointment?) -> [
   }
 }
 
-// Whether no correction after the first `count` is to this appointment.
+// Whether no correction after the first `count` is to this id.
 pub spec fn is_settled(council: Council, id: Str, count: Int) -> Bool {
   every i, correction in council.corrections { i < count or id_of(correction) != id }
 }
 
-// Whether the correction with this number, from 1, is followed by another to the same appointment.
+// Whether the correction with this number, from 1, is followed by another to the same id.
 pub spec fn is_corrected_again(council: Council, number: Int) -> Bool {
   council.corrections.get(number - 1) is some(correction)
     and not is_settled(council, id_of(correction), number)
 }
 
-fn position(appointments: [Appointment], id: Str) -> Int {
-  appointments.find_where(each => each.id == id) else fail Problem.unknown(:appointment, id)
+fn position(record: [Entry], id: Str) -> Int {
+  record.find_where(each => each.id() == id) else fail Problem.unknown(:appointment, id)
 }
 
-pub fn apply(edit appointments: List<Appointment>, correction: Correction) {
-  claim if succeeds { appointments == applied(old appointments, correction) }
+fn redate(edit entry: Entry, dates: NewDates) {
+  claim if succeeds { entry == redated(old entry, dates) }
 
-  match correction {
-    :add(added) => {
-      if appointments.any(each => each.id == added.id) {
-        fail Problem.listed_twice(:appointment, added.id)
-      }
-
-      appointments.push(added)
-    }
-    :redate(dates) => {
-      edit appointment = appointments[position(appointments, dates.id)]
+  match edit entry {
+    :appointment(appointment) => {
       from = dates.from else appointment.from
       to = if dates.to is some(new_end) { new_end } else { appointment.to }
       if to is some(last) and last < from { fail Problem.ends_before_it_begins(dates.id) }
       appointment = Appointment { ..appointment, from, to }
     }
-    :cancel(canceled) => appointments.remove(position(appointments, canceled.id))
+    :amendment(amendment) => {
+      if dates.to is not none { fail Problem.amendment_given_end(dates.id) }
+      if dates.from is some(from) { amendment.from = from }
+    }
   }
 }
 
-// The appointments after the first `count` corrections.
-pub fn version(council: Council, count: Int) -> List<Appointment> {
-  claim if succeeds { result == record_after(council, count) }
+pub fn apply(edit record: List<Entry>, correction: Correction) {
+  claim if succeeds { record == applied(old record, correction) }
 
-  var appointments = council.appointments
-  for correction in council.corrections[..count] { apply(edit appointments, correction) }
+  match correction {
+    :add(added) => {
+      if record.any(each => each.id() == added.id) {
+        fail Problem.listed_twice(:appointment, added.id)
+      }
 
-  appointments
+      record.push(:appointment(added))
+    }
+    :redate(dates) => redate(edit record[position(record, dates.id)], dates)
+    :cancel(canceled) => record.remove(position(record, canceled.id))
+  }
 }
 
-// The appointments after every correction.
-pub fn corrected(council: Council) -> List<Appointment> {
+// The record after the first `count` corrections.
+pub fn version(council: Council, count: Int) -> List<Entry> {
+  claim if succeeds { result == record_after(council, count) }
+
+  var record = records.as_first_recorded(council)
+  for correction in council.corrections[..count] { apply(edit record, correction) }
+
+  record
+}
+
+// The record after every correction.
+pub fn corrected(council: Council) -> List<Entry> {
   claim if succeeds { result == final_record(council) }
 
   version(council, council.corrections.size)
@@ -132,7 +176,7 @@ pub fn id_of(correction: Correction) -> Str {
   }
 }
 
-// Whether the correction at this index is followed by another to the same appointment.
+// Whether the correction at this index is followed by another to the same id.
 pub fn is_superseded(council: Council, index: Int) -> Bool {
   claim result == not is_settled(council, id_of(council.corrections[index]), index + 1)
 
@@ -140,26 +184,34 @@ pub fn is_superseded(council: Council, index: Int) -> Bool {
   council.corrections[index + 1..].any(later => id_of(later) == id)
 }
 
-// Whether all that the cause says about its appointment is so in this record.
-pub spec fn is_true_of(record: [Appointment], cause: Corrected) -> Bool {
+spec fn is_true_of_appointment(record: [Entry], cause: Corrected) -> Bool {
   named = cause.appointment
   match cause.correction {
-    :add(added) => record.has(named) and added == named
+    :add(added) => record.has(:appointment(named)) and added == named
     :redate(dates) => {
-      record.has(named)
+      record.has(:appointment(named))
         and dates.id == named.id
         and (dates.from is none or dates.from == named.from)
         and (dates.to is none or dates.to == some(named.to))
     }
-    :cancel(canceled) => canceled.id == named.id and every each in record { each.id != named.id }
+    :cancel(canceled) => canceled.id == named.id and every each in record { each.id() != named.id }
   }
 }
 
-// Whether the cause is numbered for a correction to its appointment, and no later one is to that.
-pub spec fn is_last_word(council: Council, cause: Corrected) -> Bool {
-  council.corrections.get(cause.number - 1) is some(correction)
-    and id_of(correction) == cause.appointment.id
-    and is_settled(council, cause.appointment.id, cause.number)
+// Whether all that the cause says about its appointment or its amendment is so in this record.
+pub spec fn is_true_of(record: [Entry], cause: Named) -> Bool {
+  match cause {
+    :appointment(corrected) => is_true_of_appointment(record, corrected)
+    :amendment(amended) if amended.is_canceled => every each in record { each.id() != cause.id() }
+    :amendment(amended) => record.has(:amendment(amended.amendment))
+  }
+}
+
+// Whether the cause is numbered for a correction to its id, and no later one is to that.
+pub spec fn is_last_word(council: Council, cause: Named) -> Bool {
+  council.corrections.get(cause.number() - 1) is some(correction)
+    and id_of(correction) == cause.id()
+    and is_settled(council, cause.id(), cause.number())
 }
 
 // The correction that takes an appointment from `was` to `now`. It gives the dates that differ, and
@@ -180,16 +232,17 @@ fn redating(was: Appointment, now: Appointment, stated: NewDates?) -> Correction
   })
 }
 
-// One appointment's corrections since the first `count`, as one. `number` is the last of them, and
-// they take it from `before` to `after`. Returns none if they leave it as it was.
-pub fn merged(
-  council: Council,
-  count: Int,
-  number: Int,
-  before: Appointment?,
-  after: Appointment?,
-) -> Corrected? {
+// One id's corrections since the first `count`, as one. `number` is the last of them, and they take
+// it from `before` to `after`. Returns none if they leave it as it was.
+pub fn merged(council: Council, count: Int, number: Int, before: Entry?, after: Entry?) -> Named? {
   if before == after { return none }
+  appointment = match after else before else panic("the two differ") {
+    :appointment(appointment) => appointment
+    :amendment(amendment) => {
+      return :amendment(Amended { number, amendment, is_canceled: after is none })
+    }
+  }
+
   last = council.corrections[number - 1]
   id = id_of(last)
   is_only = council.corrections[count..number - 1].all(earlier => id_of(earlier) != id)
@@ -197,23 +250,24 @@ pub fn merged(
   correction: Correction = match (before, after) {
     (_, none) => :cancel(Cancellation { id })
     // An id that was canceled may have been used again, for another member or role.
-    (some(was), some(now)) if was.member == now.member and was.role == now.role => {
-      redating(was, now, stated)
+    (some(:appointment(was)), _)
+        if was.member == appointment.member and was.role == appointment.role => {
+      redating(was, appointment, stated)
     }
-    (_, some(now)) => :add(now)
+    else => :add(appointment)
   }
 
-  Corrected { number, correction, appointment: after else before else panic("the two differ") }
+  :appointment(Corrected { number, correction, appointment })
 }
 
-// Makes the appointment with this id stand as `entry`, or removes it if that's none.
-pub fn set_entry(edit appointments: List<Appointment>, id: Str, entry: Appointment?) {
-  claim appointments == with_entry(old appointments, id, entry)
+// Makes this id stand as `entry`, or removes it if that's none.
+pub fn set_entry(edit record: List<Entry>, id: Str, entry: Entry?) {
+  claim record == with_entry(old record, id, entry)
 
-  at = appointments.find_where(each => each.id == id) else {
-    if entry is some(added) { appointments.push(added) }
+  at = record.find_where(each => each.id() == id) else {
+    if entry is some(added) { record.push(added) }
     return
   }
 
-  if entry is some(now) { appointments[at] = now } else { appointments.remove(at) }
+  if entry is some(now) { record[at] = now } else { record.remove(at) }
 }

@@ -5,7 +5,7 @@ import ./samples { appointed, date, ended, small_council, started }
 fn after(take changes: List<Correction>) -> List<Appointment> {
   var council = small_council([appointed("A", "Ann", "Leader", "2026-04-10", "2026-05-10")])
   council.corrections = changes
-  corrected(council)
+  records.appointments_of(corrected(council))
 }
 
 test "a date that a correction leaves out stays as it was" {
@@ -41,7 +41,11 @@ fn as_one(take changes: List<Correction>, count: Int = 0) -> List<Correction> {
   var council = small_council([appointed("A", "Ann", "Leader", "2026-04-10", "2026-05-10")])
   council.corrections = changes
   plan = Plan.of(council)
-  plan.routes[count].steps.filter_map(step => plan.cause(council, count, step.number)?.correction)
+  plan.routes[count].steps.filter_map(step => {
+    :appointment(cause) =
+      try plan.cause(council, count, step.number) else panic("there are no amendments")
+    cause.correction
+  })
 }
 
 const cancel_a: Correction = :cancel(Cancellation { id: "A" })

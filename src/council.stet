@@ -122,11 +122,12 @@ pub type Correction = add(Appointment) | redate(NewDates) | cancel(Cancellation)
 
 pub Correction is Json { tag = :member("change") }
 
-// A date that's none stays as it was, and a `to` of `some(none)` takes the end away.
+// A date that's none stays as it was, and a `to` of `some(none)` takes the end away. An
+// amendment has no `to`.
 pub data NewDates { id: Text, from: Date? = none, to: Date?? = none }
   where from is not none or to is not none, "the correction gives no date"
 
-// The appointment never took effect.
+// The appointment or the amendment never took effect.
 pub data Cancellation { id: Text }
 
 // A member's formal notice that they give up their allowance, whichever post it's for.

@@ -4,19 +4,23 @@ part proofs/counting
 import time { epoch_day }
 import ./checks { are_apart, has_no_clashes }
 import ./corrections {
-  Corrected, entry_for, final_record, has_unique_ids, is_corrected_again, is_last_word, is_settled,
+  Named, entry_for, final_record, has_unique_ids, is_corrected_again, is_last_word, is_settled,
   is_true_of, record_after, with_entry,
 }
 import ./council { Appointment, Council }
 import ./holdings { is_in_force }
+import ./records { Entry, appointments_in, first_record }
 
-// Whether another appointment in the record has this one's post on any of its days.
-spec fn has_rival(record: [Appointment], own: Appointment) -> Bool {
-  own.role is :post(_) and any other in record { other.id != own.id and not are_apart(other, own) }
+// Whether another appointment in the record has this one's post on any of its days. An amendment
+// has no post.
+spec fn has_rival(record: [Entry], entry: Entry) -> Bool {
+  entry is :appointment(own) and own.role is :post(_) and any each in record {
+    each is :appointment(other) and other.id != own.id and not are_apart(other, own)
+  }
 }
 
 // Whether some post has two holders on some day.
-pub spec fn has_shared_post(record: [Appointment]) -> Bool {
+pub spec fn has_shared_post(record: [Entry]) -> Bool {
   any each in record { has_rival(record, each) }
 }
 
@@ -26,15 +30,15 @@ spec fn id_at(council: Council, number: Int) -> Str {
   corrections.id_of(correction)
 }
 
-// The numbers of each appointment's last correction, if that's after the first `since`.
+// The numbers of each entry's last correction, if that's after the first `since`.
 spec fn left_after(council: Council, since: Int) -> [Int] {
   range_list(since + 1, council.corrections.size + 1)
     .filter(number => not is_corrected_again(council, number))
 }
 
-// The record after `since` corrections, except that each appointment stands as it finally does if
+// The record after `since` corrections, except that each entry stands as it finally does if
 // its last correction is among the first `count` and isn't pending.
-spec fn put_right_to(council: Council, since: Int, pending: [Int], count: Int) -> [Appointment] {
+spec fn put_right_to(council: Council, since: Int, pending: [Int], count: Int) -> [Entry] {
   decreases max(count - since, 0)
 
   if count <= since { return record_after(council, since) }
@@ -44,9 +48,8 @@ spec fn put_right_to(council: Council, since: Int, pending: [Int], count: Int) -
   with_entry(before, id, entry_for(final_record(council), id))
 }
 
-// The record after `since` corrections, with every appointment put right but those that are
-// pending.
-pub spec fn put_right(council: Council, since: Int, pending: [Int]) -> [Appointment] {
+// The record after `since` corrections, with every entry put right but those that are pending.
+pub spec fn put_right(council: Council, since: Int, pending: [Int]) -> [Entry] {
   put_right_to(council, since, pending, council.corrections.size)
 }
 
@@ -74,7 +77,7 @@ pub spec fn pending_after(council: Council, since: Int, steps: Int) -> [Int] {
 pub spec fn step_count(council: Council, since: Int) -> Int { left_after(council, since).size }
 
 // The record after this many of those steps.
-pub spec fn caught_up(council: Council, since: Int, steps: Int) -> [Appointment] {
+pub spec fn caught_up(council: Council, since: Int, steps: Int) -> [Entry] {
   put_right(council, since, pending_after(council, since, steps))
 }
 
@@ -94,7 +97,8 @@ pub spec fn step_of(council: Council, since: Int, number: Int) -> Int {
 // Where the corrections can be counted without giving a post a second holder, they are. `order` is
 // any such way to count them.
 pub proof fn gives_no_second_holder(council: Council, since: Int, order: [Int], step: Int) {
-  require has_unique_ids(council.appointments), has_no_clashes(final_record(council))
+  require has_unique_ids(first_record(council)),
+    has_no_clashes(appointments_in(final_record(council)))
   require 0 <= since <= council.corrections.size, 0 <= step < step_count(council, since)
   require every number in left_after(council, since) { order.has(number) }
   require every at, number in order { not must_wait(council, since, order[at..], number) }
@@ -117,21 +121,20 @@ pub proof fn gives_no_second_holder(council: Council, since: Int, order: [Int], 
   waiting_ends(council, since, order[at..], pending, order[at])
 }
 
-// How the appointment that a correction is to finally stands, and whether it's the last to that
-// one.
-data Outcome { id: Text, entry: Appointment?, is_last: Bool }
+// How the entry that a correction is to finally stands, and whether it's the last to that one.
+data Outcome { id: Text, entry: Entry?, is_last: Bool }
 
-// A record that's partly put right. It's the one after `since` corrections, with each appointment
+// A record that's partly put right. It's the one after `since` corrections, with each entry
 // standing as it finally does unless its last correction is numbered in `pending`.
 pub data Stage { since: Int, pending: List<Int> }
 
 // Counts the correction with this number, which is at this place among those that are pending.
 pub data Step { number: Int, place: Int }
 
-// The way from one version of the record to the final one, an appointment at a time.
+// The way from one version of the record to the final one, an entry at a time.
 pub data Route {
-  record: List<Appointment>,  // that version
-  has_two_holders: Bool,      // of any post, on any day
+  record: List<Entry>,    // that version
+  has_two_holders: Bool,  // of any post, on any day
   first: Stage,
   steps: List<Step>,
 }
@@ -150,15 +153,14 @@ fn are_rivals(other: Appointment, own: Appointment) -> Bool {
   other.covers(day) and own.covers(day)
 }
 
-fn shares_post(record: [Appointment], own: Appointment) -> Bool {
-  claim result == has_rival(record, own)
+fn shares_post(record: [Entry], entry: Entry) -> Bool {
+  claim result == has_rival(record, entry)
 
-  record.any(other => are_rivals(other, own))
+  :appointment(own) = entry else return false
+  record.any(each => each is :appointment(other) and are_rivals(other, own))
 }
 
-fn Outcome.waits(self, record: [Appointment]) -> Bool {
-  @entry is some(own) and shares_post(record, own)
-}
+fn Outcome.waits(self, record: [Entry]) -> Bool { @entry is some(own) and shares_post(record, own) }
 
 // The version after `count` corrections is a stage of earlier ones too, back to the last correction
 // that's corrected again. Naming it by the earliest lets routes share their stages.
@@ -178,7 +180,7 @@ fn first_stage(council: Council, outcomes: [Outcome], count: Int) -> Stage {
 
 // The route from the version after `count` corrections.
 fn route_from(council: Council, outcomes: [Outcome], count: Int) -> Route {
-  proved require has_unique_ids(council.appointments) and are_outcomes(council, outcomes)
+  proved require has_unique_ids(first_record(council)) and are_outcomes(council, outcomes)
   proved require 0 <= count <= council.corrections.size
   claim if succeeds { is_route(council, count, result) }
 
@@ -191,7 +193,7 @@ fn route_from(council: Council, outcomes: [Outcome], count: Int) -> Route {
     invariant pending == pending_after(council, count, steps.size)
       and are_steps(council, count, steps)
 
-    // Appointments may have been added in another order, which makes no difference to who waits.
+    // Entries may have been added in another order, which makes no difference to who waits.
     invariant is_like(so_far, put_right(council, count, pending))
 
     proof one_fewer_is_pending(council, count, steps.size)
@@ -223,7 +225,7 @@ fn outcomes_of(council: Council) -> List<Outcome> {
     id = corrections.id_of(correction)
     outcomes.push(Outcome {
       id,
-      entry: latest.first_where(each => each.id == id),
+      entry: latest.first_where(each => each.id() == id),
       is_last: not corrections.is_superseded(council, index),
     })
   }
@@ -232,7 +234,7 @@ fn outcomes_of(council: Council) -> List<Outcome> {
 }
 
 pub fn Plan.of(council: Council) -> Plan {
-  proved require has_unique_ids(council.appointments)
+  proved require has_unique_ids(first_record(council))
   claim if succeeds { is_plan(council, result) }
 
   outcomes = outcomes_of(council)
@@ -242,8 +244,8 @@ pub fn Plan.of(council: Council) -> Plan {
   Plan { outcomes, routes }
 }
 
-// The appointments as they stand at this stage.
-pub fn Plan.record_at(self, stage: Stage) -> List<Appointment> {
+// The record as it stands at this stage.
+pub fn Plan.record_at(self, stage: Stage) -> List<Entry> {
   claim every council: Council {
     if is_plan(council, self) { result == put_right(council, stage.since, stage.pending) }
   }
@@ -265,17 +267,17 @@ pub fn Plan.record_at(self, stage: Stage) -> List<Appointment> {
   record
 }
 
-// What the corrections since the version `since` did to the appointment whose last one has this
-// number. Returns none if they left it as it was.
-pub fn Plan.cause(self, council: Council, since: Int, number: Int) -> Corrected? {
+// What the corrections since the version `since` did to the entry whose last one has this number.
+// Returns none if they left it as it was.
+pub fn Plan.cause(self, council: Council, since: Int, number: Int) -> Named? {
   proved require is_plan(council, self) and not is_corrected_again(council, number)
   claim if result is some(cause) {
-    cause.number == number
+    cause.number() == number
       and is_last_word(council, cause)
       and is_true_of(final_record(council), cause)
   }
 
   outcome = @outcomes[number - 1]
-  before = @routes[since].record.first_where(each => each.id == outcome.id)
+  before = @routes[since].record.first_where(each => each.id() == outcome.id)
   corrections.merged(council, since, number, before, outcome.entry)
 }

@@ -4,7 +4,7 @@ part proofs/dues
 import time { YearMonth }
 import ./causes { Version }
 import ./corrections { record_after }
-import ./council { Appointment, Council }
+import ./council { Council }
 import ./counting {
   Plan, Stage, caught_up, has_shared_post, is_plan, pending_after, put_right, step_count,
 }

@@ -5,9 +5,10 @@ import time { Date, epoch_day }
 import ./amendments { scheme_by, scheme_on }
 import ./checks { has_no_clashes }
 import ./corrections { has_unique_ids }
-import ./council { Amendment, Appointment, Council, Period, Post }
+import ./council { Amendment, Appointment, Council, Period, Post, Scheme }
 import ./money { Amount }
 import ./places { Holding, Place, Roster, places_of }
+import ./records { Entry, amendments_in, appointments_in }
 
 // Whether the appointment includes the day with this number.
 pub spec fn is_in_force(appointment: Appointment, day: Int) -> Bool {
@@ -110,10 +111,24 @@ spec fn holdings_of(council: Council, record: [Appointment], post: Post, day: In
   holders_of(record, filled_from, day).map(holder => holding_of(council, record, post, holder, day))
 }
 
+spec fn places_by(
+  council: Council,
+  appointments: [Appointment],
+  scheme: Scheme,
+  day: Int,
+) -> [Place] {
+  holdings = scheme.posts.flat_map(post => holdings_of(council, appointments, post, day))
+  places_of(holdings, scheme.cap)
+}
+
+// The scheme that the rules give a day, by this record.
+pub spec fn scheme_for(council: Council, record: [Entry], day: Int) -> Scheme {
+  scheme_by(council.scheme, amendments_in(council, record), day)
+}
+
 // What the rules make of a day, by this record. Its posts compete in that day's order.
-pub spec fn places_on(council: Council, record: [Appointment], day: Int) -> [Place] {
-  scheme = scheme_by(council.scheme, council.amendments, day)
-  places_of(scheme.posts.flat_map(post => holdings_of(council, record, post, day)), scheme.cap)
+pub spec fn places_on(council: Council, record: [Entry], day: Int) -> [Place] {
+  places_by(council, appointments_in(record), scheme_for(council, record, day), day)
 }
 
 // A run of days in which nobody holds a post, as day numbers.
@@ -256,14 +271,13 @@ fn holdings_on(
   holdings
 }
 
-// Who holds what on this day, and who is paid, if these are the council's appointments.
-fn roster_on(council: Council, appointments: [Appointment], day: Date) -> Roster {
-  claim result.cap == scheme_by(council.scheme, council.amendments, epoch_day(day)).cap
+// Who holds what on this day, and who is paid, if these are its appointments and its scheme.
+fn roster_on(council: Council, appointments: [Appointment], scheme: Scheme, day: Date) -> Roster {
+  claim result.cap == scheme.cap
   claim if is_in_period(council.period, day) {
-    result.places == places_on(council, appointments, epoch_day(day))
+    result.places == places_by(council, appointments, scheme, epoch_day(day))
   }
 
-  scheme = scheme_on(council.scheme, council.amendments, day)
   places.fill_places(holdings_on(council, appointments, scheme.posts, day), scheme.cap)
 }
 
@@ -273,44 +287,41 @@ pub data Day { date: Date, roster: Frozen<Roster> }
 pub fn Day.allowance(self, member: Str) -> Amount { @roster.paid_post(member)?.allowance else 0 }
 
 // Whether these are the rosters that the rules give for these dates, by this record.
-pub spec fn are_days_by(
-  council: Council,
-  record: [Appointment],
-  dates: [Date],
-  days: [Day],
-) -> Bool {
+pub spec fn are_days_by(council: Council, record: [Entry], dates: [Date], days: [Day]) -> Bool {
   days.size == dates.size and every i, day in days {
     day.date == dates[i] and day.roster.places == places_on(council, record, epoch_day(dates[i]))
   }
 }
 
 // The roster for each of these dates.
-pub fn days_by(council: Council, appointments: [Appointment], dates: [Date]) -> List<Day> {
+pub fn days_by(council: Council, record: [Entry], dates: [Date]) -> List<Day> {
   claim result.size == dates.size
   claim every i, day in result {
-    day.date == dates[i]
-      and day.roster.cap == scheme_by(council.scheme, council.amendments, epoch_day(day.date)).cap
+    day.date == dates[i] and day.roster.cap == scheme_for(council, record, epoch_day(day.date)).cap
   }
 
   claim if every date in dates { is_in_period(council.period, date) } {
-    are_days_by(council, appointments, dates, result)
+    are_days_by(council, record, dates, result)
   }
 
+  appointments = records.appointments_of(record)
+  amendments = records.amendments_of(council, record)
   var days = List<Day>()
   for at, date in dates {
     // The day before's roster is right, which is what lets it be reused.
     invariant if every each in dates { is_in_period(council.period, each) } {
-      are_days_by(council, appointments, dates[..at], days)
+      are_days_by(council, record, dates[..at], days)
     }
 
     // A vacancy is long or short as a whole, so only a start, an end or an amendment can change
     // the roster.
     roster = if days.last() is some(previous)
-        and is_unchanged(appointments, council.amendments, previous.date, date) {
-      proof quiet_day_keeps_places(council, appointments, epoch_day(previous.date))
+        and is_unchanged(appointments, amendments, previous.date, date) {
+      proof quiet_day_keeps_places(council, record, epoch_day(previous.date))
       previous.roster
     } else {
-      Frozen.of(roster_on(council, appointments, date))
+      scheme = scheme_on(council.scheme, amendments, date)
+      Frozen.of(roster_on(council, appointments, scheme, date))
     }
 
     days.push(Day { date, roster })

@@ -3,7 +3,7 @@ import ./samples { appointed, date, full_council, joined, small_council }
 
 // Who is paid for what on this day, as in "Ann: Leader, Bo: Deputy".
 fn paid_on(council: Council, day: Str) -> Text {
-  roster = roster_on(council, council.appointments, date(day))
+  roster = roster_on(council, council.appointments, council.scheme, date(day))
   paid = roster.places.filter(place => place.status == :paid)
   paid.map(place => "{place.holding.member}: {place.holding.post}").join(", ")
 }

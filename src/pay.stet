@@ -1,8 +1,9 @@
 // Turns a month's rosters into money, less what the member waived.
 import time { Date, YearMonth, epoch_day }
-import ./council { Appointment, Council, Waiver }
+import ./council { Council, Waiver }
 import ./holdings { Day, are_days_by, places_on }
 import ./money { Amount, Money }
+import ./records { Entry }
 
 // What a member's posts earned in a month, and how much of that they gave up.
 pub data Pay { earned: Amount, waived: Amount } where waived <= earned
@@ -28,7 +29,7 @@ pub spec fn has_waived_all(waivers: [Waiver], member: Str, date: Date) -> Bool {
 }
 
 // The yearly allowance that the rules give this member on the day, by this record.
-spec fn allowance_by(council: Council, record: [Appointment], member: Str, date: Date) -> Amount {
+spec fn allowance_by(council: Council, record: [Entry], member: Str, date: Date) -> Amount {
   places = places_on(council, record, epoch_day(date))
   paid = places.first_where(place => place.status == :paid and place.holding.member == member)
     else return 0
@@ -43,12 +44,7 @@ spec fn worth(total: Int, month: YearMonth) -> Int {
   (2 * total + parts_in(month)) / (2 * parts_in(month))
 }
 
-pub spec fn earned_by(
-  council: Council,
-  record: [Appointment],
-  member: Str,
-  month: YearMonth,
-) -> Int {
+pub spec fn earned_by(council: Council, record: [Entry], member: Str, month: YearMonth) -> Int {
   worth(
     council.period.days_of(month).sum(date => allowance_by(council, record, member, date).units),
     month,
@@ -56,12 +52,7 @@ pub spec fn earned_by(
 }
 
 // The yearly pence that this member earns and hasn't given up, added up over the month's days.
-pub spec fn unwaived_by(
-  council: Council,
-  record: [Appointment],
-  member: Str,
-  month: YearMonth,
-) -> Int {
+pub spec fn unwaived_by(council: Council, record: [Entry], member: Str, month: YearMonth) -> Int {
   council.period.days_of(month).sum(date => {
     allowance = allowance_by(council, record, member, date)
     max(0, allowance.units - given_up(council.waivers, member, date, allowance))
@@ -69,17 +60,12 @@ pub spec fn unwaived_by(
 }
 
 // What the rules make due to this member for the month, in pence, by this record.
-pub spec fn due_by(council: Council, record: [Appointment], member: Str, month: YearMonth) -> Int {
+pub spec fn due_by(council: Council, record: [Entry], member: Str, month: YearMonth) -> Int {
   worth(unwaived_by(council, record, member, month), month)
 }
 
 // Rounding adds at most half a penny to the exact worth of what wasn't waived.
-pub proof fn due_is_unwaived(
-  council: Council,
-  record: [Appointment],
-  member: Str,
-  month: YearMonth,
-) {
+pub proof fn due_is_unwaived(council: Council, record: [Entry], member: Str, month: YearMonth) {
   spec exact = unwaived_by(council, record, member, month)
   spec due = due_by(council, record, member, month)
   claim (2 * due - 1) * parts_in(month) <= 2 * exact < (2 * due + 1) * parts_in(month)
@@ -108,7 +94,7 @@ pub spec fn is_pay_for(
 // Given the right days, `month_pay` gives what the rules do.
 pub proof fn pay_follows_record(
   council: Council,
-  record: [Appointment],
+  record: [Entry],
   member: Str,
   month: YearMonth,
   days: [Day],

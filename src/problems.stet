@@ -9,6 +9,7 @@ pub type Problem =
   | ends_before_it_begins(appointment: Text)
   | own_deputy(post: Text)
   | serves_both(id: Text)  // an appointment and an amendment
+  | amendment_given_end(amendment: Text)
   | left_out_of_order(amendment: Text, post: Text)
   | raised_too_far(amendment: Text, post: Text)
   | two_holders(first: Text, second: Text, day: Date)
@@ -26,6 +27,7 @@ pub Problem is Shown {
       :ends_before_it_begins(id) => "a correction makes \"{id}\" end before it begins"
       :own_deputy(post) => "\"{post}\" is its own deputy"
       :serves_both(id) => "the id \"{id}\" is used for both an appointment and an amendment"
+      :amendment_given_end(id) => "a correction gives the amendment \"{id}\" a \"to\""
       :left_out_of_order(id, post) => "the order in \"{id}\" leaves out \"{post}\""
       :raised_too_far(id, post) => "\"{id}\" takes the allowance of \"{post}\" over 100 billion"
       :two_holders(first, second, day) => {

@@ -4,7 +4,7 @@ import ./council { NewDates }
 import ./money { Money }
 import ./places { Status }
 import ./schedule { Spell }
-import ./statement { Account, Cause, Corrected }
+import ./statement { Account, Amended, Cause, Corrected }
 
 fn figure(amount: Money) -> Text { amount.text().with_commas() }
 
@@ -34,9 +34,16 @@ fn describe_correction(corrected: Corrected) -> Text {
   "{appointment.id}: {appointment.member} {role} {change}"
 }
 
+fn describe_amendment(amended: Amended) -> Text {
+  amendment = amended.amendment
+  if amended.is_canceled { return "{amendment.id}: the amendment was canceled" }
+  "{amendment.id}: the scheme was amended from {amendment.from}"
+}
+
 fn describe_cause(cause: Cause) -> Text {
   match cause {
     :correction(corrected) => describe_correction(corrected)
+    :amendment(amended) => describe_amendment(amended)
     :payment(mispaid) if mispaid.appointments.is_empty() => "paid when no post was payable"
     :payment(mispaid) => "{mispaid.appointments.join(", ")}: not paid as recorded"
   }

@@ -4,9 +4,10 @@ part proofs/schedule
 import time { Date, epoch_day }
 import ./checks { are_distinct, has_no_clashes }
 import ./corrections { final_record }
-import ./council { Appointment, Council }
-import ./holdings { Day, is_long_vacant, places_on }
+import ./council { Council }
+import ./holdings { Day, is_long_vacant, places_on, scheme_for }
 import ./places { Place }
+import ./records { Entry, appointments_in }
 
 // A run of days on which a member held or covered a post, and its allowance and status stayed the
 // same.
@@ -46,9 +47,9 @@ spec fn keeps_limits(spells: [Spell], day: Int, cap: Int) -> Bool {
     and every member: Text { paid_spells(spells, day, member) <= 1 }
 }
 
-spec fn acts_only_if_long_vacant(council: Council, record: [Appointment], spell: Spell) -> Bool {
+spec fn acts_only_if_long_vacant(council: Council, record: [Entry], spell: Spell) -> Bool {
   not spell.place.holding.is_acting or every day in epoch_day(spell.from)..=epoch_day(spell.to) {
-    is_long_vacant(council, record, spell.place.holding.post, day)
+    is_long_vacant(council, appointments_in(record), spell.place.holding.post, day)
   }
 }
 
@@ -108,12 +109,14 @@ pub fn spells(council: Council) -> List<Spell> {
   }
 
   claim if succeeds {
-    is_between(result, first, last) and has_no_clashes(final_record(council))
+    is_between(result, first, last) and has_no_clashes(appointments_in(final_record(council)))
   }
 
-  // Paid posts never outnumber the cap, and no member draws two allowances.
+  // Paid posts never outnumber the day's cap, and no member draws two allowances.
   claim if succeeds {
-    every day in first..=last { keeps_limits(result, day, council.scheme.cap) }
+    every day in first..=last {
+      keeps_limits(result, day, scheme_for(council, final_record(council), day).cap)
+    }
   }
 
   // A deputy only acts in a post while it's vacant, and only if the vacancy is long.
@@ -124,34 +127,36 @@ pub fn spells(council: Council) -> List<Spell> {
   }
 
   checks.check_entries(council)
-  appointments = corrections.corrected(council)
+  record = corrections.corrected(council)
   var found = List<Spell>(), running = List<Int>()  // the positions of yesterday's spells
   dates = council.period.from.through(council.period.to)
-  for at, day in holdings.days_by(council, appointments, dates) {
+  for at, day in holdings.days_by(council, record, dates) {
     invariant is_between(found, first, first + at - 1)
     invariant every i in running {
       0 <= i < found.size and epoch_day(found[i].to) == first + at - 1
     }
 
     invariant every past in first..first + at {
-      shows(found, past, places_on(council, appointments, past))
+      shows(found, past, places_on(council, record, past))
     }
 
-    invariant every past in first..first + at { keeps_limits(found, past, council.scheme.cap) }
+    invariant every past in first..first + at {
+      keeps_limits(found, past, scheme_for(council, record, past).cap)
+    }
 
     spec before = found
     running = add_day(edit found, running, day)
     prove every past in first..first + at {
-      shows(found, past, places_on(council, appointments, past))
-        and keeps_limits(found, past, council.scheme.cap)
+      shows(found, past, places_on(council, record, past))
+        and keeps_limits(found, past, scheme_for(council, record, past).cap)
     } by {
       past_stays(
         before,
         found,
         first + at,
         past,
-        places_on(council, appointments, past),
-        council.scheme.cap,
+        places_on(council, record, past),
+        scheme_for(council, record, past).cap,
       )
     }
 
@@ -160,15 +165,15 @@ pub fn spells(council: Council) -> List<Spell> {
 
   prove every spell in found {
     council.members.has(spell.place.holding.member)
-      and acts_only_if_long_vacant(council, appointments, spell)
+      and acts_only_if_long_vacant(council, record, spell)
   } by {
-    spell_is_from_record(council, appointments, found, spell)
+    spell_is_from_record(council, record, found, spell)
   }
 
   prove every day in first..=last {
-    keeps_limits(grouped(council.members, found), day, council.scheme.cap)
+    keeps_limits(grouped(council.members, found), day, scheme_for(council, record, day).cap)
   } by {
-    grouping_keeps_limits(council.members, found, day, council.scheme.cap)
+    grouping_keeps_limits(council.members, found, day, scheme_for(council, record, day).cap)
   }
 
   proof grouping_keeps_spells(council.members, found)

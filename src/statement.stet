@@ -5,9 +5,9 @@ import time { Date, YearMonth, epoch_day }
 import ./causes { Explanation, Share, is_part_of, lasting_gap }
 import ./checks { has_no_clashes }
 import ./corrections {
-  entry_for, final_record, has_unique_ids, is_last_word, is_true_of, record_after,
+  Named, entry_for, final_record, has_unique_ids, is_last_word, is_true_of, record_after,
 }
-import ./council { Appointment, Council }
+import ./council { Council }
 import ./counting { Plan, caught_up, has_shared_post, is_plan, step_count, step_of }
 import ./dues { Dues, are_kept, is_as_likely, miss_after }
 import ./holdings { Day, are_days_by, days_by, places_on }
@@ -15,10 +15,15 @@ import ./money { Amount, Money }
 import ./pay { Pay, due_by, earned_by, has_waived_all, is_pay_for, parts_in, unwaived_by }
 import ./payments { Payroll, adds_up, paid_to }
 import ./places { Place }
+import ./records { Entry, appointments_in, first_record }
 
-pub type Cause = correction(Corrected) | payment(Mispaid)
+pub type Cause =
+  | correction(Corrected)  // An appointment was recorded late, redated or canceled.
+  | amendment(Amended)     // An amendment to the scheme was.
+  | payment(Mispaid)
 
 pub type Corrected = corrections.Corrected
+pub type Amended = corrections.Amended
 
 // The payments were wrong in a way that no correction explains.
 pub data Mispaid {
@@ -132,9 +137,14 @@ fn differences_for(
     }
 
     proof counting.each_counts_once(council, since, share.step)
-    cause = plan.cause(council, since, plan.routes[since].steps[share.step].number)
-      else panic("a step that moves someone's pay changes its appointment")
-    differences.push(Difference { amount: share.amount, cause: :correction(cause) })
+    named = plan.cause(council, since, plan.routes[since].steps[share.step].number)
+      else panic("a step that moves someone's pay changes its entry")
+    cause: Cause = match take named {
+      :appointment(corrected) => :correction(corrected)
+      :amendment(amended) => :amendment(amended)
+    }
+
+    differences.push(Difference { amount: share.amount, cause })
   }
 
   if explanation.unexplained != 0 {
@@ -202,7 +212,7 @@ pub fn reconcile(council: Council) -> List<Account> {
 
   // The record has no clashes, and every payment belongs to some account.
   claim if succeeds {
-    has_no_clashes(final_record(council)) and every payment in council.payments {
+    has_no_clashes(appointments_in(final_record(council))) and every payment in council.payments {
       council.members.has(payment.member) and council.period.months().has(payment.month)
     }
   }
@@ -242,7 +252,7 @@ pub fn reconcile(council: Council) -> List<Account> {
     }
   }
 
-  // Whatever a cause says about an appointment is true of the record after every correction.
+  // Whatever a cause says is true of the record after every correction.
   claim if succeeds {
     every account in result {
       every entry in account.months {
@@ -252,8 +262,8 @@ pub fn reconcile(council: Council) -> List<Account> {
     }
   }
 
-  // A difference is only blamed on an appointment whose correction moved that member's pay that
-  // way.
+  // A difference is only blamed on an appointment or an amendment whose correction moved that
+  // member's pay that way.
   claim if succeeds {
     every account in result {
       every entry in account.months { blames_fairly(council, account.member, entry) }

@@ -17,7 +17,7 @@ fn paid_council(take changes: List<Correction>) -> Council {
   sample
 }
 
-// Each difference, with the id of the appointment that caused it.
+// Each difference, with the id of the appointment or the amendment that caused it.
 fn differences(sample: Council) -> List<Text> {
   var lines = List<Text>()
   for account in reconcile(sample) {
@@ -25,6 +25,7 @@ fn differences(sample: Council) -> List<Text> {
       for difference in entry.differences {
         cause = match difference.cause {
           :correction(corrected) => corrected.appointment.id
+          :amendment(amended) => "amended({amended.amendment.id})"
           :payment(mispaid) => "mispaid({mispaid.appointments.join(" ")})"
         }
 
@@ -144,6 +145,15 @@ test "an amendment that was recorded in time is never named" {
   var sample = paid_council([])
   sample.amendments = [set_to("S", "2026-05-01", "Planning", 7_200)]
   expect differences(sample) == ["Cy 2026-05 100.00 mispaid(C)"]
+}
+
+test "an amendment that's redated or canceled is named, apart from any appointment" {
+  change: Correction = each(started("S", "2026-06-01"), :cancel(Cancellation { id: "S" }))
+  var sample = paid_council([change, ended("B", "2026-04-30")])
+  sample.amendments = [set_to("S", "2026-05-01", "Planning", 7_200)]
+  sample.payments.push(payment("Cy", "2026-05", 100))
+  expect differences(sample)
+    == ["Bo 2026-05 -1000.00 B", "Cy 2026-05 -100.00 amended(S)", "Di 2026-05 300.00 B"]
 }
 
 test "a month with two rates is rounded once" {

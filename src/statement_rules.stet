@@ -1,6 +1,15 @@
 // What a statement has to say, in the terms that `reconcile` claims. None of this is ever run.
 part of statement
 
+// The corrections that a line names, to an appointment or to an amendment.
+spec fn named_in(difference: Difference) -> Named? {
+  match difference.cause {
+    :correction(corrected) => :appointment(corrected)
+    :amendment(amended) => :amendment(amended)
+    :payment(_) => none
+  }
+}
+
 // The differences come to exactly the gap between what was paid and what's due, and none of them
 // goes the other way.
 spec fn settles(entry: MonthAccount) -> Bool {
@@ -40,17 +49,17 @@ spec fn returns_nothing_waived(council: Council, member: Str, entry: MonthAccoun
 spec fn owes_only_for_unwaived(council: Council, member: Str, entry: MonthAccount) -> Bool {
   since = followed(council, member, entry.month)
   every difference in entry.differences {
-    if difference.amount > 0 and difference.cause is :correction(cause) {
-      step = step_of(council, since, cause.number)
+    if difference.amount > 0 and named_in(difference) is some(cause) {
+      step = step_of(council, since, cause.number())
       unwaived_by(council, caught_up(council, since, step), member, entry.month)
         < unwaived_by(council, caught_up(council, since, step + 1), member, entry.month)
     }
   }
 }
 
-spec fn has_true_causes(record: [Appointment], entry: MonthAccount) -> Bool {
+spec fn has_true_causes(record: [Entry], entry: MonthAccount) -> Bool {
   every difference in entry.differences {
-    if difference.cause is :correction(cause) { is_true_of(record, cause) }
+    if named_in(difference) is some(cause) { is_true_of(record, cause) }
   }
 }
 
@@ -157,7 +166,7 @@ spec fn due_caught_up(
   due_by(council, caught_up(council, since, steps), member, month)
 }
 
-// Going from the version after `since` corrections to the final one, an appointment at a time, the
+// Going from the version after `since` corrections to the final one, an entry at a time, the
 // one that's named moved the member's pay that way, and at least that far.
 spec fn moved_pay(
   council: Council,
@@ -166,12 +175,12 @@ spec fn moved_pay(
   since: Int,
   difference: Difference,
 ) -> Bool {
-  :correction(cause) = difference.cause else return true
-  step = step_of(council, since, cause.number)
+  cause = named_in(difference) else return true
+  step = step_of(council, since, cause.number())
   before = due_caught_up(council, member, month, since, step)
   after = due_caught_up(council, member, month, since, step + 1)
   step >= 0
-    and since < cause.number
+    and since < cause.number()
     and is_last_word(council, cause)
     and difference.amount != 0
     and is_part_of(difference.amount.units, after - before)
@@ -181,9 +190,9 @@ spec fn moved_pay(
 spec fn is_in_order(council: Council, since: Int, differences: [Difference]) -> Bool {
   every j, later in differences {
     every i in 0..j {
-      differences[i].cause is :correction(first)
-        and if later.cause is :correction(second) {
-          step_of(council, since, first.number) < step_of(council, since, second.number)
+      named_in(differences[i]) is some(first)
+        and if named_in(later) is some(second) {
+          step_of(council, since, first.number()) < step_of(council, since, second.number())
         } else {
           true
         }
@@ -198,21 +207,20 @@ spec fn blames_fairly(council: Council, member: Str, entry: MonthAccount) -> Boo
   }
 }
 
-// No appointment is named that finally stands as it did in the version that the payment followed,
+// No entry is named that finally stands as it did in the version that the payment followed,
 // whatever was done to it in between.
 spec fn blames_nothing_withdrawn(council: Council, member: Str, entry: MonthAccount) -> Bool {
   as_followed = record_after(council, followed(council, member, entry.month))
   every difference in entry.differences {
-    if difference.cause is :correction(cause) {
-      entry_for(as_followed, cause.appointment.id)
-        != entry_for(final_record(council), cause.appointment.id)
+    if named_in(difference) is some(cause) {
+      entry_for(as_followed, cause.id()) != entry_for(final_record(council), cause.id())
     }
   }
 }
 
 spec fn blames_only_after(entry: MonthAccount, count: Int) -> Bool {
   every difference in entry.differences {
-    difference.cause is :correction(cause) and cause.number > count
+    named_in(difference) is some(cause) and cause.number() > count
   }
 }
 
@@ -237,9 +245,9 @@ spec fn trusts_payroll(council: Council, member: Str, entry: MonthAccount) -> Bo
 // If the member has had what the first record made due, and then any part of the difference from
 // what's finally due, every line names a correction.
 spec fn explains_part_settled(council: Council, member: Str, entry: MonthAccount) -> Bool {
-  first = due_by(council, council.appointments, member, entry.month)
+  first = due_by(council, first_record(council), member, entry.month)
   if is_part_of(entry.paid.units - first, entry.pay.due().units - first) {
-    every difference in entry.differences { difference.cause is :correction(_) }
+    every difference in entry.differences { named_in(difference) is not none }
   } else {
     true
   }

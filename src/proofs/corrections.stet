@@ -7,14 +7,17 @@ pub proof fn members_stay_listed(council: Council, count: Int) {
     if correction is :add(added) { council.members.has(added.member) }
   }
 
-  claim every each in record_after(council, count) { council.members.has(each.member) }
+  claim every entry in record_after(council, count) {
+    if entry is :appointment(each) { council.members.has(each.member) }
+  }
+
   decreases max(count, 0)
 
   if count > 0 { members_stay_listed(council, count - 1) }
 }
 
-pub proof fn with_entry_changes_one(record: [Appointment], id: Text, entry: Appointment?) {
-  require has_unique_ids(record), if entry is some(now) { now.id == id }
+pub proof fn with_entry_changes_one(record: [Entry], id: Text, entry: Entry?) {
+  require has_unique_ids(record), if entry is some(now) { now.id() == id }
 
   spec after = with_entry(record, id, entry)
   claim has_unique_ids(after)
@@ -23,10 +26,10 @@ pub proof fn with_entry_changes_one(record: [Appointment], id: Text, entry: Appo
   }
 }
 
-// What a correction makes of its appointment.
-spec fn corrected_entry(record: [Appointment], correction: Correction) -> Appointment? {
+// What a correction makes of its id.
+spec fn corrected_entry(record: [Entry], correction: Correction) -> Entry? {
   match correction {
-    :add(added) => entry_for(record, added.id) else added
+    :add(added) => entry_for(record, added.id) else Entry.appointment(added)
     :redate(dates) => if entry_for(record, dates.id) is some(was) {
       redated(was, dates)
     } else {
@@ -36,7 +39,7 @@ spec fn corrected_entry(record: [Appointment], correction: Correction) -> Appoin
   }
 }
 
-pub proof fn correction_changes_one(record: [Appointment], correction: Correction) {
+pub proof fn correction_changes_one(record: [Entry], correction: Correction) {
   require has_unique_ids(record)
 
   spec id = id_of(correction)
@@ -52,7 +55,7 @@ pub proof fn correction_changes_one(record: [Appointment], correction: Correctio
 }
 
 pub proof fn ids_stay_unique(council: Council, count: Int) {
-  require has_unique_ids(council.appointments)
+  require has_unique_ids(first_record(council))
   claim has_unique_ids(record_after(council, count))
   decreases max(count, 0)
 
@@ -60,7 +63,7 @@ pub proof fn ids_stay_unique(council: Council, count: Int) {
 }
 
 pub proof fn settled_is_final(council: Council, id: Text, count: Int) {
-  require has_unique_ids(council.appointments), 0 <= count <= council.corrections.size
+  require has_unique_ids(first_record(council)), 0 <= count <= council.corrections.size
   require is_settled(council, id, count)
   claim entry_for(record_after(council, count), id) == entry_for(final_record(council), id)
   decreases council.corrections.size - count

@@ -28,7 +28,7 @@ spec fn is_route(council: Council, count: Int, route: Route) -> Bool {
 }
 
 pub spec fn is_plan(council: Council, plan: Plan) -> Bool {
-  has_unique_ids(council.appointments)
+  has_unique_ids(first_record(council))
     and are_outcomes(council, plan.outcomes)
     and plan.routes.size == council.corrections.size + 1
     and every count, route in plan.routes { is_route(council, count, route) }
@@ -52,7 +52,7 @@ proof fn one_fewer_is_pending(council: Council, since: Int, steps: Int) {
   if steps > 0 { one_fewer_is_pending(council, since, steps - 1) }
 }
 
-// Whether the appointment's last correction is in `since + 1..=count`, and isn't pending.
+// Whether the entry's last correction is in `since + 1..=count`, and isn't pending.
 spec fn is_counted(council: Council, since: Int, pending: [Int], count: Int, id: Str) -> Bool {
   any number in since + 1..=count {
     id_at(council, number) == id
@@ -62,7 +62,7 @@ spec fn is_counted(council: Council, since: Int, pending: [Int], count: Int, id:
 }
 
 proof fn entry_put_right(council: Council, since: Int, pending: [Int], count: Int, id: Text) {
-  require has_unique_ids(council.appointments), 0 <= since <= count <= council.corrections.size
+  require has_unique_ids(first_record(council)), 0 <= since <= count <= council.corrections.size
 
   spec record = put_right_to(council, since, pending, count)
   claim has_unique_ids(record)
@@ -93,23 +93,23 @@ proof fn entry_put_right(council: Council, since: Int, pending: [Int], count: In
   }
 }
 
-// Whether the two records have the same appointments, perhaps in another order.
-spec fn is_like(record: [Appointment], other: [Appointment]) -> Bool {
+// Whether the two records have the same entries, perhaps in another order.
+spec fn is_like(record: [Entry], other: [Entry]) -> Bool {
   has_unique_ids(record)
     and has_unique_ids(other)
     and every id: Text { entry_for(record, id) == entry_for(other, id) }
 }
 
-proof fn like_has_the_same(record: [Appointment], other: [Appointment]) {
+proof fn like_has_the_same(record: [Entry], other: [Entry]) {
   require is_like(record, other)
-  claim every each: Appointment { record.has(each) == other.has(each) }
+  claim every each: Entry { record.has(each) == other.has(each) }
 
-  prove every each: Appointment { record.has(each) == other.has(each) } by {
-    prove entry_for(record, each.id) == entry_for(other, each.id)
+  prove every each: Entry { record.has(each) == other.has(each) } by {
+    prove entry_for(record, each.id()) == entry_for(other, each.id())
   }
 }
 
-proof fn like_has_same_rivals(record: [Appointment], other: [Appointment], own: Appointment) {
+proof fn like_has_same_rivals(record: [Entry], other: [Entry], own: Entry) {
   require is_like(record, other)
   claim has_rival(record, own) == has_rival(other, own)
 
@@ -121,9 +121,9 @@ proof fn step_changes_one(
   since: Int,
   pending: [Int],
   place: Int,
-  record: [Appointment],
+  record: [Entry],
 ) {
-  require has_unique_ids(council.appointments), 0 <= since <= council.corrections.size
+  require has_unique_ids(first_record(council)), 0 <= since <= council.corrections.size
   require are_left(council, since, pending), 0 <= place < pending.size
   require is_like(record, put_right(council, since, pending))
 
@@ -163,13 +163,13 @@ pub proof fn route_starts_at_version(council: Council, since: Int) {
   nothing_is_counted_at_first(council, since, council.corrections.size)
 }
 
-// Every route ends with the final appointments, though perhaps in another order.
+// Every route ends with the final entries, though perhaps in another order.
 pub proof fn route_ends_at_final(council: Council, since: Int) {
-  require has_unique_ids(council.appointments), 0 <= since <= council.corrections.size
+  require has_unique_ids(first_record(council)), 0 <= since <= council.corrections.size
 
   spec record = caught_up(council, since, step_count(council, since))
   claim has_unique_ids(record)
-  claim every each: Appointment { record.has(each) == final_record(council).has(each) }
+  claim every each: Entry { record.has(each) == final_record(council).has(each) }
 
   last = council.corrections.size
   pending = pending_after(council, since, step_count(council, since))
@@ -188,7 +188,7 @@ pub proof fn route_ends_at_final(council: Council, since: Int) {
 // Starting further back gives the same stages, unless that takes in a correction that was itself
 // corrected.
 proof fn stages_are_shared(council: Council, start: Int, since: Int, pending: [Int], count: Int) {
-  require has_unique_ids(council.appointments),
+  require has_unique_ids(first_record(council)),
     0 <= start <= since <= count <= council.corrections.size
   require every number in start + 1..=since { not is_corrected_again(council, number) }
   require every number in pending { number > since }
@@ -233,7 +233,7 @@ proof fn counted_is_not_pending(council: Council, since: Int, step: Int, later: 
   if later > step + 1 { counted_is_not_pending(council, since, step, later - 1) }
 }
 
-// Each step counts an appointment's last correction, and no other step counts that.
+// Each step counts an entry's last correction, and no other step counts that.
 pub proof fn each_counts_once(council: Council, since: Int, step: Int) {
   require 0 <= since <= council.corrections.size, 0 <= step < step_count(council, since)
 
@@ -250,7 +250,7 @@ pub proof fn each_counts_once(council: Council, since: Int, step: Int) {
 }
 
 proof fn undone_keeps_stage(council: Council, since: Int, pending: [Int], place: Int, count: Int) {
-  require has_unique_ids(council.appointments), 0 <= since <= count <= council.corrections.size
+  require has_unique_ids(first_record(council)), 0 <= since <= count <= council.corrections.size
   require are_left(council, since, pending), 0 <= place < pending.size
 
   spec id = id_at(council, pending[place])
@@ -268,12 +268,12 @@ proof fn undone_keeps_stage(council: Council, since: Int, pending: [Int], place:
   }
 }
 
-// Counting a correction changes nothing if its appointment ends as it began.
-pub proof fn undone_changes_nothing(council: Council, since: Int, cause: Corrected) {
-  spec id = cause.appointment.id
-  spec step = step_of(council, since, cause.number)
+// Counting a correction changes nothing if its entry ends as it began.
+pub proof fn undone_changes_nothing(council: Council, since: Int, cause: Named) {
+  spec id = cause.id()
+  spec step = step_of(council, since, cause.number())
 
-  require has_unique_ids(council.appointments), 0 <= since <= council.corrections.size
+  require has_unique_ids(first_record(council)), 0 <= since <= council.corrections.size
   require step >= 0, is_last_word(council, cause)
 
   claim if entry_for(record_after(council, since), id) == entry_for(final_record(council), id) {
@@ -295,7 +295,8 @@ pub proof fn undone_changes_nothing(council: Council, since: Int, cause: Correct
 
 // An appointment that needn't wait can't come to, as more are put right.
 proof fn waiting_ends(council: Council, since: Int, pending: [Int], fewer: [Int], number: Int) {
-  require has_unique_ids(council.appointments), has_no_clashes(final_record(council))
+  require has_unique_ids(first_record(council)),
+    has_no_clashes(appointments_in(final_record(council)))
   require 0 <= since <= council.corrections.size
   require every other in since + 1..=council.corrections.size {
     if fewer.has(other) { pending.has(other) }
@@ -308,8 +309,8 @@ proof fn waiting_ends(council: Council, since: Int, pending: [Int], fewer: [Int]
     prove every other in put_right(council, since, fewer) {
       final_record(council).has(other) or put_right(council, since, pending).has(other)
     } by {
-      entry_put_right(council, since, fewer, last, other.id)
-      entry_put_right(council, since, pending, last, other.id)
+      entry_put_right(council, since, fewer, last, other.id())
+      entry_put_right(council, since, pending, last, other.id())
     }
   }
 }

@@ -62,36 +62,45 @@ proof fn quiet_day_keeps_group(record: [Appointment], group: Str, day: Int) {
   claim identical(members_of(record, group, day), members_of(record, group, day + 1))
 }
 
-proof fn quiet_day_keeps_places(council: Council, record: [Appointment], day: Int) {
-  claim if is_quiet_in_period(council.period, record, day) {
+proof fn quiet_day_keeps_places(council: Council, record: [Entry], day: Int) {
+  spec appointments = appointments_in(record)
+
+  require scheme_for(council, record, day) == scheme_for(council, record, day + 1)
+
+  claim if is_quiet_in_period(council.period, appointments, day) {
     places_on(council, record, day) == places_on(council, record, day + 1)
   }
 
-  if is_quiet_in_period(council.period, record, day) {
-    posts = council.scheme.posts
+  if is_quiet_in_period(council.period, appointments, day) {
+    posts = scheme_for(council, record, day).posts
     prove every post in posts {
-      holdings_of(council, record, post, day) == holdings_of(council, record, post, day + 1)
+      holdings_of(council, appointments, post, day)
+        == holdings_of(council, appointments, post, day + 1)
     } by {
-      quiet_day_keeps_holdings(council, record, post, day)
+      quiet_day_keeps_holdings(council, appointments, post, day)
     }
   }
 }
 
 // Each place comes from an appointment in force, and nobody acts in a post unless it's long vacant.
-pub proof fn place_is_from_record(council: Council, record: [Appointment], day: Int, place: Place) {
+pub proof fn place_is_from_record(council: Council, record: [Entry], day: Int, place: Place) {
   require places_on(council, record, day).has(place)
-  claim any each in record { each.member == place.holding.member }
-  claim if place.holding.is_acting { is_long_vacant(council, record, place.holding.post, day) }
+  claim any each in appointments_in(record) { each.member == place.holding.member }
+  claim if place.holding.is_acting {
+    is_long_vacant(council, appointments_in(record), place.holding.post, day)
+  }
 
-  prove any post in council.scheme.posts {
-    holdings_of(council, record, post, day).has(place.holding)
+  prove any post in scheme_for(council, record, day).posts {
+    holdings_of(council, appointments_in(record), post, day).has(place.holding)
   }
 }
 
 // Whether `other` has the same appointments as a record that was accepted, in any order.
 pub spec fn is_reordering(other: [Appointment], record: [Appointment]) -> Bool {
   has_no_clashes(record)
-    and has_unique_ids(other)
+    and (every j in 0..other.size {
+      every i in 0..j { other[i] != other[j] }
+    })
     and every each: Appointment { other.has(each) == record.has(each) }
 }
 
@@ -160,23 +169,20 @@ proof fn order_keeps_holdings(
   order_keeps_holders(other, record, post.deputy else post.name, date)
 }
 
-// The order of the appointments makes no difference, unless they clash.
-pub proof fn order_keeps_places(
-  council: Council,
-  other: [Appointment],
-  record: [Appointment],
-  date: Date,
-) {
+// The order of the entries makes no difference, unless they clash.
+pub proof fn order_keeps_places(council: Council, other: [Entry], record: [Entry], date: Date) {
   spec day = epoch_day(date)
 
-  require is_reordering(other, record)
+  require has_no_clashes(appointments_in(record)), has_unique_ids(other), has_unique_ids(record)
+  require every each: Entry { other.has(each) == record.has(each) }
 
   claim places_on(council, other, day) == places_on(council, record, day)
 
-  posts = council.scheme.posts
+  posts = scheme_for(council, record, day).posts
   prove every post in posts {
-    holdings_of(council, other, post, day) == holdings_of(council, record, post, day)
+    holdings_of(council, appointments_in(other), post, day)
+      == holdings_of(council, appointments_in(record), post, day)
   } by {
-    order_keeps_holdings(council, other, record, post, date)
+    order_keeps_holdings(council, appointments_in(other), appointments_in(record), post, date)
   }
 }

@@ -129,25 +129,20 @@ proof fn grouping_keeps_spells(members: [Text], found: [Spell]) {
   }
 }
 
-proof fn spell_is_from_record(
-  council: Council,
-  record: [Appointment],
-  found: [Spell],
-  spell: Spell,
-) {
+proof fn spell_is_from_record(council: Council, record: [Entry], found: [Spell], spell: Spell) {
   spec first = epoch_day(spell.from)
   spec last = epoch_day(spell.to)
 
   require found.has(spell), first <= last
   require every day in first..=last { shows(found, day, places_on(council, record, day)) }
 
-  claim any each in record { each.member == spell.place.holding.member }
+  claim any each in appointments_in(record) { each.member == spell.place.holding.member }
   claim acts_only_if_long_vacant(council, record, spell)
 
   holdings.place_is_from_record(council, record, first, spell.place)
   prove every day in first..=last {
     if spell.place.holding.is_acting {
-      is_long_vacant(council, record, spell.place.holding.post, day)
+      is_long_vacant(council, appointments_in(record), spell.place.holding.post, day)
     }
   } by {
     holdings.place_is_from_record(council, record, day, spell.place)

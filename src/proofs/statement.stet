@@ -2,7 +2,7 @@
 part of statement
 
 spec fn is_accepted(council: Council) -> Bool {
-  has_unique_ids(council.appointments) and has_no_clashes(final_record(council))
+  has_unique_ids(first_record(council)) and has_no_clashes(appointments_in(final_record(council)))
 }
 
 // All that's claimed of one month of a member's account.
@@ -105,9 +105,9 @@ spec fn explains(
 
 spec fn is_line_of(council: Council, since: Int, share: Share, difference: Difference) -> Bool {
   difference.amount == share.amount
-    and difference.cause is :correction(cause)
-    and since < cause.number
-    and step_of(council, since, cause.number) == share.step
+    and named_in(difference) is some(cause)
+    and since < cause.number()
+    and step_of(council, since, cause.number()) == share.step
     and is_last_word(council, cause)
     and is_true_of(final_record(council), cause)
 }
@@ -170,12 +170,12 @@ proof fn withdrawn_moves_nothing(council: Council, member: Str, entry: MonthAcco
 
   since = followed(council, member, entry.month)
   prove every difference in entry.differences {
-    if difference.cause is :correction(cause) {
-      entry_for(record_after(council, since), cause.appointment.id)
-        != entry_for(final_record(council), cause.appointment.id)
+    if named_in(difference) is some(cause) {
+      entry_for(record_after(council, since), cause.id())
+        != entry_for(final_record(council), cause.id())
     }
   } by {
-    if difference.cause is :correction(named) {
+    if named_in(difference) is some(named) {
       counting.undone_changes_nothing(council, since, named)
     }
   }
