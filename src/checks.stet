@@ -119,8 +119,8 @@ fn check_kinds_of_ids(council: Council) {
     if correction is :add(added) { taken.add(unicode.name_key(added.id)) }
   }
 
-  for amendment in council.amendments {
-    if taken.has(unicode.name_key(amendment.id)) { fail Problem.serves_both(amendment.id) }
+  for id in records.amendment_ids(council) {
+    if taken.has(unicode.name_key(id)) { fail Problem.serves_both(id) }
   }
 }
 
@@ -140,7 +140,8 @@ fn check_ids(council: Council) {
     }
 
     corrections.apply(edit record, correction)
-    check_distinct(:appointment, record.map(each => each.id()))
+    kind: Kind = if correction is :amend(_) { :amendment } else { :appointment }
+    check_distinct(kind, record.map(each => each.id()))
   }
 }
 
@@ -217,12 +218,13 @@ pub fn check_entries(council: Council) {
   check_kinds_of_ids(council)
   check_ids(council)
   for amendment in council.amendments { check_amendment(council.scheme, amendment) }
-  check_allowances(council)
   for appointment in council.appointments { check_appointment(council, appointment) }
   for correction in council.corrections {
     if correction is :add(added) { check_appointment(council, added) }
+    if correction is :amend(late) { check_amendment(council.scheme, late) }
   }
 
+  check_allowances(council)
   for waiver in council.waivers { check_listed(:member, council.members, waiver.member) }
 
   proof corrections.members_stay_listed(council, council.corrections.size)

@@ -136,3 +136,22 @@ test "an amendment can't be given an end, or have one taken away" {
   sample.corrections = [:redate(NewDates { id: "S", from: date("2026-05-01"), to: some(to) })]
   expect check_entries(sample) fails Problem.amendment_given_end("S")
 }
+
+test "a late amendment is checked too, even if it's then canceled" {
+  var sample = full_council()
+  sample.corrections = [:amend(reordered([])), :cancel(Cancellation { id: "S" })]
+  expect check_entries(sample) fails Problem.left_out_of_order("S", "Leader")
+}
+
+test "an amendment's id is only free again for another amendment" {
+  id = each("S", "s")
+  var sample = Council { ..full_council(), amendments: [award("S", "2026-04-01", 1)] }
+  sample.corrections = [:amend(award(id, "2026-04-01", 2))]
+  expect check_entries(sample) fails Problem.listed_twice(:amendment, id)
+
+  sample.corrections.insert(0, :cancel(Cancellation { id: "S" }))
+  check_entries(sample)
+
+  sample.corrections[1] = :add(joined(id, "Ed", "Red", "2026-04-01"))
+  expect check_entries(sample) fails Problem.serves_both("S")
+}

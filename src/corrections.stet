@@ -56,6 +56,9 @@ spec fn applied(record: [Entry], correction: Correction) -> [Entry] {
     } else {
       record
     }
+    :amend(late) => {
+      if place_of(record, late.id) is none { record + [Entry.amendment(late)] } else { record }
+    }
     :redate(dates) => {
       at = place_of(record, dates.id) else return record
       record.with_item_at(at, redated(record[at], dates))
@@ -146,6 +149,10 @@ pub fn apply(edit record: List<Entry>, correction: Correction) {
 
       record.push(:appointment(added))
     }
+    :amend(late) => {
+      if record.any(each => each.id() == late.id) { fail Problem.listed_twice(:amendment, late.id) }
+      record.push(:amendment(late))
+    }
     :redate(dates) => redate(edit record[position(record, dates.id)], dates)
     :cancel(canceled) => record.remove(position(record, canceled.id))
   }
@@ -171,6 +178,7 @@ pub fn corrected(council: Council) -> List<Entry> {
 pub fn id_of(correction: Correction) -> Str {
   match correction {
     :add(added) => added.id
+    :amend(late) => late.id
     :redate(dates) => dates.id
     :cancel(canceled) => canceled.id
   }
@@ -188,6 +196,7 @@ spec fn is_true_of_appointment(record: [Entry], cause: Corrected) -> Bool {
   named = cause.appointment
   match cause.correction {
     :add(added) => record.has(:appointment(named)) and added == named
+    :amend(_) => false
     :redate(dates) => {
       record.has(:appointment(named))
         and dates.id == named.id

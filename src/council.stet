@@ -118,7 +118,7 @@ pub data Appointment { id: Text, member: Text, role: Role, from: Date, to: Date?
 
 pub type Role = post(Text) | group(Text)
 
-pub type Correction = add(Appointment) | redate(NewDates) | cancel(Cancellation)
+pub type Correction = add(Appointment) | amend(Amendment) | redate(NewDates) | cancel(Cancellation)
 
 pub Correction is Json { tag = :member("change") }
 

@@ -1,5 +1,5 @@
 import ./council { Cancellation, Correction, NewDates }
-import ./samples { appointed, date, ended, full_council, joined, started }
+import ./samples { appointed, award, date, ended, full_council, joined, started }
 
 // The numbers of these corrections to the sample council, as they count from the version `since`.
 fn order_of(take changes: List<Correction>, since: Int = 0) -> List<Int> {
@@ -54,6 +54,17 @@ test "a party group isn't a post, and never waits" {
     ended("R", "2026-04-30"),
   ]
   expect order_of(changes, 1) == [2, 3, 4]
+}
+
+test "an amendment never waits, and its corrections count in the place of the last" {
+  changes: List<Correction> = [
+    :amend(award("S", "2026-04-01", 1)),
+    ed_as("Leader", "2026-06-01"),
+    :amend(award("T", "2026-04-01", 1)),
+    started("S", "2026-05-01"),
+    ended("A", "2026-05-31"),
+  ]
+  expect order_of(changes) == [3, 4, 5, 2]
 }
 
 test "if every correction must wait, the earliest counts" {

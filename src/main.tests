@@ -322,3 +322,226 @@ test "a leap February is only whole with its 29th" with scenarios {
       == "Ann Price  2028-02  2,000.00            A1: not paid as recorded"
   })
 }
+
+fn amend(id: Str, from: Str, fields: Str) -> Text {
+  "\{\"change\": \"amend\", \"id\": \"{id}\", \"from\": \"{from}\", {fields}}"
+}
+
+// The example with only these corrections, and with these amendments recorded in time.
+fn amended_example(changes: [Text], in_time: [Text] = []) -> Text {
+  amendments = in_time.join(", ").replace(`"change": "amend", `, "")
+  with_list(example, "corrections", changes)
+    .replace(`"waivers":`, "\"amendments\": [{amendments}], \"waivers\":")
+}
+
+// The rows that this command prints, with one space between their words.
+fn rows_of(command: Str, input: Str) -> List<Text> {
+  printed = run_command("{command} -", input: input).stdout
+  printed.lines()[1..].map(row => row.words().list().join(" "))
+}
+
+test "a backdated award is named beside the corrections to appointments" with scenarios {
+  changes = [
+    end("A1", "2026-05-31"),
+    end("G2", "2026-04-30"),
+    amend("S1", "2026-04-01", `"uplift": 5`),
+  ]
+  a1 = "A1: Ann Price as Leader ended 2026-05-31"
+  g2 = "G2: Ed Novak in group Green ended 2026-04-30"
+  s1 = "S1: the scheme was amended from 2026-04-01"
+  with_tool(() => {
+    expect lines_in(amended_example(changes)) == [
+      "Ann Price  2026-04    100.00            {s1}",
+      "Ann Price  2026-05    100.00            {s1}",
+      "Ann Price  2026-06            2,000.00  {a1}",
+      "Bo Singh   2026-04     50.00            {s1}",
+      "Bo Singh   2026-05     50.00            {s1}",
+      "Bo Singh   2026-06  1,000.00            {a1}",
+      "Bo Singh   2026-06    100.00            {s1}",
+      "Cy Okafor  2026-04     30.00            {s1}",
+      "Cy Okafor  2026-05              600.00  {g2}",
+      "Cy Okafor  2026-06              600.00  {g2}",
+      "Di Evans   2026-04     25.00            {s1}",
+      "Di Evans   2026-05     25.00            {s1}",
+      "Di Evans   2026-06     25.00            {s1}",
+      "Ed Novak   2026-05    300.00            {g2}",
+      "Ed Novak   2026-05     15.00            {s1}",
+      "Ed Novak   2026-06    300.00            {a1}",
+      "Ed Novak   2026-06     15.00            {s1}",
+      "Flo Reid   2026-06    100.00            {g2}",
+      "Flo Reid   2026-06     10.00            {s1}",
+    ]
+  })
+}
+
+test "the scheme can change inside a month, and is only named if it was learned late"
+    with scenarios {
+  s1 = amend("S1", "2026-06-16", `"cap": 3, "allowances": {"Leader": 27000}`)
+  with_tool(() => {
+    expect lines_in(amended_example([s1])) == [
+      "Ann Price  2026-06   125.00            S1: the scheme was amended from 2026-06-16",
+      "Di Evans   2026-06             250.00  S1: the scheme was amended from 2026-06-16",
+    ]
+    expect rows_of("schedule", amended_example([s1])) == [
+      "Ann Price 2026-04-01 2026-06-15 Leader A1 24,000.00 payable",
+      "Ann Price 2026-06-16 2026-06-30 Leader A1 27,000.00 payable",
+      "Bo Singh 2026-04-01 2026-06-30 Deputy Leader A2 12,000.00 payable",
+      "Cy Okafor 2026-04-01 2026-06-30 Opposition Leader A3 7,200.00 payable",
+      "Di Evans 2026-04-01 2026-06-15 Planning Chair A4 6,000.00 payable",
+      "Di Evans 2026-06-16 2026-06-30 Planning Chair A4 6,000.00 outside the cap",
+      "Ed Novak 2026-04-01 2026-06-30 Audit Chair A5 3,600.00 outside the cap",
+      "Flo Reid 2026-04-01 2026-06-30 Licensing Chair A6 2,400.00 outside the cap",
+    ]
+    expect lines_in(amended_example([], [s1])) == [
+      "Ann Price  2026-06   125.00            A1: not paid as recorded",
+      "Di Evans   2026-06             250.00  A4: not paid as recorded",
+    ]
+  })
+}
+
+// An `order` that begins with the example's three leaders, and goes on with these chairs.
+fn order_with(chairs: [Str]) -> Text {
+  rest = chairs.map(chair => "\"{chair} Chair\"").join(", ")
+  `"order": ["Leader", "Deputy Leader", "Opposition Leader", ` + rest + "]"
+}
+
+test "an amendment can change which of a member's posts they draw" with scenarios {
+  fields =
+    `"allowances": {"Licensing Chair": 9000}, ` + order_with(["Licensing", "Planning", "Audit"])
+  input = amended_example([amend("S1", "2026-06-01", fields)])
+    .replace(`"A6", "member": "Flo Reid"`, `"A6", "member": "Di Evans"`)
+  with_tool(() => {
+    expect lines_in(input)
+      == ["Di Evans  2026-06   250.00            S1: the scheme was amended from 2026-06-01"]
+    expect rows_of("schedule", input).filter(row => row.starts_with("Di Evans 2026-06-01")) == [
+      "Di Evans 2026-06-01 2026-06-30 Licensing Chair A6 9,000.00 payable",
+      "Di Evans 2026-06-01 2026-06-30 Planning Chair A4 6,000.00 another post comes first",
+    ]
+  })
+}
+
+test "a full waiver covers a rise, and a yearly one stays its amount" with scenarios {
+  waivers = """
+    "waivers": [
+      \{"member": "Ann Price", "from": "2026-06-01"},
+      \{"member": "Bo Singh", "from": "2026-06-01", "yearly": 12000},
+    """
+  s1 = amend("S1", "2026-06-01", `"uplift": 10, "allowances": {"Opposition Leader": 0}`)
+  input = amended_example([s1])
+    .replace(`"waivers": [`, waivers)
+    .replace(`{"member": "Ann Price", "month": "2026-06", "amount": 2000.00},`, "")
+    .replace(`{"member": "Bo Singh", "month": "2026-06", "amount": 1000.00},`, "")
+  with_tool(() => {
+    expect lines_in(input) == [
+      "Bo Singh   2026-06   100.00            S1: the scheme was amended from 2026-06-01",
+      "Cy Okafor  2026-06             600.00  S1: the scheme was amended from 2026-06-01",
+      "Di Evans   2026-06    50.00            S1: the scheme was amended from 2026-06-01",
+      "Ed Novak   2026-06   330.00            S1: the scheme was amended from 2026-06-01",
+    ]
+  })
+}
+
+// The example where the Leader's rise from May was recorded in time, and paid.
+fn with_paid_rise(changes: [Text]) -> Text {
+  amended_example(changes, [amend("S1", "2026-05-01", `"allowances": {"Leader": 30000}`)])
+    .replace(`"2026-05", "amount": 2000.00`, `"2026-05", "amount": 2500.00`)
+    .replace(`"2026-06", "amount": 2000.00`, `"2026-06", "amount": 2500.00`)
+}
+
+test "an amendment that was paid can be redated or canceled" with scenarios {
+  with_tool(() => {
+    expect run_command("statement -", input: with_paid_rise([])).stdout
+      .starts_with("No arrears or recoveries.")
+    expect lines_in(with_paid_rise([`{"change": "redate", "id": "S1", "from": "2026-06-01"}`]))
+      == ["Ann Price  2026-05             500.00  S1: the scheme was amended from 2026-06-01"]
+    expect lines_in(with_paid_rise([cancel("S1")])) == [
+      "Ann Price  2026-05             500.00  S1: the amendment was canceled",
+      "Ann Price  2026-06             500.00  S1: the amendment was canceled",
+    ]
+  })
+}
+
+test "an amendment that's entered again keeps its turn on its day, and counts last" with scenarios {
+  input = amended_example([
+    amend("S1", "2026-06-01", `"allowances": {"Leader": 3000}`),
+    amend("S2", "2026-06-01", `"uplift": 10`),
+    cancel("S1"),
+    amend("S1", "2026-06-01", `"allowances": {"Leader": 30000}`),
+  ])
+  with_tool(() => {
+    expect rows_of("schedule", input)[1]
+      == "Ann Price 2026-06-01 2026-06-30 Leader A1 33,000.00 payable"
+    expect lines_in(input) == [
+      "Ann Price  2026-06   200.00            S2: the scheme was amended from 2026-06-01",
+      "Ann Price  2026-06   550.00            S1: the scheme was amended from 2026-06-01",
+      "Bo Singh   2026-06   100.00            S2: the scheme was amended from 2026-06-01",
+      "Cy Okafor  2026-06    60.00            S2: the scheme was amended from 2026-06-01",
+      "Di Evans   2026-06    50.00            S2: the scheme was amended from 2026-06-01",
+    ]
+  })
+}
+
+fn expect_refused_by_all(changes: [Text], message: Str) {
+  for command in ["statement", "schedule"] {
+    expect run_command("{command} -", input: amended_example(changes))
+      == CommandResult { exit_code: 1, stderr: "allowances: {message}\n" }
+  }
+}
+
+fn expect_fields_refused(fields: Str, message: Str) {
+  expect_refused_by_all([amend("S1", "2026-06-01", fields)], message)
+}
+
+test "every command refuses a mistake in an amendment's fields" with scenarios {
+  with_tool(() => {
+    expect_refused_by_all(
+      [`{"change": "amend", "id": "S1", "from": "2026-06-01"}`],
+      `"corrections[0]": the amendment gives no uplift, allowances, cap or order`,
+    )
+    expect_fields_refused(`"allowances": {"leader": 1}`, `there's no post "leader"`)
+    expect_fields_refused(
+      order_with(["Planning", "Licensing"]),
+      `the order in "S1" leaves out "Audit Chair"`,
+    )
+    expect_fields_refused(
+      order_with(["Planning", "Audit", "Licensing", "Audit"]),
+      `the post "Audit Chair" is listed twice`,
+    )
+    expect_fields_refused(`"uplift": 100.01`, `"corrections[0].uplift": must be -100 to 100`)
+    expect_fields_refused(`"uplift": -100.01`, `"corrections[0].uplift": must be -100 to 100`)
+    expect_fields_refused(
+      `"uplift": 2.125`,
+      `"corrections[0].uplift": must have at most 2 digits after the point`,
+    )
+    expect_fields_refused(
+      `"allowances": {"Leader": 100000000000.01}`,
+      `"corrections[0].allowances.*, line 27": must be 0 to 100000000000`,
+    )
+    expect_fields_refused(
+      `"allowances": {"Leader": 1, "Leader": 2}`,
+      `"corrections[0].allowances.*, line 27": appears twice`,
+    )
+  })
+}
+
+test "every command refuses an amendment that contradicts the other entries" with scenarios {
+  rise = amend("S1", "2026-06-01", `"uplift": 1`)
+  with_tool(() => {
+    expect_refused_by_all(
+      [rise.replace("S1", "a1")],
+      `the id "a1" is used for both an appointment and an amendment`,
+    )
+    expect_refused_by_all(
+      [cancel("A1"), rise.replace("S1", "A1")],
+      `the id "A1" is used for both an appointment and an amendment`,
+    )
+    expect_refused_by_all(
+      [rise, end("S1", "2026-06-30")],
+      `a correction gives the amendment "S1" a "to"`,
+    )
+    expect_refused_by_all(
+      [rise, amend("S2", "2026-05-01", `"allowances": {"Leader": 100000000000}`)],
+      `"S1" takes the allowance of "Leader" over 100 billion`,
+    )
+  })
+}

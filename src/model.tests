@@ -367,6 +367,7 @@ fn with_entry(record: [Appointment], id: Str, entry: Appointment?) -> List<Appoi
 fn named_by(correction: Correction) -> Text {
   match correction {
     :add(added) => added.id
+    :amend(late) => late.id
     :redate(dates) => dates.id
     :cancel(canceled) => canceled.id
   }

@@ -1,4 +1,5 @@
 // A version of the council's record is a list of entries, which corrections change by their ids.
+import ./corrections { entry_for }
 import ./council { Amendment, Appointment, Council }
 
 pub type Entry = appointment(Appointment) | amendment(Amendment)
@@ -20,8 +21,25 @@ pub spec fn appointments_in(record: [Entry]) -> [Appointment] {
   record.filter_map(entry => if entry is :appointment(each) { each } else { none })
 }
 
+// The ids of the amendments that were recorded in time, and then those of the late ones.
+spec fn ids_entered(council: Council) -> [Text] {
+  council.amendments.map(each => each.id)
+    + council.corrections.filter_map(each => if each is :amend(late) { late.id } else { none })
+}
+
+spec fn without_repeats(ids: [Text]) -> [Text] {
+  last = ids.last() else return []
+  earlier = without_repeats(ids[..ids.size - 1])
+  if earlier.has(last) { earlier } else { earlier + [last] }
+}
+
+spec fn amendment_in(record: [Entry], id: Str) -> Amendment? {
+  if entry_for(record, id) is some(:amendment(amendment)) { amendment } else { none }
+}
+
+// The record's amendments, in the order in which their ids were first entered.
 pub spec fn amendments_in(council: Council, record: [Entry]) -> [Amendment] {
-  record.filter_map(entry => if entry is :amendment(each) { each } else { none })
+  without_repeats(ids_entered(council)).filter_map(id => amendment_in(record, id))
 }
 
 pub fn as_first_recorded(council: Council) -> List<Entry> {
@@ -45,12 +63,28 @@ pub fn appointments_of(record: [Entry]) -> List<Appointment> {
   appointments
 }
 
+// Each amendment's id, in the order first entered, even if it was then canceled.
+pub fn amendment_ids(council: Council) -> List<Text> {
+  claim result == without_repeats(ids_entered(council))
+
+  var ids = List<Text>()
+  for amendment in council.amendments { ids.push_unique(amendment.id) }
+  for correction in council.corrections {
+    if correction is :amend(late) { ids.push_unique(late.id) }
+  }
+
+  ids
+}
+
+// An id that's entered again keeps its first turn, so the record's own order won't do.
 pub fn amendments_of(council: Council, record: [Entry]) -> List<Amendment> {
   claim result == amendments_in(council, record)
 
   var amendments = List<Amendment>()
-  for entry in record {
-    if entry is :amendment(amendment) { amendments.push(amendment) }
+  for id in amendment_ids(council) {
+    if record.first_where(each => each.id() == id) is some(:amendment(amendment)) {
+      amendments.push(amendment)
+    }
   }
 
   amendments

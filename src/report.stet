@@ -29,6 +29,7 @@ fn describe_correction(corrected: Corrected) -> Text {
     :add(added) => "was recorded late, from {added.from}"
     :redate(dates) => describe_dates(dates)
     :cancel(_) => "was canceled"
+    :amend(_) => panic("no id is both an appointment's and an amendment's")
   }
 
   "{appointment.id}: {appointment.member} {role} {change}"

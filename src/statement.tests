@@ -156,6 +156,35 @@ test "an amendment that's redated or canceled is named, apart from any appointme
     == ["Bo 2026-05 -1000.00 B", "Cy 2026-05 -100.00 amended(S)", "Di 2026-05 300.00 B"]
 }
 
+test "an amendment that was withdrawn before it was paid isn't named" {
+  changes: List<Correction> = [
+    :amend(award("S", "2026-04-01", 5)),
+    :cancel(Cancellation { id: "S" }),
+  ]
+  expect differences(paid_council(changes)).is_empty()
+}
+
+test "one that's entered again as it was is only named if payroll followed its cancellation" {
+  rise = set_to("S", "2026-05-01", "Planning", 7_200)
+  var sample = paid_council([:cancel(Cancellation { id: "S" }), :amend(rise)])
+  sample.amendments = [rise]
+  expect differences(sample) == ["Cy 2026-05 100.00 amended(S)"]
+
+  sample.payments.push(payment("Cy", "2026-05", 90))
+  expect differences(sample) == ["Cy 2026-05 10.00 mispaid(C)"]
+}
+
+test "a mix of amendments that no version has may pass the limit, and isn't refused" {
+  var sample = paid_council([
+    :cancel(Cancellation { id: "S" }),
+    :amend(award("T", "2026-05-01", 100)),
+    :amend(set_to("S", "2026-05-01", "Planning", 6_600)),
+  ])
+  sample.amendments = [set_to("S", "2026-05-01", "Planning", 60_000_000_000)]
+  sample.payments.push(payment("Cy", "2026-05", 4_999_999_500))
+  expect differences(sample).last() == "Cy 2026-05 -4999998900.00 amended(S)"
+}
+
 test "a month with two rates is rounded once" {
   var sample = paid_council([])
   sample.scheme.posts[0].allowance = 0.10

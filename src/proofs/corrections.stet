@@ -30,6 +30,7 @@ pub proof fn with_entry_changes_one(record: [Entry], id: Text, entry: Entry?) {
 spec fn corrected_entry(record: [Entry], correction: Correction) -> Entry? {
   match correction {
     :add(added) => entry_for(record, added.id) else Entry.appointment(added)
+    :amend(late) => entry_for(record, late.id) else Entry.amendment(late)
     :redate(dates) => if entry_for(record, dates.id) is some(was) {
       redated(was, dates)
     } else {
