@@ -3,6 +3,7 @@ import cli
 import io
 import system
 import ./council { Council }
+import ./rates
 import ./report
 import ./schedule
 import ./statement
@@ -11,6 +12,7 @@ import ./statement
 type Command =
   | statement(file: cli.FileOrDash)  // list arrears and recoveries, with their causes
   | schedule(file: cli.FileOrDash)   // list each member's posts, and when each was payable
+  | rates(file: cli.FileOrDash)      // list the cap and each post's allowance, as amended
 
 Command is cli.Cli
 
@@ -18,6 +20,7 @@ fn answer(command: Command, entries: Council) -> Text {
   match command {
     :statement(_) => report.statement_text(statement.reconcile(entries))
     :schedule(_) => report.schedule_text(schedule.spells(entries))
+    :rates(_) => report.rates_text(rates.runs(entries))
   }
 }
 
@@ -28,7 +31,7 @@ fn complain(exit_code: u8, message: Str) -> u8 {
 fn main() -> u8 {
   command = cli.read<Command>("allowances") catch e { return cli.report(e) }
   path = match command {
-    :statement(file) | :schedule(file) => file.path()
+    :statement(file) | :schedule(file) | :rates(file) => file.path()
   }
 
   input = io.reader_or_stdin(path).read_all() catch e { return complain(2, "{e}") }

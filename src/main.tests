@@ -441,6 +441,30 @@ test "a full waiver covers a rise, and a yearly one stays its amount" with scena
   })
 }
 
+test "the rates list every post for each run of days" with scenarios {
+  input = amended_example(
+    [amend("S2", "2026-01-01", `"uplift": 3.33, "allowances": {"Leader": 25000}`)],
+    [amend("S1", "2026-05-16", `"uplift": 2.5`)],
+  )
+  with_tool(() => {
+    expect run_command("rates -", input: input).stdout.lines() == [
+      "From        To          Cap  Post                  A year",
+      "2026-04-01  2026-05-15    4  Leader             25,000.00",
+      "2026-04-01  2026-05-15    4  Deputy Leader      12,399.60",
+      "2026-04-01  2026-05-15    4  Opposition Leader   7,439.76",
+      "2026-04-01  2026-05-15    4  Planning Chair      6,199.80",
+      "2026-04-01  2026-05-15    4  Audit Chair         3,719.88",
+      "2026-04-01  2026-05-15    4  Licensing Chair     2,479.92",
+      "2026-05-16  2026-06-30    4  Leader             25,625.00",
+      "2026-05-16  2026-06-30    4  Deputy Leader      12,709.59",
+      "2026-05-16  2026-06-30    4  Opposition Leader   7,625.75",
+      "2026-05-16  2026-06-30    4  Planning Chair      6,354.80",
+      "2026-05-16  2026-06-30    4  Audit Chair         3,812.88",
+      "2026-05-16  2026-06-30    4  Licensing Chair     2,541.92",
+    ]
+  })
+}
+
 // The example where the Leader's rise from May was recorded in time, and paid.
 fn with_paid_rise(changes: [Text]) -> Text {
   amended_example(changes, [amend("S1", "2026-05-01", `"allowances": {"Leader": 30000}`)])
@@ -482,7 +506,7 @@ test "an amendment that's entered again keeps its turn on its day, and counts la
 }
 
 fn expect_refused_by_all(changes: [Text], message: Str) {
-  for command in ["statement", "schedule"] {
+  for command in ["statement", "schedule", "rates"] {
     expect run_command("{command} -", input: amended_example(changes))
       == CommandResult { exit_code: 1, stderr: "allowances: {message}\n" }
   }

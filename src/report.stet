@@ -3,6 +3,7 @@ import unicode
 import ./council { NewDates }
 import ./money { Money }
 import ./places { Status }
+import ./rates { Run }
 import ./schedule { Spell }
 import ./statement { Account, Amended, Cause, Corrected }
 
@@ -116,4 +117,15 @@ pub fn schedule_text(spells: [Spell]) -> Text {
   }
 
   unicode.format_table(rows, [:left, :left, :left, :left, :left, :right])
+}
+
+pub fn rates_text(runs: [Run]) -> Text {
+  var rows: List<List<Text>> = [["From", "To", "Cap", "Post", "A year"]]
+  for run in runs {
+    for post in run.scheme.posts {
+      rows.push(["{run.from}", "{run.to}", "{run.scheme.cap}", post.name, figure(post.allowance)])
+    }
+  }
+
+  unicode.format_table(rows, [:left, :left, :right, :left, :right])
 }
