@@ -62,3 +62,21 @@ awk '/"corrections"/ {
 "$PROGRAM" statement minutes.json > out
 [ "$(grep -c ': ' out)" = $((4 * 9 * 24)) ]
 [ "$(grep -c '^\(Member [0-9]*\) .*: \1 as ' out)" = $((4 * 9 * 24)) ]
+
+# The first council has an award of 10% every year, which is backdated to April.
+awk '/"payments"/ {
+  for (y = 2024; y < 2028; y++)
+    printf ",{\"change\": \"amend\", \"id\": \"S%d\", \"from\": \"%d-04-01\", \"uplift\": 10}\n", y, y
+}
+{ print }' council.json > awards.json
+
+# Each of the 40 paid posts has a line for each award so far, in the months before the resignations.
+"$PROGRAM" statement awards.json > out
+[ "$(grep -c ' 2027-0[1-3] .*: the scheme was amended' out)" = $((3 * 40 * 3)) ]
+[ "$(grep -c ' 2027-0[4-6] .*: the scheme was amended' out)" = $((3 * 40 * 4)) ]
+[ "$(grep -c ' ended ' out)" = $((4 * 6 * (20 + 15))) ]
+if grep -q 'not paid as recorded' out; then exit 1; fi
+
+"$PROGRAM" rates awards.json > out
+[ "$(grep -c ' Post [0-9]' out)" = $((5 * 60)) ]
+[ "$(grep -c '^2027-04-01  2027-12-31 .* 17,569.20$' out)" = 60 ]
