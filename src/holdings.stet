@@ -294,30 +294,32 @@ pub spec fn are_days_by(council: Council, record: [Entry], dates: [Date], days: 
 }
 
 // The roster for each of these dates.
-pub fn days_by(council: Council, record: [Entry], dates: [Date]) -> List<Day> {
+pub fn days_by(council: Council, take record: List<Entry>, dates: [Date]) -> List<Day> {
   claim result.size == dates.size
   claim every i, day in result {
-    day.date == dates[i] and day.roster.cap == scheme_for(council, record, epoch_day(day.date)).cap
+    day.date == dates[i]
+      and day.roster.cap == scheme_for(council, old record, epoch_day(day.date)).cap
   }
 
   claim if every date in dates { is_in_period(council.period, date) } {
-    are_days_by(council, record, dates, result)
+    are_days_by(council, old record, dates, result)
   }
 
-  appointments = records.appointments_of(record)
+  spec whole = record
   amendments = records.amendments_of(council, record)
+  appointments = records.appointments_of(record)
   var days = List<Day>()
   for at, date in dates {
     // The day before's roster is right, which is what lets it be reused.
     invariant if every each in dates { is_in_period(council.period, each) } {
-      are_days_by(council, record, dates[..at], days)
+      are_days_by(council, whole, dates[..at], days)
     }
 
     // A vacancy is long or short as a whole, so only a start, an end or an amendment can change
     // the roster.
     roster = if days.last() is some(previous)
         and is_unchanged(appointments, amendments, previous.date, date) {
-      proof quiet_day_keeps_places(council, record, epoch_day(previous.date))
+      proof quiet_day_keeps_places(council, whole, epoch_day(previous.date))
       previous.roster
     } else {
       scheme = scheme_on(council.scheme, amendments, date)

@@ -52,12 +52,16 @@ pub fn as_first_recorded(council: Council) -> List<Entry> {
   record
 }
 
-pub fn appointments_of(record: [Entry]) -> List<Appointment> {
-  claim result == appointments_in(record)
+pub fn appointments_of(take record: List<Entry>) -> List<Appointment> {
+  claim result == appointments_in(old record)
 
   var appointments = List<Appointment>()
-  for entry in record {
-    if entry is :appointment(appointment) { appointments.push(appointment) }
+  appointments.reserve(record.size)
+  for entry in take record {
+    match take entry {
+      :appointment(appointment) => appointments.push(appointment)
+      :amendment(_) => {}
+    }
   }
 
   appointments

@@ -127,10 +127,10 @@ pub fn spells(council: Council) -> List<Spell> {
   }
 
   checks.check_entries(council)
-  record = corrections.corrected(council)
+  spec record = final_record(council)
   var found = List<Spell>(), running = List<Int>()  // the positions of yesterday's spells
   dates = council.period.from.through(council.period.to)
-  for at, day in holdings.days_by(council, record, dates) {
+  for at, day in holdings.days_by(council, corrections.corrected(council), dates) {
     invariant is_between(found, first, first + at - 1)
     invariant every i in running {
       0 <= i < found.size and epoch_day(found[i].to) == first + at - 1
