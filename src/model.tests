@@ -3,12 +3,13 @@
 import random
 import time { Date, YearMonth }
 import ./council { Appointment, Cancellation, Correction, Council, GroupRule, NewDates, Payment }
-import ./council { Period, Post, Role, Scheme, Waiver }
+import ./council { Allowances, Amendment, Period, Post, Role, Scheme, Uplift, Waiver }
 import ./money { Amount, Money }
 import ./places { Status }
+import ./rates
 import ./report
 import ./schedule
-import ./statement { Account, Corrected }
+import ./statement { Account, Amended, Cause, Corrected }
 
 // Day 0 is 21 January 2028. A schedule's period is days 0 to 49, so it has a leap February and two
 // part months. A statement's has the whole of those months.
@@ -145,10 +146,44 @@ fn vacancy_length(sample: Council, record: [Appointment], post: Str, day: Int) -
 
 fn range_of(from: Int, end: Int) -> List<Int> { List.filled_by(end - from, i => from + i) }
 
+fn amend(edit scheme: Scheme, amendment: Amendment) {
+  for edit post in scheme.posts {
+    if amendment.uplift is some(percent) {
+      exact = post.allowance.units * 10_000 + post.allowance.units * percent.units
+      post.allowance = Money.units(exact / 10_000 + if exact % 10_000 >= 5_000 { 1 } else { 0 })
+    }
+
+    if amendment.allowances is some(listed) {
+      for (name, amount) in listed.by_post {
+        if name == post.name { post.allowance = amount }
+      }
+    }
+  }
+
+  if amendment.cap is some(cap) { scheme.cap = cap }
+  if amendment.order is some(order) {
+    scheme.posts.sort_by(post => order.find(post.name) else panic("every post is in the order"))
+  }
+}
+
+// Goes through the days up to this one, and applies the sample's amendments as they begin.
+fn scheme_on(sample: Council, day: Int) -> Scheme {
+  var scheme = sample.scheme
+  starts = sample.amendments.map(amendment => day_of(amendment.from))
+  for today in (starts.min() else day)..=day {
+    for at, start in starts {
+      if start == today { amend(edit scheme, sample.amendments[at]) }
+    }
+  }
+
+  scheme
+}
+
 // The post that each member is paid for on this day.
 fn paid_posts(sample: Council, record: [Appointment], day: Int) -> Map<Text, Post> {
+  scheme = scheme_on(sample, day)
   var best = Map<Text, Post>(), queue = List<(Text, Post)>()
-  for post in sample.scheme.posts {
+  for post in scheme.posts {
     var people = holders(record, :post(post.name), day)
     if people.is_empty() and post.deputy is some(deputy) {
       if vacancy_length(sample, record, post.name, day) >= sample.scheme.long_vacancy_days {
@@ -169,7 +204,7 @@ fn paid_posts(sample: Council, record: [Appointment], day: Int) -> Map<Text, Pos
 
   var paid = Map<Text, Post>()
   for (person, post) in queue {
-    if best.get(person) == post and paid.size < sample.scheme.cap { paid[person] = post }
+    if best.get(person) == post and paid.size < scheme.cap { paid[person] = post }
   }
 
   paid
@@ -351,8 +386,22 @@ test "the generated councils reach every status, and promote deputies" {
   expect places.any(place => place.holding.is_acting and place.status == :paid)
 }
 
-// A council's entries, and its record before any correction and after each.
-data Story { sample: Council, versions: List<List<Appointment>> }
+// Each amendment by its id, in the order first entered. One that was canceled is none.
+type Amendments = Map<Text, Amendment?>
+
+// A council's entries, and its appointments and amendments before any correction and after each.
+data Story { sample: Council, versions: List<List<Appointment>>, amendments: List<Amendments> }
+
+// The sample with just these amendments, which are those that the model reads.
+fn Story.amended_by(self, amendments: Amendments) -> Council {
+  Council { ..@sample, amendments: amendments.filter_map((_, each) => each) }
+}
+
+fn Story.last_amendments(self) -> Amendments { @amendments[@amendments.size - 1] }
+
+fn Story.due_by_version(self) -> List<Map<(Text, YearMonth), Int>> {
+  List.filled_by(@versions.size, at => dues(@amended_by(@amendments[at]), @versions[at]))
+}
 
 fn entry_for(record: [Appointment], id: Str) -> Appointment? {
   record.first_where(each => each.id == id)
@@ -395,13 +444,18 @@ fn Story.correct(edit self, id: Str, entry: Appointment?) {
   if correction is :add(_) and was is not none { @correct(id, none) }
   @sample.corrections.push(correction)
   @versions.push(with_entry(@latest(), id, entry))
+  @amendments.push(@last_amendments())
 }
 
 // A council whose clerk gets a few appointments wrong again and again, before putting them right.
 fn draw_second_thoughts(seed: u64) -> Story {
   (drawn, truth) = draw_quarter(seed)
   var rng = random.new(~seed)
-  var story = Story { sample: Council { ..drawn, corrections: [] }, versions: [drawn.appointments] }
+  var story = Story {
+    sample: Council { ..drawn, corrections: [] },
+    versions: [drawn.appointments],
+    amendments: [Map()],
+  }
 
   var troubled = List<Appointment>()
   for _ in 0..min(3, truth.size) {
@@ -436,6 +490,76 @@ fn draw_second_thoughts(seed: u64) -> Story {
   rng.shuffle(edit steps)
   for (id, entry) in steps { story.correct(id, entry) }
   for (id, _) in steps { story.correct(id, entry_for(truth, id)) }
+
+  story
+}
+
+// Most begin on one of a few days, so that they often tie. Some are outside the period.
+fn draw_start(edit rng: random.Rng) -> Date {
+  date(if rng.below(3) == 0 { rng.below(120) - 40 } else { pick(edit rng, [-20, 11, 25]) })
+}
+
+fn draw_amendment(edit rng: random.Rng, id: Str) -> Amendment {
+  uplifts: List<Uplift> = [-100, -12.5, 0, 2.5, 3.33, 50, 100]
+  var order = List.filled_by(5, index => "P{index}")
+  rng.shuffle(edit order)
+  amounts = Allowances { by_post: order[..1 + rng.below(2)].map(name => (name, pounds(edit rng))) }
+  fields = 1 + rng.below(15)  // a bit for each of the four
+  Amendment {
+    id,
+    from: draw_start(edit rng),
+    uplift: if (fields & 1) == 0 { none } else { pick(edit rng, uplifts) },
+    allowances: if (fields & 2) == 0 { none } else { amounts },
+    cap: if (fields & 4) == 0 { none } else { rng.below(5) },
+    order: if (fields & 8) == 0 { none } else { order },
+  }
+}
+
+// Enters one of three amendments late, or else redates or cancels it.
+fn Story.correct_an_amendment(edit self, edit rng: random.Rng) {
+  id = "S{rng.below(3)}"
+  var amendments = @last_amendments()
+  match amendments.get(id) else none {
+    none => {
+      late = draw_amendment(edit rng, id)
+      @sample.corrections.push(:amend(late))
+      amendments[id] = late
+    }
+    some(was) if rng.below(3) == 0 => {
+      from = draw_start(edit rng)
+      @sample.corrections.push(:redate(NewDates { id, from }))
+      amendments[id] = Amendment { ..was, from }
+    }
+    else => {
+      @sample.corrections.push(:cancel(Cancellation { id }))
+      amendments[id] = none
+    }
+  }
+
+  @versions.push(@latest())
+  @amendments.push(amendments)
+}
+
+// Second thoughts about the appointments, with amendments and their corrections among them.
+fn draw_amended(seed: u64) -> Story {
+  plain = draw_second_thoughts(seed)
+  var rng = random.new(seed / 3), in_time = Amendments()
+  for index in reverse 0..rng.below(3) {
+    in_time["S{index}"] = draw_amendment(edit rng, "S{index}")
+  }
+
+  var story = Story {
+    sample: Council { ..plain.amended_by(in_time), corrections: [] },
+    versions: [plain.versions[0]],
+    amendments: [in_time],
+  }
+
+  places = List.filled_by(rng.below(8), _ => rng.below(plain.versions.size))
+  for at in 0..plain.versions.size {
+    for _ in 0..places.count(place => place == at) { story.correct_an_amendment(edit rng) }
+    correction = plain.sample.corrections.get(at) else break
+    story.correct(named_by(correction), entry_for(plain.versions[at + 1], named_by(correction)))
+  }
 
   story
 }
@@ -476,28 +600,48 @@ fn followed_version(story: Story, paid: Int, due_by_version: [Int]) -> Int {
   }) else closest[closest.size - 1]
 }
 
-// Each appointment's corrections since this version as one, in the order in which they count, with
-// what's due once it's made.
-fn merged_steps(story: Story, since: Int) -> List<(Corrected, Map<(Text, YearMonth), Int>)> {
-  ids = story.sample.corrections.map(named_by)
-  var left = List<Corrected>()
-  for at in since..ids.size {
-    if ids[at + 1..].has(ids[at]) { continue }
-    was = entry_for(story.versions[since], ids[at])
-    now = entry_for(story.latest(), ids[at])
-    correction = change_between(ids[at], was, now) else continue
-    appointment = now else was else panic("they differ")
-    left.push(Corrected { number: at + 1, correction, appointment })
+// What the corrections since this version did to an id, if anything. `number` is its last.
+fn cause_since(story: Story, since: Int, id: Str, number: Int) -> Cause? {
+  if story.last_amendments().get(id) is some(finally) {
+    before = story.amendments[since].get(id) else none
+    if before == finally { return none }
+    amendment = finally else before else panic("they differ")
+    return :amendment(Amended { number, amendment, is_canceled: finally is none })
   }
 
-  var steps = List<(Corrected, Map<(Text, YearMonth), Int>)>(), record = story.versions[since]
+  was = entry_for(story.versions[since], id)
+  now = entry_for(story.latest(), id)
+  correction = try change_between(id, was, now)
+  :correction(Corrected { number, correction, appointment: now else was else panic("they differ") })
+}
+
+// Each id's corrections since this version as one, in the order in which they count, with what's
+// due once it's made.
+fn merged_steps(story: Story, since: Int) -> List<(Cause, Map<(Text, YearMonth), Int>)> {
+  ids = story.sample.corrections.map(named_by)
+  var left = List<(Text, Cause)>()
+  for at in since..ids.size {
+    if ids[at + 1..].has(ids[at]) { continue }
+    cause = cause_since(story, since, ids[at], at + 1) else continue
+    left.push((ids[at], cause))
+  }
+
+  var amendments = story.last_amendments()
+  for id, _ in story.last_amendments() {
+    amendments[id] = story.amendments[since].get(id) else none
+  }
+
+  var steps = List<(Cause, Map<(Text, YearMonth), Int>)>(), record = story.versions[since]
   while not left.is_empty() {
-    free = left.find_where(
-      each => not shares_its_post(record, entry_for(story.latest(), each.appointment.id))
-    )
-    next = left.remove(free else 0)
-    record = with_entry(record, next.appointment.id, entry_for(story.latest(), next.appointment.id))
-    steps.push((next, dues(story.sample, record)))
+    free = left.find_where(each => not shares_its_post(record, entry_for(story.latest(), each.0)))
+    (id, cause) = left.remove(free else 0)
+    if story.last_amendments().get(id) is some(finally) {
+      amendments[id] = finally
+    } else {
+      record = with_entry(record, id, entry_for(story.latest(), id))
+    }
+
+    steps.push((cause, dues(story.amended_by(amendments), record)))
   }
 
   steps
@@ -514,24 +658,23 @@ fn lasting_gap(paid: Int, due_by_version: [Int]) -> Int {
 }
 
 // A line of a statement in pence, with no cause if it's put down to the payments.
-data Line { pence: Int, cause: Corrected? }
+data Line { pence: Int, cause: Cause? }
 
 fn lines_of(accounts: [Account], member: Str, month: YearMonth) -> List<Line> {
   account = accounts.first_where(each => each.member == member) else panic("each member has one")
   entry = account.months.first_where(each => each.month == month) else return []
   entry.differences.map(difference => Line {
     pence: difference.amount.units,
-    cause: if difference.cause is :correction(cause) { cause } else { none },
+    cause: if difference.cause is :payment(_) { none } else { difference.cause },
   })
 }
 
-test "when corrections are corrected, each line is the one that the model gives" (seed: u64) {
-  set_time_limit(120s)
-  var story = draw_second_thoughts(seed)
-  due_by_version = story.versions.map(record => dues(story.sample, record))
+fn expect_lines_of_the_model(take drawn: Story, seed: u64) {
+  var story = drawn
+  due_by_version = story.due_by_version()
   story.pay(seed, due_by_version)
   accounts = statement.reconcile(story.sample)
-  var merged = Map<Int, List<(Corrected, Map<(Text, YearMonth), Int>)>>()
+  var merged = Map<Int, List<(Cause, Map<(Text, YearMonth), Int>)>>()
   for Payment { member, month, amount } in story.sample.payments {
     recorded = due_by_version.map(due => due.get((member, month)) else 0)
     var expected = List<Line>()
@@ -553,9 +696,86 @@ test "when corrections are corrected, each line is the one that the model gives"
   }
 }
 
+test "when corrections are corrected, each line is the one that the model gives" (seed: u64) {
+  set_time_limit(120s)
+  expect_lines_of_the_model(draw_second_thoughts(seed), seed)
+}
+
+test "so it is when the scheme is amended too" (seed: u64) {
+  set_time_limit(120s)
+  expect_lines_of_the_model(draw_amended(seed), seed)
+}
+
+// Who is paid for what on this day, and how much a year.
+fn paid_by(spells: [schedule.Spell], day: Int) -> List<(Text, Text, Amount)> {
+  spells
+    .filter(spell => spell.place.status == :paid and spell.from <= date(day) <= spell.to)
+    .map(
+      spell => (spell.place.holding.member, spell.place.holding.post, spell.place.holding.allowance)
+    )
+    .sorted()
+}
+
+test "an amended schedule pays the same posts and allowances as the model" (seed: u64) {
+  story = draw_amended(seed)
+  spells = schedule.spells(story.sample)
+  finally = story.amended_by(story.last_amendments())
+  for day in -20..=70 {
+    expected = paid_posts(finally, story.latest(), day)
+    expect paid_by(spells, day)
+      == expected.map((member, post) => (member, post.name, post.allowance)).sorted()
+  }
+}
+
+test "the rates are the model's, in the longest runs" (seed: u64) {
+  story = draw_amended(seed)
+  finally = story.amended_by(story.last_amendments())
+  days = range_of(-20, 71)
+  expected = days.chunks_by(day => scheme_on(finally, day)).map(run => rates.Run {
+    from: date(run[0]),
+    to: date(run[run.size - 1]),
+    scheme: scheme_on(finally, run[0]),
+  })
+
+  expect rates.runs(story.sample) == expected
+}
+
+test "one more amendment changes no earlier day, and brings nothing to a member who waived it all" (
+  seed: u64,
+) {
+  set_time_limit(120s)
+  var sample = draw_amended(seed).sample, rng = random.new(seed / 5)
+  late = draw_amendment(edit rng, "T")
+  sample.waivers.push(Waiver { member: "Ann", from: late.from })
+  sample.payments = settlement(statement.reconcile(sample))
+  before = schedule.spells(sample)
+  sample.corrections.push(:amend(late))
+  after = schedule.spells(sample)
+  for day in -20..day_of(late.from) { expect paid_by(after, day) == paid_by(before, day) }
+
+  for line in settlement(statement.reconcile(sample)) {
+    expect line.member != "Ann" and line.month >= late.from.year_month()
+  }
+}
+
+test "the generated amendments are named, both as amended and as canceled" {
+  var seen = Set<Bool>()
+  for seed in 0..20 {
+    var story = draw_amended(u64(seed))
+    story.pay(u64(seed), story.due_by_version())
+    for entry in statement.reconcile(story.sample).flat_map(account => account.months) {
+      for difference in entry.differences {
+        if difference.cause is :amendment(amended) { seen.add(amended.is_canceled) }
+      }
+    }
+  }
+
+  expect seen.size == 2
+}
+
 fn expect_nothing_blamed_that_payroll_had(seed: u64) {
   var story = draw_second_thoughts(seed)
-  due_by_version = story.versions.map(record => dues(story.sample, record))
+  due_by_version = story.due_by_version()
   story.pay(seed, due_by_version)
   accounts = statement.reconcile(story.sample)
   for Payment { member, month, amount } in story.sample.payments {
@@ -563,7 +783,8 @@ fn expect_nothing_blamed_that_payroll_had(seed: u64) {
     if not recorded.has(amount.units) { continue }
     version = story.versions[followed_version(story, amount.units, recorded)]
     for line in lines_of(accounts, member, month) {
-      id = line.cause?.appointment.id else panic("a payment that fits was blamed")
+      some(:correction(cause)) = line.cause else panic("a payment that fits was blamed")
+      id = cause.appointment.id
       expect entry_for(version, id) != entry_for(story.latest(), id)
     }
   }
