@@ -1,4 +1,6 @@
 // Works out a day's scheme from the original and its amendments.
+part proofs/amendments
+
 import time { Date, epoch_day }
 import ./council { Amendment, Post, Scheme }
 import ./money { Amount, Money, max_amount }
@@ -44,20 +46,27 @@ spec fn amended_in_turn(original: Scheme, amendments: [Amendment]) -> Scheme {
 
 // Two from the same day keep their order.
 spec fn by_date(amendments: [Amendment]) -> [Amendment] {
-  amendments.sorted_by(each => epoch_day(each.from))
+  last = amendments.last() else return []
+  earlier = by_date(amendments[..amendments.size - 1])
+  at = earlier.find_where(each => epoch_day(each.from) > epoch_day(last.from)) else earlier.size
+  earlier[..at] + [last] + earlier[at..]
 }
 
-spec fn begun_by(amendments: [Amendment], day: Int) -> [Amendment] {
-  by_date(amendments.filter(each => epoch_day(each.from) <= day))
+pub spec fn begun_by(amendments: [Amendment], day: Int) -> [Amendment] {
+  amendments.filter(each => epoch_day(each.from) <= day)
 }
 
 // The scheme that the rules give for the day with this number.
 pub spec fn scheme_by(original: Scheme, amendments: [Amendment], day: Int) -> Scheme {
-  amended_in_turn(original, begun_by(amendments, day))
+  opaque
+
+  amended_in_turn(original, by_date(begun_by(amendments, day)))
 }
 
 // Whether no amendment takes an allowance past the limit, so that `post_after` cuts none short.
 pub spec fn keeps_limit(original: Scheme, amendments: [Amendment]) -> Bool {
+  opaque
+
   sorted = by_date(amendments)
   every at, amendment in sorted {
     every post in amended_in_turn(original, sorted[..at]).posts {
@@ -81,27 +90,48 @@ fn new_allowance(post: Post, amendment: Amendment) -> Money {
   (allowance * (10_000 + uplift.units)).div(10_000, :half_up)
 }
 
+fn reordered(posts: [Post], order: [Text]) -> List<Post> {
+  claim result == in_order(posts, order)
+
+  var ordered = List<Post>()
+  for at, name in order {
+    invariant ordered == in_order(posts, order[..at])
+
+    ordered.push(posts.first_where(post => post.name == name) else panic("the order was checked"))
+  }
+
+  ordered
+}
+
 fn apply(edit scheme: Scheme, amendment: Amendment) {
   claim scheme == amended(old scheme, amendment)
 
   // A version of the record that passes the limit is refused. But a stage between two versions can
   // mix their amendments and pass it, which is no mistake of the clerk's, and only decides a cause.
-  for edit post in scheme.posts {
+  for at, edit post in scheme.posts {
+    invariant scheme.posts
+      == (old scheme.posts)[..at].map(each => post_after(each, amendment))
+        + (old scheme.posts)[at..]
+
     post.allowance = min(new_allowance(post, amendment), max_amount)
   }
 
+  prove scheme.posts == (old scheme.posts).map(post => post_after(post, amendment))
   if amendment.cap is some(cap) { scheme.cap = cap }
-  if amendment.order is some(order) {
-    scheme.posts = order.map(name => {
-      scheme.posts.first_where(post => post.name == name) else panic("the order was checked")
-    })
-  }
+  if amendment.order is some(order) { scheme.posts = reordered(scheme.posts, order) }
 }
 
 fn in_turn(amendments: [Amendment]) -> List<Amendment> {
   claim result == by_date(amendments)
 
-  amendments.sorted_by(each => each.from.day_number())
+  var sorted = List<Amendment>()
+  for at, amendment in amendments {
+    invariant sorted == by_date(amendments[..at])
+
+    sorted.insert(sorted.find_where(each => each.from > amendment.from) else sorted.size, amendment)
+  }
+
+  sorted
 }
 
 // `amendments` are in the order in which their ids were first entered.

@@ -2,13 +2,15 @@
 part proofs/holdings
 
 import time { Date, epoch_day }
-import ./amendments { scheme_by, scheme_on }
+import ./amendments {
+  is_unamended_after, only_begun_count, quiet_day_keeps_scheme, scheme_by, scheme_on,
+}
 import ./checks { has_no_clashes }
-import ./corrections { has_unique_ids }
+import ./corrections { entry_for, has_unique_ids, with_entry }
 import ./council { Amendment, Appointment, Council, Period, Post, Scheme }
 import ./money { Amount }
 import ./places { Holding, Place, Roster, places_of }
-import ./records { Entry, amendments_in, appointments_in }
+import ./records { Entry, amendments_in, appointments_in, is_yet_to_begin }
 
 // Whether the appointment includes the day with this number.
 pub spec fn is_in_force(appointment: Appointment, day: Int) -> Bool {
@@ -129,6 +131,27 @@ pub spec fn scheme_for(council: Council, record: [Entry], day: Int) -> Scheme {
 // What the rules make of a day, by this record. Its posts compete in that day's order.
 pub spec fn places_on(council: Council, record: [Entry], day: Int) -> [Place] {
   places_by(council, appointments_in(record), scheme_for(council, record, day), day)
+}
+
+// Entering, changing or canceling an amendment never changes a day before its `from`.
+pub proof fn earlier_days_stay(
+  council: Council,
+  record: [Entry],
+  id: Text,
+  entry: Entry?,
+  day: Int,
+) {
+  require has_unique_ids(record), if entry is some(now) { now.id() == id }
+  require is_yet_to_begin(entry_for(record, id), day), is_yet_to_begin(entry, day)
+  claim places_on(council, with_entry(record, id, entry), day) == places_on(council, record, day)
+
+  records.later_amendment_keeps_the_rest(council, record, id, entry, day)
+  only_begun_count(
+    council.scheme,
+    amendments_in(council, with_entry(record, id, entry)),
+    amendments_in(council, record),
+    day,
+  )
 }
 
 // A run of days in which nobody holds a post, as day numbers.
@@ -340,7 +363,9 @@ fn is_unchanged(
   date: Date,
 ) -> Bool {
   claim if result {
-    epoch_day(date) == epoch_day(previous) + 1 and is_quiet_after(appointments, epoch_day(previous))
+    epoch_day(date) == epoch_day(previous) + 1
+      and is_quiet_after(appointments, epoch_day(previous))
+      and is_unamended_after(amendments, epoch_day(previous))
   }
 
   time.days_between(previous, date) == 1

@@ -1,6 +1,6 @@
 // The scheme day by day, after every correction.
 import time { Date, epoch_day }
-import ./amendments { scheme_on }
+import ./amendments { quiet_day_keeps_scheme, scheme_on }
 import ./checks { is_within_limit }
 import ./corrections { final_record }
 import ./council { Council, Scheme }
@@ -41,12 +41,18 @@ pub fn runs(council: Council) -> List<Run> {
   checks.check_entries(council)
   amendments = records.amendments_of(council, corrections.corrected(council))
   var found = List<Run>()
-  for date in council.period.from.through(council.period.to) {
-    if found.is_empty() or amendments.any(each => each.from == date) {
+  for at, date in council.period.from.through(council.period.to) {
+    invariant if at == 0 { found.is_empty() } else { are_longest(found, first, first + at - 1) }
+    invariant every run in found { is_final(council, run) }
+
+    if not found.is_empty() and amendments.all(each => each.from != date) {
+      proof quiet_day_keeps_scheme(council.scheme, amendments, first + at - 1)
+    } else {
       scheme = scheme_on(council.scheme, amendments, date)
       if found.last()?.scheme != scheme { found.push(Run { from: date, to: date, scheme }) }
     }
 
+    prove found[found.size - 1].scheme == scheme_for(council, final_record(council), first + at)
     found[found.size - 1].to = date
   }
 

@@ -1,5 +1,9 @@
 // A version of the council's record is a list of entries, which corrections change by their ids.
-import ./corrections { entry_for }
+part proofs/records
+
+import time { epoch_day }
+import ./amendments { begun_by }
+import ./corrections { entry_for, has_unique_ids, with_entry }
 import ./council { Amendment, Appointment, Council }
 
 pub type Entry = appointment(Appointment) | amendment(Amendment)
@@ -39,6 +43,8 @@ spec fn amendment_in(record: [Entry], id: Str) -> Amendment? {
 
 // The record's amendments, in the order in which their ids were first entered.
 pub spec fn amendments_in(council: Council, record: [Entry]) -> [Amendment] {
+  opaque
+
   without_repeats(ids_entered(council)).filter_map(id => amendment_in(record, id))
 }
 

@@ -3,7 +3,7 @@ part statement_rules, proofs/statement
 
 import time { Date, YearMonth, epoch_day }
 import ./causes { Explanation, Share, is_part_of, lasting_gap }
-import ./checks { has_no_clashes }
+import ./checks { has_no_clashes, is_within_limit }
 import ./corrections {
   Named, entry_for, final_record, has_unique_ids, is_last_word, is_true_of, record_after,
 }
@@ -216,6 +216,8 @@ pub fn reconcile(council: Council) -> List<Account> {
       council.members.has(payment.member) and council.period.months().has(payment.month)
     }
   }
+
+  claim if succeeds { is_within_limit(council) }
 
   // A month's payment is never set against part of that month.
   claim if succeeds {

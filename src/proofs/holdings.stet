@@ -62,15 +62,32 @@ proof fn quiet_day_keeps_group(record: [Appointment], group: Str, day: Int) {
   claim identical(members_of(record, group, day), members_of(record, group, day + 1))
 }
 
+proof fn same_holdings_same_places(
+  council: Council,
+  one: [Appointment],
+  other: [Appointment],
+  scheme: Scheme,
+  day: Int,
+  other_day: Int,
+) {
+  require every post in scheme.posts {
+    holdings_of(council, one, post, day) == holdings_of(council, other, post, other_day)
+  }
+
+  claim places_by(council, one, scheme, day) == places_by(council, other, scheme, other_day)
+}
+
 proof fn quiet_day_keeps_places(council: Council, record: [Entry], day: Int) {
   spec appointments = appointments_in(record)
 
-  require scheme_for(council, record, day) == scheme_for(council, record, day + 1)
+  require is_unamended_after(amendments_in(council, record), day)
 
+  claim scheme_for(council, record, day) == scheme_for(council, record, day + 1)
   claim if is_quiet_in_period(council.period, appointments, day) {
     places_on(council, record, day) == places_on(council, record, day + 1)
   }
 
+  quiet_day_keeps_scheme(council.scheme, amendments_in(council, record), day)
   if is_quiet_in_period(council.period, appointments, day) {
     posts = scheme_for(council, record, day).posts
     prove every post in posts {
@@ -79,6 +96,15 @@ proof fn quiet_day_keeps_places(council: Council, record: [Entry], day: Int) {
     } by {
       quiet_day_keeps_holdings(council, appointments, post, day)
     }
+
+    same_holdings_same_places(
+      council,
+      appointments,
+      appointments,
+      scheme_for(council, record, day),
+      day,
+      day + 1,
+    )
   }
 }
 
@@ -178,6 +204,10 @@ pub proof fn order_keeps_places(council: Council, other: [Entry], record: [Entry
 
   claim places_on(council, other, day) == places_on(council, record, day)
 
+  records.order_keeps_amendments(council, other, record)
+  records.appointments_are_entries(other)
+  records.appointments_are_entries(record)
+  records.appointments_are_distinct(other)
   posts = scheme_for(council, record, day).posts
   prove every post in posts {
     holdings_of(council, appointments_in(other), post, day)
@@ -185,4 +215,13 @@ pub proof fn order_keeps_places(council: Council, other: [Entry], record: [Entry
   } by {
     order_keeps_holdings(council, appointments_in(other), appointments_in(record), post, date)
   }
+
+  same_holdings_same_places(
+    council,
+    appointments_in(other),
+    appointments_in(record),
+    scheme_for(council, record, day),
+    day,
+    day,
+  )
 }

@@ -1,0 +1,73 @@
+// What a record's appointments and amendments have to do with its entries.
+part of records
+
+pub proof fn appointments_are_entries(record: [Entry]) {
+  claim every each: Appointment {
+    appointments_in(record).has(each) == record.has(:appointment(each))
+  }
+}
+
+pub proof fn appointments_are_distinct(record: [Entry]) {
+  require has_unique_ids(record)
+
+  spec appointments = appointments_in(record)
+  claim every j in 0..appointments.size {
+    every i in 0..j { appointments[i] != appointments[j] }
+  }
+
+  if record.size > 0 {
+    appointments_are_distinct(record[..record.size - 1])
+    appointments_are_entries(record[..record.size - 1])
+  }
+}
+
+// The order of the entries makes no difference to that of the amendments.
+pub proof fn order_keeps_amendments(council: Council, other: [Entry], record: [Entry]) {
+  require has_unique_ids(other), has_unique_ids(record)
+  require every each: Entry { other.has(each) == record.has(each) }
+  claim amendments_in(council, other) == amendments_in(council, record)
+
+  prove every id in without_repeats(ids_entered(council)) {
+    amendment_in(other, id) == amendment_in(record, id)
+  } by {
+    if entry_for(other, id) is some(entry) { prove other.has(entry) and record.has(entry) }
+    if entry_for(record, id) is some(entry) { prove record.has(entry) and other.has(entry) }
+    prove entry_for(other, id) == entry_for(record, id)
+  }
+}
+
+// Whether this is no entry at all, or an amendment that begins after the day.
+pub spec fn is_yet_to_begin(entry: Entry?, day: Int) -> Bool {
+  entry is none or (entry is some(:amendment(amendment)) and day < epoch_day(amendment.from))
+}
+
+proof fn same_have_begun(ids: [Text], one: [Entry], other: [Entry], day: Int) {
+  require every id in ids {
+    entry_for(one, id) == entry_for(other, id)
+      or (is_yet_to_begin(entry_for(one, id), day) and is_yet_to_begin(entry_for(other, id), day))
+  }
+
+  claim begun_by(ids.filter_map(id => amendment_in(one, id)), day)
+    == begun_by(ids.filter_map(id => amendment_in(other, id)), day)
+
+  if ids.size > 0 { same_have_begun(ids[..ids.size - 1], one, other, day) }
+}
+
+pub proof fn later_amendment_keeps_the_rest(
+  council: Council,
+  record: [Entry],
+  id: Text,
+  entry: Entry?,
+  day: Int,
+) {
+  require has_unique_ids(record), if entry is some(now) { now.id() == id }
+  require is_yet_to_begin(entry_for(record, id), day), is_yet_to_begin(entry, day)
+
+  spec after = with_entry(record, id, entry)
+  claim appointments_in(after) == appointments_in(record)
+  claim begun_by(amendments_in(council, after), day)
+    == begun_by(amendments_in(council, record), day)
+
+  corrections.with_entry_changes_one(record, id, entry)
+  same_have_begun(without_repeats(ids_entered(council)), after, record, day)
+}
