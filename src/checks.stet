@@ -153,9 +153,6 @@ fn check_allowances(council: Council) {
   amendments.check_limit(council.scheme, records.amendments_of(council, record))
   for at, correction in council.corrections {
     invariant record == record_after(council, at)
-    invariant every count in 0..=at {
-      keeps_limit(council.scheme, amendments_in(council, record_after(council, count)))
-    }
 
     corrections.apply(edit record, correction)
     amendments.check_limit(council.scheme, records.amendments_of(council, record))

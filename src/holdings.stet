@@ -2,9 +2,7 @@
 part proofs/holdings
 
 import time { Date, epoch_day }
-import ./amendments {
-  is_unamended_after, only_begun_count, quiet_day_keeps_scheme, scheme_by, scheme_on,
-}
+import ./amendments { is_unamended_after, quiet_day_keeps_scheme, scheme_by, scheme_on }
 import ./checks { has_no_clashes }
 import ./corrections { entry_for, has_unique_ids, with_entry }
 import ./council { Amendment, Appointment, Council, Period, Post, Scheme }
@@ -146,12 +144,6 @@ pub proof fn earlier_days_stay(
   claim places_on(council, with_entry(record, id, entry), day) == places_on(council, record, day)
 
   records.later_amendment_keeps_the_rest(council, record, id, entry, day)
-  only_begun_count(
-    council.scheme,
-    amendments_in(council, with_entry(record, id, entry)),
-    amendments_in(council, record),
-    day,
-  )
 }
 
 // A run of days in which nobody holds a post, as day numbers.

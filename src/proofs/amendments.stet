@@ -12,8 +12,3 @@ pub proof fn quiet_day_keeps_scheme(original: Scheme, amendments: [Amendment], d
 
   prove begun_by(amendments, day) == begun_by(amendments, day + 1)
 }
-
-pub proof fn only_begun_count(original: Scheme, one: [Amendment], other: [Amendment], day: Int) {
-  require begun_by(one, day) == begun_by(other, day)
-  claim scheme_by(original, one, day) == scheme_by(original, other, day)
-}

@@ -206,7 +206,6 @@ pub proof fn order_keeps_places(council: Council, other: [Entry], record: [Entry
 
   records.order_keeps_amendments(council, other, record)
   records.appointments_are_entries(other)
-  records.appointments_are_entries(record)
   records.appointments_are_distinct(other)
   posts = scheme_for(council, record, day).posts
   prove every post in posts {

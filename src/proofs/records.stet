@@ -29,10 +29,6 @@ pub proof fn order_keeps_amendments(council: Council, other: [Entry], record: [E
 
   prove every id in without_repeats(ids_entered(council)) {
     amendment_in(other, id) == amendment_in(record, id)
-  } by {
-    if entry_for(other, id) is some(entry) { prove other.has(entry) and record.has(entry) }
-    if entry_for(record, id) is some(entry) { prove record.has(entry) and other.has(entry) }
-    prove entry_for(other, id) == entry_for(record, id)
   }
 }
 
