@@ -52,6 +52,17 @@ spec fn by_date(amendments: [Amendment]) -> [Amendment] {
   earlier[..at] + [last] + earlier[at..]
 }
 
+// No amendment is lost or applied twice, and none goes before one with an earlier `from`.
+pub proof fn each_applies_once_in_turn(amendments: [Amendment]) {
+  spec sorted = by_date(amendments)
+  claim is_permutation(sorted, amendments)
+  claim every j in 0..sorted.size {
+    every i in 0..j { epoch_day(sorted[i].from) <= epoch_day(sorted[j].from) }
+  }
+
+  if amendments.size > 0 { each_applies_once_in_turn(amendments[..amendments.size - 1]) }
+}
+
 pub spec fn begun_by(amendments: [Amendment], day: Int) -> [Amendment] {
   amendments.filter(each => epoch_day(each.from) <= day)
 }
