@@ -3,13 +3,14 @@
 A library that corrects councilors' responsibility allowances after backdated appointments, with a
 small command that drives it. From the scheme, the posts held, corrected dates and past payments, it
 works out each member's payable post day by day. Then it lists arrears and recoveries, each with the
-appointment that caused it, which may be someone else's.
+appointment that caused it, which may be someone else's, or the amendment to the scheme that did.
 
 ## The command
 
     stet build                                  # writes tmp/main
     tmp/main statement examples/council.json    # arrears and recoveries, and each member's totals
     tmp/main schedule examples/council.json     # each member's posts, and when each was payable
+    tmp/main rates examples/council.json        # the cap and each post's allowance, for payroll
 
 In the example, the Leader turns out to have resigned, and a party group to have lost a member:
 
@@ -34,19 +35,44 @@ left out. `from` and `to` both include their day, and no `to` means that it hasn
 | `period` | `from` and `to`, the days to work out; and `known_until`?, a later day to which open vacancies are known to have lasted |
 | `members` | their names |
 | `appointments` | as first recorded: `id`, `member`, `role`, `from` and `to`?. The role is `{"post": NAME}` or `{"group": NAME}` |
-| `corrections`? | in the order learned. `"change": "redate"` takes an `id` and a new `from`, `to` or both, where `"to": null` takes the end away. `"add"` takes an appointment's fields, and `"cancel"` an `id` |
+| `amendments`? | those recorded in time: `id`, `from`, and at least one of the four changes below |
+| `corrections`? | in the order learned. `"change": "redate"` takes an `id` and a new `from`, `to` or both, where `"to": null` takes the end away. `"add"` takes an appointment's fields, `"amend"` an amendment's, and `"cancel"` an `id` |
 | `waivers`? | `member`, `from`, `to`?, and `yearly`?, the amount a year that's given up if it isn't all of it |
 | `payments`? | `member`, the `month` that it was for, and `amount`, which is negative for a recovery |
 
 Once a statement is settled, add its lines to `payments`, and they won't be listed again.
 
 Payments are for whole months, so a statement's period has to begin on a month's first day and end on
-a month's last. Any other is refused, with the dates of the whole months that cover it. A schedule
-takes any period, and appointments, waivers and `known_until` take any day. One file has one set of
-rates, so use a file for each period between changes to the scheme. It follows that **a change of
-scheme inside a month can't be worked out.**
+a month's last. Any other is refused, with the dates of the whole months that cover it. A schedule and
+`rates` take any period, and appointments, amendments, waivers and `known_until` take any day.
 
 [NOTES.md](NOTES.md) has the finer rules, and any open questions.
+
+## Amending the scheme
+
+One file can cover a whole term. An amendment changes the scheme from its `from`, which may be inside
+a month or outside the period. This correction is a pay award that's backdated to April:
+
+    {"change": "amend", "id": "S1", "from": "2026-04-01", "uplift": 5}
+
+| Field | What it changes |
+|-|-|
+| `uplift` | every post's allowance, by a percentage from -100 to 100 with at most two decimals. Each is rounded to a penny, with a half going up |
+| `allowances` | the named posts' yearly amounts, as in `{"Leader": 27000}`. These override the same amendment's uplift. A post is created or abolished by moving its allowance from or to 0 |
+| `cap` | the cap |
+| `order` | the order in which posts take the capped places. It has every post's name once |
+
+**Deputies, group rules and `long_vacancy_days` can't be amended.**
+
+A day's scheme is the original, with each amendment that has begun applied in order of `from`. So
+uplifts compound, and a late one carries through later uplifts, but not through amounts set later. Of
+two from the same day, the one whose id was first entered goes first, even if it has since been entered
+again. `redate` moves an amendment's `from`, and `cancel` withdraws it. To fix its figures, cancel it
+and enter its id again. An id can't serve both an appointment and an amendment.
+
+A schedule starts a new row where an allowance changes. `rates` shows the scheme after every
+correction. It lists every post, in order, for each longest run of the period's days with the same cap,
+order and allowances.
 
 ## Which corrections are blamed
 
@@ -74,11 +100,17 @@ If every one must wait, as when two ids are canceled and added again with their 
 earliest counts anyway. That post then has two holders for a while, who both take capped places, and
 so it may be named for a loss that a later correction really caused.
 
+An amendment's corrections count in the same way, but never wait. Their cause reads "S1: the scheme was
+amended from 2026-04-01" or "S1: the amendment was canceled". One that was recorded in time and never
+corrected is never named, so if payroll missed it, that's "not paid as recorded".
+
 ## The library
 
 Build a `Council` (src/council.stet), or read one with `council.from_json`. `statement.reconcile`
-returns each member's account, and `schedule.spells` their posts as runs of days. Both are pure, and
-fail with a `Problem` (src/problems.stet) if the entries are misspelled or contradict each other.
+returns each member's account, `schedule.spells` their posts as runs of days, and `rates.runs` the
+scheme as runs of days. All are pure, and fail with a `Problem` (src/problems.stet) if the entries are
+misspelled or contradict each other. A difference's `Cause` is `:correction` for an appointment,
+`:amendment` for an amendment, or `:payment`.
 
 The project isn't a package that `stet add` can take, so another project takes in a copy. With this
 one in a folder named `allowances`, run these from the folder that holds it. For a project that you
@@ -116,16 +148,25 @@ tmp/main < ../allowances/examples/council.json
 
 ## What's proved, and what's tested
 
-The proofs run from a `Council` to what `schedule.spells` and `statement.reconcile` return, and cover
-every call that returns. They use a plain statement of the rules, kept apart from the code: the
-`spec fn`s, of which `final_record`, `places_on` and `due_by` are the ones to read first.
+The proofs run from a `Council` to what `rates.runs`, `schedule.spells` and `statement.reconcile`
+return, and cover every call that returns. They use a plain statement of the rules, kept apart from the
+code: the `spec fn`s, of which `final_record`, `scheme_by`, `places_on` and `due_by` are the ones to
+read first.
+
+Proved of the scheme:
+- Each day of the rates has the scheme that the rules give it after every correction. The runs cover
+  the period in order, and no two in a row have the same scheme. A schedule and a statement use that
+  same scheme for each day.
+- Each amendment that has begun applies once, in order of `from`.
+- Entering, redating or canceling an amendment leaves everyone's posts and allowances as they were on
+  each day before its `from`, which for a redating is the earlier of the two.
 
 Proved of a schedule:
 - Each day of the period shows the posts that the rules give it by the record after every correction,
   and no others. That includes party groups, and days that reuse the day before's roster.
-- On no day is a member paid for two posts, and paid posts never outnumber the scheme's cap.
+- On no day is a member paid for two posts, and paid posts never outnumber that day's cap.
 - Only each member's best-paid eligible post competes for a place, and the places go to those posts in
-  the scheme's order. One goes unpaid only if earlier posts fill every place.
+  that day's order. One goes unpaid only if earlier posts fill every place.
 - A deputy acts in a post exactly when it's vacant, and known to be for `long_vacancy_days` in a row.
 
 Proved of a statement's amounts:
@@ -135,10 +176,11 @@ Proved of a statement's amounts:
   No month with earnings or pay is left out or repeated, and a month's lines all go the same way. An
   account's `arrears` and `recoveries` are the totals of its lines.
 - What's due for a month is the worth of what wasn't waived, to the nearest penny, whichever days and
-  amounts the waivers cover, and arrears never take a member past it. A correction only brings arrears
-  if it raised that unwaived part. A month that's wholly waived has no arrears at all.
+  amounts the waivers cover, and arrears never take a member past it. A correction, even to an amendment,
+  only brings arrears if it raised that unwaived part. A month that's wholly waived has no arrears.
 
-Proved of its causes (src/statement_rules.stet and src/counting.stet):
+Proved of its causes (src/statement_rules.stet and src/counting.stet), where what's said of an
+appointment's corrections holds for an amendment's too:
 - A named correction moved that member's pay for the month that way, and at least that far. That's
   measured from the version that the payment followed, putting one appointment right at a time, in
   the order described above. A month's lines are in that order, and name an appointment only once.
@@ -154,22 +196,25 @@ Proved of its causes (src/statement_rules.stet and src/counting.stet):
 - A cause that names a correction is true of the record after every correction: its member, role and
   dates are the final ones, or the appointment that it calls canceled is gone.
 
-It's also proved that neither answers if the final record gives a post two holders, or a member two
-groups, and that a statement refuses a period with part of a month, a waiver or a payment for an
+It's also proved that nothing answers if some version of the record takes an allowance past the limit,
+that neither a schedule nor a statement does if the final record gives a post two holders or a member
+two groups, and that a statement refuses a period with part of a month, a waiver or a payment for an
 unlisted member, and a payment outside the period.
 
 Only tested:
 - That valid entries are accepted, the other refusals, and every refusal's wording and dates.
 - Reading JSON, the exit codes, and the printed reports, with their totals and their causes' wording.
 - That a schedule's days are joined into the longest runs, and the order of those runs.
-- Which of its true dates a cause gives, whether it reads as added or redated, and the member and role
-  that it gives for a canceled appointment.
+- Which of its true dates a cause gives, whether it reads as added or redated, and what it gives
+  besides the id for a canceled appointment or amendment.
 - That a named correction gets its whole share, and how much is put down to a payment that fits no
   version.
 
-The schedule, the money, the causes and the printed amounts are also compared with a plain day-by-day
-model on generated councils. Arithmetic and indexes are checked at run time where they aren't proved
-to fit. A four-year term with 120 members, 60 posts and 100 corrections takes about a second, or about
-four if every one of those is corrected again. The time grows faster than the corrections do. A
-reshuffle of every post in every year, which is 480, takes about three seconds, and 400 with many to
-the same appointments take about 30.
+The rates, the schedule, the money, the causes and the printed amounts are also compared with a plain
+day-by-day model on generated councils. Arithmetic and indexes are checked at run time where they aren't
+proved to fit.
+
+A four-year term with 120 members, 60 posts, 100 corrections and a backdated uplift each year takes
+about a second. With 100 amendments it takes about four, and with those corrections all entered twice,
+up to about 14. The time grows faster than the corrections do. A reshuffle of every post in every year,
+which is 480, takes about three seconds, and 400 with many to the same appointments take about 30.
