@@ -1,8 +1,13 @@
 # Notes
 
 ## Open questions
-- Should an allowance past the limit be refused if a later correction brings it back? It is: the limit
-  applies after each amendment, in every version of the record, and even outside the period.
+- Should declining a cut leave a member due more than they earned? It doesn't: a waiver only gives
+  money up. On a day when they'd have had more without the amendments that they decline, through a
+  higher rate or a capped place, they're due what they earned. Otherwise a member could opt out of a
+  cut, or be paid beyond the cap (rules 1 and 2).
+- Should a member who declines both a rise and a cut bear the cut in full? They don't: the two are left
+  out together, so the rise may make good the cut, and be named for those arrears. It never takes them
+  past what they'd have had with neither.
 
 ## Rules that must always hold
 1. No member draws two responsibility allowances for the same day, and the one that they draw is
@@ -23,6 +28,8 @@
 12. If a month was paid by the record as first entered, settling part of its difference never leaves
     the rest without a cause.
 13. An amendment never changes what anyone earns for a day before its `from`.
+14. A rise that a member declined never comes back as arrears, whichever post a correction moves them to.
+15. One member's declining never changes what another is due.
 
 ## Other rules
 - Only responsibility allowances are covered, and not the basic allowance.
@@ -43,6 +50,13 @@
 - An amendment that changes nothing, such as an `uplift` of 0 or empty `allowances`, is accepted.
 - A waiver covers whichever post the member draws. Partial waivers that overlap add up. A full waiver
   covers any rise, and a `yearly` one stays its fixed amount.
+- On each day that a waiver `declines` an amendment, the member is due what they'd have been due had it
+  never been made. That takes in its cap and order, and which of their posts would have paid best. All
+  that they decline on a day are left out together, and a `yearly` waiver comes off what's left.
+- Such a waiver follows its id through every version of the record, and gives up nothing while the
+  amendment is canceled or hasn't begun. It's refused if it also has a `yearly`, or if no amendment
+  anywhere in the file has exactly that id.
+- A waiver's `declines` or `yearly` of `null` counts as left out, so one with neither is a full waiver.
 - What a month earned and what's due for it are each rounded to a penny, with a half going up, and
   what was waived is the difference. So twelve months may differ from the yearly allowance, or from a
   yearly waiver, by a few pence.
@@ -72,6 +86,8 @@
 - A statement refuses a payment for a month outside the period, and a month in which more was
   recovered than paid. A schedule and `rates` don't look at the payments.
 - An allowance, a waiver or a month's payments to one member can't exceed 100 billion, which keeps
-  totals in range. Putting amendments right one at a time can pass through a mix that no version of the
-  record has. If that would take an allowance past the limit, it's counted at the limit. That can only
-  affect which correction is named, and never what's owed.
+  totals in range. An allowance past the limit is refused after any amendment, in any version of the
+  record, even outside the period or if a later correction brings it back.
+- Putting amendments right one at a time, or leaving out those that a member declines, can give a mix
+  that no version of the record has. If that would take an allowance past the limit, it's counted at the
+  limit. That can only affect which correction is named, and what a member who declines gives up.
