@@ -296,6 +296,21 @@ fn roster_on(council: Council, appointments: [Appointment], scheme: Scheme, day:
   places.fill_places(holdings_on(council, appointments, scheme.posts, day), scheme.cap)
 }
 
+// Who would be paid what if this roster's day had another scheme. No amendment changes who fills a
+// post, so this spares a second search of the appointments.
+pub fn roster_under(roster: Roster, scheme: Scheme) -> Roster {
+  var holdings = List<Holding>()
+  for post in scheme.posts {
+    for place in roster.places {
+      if place.holding.post == post.name {
+        holdings.push(Holding { ..place.holding, allowance: post.allowance })
+      }
+    }
+  }
+
+  places.fill_places(holdings, scheme.cap)
+}
+
 pub data Day { date: Date, roster: Frozen<Roster> }
 
 // The yearly allowance of the one post that this member is paid for on the day.
