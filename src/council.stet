@@ -130,12 +130,14 @@ pub data NewDates { id: Text, from: Date? = none, to: Date?? = none }
 // The appointment or the amendment never took effect.
 pub data Cancellation { id: Text }
 
-// A member's formal notice that they give up their allowance, whichever post it's for.
+// A member's formal notice that they give up their allowance, whichever post it's for. It's
+// for all of it unless it has `yearly` or `declines`.
 pub data Waiver {
   member: Text,
   from: Date,
   to: Date? = none,
-  yearly: Amount? = none,  // how much a year they give up, or none for all of it
+  yearly: Amount? = none,  // how much a year they give up
+  declines: Text? = none,  // the id of an amendment whose rise they give up
 } where from <= (to else from), "the waiver ends before it begins"
 
 pub fn Waiver.covers(self, day: Date) -> Bool { is_within(day, @from, @to) }

@@ -4,10 +4,11 @@ part proofs/dues
 import time { YearMonth }
 import ./causes { Version }
 import ./corrections { record_after }
-import ./council { Council }
+import ./council { Amendment, Council }
 import ./counting {
   Plan, Stage, caught_up, has_shared_post, is_plan, pending_after, put_right, step_count,
 }
+import ./declines
 import ./holdings { Day }
 import ./money { Amount }
 import ./pay { due_by, due_on }
@@ -40,8 +41,9 @@ pub spec fn is_as_likely(
   count >= other
 }
 
-// A month's rosters, and what they make due to each member, in the order of the council's list.
-data Reckoning { days: List<Day>, dues: List<Amount> }
+// A month's rosters and the amendments at stake, and what they make due to each member, in the
+// order of the council's list.
+data Reckoning { days: List<Day>, amendments: List<Amendment>, dues: List<Amount> }
 
 // A month is slow to work out, and most routes pass through the same stages. So this keeps every
 // member's due at each stage that it has seen.
@@ -57,7 +59,9 @@ fn Dues.work_out(edit self, council: Council, plan: Plan, stage: Stage) -> List<
   proved require is_plan(council, plan) and are_kept(council, @month, self)
   claim are_kept(council, old @month, self) and are_dues_at(council, @month, stage, result)
 
-  days = holdings.days_by(council, plan.record_at(stage), council.period.days_of(@month))
+  record = plan.record_at(stage)
+  amendments = declines.amendments_at_stake(council, record)
+  days = holdings.days_by(council, record, council.period.days_of(@month))
   prove every member in council.members {
     due_on(@month, days, council.waivers, member)
       == due_by(council, put_right(council, stage.since, stage.pending), member, @month)
@@ -71,11 +75,15 @@ fn Dues.work_out(edit self, council: Council, plan: Plan, stage: Stage) -> List<
     )
   }
 
-  // Most corrections make no difference to most months.
-  if @last is some(last) and last.days == days { return last.dues }
+  // Most corrections make no difference to most months. The rosters alone won't show that, since
+  // an amendment that another overrides still counts for a member who declines that other.
+  if @last is some(last) and last.days == days and last.amendments == amendments {
+    return last.dues
+  }
 
-  dues = council.members.map(member => pay.month_pay(@month, days, council.waivers, member).due())
-  @last = Reckoning { days, dues }
+  dues =
+    council.members.map(member => pay.month_pay(council, amendments, @month, days, member).due())
+  @last = Reckoning { days, amendments, dues }
   dues
 }
 

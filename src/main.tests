@@ -569,3 +569,116 @@ test "every command refuses an amendment that contradicts the other entries" wit
     )
   })
 }
+
+const award: Text = amend("S1", "2026-04-01", `"uplift": 5`)
+
+// A waiver that declines this id. `dates` are its `from` and any `to`.
+fn declining(member: Str, id: Str, dates: Str = `"from": "2026-04-01"`) -> Text {
+  "\{\"member\": \"{member}\", {dates}, \"declines\": \"{id}\"}"
+}
+
+// The example with only these corrections, and with these waivers besides Flo Reid's.
+fn with_waivers(changes: [Text], waivers: [Text]) -> Text {
+  amended_example(changes).replace(`"waivers": [`, `"waivers": [` + waivers.join(", ") + ",")
+}
+
+// A member's lines, and then their earned, waived, paid, arrears, recoveries and net.
+fn account_of(member: Str, input: Str) -> List<Text> {
+  rows_of("statement", input).filter_map(row => row.strip_prefix("{member} ").map(rest => "{rest}"))
+}
+
+test "a member who declines an award has no arrears from it, and nothing else changes"
+    with scenarios {
+  input = with_waivers([award], [declining("Bo Singh", "S1")])
+  s1 = "S1: the scheme was amended from 2026-04-01"
+  with_tool(() => {
+    expect lines_in(input) == [
+      "Ann Price  2026-04   100.00            {s1}",
+      "Ann Price  2026-05   100.00            {s1}",
+      "Ann Price  2026-06   100.00            {s1}",
+      "Cy Okafor  2026-04    30.00            {s1}",
+      "Cy Okafor  2026-05    30.00            {s1}",
+      "Cy Okafor  2026-06    30.00            {s1}",
+      "Di Evans   2026-04    25.00            {s1}",
+      "Di Evans   2026-05    25.00            {s1}",
+      "Di Evans   2026-06    25.00            {s1}",
+    ]
+    expect account_of("Bo Singh", input) == ["3,150.00 150.00 3,000.00 0.00 0.00 0.00"]
+    expect rows_of("schedule", input)[1]
+      == "Bo Singh 2026-04-01 2026-06-30 Deputy Leader A2 12,600.00 payable"
+    for command in ["schedule", "rates"] {
+      expect rows_of(command, input) == rows_of(command, amended_example([award]))
+    }
+  })
+}
+
+test "a declined rise stays declined in the post that a correction moves a member to"
+    with scenarios {
+  changes = [end("A1", "2026-05-31"), end("G2", "2026-04-30"), award]
+  input = with_waivers(changes, [declining("Bo Singh", "S1")])
+  with_tool(() => {
+    expect account_of("Bo Singh", input) == [
+      "2026-06 1,000.00 A1: Ann Price as Leader ended 2026-05-31",
+      "4,200.00 200.00 3,000.00 1,000.00 0.00 1,000.00",
+    ]
+    expect rows_of("statement", input).filter(row => not row.starts_with("Bo Singh"))
+      == rows_of("statement", amended_example(changes))
+        .filter(row => not row.starts_with("Bo Singh"))
+  })
+}
+
+test "a rise can be declined for part of a month" with scenarios {
+  waiver = declining("Ann Price", "S1", `"from": "2026-05-16", "to": "2026-05-31"`)
+  s1 = "S1: the scheme was amended from 2026-04-01"
+  with_tool(() => {
+    expect account_of("Ann Price", with_waivers([award], [waiver])) == [
+      "2026-04 100.00 {s1}",
+      "2026-05 48.39 {s1}",
+      "2026-06 100.00 {s1}",
+      "6,300.00 51.61 6,000.00 248.39 0.00 248.39",
+    ]
+  })
+}
+
+test "a later uplift builds on the old rate, unless it's declined too" with scenarios {
+  changes = [award, amend("S2", "2026-06-01", `"uplift": 10`)]
+  waivers = [declining("Ann Price", "S1"), declining("Ann Price", "S2")]
+  with_tool(() => {
+    expect account_of("Ann Price", with_waivers(changes, waivers[..1])) == [
+      "2026-06 200.00 S2: the scheme was amended from 2026-06-01",
+      "6,510.00 310.00 6,000.00 200.00 0.00 200.00",
+    ]
+    expect account_of("Ann Price", with_waivers(changes, waivers))
+      == ["6,510.00 510.00 6,000.00 0.00 0.00 0.00"]
+  })
+}
+
+test "a yearly waiver comes off what's left once a rise is declined" with scenarios {
+  yearly = `{"member": "Bo Singh", "from": "2026-06-01", "yearly": 1200}`
+  with_tool(() => {
+    expect account_of("Bo Singh", with_waivers([award], [declining("Bo Singh", "S1"), yearly]))
+      == ["2026-06 100.00 A2: not paid as recorded", "3,150.00 250.00 3,000.00 0.00 100.00 -100.00"]
+  })
+}
+
+test "a member can decline the place that a higher cap gives them" with scenarios {
+  input = with_waivers([amend("S1", "2026-06-01", `"cap": 5`)], [declining("Ed Novak", "S1")])
+  with_tool(() => {
+    expect run_command("statement -", input: input).stdout.starts_with("No arrears or recoveries.")
+    expect account_of("Ed Novak", input) == ["300.00 300.00 0.00 0.00 0.00 0.00"]
+  })
+}
+
+test "a waiver follows an id that's canceled, entered again or redated" with scenarios {
+  waivers = [declining("Bo Singh", "S1")]
+  canceled = with_waivers([award, cancel("S1")], waivers)
+  again = with_waivers([award, cancel("S1"), amend("S1", "2026-05-01", `"uplift": 10`)], waivers)
+  redated = with_waivers([award, `{"change": "redate", "id": "S1", "from": "2026-06-01"}`], waivers)
+  with_tool(() => {
+    expect run_command("statement -", input: canceled).stdout
+      .starts_with("No arrears or recoveries.")
+    expect account_of("Bo Singh", canceled) == ["3,000.00 0.00 3,000.00 0.00 0.00 0.00"]
+    expect account_of("Bo Singh", again) == ["3,200.00 200.00 3,000.00 0.00 0.00 0.00"]
+    expect account_of("Bo Singh", redated) == ["3,050.00 50.00 3,000.00 0.00 0.00 0.00"]
+  })
+}

@@ -1,6 +1,7 @@
 // Turns a month's rosters into money, less what the member waived.
 import time { Date, YearMonth, epoch_day }
-import ./council { Council, Waiver }
+import ./council { Amendment, Council, Waiver }
+import ./declines
 import ./holdings { Day, are_days_by, places_on }
 import ./money { Amount, Money }
 import ./records { Entry }
@@ -10,11 +11,12 @@ pub data Pay { earned: Amount, waived: Amount } where waived <= earned
 
 pub fn Pay.due(self) -> Amount { @earned - @waived }
 
-// The yearly pence that this member's notices give up on the day, which may be more than there is.
+// The yearly pence that this member's full and `yearly` waivers give up on the day, which may be
+// more than there is.
 spec fn given_up(waivers: [Waiver], member: Str, date: Date, allowance: Amount) -> Int {
   waivers.sum(waiver => {
     is_in_force = waiver.member == member and waiver.from <= date and date <= (waiver.to else date)
-    if is_in_force { (waiver.yearly else allowance).units } else { 0 }
+    if is_in_force and waiver.declines is none { (waiver.yearly else allowance).units } else { 0 }
   })
 }
 
@@ -25,7 +27,12 @@ pub spec fn unwaived(day: Day, waivers: [Waiver], member: Str) -> Int {
 }
 
 pub spec fn has_waived_all(waivers: [Waiver], member: Str, date: Date) -> Bool {
-  waivers.any(waiver => waiver.member == member and waiver.yearly is none and waiver.covers(date))
+  waivers.any(
+    waiver => waiver.member == member
+      and waiver.yearly is none
+      and waiver.declines is none
+      and waiver.covers(date)
+  )
 }
 
 // The yearly allowance that the rules give this member on the day, by this record.
@@ -114,14 +121,14 @@ pub proof fn pay_follows_record(
     == unwaived_by(council, record, member, month)
 }
 
-// How much of a yearly allowance this member has given up on the day.
+// How much of a yearly allowance this member's full and `yearly` waivers give up on the day.
 fn waived_part(waivers: [Waiver], member: Str, date: Date, allowance: Amount) -> Amount {
   claim result.units == min(allowance.units, given_up(waivers, member, date, allowance))
   claim if has_waived_all(waivers, member, date) { result == allowance }
 
   var left = allowance
   for waiver in waivers {
-    if waiver.member == member and waiver.covers(date) {
+    if waiver.declines is none and waiver.member == member and waiver.covers(date) {
       left -= min(left, waiver.yearly else left)
     }
   }
@@ -137,8 +144,16 @@ fn pro_rata(total: Money, month: YearMonth) -> Amount {
   total.div(12 * time.days_in_month(month.year, month.month), :half_up)
 }
 
-// `days` are the days of `month` that fall in the period.
-pub fn month_pay(month: YearMonth, days: [Day], waivers: [Waiver], member: Str) -> Pay {
+// `days` are the days of `month` that fall in the period, and `amendments` are those at stake in
+// the record that gave them.
+pub fn month_pay(
+  council: Council,
+  amendments: [Amendment],
+  month: YearMonth,
+  days: [Day],
+  member: Str,
+) -> Pay {
+  spec waivers = council.waivers
   require days.size <= 31
   claim is_pay_for(month, days, waivers, member, result)
 
@@ -150,6 +165,7 @@ pub fn month_pay(month: YearMonth, days: [Day], waivers: [Waiver], member: Str) 
   // A member who gave up everything is due nothing at all.
   claim if days.all(day => has_waived_all(waivers, member, day.date)) { result.due() == 0 }
 
+  declined = declines.declined_parts(council, amendments, days, member)
   var earned: Money = 0, waived: Money = 0
   for at, day in days {
     invariant earned.units - waived.units == days[..at].sum(each => unwaived(each, waivers, member))
@@ -158,7 +174,8 @@ pub fn month_pay(month: YearMonth, days: [Day], waivers: [Waiver], member: Str) 
 
     allowance = day.allowance(member)
     earned += allowance
-    waived += waived_part(waivers, member, day.date, allowance)
+    waived += declined[at]
+      + waived_part(council.waivers, member, day.date, allowance - declined[at])
   }
 
   // What's due is rounded by itself, so that no change to the waived part can move it.

@@ -1,11 +1,11 @@
 import ./places { Holding, fill_places }
-import ./samples { date, waiver }
+import ./samples { date, small_council, waiver }
 
 // Ann's pay for a post that she holds on these days of one month.
 fn pay_for(allowance: Amount, from: Str, to: Str, waivers: [Waiver] = []) -> Pay {
   roster = fill_places([Holding { member: "Ann", post: "Leader", appointment: "A", allowance }], 1)
   days = date(from).through(date(to)).map(each => Day { date: each, roster: Frozen.of(roster) })
-  month_pay(date(from).year_month(), days, waivers, "Ann")
+  month_pay(Council { ..small_council([]), waivers }, [], date(from).year_month(), days, "Ann")
 }
 
 fn april_due(allowance: Amount, waivers: [Waiver]) -> Amount {

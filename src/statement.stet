@@ -9,6 +9,7 @@ import ./corrections {
 }
 import ./council { Council }
 import ./counting { Plan, caught_up, has_shared_post, is_plan, step_count, step_of }
+import ./declines
 import ./dues { Dues, are_kept, is_as_likely, miss_after }
 import ./holdings { Day, are_days_by, days_by, places_on }
 import ./money { Amount, Money }
@@ -172,6 +173,7 @@ fn month_accounts(
   }
 
   latest = plan.routes[council.corrections.size].record
+  amendments = declines.amendments_at_stake(council, latest)
   days = days_by(council, latest, council.period.days_of(month))
   prove are_days_by(council, final_record(council), council.period.days_of(month), days)
   var entries = List<MonthAccount>(), dues = Dues(month)
@@ -187,7 +189,7 @@ fn month_accounts(
     (since, explanation) = best_explanation(council, plan, edit dues, seat, paid)
     entry = MonthAccount {
       month,
-      pay: pay.month_pay(month, days, council.waivers, member),
+      pay: pay.month_pay(council, amendments, month, days, member),
       paid,
       differences: differences_for(council, plan, since, explanation, days, member),
     }
