@@ -222,7 +222,11 @@ pub fn check_entries(council: Council) {
   }
 
   check_allowances(council)
-  for waiver in council.waivers { check_listed(:member, council.members, waiver.member) }
+  amendment_ids = records.amendment_ids(council)
+  for waiver in council.waivers {
+    check_listed(:member, council.members, waiver.member)
+    if waiver.declines is some(id) { check_listed(:amendment, amendment_ids, id) }
+  }
 
   proof corrections.members_stay_listed(council, council.corrections.size)
 

@@ -1,6 +1,8 @@
 import time { Date }
 import ./council { Allowances, Cancellation, GroupRule, NewDates }
-import ./samples { appointed, award, date, ended, full_council, joined, set_to, started, waiver }
+import ./samples {
+  appointed, award, date, declining, ended, full_council, joined, set_to, started, waiver,
+}
 
 // Why the sample council is refused after this change, or "" if it isn't.
 fn refusal(change: fn(edit Council)) -> Text {
@@ -154,4 +156,11 @@ test "an amendment's id is only free again for another amendment" {
 
   sample.corrections[1] = :add(joined(id, "Ed", "Red", "2026-04-01"))
   expect check_entries(sample) fails Problem.serves_both("S")
+}
+
+test "a waiver may decline any amendment in the file, even one that's canceled" {
+  var sample = Council { ..full_council(), amendments: [award("S", "2026-04-01", 1)] }
+  sample.corrections = [:cancel(Cancellation { id: "S" }), :amend(award("s", "2030-01-01", 2))]
+  sample.waivers = [declining("Ann", each("S", "s"))]
+  check_entries(sample)
 }

@@ -138,7 +138,9 @@ pub data Waiver {
   to: Date? = none,
   yearly: Amount? = none,  // how much a year they give up
   declines: Text? = none,  // the id of an amendment whose rise they give up
-} where from <= (to else from), "the waiver ends before it begins"
+}
+  where from <= (to else from), "the waiver ends before it begins",
+    yearly is none or declines is none, "the waiver has both yearly and declines"
 
 pub fn Waiver.covers(self, day: Date) -> Bool { is_within(day, @from, @to) }
 

@@ -505,11 +505,15 @@ test "an amendment that's entered again keeps its turn on its day, and counts la
   })
 }
 
-fn expect_refused_by_all(changes: [Text], message: Str) {
+fn expect_input_refused_by_all(input: Str, message: Str) {
   for command in ["statement", "schedule", "rates"] {
-    expect run_command("{command} -", input: amended_example(changes))
+    expect run_command("{command} -", input: input)
       == CommandResult { exit_code: 1, stderr: "allowances: {message}\n" }
   }
+}
+
+fn expect_refused_by_all(changes: [Text], message: Str) {
+  expect_input_refused_by_all(amended_example(changes), message)
 }
 
 fn expect_fields_refused(fields: Str, message: Str) {
@@ -680,5 +684,25 @@ test "a waiver follows an id that's canceled, entered again or redated" with sce
     expect account_of("Bo Singh", canceled) == ["3,000.00 0.00 3,000.00 0.00 0.00 0.00"]
     expect account_of("Bo Singh", again) == ["3,200.00 200.00 3,000.00 0.00 0.00 0.00"]
     expect account_of("Bo Singh", redated) == ["3,050.00 50.00 3,000.00 0.00 0.00 0.00"]
+  })
+}
+
+test "every command refuses a waiver that declines no amendment, or has a yearly too"
+    with scenarios {
+  with_tool(() => {
+    for yearly in [600, 0] {
+      both = declining("Bo Singh", "S1", `"from": "2026-04-01", "yearly": ` + "{yearly}")
+      expect_input_refused_by_all(
+        with_waivers([award], [both]),
+        `"waivers[0]": the waiver has both yearly and declines`,
+      )
+    }
+
+    for id in ["S9", "s1", "A1", "S1 ", ""] {
+      expect_input_refused_by_all(
+        with_waivers([award], [declining("Bo Singh", id)]),
+        "there's no amendment \"{id}\"",
+      )
+    }
   })
 }

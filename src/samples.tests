@@ -35,6 +35,10 @@ pub fn waiver(member: Str, from: Str, to: Str = "", yearly: Amount? = none) -> W
   Waiver { member, from: date(from), to: end_date(to), yearly }
 }
 
+pub fn declining(member: Str, id: Str, from: Str = "2026-04-01", to: Str = "") -> Waiver {
+  Waiver { ..waiver(member, from, to), declines: id }
+}
+
 pub fn payment(member: Str, for_month: Str, amount: Money) -> Payment {
   Payment { member, month: month(for_month), amount }
 }
