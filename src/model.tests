@@ -215,11 +215,23 @@ fn dues(sample: Council, record: [Appointment]) -> Map<(Text, YearMonth), Int> {
   var earned = Map<(Text, YearMonth), Int>(), waived = Map<(Text, YearMonth), Int>()
   for today in sample.period.from.through(sample.period.to) {
     for member, post in paid_posts(sample, record, day_of(today)) {
-      given_up = sample.waivers
-        .filter(
-          each => each.member == member and each.from <= today and (each.to else today) >= today
-        )
+      waivers = sample.waivers.filter(
+        each => each.member == member and each.from <= today and (each.to else today) >= today
+      )
+      var given_up = waivers
+        .filter(each => each.declines is none)
         .sum(each => (each.yearly else post.allowance).units)
+      declined = waivers.filter_map(each => each.declines)
+      if not declined.is_empty() {
+        never_made = Council {
+          ..sample,
+          amendments: sample.amendments.filter(each => not declined.has(each.id)),
+        }
+
+        otherwise = paid_posts(never_made, record, day_of(today)).get(member)?.allowance else 0
+        given_up += max(0, post.allowance.units - otherwise.units)
+      }
+
       earned.get_or_insert((member, today.year_month()), 0) += post.allowance.units
       waived.get_or_insert((member, today.year_month()), 0) += min(given_up, post.allowance.units)
     }
@@ -564,6 +576,32 @@ fn draw_amended(seed: u64) -> Story {
   story
 }
 
+// The same with one more award, where members decline some of the amendments, often several at
+// once.
+fn draw_declining(seed: u64) -> Story {
+  var story = draw_amended(seed), rng = random.new(seed / 7)
+  award = Amendment { id: "R", from: draw_start(edit rng), uplift: 7.5 }
+  var amendments = story.last_amendments()
+  amendments[award.id] = award
+  story.sample.corrections.push(:amend(award))
+  story.versions.push(story.latest())
+  story.amendments.push(amendments)
+  for id, _ in story.last_amendments() {
+    for _ in 0..rng.below(7) {
+      from = draw_start(edit rng)
+      story.sample.waivers.push(Waiver {
+        member: pick(edit rng, members),
+        from,
+        to: if rng.below(2) == 0 { none } else { date(day_of(from) + rng.below(60)) },
+        declines: id,
+      })
+    }
+  }
+
+  rng.shuffle(edit story.sample.waivers)
+  story
+}
+
 // Each month's payroll follows some version of the record, and some payments fit none.
 fn Story.pay(edit self, seed: u64, due_by_version: [Map<(Text, YearMonth), Int>]) {
   var rng = random.new(seed / 2)
@@ -704,6 +742,41 @@ test "when corrections are corrected, each line is the one that the model gives"
 test "so it is when the scheme is amended too" (seed: u64) {
   set_time_limit(120s)
   expect_lines_of_the_model(draw_amended(seed), seed)
+}
+
+test "and when members decline amendments" (seed: u64) {
+  set_time_limit(120s)
+  expect_lines_of_the_model(draw_declining(seed), seed)
+}
+
+test "declining never adds to a member's due, and changes nothing for the others" (
+  seed: u64,
+  seat: Seat,
+) {
+  set_time_limit(120s)
+  var story = draw_declining(seed)
+  story.pay(seed, story.due_by_version())
+  var accepting = copy story.sample
+  accepting.waivers.retain(each => each.member != members[seat] or each.declines is none)
+  before = statement.reconcile(accepting)
+  for at, account in statement.reconcile(story.sample) {
+    if at != seat { expect account == before[at] }
+    expect account.months.size == before[at].months.size
+    for i, entry in account.months {
+      expect entry.pay.earned == before[at].months[i].pay.earned
+      expect entry.pay.due() <= before[at].months[i].pay.due()
+    }
+  }
+}
+
+test "the generated members who decline often give something up" {
+  giving_up = range_of(0, 20).count(seed => {
+    sample = draw_declining(u64(seed)).sample
+    accepting = Council { ..sample, waivers: sample.waivers.filter(each => each.declines is none) }
+    statement.reconcile(sample) != statement.reconcile(accepting)
+  })
+
+  expect giving_up >= 8
 }
 
 // Who is paid for what on this day, and how much a year.
