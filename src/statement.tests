@@ -1,7 +1,7 @@
-import ./council { Cancellation, Correction, GroupRule }
+import ./council { Amendment, Cancellation, Correction, GroupRule }
 import ./problems { Problem }
 import ./samples {
-  appointed, award, date, ended, full_council, joined, payment, set_to, started, waiver,
+  appointed, award, date, declining, ended, full_council, joined, payment, set_to, started, waiver,
 }
 
 // The sample council in April and May, paid as it was first recorded.
@@ -221,4 +221,73 @@ test "entries are checked first" {
   expect reconcile(paid_council([
     :add(appointed("E", "Ed", "Leader", "2026-05-01")),
   ])) fails Problem.two_holders("A", "E", date("2026-05-01"))
+}
+
+// What a member earned and waived in each month.
+fn earned_and_waived(sample: Council, seat: Int) -> List<(Amount, Amount)> {
+  reconcile(sample)[seat].months.map(entry => (entry.pay.earned, entry.pay.waived))
+}
+
+test "declining a cut, or the loss of a place, brings nothing back" {
+  lower_cap = Amendment { id: "S", from: date("2026-05-01"), cap: 2 }
+  cut = each(award("S", "2026-05-01", -10), lower_cap, Amendment {
+    ..lower_cap,
+    cap: none,
+    order: ["Leader", "Deputy", "Audit", "Planning"],
+  })
+
+  sample = paid_council([:amend(cut)])
+  expect reconcile(Council { ..sample, waivers: [declining("Cy", "S")] }) == reconcile(sample)
+}
+
+test "a rise and a cut that are both declined are left out together" {
+  var sample =
+    paid_council([:amend(award("T", "2026-05-01", -2)), :amend(award("S", "2026-04-01", 5))])
+  sample.waivers = [declining("Bo", "S"), declining("Bo", "T")]
+  expect earned_and_waived(sample, 1) == [(1_050, 50), (1_029, 29)]
+
+  sample.corrections[0] = :amend(award("T", "2026-05-01", -10))
+  expect earned_and_waived(sample, 1) == [(1_050, 50), (945, 0)]
+}
+
+test "a member is due the post that would have paid best without the rise" {
+  var sample = paid_council([:amend(set_to("S", "2026-05-01", "Audit", 9_000))])
+  sample.appointments[3].member = "Cy"
+  sample.waivers = [declining("Cy", "S")]
+  expect earned_and_waived(sample, 2) == [(500, 0), (750, 250)]
+}
+
+test "a place that a declined amendment frees is given up, and goes to nobody else" {
+  var sample = paid_council([:amend(set_to("S", "2026-05-01", "Planning", 0))])
+  sample.waivers = [declining("Di", "S")]
+  expect differences(sample) == ["Cy 2026-05 -500.00 amended(S)"]
+  expect earned_and_waived(sample, 3) == [(300, 300)]
+}
+
+test "an amendment that's overridden still counts for a member who declines the override" {
+  var sample = paid_council([:amend(set_to("S", "2026-03-01", "Deputy", 13_200))])
+  sample.amendments = [set_to("T", "2026-04-01", "Deputy", 18_000)]
+  sample.waivers = [declining("Bo", "T")]
+  expect differences(sample) == ["Bo 2026-04 100.00 amended(S)", "Bo 2026-05 100.00 amended(S)"]
+}
+
+test "a rise is only given up once, and a full waiver still covers everything" {
+  var sample = paid_council([:amend(award("S", "2026-04-01", 5))])
+  sample.waivers = [declining("Bo", "S"), declining("Bo", "S"), waiver("Bo", "2026-05-01")]
+  expect earned_and_waived(sample, 1) == [(1_050, 50), (1_050, 1_050)]
+}
+
+test "a declined rise that payroll paid is recovered, and the waiver isn't named" {
+  var sample = paid_council([:amend(set_to("S", "2026-05-01", "Deputy", 12_600))])
+  sample.waivers = [declining("Bo", "S")]
+  sample.payments.push(payment("Bo", "2026-05", 50))
+  expect differences(sample) == ["Bo 2026-05 -50.00 mispaid(B)"]
+}
+
+test "leaving out what's declined may pass the limit, and isn't refused" {
+  var sample = paid_council([])
+  sample.scheme.posts[0].allowance = 96_000_000_000
+  sample.amendments = [award("S", "2026-04-01", -50), award("T", "2026-05-01", 100)]
+  sample.waivers = [declining("Ann", "S")]
+  expect earned_and_waived(sample, 0) == [(4_000_000_000, 0), (8_000_000_000, 0)]
 }
