@@ -80,3 +80,18 @@ if grep -q 'not paid as recorded' out; then exit 1; fi
 "$PROGRAM" rates awards.json > out
 [ "$(grep -c ' Post [0-9]' out)" = $((5 * 60)) ]
 [ "$(grep -c '^2027-04-01  2027-12-31 .* 17,569.20$' out)" = 60 ]
+
+# Members 90 to 99 each decline a different set of those awards, given by the bits of 6 to 15.
+awk '/"payments"/ {
+  print "], \"waivers\": ["
+  for (m = 90; m < 100; m++) for (y = 2024; y < 2028; y++) if (int((m - 84) / 2 ^ (y - 2024)) % 2)
+    printf "%s{\"member\": \"Member %d\", \"from\": \"2024-01-01\", \"declines\": \"S%d\"}\n", n++ ? "," : "", m, y
+}
+{ print }' awards.json > declined.json
+
+# They accept 15 of their 40, and the last accepts none. Nobody else's lines or totals change.
+"$PROGRAM" statement declined.json > out
+[ "$(grep -c '^Member 9[0-9]  *2027-12 .*: the scheme was amended' out)" = 15 ]
+if grep -q '^Member 99 .*: the scheme was amended' out; then exit 1; fi
+"$PROGRAM" statement awards.json | grep -v '^Member 9[0-9] ' | tr -s ' ' > others
+grep -v '^Member 9[0-9] ' out | tr -s ' ' | diff others -
