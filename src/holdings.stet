@@ -2,7 +2,10 @@
 part proofs/holdings
 
 import time { Date, epoch_day }
-import ./amendments { is_unamended_after, quiet_day_keeps_scheme, scheme_by, scheme_on }
+import ./amendments {
+  are_same_posts, has_distinct_names, is_same_post, is_unamended_after, quiet_day_keeps_scheme,
+  scheme_by, scheme_on,
+}
 import ./checks { has_no_clashes }
 import ./corrections { entry_for, has_unique_ids, with_entry }
 import ./council { Amendment, Appointment, Council, Period, Post, Scheme }
@@ -111,7 +114,7 @@ spec fn holdings_of(council: Council, record: [Appointment], post: Post, day: In
   holders_of(record, filled_from, day).map(holder => holding_of(council, record, post, holder, day))
 }
 
-spec fn places_by(
+pub spec fn places_by(
   council: Council,
   appointments: [Appointment],
   scheme: Scheme,
@@ -296,12 +299,30 @@ fn roster_on(council: Council, appointments: [Appointment], scheme: Scheme, day:
   places.fill_places(holdings_on(council, appointments, scheme.posts, day), scheme.cap)
 }
 
+// The holdings of this post among a day's places, at the post's allowance.
+spec fn holdings_at(places: [Place], post: Post) -> [Holding] {
+  places
+    .filter(place => place.holding.post == post.name)
+    .map(place => Holding { ..place.holding, allowance: post.allowance })
+}
+
+pub spec fn places_under(places: [Place], scheme: Scheme) -> [Place] {
+  places_of(scheme.posts.flat_map(post => holdings_at(places, post)), scheme.cap)
+}
+
 // Who would be paid what if this roster's day had another scheme. No amendment changes who fills a
 // post, so this spares a second search of the appointments.
 pub fn roster_under(roster: Roster, scheme: Scheme) -> Roster {
+  claim result.places == places_under(roster.places, scheme)
+
   var holdings = List<Holding>()
-  for post in scheme.posts {
-    for place in roster.places {
+  for at, post in scheme.posts {
+    invariant holdings == scheme.posts[..at].flat_map(each => holdings_at(roster.places, each))
+
+    spec earlier = holdings
+    for seen, place in roster.places {
+      invariant holdings == earlier + holdings_at(roster.places[..seen], post)
+
       if place.holding.post == post.name {
         holdings.push(Holding { ..place.holding, allowance: post.allowance })
       }
