@@ -2,7 +2,7 @@
 // from them would pay the wrong people.
 import time { epoch_day }
 import unicode
-import ./amendments { keeps_limit }
+import ./amendments { has_distinct_names, has_full_order, keeps_limit }
 import ./corrections { final_record, has_unique_ids, record_after }
 import ./holdings { is_in_force }
 import ./council { Amendment, Appointment, Council, Period, Scheme }
@@ -33,6 +33,30 @@ pub spec fn has_clear_ids(council: Council) -> Bool {
 pub spec fn is_within_limit(council: Council) -> Bool {
   every count in 0..=council.corrections.size {
     keeps_limit(council.scheme, amendments_in(council, record_after(council, count)))
+  }
+}
+
+// No two posts share a name, and no amendment anywhere in the file leaves one out or repeats it.
+pub spec fn has_full_orders(council: Council) -> Bool {
+  opaque
+
+  has_distinct_names(council.scheme.posts)
+    and (every each in council.amendments { has_full_order(council.scheme, each) })
+    and every correction in council.corrections {
+      if correction is :amend(late) { has_full_order(council.scheme, late) }
+    }
+}
+
+// Whether some amendment in the file has just this id.
+spec fn is_amendment_id(council: Council, id: Text) -> Bool {
+  (any each in council.amendments { each.id == id })
+    or any correction in council.corrections { correction is :amend(late) and late.id == id }
+}
+
+// No waiver is passed over because the id that it declines is misspelled.
+pub spec fn declines_only_amendments(council: Council) -> Bool {
+  every waiver in council.waivers {
+    if waiver.declines is some(id) { is_amendment_id(council, id) }
   }
 }
 
@@ -73,6 +97,8 @@ fn check_listed(kind: Kind, names: [Text], name: Str) {
 }
 
 fn check_scheme(scheme: Scheme) {
+  claim if succeeds { has_distinct_names(scheme.posts) }
+
   post_names = scheme.posts.map(post => post.name)
   check_distinct(:post, post_names)
   check_distinct(:group, scheme.groups)
@@ -97,6 +123,8 @@ fn check_appointment(council: Council, appointment: Appointment) {
 }
 
 fn check_amendment(scheme: Scheme, amendment: Amendment) {
+  claim if succeeds { has_full_order(scheme, amendment) }
+
   post_names = scheme.posts.map(post => post.name)
   if amendment.allowances is some(listed) {
     for (name, _) in listed.by_post { check_listed(:post, post_names, name) }
@@ -202,6 +230,10 @@ pub fn check_entries(council: Council) {
 
   claim if succeeds { has_no_clashes(appointments_in(final_record(council))) }
   claim if succeeds { has_clear_ids(council) and is_within_limit(council) }
+  claim if succeeds {
+    has_full_orders(council) and declines_only_amendments(council)
+  }
+
   claim if succeeds {
     every each in appointments_in(final_record(council)) { council.members.has(each.member) }
   }

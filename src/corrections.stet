@@ -2,9 +2,10 @@
 // recorded.
 part proofs/corrections
 
+import ./checks { has_full_orders }
 import ./council { Amendment, Appointment, Cancellation, Correction, Council, NewDates }
 import ./problems { Problem }
-import ./records { Entry, first_record }
+import ./records { Entry, first_record, keeps_posts }
 
 // What one or more corrections did to an appointment.
 pub data Corrected {

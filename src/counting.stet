@@ -2,14 +2,14 @@
 part proofs/counting
 
 import time { epoch_day }
-import ./checks { are_apart, has_no_clashes }
+import ./checks { are_apart, has_full_orders, has_no_clashes }
 import ./corrections {
   Named, entry_for, final_record, has_unique_ids, is_corrected_again, is_last_word, is_settled,
   is_true_of, record_after, with_entry,
 }
 import ./council { Appointment, Council }
 import ./holdings { is_in_force }
-import ./records { Entry, appointments_in, first_record }
+import ./records { Entry, appointments_in, first_record, keeps_posts }
 
 // Whether another appointment in the record has this one's post on any of its days. An amendment
 // has no post.
@@ -234,7 +234,7 @@ fn outcomes_of(council: Council) -> List<Outcome> {
 }
 
 pub fn Plan.of(council: Council) -> Plan {
-  proved require has_unique_ids(first_record(council))
+  proved require has_unique_ids(first_record(council)) and has_full_orders(council)
   claim if succeeds { is_plan(council, result) }
 
   outcomes = outcomes_of(council)

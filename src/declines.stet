@@ -1,13 +1,37 @@
 // Works out what a member gives up by declining amendments.
-import time { Date }
-import ./amendments { scheme_on }
-import ./council { Amendment, Council }
-import ./holdings { Day, roster_under }
+part proofs/declines
+
+import time { Date, epoch_day }
+import ./amendments { quiet_day_keeps_scheme, scheme_by, scheme_keeps_posts, scheme_on }
+import ./checks { has_no_clashes }
+import ./corrections { has_unique_ids }
+import ./council { Amendment, Council, Waiver }
+import ./holdings {
+  Day, allowance_by, allowance_in, places_on, places_under, roster_under, scheme_for,
+}
 import ./money { Amount }
-import ./records { Entry }
+import ./records { Entry, all_but, amendments_in, appointments_in, keeps_posts, leaving_out }
+
+// The ids that this member's waivers decline on the day.
+pub spec fn declined_ids(waivers: [Waiver], member: Str, date: Date) -> [Text] {
+  waivers.filter_map(waiver => {
+    is_in_force = waiver.member == member and waiver.from <= date and date <= (waiver.to else date)
+    if is_in_force { waiver.declines } else { none }
+  })
+}
+
+// The yearly allowance that the member keeps on the day, by this record, before any other waiver.
+// It's what they'd have had if the amendments that they decline had never been made, up to what
+// they earn.
+pub spec fn kept_by(council: Council, record: [Entry], member: Str, date: Date) -> Amount {
+  never_made = leaving_out(record, declined_ids(council.waivers, member, date))
+  min(allowance_by(council, record, member, date), allowance_by(council, never_made, member, date))
+}
 
 // The record's amendments, or none of them if nobody declines any, which spares looking them up.
 pub fn amendments_at_stake(council: Council, record: [Entry]) -> List<Amendment> {
+  claim are_at_stake(council, record, result)
+
   if council.waivers.all(waiver => waiver.declines is none) { return [] }
   records.amendments_of(council, record)
 }
@@ -15,11 +39,15 @@ pub fn amendments_at_stake(council: Council, record: [Entry]) -> List<Amendment>
 // How much more a year the member earns on the day than they would without what they decline. If
 // they'd earn more without it, they give up nothing, and gain nothing.
 fn declined_part(council: Council, amendments: [Amendment], day: Day, member: Str) -> Amount {
+  claim result.units
+    == day.allowance(member).units - kept_on(council, amendments, day, member).units
+
   accepted = amendments.filter(
     each => not council.waivers.any(
       waiver => waiver.member == member and waiver.covers(day.date) and waiver.declines == each.id
     )
   )
+  prove accepted == accepted_on(council.waivers, amendments, member, day.date)
   allowance = day.allowance(member)
   if allowance == 0 or accepted.size == amendments.size { return 0 }
 
@@ -29,6 +57,8 @@ fn declined_part(council: Council, amendments: [Amendment], day: Day, member: St
 
 // Whether `day` follows `previous`, with the same roster, amendments and waivers in force.
 fn is_unchanged(council: Council, amendments: [Amendment], previous: Day, day: Day) -> Bool {
+  claim if result { is_quiet(council, amendments, previous, day) }
+
   time.days_between(previous.date, day.date) == 1
     and amendments.all(each => each.from != day.date)
     and council.waivers.all(waiver => waiver.covers(previous.date) == waiver.covers(day.date))
@@ -43,14 +73,25 @@ pub fn declined_parts(
   days: [Day],
   member: Str,
 ) -> List<Amount> {
+  claim result.size == days.size and are_declined(council, amendments, days, member, result)
+
   if council.waivers.all(waiver => waiver.declines is none or waiver.member != member) {
+    prove every day in days {
+      kept_on(council, amendments, day, member) == day.allowance(member)
+    } by {
+      nothing_is_declined(council.waivers, amendments, member, day.date)
+    }
+
     return List.filled(days.size, 0)
   }
 
   var parts = List<Amount>()
   for at, day in days {
+    invariant parts.size == at and are_declined(council, amendments, days, member, parts)
+
     parts.push(
       if at > 0 and is_unchanged(council, amendments, days[at - 1], day) {
+        proof quiet_day_keeps_part(council, amendments, days[at - 1], day, member)
         parts[at - 1]
       } else {
         declined_part(council, amendments, day, member)

@@ -62,13 +62,15 @@ fn Dues.work_out(edit self, council: Council, plan: Plan, stage: Stage) -> List<
   record = plan.record_at(stage)
   amendments = declines.amendments_at_stake(council, record)
   days = holdings.days_by(council, record, council.period.days_of(@month))
+  proof counting.stage_keeps_posts(council, stage.since, stage.pending, council.corrections.size)
   prove every member in council.members {
-    due_on(@month, days, council.waivers, member)
+    due_on(council, amendments, @month, days, member)
       == due_by(council, put_right(council, stage.since, stage.pending), member, @month)
   } by {
     pay.pay_follows_record(
       council,
       put_right(council, stage.since, stage.pending),
+      amendments,
       member,
       @month,
       days,

@@ -134,6 +134,18 @@ pub spec fn places_on(council: Council, record: [Entry], day: Int) -> [Place] {
   places_by(council, appointments_in(record), scheme_for(council, record, day), day)
 }
 
+// The yearly allowance of the post that this member is paid for among these places.
+pub spec fn allowance_in(places: [Place], member: Str) -> Amount {
+  paid = places.first_where(place => place.status == :paid and place.holding.member == member)
+    else return 0
+  paid.holding.allowance
+}
+
+// The yearly allowance that the rules give this member on the day, by this record.
+pub spec fn allowance_by(council: Council, record: [Entry], member: Str, date: Date) -> Amount {
+  allowance_in(places_on(council, record, epoch_day(date)), member)
+}
+
 // Entering, changing or canceling an amendment never changes a day before its `from`.
 pub proof fn earlier_days_stay(
   council: Council,

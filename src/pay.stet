@@ -1,10 +1,10 @@
 // Turns a month's rosters into money, less what the member waived.
-import time { Date, YearMonth, epoch_day }
+import time { Date, YearMonth }
 import ./council { Amendment, Council, Waiver }
-import ./declines
-import ./holdings { Day, are_days_by, places_on }
+import ./declines { are_at_stake, kept_by, kept_on }
+import ./holdings { Day, allowance_by, are_days_by }
 import ./money { Amount, Money }
-import ./records { Entry }
+import ./records { Entry, keeps_posts }
 
 // What a member's posts earned in a month, and how much of that they gave up.
 pub data Pay { earned: Amount, waived: Amount } where waived <= earned
@@ -21,9 +21,9 @@ spec fn given_up(waivers: [Waiver], member: Str, date: Date, allowance: Amount) 
 }
 
 // The yearly pence that this member earns on the day and hasn't given up.
-pub spec fn unwaived(day: Day, waivers: [Waiver], member: Str) -> Int {
-  allowance = day.allowance(member)
-  max(0, allowance.units - given_up(waivers, member, day.date, allowance))
+pub spec fn unwaived(council: Council, amendments: [Amendment], day: Day, member: Str) -> Int {
+  kept = kept_on(council, amendments, day, member)
+  max(0, kept.units - given_up(council.waivers, member, day.date, kept))
 }
 
 pub spec fn has_waived_all(waivers: [Waiver], member: Str, date: Date) -> Bool {
@@ -33,14 +33,6 @@ pub spec fn has_waived_all(waivers: [Waiver], member: Str, date: Date) -> Bool {
       and waiver.declines is none
       and waiver.covers(date)
   )
-}
-
-// The yearly allowance that the rules give this member on the day, by this record.
-spec fn allowance_by(council: Council, record: [Entry], member: Str, date: Date) -> Amount {
-  places = places_on(council, record, epoch_day(date))
-  paid = places.first_where(place => place.status == :paid and place.holding.member == member)
-    else return 0
-  paid.holding.allowance
 }
 
 // A day is worth one of this many parts of the yearly allowance.
@@ -61,8 +53,8 @@ pub spec fn earned_by(council: Council, record: [Entry], member: Str, month: Yea
 // The yearly pence that this member earns and hasn't given up, added up over the month's days.
 pub spec fn unwaived_by(council: Council, record: [Entry], member: Str, month: YearMonth) -> Int {
   council.period.days_of(month).sum(date => {
-    allowance = allowance_by(council, record, member, date)
-    max(0, allowance.units - given_up(council.waivers, member, date, allowance))
+    kept = kept_by(council, record, member, date)
+    max(0, kept.units - given_up(council.waivers, member, date, kept))
   })
 }
 
@@ -83,25 +75,33 @@ pub spec fn earned_on(month: YearMonth, days: [Day], member: Str) -> Int {
 }
 
 // What's due to this member for these days of the month, in pence.
-pub spec fn due_on(month: YearMonth, days: [Day], waivers: [Waiver], member: Str) -> Int {
-  worth(days.sum(day => unwaived(day, waivers, member)), month)
+pub spec fn due_on(
+  council: Council,
+  amendments: [Amendment],
+  month: YearMonth,
+  days: [Day],
+  member: Str,
+) -> Int {
+  worth(days.sum(day => unwaived(council, amendments, day, member)), month)
 }
 
 pub spec fn is_pay_for(
+  council: Council,
+  amendments: [Amendment],
   month: YearMonth,
   days: [Day],
-  waivers: [Waiver],
   member: Str,
   pay: Pay,
 ) -> Bool {
   pay.earned.units == earned_on(month, days, member)
-    and pay.due().units == due_on(month, days, waivers, member)
+    and pay.due().units == due_on(council, amendments, month, days, member)
 }
 
 // Given the right days, `month_pay` gives what the rules do.
 pub proof fn pay_follows_record(
   council: Council,
   record: [Entry],
+  amendments: [Amendment],
   member: Str,
   month: YearMonth,
   days: [Day],
@@ -109,15 +109,19 @@ pub proof fn pay_follows_record(
   spec dates = council.period.days_of(month)
 
   require are_days_by(council, record, dates, days)
+  require keeps_posts(council, record), are_at_stake(council, record, amendments)
 
   claim earned_on(month, days, member) == earned_by(council, record, member, month)
-  claim due_on(month, days, council.waivers, member) == due_by(council, record, member, month)
+  claim due_on(council, amendments, month, days, member) == due_by(council, record, member, month)
 
   prove every i, day in days {
     day.allowance(member) == allowance_by(council, record, member, dates[i])
+      and kept_on(council, amendments, day, member) == kept_by(council, record, member, dates[i])
+  } by {
+    declines.kept_follows_record(council, record, amendments, day, member)
   }
 
-  prove days.sum(day => unwaived(day, council.waivers, member))
+  prove days.sum(day => unwaived(council, amendments, day, member))
     == unwaived_by(council, record, member, month)
 }
 
@@ -155,10 +159,10 @@ pub fn month_pay(
 ) -> Pay {
   spec waivers = council.waivers
   require days.size <= 31
-  claim is_pay_for(month, days, waivers, member, result)
+  claim is_pay_for(council, amendments, month, days, member, result)
 
   // What's due is within half a penny of the exact worth of the days' unwaived allowances.
-  spec exact = days.sum(day => unwaived(day, waivers, member))
+  spec exact = days.sum(day => unwaived(council, amendments, day, member))
   claim (2 * result.due().units - 1) * parts_in(month) <= 2 * exact
   claim (2 * result.due().units + 1) * parts_in(month) > 2 * exact
 
@@ -168,7 +172,8 @@ pub fn month_pay(
   declined = declines.declined_parts(council, amendments, days, member)
   var earned: Money = 0, waived: Money = 0
   for at, day in days {
-    invariant earned.units - waived.units == days[..at].sum(each => unwaived(each, waivers, member))
+    invariant earned.units - waived.units
+      == days[..at].sum(each => unwaived(council, amendments, each, member))
     invariant if days.all(each => has_waived_all(waivers, member, each.date)) { earned == waived }
     invariant earned.units == days[..at].sum(each => each.allowance(member).units)
 

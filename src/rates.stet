@@ -1,7 +1,7 @@
 // The scheme day by day, after every correction.
 import time { Date, epoch_day }
 import ./amendments { quiet_day_keeps_scheme, scheme_on }
-import ./checks { is_within_limit }
+import ./checks { declines_only_amendments, is_within_limit }
 import ./corrections { final_record }
 import ./council { Council, Scheme }
 import ./holdings { scheme_for }
@@ -37,6 +37,8 @@ pub fn runs(council: Council) -> List<Run> {
   claim if succeeds {
     is_within_limit(council) and every run in result { is_final(council, run) }
   }
+
+  claim if succeeds { declines_only_amendments(council) }
 
   checks.check_entries(council)
   amendments = records.amendments_of(council, corrections.corrected(council))

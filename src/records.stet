@@ -2,7 +2,7 @@
 part proofs/records
 
 import time { epoch_day }
-import ./amendments { begun_by }
+import ./amendments { begun_by, has_distinct_names, has_full_order }
 import ./corrections { entry_for, has_unique_ids, with_entry }
 import ./council { Amendment, Appointment, Council }
 
@@ -48,6 +48,11 @@ pub spec fn amendments_in(council: Council, record: [Entry]) -> [Amendment] {
   without_repeats(ids_entered(council)).filter_map(id => amendment_in(record, id))
 }
 
+// The record as it would be if the amendments with these ids had never been made.
+pub spec fn leaving_out(record: [Entry], ids: [Text]) -> [Entry] {
+  record.filter(entry => not (entry is :amendment(each) and ids.has(each.id)))
+}
+
 pub fn as_first_recorded(council: Council) -> List<Entry> {
   claim result == first_record(council)
 
@@ -76,6 +81,7 @@ pub fn appointments_of(take record: List<Entry>) -> List<Appointment> {
 // Each amendment's id, in the order first entered, even if it was then canceled.
 pub fn amendment_ids(council: Council) -> List<Text> {
   claim result == without_repeats(ids_entered(council))
+  claim every id in result { ids_entered(council).has(id) }
 
   var ids = List<Text>()
   for amendment in council.amendments { ids.push_unique(amendment.id) }

@@ -2,7 +2,7 @@
 part proofs/schedule
 
 import time { Date, epoch_day }
-import ./checks { are_distinct, has_no_clashes, is_within_limit }
+import ./checks { are_distinct, declines_only_amendments, has_no_clashes, is_within_limit }
 import ./corrections { final_record }
 import ./council { Council }
 import ./holdings { Day, is_long_vacant, places_on, scheme_for }
@@ -112,7 +112,9 @@ pub fn spells(council: Council) -> List<Spell> {
     is_between(result, first, last) and has_no_clashes(appointments_in(final_record(council)))
   }
 
-  claim if succeeds { is_within_limit(council) }
+  claim if succeeds {
+    is_within_limit(council) and declines_only_amendments(council)
+  }
 
   // Paid posts never outnumber the day's cap, and no member draws two allowances.
   claim if succeeds {

@@ -3,13 +3,13 @@ part statement_rules, proofs/statement
 
 import time { Date, YearMonth, epoch_day }
 import ./causes { Explanation, Share, is_part_of, lasting_gap }
-import ./checks { has_no_clashes, is_within_limit }
+import ./checks { declines_only_amendments, has_full_orders, has_no_clashes, is_within_limit }
 import ./corrections {
   Named, entry_for, final_record, has_unique_ids, is_last_word, is_true_of, record_after,
 }
-import ./council { Council }
+import ./council { Amendment, Council }
 import ./counting { Plan, caught_up, has_shared_post, is_plan, step_count, step_of }
-import ./declines
+import ./declines { are_at_stake, kept_by }
 import ./dues { Dues, are_kept, is_as_likely, miss_after }
 import ./holdings { Day, are_days_by, days_by, places_on }
 import ./money { Amount, Money }
@@ -194,7 +194,7 @@ fn month_accounts(
       differences: differences_for(council, plan, since, explanation, days, member),
     }
 
-    proof account_is_right(council, member, days, explanation, entry)
+    proof account_is_right(council, amendments, member, days, explanation, entry)
     entries.push(entry)
   }
 
@@ -244,7 +244,9 @@ pub fn reconcile(council: Council) -> List<Account> {
     }
   }
 
-  // Nor is a waiver passed over because its member's name is misspelled.
+  // Nor is a waiver passed over because its member's name, or the id that it declines, is
+  // misspelled.
+  claim if succeeds { declines_only_amendments(council) }
   claim if succeeds {
     every waiver in council.waivers { council.members.has(waiver.member) }
   }

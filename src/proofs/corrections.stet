@@ -75,3 +75,11 @@ pub proof fn settled_is_final(council: Council, id: Text, count: Int) {
     correction_changes_one(record_after(council, count), council.corrections[count])
   }
 }
+
+pub proof fn version_keeps_posts(council: Council, count: Int) {
+  require has_full_orders(council)
+  claim keeps_posts(council, record_after(council, count))
+  decreases max(count, 0)
+
+  if count > 0 { version_keeps_posts(council, count - 1) }
+}

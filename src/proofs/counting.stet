@@ -29,6 +29,7 @@ spec fn is_route(council: Council, count: Int, route: Route) -> Bool {
 
 pub spec fn is_plan(council: Council, plan: Plan) -> Bool {
   has_unique_ids(first_record(council))
+    and has_full_orders(council)
     and are_outcomes(council, plan.outcomes)
     and plan.routes.size == council.corrections.size + 1
     and every count, route in plan.routes { is_route(council, count, route) }
@@ -91,6 +92,16 @@ proof fn entry_put_right(council: Council, since: Int, pending: [Int], count: In
       entry_for(final_record(council), last),
     )
   }
+}
+
+pub proof fn stage_keeps_posts(council: Council, since: Int, pending: [Int], count: Int) {
+  require has_full_orders(council)
+  claim keeps_posts(council, put_right_to(council, since, pending, count))
+  decreases max(count - since, 0)
+
+  corrections.version_keeps_posts(council, since)
+  corrections.version_keeps_posts(council, council.corrections.size)
+  if count > since { stage_keeps_posts(council, since, pending, count - 1) }
 }
 
 // Whether the two records have the same entries, perhaps in another order.

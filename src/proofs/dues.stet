@@ -5,11 +5,7 @@ part of dues
 pub spec fn are_kept(council: Council, month: YearMonth, dues: Dues) -> Bool {
   dues.month == month
     and (every stage, kept in dues.by_stage { are_dues_at(council, month, stage, kept) })
-    and if dues.last is some(last) {
-      are_dues_on(council, month, last.days, last.dues)
-    } else {
-      true
-    }
+    and if dues.last is some(last) { are_dues_on(council, month, last) } else { true }
 }
 
 spec fn are_dues_at(council: Council, month: YearMonth, stage: Stage, dues: [Amount]) -> Bool {
@@ -23,9 +19,9 @@ spec fn are_dues_at(council: Council, month: YearMonth, stage: Stage, dues: [Amo
   }
 }
 
-spec fn are_dues_on(council: Council, month: YearMonth, days: [Day], dues: [Amount]) -> Bool {
-  dues.size == council.members.size and every seat, due in dues {
-    due.units == due_on(month, days, council.waivers, council.members[seat])
+spec fn are_dues_on(council: Council, month: YearMonth, last: Reckoning) -> Bool {
+  last.dues.size == council.members.size and every seat, due in last.dues {
+    due.units == due_on(council, last.amendments, month, last.days, council.members[seat])
   }
 }
 

@@ -67,3 +67,64 @@ pub proof fn later_amendment_keeps_the_rest(
   corrections.with_entry_changes_one(record, id, entry)
   same_have_begun(without_repeats(ids_entered(council)), after, record, day)
 }
+
+// Whether each of the record's amendments keeps the scheme's posts, whatever others it's applied
+// with.
+pub spec fn keeps_posts(council: Council, record: [Entry]) -> Bool {
+  has_distinct_names(council.scheme.posts) and every entry in record {
+    if entry is :amendment(each) { has_full_order(council.scheme, each) }
+  }
+}
+
+pub proof fn amendments_are_entries(council: Council, record: [Entry]) {
+  claim every each in amendments_in(council, record) { record.has(:amendment(each)) }
+}
+
+pub spec fn all_but(amendments: [Amendment], ids: [Text]) -> [Amendment] {
+  amendments.filter(each => not ids.has(each.id))
+}
+
+proof fn leaving_out_one(record: [Entry], ids: [Text], id: Text) {
+  claim if not ids.has(id) {
+    entry_for(leaving_out(record, ids), id) == entry_for(record, id)
+  }
+
+  claim if ids.has(id) { amendment_in(leaving_out(record, ids), id) is none }
+
+  if record.size > 0 { leaving_out_one(record[..record.size - 1], ids, id) }
+}
+
+proof fn leaving_out_in_turn(record: [Entry], ids: [Text], turns: [Text]) {
+  claim turns.filter_map(id => amendment_in(leaving_out(record, ids), id))
+    == all_but(turns.filter_map(id => amendment_in(record, id)), ids)
+
+  if turns.last() is some(last) {
+    leaving_out_in_turn(record, ids, turns[..turns.size - 1])
+    leaving_out_one(record, ids, last)
+  }
+}
+
+proof fn leaving_out_keeps_appointments(record: [Entry], ids: [Text]) {
+  claim appointments_in(leaving_out(record, ids)) == appointments_in(record)
+
+  if record.size > 0 {
+    leaving_out_keeps_appointments(record[..record.size - 1], ids)
+  }
+}
+
+// The other amendments keep their turns.
+pub proof fn leaving_out_keeps_the_rest(council: Council, record: [Entry], ids: [Text]) {
+  claim appointments_in(leaving_out(record, ids)) == appointments_in(record)
+  claim amendments_in(council, leaving_out(record, ids))
+    == all_but(amendments_in(council, record), ids)
+
+  leaving_out_keeps_appointments(record, ids)
+  leaving_out_in_turn(record, ids, without_repeats(ids_entered(council)))
+}
+
+pub proof fn leaving_out_keeps_ids(record: [Entry], ids: [Text]) {
+  require has_unique_ids(record)
+  claim has_unique_ids(leaving_out(record, ids))
+
+  if record.size > 0 { leaving_out_keeps_ids(record[..record.size - 1], ids) }
+}

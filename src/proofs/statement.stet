@@ -141,10 +141,9 @@ proof fn last_step_is_final(council: Council, member: Str, month: YearMonth, sin
   record = caught_up(council, since, step_count(council, since))
   counting.route_ends_at_final(council, since)
   prove every date in council.period.days_of(month) {
-    places_on(council, record, epoch_day(date))
-      == places_on(council, final_record(council), epoch_day(date))
+    kept_by(council, record, member, date) == kept_by(council, final_record(council), member, date)
   } by {
-    holdings.order_keeps_places(council, record, final_record(council), date)
+    declines.order_keeps_declines(council, record, final_record(council), member, date)
   }
 }
 
@@ -225,6 +224,7 @@ proof fn lines_follow_shares(
 // The final rosters' pay, with the lines of the best explanation, keeps all the rules.
 proof fn account_is_right(
   council: Council,
+  amendments: [Amendment],
   member: Str,
   days: [Day],
   explanation: Explanation,
@@ -236,7 +236,8 @@ proof fn account_is_right(
   require is_accepted(council),
     are_days_by(council, final_record(council), council.period.days_of(month), days)
   require entry.paid.units == paid_to(council.payments, member, month)
-  require is_pay_for(month, days, council.waivers, member, entry.pay)
+  require has_full_orders(council), are_at_stake(council, final_record(council), amendments)
+  require is_pay_for(council, amendments, month, days, member, entry.pay)
   require if days.all(day => has_waived_all(council.waivers, member, day.date)) {
     entry.pay.due() == 0
   }
@@ -246,7 +247,8 @@ proof fn account_is_right(
 
   claim is_right(council, member, entry)
 
-  pay.pay_follows_record(council, final_record(council), member, month, days)
+  corrections.version_keeps_posts(council, council.corrections.size)
+  pay.pay_follows_record(council, final_record(council), amendments, member, month, days)
   lines_follow_shares(council, member, days, explanation, entry)
   payable_follows_record(council, member, days, entry)
   arrears_are_unwaived(council, member, entry)
