@@ -1,10 +1,13 @@
 // Turns a month's rosters into money, less what the member waived.
-import time { Date, YearMonth }
+part proofs/pay
+
+import time { Date, YearMonth, epoch_day }
+import ./corrections { record_after }
 import ./council { Amendment, Council, Waiver }
-import ./declines { are_at_stake, kept_by, kept_on }
+import ./declines { are_at_stake, declined_ids, kept_by, kept_on }
 import ./holdings { Day, allowance_by, are_days_by }
 import ./money { Amount, Money }
-import ./records { Entry, keeps_posts }
+import ./records { Entry, keeps_posts, leaving_out }
 
 // What a member's posts earned in a month, and how much of that they gave up.
 pub data Pay { earned: Amount, waived: Amount } where waived <= earned
@@ -33,6 +36,15 @@ pub spec fn has_waived_all(waivers: [Waiver], member: Str, date: Date) -> Bool {
       and waiver.declines is none
       and waiver.covers(date)
   )
+}
+
+// Whether the member's waivers decline these ids on the day, and no others.
+spec fn declines_just(waivers: [Waiver], member: Str, date: Date, ids: [Text]) -> Bool {
+  every id: Text {
+    ids.has(id) == any waiver in waivers {
+      waiver.member == member and waiver.covers(date) and waiver.declines == id
+    }
+  }
 }
 
 // A day is worth one of this many parts of the yearly allowance.
@@ -68,6 +80,79 @@ pub proof fn due_is_unwaived(council: Council, record: [Entry], member: Str, mon
   spec exact = unwaived_by(council, record, member, month)
   spec due = due_by(council, record, member, month)
   claim (2 * due - 1) * parts_in(month) <= 2 * exact < (2 * due + 1) * parts_in(month)
+}
+
+// A member who declines these amendments all month is never due more than if they'd never been
+// made, whichever posts the record gives them. They're due just that, unless it's more than they
+// earn.
+pub proof fn declined_rise_stays_declined(
+  council: Council,
+  record: [Entry],
+  member: Str,
+  month: YearMonth,
+  ids: [Text],
+) {
+  spec dates = council.period.days_of(month)
+  spec never_made = leaving_out(record, ids)
+  spec due = due_by(council, record, member, month)
+
+  require every date in dates { declines_just(council.waivers, member, date, ids) }
+
+  claim due <= due_by(council, never_made, member, month)
+  claim due <= earned_by(council, never_made, member, month)
+  claim if every date in dates {
+    allowance_by(council, never_made, member, date) <= allowance_by(council, record, member, date)
+  } {
+    due == due_by(council, never_made, member, month)
+  }
+
+  prove every date in dates {
+    kept_by(council, never_made, member, date) == allowance_by(council, never_made, member, date)
+      and kept_by(council, record, member, date) == min(
+        allowance_by(council, record, member, date),
+        allowance_by(council, never_made, member, date),
+      )
+  } by {
+    same_ids_leave_out_the_same(record, declined_ids(council.waivers, member, date), ids)
+  }
+
+  keeping_less_pays_less(council, record, never_made, member, month)
+}
+
+// No change to other members' waivers alters what this member is due, by any version of the record.
+pub proof fn others_change_nothing(
+  council: Council,
+  waivers: List<Waiver>,
+  count: Int,
+  member: Str,
+  month: YearMonth,
+) {
+  spec other = Council { ..council, waivers }
+
+  require waivers.filter(each => each.member == member)
+    == council.waivers.filter(each => each.member == member)
+
+  claim due_by(other, record_after(other, count), member, month)
+    == due_by(council, record_after(council, count), member, month)
+
+  record = record_after(council, count)
+  corrections.waivers_keep_record(council, waivers, count)
+  prove every date in council.period.days_of(month) {
+    kept = kept_by(council, record, member, date)
+    kept_by(other, record, member, date) == kept
+      and given_up(waivers, member, date, kept) == given_up(council.waivers, member, date, kept)
+  } by {
+    allowance = kept_by(council, record, member, date)
+    only_own_waivers_count(waivers, member, date, allowance)
+    only_own_waivers_count(council.waivers, member, date, allowance)
+    holdings.waivers_keep_places(council, waivers, record, epoch_day(date))
+    holdings.waivers_keep_places(
+      council,
+      waivers,
+      leaving_out(record, declined_ids(waivers, member, date)),
+      epoch_day(date),
+    )
+  }
 }
 
 pub spec fn earned_on(month: YearMonth, days: [Day], member: Str) -> Int {

@@ -308,3 +308,19 @@ pub proof fn scheme_keeps_holders(
     same_post_same_holders(council, record, one, post, day)
   }
 }
+
+pub proof fn waivers_keep_places(
+  council: Council,
+  waivers: List<Waiver>,
+  record: [Entry],
+  day: Int,
+) {
+  spec other = Council { ..council, waivers }
+  claim places_on(other, record, day) == places_on(council, record, day)
+
+  prove amendments_in(other, record) == amendments_in(council, record)
+  prove every post in scheme_for(council, record, day).posts {
+    holdings_of(other, appointments_in(record), post, day)
+      == holdings_of(council, appointments_in(record), post, day)
+  }
+}
