@@ -3,7 +3,7 @@
 part proofs/corrections
 
 import ./checks { has_full_orders }
-import ./council { Amendment, Appointment, Cancellation, Correction, Council, NewDates, Waiver }
+import ./council { Amendment, Appointment, Cancellation, Correction, Council, NewDates }
 import ./problems { Problem }
 import ./records { Entry, first_record, keeps_posts }
 

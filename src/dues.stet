@@ -174,6 +174,8 @@ pub fn Dues.along(edit self, council: Council, plan: Plan, since: Int, seat: Int
     invariant are_kept(council, old @month, self) and dues.size == done + 1
     invariant stage.since == plan.routes[since].first.since
       and stage.pending == pending_after(council, since, done)
+
+    // The dues so far are those of the stages that have been passed.
     invariant every steps, due in dues {
       due.units == due_by(council, caught_up(council, since, steps), council.members[seat], @month)
     }

@@ -8,7 +8,7 @@ import ./amendments {
 }
 import ./checks { has_no_clashes }
 import ./corrections { entry_for, has_unique_ids, with_entry }
-import ./council { Amendment, Appointment, Council, Period, Post, Scheme, Waiver }
+import ./council { Amendment, Appointment, Council, Period, Post, Scheme }
 import ./money { Amount }
 import ./places { Holding, Place, Roster, places_of }
 import ./records { Entry, amendments_in, appointments_in, is_yet_to_begin }

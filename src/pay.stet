@@ -1,7 +1,7 @@
 // Turns a month's rosters into money, less what the member waived.
 part proofs/pay
 
-import time { Date, YearMonth, epoch_day }
+import time { Date, YearMonth }
 import ./corrections { record_after }
 import ./council { Amendment, Council, Waiver }
 import ./declines { are_at_stake, declined_ids, kept_by, kept_on }
@@ -136,7 +136,6 @@ pub proof fn others_change_nothing(
     == due_by(council, record_after(council, count), member, month)
 
   record = record_after(council, count)
-  corrections.waivers_keep_record(council, waivers, count)
   prove every date in council.period.days_of(month) {
     kept = kept_by(council, record, member, date)
     kept_by(other, record, member, date) == kept
@@ -145,13 +144,6 @@ pub proof fn others_change_nothing(
     allowance = kept_by(council, record, member, date)
     only_own_waivers_count(waivers, member, date, allowance)
     only_own_waivers_count(council.waivers, member, date, allowance)
-    holdings.waivers_keep_places(council, waivers, record, epoch_day(date))
-    holdings.waivers_keep_places(
-      council,
-      waivers,
-      leaving_out(record, declined_ids(waivers, member, date)),
-      epoch_day(date),
-    )
   }
 }
 
@@ -205,9 +197,6 @@ pub proof fn pay_follows_record(
   } by {
     declines.kept_follows_record(council, record, amendments, day, member)
   }
-
-  prove days.sum(day => unwaived(council, amendments, day, member))
-    == unwaived_by(council, record, member, month)
 }
 
 // How much of a yearly allowance this member's full and `yearly` waivers give up on the day.

@@ -60,8 +60,6 @@ proof fn amendment_keeps_posts(original: Scheme, scheme: Scheme, amendment: Amen
   claim are_same_posts(original.posts, amended(scheme, amendment).posts)
 
   posts = scheme.posts.map(post => post_after(post, amendment))
-  prove every i, post in scheme.posts { is_same_post(post, posts[i]) }
-  prove are_same_posts(original.posts, posts)
   if amendment.order is some(order) { order_keeps_posts(posts, order) }
 }
 

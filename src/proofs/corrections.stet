@@ -83,10 +83,3 @@ pub proof fn version_keeps_posts(council: Council, count: Int) {
 
   if count > 0 { version_keeps_posts(council, count - 1) }
 }
-
-pub proof fn waivers_keep_record(council: Council, waivers: List<Waiver>, count: Int) {
-  claim record_after(Council { ..council, waivers }, count) == record_after(council, count)
-  decreases max(count, 0)
-
-  if count > 0 { waivers_keep_record(council, waivers, count - 1) }
-}

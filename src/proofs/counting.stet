@@ -100,7 +100,6 @@ pub proof fn stage_keeps_posts(council: Council, since: Int, pending: [Int], cou
   decreases max(count - since, 0)
 
   corrections.version_keeps_posts(council, since)
-  corrections.version_keeps_posts(council, council.corrections.size)
   if count > since { stage_keeps_posts(council, since, pending, count - 1) }
 }
 

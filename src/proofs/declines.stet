@@ -95,11 +95,8 @@ pub proof fn kept_follows_record(
   )
   if amendments != every_one {
     nothing_is_declined(council.waivers, amendments, member, day.date)
-    nothing_is_declined(council.waivers, every_one, member, day.date)
   }
 
-  prove if accepted.size == every_one.size { accepted == every_one }
-  records.amendments_are_entries(council, record)
   scheme_keeps_posts(council.scheme, every_one, date)
   scheme_keeps_posts(council.scheme, accepted, date)
   holdings.scheme_keeps_holders(
@@ -127,7 +124,5 @@ pub proof fn order_keeps_declines(
   ids = declined_ids(council.waivers, member, date)
   holdings.order_keeps_places(council, other, record, date)
   records.leaving_out_keeps_the_rest(council, record, ids)
-  records.leaving_out_keeps_ids(other, ids)
-  records.leaving_out_keeps_ids(record, ids)
   holdings.order_keeps_places(council, leaving_out(other, ids), leaving_out(record, ids), date)
 }

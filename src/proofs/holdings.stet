@@ -262,7 +262,6 @@ proof fn name_finds_holdings(
   if posts.last() is some(last) {
     name_finds_holdings(council, record, posts[..posts.size - 1], name, day)
     own = holdings_of(council, record, last, day)
-    prove every each in own { each.post == last.name }
     prove own.filter(each => each.post == name) == if last.name == name { own } else { [] }
   }
 }
@@ -306,21 +305,5 @@ pub proof fn scheme_keeps_holders(
       == holdings_of(council, record, post, day)
   } by {
     same_post_same_holders(council, record, one, post, day)
-  }
-}
-
-pub proof fn waivers_keep_places(
-  council: Council,
-  waivers: List<Waiver>,
-  record: [Entry],
-  day: Int,
-) {
-  spec other = Council { ..council, waivers }
-  claim places_on(other, record, day) == places_on(council, record, day)
-
-  prove amendments_in(other, record) == amendments_in(council, record)
-  prove every post in scheme_for(council, record, day).posts {
-    holdings_of(other, appointments_in(record), post, day)
-      == holdings_of(council, appointments_in(record), post, day)
   }
 }

@@ -76,10 +76,6 @@ pub spec fn keeps_posts(council: Council, record: [Entry]) -> Bool {
   }
 }
 
-pub proof fn amendments_are_entries(council: Council, record: [Entry]) {
-  claim every each in amendments_in(council, record) { record.has(:amendment(each)) }
-}
-
 pub spec fn all_but(amendments: [Amendment], ids: [Text]) -> [Amendment] {
   amendments.filter(each => not ids.has(each.id))
 }
@@ -120,11 +116,4 @@ pub proof fn leaving_out_keeps_the_rest(council: Council, record: [Entry], ids: 
 
   leaving_out_keeps_appointments(record, ids)
   leaving_out_in_turn(record, ids, without_repeats(ids_entered(council)))
-}
-
-pub proof fn leaving_out_keeps_ids(record: [Entry], ids: [Text]) {
-  require has_unique_ids(record)
-  claim has_unique_ids(leaving_out(record, ids))
-
-  if record.size > 0 { leaving_out_keeps_ids(record[..record.size - 1], ids) }
 }
