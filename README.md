@@ -37,7 +37,7 @@ left out. `from` and `to` both include their day, and no `to` means that it hasn
 | `appointments` | as first recorded: `id`, `member`, `role`, `from` and `to`?. The role is `{"post": NAME}` or `{"group": NAME}` |
 | `amendments`? | those recorded in time: `id`, `from`, and at least one of the four changes below |
 | `corrections`? | in the order learned. `"change": "redate"` takes an `id` and a new `from`, `to` or both, where `"to": null` takes the end away. `"add"` takes an appointment's fields, `"amend"` an amendment's, and `"cancel"` an `id` |
-| `waivers`? | `member`, `from`, `to`?, and `yearly`?, the amount a year that's given up if it isn't all of it |
+| `waivers`? | `member`, `from` and `to`?. It gives up everything, unless it has either `yearly`?, an amount a year, or `declines`?, an amendment's id |
 | `payments`? | `member`, the `month` that it was for, and `amount`, which is negative for a recovery |
 
 Once a statement is settled, add its lines to `payments`, and they won't be listed again.
@@ -73,6 +73,22 @@ and enter its id again. An id can't serve both an appointment and an amendment.
 A schedule starts a new row where an allowance changes. `rates` shows the scheme after every
 correction. It lists every post, in order, for each longest run of the period's days with the same cap,
 order and allowances.
+
+## Declining a rise
+
+This waiver declines that award, whichever post Bo Singh turns out to have held:
+
+    {"member": "Bo Singh", "from": "2026-04-01", "declines": "S1"}
+
+On each day that it covers, the member is due what they'd have been due if the amendment had never been
+made, and the rest counts as waived. That includes a capped place that the amendment gave them. The
+schedule, the rates and everyone else's pay stay as they are. **Declining never makes a member due more
+than they earned,** so declining a cut brings nothing back.
+
+Other amendments still count, so a later uplift builds on the member's old rate. All that a member
+declines on a day are left out together, and a `yearly` waiver comes off what's left. The waiver follows
+its id if the amendment is redated or entered again, and gives up nothing while that stands canceled or
+hasn't begun. The id has to be that of an amendment somewhere in the file, spelled exactly.
 
 ## Which corrections are blamed
 
@@ -150,8 +166,8 @@ tmp/main < ../allowances/examples/council.json
 
 The proofs run from a `Council` to what `rates.runs`, `schedule.spells` and `statement.reconcile`
 return, and cover every call that returns. They use a plain statement of the rules, kept apart from the
-code: the `spec fn`s, of which `final_record`, `scheme_by`, `places_on` and `due_by` are the ones to
-read first.
+code: the `spec fn`s, of which `final_record`, `scheme_by`, `places_on`, `kept_by` and `due_by` are
+the ones to read first.
 
 Proved of the scheme:
 - Each day of the rates has the scheme that the rules give it after every correction. The runs cover
@@ -178,6 +194,12 @@ Proved of a statement's amounts:
 - What's due for a month is the worth of what wasn't waived, to the nearest penny, whichever days and
   amounts the waivers cover, and arrears never take a member past it. A correction, even to an amendment,
   only brings arrears if it raised that unwaived part. A month that's wholly waived has no arrears.
+- On each day, a member who declines amendments keeps what they'd have had by the record without those,
+  up to what they earned, less their other waivers. That holds in every version of the record.
+- A member who declines the same amendments all month is never due more for it than if those had never
+  been made, whichever posts they hold. If on no day they'd have had more without them, they're due
+  just that.
+- No change to one member's waivers alters what another is due, by any version of the record.
 
 Proved of its causes (src/statement_rules.stet and src/counting.stet), where what's said of an
 appointment's corrections holds for an amendment's too:
@@ -196,10 +218,10 @@ appointment's corrections holds for an amendment's too:
 - A cause that names a correction is true of the record after every correction: its member, role and
   dates are the final ones, or the appointment that it calls canceled is gone.
 
-It's also proved that nothing answers if some version of the record takes an allowance past the limit,
-that neither a schedule nor a statement does if the final record gives a post two holders or a member
-two groups, and that a statement refuses a period with part of a month, a waiver or a payment for an
-unlisted member, and a payment outside the period.
+It's also proved that nothing answers if some version of the record takes an allowance past the limit or
+a waiver declines an id that's no amendment's, that neither a schedule nor a statement does if the final
+record gives a post two holders or a member two groups, and that a statement refuses a period with part
+of a month, a waiver or a payment for an unlisted member, and a payment outside the period.
 
 Only tested:
 - That valid entries are accepted, the other refusals, and every refusal's wording and dates.
@@ -218,3 +240,5 @@ A four-year term with 120 members, 60 posts, 100 corrections and a backdated upl
 about a second. With 100 amendments it takes about four, and with those corrections all entered twice,
 up to about 14. The time grows faster than the corrections do. A reshuffle of every post in every year,
 which is 480, takes about three seconds, and 400 with many to the same appointments take about 30.
+If ten members each decline different awards, the first of those terms takes one to two seconds, and
+the one with 100 amendments about seven.
