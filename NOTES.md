@@ -28,7 +28,8 @@
 12. If a month was paid by the record as first entered, settling part of its difference never leaves
     the rest without a cause.
 13. An amendment never changes what anyone earns for a day before its `from`.
-14. A rise that a member declined never comes back as arrears, whichever post a correction moves them to.
+14. A rise that a member declined never comes back as arrears, whichever post a correction moves
+    them to.
 15. One member's declining never changes what another is due.
 
 ## Other rules

@@ -197,8 +197,8 @@ Proved of a statement's amounts:
 - On each day, a member who declines amendments keeps what they'd have had by the record without those,
   up to what they earned, less their other waivers. That holds in every version of the record.
 - A member who declines the same amendments all month is never due more for it than if those had never
-  been made, whichever posts they hold. If on no day they'd have had more without them, they're due
-  just that.
+  been made, whichever posts they hold. They're due just that, unless on some day they'd have had more
+  without them.
 - No change to one member's waivers alters what another is due, by any version of the record.
 
 Proved of its causes (src/statement_rules.stet and src/counting.stet), where what's said of an
