@@ -706,3 +706,14 @@ test "every command refuses a waiver that declines no amendment, or has a yearly
     }
   })
 }
+
+test "a waiver's null field counts as left out" with scenarios {
+  only_declines = declining("Bo Singh", "S1", `"from": "2026-04-01", "yearly": null`)
+  full = `{"member": "Bo Singh", "from": "2026-04-01", "declines": null}`
+  with_tool(() => {
+    expect account_of("Bo Singh", with_waivers([award], [only_declines]))
+      == ["3,150.00 150.00 3,000.00 0.00 0.00 0.00"]
+    expect account_of("Bo Singh", with_waivers([award], [full]))[3..]
+      == ["3,150.00 3,150.00 3,000.00 0.00 3,000.00 -3,000.00"]
+  })
+}
