@@ -164,67 +164,74 @@ tmp/main < ../allowances/examples/council.json
 
 ## What's proved, and what's tested
 
-The proofs run from a `Council` to what `rates.runs`, `schedule.spells` and `statement.reconcile`
-return, and cover every call that returns. They use a plain statement of the rules, kept apart from the
-code: the `spec fn`s, of which `final_record`, `scheme_by`, `places_on`, `kept_by` and `due_by` are
-the ones to read first.
+The proofs cover every answer that `rates.runs`, `schedule.spells` and `statement.reconcile` return for
+a `Council`. They don't show that valid entries get an answer, and they stop short of reading JSON and
+printing. Below, a *version* of the record is how it stood at first or after any one correction, and the
+*final record* is the last version. "The rules" are the `spec fn`s, which are kept apart from the code.
+Read `final_record`, `scheme_by`, `places_on`, `kept_by` and `due_by` first.
 
 Proved of the scheme:
-- Each day of the rates has the scheme that the rules give it after every correction. The runs cover
-  the period in order, and no two in a row have the same scheme. A schedule and a statement use that
-  same scheme for each day.
+- The rates give each day the scheme that the rules give it by the final record. A schedule and a
+  statement use that same scheme.
+- The rates' runs of days cover the period in order, and no two in a row have the same scheme.
 - Each amendment that has begun applies once, in order of `from`.
-- Entering, redating or canceling an amendment leaves everyone's posts and allowances as they were on
-  each day before its `from`, which for a redating is the earlier of the two.
+- Entering, redating or canceling an amendment changes nobody's posts or allowances on a day before its
+  `from`. For a redating, that's the earlier of its two dates.
 
 Proved of a schedule:
-- Each day of the period shows the posts that the rules give it by the record after every correction,
-  and no others. That includes party groups, and days that reuse the day before's roster.
+- Each day shows the posts that the rules give it by the final record, and no others. That includes the
+  rules about party groups.
 - On no day is a member paid for two posts, and paid posts never outnumber that day's cap.
 - Only each member's best-paid eligible post competes for a place, and the places go to those posts in
   that day's order. One goes unpaid only if earlier posts fill every place.
-- A deputy acts in a post exactly when it's vacant, and known to be for `long_vacancy_days` in a row.
+- A deputy acts in a post exactly while it's vacant, if that vacancy is known to last at least
+  `long_vacancy_days`. A day outside the period only counts if a holder is recorded beyond it, or if
+  `known_until` reaches it.
 
 Proved of a statement's amounts:
-- What a month earned and what was waived come from those same days, to the penny. What was paid is
-  the sum of the member's payments for it.
+- What a month earned, and what's due after waivers, come from the schedule's days, each to the nearest
+  penny. What was waived is the difference. What was paid is the sum of the member's payments for it.
 - Once the lines are settled, each member has had exactly what was due for each month of the period.
-  No month with earnings or pay is left out or repeated, and a month's lines all go the same way. An
-  account's `arrears` and `recoveries` are the totals of its lines.
-- What's due for a month is the worth of what wasn't waived, to the nearest penny, whichever days and
-  amounts the waivers cover, and arrears never take a member past it. A correction, even to an amendment,
-  only brings arrears if it raised that unwaived part. A month that's wholly waived has no arrears.
-- On each day, a member who declines amendments keeps what they'd have had by the record without those,
-  up to what they earned, less their other waivers. That holds in every version of the record.
-- A member who declines the same amendments all month is never due more for it than if those had never
-  been made, whichever posts they hold. They're due just that, unless on some day they'd have had more
-  without them.
-- No change to one member's waivers alters what another is due, by any version of the record.
+- No month with earnings or pay is left out or repeated. A member's lines for a month are all arrears or
+  all recoveries, and an account's `arrears` and `recoveries` are the totals of its lines.
+- Waived money never comes back as arrears. They never take a member past what's due, and a correction
+  only brings them if it raised the pay that wasn't waived. A month that's wholly waived has none.
+- On each day that a member declines amendments, they keep what they'd have had without those, or what
+  they earned if that's less. Their other waivers come off that.
+- So a member who declines the same amendments all month is never due more than if those had never been
+  made, whichever posts they hold. **That only covers the ids that they decline.** They're still due a
+  rise that's entered again under another id, or that a later amendment's `allowances` include.
+- No change to one member's waivers alters what another is due.
 
-Proved of its causes (src/statement_rules.stet and src/counting.stet), where what's said of an
-appointment's corrections holds for an amendment's too:
-- A named correction moved that member's pay for the month that way, and at least that far. That's
-  measured from the version that the payment followed, putting one appointment right at a time, in
-  the order described above. A month's lines are in that order, and name an appointment only once.
-- If, from that version, there's any order in which no appointment shares its post as it's put right,
-  then none does in the order that's used.
+Proved of a statement's causes (src/statement_rules.stet and src/counting.stet). What's said here of an
+appointment holds for an amendment too. The *starting version* is the one that a payment is guessed to
+have followed, as described above, so **none of this shows what payroll really did.**
+- Appointments are put right one at a time from the starting version, in the order described above. A
+  line only names a correction whose step moved the member's due that way, and at least that far.
+- A month's lines are in that order, and name an appointment only once.
+- No appointment shares its post as it's put right, if any order can avoid that.
 - Only an appointment's last correction is named, and never if the appointment finally stands as it
-  did in the version that the payment followed. That version is the guess described above, so this
-  can't show what payroll really did.
+  did in the starting version.
 - If a member was paid just what some version made due, each line names a later correction, and none
-  blames the payments. A version in which a post has two holders only counts here if no other fits.
-- If a member has had what the first record made due, and then any part of the difference, no line
-  blames the payments. A line that does blame them lists the appointments that were payable.
-- A cause that names a correction is true of the record after every correction: its member, role and
-  dates are the final ones, or the appointment that it calls canceled is gone.
+  blames the payments. A version in which a post has two holders only counts here if no other kind fits.
+- If a member has had what the first version made due, and then any part of the difference, no line
+  blames the payments.
+- A line that blames the payments lists the member's appointments that were payable that month.
+- A cause that names a correction is true of the final record: its member, role and dates are the final
+  ones, or the appointment that it calls canceled is gone.
 
-It's also proved that nothing answers if some version of the record takes an allowance past the limit or
-a waiver declines an id that's no amendment's, that neither a schedule nor a statement does if the final
-record gives a post two holders or a member two groups, and that a statement refuses a period with part
-of a month, a waiver or a payment for an unlisted member, and a payment outside the period.
+Proved never to get an answer:
+- From any of the three: an allowance past 100 billion in any version, or a waiver that declines an id
+  that's no amendment's.
+- From a schedule or a statement: a final record in which a post has two holders at once, or a member
+  two groups.
+- From a statement: a period with part of a month, a waiver or a payment for an unlisted member, or a
+  payment for a month outside the period.
 
 Only tested:
-- That valid entries are accepted, the other refusals, and every refusal's wording and dates.
+- That valid entries are accepted.
+- The other refusals, such as for a misspelled post or a correction to an unknown id, and every
+  refusal's wording and dates.
 - Reading JSON, the exit codes, and the printed reports, with their totals and their causes' wording.
 - That a schedule's days are joined into the longest runs, and the order of those runs.
 - Which of its true dates a cause gives, whether it reads as added or redated, and what it gives
