@@ -1,5 +1,74 @@
 # Reviews
 
+## 2027-01-08, at 0973077 (a second look: causes, schedule rows and long terms)
+
+**Two bugs, and neither changes what anyone is owed.** One is slowness, and the other is cosmetic.
+
+### Bugs
+1. **A term of yearly handovers, entered as they happened, takes minutes.** The council below has 120
+   members, and 60 posts that change hands each year. Each new holder is added with no end, and is ended
+   when the next takes over, which makes 480 corrections. As in test/large.sh, payroll acted on none.
+   - Right: a statement in seconds. README.md says "A reshuffle of every post in every year, which is 480,
+     takes about three seconds", and the worst time that it gives is 30. If each `add` has its `to` in
+     place of the later `redate`, the same monthly amounts take 3.6 s.
+   - Seen: `statement` took **146 s**, from `stet build`, with nothing else running.
+   - Like councils, with deputies and group rules, took 73 s with all of a year's handovers on one day,
+     and 42 s (against 3.3 s) with payroll just a month behind and four late awards. At half the size
+     the worst was 10 s, and with every month paid rightly, under 1 s.
+
+   ```python
+   import json
+   from datetime import date, timedelta
+   day = lambda y, p, n=0: str(date(y, 1, 10) + timedelta(5 * p + n))
+   held = lambda y, p: {"id": f"{y}/{p}", "member": f"M{(p + 17 * (y - 2023)) % 120}",
+                        "role": {"post": f"P{p}"}, "from": day(y, p)}
+   years, posts = range(2024, 2028), range(60)
+   print(json.dumps({
+     "scheme": {"cap": 40, "long_vacancy_days": 28, "groups": ["G"],
+                "posts": [{"name": f"P{p}", "allowance": 12000} for p in posts]},
+     "period": {"from": "2024-01-01", "to": "2027-12-31"},
+     "members": [f"M{m}" for m in range(120)],
+     "appointments": [held(2023, p) for p in posts] + [
+       {"id": f"G{m}", "member": f"M{m}", "role": {"group": "G"}, "from": "2023-01-01"} for m in range(120)],
+     "corrections": [c for y in years for p in posts for c in (
+       {"change": "redate", "id": f"{y - 1}/{p}", "to": day(y, p, -1)}, {"change": "add", **held(y, p)})],
+     "payments": [{"member": f"M{p}", "month": f"{y}-{m:02}", "amount": 1000}
+                  for y in years for m in range(1, 13) for p in range(40)]}))
+   ```
+
+2. **A schedule splits a row where nothing that it shows has changed.** Take the example council, with
+   its own corrections, and make the Opposition Leader's allowance 0.
+   - Right: one row for Cy Okafor, from 2026-04-01 to 2026-06-30, since README.md says that a schedule's
+     days are joined into the longest runs.
+   - Seen: one row to 2026-04-30 and another from 2026-05-01, both "Opposition Leader, A3, 0.00, no
+     allowance".
+
+### What was tried
+- 6,000 generated councils against a separate model of the causes, which the last review checked only by
+  hand. Each line's amount, order and wording agreed, over 22,000 in all. They had waiting handovers,
+  reused ids, amendments, waivers, and payments that were missed, halved or a penny out. The schedule's
+  rows agreed too, but for 66 councils with bug 2.
+- 500 more through a program that calls the library, checking the number of the correction named.
+- About 50 odd spellings of dates, amounts, roles and corrections, such as spreadsheet dates, exponents,
+  a byte-order mark and a `cancel` with a date. Each was read rightly or refused.
+- Payments, waivers and corrections entered twice, late waivers, and two months settled in one sum.
+
+### For the owner to decide
+All follow the written rules. Each is the example council with only the corrections given.
+
+1. **Should a deputy lose pay by covering?** Give the Licensing Chair 9000, with the Planning Chair as
+   its deputy, and end A6 on 2026-05-31. The acting post is Di Evans's best-paid and misses the cap, so
+   she's asked to repay June's 500.00, though she still holds her own chair.
+2. **Should a waiver that's entered twice be refused?** With the example's own corrections, repeat Flo
+   Reid's waiver exactly. The two add up, and her arrears of 100.00 vanish with no warning.
+3. **Should a post count as vacant before it's created?** List a Mayor first, at 0, with the Deputy Leader
+   as its deputy. Amend it to 30000 from 2026-06-01, and add Flo Reid to it from 2026-06-04. Bo Singh is
+   offered 150.00 for three days, though a long vacancy is 28.
+4. **Should the moment between a cancellation and its re-entry count as a version?** This is question 6
+   below, for appointments. End A4 on 2026-05-31, then cancel A5 and add it again unchanged. Ed Novak's
+   300.00 reads "A5: Ed Novak as Audit Chair was recorded late, from 2025-05-20", and not A4, though A5
+   was recorded in time.
+
 ## 2027-01-08, at 41d656d (declining a rise)
 
 **No bug found.** The cases for the owner, below, all follow the rules as they're written.
