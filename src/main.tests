@@ -581,9 +581,10 @@ fn declining(member: Str, id: Str, dates: Str = `"from": "2026-04-01"`) -> Text 
   "\{\"member\": \"{member}\", {dates}, \"declines\": \"{id}\"}"
 }
 
-// The example with only these corrections, and with these waivers besides Flo Reid's.
-fn with_waivers(changes: [Text], waivers: [Text]) -> Text {
-  amended_example(changes).replace(`"waivers": [`, `"waivers": [` + waivers.join(", ") + ",")
+// An amended example, with these waivers besides Flo Reid's.
+fn with_waivers(changes: [Text], waivers: [Text], in_time: [Text] = []) -> Text {
+  amended_example(changes, in_time)
+    .replace(`"waivers": [`, `"waivers": [` + waivers.join(", ") + ",")
 }
 
 // A member's lines, and then their earned, waived, paid, arrears, recoveries and net.
@@ -715,5 +716,50 @@ test "a waiver's null field counts as left out" with scenarios {
       == ["3,150.00 150.00 3,000.00 0.00 0.00 0.00"]
     expect account_of("Bo Singh", with_waivers([award], [full]))[3..]
       == ["3,150.00 3,150.00 3,000.00 0.00 3,000.00 -3,000.00"]
+  })
+}
+
+// The example where a cut of 10%, S0, was recorded in time and paid. Bo Singh declines these ids.
+fn after_cut(changes: [Text], ids: [Str]) -> Text {
+  cut = amend("S0", "2026-04-01", `"uplift": -10`)
+  with_waivers(changes, ids.map(id => declining("Bo Singh", id)), [cut])
+    .replace("2000.00", "1800.00")
+    .replace("1000.00", "900.00")
+    .replace("600.00", "540.00")
+    .replace("500.00", "450.00")
+}
+
+test "declining a cut as well as a rise doesn't pay the rise" with scenarios {
+  s1 = "S1: the scheme was amended from 2026-04-01"
+  with_tool(() => {
+    no_line: List<Text> = ["2,835.00 135.00 2,700.00 0.00 0.00 0.00"]
+    expect account_of("Bo Singh", after_cut([award], ["S1"])) == no_line
+    expect account_of("Bo Singh", after_cut([award], ["S0", "S1"])) == no_line
+    expect account_of("Bo Singh", after_cut([award], ["S0"])) == [
+      "2026-04 45.00 {s1}",
+      "2026-05 45.00 {s1}",
+      "2026-06 45.00 {s1}",
+      "2,835.00 0.00 2,700.00 135.00 0.00 135.00",
+    ]
+  })
+}
+
+test "a member is due the least, even if that takes leaving out two of three" with scenarios {
+  changes = [award, amend("S2", "2026-06-01", `"allowances": {"Deputy Leader": 11400}`)]
+  with_tool(() => {
+    expect account_of("Bo Singh", after_cut(changes, ["S0", "S1", "S2"]))
+      == ["2,840.00 140.00 2,700.00 0.00 0.00 0.00"]
+  })
+}
+
+test "declining a lower cap as well as a higher one doesn't pay for the place" with scenarios {
+  input = with_waivers(
+    [amend("S1", "2026-06-01", `"cap": 4`)],
+    [declining("Di Evans", "S0"), declining("Di Evans", "S1")],
+    [amend("S0", "2026-06-01", `"cap": 3`)],
+  ).replace(",\n    " + `{"member": "Di Evans", "month": "2026-06", "amount": 500.00}`, "")
+  with_tool(() => {
+    expect run_command("statement -", input: input).stdout.starts_with("No arrears or recoveries.")
+    expect account_of("Di Evans", input) == ["1,500.00 500.00 1,000.00 0.00 0.00 0.00"]
   })
 }
