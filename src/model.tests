@@ -769,6 +769,34 @@ test "declining never adds to a member's due, and changes nothing for the others
   }
 }
 
+// A council with four amendments, each of which every member declines from some day.
+fn draw_declining_all(seed: u64) -> Council {
+  (drawn, truth) = draw_quarter(seed)
+  var sample = Council { ..drawn, appointments: truth, corrections: [] }, rng = random.new(~seed)
+  for index in 0..4 {
+    sample.amendments.push(draw_amendment(edit rng, "S{index}"))
+    for member in members {
+      sample.waivers.push(Waiver { member, from: draw_start(edit rng), declines: "S{index}" })
+    }
+  }
+
+  sample
+}
+
+test "no one waiver makes a member due more, in any month" (seed: u64) {
+  sample = draw_declining_all(seed)
+  with_all = statement.reconcile(sample)
+  for at in 0..sample.waivers.size {
+    var fewer = copy sample
+    fewer.waivers.remove(at)
+    for seat, account in statement.reconcile(fewer) {
+      for i, entry in account.months {
+        expect with_all[seat].months[i].pay.due() <= entry.pay.due()
+      }
+    }
+  }
+}
+
 test "the generated members who decline often give something up" {
   giving_up = range_of(0, 20).count(seed => {
     sample = draw_declining(u64(seed)).sample

@@ -38,13 +38,14 @@ pub spec fn has_waived_all(waivers: [Waiver], member: Str, date: Date) -> Bool {
   )
 }
 
+// Whether one of the member's waivers declines this id on the day.
+spec fn has_declined(waivers: [Waiver], member: Str, date: Date, id: Text) -> Bool {
+  any waiver in waivers { waiver.member == member and waiver.covers(date) and waiver.declines == id }
+}
+
 // Whether the member's waivers decline these ids on the day, and no others.
 spec fn declines_just(waivers: [Waiver], member: Str, date: Date, ids: [Text]) -> Bool {
-  every id: Text {
-    ids.has(id) == any waiver in waivers {
-      waiver.member == member and waiver.covers(date) and waiver.declines == id
-    }
-  }
+  every id: Text { ids.has(id) == has_declined(waivers, member, date, id) }
 }
 
 // A day is worth one of this many parts of the yearly allowance.
@@ -83,8 +84,8 @@ pub proof fn due_is_unwaived(council: Council, record: [Entry], member: Str, mon
 }
 
 // A member who declines these amendments all month is never due more than if they'd never been
-// made, whichever posts the record gives them. They're due just that, unless it's more than they
-// earn.
+// made, whichever posts the record gives them and whatever else they decline. If they decline nothing
+// else, they're due just that, unless it's more than they earn.
 pub proof fn declined_rise_stays_declined(
   council: Council,
   record: [Entry],
@@ -96,12 +97,15 @@ pub proof fn declined_rise_stays_declined(
   spec never_made = leaving_out(record, ids)
   spec due = due_by(council, record, member, month)
 
-  require every date in dates { declines_just(council.waivers, member, date, ids) }
+  require every date in dates {
+    every id in ids { has_declined(council.waivers, member, date, id) }
+  }
 
   claim due <= due_by(council, never_made, member, month)
   claim due <= earned_by(council, never_made, member, month)
   claim if every date in dates {
-    allowance_by(council, never_made, member, date) <= allowance_by(council, record, member, date)
+    declines_just(council.waivers, member, date, ids)
+      and allowance_by(council, never_made, member, date) <= allowance_by(council, record, member, date)
   } {
     due == due_by(council, never_made, member, month)
   }
@@ -117,6 +121,23 @@ pub proof fn declined_rise_stays_declined(
   }
 
   keeping_less_pays_less(council, record, never_made, member, month)
+}
+
+// One more waiver, of any kind and anywhere in the list, never makes a member due more.
+pub proof fn one_more_waiver_adds_nothing(
+  council: Council,
+  waivers: List<Waiver>,
+  at: Int,
+  count: Int,
+  member: Str,
+  month: YearMonth,
+) {
+  spec other = Council { ..council, waivers }
+
+  require 0 <= at < waivers.size, waivers.without(at) == council.waivers
+
+  claim due_by(other, record_after(other, count), member, month)
+    <= due_by(council, record_after(council, count), member, month)
 }
 
 // No change to other members' waivers alters what this member is due, by any version of the record.
