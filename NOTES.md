@@ -1,13 +1,7 @@
 # Notes
 
 ## Open questions
-- Should declining a cut leave a member due more than they earned? It doesn't: a waiver only gives
-  money up. On a day when they'd have had more without the amendments that they decline, through a
-  higher rate or a capped place, they're due what they earned. Otherwise a member could opt out of a
-  cut, or be paid beyond the cap (rules 1 and 2).
-- Should a member who declines both a rise and a cut bear the cut in full? They don't: the two are left
-  out together, so the rise may make good the cut, and be named for those arrears. It never takes them
-  past what they'd have had with neither.
+None.
 
 ## Rules that must always hold
 1. No member draws two responsibility allowances for the same day, and the one that they draw is
@@ -29,8 +23,9 @@
     the rest without a cause.
 13. An amendment never changes what anyone earns for a day before its `from`.
 14. A rise that a member declined never comes back as arrears, whichever post a correction moves
-    them to.
+    them to, and whatever else they decline.
 15. One member's declining never changes what another is due.
+16. One more waiver never makes a member due more, in any month.
 
 ## Other rules
 - Only responsibility allowances are covered, and not the basic allowance.
@@ -51,10 +46,10 @@
 - An amendment that changes nothing, such as an `uplift` of 0 or empty `allowances`, is accepted.
 - A waiver covers whichever post the member draws. Partial waivers that overlap add up. A full waiver
   covers any rise, and a `yearly` one stays its fixed amount.
-- On each day that a waiver `declines` an amendment, the member is due what they'd have been due had it
-  never been made. That takes in its cap and order, and which of their posts would have paid best. All
-  that they decline on a day are left out together, and a `yearly` waiver comes off what's left.
-- Such a waiver follows its id through every version of the record, and gives up nothing while the
+- On each day, a member is due the least that they'd have had with none, some or all of the amendments
+  that they decline that day left out. That takes in their caps and orders, and which of the member's
+  posts would have paid best. A `yearly` waiver comes off what's left.
+- A `declines` follows its id through every version of the record, and gives up nothing while the
   amendment is canceled or hasn't begun. It's refused if it also has a `yearly`, or if no amendment
   anywhere in the file has exactly that id.
 - A waiver's `declines` or `yearly` of `null` counts as left out, so one with neither is a full waiver.

@@ -85,10 +85,13 @@ made, and the rest counts as waived. That includes a capped place that the amend
 schedule, the rates and everyone else's pay stay as they are. **Declining never makes a member due more
 than they earned,** so declining a cut brings nothing back.
 
-Other amendments still count, so a later uplift builds on the member's old rate. All that a member
-declines on a day are left out together, and a `yearly` waiver comes off what's left. The waiver follows
-its id if the amendment is redated or entered again, and gives up nothing while that stands canceled or
-hasn't begun. The id has to be that of an amendment somewhere in the file, spelled exactly.
+A member who declines several on one day is due the least that they'd have had with none, some or all
+of them left out. So declining a cut as well as a rise doesn't bring the rise back.
+
+Other amendments still count, so a later uplift builds on the member's old rate. A `yearly` waiver comes
+off what's left, and a month is still rounded once. The waiver follows its id if the amendment is
+redated or entered again, and gives up nothing while that stands canceled or hasn't begun. The id has to
+be that of an amendment somewhere in the file, spelled exactly.
 
 ## Which corrections are blamed
 
@@ -196,11 +199,13 @@ Proved of a statement's amounts:
   all recoveries, and an account's `arrears` and `recoveries` are the totals of its lines.
 - Waived money never comes back as arrears. They never take a member past what's due, and a correction
   only brings them if it raised the pay that wasn't waived. A month that's wholly waived has none.
-- On each day that a member declines amendments, they keep what they'd have had without those, or what
-  they earned if that's less. Their other waivers come off that.
-- So a member who declines the same amendments all month is never due more than if those had never been
-  made, whichever posts they hold. **That only covers the ids that they decline.** They're still due a
-  rise that's entered again under another id, or that a later amendment's `allowances` include.
+- On each day, a member keeps the least that they'd have had with none, some or all of the amendments
+  that they decline left out. Their other waivers come off that.
+- So a member who declines an amendment all month is never due more than if it had never been made,
+  whichever posts they hold and whatever else they decline. **That only covers the ids that they
+  decline.** They're still due a rise that's entered again under another id, or that a later amendment's
+  `allowances` include.
+- One more waiver never makes a member due more, in any month.
 - No change to one member's waivers alters what another is due.
 
 Proved of a statement's causes (src/statement_rules.stet and src/counting.stet). What's said here of an

@@ -2,10 +2,10 @@
 part proofs/declines
 
 import time { Date, epoch_day }
-import ./amendments { quiet_day_keeps_scheme, scheme_by, scheme_keeps_posts, scheme_on }
+import ./amendments { begun_by, quiet_day_keeps_scheme, scheme_by, scheme_keeps_posts, scheme_on }
 import ./checks { has_no_clashes }
 import ./corrections { has_unique_ids }
-import ./council { Amendment, Council, Waiver }
+import ./council { Amendment, Council, Scheme, Waiver }
 import ./holdings {
   Day, allowance_by, allowance_in, places_on, places_under, roster_under, scheme_for,
 }
@@ -20,12 +20,29 @@ pub spec fn declined_ids(waivers: [Waiver], member: Str, date: Date) -> [Text] {
   })
 }
 
+// The least yearly allowance that the member would have had on the day, by this record, if none,
+// some or all of the amendments with these ids had never been made.
+pub spec fn least_by(
+  council: Council,
+  record: [Entry],
+  ids: [Text],
+  member: Str,
+  date: Date,
+) -> Amount {
+  claim result <= allowance_by(council, record, member, date)
+  decreases ids.size
+
+  last = ids.last() else return allowance_by(council, record, member, date)
+  others = ids[..ids.size - 1]
+  min(
+    least_by(council, record, others, member, date),
+    least_by(council, leaving_out(record, [last]), others, member, date),
+  )
+}
+
 // The yearly allowance that the member keeps on the day, by this record, before any other waiver.
-// It's what they'd have had if the amendments that they decline had never been made, up to what
-// they earn.
 pub spec fn kept_by(council: Council, record: [Entry], member: Str, date: Date) -> Amount {
-  never_made = leaving_out(record, declined_ids(council.waivers, member, date))
-  min(allowance_by(council, record, member, date), allowance_by(council, never_made, member, date))
+  least_by(council, record, declined_ids(council.waivers, member, date), member, date)
 }
 
 // The record's amendments, or none of them if nobody declines any, which spares looking them up.
@@ -36,23 +53,48 @@ pub fn amendments_at_stake(council: Council, record: [Entry]) -> List<Amendment>
   records.amendments_of(council, record)
 }
 
-// How much more a year the member earns on the day than they would without what they decline. If
-// they'd earn more without it, they give up nothing, and gain nothing.
+// The least that the member would have on the day with none, some or all of the `declined` left out
+// of these amendments. `allowance` is what they'd have with none left out.
+fn least_allowance(
+  original: Scheme,
+  amendments: [Amendment],
+  declined: [Text],
+  day: Day,
+  member: Str,
+  allowance: Amount,
+) -> Amount {
+  claim result == least_on(original, amendments, declined, day, member, allowance)
+  decreases declined.size
+
+  last = declined.last() else return allowance
+  others = declined[..declined.size - 1]
+  with_last = least_allowance(original, amendments, others, day, member, allowance)
+  if with_last == 0 { return 0 }
+
+  fewer = amendments.filter(each => each.id != last)
+  roster = roster_under(day.roster, scheme_on(original, fewer, day.date))
+  without = roster.paid_post(member)?.allowance else 0
+  min(with_last, least_allowance(original, fewer, others, day, member, without))
+}
+
+// How much of the day's yearly allowance the member gives up by what they decline.
 fn declined_part(council: Council, amendments: [Amendment], day: Day, member: Str) -> Amount {
   claim result.units
     == day.allowance(member).units - kept_on(council, amendments, day, member).units
 
-  accepted = amendments.filter(
-    each => not council.waivers.any(
-      waiver => waiver.member == member and waiver.covers(day.date) and waiver.declines == each.id
+  declined = amendments
+    .filter(
+      each => each.from <= day.date
+        and council.waivers.any(
+          waiver => waiver.member == member
+            and waiver.covers(day.date)
+            and waiver.declines == each.id
+        )
     )
-  )
-  prove accepted == accepted_on(council.waivers, amendments, member, day.date)
+    .map(each => each.id)
+  prove declined == declined_on(council.waivers, amendments, member, day.date)
   allowance = day.allowance(member)
-  if allowance == 0 or accepted.size == amendments.size { return 0 }
-
-  roster = roster_under(day.roster, scheme_on(council.scheme, accepted, day.date))
-  allowance - min(allowance, roster.paid_post(member)?.allowance else 0)
+  allowance - least_allowance(council.scheme, amendments, declined, day, member, allowance)
 }
 
 // Whether `day` follows `previous`, with the same roster, amendments and waivers in force.

@@ -221,17 +221,21 @@ fn dues(sample: Council, record: [Appointment]) -> Map<(Text, YearMonth), Int> {
       var given_up = waivers
         .filter(each => each.declines is none)
         .sum(each => (each.yearly else post.allowance).units)
-      declined = waivers.filter_map(each => each.declines)
-      if not declined.is_empty() {
+      declined = Set.of(waivers.filter_map(each => each.declines)).keys()
+      var least = post.allowance
+      for choice in 1..1 << declined.size {  // a bit for each that's left out
         never_made = Council {
           ..sample,
-          amendments: sample.amendments.filter(each => not declined.has(each.id)),
+          amendments: sample.amendments.filter(
+            each => not (declined.find(each.id) is some(bit) and ((choice >> bit) & 1) == 1)
+          ),
         }
 
-        otherwise = paid_posts(never_made, record, day_of(today)).get(member)?.allowance else 0
-        given_up += max(0, post.allowance.units - otherwise.units)
+        least =
+          min(least, paid_posts(never_made, record, day_of(today)).get(member)?.allowance else 0)
       }
 
+      given_up += post.allowance.units - least.units
       earned.get_or_insert((member, today.year_month()), 0) += post.allowance.units
       waived.get_or_insert((member, today.year_month()), 0) += min(given_up, post.allowance.units)
     }

@@ -4,7 +4,7 @@ part proofs/pay
 import time { Date, YearMonth }
 import ./corrections { record_after }
 import ./council { Amendment, Council, Waiver }
-import ./declines { are_at_stake, declined_ids, kept_by, kept_on }
+import ./declines { are_at_stake, costliest, declined_ids, kept_by, kept_on, least_by }
 import ./holdings { Day, allowance_by, are_days_by }
 import ./money { Amount, Money }
 import ./records { Entry, keeps_posts, leaving_out }
@@ -40,12 +40,9 @@ pub spec fn has_waived_all(waivers: [Waiver], member: Str, date: Date) -> Bool {
 
 // Whether one of the member's waivers declines this id on the day.
 spec fn has_declined(waivers: [Waiver], member: Str, date: Date, id: Text) -> Bool {
-  any waiver in waivers { waiver.member == member and waiver.covers(date) and waiver.declines == id }
-}
-
-// Whether the member's waivers decline these ids on the day, and no others.
-spec fn declines_just(waivers: [Waiver], member: Str, date: Date, ids: [Text]) -> Bool {
-  every id: Text { ids.has(id) == has_declined(waivers, member, date, id) }
+  any waiver in waivers {
+    waiver.member == member and waiver.covers(date) and waiver.declines == id
+  }
 }
 
 // A day is worth one of this many parts of the yearly allowance.
@@ -84,8 +81,7 @@ pub proof fn due_is_unwaived(council: Council, record: [Entry], member: Str, mon
 }
 
 // A member who declines these amendments all month is never due more than if they'd never been
-// made, whichever posts the record gives them and whatever else they decline. If they decline nothing
-// else, they're due just that, unless it's more than they earn.
+// made, whichever posts the record gives them and whatever else they decline.
 pub proof fn declined_rise_stays_declined(
   council: Council,
   record: [Entry],
@@ -103,24 +99,37 @@ pub proof fn declined_rise_stays_declined(
 
   claim due <= due_by(council, never_made, member, month)
   claim due <= earned_by(council, never_made, member, month)
-  claim if every date in dates {
-    declines_just(council.waivers, member, date, ids)
-      and allowance_by(council, never_made, member, date) <= allowance_by(council, record, member, date)
-  } {
-    due == due_by(council, never_made, member, month)
-  }
 
   prove every date in dates {
-    kept_by(council, never_made, member, date) == allowance_by(council, never_made, member, date)
-      and kept_by(council, record, member, date) == min(
-        allowance_by(council, record, member, date),
-        allowance_by(council, never_made, member, date),
-      )
+    kept_by(council, record, member, date) <= kept_by(council, never_made, member, date)
   } by {
-    same_ids_leave_out_the_same(record, declined_ids(council.waivers, member, date), ids)
+    never_made_keeps_more(council, record, ids, member, date)
   }
 
   keeping_less_pays_less(council, record, never_made, member, month)
+}
+
+// On each day, a member keeps what they'd have had without some choice of the amendments that they
+// decline, and no other choice gives less.
+pub proof fn keeps_the_least(
+  council: Council,
+  record: [Entry],
+  member: Str,
+  date: Date,
+  other_choice: [Text],
+) {
+  spec declined = declined_ids(council.waivers, member, date)
+  spec choice = costliest(council, record, declined, member, date)
+  spec kept = kept_by(council, record, member, date)
+
+  require every id in other_choice { has_declined(council.waivers, member, date, id) }
+
+  claim every id in choice { has_declined(council.waivers, member, date, id) }
+  claim kept == allowance_by(council, leaving_out(record, choice), member, date)
+  claim kept <= allowance_by(council, leaving_out(record, other_choice), member, date)
+
+  declines.least_is_reached(council, record, declined, member, date)
+  declines.none_gives_less(council, record, declined, other_choice, member, date)
 }
 
 // One more waiver, of any kind and anywhere in the list, never makes a member due more.
@@ -138,6 +147,19 @@ pub proof fn one_more_waiver_adds_nothing(
 
   claim due_by(other, record_after(other, count), member, month)
     <= due_by(council, record_after(council, count), member, month)
+
+  record = record_after(council, count)
+  prove record_after(other, count) == record
+  prove every date in council.period.days_of(month) {
+    low = kept_by(other, record, member, date)
+    high = kept_by(council, record, member, date)
+    max(0, low.units - given_up(waivers, member, date, low))
+      <= max(0, high.units - given_up(council.waivers, member, date, high))
+  } by {
+    one_more_leaves_less(council, waivers, at, record, member, date)
+  }
+
+  prove unwaived_by(other, record, member, month) <= unwaived_by(council, record, member, month)
 }
 
 // No change to other members' waivers alters what this member is due, by any version of the record.
@@ -163,6 +185,7 @@ pub proof fn others_change_nothing(
       and given_up(waivers, member, date, kept) == given_up(council.waivers, member, date, kept)
   } by {
     allowance = kept_by(council, record, member, date)
+    waivers_keep_least(council, waivers, record, declined_ids(waivers, member, date), member, date)
     only_own_waivers_count(waivers, member, date, allowance)
     only_own_waivers_count(council.waivers, member, date, allowance)
   }

@@ -240,14 +240,14 @@ test "declining a cut, or the loss of a place, brings nothing back" {
   expect reconcile(Council { ..sample, waivers: [declining("Cy", "S")] }) == reconcile(sample)
 }
 
-test "a rise and a cut that are both declined are left out together" {
+test "a member who declines a rise and a cut bears the cut, and has none of the rise" {
   var sample =
     paid_council([:amend(award("T", "2026-05-01", -2)), :amend(award("S", "2026-04-01", 5))])
   sample.waivers = [declining("Bo", "S"), declining("Bo", "T")]
-  expect earned_and_waived(sample, 1) == [(1_050, 50), (1_029, 29)]
+  expect earned_and_waived(sample, 1) == [(1_050, 50), (1_029, 49)]
 
   sample.corrections[0] = :amend(award("T", "2026-05-01", -10))
-  expect earned_and_waived(sample, 1) == [(1_050, 50), (945, 0)]
+  expect earned_and_waived(sample, 1) == [(1_050, 50), (945, 45)]
 }
 
 test "a member is due the post that would have paid best without the rise" {

@@ -1,10 +1,70 @@
 // Why what's due follows what a member keeps, and their own waivers alone.
 part of pay
 
-proof fn same_ids_leave_out_the_same(record: [Entry], ids: [Text], same: [Text]) {
-  require every id: Text { ids.has(id) == same.has(id) }
-  claim leaving_out(record, ids) == leaving_out(record, same)
-  claim leaving_out(leaving_out(record, same), ids) == leaving_out(record, same)
+proof fn never_made_keeps_more(
+  council: Council,
+  record: [Entry],
+  ids: [Text],
+  member: Str,
+  date: Date,
+) {
+  spec never_made = leaving_out(record, ids)
+
+  require every id in ids { has_declined(council.waivers, member, date, id) }
+
+  claim kept_by(council, record, member, date) <= kept_by(council, never_made, member, date)
+
+  declined = declined_ids(council.waivers, member, date)
+  worst = costliest(council, never_made, declined, member, date)
+  declines.least_is_reached(council, never_made, declined, member, date)
+  records.leaving_out_twice(record, ids, worst, ids + worst)
+  declines.none_gives_less(council, record, declined, ids + worst, member, date)
+}
+
+// What a member would have had doesn't depend on anyone's waivers.
+proof fn waivers_keep_least(
+  council: Council,
+  waivers: List<Waiver>,
+  record: [Entry],
+  ids: [Text],
+  member: Str,
+  date: Date,
+) {
+  claim least_by(Council { ..council, waivers }, record, ids, member, date)
+    == least_by(council, record, ids, member, date)
+  decreases ids.size
+
+  if ids.last() is some(last) {
+    others = ids[..ids.size - 1]
+    waivers_keep_least(council, waivers, record, others, member, date)
+    waivers_keep_least(council, waivers, leaving_out(record, [last]), others, member, date)
+  }
+}
+
+proof fn one_more_leaves_less(
+  council: Council,
+  waivers: List<Waiver>,
+  at: Int,
+  record: [Entry],
+  member: Str,
+  date: Date,
+) {
+  spec low = kept_by(Council { ..council, waivers }, record, member, date)
+  spec high = kept_by(council, record, member, date)
+
+  require 0 <= at < waivers.size, waivers.without(at) == council.waivers
+
+  claim max(0, low.units - given_up(waivers, member, date, low))
+    <= max(0, high.units - given_up(council.waivers, member, date, high))
+
+  few = declined_ids(council.waivers, member, date)
+  many = declined_ids(waivers, member, date)
+  waivers_keep_least(council, waivers, record, many, member, date)
+  prove every waiver in council.waivers { waivers.has(waiver) }
+  prove every id in few { many.has(id) }
+  declines.more_ids_give_less(council, record, few, many, member, date)
+  less_leaves_less(council.waivers, member, date, low, high)
+  prove given_up(council.waivers, member, date, low) <= given_up(waivers, member, date, low)
 }
 
 proof fn less_leaves_less(waivers: [Waiver], member: Str, date: Date, less: Amount, more: Amount) {

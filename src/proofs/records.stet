@@ -108,6 +108,16 @@ proof fn leaving_out_keeps_appointments(record: [Entry], ids: [Text]) {
   }
 }
 
+pub proof fn leaving_out_nothing(record: [Entry], ids: [Text]) {
+  require ids.is_empty()
+  claim leaving_out(record, ids) == record
+}
+
+pub proof fn leaving_out_twice(record: [Entry], first: [Text], second: [Text], both: [Text]) {
+  require every id: Text { both.has(id) == (first.has(id) or second.has(id)) }
+  claim leaving_out(leaving_out(record, first), second) == leaving_out(record, both)
+}
+
 // The other amendments keep their turns.
 pub proof fn leaving_out_keeps_the_rest(council: Council, record: [Entry], ids: [Text]) {
   claim appointments_in(leaving_out(record, ids)) == appointments_in(record)
