@@ -88,6 +88,9 @@ than they earned,** so declining a cut brings nothing back.
 A member who declines several on one day is due the least that they'd have had with none, some or all
 of them left out. So declining a cut as well as a rise doesn't bring the rise back.
 
+**A member can decline at most ten different amendments on one day.** Every command refuses more. That
+counts any day, in the period or not, and amendments that are canceled or haven't begun.
+
 Other amendments still count, so a later uplift builds on the member's old rate. A `yearly` waiver comes
 off what's left, and a month is still rounded once. The waiver follows its id if the amendment is
 redated or entered again, and gives up nothing while that stands canceled or hasn't begun. The id has to

@@ -1,13 +1,19 @@
 // Refuses entries that are misspelled or that contradict each other, since any answer worked out
 // from them would pay the wrong people.
-import time { epoch_day }
+part proofs/checks
+
+import time { Date, epoch_day }
 import unicode
 import ./amendments { has_distinct_names, has_full_order, keeps_limit }
 import ./corrections { final_record, has_unique_ids, record_after }
 import ./holdings { is_in_force }
-import ./council { Amendment, Appointment, Council, Period, Scheme }
+import ./council { Amendment, Appointment, Council, Period, Scheme, Waiver }
+import ./declines { declined_ids }
 import ./problems { Kind, Problem }
-import ./records { amendments_in, appointments_in, first_record }
+import ./records { amendments_in, appointments_in, first_record, without_repeats }
+
+// Each amendment that a member declines on a day doubles the work of finding what they're due.
+const max_declined = 10
 
 pub spec fn are_distinct(names: [Text]) -> Bool {
   every j in 0..names.size {
@@ -57,6 +63,17 @@ spec fn is_amendment_id(council: Council, id: Text) -> Bool {
 pub spec fn declines_only_amendments(council: Council) -> Bool {
   every waiver in council.waivers {
     if waiver.declines is some(id) { is_amendment_id(council, id) }
+  }
+}
+
+spec fn declined_count(waivers: [Waiver], member: Str, date: Date) -> Int {
+  without_repeats(declined_ids(waivers, member, date)).size
+}
+
+// Nobody declines more than ten different amendments on any day.
+spec fn declines_few(waivers: [Waiver]) -> Bool {
+  every member: Text {
+    every date: Date { declined_count(waivers, member, date) <= 10 }
   }
 }
 
@@ -187,6 +204,34 @@ fn check_allowances(council: Council) {
   }
 }
 
+fn count_declined(waivers: [Waiver], member: Str, day: Date) -> Int {
+  claim result == declined_count(waivers, member, day)
+
+  var ids = List<Text>()
+  for at, waiver in waivers {
+    invariant ids == without_repeats(declined_ids(waivers[..at], member, day))
+
+    if waiver.member == member and waiver.covers(day) and waiver.declines is some(id) {
+      ids.push_unique(id)
+    }
+  }
+
+  ids.size
+}
+
+// A member can only come to decline more on the first day of one of their waivers.
+fn check_declined_counts(waivers: [Waiver]) {
+  claim succeeds == declines_few(waivers)
+
+  for waiver in waivers {
+    if count_declined(waivers, waiver.member, waiver.from) > max_declined {
+      fail Problem.declines_too_many(waiver.member, waiver.from)
+    }
+  }
+
+  proof first_days_are_enough(waivers)
+}
+
 // A post has one holder at a time, and a member has one group.
 fn check_no_clashes(appointments: [Appointment]) {
   claim succeeds == has_no_clashes(appointments)
@@ -242,6 +287,8 @@ pub fn check_entries(council: Council) {
     every waiver in council.waivers { council.members.has(waiver.member) }
   }
 
+  claim if succeeds { declines_few(council.waivers) }
+
   check_scheme(council.scheme)
   check_distinct(:member, council.members)
   check_kinds_of_ids(council)
@@ -260,6 +307,7 @@ pub fn check_entries(council: Council) {
     if waiver.declines is some(id) { check_listed(:amendment, amendment_ids, id) }
   }
 
+  check_declined_counts(council.waivers)
   proof corrections.members_stay_listed(council, council.corrections.size)
 
   // Earlier versions of the record may clash, since that's what some corrections are there to mend.

@@ -164,3 +164,29 @@ test "a waiver may decline any amendment in the file, even one that's canceled" 
   sample.waivers = [declining("Ann", each("S", "s"))]
   check_entries(sample)
 }
+
+// Ann declines S0 to S9 throughout 2030, and there's one more amendment. S0 is canceled, and the
+// others never begin.
+fn refusal_with_ten_declined(more: Waiver) -> Text {
+  refusal(it => {
+    it.amendments = List.filled_by(11, at => award("S{at}", "2040-01-01", 1))
+    it.corrections = [:cancel(Cancellation { id: "S0" })]
+    it.waivers = List.filled_by(10, at => declining("Ann", "S{at}", "2030-01-01", "2030-12-31"))
+    it.waivers.insert(5, more)
+  })
+}
+
+test "the limit on what's declined counts any day, and any amendment in the file" {
+  expect refusal_with_ten_declined(declining("Ann", "S10", "2030-12-31"))
+    == `"Ann" declines more than ten amendments on 2030-12-31`
+  expect refusal_with_ten_declined(declining("Ann", "S10", "2020-01-01", "2030-01-01"))
+    == `"Ann" declines more than ten amendments on 2030-01-01`
+}
+
+test "it only counts one member's different amendments on one day" {
+  expect refusal_with_ten_declined(declining("Ann", "S10", "2031-01-01")) == ""
+  expect refusal_with_ten_declined(declining("Ann", "S10", "2020-01-01", "2029-12-31")) == ""
+  expect refusal_with_ten_declined(declining("Ann", "S9")) == ""
+  expect refusal_with_ten_declined(declining("Bo", "S10")) == ""
+  expect refusal_with_ten_declined(waiver("Ann", "2030-01-01")) == ""
+}

@@ -763,3 +763,22 @@ test "declining a lower cap as well as a higher one doesn't pay for the place" w
     expect account_of("Di Evans", input) == ["1,500.00 500.00 1,000.00 0.00 0.00 0.00"]
   })
 }
+
+test "a member may decline ten amendments on one day, and every command refuses eleven"
+    with scenarios {
+  changes = List.filled_by(11, at => amend("S{at + 1}", "2026-04-01", `"uplift": 1`))
+  waivers = List.filled_by(11, at => declining("Bo Singh", "S{at + 1}"))
+  s11 = "S11: the scheme was amended from 2026-04-01"
+  with_tool(() => {
+    expect account_of("Bo Singh", with_waivers(changes, waivers[..10])) == [
+      "2026-04 10.00 {s11}",
+      "2026-05 10.00 {s11}",
+      "2026-06 10.00 {s11}",
+      "3,347.01 317.01 3,000.00 30.00 0.00 30.00",
+    ]
+    expect_input_refused_by_all(
+      with_waivers(changes, waivers),
+      `"Bo Singh" declines more than ten amendments on 2026-04-01`,
+    )
+  })
+}

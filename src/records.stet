@@ -31,7 +31,9 @@ spec fn ids_entered(council: Council) -> [Text] {
     + council.corrections.filter_map(each => if each is :amend(late) { late.id } else { none })
 }
 
-spec fn without_repeats(ids: [Text]) -> [Text] {
+pub spec fn without_repeats(ids: [Text]) -> [Text] {
+  claim result.all_distinct(id => id) and every id: Text { result.has(id) == ids.has(id) }
+
   last = ids.last() else return []
   earlier = without_repeats(ids[..ids.size - 1])
   if earlier.has(last) { earlier } else { earlier + [last] }
