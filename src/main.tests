@@ -782,3 +782,32 @@ test "a member may decline ten amendments on one day, and every command refuses 
     )
   })
 }
+
+test "every command refuses an id that's entered again in another spelling" with scenarios {
+  id = each("s1", "S1 ")
+  changes = [award, cancel("S1"), award.replace("S1", id)]
+  with_tool(() => {
+    for input in [with_waivers(changes, [declining("Bo Singh", "S1")]), amended_example(changes)] {
+      expect_input_refused_by_all(
+        input,
+        "the ids \"S1\" and \"{id}\" differ only in case or outer spaces",
+      )
+    }
+  })
+}
+
+test "that goes for an appointment too" with scenarios {
+  with_tool(() => {
+    expect_refused_by_all(
+      [cancel("A5"), add("a5", "Ed Novak", "Audit Chair", "2025-05-20")],
+      `the ids "A5" and "a5" differ only in case or outer spaces`,
+    )
+  })
+}
+
+test "a rise that's entered again under just the same id stays declined" with scenarios {
+  input = with_waivers([award, cancel("S1"), award], [declining("Bo Singh", "S1")])
+  with_tool(() => {
+    expect account_of("Bo Singh", input) == ["3,150.00 150.00 3,000.00 0.00 0.00 0.00"]
+  })
+}
