@@ -28,10 +28,22 @@ spec fn are_unlike(names: [Text]) -> Bool {
   }
 }
 
-// No version of the record has two ids that a correction could mistake for each other.
+// Whether any appointment or amendment in the file has just this id, even one that's canceled.
+spec fn is_entered(council: Council, id: Text) -> Bool {
+  is_amendment_id(council, id)
+    or (any each in council.appointments { each.id == id })
+    or any correction in council.corrections { correction is :add(added) and added.id == id }
+}
+
+// No two ids in the file differ only in case or outer spaces, so a correction or a waiver can't
+// mistake one for the other.
 pub spec fn has_clear_ids(council: Council) -> Bool {
-  every count in 0..=council.corrections.size {
-    are_unlike(record_after(council, count).map(each => each.id()))
+  every one: Text {
+    every other: Text {
+      if is_entered(council, one) and is_entered(council, other) and one != other {
+        unicode.name_key(one) != unicode.name_key(other)
+      }
+    }
   }
 }
 
