@@ -26,6 +26,7 @@ None.
     them to, and whatever else they decline.
 15. One member's declining never changes what another is due.
 16. One more waiver never makes a member due more, in any month.
+17. No two ids in an accepted file differ only in case or outer spaces.
 
 ## Other rules
 - Only responsibility allowances are covered, and not the basic allowance.
@@ -73,10 +74,9 @@ None.
 - A member who earned nothing and was paid nothing is left out of the printed statement.
 - After every correction, a post may have one holder at a time, and a member one group. The record may
   clash before that, and then a post's holders take places in the order in which they were entered.
-- A name has to be spelled as it's listed, and two listed names can't differ only in case. Nor can
-  two ids, in any version of the record. An appointment and an amendment can't share an id anywhere in
-  the file, whatever its case.
-- Once "S1" is canceled, "s1" is free, but it's another id, and doesn't keep S1's turn on its day.
+- A name has to be spelled as it's listed, and two listed names can't differ only in case. A `redate`,
+  a `cancel` or a `declines` that misspells an id, even by its case, is refused as naming no such id.
+- An appointment and an amendment can't share an id anywhere in the file.
 - A `redate` of an amendment is refused with any `to`, even `null`. A mistake in an amendment is refused
   even if that amendment is later canceled.
 - A statement refuses a payment for a month outside the period, and a month in which more was

@@ -68,7 +68,9 @@ A day's scheme is the original, with each amendment that has begun applied in or
 uplifts compound, and a late one carries through later uplifts, but not through amounts set later. Of
 two from the same day, the one whose id was first entered goes first, even if it has since been entered
 again. `redate` moves an amendment's `from`, and `cancel` withdraws it. To fix its figures, cancel it
-and enter its id again. An id can't serve both an appointment and an amendment.
+and enter its id again. An id can't serve both an appointment and an amendment. **Spell it exactly:**
+every command refuses two ids anywhere in the file that differ only in case or outer spaces, even if one
+was canceled first. That goes for appointments too.
 
 A schedule starts a new row where an allowance changes. `rates` shows the scheme after every
 correction. It lists every post, in order, for each longest run of the period's days with the same cap,

@@ -169,37 +169,47 @@ fn check_amendment(scheme: Scheme, amendment: Amendment) {
   }
 }
 
-// No id is both an appointment's and an amendment's, even if one of them is canceled first.
-fn check_kinds_of_ids(council: Council) {
-  var taken = Set.of(council.appointments.map(each => unicode.name_key(each.id)))
-  for correction in council.corrections {
-    if correction is :add(added) { taken.add(unicode.name_key(added.id)) }
+// The id of each appointment in the file, even one that's canceled.
+fn appointment_ids(council: Council) -> List<Text> {
+  council.appointments.map(each => each.id)
+    + council.corrections.filter_map(each => if each is :add(added) { added.id } else { none })
+}
+
+// A waiver that declines an id that's canceled would miss it if it came back spelled another way.
+fn check_spellings(ids: [Text]) {
+  claim if succeeds {
+    every one in ids {
+      every other in ids {
+        one == other or unicode.name_key(one) != unicode.name_key(other)
+      }
+    }
   }
 
-  for id in records.amendment_ids(council) {
-    if taken.has(unicode.name_key(id)) { fail Problem.serves_both(id) }
+  var spellings = Map<Text, Text>()
+  for at, id in ids {
+    invariant every earlier in ids[..at] { spellings.get(unicode.name_key(earlier)) == earlier }
+
+    first = spellings.get_or_insert(unicode.name_key(id), id)
+    if first != id { fail Problem.spelled_two_ways(first, id) }
   }
 }
 
-// Ids are compared in every version of the record, since a correction may name one in any of them.
+// No id is both an appointment's and an amendment's, even if one of them is canceled first. A
+// correction that adds an id that's in use is refused when it's applied.
 fn check_ids(council: Council) {
   claim if succeeds {
     has_unique_ids(first_record(council)) and has_clear_ids(council)
   }
 
-  var record = records.as_first_recorded(council)
-  check_distinct(:appointment, council.appointments.map(each => each.id))
-  check_distinct(:amendment, record.map(each => each.id()))
-  for at, correction in council.corrections {
-    invariant record == record_after(council, at)
-    invariant every count in 0..=at {
-      are_unlike(record_after(council, count).map(each => each.id()))
-    }
-
-    corrections.apply(edit record, correction)
-    kind: Kind = if correction is :amend(_) { :amendment } else { :appointment }
-    check_distinct(kind, record.map(each => each.id()))
+  of_appointments = appointment_ids(council)
+  of_amendments = records.amendment_ids(council)
+  check_spellings(of_appointments + of_amendments)
+  if of_amendments.first_where(id => of_appointments.has(id)) is some(id) {
+    fail Problem.serves_both(id)
   }
+
+  check_distinct(:appointment, council.appointments.map(each => each.id))
+  check_distinct(:amendment, records.as_first_recorded(council).map(each => each.id()))
 }
 
 // Payroll may have followed any version of the record, so each has to have possible allowances.
@@ -303,8 +313,8 @@ pub fn check_entries(council: Council) {
 
   check_scheme(council.scheme)
   check_distinct(:member, council.members)
-  check_kinds_of_ids(council)
   check_ids(council)
+  latest = corrections.corrected(council)
   for amendment in council.amendments { check_amendment(council.scheme, amendment) }
   for appointment in council.appointments { check_appointment(council, appointment) }
   for correction in council.corrections {
@@ -323,5 +333,5 @@ pub fn check_entries(council: Council) {
   proof corrections.members_stay_listed(council, council.corrections.size)
 
   // Earlier versions of the record may clash, since that's what some corrections are there to mend.
-  check_no_clashes(records.appointments_of(corrections.corrected(council)))
+  check_no_clashes(records.appointments_of(latest))
 }

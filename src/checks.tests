@@ -32,19 +32,44 @@ test "no name is listed twice, however it's typed" {
   expect refusal(it => it.appointments[1].id = "A") == `the appointment "A" is listed twice`
 }
 
-test "an id that's added later can't be one that's in use, however it's typed" {
-  id = each("A", "a", "A ")
+test "an id that's added later can't be one that's in use" {
   var sample = full_council()
-  sample.corrections.push(:add(joined(id, "Ed", "Red", "2026-04-01")))
-  expect check_entries(sample) fails Problem.listed_twice(:appointment, id)
+  sample.corrections.push(:add(joined("A", "Ed", "Red", "2026-04-01")))
+  expect check_entries(sample) fails Problem.listed_twice(:appointment, "A")
 
   // The clerk may have meant the new one, and this would cancel the Leader.
   sample.corrections.push(:cancel(Cancellation { id: "A" }))
-  expect check_entries(sample) fails Problem.listed_twice(:appointment, id)
+  expect check_entries(sample) fails Problem.listed_twice(:appointment, "A")
 
   // Once it's canceled, the id is free.
   sample.corrections.reverse()
   check_entries(sample)
+}
+
+// Enters an appointment or an amendment with this id, in time or late.
+fn enter(edit sample: Council, id: Str, is_late: Bool) {
+  match (each(false, true), is_late) {
+    (false, false) => sample.appointments.push(joined(id, "Ed", "Red", "2026-04-01"))
+    (false, true) => sample.corrections.push(:add(joined(id, "Ed", "Red", "2026-04-01")))
+    (true, false) => sample.amendments.push(award(id, "2026-04-01", 1))
+    (true, true) => sample.corrections.push(:amend(award(id, "2026-04-01", 1)))
+  }
+}
+
+test "no id is spelled two ways, whatever each is for and even if either is canceled" {
+  other = each("x", "X ", " x")
+  var sample = full_council()
+  for id in ["X", other] {
+    enter(edit sample, id, is_late: each(false, true))
+    if each(false, true) { sample.corrections.push(:cancel(Cancellation { id })) }
+  }
+
+  check_entries(sample) catch :spelled_two_ways(first, second) {
+    expect (first == "X" and second == other) or (first == other and second == "X")
+    return
+  }
+
+  panic("it was accepted")
 }
 
 test "a post can't be its own deputy" {
@@ -98,11 +123,11 @@ test "an order has every post once" {
     == `there's no post "Mayor"`
 }
 
-test "an amendment's id isn't another's, or an appointment's, however it's typed" {
-  expect refusal_of([award("S", "2026-05-01", 1), award("s", "2026-06-01", 1)])
-    == `the amendment "s" is listed twice`
+test "an amendment's id isn't another's, or an appointment's" {
+  expect refusal_of([award("S", "2026-05-01", 1), award("S", "2026-06-01", 1)])
+    == `the amendment "S" is listed twice`
 
-  id = each("A", "a", "E", "e ")
+  id = each("A", "E")
   var sample = Council { ..full_council(), amendments: [award(id, "2026-05-01", 1)] }
   sample.corrections.push(:add(joined("E", "Ed", "Red", "2026-04-01")))
   expect check_entries(sample) fails Problem.serves_both(id)
@@ -146,22 +171,21 @@ test "a late amendment is checked too, even if it's then canceled" {
 }
 
 test "an amendment's id is only free again for another amendment" {
-  id = each("S", "s")
   var sample = Council { ..full_council(), amendments: [award("S", "2026-04-01", 1)] }
-  sample.corrections = [:amend(award(id, "2026-04-01", 2))]
-  expect check_entries(sample) fails Problem.listed_twice(:amendment, id)
+  sample.corrections = [:amend(award("S", "2026-04-01", 2))]
+  expect check_entries(sample) fails Problem.listed_twice(:amendment, "S")
 
   sample.corrections.insert(0, :cancel(Cancellation { id: "S" }))
   check_entries(sample)
 
-  sample.corrections[1] = :add(joined(id, "Ed", "Red", "2026-04-01"))
+  sample.corrections[1] = :add(joined("S", "Ed", "Red", "2026-04-01"))
   expect check_entries(sample) fails Problem.serves_both("S")
 }
 
 test "a waiver may decline any amendment in the file, even one that's canceled" {
   var sample = Council { ..full_council(), amendments: [award("S", "2026-04-01", 1)] }
-  sample.corrections = [:cancel(Cancellation { id: "S" }), :amend(award("s", "2030-01-01", 2))]
-  sample.waivers = [declining("Ann", each("S", "s"))]
+  sample.corrections = [:cancel(Cancellation { id: "S" }), :amend(award("T", "2030-01-01", 2))]
+  sample.waivers = [declining("Ann", each("S", "T"))]
   check_entries(sample)
 }
 

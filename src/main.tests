@@ -557,7 +557,7 @@ test "every command refuses an amendment that contradicts the other entries" wit
   with_tool(() => {
     expect_refused_by_all(
       [rise.replace("S1", "a1")],
-      `the id "a1" is used for both an appointment and an amendment`,
+      `the ids "A1" and "a1" differ only in case or outer spaces`,
     )
     expect_refused_by_all(
       [cancel("A1"), rise.replace("S1", "A1")],

@@ -6,6 +6,7 @@ pub type Kind = member | post | group | appointment | amendment
 pub type Problem =
   | unknown(kind: Kind, name: Text)
   | listed_twice(kind: Kind, name: Text)
+  | spelled_two_ways(first: Text, second: Text)  // an id
   | ends_before_it_begins(appointment: Text)
   | own_deputy(post: Text)
   | serves_both(id: Text)  // an appointment and an amendment
@@ -25,6 +26,9 @@ pub Problem is Shown {
     match self {
       :unknown(kind, name) => "there's no {kind.name} \"{name}\""
       :listed_twice(kind, name) => "the {kind.name} \"{name}\" is listed twice"
+      :spelled_two_ways(first, second) => {
+        "the ids \"{first}\" and \"{second}\" differ only in case or outer spaces"
+      }
       :ends_before_it_begins(id) => "a correction makes \"{id}\" end before it begins"
       :own_deputy(post) => "\"{post}\" is its own deputy"
       :serves_both(id) => "the id \"{id}\" is used for both an appointment and an amendment"
