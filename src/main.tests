@@ -811,3 +811,29 @@ test "a rise that's entered again under just the same id stays declined" with sc
     expect account_of("Bo Singh", input) == ["3,150.00 150.00 3,000.00 0.00 0.00 0.00"]
   })
 }
+
+// The example with a second waiver for Flo Reid, which has these fields after its `from`.
+fn with_second_waiver(fields: Str) -> Text {
+  second = `{"member": "Flo Reid", "from": "2026-04-01", ` + fields + "},"
+  example.replace(`"waivers": [`, `"waivers": [` + second)
+}
+
+test "every command refuses a yearly waiver that's entered twice" with scenarios {
+  with_tool(() => {
+    for fields in [`"yearly": 1200`, `"to": null, "yearly": 1200`, `"yearly": 1200.00`] {
+      expect_input_refused_by_all(
+        with_second_waiver(fields),
+        `a yearly waiver by "Flo Reid" from 2026-04-01 is listed twice, so if both are meant, enter their sum`,
+      )
+    }
+  })
+}
+
+test "yearly waivers of different amounts add up" with scenarios {
+  with_tool(() => {
+    expect account_of("Flo Reid", with_second_waiver(`"yearly": 600`)) == [
+      "2026-06 50.00 G2: Ed Novak in group Green ended 2026-04-30",
+      "200.00 150.00 0.00 50.00 0.00 50.00",
+    ]
+  })
+}
