@@ -78,6 +78,18 @@ pub spec fn declines_only_amendments(council: Council) -> Bool {
   }
 }
 
+// No amount is given up twice because its waiver was entered twice.
+spec fn has_no_repeated_amount(waivers: [Waiver]) -> Bool {
+  every j, later in waivers {
+    every i in 0..j {
+      first = waivers[i]
+      later.yearly is none
+        or (first.member, first.from, first.to, first.yearly)
+          != (later.member, later.from, later.to, later.yearly)
+    }
+  }
+}
+
 spec fn declined_count(waivers: [Waiver], member: Str, date: Date) -> Int {
   without_repeats(declined_ids(waivers, member, date)).size
 }
@@ -310,6 +322,7 @@ pub fn check_entries(council: Council) {
   }
 
   claim if succeeds { declines_few(council.waivers) }
+  claim if succeeds { has_no_repeated_amount(council.waivers) }
 
   check_scheme(council.scheme)
   check_distinct(:member, council.members)
