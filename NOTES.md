@@ -27,6 +27,7 @@ None.
 15. One member's declining never changes what another is due.
 16. One more waiver never makes a member due more, in any month.
 17. No two ids in an accepted file differ only in case or outer spaces.
+18. A `yearly` waiver that's entered twice is never taken twice.
 
 ## Other rules
 - Only responsibility allowances are covered, and not the basic allowance.
@@ -53,6 +54,7 @@ None.
 - A `declines` follows its id through every version of the record, and gives up nothing while the
   amendment is canceled or hasn't begun. It's refused if it also has a `yearly`, or if no amendment
   anywhere in the file has exactly that id.
+- A repeated full waiver or `declines` is accepted. A repeated `yearly` is refused even if it's 0.
 - A waiver's `declines` or `yearly` of `null` counts as left out, so one with neither is a full waiver.
 - What a month earned and what's due for it are each rounded to a penny, with a half going up, and
   what was waived is the difference. So twelve months may differ from the yearly allowance, or from a

@@ -40,6 +40,9 @@ left out. `from` and `to` both include their day, and no `to` means that it hasn
 | `waivers`? | `member`, `from` and `to`?. It gives up everything, unless it has either `yearly`?, an amount a year, or `declines`?, an amendment's id |
 | `payments`? | `member`, the `month` that it was for, and `amount`, which is negative for a recovery |
 
+`yearly` waivers that overlap add up. But every command refuses two with the same member, `from`, `to`
+and amount, so if both are really meant, enter their sum.
+
 Once a statement is settled, add its lines to `payments`, and they won't be listed again.
 
 Payments are for whole months, so a statement's period has to begin on a month's first day and end on
@@ -231,8 +234,9 @@ have followed, as described above, so **none of this shows what payroll really d
   ones, or the appointment that it calls canceled is gone.
 
 Proved never to get an answer:
-- From any of the three: an allowance past 100 billion in any version, or a waiver that declines an id
-  that's no amendment's.
+- From any of the three: an allowance past 100 billion in any version, two ids that differ only in case
+  or outer spaces (as `unicode.name_key` compares them), a waiver that declines an id that's no
+  amendment's, a repeated `yearly` waiver, or a member who declines more than ten amendments on one day.
 - From a schedule or a statement: a final record in which a post has two holders at once, or a member
   two groups.
 - From a statement: a period with part of a month, a waiver or a payment for an unlisted member, or a

@@ -72,7 +72,7 @@ spec fn is_amendment_id(council: Council, id: Text) -> Bool {
 }
 
 // No waiver is passed over because the id that it declines is misspelled.
-pub spec fn declines_only_amendments(council: Council) -> Bool {
+spec fn declines_only_amendments(council: Council) -> Bool {
   every waiver in council.waivers {
     if waiver.declines is some(id) { is_amendment_id(council, id) }
   }
@@ -99,6 +99,13 @@ spec fn declines_few(waivers: [Waiver]) -> Bool {
   every member: Text {
     every date: Date { declined_count(waivers, member, date) <= 10 }
   }
+}
+
+// Each waiver means one thing, which can be worked out.
+pub spec fn has_clear_waivers(council: Council) -> Bool {
+  declines_only_amendments(council)
+    and has_no_repeated_amount(council.waivers)
+    and declines_few(council.waivers)
 }
 
 spec fn are_exclusive(first: Appointment, second: Appointment) -> Bool {
@@ -238,6 +245,17 @@ fn check_allowances(council: Council) {
   }
 }
 
+// A full waiver or a `declines` does no harm if it's repeated, but yearly amounts add up.
+fn check_no_repeats(waivers: [Waiver]) {
+  claim succeeds == has_no_repeated_amount(waivers)
+
+  for at, waiver in waivers {
+    if waiver.yearly is not none and waivers[..at].has(waiver) {
+      fail Problem.waived_twice(waiver.member, waiver.from)
+    }
+  }
+}
+
 fn count_declined(waivers: [Waiver], member: Str, day: Date) -> Int {
   claim result == declined_count(waivers, member, day)
 
@@ -309,9 +327,7 @@ pub fn check_entries(council: Council) {
 
   claim if succeeds { has_no_clashes(appointments_in(final_record(council))) }
   claim if succeeds { has_clear_ids(council) and is_within_limit(council) }
-  claim if succeeds {
-    has_full_orders(council) and declines_only_amendments(council)
-  }
+  claim if succeeds { has_full_orders(council) and has_clear_waivers(council) }
 
   claim if succeeds {
     every each in appointments_in(final_record(council)) { council.members.has(each.member) }
@@ -320,9 +336,6 @@ pub fn check_entries(council: Council) {
   claim if succeeds {
     every waiver in council.waivers { council.members.has(waiver.member) }
   }
-
-  claim if succeeds { declines_few(council.waivers) }
-  claim if succeeds { has_no_repeated_amount(council.waivers) }
 
   check_scheme(council.scheme)
   check_distinct(:member, council.members)
@@ -342,6 +355,7 @@ pub fn check_entries(council: Council) {
     if waiver.declines is some(id) { check_listed(:amendment, amendment_ids, id) }
   }
 
+  check_no_repeats(council.waivers)
   check_declined_counts(council.waivers)
   proof corrections.members_stay_listed(council, council.corrections.size)
 

@@ -214,3 +214,27 @@ test "it only counts one member's different amendments on one day" {
   expect refusal_with_ten_declined(declining("Bo", "S10")) == ""
   expect refusal_with_ten_declined(waiver("Ann", "2030-01-01")) == ""
 }
+
+test "a yearly waiver is only refused if another has the same member, dates and amount" {
+  first = waiver("Ann", "2026-04-01", "2026-05-31", yearly: each(0, 600))
+  other = each(
+    Waiver { ..first, member: "Bo" },
+    Waiver { ..first, from: date("2026-04-02") },
+    Waiver { ..first, to: none },
+    Waiver { ..first, yearly: 600.01 },
+  )
+  expect refusal(it => it.waivers = [first, other]) == ""
+  expect check_entries(Council {
+    ..full_council(),
+    waivers: [first, other, first],
+  }) fails Problem.waived_twice("Ann", date("2026-04-01"))
+}
+
+test "a full waiver or a `declines` may be repeated" {
+  repeated = each(waiver("Ann", "2026-04-01"), declining("Ann", "S"))
+  check_entries(Council {
+    ..full_council(),
+    amendments: [award("S", "2026-04-01", 1)],
+    waivers: List.filled(11, repeated),
+  })
+}

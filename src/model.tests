@@ -110,12 +110,15 @@ fn draw_council(seed: u64) -> (Council, List<Appointment>) {
   rng.shuffle(edit sample.corrections)
   for _ in 0..rng.below(4) {
     from = rng.below(60) - 20
-    sample.waivers.push(Waiver {
+    waiver = Waiver {
       member: pick(edit rng, members),
       from: date(from),
       to: if rng.below(2) == 0 { none } else { date(from + rng.below(40)) },
       yearly: if rng.below(2) == 0 { none } else { pounds(edit rng) },
-    })
+    }
+
+    // A yearly waiver that's repeated is refused.
+    if waiver.yearly is none or not sample.waivers.has(waiver) { sample.waivers.push(waiver) }
   }
 
   (sample, truth)

@@ -13,6 +13,7 @@ pub type Problem =
   | amendment_given_end(amendment: Text)
   | left_out_of_order(amendment: Text, post: Text)
   | raised_too_far(amendment: Text, post: Text)
+  | waived_twice(member: Text, from: Date)
   | declines_too_many(member: Text, day: Date)
   | two_holders(first: Text, second: Text, day: Date)
   | two_groups(first: Text, second: Text, day: Date)
@@ -35,6 +36,9 @@ pub Problem is Shown {
       :amendment_given_end(id) => "a correction gives the amendment \"{id}\" a \"to\""
       :left_out_of_order(id, post) => "the order in \"{id}\" leaves out \"{post}\""
       :raised_too_far(id, post) => "\"{id}\" takes the allowance of \"{post}\" over 100 billion"
+      :waived_twice(member, from) => {
+        "a yearly waiver by \"{member}\" from {from} is listed twice, so if both are meant, enter their sum"
+      }
       :declines_too_many(member, day) => "\"{member}\" declines more than ten amendments on {day}"
       :two_holders(first, second, day) => {
         "appointments \"{first}\" and \"{second}\" both fill one post on {day}"

@@ -1,7 +1,7 @@
 // The scheme day by day, after every correction.
 import time { Date, epoch_day }
 import ./amendments { quiet_day_keeps_scheme, scheme_on }
-import ./checks { declines_only_amendments, is_within_limit }
+import ./checks { has_clear_ids, has_clear_waivers, is_within_limit }
 import ./corrections { final_record }
 import ./council { Council, Scheme }
 import ./holdings { scheme_for }
@@ -38,7 +38,7 @@ pub fn runs(council: Council) -> List<Run> {
     is_within_limit(council) and every run in result { is_final(council, run) }
   }
 
-  claim if succeeds { declines_only_amendments(council) }
+  claim if succeeds { has_clear_ids(council) and has_clear_waivers(council) }
 
   checks.check_entries(council)
   amendments = records.amendments_of(council, corrections.corrected(council))

@@ -2,7 +2,7 @@
 part proofs/schedule
 
 import time { Date, epoch_day }
-import ./checks { are_distinct, declines_only_amendments, has_no_clashes, is_within_limit }
+import ./checks { are_distinct, has_clear_ids, has_clear_waivers, has_no_clashes, is_within_limit }
 import ./corrections { final_record }
 import ./council { Council }
 import ./holdings { Day, is_long_vacant, places_on, scheme_for }
@@ -113,7 +113,7 @@ pub fn spells(council: Council) -> List<Spell> {
   }
 
   claim if succeeds {
-    is_within_limit(council) and declines_only_amendments(council)
+    is_within_limit(council) and has_clear_ids(council) and has_clear_waivers(council)
   }
 
   // Paid posts never outnumber the day's cap, and no member draws two allowances.

@@ -3,7 +3,9 @@ part statement_rules, proofs/statement
 
 import time { Date, YearMonth, epoch_day }
 import ./causes { Explanation, Share, is_part_of, lasting_gap }
-import ./checks { declines_only_amendments, has_full_orders, has_no_clashes, is_within_limit }
+import ./checks {
+  has_clear_ids, has_clear_waivers, has_full_orders, has_no_clashes, is_within_limit,
+}
 import ./corrections {
   Named, entry_for, final_record, has_unique_ids, is_last_word, is_true_of, record_after,
 }
@@ -245,8 +247,8 @@ pub fn reconcile(council: Council) -> List<Account> {
   }
 
   // Nor is a waiver passed over because its member's name, or the id that it declines, is
-  // misspelled.
-  claim if succeeds { declines_only_amendments(council) }
+  // misspelled. None is taken twice.
+  claim if succeeds { has_clear_ids(council) and has_clear_waivers(council) }
   claim if succeeds {
     every waiver in council.waivers { council.members.has(waiver.member) }
   }
