@@ -837,3 +837,11 @@ test "yearly waivers of different amounts add up" with scenarios {
     ]
   })
 }
+
+test "a row isn't split where a post with no allowance stops meeting its group's rule"
+    with scenarios {
+  with_tool(() => {
+    expect rows_of("schedule", example.replace("7200", "0")).filter(row => row.starts_with("Cy"))
+      == ["Cy Okafor 2026-04-01 2026-06-30 Opposition Leader A3 0.00 no allowance"]
+  })
+}
