@@ -835,6 +835,17 @@ test "an amended schedule pays the same posts and allowances as the model" (seed
   }
 }
 
+test "no printed row runs on into one that differs only in its dates" (seed: u64) {
+  printed = report.schedule_text(schedule.spells(draw_amended(seed).sample))
+  rows = printed.lines()[1..].map(row => row.words().list())
+  for row in rows {
+    next_day = "{date(day_of(Date.parse(row[2]) else panic("it's a date")) + 1)}"
+    expect not rows.any(
+      other => other[0] == row[0] and other[1] == next_day and other[3..] == row[3..]
+    )
+  }
+}
+
 test "the rates are the model's, in the longest runs" (seed: u64) {
   story = draw_amended(seed)
   finally = story.amended_by(story.last_amendments())

@@ -27,6 +27,25 @@ spec fn shows(spells: [Spell], day: Int, places: [Place]) -> Bool {
     }
 }
 
+// Whether a schedule's rows for the two would differ in nothing but their dates.
+spec fn look_alike(one: Place, other: Place) -> Bool {
+  one.status == other.status
+    and one.holding.member == other.holding.member
+    and one.holding.post == other.holding.post
+    and one.holding.is_acting == other.holding.is_acting
+    and one.holding.appointment == other.holding.appointment
+    and one.holding.allowance == other.holding.allowance
+}
+
+// No spell begins on the day after one like it ends.
+spec fn are_longest(spells: [Spell]) -> Bool {
+  every one in spells {
+    every other in spells {
+      not (epoch_day(one.to) + 1 == epoch_day(other.from) and look_alike(one.place, other.place))
+    }
+  }
+}
+
 // A `member` of none stands for anyone.
 spec fn is_paid_to(place: Place, member: Text?) -> Bool {
   place.status == :paid and (member is none or member == place.holding.member)
@@ -115,6 +134,8 @@ pub fn spells(council: Council) -> List<Spell> {
   claim if succeeds {
     is_within_limit(council) and has_clear_ids(council) and has_clear_waivers(council)
   }
+
+  claim if succeeds { are_longest(result) }
 
   // Paid posts never outnumber the day's cap, and no member draws two allowances.
   claim if succeeds {
