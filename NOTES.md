@@ -28,6 +28,7 @@ None.
 16. One more waiver never makes a member due more, in any month.
 17. No two ids in an accepted file differ only in case or outer spaces.
 18. A `yearly` waiver that's entered twice is never taken twice.
+19. Two rows of a schedule that differ only in their dates never run on from one day to the next.
 
 ## Other rules
 - Only responsibility allowances are covered, and not the basic allowance.
@@ -38,7 +39,8 @@ None.
   who doesn't qualify draws nothing for it, but the post isn't vacant until their appointment ends.
 - A day is worth a twelfth of the yearly allowance, divided by the days in that month.
 - Of a member's two posts that pay the same, they draw the earlier in the scheme's order.
-- A post with no allowance takes no capped place.
+- A post with no allowance takes no capped place. A schedule doesn't say whether its holder meets its
+  rule about party groups, so a spell's `is_eligible` is only false if its status is `not_eligible`.
 - A deputy who is promoted draws the vacant post's allowance at that post's place in the order, and
   has to meet its rule about party groups. Their own post doesn't become vacant.
 - A vacancy runs from one recorded holder to the next, even outside the period. With no earlier

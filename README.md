@@ -192,6 +192,8 @@ Proved of the scheme:
 Proved of a schedule:
 - Each day shows the posts that the rules give it by the final record, and no others. That includes the
   rules about party groups.
+- Its runs of days are the longest. None begins on the day after one ends that has the same member, post,
+  appointment, allowance and status, unless just one of the two is acting.
 - On no day is a member paid for two posts, and paid posts never outnumber that day's cap.
 - Only each member's best-paid eligible post competes for a place, and the places go to those posts in
   that day's order. One goes unpaid only if earlier posts fill every place.
@@ -247,7 +249,7 @@ Only tested:
 - The other refusals, such as for a misspelled post or a correction to an unknown id, and every
   refusal's wording and dates.
 - Reading JSON, the exit codes, and the printed reports, with their totals and their causes' wording.
-- That a schedule's days are joined into the longest runs, and the order of those runs.
+- The order of a schedule's runs of days.
 - Which of its true dates a cause gives, whether it reads as added or redated, and what it gives
   besides the id for a canceled appointment or amendment.
 - That a named correction gets its whole share, and how much is put down to a payment that fits no

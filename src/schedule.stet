@@ -6,12 +6,20 @@ import ./checks { are_distinct, has_clear_ids, has_clear_waivers, has_no_clashes
 import ./corrections { final_record }
 import ./council { Council }
 import ./holdings { Day, is_long_vacant, places_on, scheme_for }
-import ./places { Place }
+import ./places { Holding, Place }
 import ./records { Entry, appointments_in }
 
 // A run of days on which a member held or covered a post, and its allowance and status stayed the
-// same.
+// same. Its holding's `is_eligible` is only false if the status is `not_eligible`.
 pub data Spell { from: Date, to: Date, place: Place }
+
+// A post with no allowance has that status whether or not its holder meets its rule about party
+// groups, so a change in that mustn't end a spell. The roster still has to know, for a member who
+// declines the amendment that took the allowance away.
+fn as_shown(place: Place) -> Place {
+  is_eligible = place.status != :not_eligible
+  Place { ..place, holding: Holding { ..place.holding, is_eligible } }
+}
 
 spec fn covers(spell: Spell, day: Int) -> Bool {
   epoch_day(spell.from) <= day <= epoch_day(spell.to)
@@ -20,10 +28,12 @@ spec fn covers(spell: Spell, day: Int) -> Bool {
 // Whether the spells that cover this day have these places, and no others.
 spec fn shows(spells: [Spell], day: Int, places: [Place]) -> Bool {
   (every spell in spells {
-    if covers(spell, day) { places.has(spell.place) }
+    if covers(spell, day) {
+      any place in places { spell.place == as_shown(place) }
+    }
   })
     and every place in places {
-      any spell in spells { covers(spell, day) and spell.place == place }
+      any spell in spells { covers(spell, day) and spell.place == as_shown(place) }
     }
 }
 
@@ -77,9 +87,7 @@ spec fn acts_only_if_long_vacant(council: Council, record: [Entry], spell: Spell
 fn add_day(edit found: List<Spell>, running: [Int], day: Day) -> List<Int> {
   spec date = epoch_day(day.date)
   proved require every spell in found { epoch_day(spell.from) <= epoch_day(spell.to) < date }
-  proved require every at in running {
-    0 <= at < found.size and epoch_day(found[at].to) == date - 1
-  }
+  proved require are_running(found, running, date - 1) and are_joined(found)
 
   claim is_carried_on(old found, found, date)
   claim shows(found, date, day.roster.places)
@@ -87,14 +95,18 @@ fn add_day(edit found: List<Spell>, running: [Int], day: Day) -> List<Int> {
     paid_spells(found, date, member) <= paid_places(day.roster.places, member)
   }
 
-  claim every at in result { 0 <= at < found.size and epoch_day(found[at].to) == date }
+  claim are_running(found, result, date) and are_joined(found)
 
   var today = List<Int>()
-  for seen, place in day.roster.places {
-    invariant today.size == seen and every i, at in today {
-      0 <= at < found.size
-        and epoch_day(found[at].to) == date
-        and found[at].place == day.roster.places[i]
+  for seen, held in day.roster.places {
+    invariant is_carried_on(old found, found, date) and are_running(found, today, date)
+    invariant today.size == seen
+      and every i, at in today { found[at].place == as_shown(day.roster.places[i]) }
+
+    // A spell is only begun if none of yesterday's has its place.
+    invariant every i in (old found).size..found.size {
+      found[i].place == as_shown(found[i].place)
+        and every at in running { found[at].place != found[i].place }
     }
 
     // Each paid place adds at most one paid spell.
@@ -102,6 +114,7 @@ fn add_day(edit found: List<Spell>, running: [Int], day: Day) -> List<Int> {
       paid_spells(found, date, member) <= paid_places(day.roster.places[..seen], member)
     }
 
+    place = as_shown(held)
     if running.first_where(at => found[at].place == place) is some(at) {
       found[at].to = day.date
       today.push(at)
@@ -111,6 +124,7 @@ fn add_day(edit found: List<Spell>, running: [Int], day: Day) -> List<Int> {
     }
   }
 
+  proof joined_stays(old found, found, running, date)
   today
 }
 
@@ -157,9 +171,7 @@ pub fn spells(council: Council) -> List<Spell> {
   dates = council.period.from.through(council.period.to)
   for at, day in holdings.days_by(council, corrections.corrected(council), dates) {
     invariant is_between(found, first, first + at - 1)
-    invariant every i in running {
-      0 <= i < found.size and epoch_day(found[i].to) == first + at - 1
-    }
+    invariant are_running(found, running, first + at - 1) and are_joined(found)
 
     invariant every past in first..first + at {
       shows(found, past, places_on(council, record, past))

@@ -19,6 +19,31 @@ spec fn is_carried_on(before: [Spell], after: [Spell], day: Int) -> Bool {
   }
 }
 
+// Whether these are the positions of the spells that end on this day.
+spec fn are_running(spells: [Spell], positions: [Int], day: Int) -> Bool {
+  (every at in positions { 0 <= at < spells.size and epoch_day(spells[at].to) == day })
+    and every at, spell in spells {
+      if epoch_day(spell.to) == day { positions.has(at) }
+    }
+}
+
+spec fn are_joined(spells: [Spell]) -> Bool {
+  are_longest(spells) and every spell in spells { spell.place == as_shown(spell.place) }
+}
+
+proof fn joined_stays(before: [Spell], after: [Spell], running: [Int], day: Int) {
+  require is_carried_on(before, after, day),
+    are_joined(before),
+    are_running(before, running, day - 1)
+  require every spell in before { epoch_day(spell.from) <= epoch_day(spell.to) < day }
+  require every i in before.size..after.size {
+    after[i].place == as_shown(after[i].place)
+      and every at in running { after[at].place != after[i].place }
+  }
+
+  claim are_joined(after)
+}
+
 proof fn past_count_stays(before: [Spell], after: [Spell], day: Int, past: Int, member: Text?) {
   require is_carried_on(before, after, day), past < day
   claim paid_spells(after, past, member) == paid_spells(before, past, member)
@@ -139,12 +164,25 @@ proof fn spell_is_from_record(council: Council, record: [Entry], found: [Spell],
   claim any each in appointments_in(record) { each.member == spell.place.holding.member }
   claim acts_only_if_long_vacant(council, record, spell)
 
-  holdings.place_is_from_record(council, record, first, spell.place)
+  spell_day_is_from_record(council, record, spell, first)
   prove every day in first..=last {
     if spell.place.holding.is_acting {
       is_long_vacant(council, appointments_in(record), spell.place.holding.post, day)
     }
   } by {
-    holdings.place_is_from_record(council, record, day, spell.place)
+    spell_day_is_from_record(council, record, spell, day)
+  }
+}
+
+proof fn spell_day_is_from_record(council: Council, record: [Entry], spell: Spell, day: Int) {
+  require any place in places_on(council, record, day) { spell.place == as_shown(place) }
+  claim any each in appointments_in(record) { each.member == spell.place.holding.member }
+  claim if spell.place.holding.is_acting {
+    is_long_vacant(council, appointments_in(record), spell.place.holding.post, day)
+  }
+
+  if places_on(council, record, day).first_where(each => spell.place == as_shown(each))
+      is some(place) {
+    holdings.place_is_from_record(council, record, day, place)
   }
 }
