@@ -270,6 +270,12 @@ pub fn merged(council: Council, count: Int, number: Int, before: Entry?, after: 
   :appointment(Corrected { number, correction, appointment })
 }
 
+pub fn entry_of(record: [Entry], id: Str) -> Entry? {
+  claim result == entry_for(record, id)
+
+  record.first_where(each => each.id() == id)
+}
+
 // Makes this id stand as `entry`, or removes it if that's none.
 pub fn set_entry(edit record: List<Entry>, id: Str, entry: Entry?) {
   claim record == with_entry(old record, id, entry)

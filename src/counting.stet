@@ -9,6 +9,7 @@ import ./corrections {
 }
 import ./council { Appointment, Council }
 import ./holdings { is_in_force }
+import ./reach { Reach }
 import ./records { Entry, appointments_in, first_record, keeps_posts }
 
 // Whether another appointment in the record has this one's post on any of its days. An amendment
@@ -129,12 +130,13 @@ data Outcome { id: Text, entry: Entry?, is_last: Bool }
 pub data Stage { since: Int, pending: List<Int> }
 
 // Counts the correction with this number, which is at this place among those that are pending.
-pub data Step { number: Int, place: Int }
+pub data Step { number: Int, place: Int, reach: Reach }
 
 // The way from one version of the record to the final one, an entry at a time.
 pub data Route {
   record: List<Entry>,    // that version
   has_two_holders: Bool,  // of any post, on any day
+  reach: Reach,           // of the next correction
   first: Stage,
   steps: List<Step>,
 }
@@ -178,6 +180,15 @@ fn first_stage(council: Council, outcomes: [Outcome], count: Int) -> Stage {
   Stage { since: if superseded is some(index) { index + 1 } else { 0 }, pending }
 }
 
+// The days that the next correction reaches, from `record`, which is the version after `count`.
+fn next_reach(council: Council, record: [Entry], count: Int) -> Reach {
+  next = council.corrections.get(count) else return reach.days_of(none)
+  id = corrections.id_of(next)
+  var after = copy record
+  corrections.apply(edit after, next)
+  reach.of_change(council, corrections.entry_of(record, id), corrections.entry_of(after, id))
+}
+
 // The route from the version after `count` corrections.
 fn route_from(council: Council, outcomes: [Outcome], count: Int) -> Route {
   proved require has_unique_ids(first_record(council)) and are_outcomes(council, outcomes)
@@ -209,11 +220,14 @@ fn route_from(council: Council, outcomes: [Outcome], count: Int) -> Route {
     prove place == next_place(council, count, pending)
     proof step_changes_one(council, count, pending, place, so_far)
     number = pending.remove(place)
-    corrections.set_entry(edit so_far, outcomes[number - 1].id, outcomes[number - 1].entry)
-    steps.push(Step { number, place })
+    outcome = outcomes[number - 1]
+    was = corrections.entry_of(record, outcome.id)
+    corrections.set_entry(edit so_far, outcome.id, outcome.entry)
+    steps.push(Step { number, place, reach: reach.of_change(council, was, outcome.entry) })
   }
 
-  Route { record, has_two_holders: record.any(each => shares_post(record, each)), first, steps }
+  has_two_holders = record.any(each => shares_post(record, each))
+  Route { record, has_two_holders, reach: next_reach(council, record, count), first, steps }
 }
 
 fn outcomes_of(council: Council) -> List<Outcome> {
@@ -225,7 +239,7 @@ fn outcomes_of(council: Council) -> List<Outcome> {
     id = corrections.id_of(correction)
     outcomes.push(Outcome {
       id,
-      entry: latest.first_where(each => each.id() == id),
+      entry: corrections.entry_of(latest, id),
       is_last: not corrections.is_superseded(council, index),
     })
   }
@@ -278,6 +292,6 @@ pub fn Plan.cause(self, council: Council, since: Int, number: Int) -> Named? {
   }
 
   outcome = @outcomes[number - 1]
-  before = @routes[since].record.first_where(each => each.id() == outcome.id)
+  before = corrections.entry_of(@routes[since].record, outcome.id)
   corrections.merged(council, since, number, before, outcome.entry)
 }

@@ -107,18 +107,6 @@ fn Dues.at(edit self, council: Council, plan: Plan, stage: Stage, seat: Int) -> 
   dues[seat]
 }
 
-// What the member was due by the version after `count` corrections.
-fn Dues.by_version(edit self, council: Council, plan: Plan, count: Int, seat: Int) -> Version {
-  proved require is_plan(council, plan) and are_kept(council, @month, self)
-  claim are_kept(council, old @month, self)
-  claim is_version(council, council.members[seat], @month, count, result)
-
-  route = plan.routes[count]
-  proof counting.route_starts_at_version(council, count)
-  proof counting.stage_is_caught_up(council, plan, count, 0)
-  Version { due: @at(council, plan, route.first, seat), has_two_holders: route.has_two_holders }
-}
-
 // The version that fits what the member was paid, or that comes closest, as a count of corrections.
 pub fn Dues.closest_version(
   edit self,
@@ -136,24 +124,18 @@ pub fn Dues.closest_version(
     is_as_likely(council, member, @month, result, other)
   }
 
-  // This is how most payments are found, and it spares working out the other versions.
+  last = council.corrections.size
+  var versions = List.filled(last + 1, Version { due: 0, has_two_holders: false })
   for count, route in reverse plan.routes {
-    invariant every later in count..plan.routes.size {
-      has_shared_post(record_after(council, later))
-        or miss_after(council, member, @month, later) != 0
+    due = if count == last or route.reach.meets(@month) {
+      @at(council, plan, route.first, seat)
+    } else {
+      versions[count + 1].due
     }
 
-    if not route.has_two_holders and @by_version(council, plan, count, seat).due == paid {
-      return count
-    }
-  }
-
-  var versions = List<Version>()
-  for count in 0..plan.routes.size {
-    invariant are_kept(council, old @month, self) and versions.size == count
-    invariant every i, version in versions { is_version(council, member, @month, i, version) }
-
-    versions.push(@by_version(council, plan, count, seat))
+    // This is how most payments are found, and it spares working out the earlier versions.
+    if due == paid and not route.has_two_holders { return count }
+    versions[count] = Version { due, has_two_holders: route.has_two_holders }
   }
 
   causes.latest_closest(paid, versions)
@@ -182,7 +164,7 @@ pub fn Dues.along(edit self, council: Council, plan: Plan, since: Int, seat: Int
 
     proof counting.stage_is_caught_up(council, plan, since, done + 1)
     stage.pending.remove(step.place)
-    dues.push(@at(council, plan, stage, seat))
+    dues.push(if step.reach.meets(@month) { @at(council, plan, stage, seat) } else { dues[done] })
   }
 
   dues
