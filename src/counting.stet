@@ -130,7 +130,12 @@ data Outcome { id: Text, entry: Entry?, is_last: Bool }
 pub data Stage { since: Int, pending: List<Int> }
 
 // Counts the correction with this number, which is at this place among those that are pending.
-pub data Step { number: Int, place: Int, reach: Reach }
+pub data Step {
+  number: Int,
+  place: Int,
+  was: Entry?,  // how its entry stands before the step
+  reach: Reach,
+}
 
 // The way from one version of the record to the final one, an entry at a time.
 pub data Route {
@@ -223,7 +228,7 @@ fn route_from(council: Council, outcomes: [Outcome], count: Int) -> Route {
     outcome = outcomes[number - 1]
     was = corrections.entry_of(record, outcome.id)
     corrections.set_entry(edit so_far, outcome.id, outcome.entry)
-    steps.push(Step { number, place, reach: reach.of_change(council, was, outcome.entry) })
+    steps.push(Step { number, place, was, reach: reach.of_change(council, was, outcome.entry) })
   }
 
   has_two_holders = record.any(each => shares_post(record, each))

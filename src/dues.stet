@@ -13,6 +13,7 @@ import ./holdings { Day }
 import ./money { Amount }
 import ./pay { due_by, due_on }
 import ./payments { paid_to }
+import ./records { Entry }
 
 // How far what the record made due, after `count` corrections, is from what the member was paid.
 pub spec fn miss_after(council: Council, member: Str, month: YearMonth, count: Int) -> Int {
@@ -141,31 +142,55 @@ pub fn Dues.closest_version(
   causes.latest_closest(paid, versions)
 }
 
-// What the member was due by the version after `since` corrections, and after each step from there.
-pub fn Dues.along(edit self, council: Council, plan: Plan, since: Int, seat: Int) -> List<Amount> {
+// Whether the entry puts this member in a post on some day of the month.
+fn gives_post(entry: Entry, member: Str, month: YearMonth) -> Bool {
+  entry is :appointment(held)
+    and held.member == member
+    and held.role is :post(_)
+    and held.from <= month.last_day()
+    and month.first_day() <= (held.to else month.last_day())
+}
+
+// What the member was due at the last stages of the route from the version after `since`
+// corrections. It goes back until a due reaches what they were paid, since no step before that is
+// blamed, or else to that version.
+pub fn Dues.along(
+  edit self,
+  council: Council,
+  plan: Plan,
+  since: Int,
+  seat: Int,
+  paid: Amount,
+) -> List<Amount> {
   proved require is_plan(council, plan) and are_kept(council, @month, self)
-  claim are_kept(council, old @month, self) and result.size == step_count(council, since) + 1
-  claim every steps, due in result {
-    due.units == due_by(council, caught_up(council, since, steps), council.members[seat], @month)
+  claim are_kept(council, old @month, self)
+
+  member = council.members[seat]
+  end = plan.routes[council.corrections.size]
+  finally = @at(council, plan, end.first, seat)
+  var dues: List<Amount> = [finally], due = finally
+  var stage = Stage { since: plan.routes[since].first.since, pending: [] }
+
+  // A member who has no post that month is due nothing, whatever the others have.
+  var own_ids = List<Str>()
+  for entry in end.record {
+    if gives_post(entry, member, @month) { own_ids.push(entry.id()) }
   }
 
-  var stage = plan.routes[since].first
-  proof counting.stage_is_caught_up(council, plan, since, 0)
-  var dues: List<Amount> = [@at(council, plan, stage, seat)]
-  for done, step in plan.routes[since].steps {
-    invariant are_kept(council, old @month, self) and dues.size == done + 1
-    invariant stage.since == plan.routes[since].first.since
-      and stage.pending == pending_after(council, since, done)
+  for step in reverse plan.routes[since].steps {
+    if min(due, finally) <= paid <= max(due, finally) { break }
 
-    // The dues so far are those of the stages that have been passed.
-    invariant every steps, due in dues {
-      due.units == due_by(council, caught_up(council, since, steps), council.members[seat], @month)
+    id = corrections.id_of(council.corrections[step.number - 1])
+    own_ids.retain(each => each != id)
+    if step.was is some(was) and gives_post(was, member, @month) { own_ids.push(id) }
+    stage.pending.insert(step.place, step.number)
+    if step.reach.meets(@month) {
+      due = if own_ids.is_empty() { 0 } else { @at(council, plan, stage, seat) }
     }
 
-    proof counting.stage_is_caught_up(council, plan, since, done + 1)
-    stage.pending.remove(step.place)
-    dues.push(if step.reach.meets(@month) { @at(council, plan, stage, seat) } else { dues[done] })
+    dues.push(due)
   }
 
+  dues.reverse()
   dues
 }

@@ -86,9 +86,13 @@ fn explanation_from(
   claim are_kept(council, old dues.month, dues)
   claim explains(council, member, dues.month, since, result)
 
-  levels = dues.along(council, plan, since, seat)
-  prove levels.map(due => due.units) == dues_from(council, member, dues.month, since)
-  causes.explain(paid, levels)
+  levels = dues.along(council, plan, since, seat, paid)
+  skipped = plan.routes[since].steps.size + 1 - levels.size
+  found = causes.explain(paid, levels)
+  Explanation {
+    ..found,
+    shares: found.shares.map(share => Share { ..share, step: skipped + share.step }),
+  }
 }
 
 // How many corrections a member's payment is taken to have followed, and how the later ones explain
