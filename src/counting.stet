@@ -133,7 +133,8 @@ pub data Stage { since: Int, pending: List<Int> }
 pub data Step {
   number: Int,
   place: Int,
-  was: Entry?,  // how its entry stands before the step
+  since: Int,   // the version that names the stage before the step
+  was: Entry?,  // how its entry stands in that stage
   reach: Reach,
 }
 
@@ -194,6 +195,18 @@ fn next_reach(council: Council, record: [Entry], count: Int) -> Reach {
   reach.of_change(council, corrections.entry_of(record, id), corrections.entry_of(after, id))
 }
 
+// The latest version, from `count` on, in which the entries that are pending still stand as they do
+// in that one.
+fn last_untouched(outcomes: [Outcome], count: Int, pending: [Int]) -> Int {
+  var latest = count
+  while latest < outcomes.size
+      and pending.all(number => outcomes[number - 1].id != outcomes[latest].id) {
+    latest += 1
+  }
+
+  latest
+}
+
 // The route from the version after `count` corrections.
 fn route_from(council: Council, outcomes: [Outcome], count: Int) -> Route {
   proved require has_unique_ids(first_record(council)) and are_outcomes(council, outcomes)
@@ -201,8 +214,10 @@ fn route_from(council: Council, outcomes: [Outcome], count: Int) -> Route {
   claim if succeeds { is_route(council, count, result) }
 
   record = corrections.version(council, count)
-  first = first_stage(council, outcomes, count)
-  var so_far = copy record, pending = copy first.pending, steps = List<Step>()
+  has_two_holders = record.any(each => shares_post(record, each))
+  earliest = first_stage(council, outcomes, count)
+  var so_far = copy record, pending = copy earliest.pending, steps = List<Step>()
+  var latest = count, may_clash = has_two_holders
   proof route_starts_at_version(council, count)
   proof corrections.ids_stay_unique(council, count)
   while not pending.is_empty() {
@@ -212,8 +227,15 @@ fn route_from(council: Council, outcomes: [Outcome], count: Int) -> Route {
     // Entries may have been added in another order, which makes no difference to who waits.
     invariant is_like(so_far, put_right(council, count, pending))
 
+    // Nor does it to who is paid, unless a post has two holders. So routes from different versions
+    // can share a stage once they've put right all that those differ in.
+    latest = last_untouched(outcomes, latest, pending)
+    since = if may_clash { earliest.since } else { latest }
+
     proof one_fewer_is_pending(council, count, steps.size)
-    place = pending.find_where(number => not outcomes[number - 1].waits(so_far)) else 0
+    free = pending.find_where(number => not outcomes[number - 1].waits(so_far))
+    if free is none { may_clash = true }
+    place = free else 0
     prove every number in pending {
       outcomes[number - 1].waits(so_far) == must_wait(council, count, pending, number)
     } by {
@@ -228,10 +250,16 @@ fn route_from(council: Council, outcomes: [Outcome], count: Int) -> Route {
     outcome = outcomes[number - 1]
     was = corrections.entry_of(record, outcome.id)
     corrections.set_entry(edit so_far, outcome.id, outcome.entry)
-    steps.push(Step { number, place, was, reach: reach.of_change(council, was, outcome.entry) })
+    steps.push(Step {
+      number,
+      place,
+      since,
+      was,
+      reach: reach.of_change(council, was, outcome.entry),
+    })
   }
 
-  has_two_holders = record.any(each => shares_post(record, each))
+  first = Stage { ..earliest, since: if has_two_holders { earliest.since } else { count } }
   Route { record, has_two_holders, reach: next_reach(council, record, count), first, steps }
 }
 

@@ -169,7 +169,7 @@ pub fn Dues.along(
   end = plan.routes[council.corrections.size]
   finally = @at(council, plan, end.first, seat)
   var dues: List<Amount> = [finally], due = finally
-  var stage = Stage { since: plan.routes[since].first.since, pending: [] }
+  var stage = Stage { since, pending: [] }
 
   // A member who has no post that month is due nothing, whatever the others have.
   var own_ids = List<Str>()
@@ -183,6 +183,7 @@ pub fn Dues.along(
     id = corrections.id_of(council.corrections[step.number - 1])
     own_ids.retain(each => each != id)
     if step.was is some(was) and gives_post(was, member, @month) { own_ids.push(id) }
+    stage.since = step.since
     stage.pending.insert(step.place, step.number)
     if step.reach.meets(@month) {
       due = if own_ids.is_empty() { 0 } else { @at(council, plan, stage, seat) }
