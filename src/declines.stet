@@ -7,7 +7,7 @@ import ./checks { has_no_clashes }
 import ./corrections { has_unique_ids }
 import ./council { Amendment, Council, Scheme, Waiver }
 import ./holdings {
-  Day, allowance_by, allowance_in, places_on, places_under, roster_under, scheme_for,
+  Day, allowance_by, allowance_in, are_marked, places_on, places_under, roster_under, scheme_for,
 }
 import ./money { Amount }
 import ./records { Entry, all_but, amendments_in, appointments_in, keeps_posts, leaving_out }
@@ -99,12 +99,13 @@ fn declined_part(council: Council, amendments: [Amendment], day: Day, member: St
 
 // Whether `day` follows `previous`, with the same roster, amendments and waivers in force.
 fn is_unchanged(council: Council, amendments: [Amendment], previous: Day, day: Day) -> Bool {
+  proved require if day.is_repeat { previous.roster.places == day.roster.places }
   claim if result { is_quiet(council, amendments, previous, day) }
 
-  time.days_between(previous.date, day.date) == 1
+  day.is_repeat
+    and time.days_between(previous.date, day.date) == 1
     and amendments.all(each => each.from != day.date)
     and council.waivers.all(waiver => waiver.covers(previous.date) == waiver.covers(day.date))
-    and previous.roster == day.roster
 }
 
 // The yearly amount that the member declines on each of these days. `amendments` are those at stake
@@ -115,6 +116,7 @@ pub fn declined_parts(
   days: [Day],
   member: Str,
 ) -> List<Amount> {
+  proved require are_marked(days)
   claim result.size == days.size and are_declined(council, amendments, days, member, result)
 
   if council.waivers.all(waiver => waiver.declines is none or waiver.member != member) {

@@ -9,7 +9,7 @@ import ./counting {
   Plan, Stage, caught_up, has_shared_post, is_plan, pending_after, put_right, step_count,
 }
 import ./declines
-import ./holdings { Day }
+import ./holdings { Day, are_marked }
 import ./money { Amount }
 import ./pay { due_by, due_on }
 import ./payments { paid_to }
@@ -42,52 +42,23 @@ pub spec fn is_as_likely(
   count >= other
 }
 
-// A month's rosters and the amendments at stake, and what they make due to each member, in the
-// order of the council's list.
-data Reckoning { days: List<Day>, amendments: List<Amendment>, dues: List<Amount> }
+// A month's rosters at one stage, the amendments at stake, and what they make due to each member
+// who has asked, in the order of the council's list.
+data Reckoning { days: List<Day>, amendments: List<Amendment>, dues: List<Amount?> }
 
-// A month is slow to work out, and most routes pass through the same stages. So this keeps every
-// member's due at each stage that it has seen.
-pub type Dues {
-  pub readonly month: YearMonth,
-  by_stage: Map<Stage, List<Amount>>,
-  last: Reckoning?,
-}
+// A month is slow to work out, and most routes pass through the same stages. So this keeps each
+// stage that it has seen.
+pub type Dues { pub readonly month: YearMonth, by_stage: Map<Stage, Reckoning> }
 
-pub fn Dues.new(month: YearMonth) -> Dues { Dues { month, by_stage: Map(), last: none } }
+pub fn Dues.new(month: YearMonth) -> Dues { Dues { month, by_stage: Map() } }
 
-fn Dues.work_out(edit self, council: Council, plan: Plan, stage: Stage) -> List<Amount> {
-  proved require is_plan(council, plan) and are_kept(council, @month, self)
-  claim are_kept(council, old @month, self) and are_dues_at(council, @month, stage, result)
+fn reckoning_at(council: Council, plan: Plan, month: YearMonth, stage: Stage) -> Reckoning {
+  proved require is_plan(council, plan)
 
   record = plan.record_at(stage)
   amendments = declines.amendments_at_stake(council, record)
-  days = holdings.days_by(council, record, council.period.days_of(@month))
-  proof counting.stage_keeps_posts(council, stage.since, stage.pending, council.corrections.size)
-  prove every member in council.members {
-    due_on(council, amendments, @month, days, member)
-      == due_by(council, put_right(council, stage.since, stage.pending), member, @month)
-  } by {
-    pay.pay_follows_record(
-      council,
-      put_right(council, stage.since, stage.pending),
-      amendments,
-      member,
-      @month,
-      days,
-    )
-  }
-
-  // Most corrections make no difference to most months. The rosters alone won't show that, since
-  // an amendment that another overrides still counts for a member who declines that other.
-  if @last is some(last) and last.days == days and last.amendments == amendments {
-    return last.dues
-  }
-
-  dues =
-    council.members.map(member => pay.month_pay(council, amendments, @month, days, member).due())
-  @last = Reckoning { days, amendments, dues }
-  dues
+  days = holdings.days_by(council, record, council.period.days_of(month))
+  Reckoning { days, amendments, dues: List<Amount?>.filled(council.members.size, none) }
 }
 
 // `seat` is the member's place in the council's list.
@@ -101,11 +72,13 @@ fn Dues.at(edit self, council: Council, plan: Plan, stage: Stage, seat: Int) -> 
     @month,
   )
 
-  if @by_stage.get(stage) is some(dues) { return dues[seat] }
+  month = @month
+  edit kept = @by_stage.get_or_insert_by(stage, () => reckoning_at(council, plan, month, stage))
+  if kept.dues[seat] is some(due) { return due }
 
-  dues = @work_out(council, plan, stage)
-  @by_stage[stage] = dues
-  dues[seat]
+  due = pay.month_pay(council, kept.amendments, month, kept.days, council.members[seat]).due()
+  kept.dues[seat] = due
+  due
 }
 
 // The version that fits what the member was paid, or that comes closest, as a count of corrections.

@@ -344,7 +344,17 @@ pub fn roster_under(roster: Roster, scheme: Scheme) -> Roster {
   places.fill_places(holdings, scheme.cap)
 }
 
-pub data Day { date: Date, roster: Frozen<Roster> }
+pub data Day {
+  date: Date,
+  roster: Frozen<Roster>,
+  is_repeat: Bool = false,  // It's known to have the roster of the day before it in its list.
+}
+
+pub spec fn are_marked(days: [Day]) -> Bool {
+  every i in 1..days.size {
+    if days[i].is_repeat { days[i].roster.places == days[i - 1].roster.places }
+  }
+}
 
 // The yearly allowance of the one post that this member is paid for on the day.
 pub fn Day.allowance(self, member: Str) -> Amount { @roster.paid_post(member)?.allowance else 0 }
@@ -358,7 +368,7 @@ pub spec fn are_days_by(council: Council, record: [Entry], dates: [Date], days: 
 
 // The roster for each of these dates.
 pub fn days_by(council: Council, take record: List<Entry>, dates: [Date]) -> List<Day> {
-  claim result.size == dates.size
+  claim result.size == dates.size and are_marked(result)
   claim every i, day in result {
     day.date == dates[i]
       and day.roster.cap == scheme_for(council, old record, epoch_day(day.date)).cap
@@ -380,16 +390,16 @@ pub fn days_by(council: Council, take record: List<Entry>, dates: [Date]) -> Lis
 
     // A vacancy is long or short as a whole, so only a start, an end or an amendment can change
     // the roster.
-    roster = if days.last() is some(previous)
+    day = if days.last() is some(previous)
         and is_unchanged(appointments, amendments, previous.date, date) {
       proof quiet_day_keeps_places(council, whole, epoch_day(previous.date))
-      previous.roster
+      Day { date, roster: previous.roster, is_repeat: true }
     } else {
       scheme = scheme_on(council.scheme, amendments, date)
-      Frozen.of(roster_on(council, appointments, scheme, date))
+      Day { date, roster: Frozen.of(roster_on(council, appointments, scheme, date)) }
     }
 
-    days.push(Day { date, roster })
+    days.push(day)
   }
 
   days

@@ -5,7 +5,7 @@ import time { Date, YearMonth }
 import ./corrections { record_after }
 import ./council { Amendment, Council, Waiver }
 import ./declines { are_at_stake, costliest, declined_ids, kept_by, kept_on, least_by }
-import ./holdings { Day, allowance_by, are_days_by }
+import ./holdings { Day, allowance_by, are_days_by, are_marked }
 import ./money { Amount, Money }
 import ./records { Entry, keeps_posts, leaving_out }
 
@@ -277,6 +277,7 @@ pub fn month_pay(
 ) -> Pay {
   spec waivers = council.waivers
   require days.size <= 31
+  proved require are_marked(days)
   claim is_pay_for(council, amendments, month, days, member, result)
 
   // What's due is within half a penny of the exact worth of the days' unwaived allowances.
@@ -288,14 +289,14 @@ pub fn month_pay(
   claim if days.all(day => has_waived_all(waivers, member, day.date)) { result.due() == 0 }
 
   declined = declines.declined_parts(council, amendments, days, member)
-  var earned: Money = 0, waived: Money = 0
+  var earned: Money = 0, waived: Money = 0, allowance: Amount = 0
   for at, day in days {
     invariant earned.units - waived.units
       == days[..at].sum(each => unwaived(council, amendments, each, member))
     invariant if days.all(each => has_waived_all(waivers, member, each.date)) { earned == waived }
     invariant earned.units == days[..at].sum(each => each.allowance(member).units)
 
-    allowance = day.allowance(member)
+    if at == 0 or not day.is_repeat { allowance = day.allowance(member) }
     earned += allowance
     waived += declined[at]
       + waived_part(council.waivers, member, day.date, allowance - declined[at])
