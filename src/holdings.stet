@@ -274,19 +274,20 @@ fn holdings_on(
     }
   }
 
+  holders = appointments.filter(each => each.role is :post(_) and each.covers(day))
   var holdings = List<Holding>()
   for post in posts {
     spec earlier = holdings
     deputy = acting_deputy(council, appointments, post, day)
     filled_from = deputy else post.name
-    for seen, appointment in appointments {
+    for seen, appointment in holders {
       invariant if is_in_period(council.period, day) {
         holdings
-          == earlier + holders_of(appointments[..seen], filled_from, epoch_day(day))
+          == earlier + holders_of(holders[..seen], filled_from, epoch_day(day))
             .map(holder => holding_of(council, appointments, post, holder, epoch_day(day)))
       }
 
-      if not (appointment.is_to_post(filled_from) and appointment.covers(day)) { continue }
+      if not appointment.is_to_post(filled_from) { continue }
       holdings.push(Holding {
         member: appointment.member,
         post: post.name,
