@@ -98,18 +98,24 @@ pub fn Dues.closest_version(
     is_as_likely(council, member, @month, result, other)
   }
 
-  last = council.corrections.size
-  var versions = List.filled(last + 1, Version { due: 0, has_two_holders: false })
+  // This is how most payments are found, and it spares working out the other versions.
+  var is_miss = false  // by the version after `count`, as far as that's known
   for count, route in reverse plan.routes {
-    due = if count == last or route.reach.meets(@month) {
+    if route.reach.meets(@month) { is_miss = false }
+    if is_miss or route.has_two_holders { continue }
+    if @at(council, plan, route.first, seat) == paid { return count }
+    is_miss = true
+  }
+
+  var versions = List<Version>()
+  for count, route in plan.routes {
+    due = if count == 0 or plan.routes[count - 1].reach.meets(@month) {
       @at(council, plan, route.first, seat)
     } else {
-      versions[count + 1].due
+      versions[count - 1].due
     }
 
-    // This is how most payments are found, and it spares working out the earlier versions.
-    if due == paid and not route.has_two_holders { return count }
-    versions[count] = Version { due, has_two_holders: route.has_two_holders }
+    versions.push(Version { due, has_two_holders: route.has_two_holders })
   }
 
   causes.latest_closest(paid, versions)
