@@ -207,14 +207,24 @@ fn last_untouched(outcomes: [Outcome], count: Int, pending: [Int]) -> Int {
   latest
 }
 
-// The route from the version after `count` corrections.
-fn route_from(council: Council, outcomes: [Outcome], count: Int) -> Route {
+// The route from the version after `count` corrections. `was_sound` says that no post had two
+// holders in the version before.
+fn route_from(council: Council, outcomes: [Outcome], count: Int, was_sound: Bool) -> Route {
   proved require has_unique_ids(first_record(council)) and are_outcomes(council, outcomes)
   proved require 0 <= count <= council.corrections.size
+  proved require if was_sound {
+    count > 0 and not has_shared_post(record_after(council, count - 1))
+  }
+
   claim if succeeds { is_route(council, count, result) }
 
   record = corrections.version(council, count)
-  has_two_holders = record.any(each => shares_post(record, each))
+  has_two_holders = if was_sound {
+    corrections.entry_of(record, outcomes[count - 1].id) is some(own) and shares_post(record, own)
+  } else {
+    record.any(each => shares_post(record, each))
+  }
+
   earliest = first_stage(council, outcomes, count)
   var so_far = copy record, pending = copy earliest.pending, steps = List<Step>()
   var latest = count, may_clash = has_two_holders
@@ -286,7 +296,10 @@ pub fn Plan.of(council: Council) -> Plan {
 
   outcomes = outcomes_of(council)
   var routes = List<Route>()
-  for count in 0..council.corrections.size + 1 { routes.push(route_from(council, outcomes, count)) }
+  for count in 0..council.corrections.size + 1 {
+    was_sound = count > 0 and not routes[count - 1].has_two_holders
+    routes.push(route_from(council, outcomes, count, was_sound))
+  }
 
   Plan { outcomes, routes }
 }

@@ -78,6 +78,25 @@ test "if every correction must wait, the earliest counts" {
   expect order_of(changes) == [5, 3, 4]
 }
 
+test "each version knows whether a post has two holders" {
+  changes = [
+    ed_as("Leader", "2026-06-01"),
+    ended("B", "2026-04-30"),
+    ended("A", "2026-05-31"),
+    cancel("C"),
+  ]
+  expect Plan.of(Council { ..full_council(), corrections: changes }).routes
+      .map(route => route.has_two_holders)
+    == [false, true, true, false, false]
+}
+
+test "routes meet once they've put right what their versions differ in" {
+  changes = [ended("A", "2026-04-30"), ended("A", "2026-05-31"), ended("B", "2026-04-30")]
+  names = Plan.of(Council { ..full_council(), corrections: changes }).routes
+    .map(route => route.steps.map(step => step.since))
+  expect names == [[0, 2], [1, 2], [2], []]
+}
+
 test "a route's first stage is its version of the record" {
   sample = Council {
     ..full_council(),
