@@ -1,14 +1,16 @@
 // Decides the order in which corrections count, from each version of the record to the final one.
-part proofs/counting
+part proofs/counting, proofs/stages
 
-import time { epoch_day }
+import time { YearMonth, epoch_day }
 import ./checks { are_apart, has_full_orders, has_no_clashes }
 import ./corrections {
   Named, entry_for, final_record, has_unique_ids, is_corrected_again, is_last_word, is_settled,
   is_true_of, record_after, with_entry,
 }
 import ./council { Appointment, Council }
-import ./holdings { is_in_force }
+import ./declines { kept_by }
+import ./holdings { has_sole_holders, is_in_force }
+import ./pay { due_by }
 import ./reach { Reach }
 import ./records { Entry, appointments_in, first_record, keeps_posts }
 
@@ -188,6 +190,9 @@ fn first_stage(council: Council, outcomes: [Outcome], count: Int) -> Stage {
 
 // The days that the next correction reaches, from `record`, which is the version after `count`.
 fn next_reach(council: Council, record: [Entry], count: Int) -> Reach {
+  proved require count >= 0 and record == record_after(council, count)
+  claim if succeeds { is_next_reach(council, count, result) }
+
   next = council.corrections.get(count) else return reach.days_of(none)
   id = corrections.id_of(next)
   var after = copy record
@@ -198,6 +203,11 @@ fn next_reach(council: Council, record: [Entry], count: Int) -> Reach {
 // The latest version, from `count` on, in which the entries that are pending still stand as they do
 // in that one.
 fn last_untouched(outcomes: [Outcome], count: Int, pending: [Int]) -> Int {
+  claim count <= result <= max(count, outcomes.size)
+  claim every i in count..result {
+    every number in pending { outcomes[number - 1].id != outcomes[i].id }
+  }
+
   var latest = count
   while latest < outcomes.size
       and pending.all(number => outcomes[number - 1].id != outcomes[latest].id) {
@@ -219,12 +229,14 @@ fn route_from(council: Council, outcomes: [Outcome], count: Int, was_sound: Bool
   claim if succeeds { is_route(council, count, result) }
 
   record = corrections.version(council, count)
+  proof if was_sound { sound_version_stays(council, count) }
   has_two_holders = if was_sound {
     corrections.entry_of(record, outcomes[count - 1].id) is some(own) and shares_post(record, own)
   } else {
     record.any(each => shares_post(record, each))
   }
 
+  prove has_two_holders == has_shared_post(record)
   earliest = first_stage(council, outcomes, count)
   var so_far = copy record, pending = copy earliest.pending, steps = List<Step>()
   var latest = count, may_clash = has_two_holders
@@ -237,12 +249,19 @@ fn route_from(council: Council, outcomes: [Outcome], count: Int, was_sound: Bool
     // Entries may have been added in another order, which makes no difference to who waits.
     invariant is_like(so_far, put_right(council, count, pending))
 
+    invariant may_clash or not has_shared_post(so_far)
+    invariant is_untouched(council, count, latest, pending)
+
+    proof one_fewer_is_pending(council, count, steps.size)
+    proof like_is_as_sound(so_far, put_right(council, count, pending))
+
     // Nor does it to who is paid, unless a post has two holders. So routes from different versions
     // can share a stage once they've put right all that those differ in.
     latest = last_untouched(outcomes, latest, pending)
     since = if may_clash { earliest.since } else { latest }
+    prove is_untouched(council, count, latest, pending)
+    prove names_stage(council, count, since, pending)
 
-    proof one_fewer_is_pending(council, count, steps.size)
     free = pending.find_where(number => not outcomes[number - 1].waits(so_far))
     if free is none { may_clash = true }
     place = free else 0
@@ -259,6 +278,7 @@ fn route_from(council: Council, outcomes: [Outcome], count: Int, was_sound: Bool
     number = pending.remove(place)
     outcome = outcomes[number - 1]
     was = corrections.entry_of(record, outcome.id)
+    proof if not may_clash { sound_stays(so_far, outcome.id, outcome.entry) }
     corrections.set_entry(edit so_far, outcome.id, outcome.entry)
     steps.push(Step {
       number,
@@ -269,6 +289,7 @@ fn route_from(council: Council, outcomes: [Outcome], count: Int, was_sound: Bool
     })
   }
 
+  proof one_fewer_is_pending(council, count, 0)
   first = Stage { ..earliest, since: if has_two_holders { earliest.since } else { count } }
   Route { record, has_two_holders, reach: next_reach(council, record, count), first, steps }
 }
@@ -292,6 +313,7 @@ fn outcomes_of(council: Council) -> List<Outcome> {
 
 pub fn Plan.of(council: Council) -> Plan {
   proved require has_unique_ids(first_record(council)) and has_full_orders(council)
+  proved require has_no_clashes(appointments_in(final_record(council)))
   claim if succeeds { is_plan(council, result) }
 
   outcomes = outcomes_of(council)

@@ -1,15 +1,15 @@
 // Works out what members would be due for a month, by each version and stage of the record.
 part proofs/dues
 
-import time { YearMonth }
+import time { YearMonth, epoch_day }
 import ./causes { Version }
 import ./corrections { record_after }
 import ./council { Amendment, Council }
 import ./counting {
   Plan, Stage, caught_up, has_shared_post, is_plan, pending_after, put_right, step_count,
 }
-import ./declines
-import ./holdings { Day, are_marked }
+import ./declines { kept_by }
+import ./holdings { Day, allowance_by, are_marked, places_on }
 import ./money { Amount }
 import ./pay { due_by, due_on }
 import ./payments { paid_to }
@@ -53,11 +53,20 @@ pub type Dues { pub readonly month: YearMonth, by_stage: Map<Stage, Reckoning> }
 pub fn Dues.new(month: YearMonth) -> Dues { Dues { month, by_stage: Map() } }
 
 fn reckoning_at(council: Council, plan: Plan, month: YearMonth, stage: Stage) -> Reckoning {
+  spec whole = put_right(council, stage.since, stage.pending)
   proved require is_plan(council, plan)
+  claim is_reckoning(council, whole, month, result)
 
   record = plan.record_at(stage)
   amendments = declines.amendments_at_stake(council, record)
   days = holdings.days_by(council, record, council.period.days_of(month))
+  proof counting.stage_keeps_posts(council, stage.since, stage.pending, council.corrections.size)
+  prove every member in council.members {
+    due_on(council, amendments, month, days, member) == due_by(council, whole, member, month)
+  } by {
+    pay.pay_follows_record(council, whole, amendments, member, month, days)
+  }
+
   Reckoning { days, amendments, dues: List<Amount?>.filled(council.members.size, none) }
 }
 
@@ -99,8 +108,19 @@ pub fn Dues.closest_version(
   }
 
   // This is how most payments are found, and it spares working out the other versions.
-  var is_miss = false  // by the version after `count`, as far as that's known
+  var is_miss = false  // The version that was just passed is known not to fit.
   for count, route in reverse plan.routes {
+    invariant are_kept(council, old @month, self)
+    invariant if is_miss {
+      count <= council.corrections.size and miss_after(council, member, @month, count) != 0
+    }
+
+    invariant every later in count..plan.routes.size {
+      has_shared_post(record_after(council, later))
+        or miss_after(council, member, @month, later) != 0
+    }
+
+    proof counting.version_pays(council, plan, count, member, @month)
     if route.reach.meets(@month) { is_miss = false }
     if is_miss or route.has_two_holders { continue }
     if @at(council, plan, route.first, seat) == paid { return count }
@@ -109,6 +129,11 @@ pub fn Dues.closest_version(
 
   var versions = List<Version>()
   for count, route in plan.routes {
+    invariant are_kept(council, old @month, self) and versions.size == count
+    invariant every i, version in versions { is_version(council, member, @month, i, version) }
+
+    proof counting.version_pays(council, plan, count, member, @month)
+    proof counting.version_pays(council, plan, max(count - 1, 0), member, @month)
     due = if count == 0 or plan.routes[count - 1].reach.meets(@month) {
       @at(council, plan, route.first, seat)
     } else {
@@ -119,6 +144,10 @@ pub fn Dues.closest_version(
   }
 
   causes.latest_closest(paid, versions)
+}
+
+pub fn is_between(paid: Amount, one: Amount, other: Amount) -> Bool {
+  min(one, other) <= paid <= max(one, other)
 }
 
 // Whether the entry puts this member in a post on some day of the month.
@@ -142,7 +171,19 @@ pub fn Dues.along(
   paid: Amount,
 ) -> List<Amount> {
   proved require is_plan(council, plan) and are_kept(council, @month, self)
-  claim are_kept(council, old @month, self)
+  proved require 0 <= since <= council.corrections.size and 0 <= seat < council.members.size
+  spec steps = step_count(council, since)
+  claim are_kept(council, old @month, self) and 1 <= result.size <= steps + 1
+  claim every i, due in result {
+    due.units == due_by(
+      council,
+      caught_up(council, since, steps + 1 - result.size + i),
+      council.members[seat],
+      @month,
+    )
+  }
+
+  claim result.size == steps + 1 or is_between(paid, result[0], result[result.size - 1])
 
   member = council.members[seat]
   end = plan.routes[council.corrections.size]
@@ -152,16 +193,38 @@ pub fn Dues.along(
 
   // A member who has no post that month is due nothing, whatever the others have.
   var own_ids = List<Str>()
-  for entry in end.record {
+  for at, entry in end.record {
+    invariant has_own_posts(own_ids, end.record[..at], member, @month)
+
     if gives_post(entry, member, @month) { own_ids.push(entry.id()) }
   }
 
-  for step in reverse plan.routes[since].steps {
-    if min(due, finally) <= paid <= max(due, finally) { break }
+  proof counting.version_pays(council, plan, council.corrections.size, member, @month)
+  proof counting.last_stage_pays_as_final(council, since, member, @month)
+  proof counting.route_ends_at_final(council, since)
+  proof counting.nothing_is_left(council, since)
+  for done, step in reverse plan.routes[since].steps {
+    invariant are_kept(council, old @month, self)
+      and stage.pending == pending_after(council, since, done)
+    invariant dues.size == steps - done + 1 and dues[0] == finally and dues[dues.size - 1] == due
+    invariant every i, each in dues {
+      each.units == due_by(council, caught_up(council, since, steps - i), member, @month)
+    }
 
+    invariant has_own_posts(own_ids, caught_up(council, since, done), member, @month)
+
+    if is_between(paid, due, finally) { break }
+
+    proof counting.step_is_undone(council, plan, since, done)
+    proof counting.step_pays(council, plan, since, done, member, @month)
     id = corrections.id_of(council.corrections[step.number - 1])
     own_ids.retain(each => each != id)
     if step.was is some(was) and gives_post(was, member, @month) { own_ids.push(id) }
+    prove has_own_posts(own_ids, caught_up(council, since, done), member, @month)
+    proof if own_ids.is_empty() {
+      no_post_no_due(council, caught_up(council, since, done), member, @month)
+    }
+
     stage.since = step.since
     stage.pending.insert(step.place, step.number)
     if step.reach.meets(@month) {

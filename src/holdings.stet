@@ -6,7 +6,7 @@ import ./amendments {
   are_same_posts, has_distinct_names, is_same_post, is_unamended_after, quiet_day_keeps_scheme,
   scheme_by, scheme_on,
 }
-import ./checks { has_no_clashes }
+import ./checks { are_apart }
 import ./corrections { entry_for, has_unique_ids, with_entry }
 import ./council { Amendment, Appointment, Council, Period, Post, Scheme }
 import ./money { Amount }
@@ -104,7 +104,12 @@ spec fn holders_of(record: [Appointment], post: Str, day: Int) -> [Appointment] 
 }
 
 // A post is filled by its holder, or in a long vacancy by its deputy.
-spec fn holdings_of(council: Council, record: [Appointment], post: Post, day: Int) -> [Holding] {
+pub spec fn holdings_of(
+  council: Council,
+  record: [Appointment],
+  post: Post,
+  day: Int,
+) -> [Holding] {
   filled_from = if is_covered(council, record, post, day) {
     post.deputy else post.name
   } else {
@@ -224,6 +229,10 @@ fn acting_deputy(council: Council, appointments: [Appointment], post: Post, day:
       }
   }
 
+  claim if result is not none {
+    not appointments.any(each => each.is_to_post(post.name) and each.covers(day))
+  }
+
   deputy = try post.deputy
   vacancy = try vacancy_at(council.period, appointments, post.name, day)
   if vacancy.last - vacancy.first + 1 >= council.scheme.long_vacancy_days { deputy } else { none }
@@ -277,10 +286,14 @@ fn holdings_on(
   holders = appointments.filter(each => each.role is :post(_) and each.covers(day))
   var holdings = List<Holding>()
   for post in posts {
+    invariant are_all_covering(appointments, holdings, day)
+
     spec earlier = holdings
     deputy = acting_deputy(council, appointments, post, day)
     filled_from = deputy else post.name
+    proof holders_are_in_force(appointments, filled_from, day)
     for seen, appointment in holders {
+      invariant are_all_covering(appointments, holdings, day)
       invariant if is_in_period(council.period, day) {
         holdings
           == earlier + holders_of(holders[..seen], filled_from, epoch_day(day))

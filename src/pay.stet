@@ -295,6 +295,7 @@ pub fn month_pay(
       == days[..at].sum(each => unwaived(council, amendments, each, member))
     invariant if days.all(each => has_waived_all(waivers, member, each.date)) { earned == waived }
     invariant earned.units == days[..at].sum(each => each.allowance(member).units)
+    invariant if at > 0 { allowance == days[at - 1].allowance(member) }
 
     if at == 0 or not day.is_repeat { allowance = day.allowance(member) }
     earned += allowance

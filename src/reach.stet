@@ -1,8 +1,15 @@
 // Works out which days a change to one entry can make a difference to. Most changes are to a few of
 // a term's months, so this spares working out the others again.
+part proofs/reach
+
 import time { Date, YearMonth, epoch_day }
-import ./council { Appointment, Council, Scheme }
-import ./records { Entry }
+import ./amendments { begun_by, is_among }
+import ./corrections { entry_for, has_unique_ids, with_entry }
+import ./council { Appointment, Council, Post, Scheme }
+import ./declines { declined_ids, kept_by, least_by }
+import ./holdings { are_alike_on, holdings_of, is_in_period, keeps_vacancies, listed, scheme_for }
+import ./pay { due_by }
+import ./records { Entry, amendments_in, appointments_in, keeps_posts, leaving_out }
 
 // A run of days, by their numbers. It has none if `first` is after `last`.
 pub data Reach { first: Int, last: Int }
@@ -58,5 +65,38 @@ pub fn of_change(council: Council, was: Entry?, now: Entry?) -> Reach {
   Reach {
     first: min(days.first, council.period.to.day_number() + 1) - nearby,
     last: max(days.last, council.period.from.day_number() - 1) + nearby,
+  }
+}
+
+// A change to one entry makes no difference to anyone's due for a month that it doesn't reach.
+pub proof fn other_months_stay(
+  council: Council,
+  record: [Entry],
+  id: Text,
+  now: Entry?,
+  member: Str,
+  month: YearMonth,
+) {
+  spec after = with_entry(record, id, now)
+
+  require has_unique_ids(record), if now is some(entry) { entry.id() == id }
+  require keeps_posts(council, record)
+  require not of_change(council, entry_for(record, id), now).meets(month)
+
+  claim due_by(council, after, member, month) == due_by(council, record, member, month)
+
+  prove every date in council.period.days_of(month) {
+    kept_by(council, after, member, date) == kept_by(council, record, member, date)
+  } by {
+    prove month.first_day() <= date <= month.last_day()
+    other_days_stay(council, record, id, now, date)
+    alike_keeps_least(
+      council,
+      record,
+      after,
+      declined_ids(council.waivers, member, date),
+      member,
+      date,
+    )
   }
 }

@@ -11,7 +11,7 @@ import ./corrections {
 }
 import ./council { Amendment, Council }
 import ./counting { Plan, caught_up, has_shared_post, is_plan, step_count, step_of }
-import ./declines { are_at_stake, kept_by }
+import ./declines { are_at_stake }
 import ./dues { Dues, are_kept, is_as_likely, miss_after }
 import ./holdings { Day, are_days_by, days_by, places_on }
 import ./money { Amount, Money }
@@ -89,10 +89,14 @@ fn explanation_from(
   levels = dues.along(council, plan, since, seat, paid)
   skipped = plan.routes[since].steps.size + 1 - levels.size
   found = causes.explain(paid, levels)
-  Explanation {
-    ..found,
-    shares: found.shares.map(share => Share { ..share, step: skipped + share.step }),
-  }
+  proof late_dues_are_enough(
+    paid.units,
+    dues_from(council, member, dues.month, since),
+    levels.map(due => due.units),
+  )
+  shares = found.shares.map(share => Share { ..share, step: skipped + share.step })
+  prove shares.sum(share => share.amount.units) == found.shares.sum(share => share.amount.units)
+  Explanation { ..found, shares }
 }
 
 // How many corrections a member's payment is taken to have followed, and how the later ones explain

@@ -26,6 +26,20 @@ pub proof fn with_entry_changes_one(record: [Entry], id: Text, entry: Entry?) {
   }
 }
 
+// Changes to two ids can be made in either order, unless both add an entry.
+pub proof fn changes_commute(
+  record: [Entry],
+  id: Text,
+  entry: Entry?,
+  other_id: Text,
+  other: Entry?,
+) {
+  require has_unique_ids(record), id != other_id, entry is none or entry_for(record, id) is not none
+  require if entry is some(now) { now.id() == id }, if other is some(now) { now.id() == other_id }
+  claim with_entry(with_entry(record, id, entry), other_id, other)
+    == with_entry(with_entry(record, other_id, other), id, entry)
+}
+
 // What a correction makes of its id.
 spec fn corrected_entry(record: [Entry], correction: Correction) -> Entry? {
   match correction {
@@ -67,13 +81,8 @@ pub proof fn settled_is_final(council: Council, id: Text, count: Int) {
   require has_unique_ids(first_record(council)), 0 <= count <= council.corrections.size
   require is_settled(council, id, count)
   claim entry_for(record_after(council, count), id) == entry_for(final_record(council), id)
-  decreases council.corrections.size - count
 
-  if count < council.corrections.size {
-    settled_is_final(council, id, count + 1)
-    ids_stay_unique(council, count)
-    correction_changes_one(record_after(council, count), council.corrections[count])
-  }
+  untouched_stays(council, id, count, council.corrections.size)
 }
 
 pub proof fn version_keeps_posts(council: Council, count: Int) {
@@ -82,4 +91,17 @@ pub proof fn version_keeps_posts(council: Council, count: Int) {
   decreases max(count, 0)
 
   if count > 0 { version_keeps_posts(council, count - 1) }
+}
+
+pub proof fn untouched_stays(council: Council, id: Text, count: Int, later: Int) {
+  require has_unique_ids(first_record(council)), 0 <= count <= later <= council.corrections.size
+  require every i in count..later { id_of(council.corrections[i]) != id }
+  claim entry_for(record_after(council, count), id) == entry_for(record_after(council, later), id)
+  decreases later - count
+
+  if count < later {
+    untouched_stays(council, id, count + 1, later)
+    ids_stay_unique(council, count)
+    correction_changes_one(record_after(council, count), council.corrections[count])
+  }
 }

@@ -9,17 +9,37 @@ spec fn are_outcomes(council: Council, outcomes: [Outcome]) -> Bool {
   }
 }
 
+spec fn is_step(council: Council, since: Int, done: Int, step: Step) -> Bool {
+  pending = pending_after(council, since, done)
+  id = id_at(council, step.number)
+  step.place == next_place(council, since, pending)
+    and step.number == counted_at(council, since, done)
+    and names_stage(council, since, step.since, pending)
+    and step.was == entry_for(record_after(council, since), id)
+    and step.reach == reach.of_change(council, step.was, entry_for(final_record(council), id))
+}
+
 spec fn are_steps(council: Council, since: Int, steps: [Step]) -> Bool {
-  every i, step in steps {
-    step.place == next_place(council, since, pending_after(council, since, i))
-      and step.number == counted_at(council, since, i)
-  }
+  every i, step in steps { is_step(council, since, i, step) }
+}
+
+spec fn is_next_reach(council: Council, count: Int, days: Reach) -> Bool {
+  opaque
+
+  id = id_at(council, count + 1)
+  count >= council.corrections.size
+    or days == reach.of_change(
+      council,
+      entry_for(record_after(council, count), id),
+      entry_for(record_after(council, count + 1), id),
+    )
 }
 
 // Whether the route is the one that the rules give from the version after `count` corrections.
 spec fn is_route(council: Council, count: Int, route: Route) -> Bool {
   route.record == record_after(council, count)
     and route.has_two_holders == has_shared_post(route.record)
+    and is_next_reach(council, count, route.reach)
     and 0 <= route.first.since <= count
     and (every number in route.first.since + 1..=count { not is_corrected_again(council, number) })
     and route.first.pending == left_after(council, count)
@@ -30,6 +50,7 @@ spec fn is_route(council: Council, count: Int, route: Route) -> Bool {
 pub spec fn is_plan(council: Council, plan: Plan) -> Bool {
   has_unique_ids(first_record(council))
     and has_full_orders(council)
+    and has_no_clashes(appointments_in(final_record(council)))
     and are_outcomes(council, plan.outcomes)
     and plan.routes.size == council.corrections.size + 1
     and every count, route in plan.routes { is_route(council, count, route) }
@@ -214,24 +235,6 @@ proof fn stages_are_shared(council: Council, start: Int, since: Int, pending: [I
     corrections.ids_stay_unique(council, since - 1)
     corrections.correction_changes_one(record_after(council, since - 1), last)
   }
-}
-
-// A route's stages, as it names them, are the records that the rules give.
-pub proof fn stage_is_caught_up(council: Council, plan: Plan, since: Int, steps: Int) {
-  require is_plan(council, plan), 0 <= since <= council.corrections.size
-  require 0 <= steps <= step_count(council, since)
-  claim put_right(council, plan.routes[since].first.since, pending_after(council, since, steps))
-    == caught_up(council, since, steps)
-  claim pending_after(council, since, steps).size == step_count(council, since) - steps
-
-  one_fewer_is_pending(council, since, steps)
-  stages_are_shared(
-    council,
-    plan.routes[since].first.since,
-    since,
-    pending_after(council, since, steps),
-    council.corrections.size,
-  )
 }
 
 proof fn counted_is_not_pending(council: Council, since: Int, step: Int, later: Int) {

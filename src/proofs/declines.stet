@@ -349,7 +349,7 @@ pub proof fn kept_follows_record(
   }
 }
 
-// The order of the entries makes no difference, unless they clash.
+// The order of the entries makes no difference, unless a post has two holders.
 pub proof fn order_keeps_declines(
   council: Council,
   other: [Entry],
@@ -357,7 +357,7 @@ pub proof fn order_keeps_declines(
   member: Str,
   date: Date,
 ) {
-  require has_no_clashes(appointments_in(record)), has_unique_ids(other), has_unique_ids(record)
+  require has_sole_holders(appointments_in(record)), has_unique_ids(other), has_unique_ids(record)
   require every each: Entry { other.has(each) == record.has(each) }
 
   claim kept_by(council, other, member, date) == kept_by(council, record, member, date)
@@ -380,7 +380,7 @@ proof fn order_keeps_least(
   member: Str,
   date: Date,
 ) {
-  require has_no_clashes(appointments_in(record)), has_unique_ids(other), has_unique_ids(record)
+  require has_sole_holders(appointments_in(record)), has_unique_ids(other), has_unique_ids(record)
   require every each: Entry { other.has(each) == record.has(each) }
 
   claim least_by(council, other, ids, member, date) == least_by(council, record, ids, member, date)

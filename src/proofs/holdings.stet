@@ -62,7 +62,7 @@ proof fn quiet_day_keeps_group(record: [Appointment], group: Str, day: Int) {
   claim identical(members_of(record, group, day), members_of(record, group, day + 1))
 }
 
-proof fn same_holdings_same_places(
+pub proof fn same_holdings_same_places(
   council: Council,
   one: [Appointment],
   other: [Appointment],
@@ -111,7 +111,10 @@ proof fn quiet_day_keeps_places(council: Council, record: [Entry], day: Int) {
 // Each place comes from an appointment in force, and nobody acts in a post unless it's long vacant.
 pub proof fn place_is_from_record(council: Council, record: [Entry], day: Int, place: Place) {
   require places_on(council, record, day).has(place)
-  claim any each in appointments_in(record) { each.member == place.holding.member }
+  claim any each in appointments_in(record) {
+    each.member == place.holding.member and each.role is :post(_) and is_in_force(each, day)
+  }
+
   claim if place.holding.is_acting {
     is_long_vacant(council, appointments_in(record), place.holding.post, day)
   }
@@ -121,9 +124,18 @@ pub proof fn place_is_from_record(council: Council, record: [Entry], day: Int, p
   }
 }
 
-// Whether `other` has the same appointments as a record that was accepted, in any order.
+// Whether no post has two holders on any day.
+pub spec fn has_sole_holders(record: [Appointment]) -> Bool {
+  every j in 0..record.size {
+    every i in 0..j {
+      record[j].role is not :post(_) or are_apart(record[i], record[j])
+    }
+  }
+}
+
+// Whether `other` has the same appointments as a record with sole holders, in any order.
 pub spec fn is_reordering(other: [Appointment], record: [Appointment]) -> Bool {
-  has_no_clashes(record)
+  has_sole_holders(record)
     and (every j in 0..other.size {
       every i in 0..j { other[i] != other[j] }
     })
@@ -195,11 +207,11 @@ proof fn order_keeps_holdings(
   order_keeps_holders(other, record, post.deputy else post.name, date)
 }
 
-// The order of the entries makes no difference, unless they clash.
+// The order of the entries makes no difference, unless a post has two holders.
 pub proof fn order_keeps_places(council: Council, other: [Entry], record: [Entry], date: Date) {
   spec day = epoch_day(date)
 
-  require has_no_clashes(appointments_in(record)), has_unique_ids(other), has_unique_ids(record)
+  require has_sole_holders(appointments_in(record)), has_unique_ids(other), has_unique_ids(record)
   require every each: Entry { other.has(each) == record.has(each) }
 
   claim places_on(council, other, day) == places_on(council, record, day)
@@ -306,4 +318,202 @@ pub proof fn scheme_keeps_holders(
   } by {
     same_post_same_holders(council, record, one, post, day)
   }
+}
+
+// Whether each acting post among these holdings has no holder on the day.
+spec fn are_all_covering(record: [Appointment], holdings: [Holding], date: Date) -> Bool {
+  every holding in holdings {
+    if holding.is_acting {
+      not record.any(each => each.is_to_post(holding.post) and each.covers(date))
+    }
+  }
+}
+
+proof fn holders_are_in_force(record: [Appointment], post: Str, date: Date) {
+  claim holders_of(
+    record.filter(each => each.role is :post(_) and each.covers(date)),
+    post,
+    epoch_day(date),
+  ) == holders_of(record, post, epoch_day(date))
+
+  if record.size > 0 { holders_are_in_force(record[..record.size - 1], post, date) }
+}
+
+// The appointment, if there is one, as a list.
+pub spec fn listed(appointment: Appointment?) -> [Appointment] {
+  if appointment is some(each) { [each] } else { [] }
+}
+
+// Whether the two give the same member the same role on this day, or neither is in force.
+pub spec fn are_alike_on(was: Appointment?, now: Appointment?, day: Int) -> Bool {
+  if was is some(one) and is_in_force(one, day) {
+    now is some(other)
+      and is_in_force(other, day)
+      and one.id == other.id
+      and one.member == other.member
+      and one.role == other.role
+  } else {
+    not (now is some(other) and is_in_force(other, day))
+  }
+}
+
+// Whether the appointment holds the post on this day, or shows that it was vacant outside the
+// period.
+spec fn bears_on(
+  period: Period,
+  appointment: Appointment?,
+  post: Str,
+  day: Int,
+) -> (Bool, Bool, Bool) {
+  each = appointment else return (false, false, false)
+  (
+    holds(each, post, day),
+    each.is_to_post(post) and epoch_day(each.from) < day < epoch_day(period.from),
+    each.is_to_post(post) and epoch_day(period.to) < day < epoch_day(each.from),
+  )
+}
+
+// Whether the post is vacant on the same days near this one, with either in the record.
+pub spec fn keeps_vacancies(
+  council: Council,
+  was: Appointment?,
+  now: Appointment?,
+  post: Str,
+  day: Int,
+) -> Bool {
+  nearby = council.scheme.long_vacancy_days
+  every near in day - nearby..=day + nearby {
+    bears_on(council.period, was, post, near) == bears_on(council.period, now, post, near)
+  }
+}
+
+proof fn long_vacancy_is_near(
+  council: Council,
+  one: [Appointment],
+  other: [Appointment],
+  post: Str,
+  day: Int,
+) {
+  spec nearby = council.scheme.long_vacancy_days
+
+  require -1_000_000 <= day <= 3_000_000, is_long_vacant(council, one, post, day)
+  require every near in day - nearby..=day + nearby {
+    is_vacant(council.period, one, post, near) == is_vacant(council.period, other, post, near)
+  }
+
+  claim is_long_vacant(council, other, post, day)
+
+  prove every run: Vacancy {
+    if run.first <= day <= run.last
+        and run.last - run.first + 1 >= nearby
+        and is_vacant_through(council.period, one, post, run.first, run.last) {
+      is_long_vacant(council, other, post, day)
+    }
+  } by {
+    cut = Vacancy { first: max(run.first, day - nearby), last: min(run.last, day + nearby) }
+    prove is_vacant_through(council.period, other, post, cut.first, cut.last)
+  }
+}
+
+proof fn swap_keeps_vacancy(
+  period: Period,
+  front: [Appointment],
+  was: Appointment?,
+  now: Appointment?,
+  back: [Appointment],
+  post: Str,
+  day: Int,
+) {
+  require bears_on(period, was, post, day) == bears_on(period, now, post, day)
+  claim is_vacant(period, front + listed(was) + back, post, day)
+    == is_vacant(period, front + listed(now) + back, post, day)
+}
+
+proof fn swap_keeps_group(
+  front: [Appointment],
+  was: Appointment?,
+  now: Appointment?,
+  back: [Appointment],
+  group: Str,
+  day: Int,
+) {
+  require are_alike_on(was, now, day)
+  claim members_of(front + listed(was) + back, group, day)
+    == members_of(front + listed(now) + back, group, day)
+}
+
+// Swapping one appointment for another that's like it on a day leaves that day's holdings as they
+// were.
+pub proof fn swap_keeps_holdings(
+  council: Council,
+  front: [Appointment],
+  was: Appointment?,
+  now: Appointment?,
+  back: [Appointment],
+  post: Post,
+  date: Date,
+) {
+  spec day = epoch_day(date)
+  spec one = front + listed(was) + back
+  spec other = front + listed(now) + back
+
+  require are_alike_on(was, now, day)
+  require post.deputy is none or keeps_vacancies(council, was, now, post.name, day)
+
+  claim holdings_of(council, one, post, day) == holdings_of(council, other, post, day)
+
+  if post.deputy is not none {
+    nearby = council.scheme.long_vacancy_days
+    prove every near in day - nearby..=day + nearby {
+      is_vacant(council.period, one, post.name, near)
+        == is_vacant(council.period, other, post.name, near)
+    } by {
+      swap_keeps_vacancy(council.period, front, was, now, back, post.name, near)
+    }
+
+    if is_long_vacant(council, one, post.name, day) {
+      long_vacancy_is_near(council, one, other, post.name, day)
+    }
+
+    if is_long_vacant(council, other, post.name, day) {
+      long_vacancy_is_near(council, other, one, post.name, day)
+    }
+  }
+
+  if post.reserved_for is some(rule) { swap_keeps_group(front, was, now, back, rule.group, day) }
+  prove is_covered(council, one, post, day) == is_covered(council, other, post, day)
+  prove every member: Text {
+    qualifies(one, post, member, day) == qualifies(other, post, member, day)
+  }
+
+  // Whoever fills the post is the same, be it the holder or the deputy.
+  swap_keeps_holders(front, was, now, back, post.name, day)
+  swap_keeps_holders(front, was, now, back, post.deputy else post.name, day)
+}
+
+proof fn swap_keeps_holders(
+  front: [Appointment],
+  was: Appointment?,
+  now: Appointment?,
+  back: [Appointment],
+  post: Str,
+  day: Int,
+) {
+  spec one = holders_of(front + listed(was) + back, post, day)
+  spec other = holders_of(front + listed(now) + back, post, day)
+
+  require are_alike_on(was, now, day)
+
+  claim one.size == other.size and every i, holder in one {
+    holder.id == other[i].id and holder.member == other[i].member
+  }
+
+  prove one
+    == holders_of(front, post, day)
+      + holders_of(listed(was), post, day)
+      + holders_of(back, post, day)
+  prove other
+    == holders_of(front, post, day)
+      + holders_of(listed(now), post, day)
+      + holders_of(back, post, day)
 }

@@ -119,3 +119,18 @@ proof fn only_own_waivers_count(waivers: [Waiver], member: Str, date: Date, allo
     only_own_waivers_count(waivers[..waivers.size - 1], member, date, allowance)
   }
 }
+
+pub proof fn keeping_nothing_pays_nothing(
+  council: Council,
+  record: [Entry],
+  member: Str,
+  month: YearMonth,
+) {
+  require every date in council.period.days_of(month) {
+    kept_by(council, record, member, date) == 0
+  }
+
+  claim due_by(council, record, member, month) == 0
+
+  prove unwaived_by(council, record, member, month) == 0
+}

@@ -37,16 +37,38 @@ pub spec fn is_yet_to_begin(entry: Entry?, day: Int) -> Bool {
   entry is none or (entry is some(:amendment(amendment)) and day < epoch_day(amendment.from))
 }
 
+spec fn has_begun(entry: Entry?, day: Int) -> Bool {
+  entry is some(:amendment(amendment)) and epoch_day(amendment.from) <= day
+}
+
 proof fn same_have_begun(ids: [Text], one: [Entry], other: [Entry], day: Int) {
   require every id in ids {
     entry_for(one, id) == entry_for(other, id)
-      or (is_yet_to_begin(entry_for(one, id), day) and is_yet_to_begin(entry_for(other, id), day))
+      or not (has_begun(entry_for(one, id), day) or has_begun(entry_for(other, id), day))
   }
 
   claim begun_by(ids.filter_map(id => amendment_in(one, id)), day)
     == begun_by(ids.filter_map(id => amendment_in(other, id)), day)
 
   if ids.size > 0 { same_have_begun(ids[..ids.size - 1], one, other, day) }
+}
+
+pub proof fn change_keeps_begun(
+  council: Council,
+  record: [Entry],
+  id: Text,
+  entry: Entry?,
+  day: Int,
+) {
+  require has_unique_ids(record), if entry is some(now) { now.id() == id }
+  require not has_begun(entry_for(record, id), day), not has_begun(entry, day)
+
+  spec after = with_entry(record, id, entry)
+  claim begun_by(amendments_in(council, after), day)
+    == begun_by(amendments_in(council, record), day)
+
+  corrections.with_entry_changes_one(record, id, entry)
+  same_have_begun(without_repeats(ids_entered(council)), after, record, day)
 }
 
 pub proof fn later_amendment_keeps_the_rest(
@@ -64,8 +86,7 @@ pub proof fn later_amendment_keeps_the_rest(
   claim begun_by(amendments_in(council, after), day)
     == begun_by(amendments_in(council, record), day)
 
-  corrections.with_entry_changes_one(record, id, entry)
-  same_have_begun(without_repeats(ids_entered(council)), after, record, day)
+  change_keeps_begun(council, record, id, entry, day)
 }
 
 // Whether each of the record's amendments keeps the scheme's posts, whatever others it's applied
@@ -78,6 +99,14 @@ pub spec fn keeps_posts(council: Council, record: [Entry]) -> Bool {
 
 pub spec fn all_but(amendments: [Amendment], ids: [Text]) -> [Amendment] {
   amendments.filter(each => not ids.has(each.id))
+}
+
+pub proof fn all_but_keeps_begun(amendments: [Amendment], ids: [Text], day: Int) {
+  claim begun_by(all_but(amendments, ids), day) == all_but(begun_by(amendments, day), ids)
+
+  if amendments.size > 0 {
+    all_but_keeps_begun(amendments[..amendments.size - 1], ids, day)
+  }
 }
 
 proof fn leaving_out_one(record: [Entry], ids: [Text], id: Text) {

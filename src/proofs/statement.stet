@@ -133,18 +133,13 @@ spec fn are_lines_of(
     }
 }
 
-proof fn last_step_is_final(council: Council, member: Str, month: YearMonth, since: Int) {
-  require is_accepted(council), 0 <= since <= council.corrections.size
-  claim due_caught_up(council, member, month, since, step_count(council, since))
-    == due_by(council, final_record(council), member, month)
+// Once a due reaches what was paid, the earlier ones leave no more unexplained.
+proof fn late_dues_are_enough(paid: Int, dues: [Int], late: [Int]) {
+  require 0 < late.size <= dues.size, late == dues[dues.size - late.size..]
+  require late.size == dues.size or is_part_of(paid - late[0], late[late.size - 1] - late[0])
+  claim lasting_gap(paid, late) == lasting_gap(paid, dues)
 
-  record = caught_up(council, since, step_count(council, since))
-  counting.route_ends_at_final(council, since)
-  prove every date in council.period.days_of(month) {
-    kept_by(council, record, member, date) == kept_by(council, final_record(council), member, date)
-  } by {
-    declines.order_keeps_declines(council, record, final_record(council), member, date)
-  }
+  prove dues[dues.size - late.size] == late[0] and dues[dues.size - 1] == late[late.size - 1]
 }
 
 // A payment that's between a version's due and the final one is wholly explained from there.
@@ -158,7 +153,7 @@ proof fn between_is_explained(council: Council, member: Str, month: YearMonth, s
   }
 
   counting.route_starts_at_version(council, since)
-  last_step_is_final(council, member, month, since)
+  counting.last_stage_pays_as_final(council, since, member, month)
   dues = dues_from(council, member, month, since)
   prove dues[0] == first and dues[step_count(council, since)] == last
 }
@@ -216,7 +211,7 @@ proof fn lines_follow_shares(
     blames_only_after(entry, since)
   }
 
-  last_step_is_final(council, member, entry.month, since)
+  counting.last_stage_pays_as_final(council, since, member, entry.month)
   prove entry.differences[..explanation.shares.size].sum(difference => difference.amount.units)
     == explanation.shares.sum(share => share.amount.units)
 }
