@@ -260,7 +260,6 @@ fn route_from(council: Council, outcomes: [Outcome], count: Int, was_sound: Bool
     latest = last_untouched(outcomes, latest, pending)
     since = if may_clash { earliest.since } else { latest }
     prove is_untouched(council, count, latest, pending)
-    prove names_stage(council, count, since, pending)
 
     free = pending.find_where(number => not outcomes[number - 1].waits(so_far))
     if free is none { may_clash = true }
@@ -289,7 +288,6 @@ fn route_from(council: Council, outcomes: [Outcome], count: Int, was_sound: Bool
     })
   }
 
-  proof one_fewer_is_pending(council, count, 0)
   first = Stage { ..earliest, since: if has_two_holders { earliest.since } else { count } }
   Route { record, has_two_holders, reach: next_reach(council, record, count), first, steps }
 }

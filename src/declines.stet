@@ -92,7 +92,6 @@ fn declined_part(council: Council, amendments: [Amendment], day: Day, member: St
         )
     )
     .map(each => each.id)
-  prove declined == declined_on(council.waivers, amendments, member, day.date)
   allowance = day.allowance(member)
   allowance - least_allowance(council.scheme, amendments, declined, day, member, allowance)
 }

@@ -110,7 +110,6 @@ pub fn Dues.closest_version(
   // This is how most payments are found, and it spares working out the other versions.
   var is_miss = false  // The version that was just passed is known not to fit.
   for count, route in reverse plan.routes {
-    invariant are_kept(council, old @month, self)
     invariant if is_miss {
       count <= council.corrections.size and miss_after(council, member, @month, count) != 0
     }
@@ -207,6 +206,8 @@ pub fn Dues.along(
     invariant are_kept(council, old @month, self)
       and stage.pending == pending_after(council, since, done)
     invariant dues.size == steps - done + 1 and dues[0] == finally and dues[dues.size - 1] == due
+
+    // The dues so far are those of the stages that have been passed, from the last.
     invariant every i, each in dues {
       each.units == due_by(council, caught_up(council, since, steps - i), member, @month)
     }

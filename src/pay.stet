@@ -149,7 +149,6 @@ pub proof fn one_more_waiver_adds_nothing(
     <= due_by(council, record_after(council, count), member, month)
 
   record = record_after(council, count)
-  prove record_after(other, count) == record
   prove every date in council.period.days_of(month) {
     low = kept_by(other, record, member, date)
     high = kept_by(council, record, member, date)
@@ -158,8 +157,6 @@ pub proof fn one_more_waiver_adds_nothing(
   } by {
     one_more_leaves_less(council, waivers, at, record, member, date)
   }
-
-  prove unwaived_by(other, record, member, month) <= unwaived_by(council, record, member, month)
 }
 
 // No change to other members' waivers alters what this member is due, by any version of the record.
@@ -185,7 +182,6 @@ pub proof fn others_change_nothing(
       and given_up(waivers, member, date, kept) == given_up(council.waivers, member, date, kept)
   } by {
     allowance = kept_by(council, record, member, date)
-    waivers_keep_least(council, waivers, record, declined_ids(waivers, member, date), member, date)
     only_own_waivers_count(waivers, member, date, allowance)
     only_own_waivers_count(council.waivers, member, date, allowance)
   }

@@ -7,9 +7,11 @@ import ./amendments { begun_by, is_among }
 import ./corrections { entry_for, has_unique_ids, with_entry }
 import ./council { Appointment, Council, Post, Scheme }
 import ./declines { declined_ids, kept_by, least_by }
-import ./holdings { are_alike_on, holdings_of, is_in_period, keeps_vacancies, listed, scheme_for }
+import ./holdings { are_alike_on, holdings_of, is_in_period, keeps_vacancies, scheme_for }
 import ./pay { due_by }
-import ./records { Entry, amendments_in, appointments_in, keeps_posts, leaving_out }
+import ./records {
+  Entry, amendments_in, appointment_in, appointments_in, entries_before, keeps_posts, leaving_out,
+}
 
 // A run of days, by their numbers. It has none if `first` is after `last`.
 pub data Reach { first: Int, last: Int }

@@ -95,7 +95,6 @@ fn explanation_from(
     levels.map(due => due.units),
   )
   shares = found.shares.map(share => Share { ..share, step: skipped + share.step })
-  prove shares.sum(share => share.amount.units) == found.shares.sum(share => share.amount.units)
   Explanation { ..found, shares }
 }
 

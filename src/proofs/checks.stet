@@ -45,7 +45,5 @@ proof fn latest_first_day_is_enough(waivers: [Waiver], member: Text, date: Date)
       id => id,
       without_repeats(declined_ids(waivers, member, latest.from)),
     )
-  } else {
-    prove declined_ids(waivers, member, date).is_empty()
   }
 }

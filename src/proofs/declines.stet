@@ -82,9 +82,6 @@ proof fn quiet_day_keeps_part(
   claim previous.allowance(member) == day.allowance(member)
   claim kept_on(council, amendments, previous, member) == kept_on(council, amendments, day, member)
 
-  prove declined_ids(council.waivers, member, previous.date)
-    == declined_ids(council.waivers, member, day.date)
-
   declined = declined_on(council.waivers, amendments, member, day.date)
   quiet_day_keeps_declined(council.waivers, amendments, member, previous.date, day.date)
   quiet_day_keeps_least(
@@ -194,8 +191,6 @@ pub proof fn least_is_reached(
     least_is_reached(council, record, others, member, date)
     least_is_reached(council, fewer, others, member, date)
     records.leaving_out_twice(record, [last], rest, rest + [last])
-  } else {
-    records.leaving_out_nothing(record, costliest(council, record, ids, member, date))
   }
 }
 
@@ -222,8 +217,6 @@ pub proof fn none_gives_less(
     } else {
       none_gives_less(council, record, others, chosen, member, date)
     }
-  } else {
-    records.leaving_out_nothing(record, chosen)
   }
 }
 

@@ -40,7 +40,6 @@ proof fn no_post_no_due(council: Council, record: [Entry], member: Str, month: Y
   require every entry in record { not gives_post(entry, member, month) }
   claim due_by(council, record, member, month) == 0
 
-  records.appointments_are_entries(record)
   prove every date in council.period.days_of(month) {
     kept_by(council, record, member, date) == 0
   } by {
@@ -50,9 +49,5 @@ proof fn no_post_no_due(council: Council, record: [Entry], member: Str, month: Y
     } by {
       holdings.place_is_from_record(council, record, epoch_day(date), place)
     }
-
-    prove allowance_by(council, record, member, date) == 0
   }
-
-  pay.keeping_nothing_pays_nothing(council, record, member, month)
 }

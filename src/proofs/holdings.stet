@@ -339,11 +339,6 @@ proof fn holders_are_in_force(record: [Appointment], post: Str, date: Date) {
   if record.size > 0 { holders_are_in_force(record[..record.size - 1], post, date) }
 }
 
-// The appointment, if there is one, as a list.
-pub spec fn listed(appointment: Appointment?) -> [Appointment] {
-  if appointment is some(each) { [each] } else { [] }
-}
-
 // Whether the two give the same member the same role on this day, or neither is in force.
 pub spec fn are_alike_on(was: Appointment?, now: Appointment?, day: Int) -> Bool {
   if was is some(one) and is_in_force(one, day) {
@@ -481,7 +476,6 @@ pub proof fn swap_keeps_holdings(
   }
 
   if post.reserved_for is some(rule) { swap_keeps_group(front, was, now, back, rule.group, day) }
-  prove is_covered(council, one, post, day) == is_covered(council, other, post, day)
   prove every member: Text {
     qualifies(one, post, member, day) == qualifies(other, post, member, day)
   }

@@ -21,26 +21,6 @@ proof fn never_made_keeps_more(
   declines.none_gives_less(council, record, declined, ids + worst, member, date)
 }
 
-// What a member would have had doesn't depend on anyone's waivers.
-proof fn waivers_keep_least(
-  council: Council,
-  waivers: List<Waiver>,
-  record: [Entry],
-  ids: [Text],
-  member: Str,
-  date: Date,
-) {
-  claim least_by(Council { ..council, waivers }, record, ids, member, date)
-    == least_by(council, record, ids, member, date)
-  decreases ids.size
-
-  if ids.last() is some(last) {
-    others = ids[..ids.size - 1]
-    waivers_keep_least(council, waivers, record, others, member, date)
-    waivers_keep_least(council, waivers, leaving_out(record, [last]), others, member, date)
-  }
-}
-
 proof fn one_more_leaves_less(
   council: Council,
   waivers: List<Waiver>,
@@ -59,9 +39,6 @@ proof fn one_more_leaves_less(
 
   few = declined_ids(council.waivers, member, date)
   many = declined_ids(waivers, member, date)
-  waivers_keep_least(council, waivers, record, many, member, date)
-  prove every waiver in council.waivers { waivers.has(waiver) }
-  prove every id in few { many.has(id) }
   declines.more_ids_give_less(council, record, few, many, member, date)
   less_leaves_less(council.waivers, member, date, low, high)
   prove given_up(council.waivers, member, date, low) <= given_up(waivers, member, date, low)
@@ -118,19 +95,4 @@ proof fn only_own_waivers_count(waivers: [Waiver], member: Str, date: Date, allo
   if waivers.size > 0 {
     only_own_waivers_count(waivers[..waivers.size - 1], member, date, allowance)
   }
-}
-
-pub proof fn keeping_nothing_pays_nothing(
-  council: Council,
-  record: [Entry],
-  member: Str,
-  month: YearMonth,
-) {
-  require every date in council.period.days_of(month) {
-    kept_by(council, record, member, date) == 0
-  }
-
-  claim due_by(council, record, member, month) == 0
-
-  prove unwaived_by(council, record, member, month) == 0
 }

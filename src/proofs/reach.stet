@@ -5,10 +5,6 @@ spec fn is_outside(days: Reach, date: Date) -> Bool {
   epoch_day(date) < days.first or days.last < epoch_day(date)
 }
 
-spec fn appointment_in(entry: Entry?) -> Appointment? {
-  if entry is some(:appointment(held)) { held } else { none }
-}
-
 // Whether the two records have the same amendments begun by this day, and the same holders of each
 // post.
 spec fn are_alike(council: Council, one: [Entry], other: [Entry], day: Int) -> Bool {
@@ -19,10 +15,6 @@ spec fn are_alike(council: Council, one: [Entry], other: [Entry], day: Int) -> B
           == holdings_of(council, appointments_in(other), post, day)
       }
     }
-}
-
-pub proof fn is_the_same_undone(council: Council, was: Entry?, now: Entry?) {
-  claim of_change(council, was, now) == of_change(council, now, was)
 }
 
 proof fn unreached_is_alike(council: Council, was: Entry?, now: Entry?, post: Post, date: Date) {
@@ -37,29 +29,6 @@ proof fn unreached_is_alike(council: Council, was: Entry?, now: Entry?, post: Po
   }
 }
 
-// How many entries come before this id's, or all of them if it has none.
-spec fn before(record: [Entry], id: Text) -> Int {
-  record.find_where(each => each.id() == id) else record.size
-}
-
-proof fn change_is_a_swap(record: [Entry], id: Text, now: Entry?) {
-  spec at = before(record, id)
-  spec front = appointments_in(record[..at])
-  spec back = appointments_in(record[min(at + 1, record.size)..])
-  claim appointments_in(record) == front + listed(appointment_in(entry_for(record, id))) + back
-  claim appointments_in(with_entry(record, id, now)) == front + listed(appointment_in(now)) + back
-
-  rest = record[min(at + 1, record.size)..]
-  appointments_around(record, record[..at], entry_for(record, id), rest)
-  appointments_around(with_entry(record, id, now), record[..at], now, rest)
-}
-
-proof fn appointments_around(record: [Entry], front: [Entry], entry: Entry?, back: [Entry]) {
-  require record == if entry is some(each) { front + [each] + back } else { front + back }
-  claim appointments_in(record)
-    == appointments_in(front) + listed(appointment_in(entry)) + appointments_in(back)
-}
-
 proof fn other_days_stay(council: Council, record: [Entry], id: Text, now: Entry?, date: Date) {
   spec day = epoch_day(date)
   spec was = entry_for(record, id)
@@ -71,8 +40,8 @@ proof fn other_days_stay(council: Council, record: [Entry], id: Text, now: Entry
   claim are_alike(council, record, after, day)
 
   records.change_keeps_begun(council, record, id, now, day)
-  change_is_a_swap(record, id, now)
-  at = before(record, id)
+  records.change_is_a_swap(record, id, now)
+  at = entries_before(record, id)
   prove every post: Post {
     if is_among(post, council.scheme.posts) {
       holdings_of(council, appointments_in(record), post, day)
@@ -125,7 +94,6 @@ proof fn alike_keeps_least(
     )
   } else {
     scheme = scheme_for(council, one, day)
-    prove scheme_for(council, other, day) == scheme
     amendments.scheme_keeps_posts(council.scheme, amendments_in(council, one), day)
     holdings.same_holdings_same_places(
       council,

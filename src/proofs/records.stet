@@ -32,6 +32,38 @@ pub proof fn order_keeps_amendments(council: Council, other: [Entry], record: [E
   }
 }
 
+pub spec fn appointment_in(entry: Entry?) -> Appointment? {
+  if entry is some(:appointment(held)) { held } else { none }
+}
+
+// The appointment, if there is one, as a list.
+pub spec fn listed(appointment: Appointment?) -> [Appointment] {
+  if appointment is some(each) { [each] } else { [] }
+}
+
+// How many entries come before this id's, or all of them if it has none.
+pub spec fn entries_before(record: [Entry], id: Text) -> Int {
+  record.find_where(each => each.id() == id) else record.size
+}
+
+pub proof fn change_is_a_swap(record: [Entry], id: Text, now: Entry?) {
+  spec at = entries_before(record, id)
+  spec front = appointments_in(record[..at])
+  spec back = appointments_in(record[min(at + 1, record.size)..])
+  claim appointments_in(record) == front + listed(appointment_in(entry_for(record, id))) + back
+  claim appointments_in(with_entry(record, id, now)) == front + listed(appointment_in(now)) + back
+
+  rest = record[min(at + 1, record.size)..]
+  appointments_around(record, record[..at], entry_for(record, id), rest)
+  appointments_around(with_entry(record, id, now), record[..at], now, rest)
+}
+
+proof fn appointments_around(record: [Entry], front: [Entry], entry: Entry?, back: [Entry]) {
+  require record == if entry is some(each) { front + [each] + back } else { front + back }
+  claim appointments_in(record)
+    == appointments_in(front) + listed(appointment_in(entry)) + appointments_in(back)
+}
+
 // Whether this is no entry at all, or an amendment that begins after the day.
 pub spec fn is_yet_to_begin(entry: Entry?, day: Int) -> Bool {
   entry is none or (entry is some(:amendment(amendment)) and day < epoch_day(amendment.from))
@@ -67,7 +99,6 @@ pub proof fn change_keeps_begun(
   claim begun_by(amendments_in(council, after), day)
     == begun_by(amendments_in(council, record), day)
 
-  corrections.with_entry_changes_one(record, id, entry)
   same_have_begun(without_repeats(ids_entered(council)), after, record, day)
 }
 
@@ -87,6 +118,9 @@ pub proof fn later_amendment_keeps_the_rest(
     == begun_by(amendments_in(council, record), day)
 
   change_keeps_begun(council, record, id, entry, day)
+
+  // An amendment is no appointment, so the same ones lie on either side of it.
+  change_is_a_swap(record, id, entry)
 }
 
 // Whether each of the record's amendments keeps the scheme's posts, whatever others it's applied
@@ -135,11 +169,6 @@ proof fn leaving_out_keeps_appointments(record: [Entry], ids: [Text]) {
   if record.size > 0 {
     leaving_out_keeps_appointments(record[..record.size - 1], ids)
   }
-}
-
-pub proof fn leaving_out_nothing(record: [Entry], ids: [Text]) {
-  require ids.is_empty()
-  claim leaving_out(record, ids) == record
 }
 
 pub proof fn leaving_out_twice(record: [Entry], first: [Text], second: [Text], both: [Text]) {

@@ -24,8 +24,6 @@ proof fn like_is_as_sound(record: [Entry], other: [Entry]) {
   claim has_shared_post(record) == has_shared_post(other)
 
   like_has_the_same(record, other)
-  prove every each in record { other.has(each) }
-  prove every each in other { record.has(each) }
 }
 
 // A change can only give a post a second holder through the entry that it's to.
@@ -38,9 +36,6 @@ proof fn sound_stays(record: [Entry], id: Text, entry: Entry?) {
 
   claim has_shared_post(after) == (entry is some(own) and has_rival(after, own))
   claim if entry is some(own) and has_rival(after, own) { has_rival(record, own) }
-
-  prove every each in after { entry == each or record.has(each) }
-  prove if entry is some(own) { after.has(own) }
 }
 
 proof fn sound_version_stays(council: Council, count: Int) {
@@ -65,16 +60,7 @@ proof fn sound_has_sole_holders(record: [Entry]) {
   require has_unique_ids(record), not has_shared_post(record)
   claim has_sole_holders(appointments_in(record))
 
-  held = appointments_in(record)
-  records.appointments_are_entries(record)
   records.appointments_are_distinct(record)
-  prove every j in 0..held.size {
-    every i in 0..j { held[j].role is not :post(_) or are_apart(held[i], held[j]) }
-  } by {
-    prove record.has(:appointment(held[i])) and record.has(:appointment(held[j]))
-    prove held[i].id != held[j].id
-    prove not has_rival(record, :appointment(held[j]))
-  }
 }
 
 proof fn order_keeps_due(
@@ -128,7 +114,6 @@ proof fn entry_at_stage(council: Council, since: Int, pending: [Int], id: Text) 
   } else {
     last = last_number(council, id, council.corrections.size)
     prove since < last and id_at(council, last) == id and not is_corrected_again(council, last)
-    prove every number in pending { id_at(council, number) != id or number == last }
   }
 }
 
@@ -146,10 +131,6 @@ proof fn untouched_is_like(council: Council, count: Int, later: Int, pending: [I
   require has_unique_ids(first_record(council)), 0 <= count, are_left(council, count, pending)
   require is_untouched(council, count, later, pending)
   claim is_like(put_right(council, later, pending), put_right(council, count, pending))
-
-  prove every number in pending { number > later } by {
-    prove id_at(council, number) == id_at(council, (number - 1) + 1)
-  }
 
   entry_at_stage(council, count, pending, "")
   entry_at_stage(council, later, pending, "")
@@ -219,7 +200,6 @@ proof fn step_keeps_order(council: Council, since: Int, pending: [Int], place: I
     other_id = id_at(council, count)
     other = entry_for(final_record(council), other_id)
     if count > pending[place] {
-      prove other_id != id
       if entry_for(record_after(council, since), id) is none {
         corrections.changes_commute(
           put_right_to(council, since, pending.without(place), count - 1),
@@ -268,13 +248,10 @@ proof fn unreached_step_pays_alike(
   step_keeps_order(council, since, pending, place, last)
   if was is none {
     entry_put_right(council, since, pending.without(place), last, id)
-    prove is_counted(council, since, pending.without(place), last, id)
     stage_keeps_posts(council, since, pending.without(place), last)
-    reach.is_the_same_undone(council, was, now)
     reach.other_months_stay(council, after, id, none, member, month)
   } else {
     entry_at_stage(council, since, pending, id)
-    stage_keeps_posts(council, since, pending, last)
     reach.other_months_stay(council, before, id, now, member, month)
   }
 }
@@ -363,7 +340,6 @@ pub proof fn step_is_undone(council: Council, plan: Plan, since: Int, done: Int)
 
   pending = pending_after(council, since, done)
   one_fewer_is_pending(council, since, done)
-  one_fewer_is_pending(council, since, done + 1)
   prove is_step(council, since, done, step)
   prove fewer == pending.without(step.place) and pending[step.place] == step.number
   prove every each in caught_up(council, since, done) {
@@ -375,10 +351,6 @@ pub proof fn step_is_undone(council: Council, plan: Plan, since: Int, done: Int)
   } by {
     entry_at_stage(council, since, pending, each.id())
     entry_at_stage(council, since, fewer, each.id())
-    prove entry_for(caught_up(council, since, done), each.id()) == each
-    if each.id() != id_at(council, step.number) {
-      prove entry_for(caught_up(council, since, done + 1), each.id()) == each
-    }
   }
 }
 

@@ -138,8 +138,6 @@ proof fn late_dues_are_enough(paid: Int, dues: [Int], late: [Int]) {
   require 0 < late.size <= dues.size, late == dues[dues.size - late.size..]
   require late.size == dues.size or is_part_of(paid - late[0], late[late.size - 1] - late[0])
   claim lasting_gap(paid, late) == lasting_gap(paid, dues)
-
-  prove dues[dues.size - late.size] == late[0] and dues[dues.size - 1] == late[late.size - 1]
 }
 
 // A payment that's between a version's due and the final one is wholly explained from there.
@@ -249,5 +247,4 @@ proof fn account_is_right(
   arrears_are_unwaived(council, member, entry)
   withdrawn_moves_nothing(council, member, entry)
   payroll_is_blamed_last(council, member, entry)
-  prove honors_waivers(council, member, entry)
 }
