@@ -1,6 +1,6 @@
-import ./council { Amendment }
+import ./council { Amendment, GroupRule }
 import ./problems { Problem }
-import ./samples { appointed, date, ended, full_council, set_to }
+import ./samples { appointed, date, ended, full_council, joined, set_to }
 
 fn describe(spell: Spell) -> Text {
   holding = spell.place.holding
@@ -70,6 +70,15 @@ test "of two posts that come to pay the same, a member draws the earlier in that
   ]
   expect spells(sample).filter(spell => spell.place.status == :paid).map(describe).last_items(2)
     == ["Cy Planning 2026-04-01 2026-05-31 paid", "Cy Audit 2026-06-01 2026-06-30 paid"]
+}
+
+test "a post with no allowance has one spell, whether or not its holder meets its group's rule" {
+  var sample = full_council()
+  sample.scheme.posts[2].reserved_for = GroupRule { group: "Red" }
+  sample.scheme.posts[2].allowance = 0
+  sample.appointments.push(joined("R", "Cy", "Red", "2026-05-01", "2026-05-31"))
+  expect spells(sample).filter(spell => spell.place.holding.member == "Cy").map(describe)
+    == ["Cy Planning 2026-04-01 2026-06-30 no_allowance"]
 }
 
 test "entries are checked first" {

@@ -95,3 +95,17 @@ awk '/"payments"/ {
 if grep -q '^Member 99 .*: the scheme was amended' out; then exit 1; fi
 "$PROGRAM" statement awards.json | grep -v '^Member 9[0-9] ' | tr -s ' ' > others
 grep -v '^Member 9[0-9] ' out | tr -s ' ' | diff others -
+
+# The first council has ten awards of 1% from its first day, and Member 90 declines them all, which is
+# the limit. The other members who hold those first ten posts have a line for each.
+awk '/"payments"/ {
+  for (n = 0; n < 10; n++)
+    printf ",{\"change\": \"amend\", \"id\": \"S%d\", \"from\": \"2024-01-01\", \"uplift\": 1}\n", n
+  print "], \"waivers\": ["
+  for (n = 0; n < 10; n++)
+    printf "%s{\"member\": \"Member 90\", \"from\": \"2024-01-01\", \"declines\": \"S%d\"}\n", n ? "," : "", n
+}
+{ print }' council.json > limit.json
+"$PROGRAM" statement limit.json > out
+[ "$(grep -c '^Member 9[0-9]  *2027-12 .*: the scheme was amended' out)" = $((9 * 10)) ]
+if grep -q '^Member 90 .*: the scheme was amended' out; then exit 1; fi
