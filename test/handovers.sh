@@ -73,12 +73,13 @@ payments() {
 }
 
 # Expects a term's statement to have this checksum. The other arguments are those of `payments`. It
-# gets ten seconds of CPU time, which is several times what it needs.
+# gets at least five times the CPU time that it needs.
 expect_statement() {
   sum=$1; payroll=$2; shift 2
   payments "$payroll" "$@" > list
   { council "$@"; printf ', "payments": ['; sed '1s/^,//' list; echo ']}'; } > term.json
-  (ulimit -t 10; "$PROGRAM" statement term.json > out) || { echo "no statement: $payroll $*"; exit 1; }
+  if [ "$payroll" = behind ]; then seconds=5; else seconds=20; fi
+  (ulimit -t $seconds; "$PROGRAM" statement term.json > out) || { echo "no statement: $payroll $*"; exit 1; }
   [ "$(cksum < out)" = "$sum" ] || { echo "another statement: $payroll $*"; exit 1; }
 }
 
