@@ -1,7 +1,9 @@
 # Notes
 
 ## Open questions
-None.
+- Is the first line of the handover term, in case 6 of the ticket, meant to be arrears? The ticket says
+  "arrears of 709.68", and also that the statement is exactly as it was. M0 was paid 1,000.00 for a month
+  in which their post ended on the 9th, so it's a recovery, as it was before.
 
 ## Rules that must always hold
 1. No member draws two responsibility allowances for the same day, and the one that they draw is

@@ -179,7 +179,7 @@ The proofs cover every answer that `rates.runs`, `schedule.spells` and `statemen
 a `Council`. They don't show that valid entries get an answer, and they stop short of reading JSON and
 printing. Below, a *version* of the record is how it stood at first or after any one correction, and the
 *final record* is the last version. "The rules" are the `spec fn`s, which are kept apart from the code.
-Read `final_record`, `scheme_by`, `places_on`, `kept_by` and `due_by` first.
+Read `final_record`, `scheme_by`, `places_on`, `least_by` and `due_by` first.
 
 Proved of the scheme:
 - The rates give each day the scheme that the rules give it by the final record. A schedule and a
@@ -192,8 +192,8 @@ Proved of the scheme:
 Proved of a schedule:
 - Each day shows the posts that the rules give it by the final record, and no others. That includes the
   rules about party groups.
-- Its runs of days are the longest. None begins on the day after one ends that has the same member, post,
-  appointment, allowance and status, unless just one of the two is acting.
+- Its runs of days are the longest. No run is followed the next day by another with the same member,
+  post, acting or not, appointment, allowance and status.
 - On no day is a member paid for two posts, and paid posts never outnumber that day's cap.
 - Only each member's best-paid eligible post competes for a place, and the places go to those posts in
   that day's order. One goes unpaid only if earlier posts fill every place.
@@ -249,7 +249,7 @@ Only tested:
 - The other refusals, such as for a misspelled post or a correction to an unknown id, and every
   refusal's wording and dates.
 - Reading JSON, the exit codes, and the printed reports, with their totals and their causes' wording.
-- The order of a schedule's runs of days.
+- The order of a schedule's runs of days, and that runs which differ are printed differently.
 - Which of its true dates a cause gives, whether it reads as added or redated, and what it gives
   besides the id for a canceled appointment or amendment.
 - That a named correction gets its whole share, and how much is put down to a payment that fits no
@@ -259,9 +259,26 @@ The rates, the schedule, the money, the causes and the printed amounts are also 
 day-by-day model on generated councils. Arithmetic and indexes are checked at run time where they aren't
 proved to fit.
 
-A four-year term with 120 members, 60 posts, 100 corrections and a backdated uplift each year takes
-about a second. With 100 amendments it takes about four, and with those corrections all entered twice,
-up to about 14. The time grows faster than the corrections do. A reshuffle of every post in every year,
-which is 480, takes about three seconds, and 400 with many to the same appointments take about 30.
-If ten members each decline different awards, the first of those terms takes one to two seconds, and
-the one with 100 amendments about seven.
+## How long a statement takes
+
+These are for a four-year term with 120 members and 60 posts. The time grows faster than the corrections
+do.
+
+| The term | Seconds |
+|-|-|
+| 100 corrections and a backdated uplift each year, even if ten members each decline some of those | under 1 |
+| The same with 100 amendments, or with the corrections all entered twice | under 1 |
+| 100 amendments, and ten members who each decline some of four | about 2 |
+| 400 corrections, with many to the same appointments | 2 to 3 |
+| Every post changes hands every year, and each new holder is added with their end | under 1 |
+| The same, but each is added with no end and ended later, which is 480 corrections | about 2 |
+| Those handovers with deputies and group rules, or all on one day | 2 to 3 |
+| Those in another order each year, or with ten members who each decline some of four awards | about 4 |
+| Those with payroll only a month behind, and four late awards | under 1 |
+| Those with a deputy for every post, and payments that fit no version | about 9 |
+| Those with a post that has two holders until the last correction | about 15 |
+
+Each amendment that a member declines on a day doubles the work of finding what they're due. **At the
+limit of ten,** declined for the whole of a term with 100 corrections, it takes about half a second for
+one member, four seconds for ten, and 45 for all 120. One such member takes the term of handovers to
+about six.

@@ -17,6 +17,8 @@ pub data Spell { from: Date, to: Date, place: Place }
 // groups, so a change in that mustn't end a spell. The roster still has to know, for a member who
 // declines the amendment that took the allowance away.
 fn as_shown(place: Place) -> Place {
+  claim look_alike(result, place)
+
   is_eligible = place.status != :not_eligible
   Place { ..place, holding: Holding { ..place.holding, is_eligible } }
 }
