@@ -1,18 +1,56 @@
 // These tests run the real main on a simulated machine.
 import server/scenarios { CommandResult, run_command }
+import ./example {
+  Entries, add, amend, amendment, begin, cancel, corrected_by, declining, end, example, payment,
+  reopen, waiver,
+}
 
-const example: Str = embed "../examples/council.json"
 const example_statement: Str = embed "../examples/statement.txt"
 const example_schedule: Str = embed "../examples/schedule.txt"
 
+const award: Text = amend("S1", "2026-04-01", `"uplift": 5`)
+const own_corrections: List<Text> = [end("A1", "2026-05-31"), end("G2", "2026-04-30")]
+const every_command: List<Text> = ["statement", "schedule", "rates"]
+
 fn with_tool(scene: fn()) {
-  scenarios.run(main, autostart: false, files: [("council.json", example)], scene)
+  scenarios.run(main, autostart: false, files: [("council.json", example().json)], scene)
+}
+
+// What the command prints for these entries, which it has to accept.
+fn printed(command: Str, entries: Entries) -> Text {
+  ran = run_command("{command} -", input: entries.json)
+  expect (ran.exit_code, ran.stderr) == (0, "")
+  ran.stdout
+}
+
+// The lines of the statement's first table.
+fn lines_in(entries: Entries) -> List<Text> {
+  printed("statement", entries).cut_text("\n\n").0.lines()[1..].map(line => line)
+}
+
+// The rows that this command prints, with one space between their words.
+fn rows_of(command: Str, entries: Entries) -> List<Text> {
+  printed(command, entries).lines()[1..].map(row => row.words().list().join(" "))
+}
+
+// A member's lines, and then their earned, waived, paid, arrears, recoveries and net.
+fn account_of(member: Str, entries: Entries) -> List<Text> {
+  rows_of("statement", entries)
+    .filter_map(row => row.strip_prefix("{member} ").map(rest => "{rest}"))
+}
+
+fn expect_refused(entries: Entries, message: Str, commands: [Text] = every_command) {
+  for command in commands {
+    expect run_command("{command} -", input: entries.json)
+      == CommandResult { exit_code: 1, stderr: "allowances: {message}\n" }
+  }
 }
 
 test "the example's reports" with scenarios {
   with_tool(() => {
     expect run_command("statement council.json") == CommandResult { stdout: example_statement }
-    expect run_command("schedule -", input: example) == CommandResult { stdout: example_schedule }
+    expect run_command("schedule -", input: example().json)
+      == CommandResult { stdout: example_schedule }
   })
 }
 
@@ -25,126 +63,57 @@ test "a wrong command line or a missing file exits with 2" with scenarios {
   })
 }
 
-// Expects the example to be refused once this text in it is replaced.
-fn expect_refusal(text: Str, replacement: Str, message: Str) {
-  expect run_command("statement -", input: example.replace(text, replacement))
-    == CommandResult { exit_code: 1, stderr: "allowances: {message}\n" }
-}
-
 test "a mistake in the entries exits with 1, and prints no report" with scenarios {
-  with_tool(() => {
-    expect_refusal("waivers", "wavers", "line 31: wavers isn't allowed here. Did you mean waivers?")
-    expect_refusal("24000", "-1", `"scheme.posts[0].allowance": must be 0 to 100000000000`)
-    expect_refusal("2026-06-30", "2026-03-30", `"period": the period ends before it begins`)
-    expect_refusal(`, "to": "2026-05-31"`, "", `"corrections[0]": the correction gives no date`)
-    expect_refusal(`"G2", "to"`, `"G9", "to"`, `there's no appointment "G9"`)
-    expect_refusal(
-      `"yearly"`,
-      `"to": "2026-03-31", "yearly"`,
-      `"waivers[0]": the waiver ends before it begins`,
-    )
-  })
+  (text, mistake, message) = each(
+    ("waivers", "wavers", "line 31: wavers isn't allowed here. Did you mean waivers?"),
+    ("24000", "-1", `"scheme.posts[0].allowance": must be 0 to 100000000000`),
+    ("2026-06-30", "2026-03-30", `"period": the period ends before it begins`),
+    (`, "to": "2026-05-31"`, "", `"corrections[0]": the correction gives no date`),
+    (`"G2", "to"`, `"G9", "to"`, `there's no appointment "G9"`),
+    (`"yearly"`, `"to": "2026-03-31", "yearly"`, `"waivers[0]": the waiver ends before it begins`),
+  )
+  with_tool(() => expect_refused(example().replacing(text, mistake), message))
 }
 
-test "a refusal says which entries contradict each other" with scenarios {
-  with_tool(() => {
-    expect_correction_refused(
-      end("A1", "2020-01-01"),
-      `a correction makes "A1" end before it begins`,
-    )
-    expect_correction_refused(
-      add_flo_as_planning_chair("A7", "2026-05-20"),
+test "a refusal says which appointments contradict each other" with scenarios {
+  (correction, message) = each(
+    (end("A1", "2020-01-01"), `a correction makes "A1" end before it begins`),
+    (
+      add("A7", "Flo Reid", "Planning Chair", "2026-05-20"),
       `appointments "A4" and "A7" both fill one post on 2026-05-20`,
-    )
-    expect_correction_refused(
+    ),
+    (
       `{"change": "add", "id": "G9", "member": "Ed Novak", "role": {"group": "Green"}, "from": "2026-04-30"}`,
       `appointments "G2" and "G9" both put one member in a group on 2026-04-30`,
-    )
-    expect_payment_refused(
-      "2026-07",
-      "1",
-      `a payment to "Ann Price" is for 2026-07, which is outside the period`,
-    )
-    expect_payment_refused(
-      "2026-04",
-      "-2000.01",
-      `more was recovered from "Ann Price" for 2026-04 than was paid`,
-    )
-    expect_payment_refused(
-      "2026-04",
-      "100000000000",
-      `the payments to "Ann Price" for 2026-04 come to over 100 billion`,
-    )
-  })
+    ),
+  )
+  with_tool(() => expect_refused(corrected_by([correction] + own_corrections), message))
 }
 
-fn expect_correction_refused(correction: Str, message: Str) {
-  expect_refusal(`"corrections": [`, `"corrections": [` + "{correction},", message)
-}
-
-fn expect_payment_refused(month: Str, amount: Str, message: Str) {
-  payment = `{"member": "Ann Price", "month": "` + month + `", "amount": ` + amount + "},"
-  expect_refusal(`"payments": [`, `"payments": [` + payment, message)
+test "a statement's refusal says which payment is impossible" with scenarios {
+  (month, amount, message) = each(
+    ("2026-07", "1", `a payment to "Ann Price" is for 2026-07, which is outside the period`),
+    ("2026-04", "-2000.01", `more was recovered from "Ann Price" for 2026-04 than was paid`),
+    ("2026-04", "100000000000", `the payments to "Ann Price" for 2026-04 come to over 100 billion`),
+  )
+  entries = example().with_more_payments([payment("Ann Price", month, amount)])
+  with_tool(() => expect_refused(entries, message, ["statement"]))
 }
 
 test "every kind of correction can be entered" with scenarios {
-  more = """
-    "2026-04-30"},
-    \{"change": "redate", "id": "G2", "to": null},
-    \{"change": "cancel", "id": "A4"},
-    \{"change": "add", "id": "A7", "member": "Flo Reid", "role": \{"post": "Leader"},
-      "from": "2026-06-01"}
-    """
+  more = [reopen("G2"), cancel("A4"), add("A7", "Flo Reid", "Leader", "2026-06-01")]
   with_tool(() => {
-    printed = run_command("statement -", input: example.replace(`"2026-04-30"}`, more)).stdout
-    expect not printed.contains("G2")
-    expect printed.contains("500.00  A4: Di Evans as Planning Chair was canceled")
-    expect printed.contains("A7: Flo Reid as Leader was recorded late, from 2026-06-01")
+    output = printed("statement", corrected_by(own_corrections + more))
+    expect not output.contains("G2")
+    expect output.contains("500.00  A4: Di Evans as Planning Chair was canceled")
+    expect output.contains("A7: Flo Reid as Leader was recorded late, from 2026-06-01")
   })
 }
 
-fn end(id: Str, day: Str) -> Text {
-  `{"change": "redate", "id": "` + id + `", "to": "` + day + `"}`
-}
-
-fn reopen(id: Str) -> Text { `{"change": "redate", "id": "` + id + `", "to": null}` }
-
-fn cancel(id: Str) -> Text { `{"change": "cancel", "id": "` + id + `"}` }
-
-fn add(id: Str, member: Str, post: Str, from: Str) -> Text {
-  """
-    \{"change": "add", "id": "{id}", "member": "{member}", "role": \{"post": "{post}"},
-      "from": "{from}"}
-    """
-}
-
-fn add_flo_as_planning_chair(id: Str, from: Str) -> Text {
-  add(id, "Flo Reid", "Planning Chair", from)
-}
-
-// These entries, with just these items in one of their lists.
-fn with_list(entries: Str, name: Str, items: [Text]) -> Text {
-  (before, rest) = entries.cut_text("\"{name}\": [")
-  after = rest?.cut(']').1 else panic("the example has that list")
-  "{before}\"{name}\": [{items.join(", ")}]{after}"
-}
-
-// The lines of the statement's first table.
-fn lines_in(input: Str) -> List<Text> {
-  run_command("statement -", input: input).stdout.cut_text("\n\n").0.lines()[1..].map(line => line)
-}
-
-// Those lines for the example with only these corrections, and with Gil Shaw as a member too.
-fn lines_after(changes: [Text], more_payments: Str = "") -> List<Text> {
-  input = with_list(example, "corrections", changes)
-    .replace(`"Flo Reid"]`, `"Flo Reid", "Gil Shaw"]`)
-    .replace(`"payments": [`, `"payments": [` + more_payments)
-  lines_in(input)
-}
-
 test "an end that was taken away isn't blamed" with scenarios {
+  changes = [end("A4", "2026-04-30"), end("A3", "2026-04-30"), reopen("A4")]
   with_tool(() => {
-    expect lines_after([end("A4", "2026-04-30"), end("A3", "2026-04-30"), reopen("A4")]) == [
+    expect lines_in(corrected_by(changes)) == [
       "Cy Okafor  2026-05             600.00  A3: Cy Okafor as Opposition Leader ended 2026-04-30",
       "Cy Okafor  2026-06             600.00  A3: Cy Okafor as Opposition Leader ended 2026-04-30",
       "Ed Novak   2026-05   300.00            A3: Cy Okafor as Opposition Leader ended 2026-04-30",
@@ -155,7 +124,7 @@ test "an end that was taken away isn't blamed" with scenarios {
 
 test "an end that was corrected is given by its final date" with scenarios {
   with_tool(() => {
-    expect lines_after([end("A1", "2026-05-15"), end("A1", "2026-05-31")]) == [
+    expect lines_in(corrected_by([end("A1", "2026-05-15"), end("A1", "2026-05-31")])) == [
       "Ann Price  2026-06            2,000.00  A1: Ann Price as Leader ended 2026-05-31",
       "Bo Singh   2026-06  1,000.00            A1: Ann Price as Leader ended 2026-05-31",
       "Ed Novak   2026-06    300.00            A1: Ann Price as Leader ended 2026-05-31",
@@ -166,7 +135,7 @@ test "an end that was corrected is given by its final date" with scenarios {
 test "an appointment's corrections count in the place of the last" with scenarios {
   changes = [end("A4", "2026-04-30"), end("A3", "2026-04-30"), end("A4", "2026-05-31")]
   with_tool(() => {
-    expect lines_after(changes) == [
+    expect lines_in(corrected_by(changes)) == [
       "Cy Okafor  2026-05             600.00  A3: Cy Okafor as Opposition Leader ended 2026-04-30",
       "Cy Okafor  2026-06             600.00  A3: Cy Okafor as Opposition Leader ended 2026-04-30",
       "Di Evans   2026-06             500.00  A4: Di Evans as Planning Chair ended 2026-05-31",
@@ -180,12 +149,12 @@ test "an appointment's corrections count in the place of the last" with scenario
 test "an appointment that was added and then canceled isn't blamed" with scenarios {
   changes: List<Text> = [
     end("A4", "2026-05-31"),
-    add_flo_as_planning_chair("A7", "2026-05-20"),
-    add_flo_as_planning_chair("A8", "2026-06-01"),
+    add("A7", "Flo Reid", "Planning Chair", "2026-05-20"),
+    add("A8", "Flo Reid", "Planning Chair", "2026-06-01"),
     cancel("A7"),
   ]
   with_tool(() => {
-    expect lines_after(changes) == [
+    expect lines_in(corrected_by(changes)) == [
       "Di Evans  2026-06             500.00  A4: Di Evans as Planning Chair ended 2026-05-31",
       "Flo Reid  2026-06   400.00            A8: Flo Reid as Planning Chair was recorded late, from 2026-06-01",
     ]
@@ -196,11 +165,11 @@ test "an appointment that was added and then redated is given by its final first
     with scenarios {
   changes: List<Text> = [
     end("A4", "2026-05-31"),
-    add_flo_as_planning_chair("A7", "2026-05-20"),
-    `{"change": "redate", "id": "A7", "from": "2026-06-01"}`,
+    add("A7", "Flo Reid", "Planning Chair", "2026-05-20"),
+    begin("A7", "2026-06-01"),
   ]
   with_tool(() => {
-    expect lines_after(changes) == [
+    expect lines_in(corrected_by(changes)) == [
       "Di Evans  2026-06             500.00  A4: Di Evans as Planning Chair ended 2026-05-31",
       "Flo Reid  2026-06   400.00            A7: Flo Reid as Planning Chair was recorded late, from 2026-06-01",
     ]
@@ -208,12 +177,12 @@ test "an appointment that was added and then redated is given by its final first
 }
 
 test "if payroll followed a mistaken correction, its undoing is blamed" with scenarios {
-  followed = """
-    \{"member": "Di Evans", "month": "2026-06", "amount": -500.00},
-    \{"member": "Ed Novak", "month": "2026-06", "amount": 300.00},
-    """
+  entries = corrected_by([end("A4", "2026-05-31"), reopen("A4")]).with_more_payments([
+    payment("Di Evans", "2026-06", "-500.00"),
+    payment("Ed Novak", "2026-06", "300.00"),
+  ])
   with_tool(() => {
-    expect lines_after([end("A4", "2026-05-31"), reopen("A4")], followed) == [
+    expect lines_in(entries) == [
       "Di Evans  2026-06   500.00            A4: Di Evans as Planning Chair hasn't ended",
       "Ed Novak  2026-06             300.00  A4: Di Evans as Planning Chair hasn't ended",
     ]
@@ -232,7 +201,7 @@ test "a reshuffle that's entered from the minutes names each half of a handover"
   }
 
   with_tool(() => {
-    expect lines_after(changes) == [
+    expect lines_in(corrected_by(changes)) == [
       "Ann Price  2026-06            2,000.00  A1: Ann Price as Leader ended 2026-05-31",
       "Di Evans   2026-06              500.00  A4: Di Evans as Planning Chair ended 2026-05-31",
       "Ed Novak   2026-06    300.00            A1: Ann Price as Leader ended 2026-05-31",
@@ -249,7 +218,7 @@ test "a successor who is entered early isn't blamed for someone else's resignati
     end("A1", "2026-05-31"),
   ]
   with_tool(() => {
-    expect lines_after(changes) == [
+    expect lines_in(corrected_by(changes).with_member("Gil Shaw")) == [
       "Ann Price  2026-06            2,000.00  A1: Ann Price as Leader ended 2026-05-31",
       "Di Evans   2026-06              500.00  A4: Di Evans as Planning Chair ended 2026-05-31",
       "Ed Novak   2026-06    300.00            A4: Di Evans as Planning Chair ended 2026-05-31",
@@ -259,9 +228,11 @@ test "a successor who is entered early isn't blamed for someone else's resignati
 }
 
 test "a version in which a post has two holders is taken if no other fits" with scenarios {
-  changes: List<Text> = [add("A7", "Gil Shaw", "Leader", "2026-06-01"), cancel("A7")]
+  entries = corrected_by([add("A7", "Gil Shaw", "Leader", "2026-06-01"), cancel("A7")])
+    .with_member("Gil Shaw")
+    .with_more_payments([payment("Gil Shaw", "2026-06", "2000.00")])
   with_tool(() => {
-    expect lines_after(changes, `{"member": "Gil Shaw", "month": "2026-06", "amount": 2000.00},`)
+    expect lines_in(entries)
       == ["Gil Shaw  2026-06           2,000.00  A7: Gil Shaw as Leader was canceled"]
   })
 }
@@ -269,88 +240,53 @@ test "a version in which a post has two holders is taken if no other fits" with 
 test "what's left of a recovery keeps its cause when someone else is corrected twice"
     with scenarios {
   changes = [end("A4", "2026-05-31"), end("A6", "2026-09-30"), end("A6", "2026-10-31")]
+  entries = corrected_by(changes).with_more_payments([payment("Di Evans", "2026-06", "-400.00")])
   with_tool(() => {
-    expect lines_after(changes, `{"member": "Di Evans", "month": "2026-06", "amount": -400.00},`)
-      == [
-        "Di Evans  2026-06             100.00  A4: Di Evans as Planning Chair ended 2026-05-31",
-        "Ed Novak  2026-06   300.00            A4: Di Evans as Planning Chair ended 2026-05-31",
-      ]
+    expect lines_in(entries) == [
+      "Di Evans  2026-06             100.00  A4: Di Evans as Planning Chair ended 2026-05-31",
+      "Ed Novak  2026-06   300.00            A4: Di Evans as Planning Chair ended 2026-05-31",
+    ]
   })
 }
 
 test "what's left of a recovery keeps its cause when that was corrected twice" with scenarios {
   changes = [end("A1", "2026-05-15"), end("A1", "2026-05-31")]
+  entries = corrected_by(changes).with_more_payments([payment("Ann Price", "2026-06", "-1500.00")])
   with_tool(() => {
-    expect lines_after(changes, `{"member": "Ann Price", "month": "2026-06", "amount": -1500.00},`)
-      == [
-        "Ann Price  2026-06              500.00  A1: Ann Price as Leader ended 2026-05-31",
-        "Bo Singh   2026-06  1,000.00            A1: Ann Price as Leader ended 2026-05-31",
-        "Ed Novak   2026-06    300.00            A1: Ann Price as Leader ended 2026-05-31",
-      ]
+    expect lines_in(entries) == [
+      "Ann Price  2026-06              500.00  A1: Ann Price as Leader ended 2026-05-31",
+      "Bo Singh   2026-06  1,000.00            A1: Ann Price as Leader ended 2026-05-31",
+      "Ed Novak   2026-06    300.00            A1: Ann Price as Leader ended 2026-05-31",
+    ]
   })
-}
-
-// The example with no corrections, for this period.
-fn example_for(from: Str, to: Str) -> Text {
-  with_list(example, "corrections", []).replace(
-    `"from": "2026-04-01", "to": "2026-06-30"`,
-    `"from": "` + from + `", "to": "` + to + `"`,
-  )
-}
-
-fn expect_whole_months_asked_for(input: Str, from: Str, to: Str) {
-  message = "a statement needs whole months, so make the period run from {from} to {to}"
-  expect run_command("statement -", input: input)
-    == CommandResult { exit_code: 1, stderr: "allowances: {message}\n" }
 }
 
 test "a statement refuses part of a month, and a schedule takes it" with scenarios {
   (from, to) = each(("2026-04-16", "2026-06-30"), ("2026-04-01", "2026-06-15"))
-  input = example_for(from, to)
+  entries = corrected_by([]).with_period(from, to)
+  message = "a statement needs whole months, so make the period run from 2026-04-01 to 2026-06-30"
   with_tool(() => {
-    expect_whole_months_asked_for(input, "2026-04-01", "2026-06-30")
-    expect run_command("schedule -", input: input).stdout
-      .contains("Ann Price  {from}  {to}  Leader")
+    expect_refused(entries, message, ["statement"])
+    expect printed("schedule", entries).contains("Ann Price  {from}  {to}  Leader")
   })
 }
 
 test "a leap February is only whole with its 29th" with scenarios {
-  short = with_list(example_for("2028-02-01", "2028-02-28"), "payments", [])
+  unpaid = corrected_by([]).with_only("payments", [])
+  message = "a statement needs whole months, so make the period run from 2028-02-01 to 2028-02-29"
   with_tool(() => {
-    expect_whole_months_asked_for(short, "2028-02-01", "2028-02-29")
-    expect lines_in(short.replace("2028-02-28", "2028-02-29"))[0]
+    expect_refused(unpaid.with_period("2028-02-01", "2028-02-28"), message, ["statement"])
+    expect lines_in(unpaid.with_period("2028-02-01", "2028-02-29"))[0]
       == "Ann Price  2028-02  2,000.00            A1: not paid as recorded"
   })
 }
 
-fn amend(id: Str, from: Str, fields: Str) -> Text {
-  "\{\"change\": \"amend\", \"id\": \"{id}\", \"from\": \"{from}\", {fields}}"
-}
-
-// The example with only these corrections, and with these amendments recorded in time.
-fn amended_example(changes: [Text], in_time: [Text] = []) -> Text {
-  amendments = in_time.join(", ").replace(`"change": "amend", `, "")
-  with_list(example, "corrections", changes)
-    .replace(`"waivers":`, "\"amendments\": [{amendments}], \"waivers\":")
-}
-
-// The rows that this command prints, with one space between their words.
-fn rows_of(command: Str, input: Str) -> List<Text> {
-  printed = run_command("{command} -", input: input).stdout
-  printed.lines()[1..].map(row => row.words().list().join(" "))
-}
-
 test "a backdated award is named beside the corrections to appointments" with scenarios {
-  changes = [
-    end("A1", "2026-05-31"),
-    end("G2", "2026-04-30"),
-    amend("S1", "2026-04-01", `"uplift": 5`),
-  ]
   a1 = "A1: Ann Price as Leader ended 2026-05-31"
   g2 = "G2: Ed Novak in group Green ended 2026-04-30"
   s1 = "S1: the scheme was amended from 2026-04-01"
   with_tool(() => {
-    expect lines_in(amended_example(changes)) == [
+    expect lines_in(corrected_by(own_corrections + [award])) == [
       "Ann Price  2026-04    100.00            {s1}",
       "Ann Price  2026-05    100.00            {s1}",
       "Ann Price  2026-06            2,000.00  {a1}",
@@ -376,13 +312,15 @@ test "a backdated award is named beside the corrections to appointments" with sc
 
 test "the scheme can change inside a month, and is only named if it was learned late"
     with scenarios {
-  s1 = amend("S1", "2026-06-16", `"cap": 3, "allowances": {"Leader": 27000}`)
+  fields = `"cap": 3, "allowances": {"Leader": 27000}`
+  late = corrected_by([amend("S1", "2026-06-16", fields)])
+  in_time = corrected_by([]).with_amendments([amendment("S1", "2026-06-16", fields)])
   with_tool(() => {
-    expect lines_in(amended_example([s1])) == [
+    expect lines_in(late) == [
       "Ann Price  2026-06   125.00            S1: the scheme was amended from 2026-06-16",
       "Di Evans   2026-06             250.00  S1: the scheme was amended from 2026-06-16",
     ]
-    expect rows_of("schedule", amended_example([s1])) == [
+    expect rows_of("schedule", late) == [
       "Ann Price 2026-04-01 2026-06-15 Leader A1 24,000.00 payable",
       "Ann Price 2026-06-16 2026-06-30 Leader A1 27,000.00 payable",
       "Bo Singh 2026-04-01 2026-06-30 Deputy Leader A2 12,000.00 payable",
@@ -392,7 +330,7 @@ test "the scheme can change inside a month, and is only named if it was learned 
       "Ed Novak 2026-04-01 2026-06-30 Audit Chair A5 3,600.00 outside the cap",
       "Flo Reid 2026-04-01 2026-06-30 Licensing Chair A6 2,400.00 outside the cap",
     ]
-    expect lines_in(amended_example([], [s1])) == [
+    expect lines_in(in_time) == [
       "Ann Price  2026-06   125.00            A1: not paid as recorded",
       "Di Evans   2026-06             250.00  A4: not paid as recorded",
     ]
@@ -408,12 +346,12 @@ fn order_with(chairs: [Str]) -> Text {
 test "an amendment can change which of a member's posts they draw" with scenarios {
   fields =
     `"allowances": {"Licensing Chair": 9000}, ` + order_with(["Licensing", "Planning", "Audit"])
-  input = amended_example([amend("S1", "2026-06-01", fields)])
-    .replace(`"A6", "member": "Flo Reid"`, `"A6", "member": "Di Evans"`)
+  entries = corrected_by([amend("S1", "2026-06-01", fields)])
+    .replacing(`"A6", "member": "Flo Reid"`, `"A6", "member": "Di Evans"`)
   with_tool(() => {
-    expect lines_in(input)
+    expect lines_in(entries)
       == ["Di Evans  2026-06   250.00            S1: the scheme was amended from 2026-06-01"]
-    expect rows_of("schedule", input).filter(row => row.starts_with("Di Evans 2026-06-01")) == [
+    expect rows_of("schedule", entries).filter(row => row.starts_with("Di Evans 2026-06-01")) == [
       "Di Evans 2026-06-01 2026-06-30 Licensing Chair A6 9,000.00 payable",
       "Di Evans 2026-06-01 2026-06-30 Planning Chair A4 6,000.00 another post comes first",
     ]
@@ -421,18 +359,16 @@ test "an amendment can change which of a member's posts they draw" with scenario
 }
 
 test "a full waiver covers a rise, and a yearly one stays its amount" with scenarios {
-  waivers = """
-    "waivers": [
-      \{"member": "Ann Price", "from": "2026-06-01"},
-      \{"member": "Bo Singh", "from": "2026-06-01", "yearly": 12000},
-    """
   s1 = amend("S1", "2026-06-01", `"uplift": 10, "allowances": {"Opposition Leader": 0}`)
-  input = amended_example([s1])
-    .replace(`"waivers": [`, waivers)
-    .replace(`{"member": "Ann Price", "month": "2026-06", "amount": 2000.00},`, "")
-    .replace(`{"member": "Bo Singh", "month": "2026-06", "amount": 1000.00},`, "")
+  entries = corrected_by([s1])
+    .with_more_waivers([
+      `{"member": "Ann Price", "from": "2026-06-01"}`,
+      waiver("Bo Singh", `"yearly": 12000`, from: "2026-06-01"),
+    ])
+    .without_payment("Ann Price", "2026-06", "2000.00")
+    .without_payment("Bo Singh", "2026-06", "1000.00")
   with_tool(() => {
-    expect lines_in(input) == [
+    expect lines_in(entries) == [
       "Bo Singh   2026-06   100.00            S1: the scheme was amended from 2026-06-01",
       "Cy Okafor  2026-06             600.00  S1: the scheme was amended from 2026-06-01",
       "Di Evans   2026-06    50.00            S1: the scheme was amended from 2026-06-01",
@@ -442,12 +378,10 @@ test "a full waiver covers a rise, and a yearly one stays its amount" with scena
 }
 
 test "the rates list every post for each run of days" with scenarios {
-  input = amended_example(
-    [amend("S2", "2026-01-01", `"uplift": 3.33, "allowances": {"Leader": 25000}`)],
-    [amend("S1", "2026-05-16", `"uplift": 2.5`)],
-  )
+  s2 = amend("S2", "2026-01-01", `"uplift": 3.33, "allowances": {"Leader": 25000}`)
+  entries = corrected_by([s2]).with_amendments([amendment("S1", "2026-05-16", `"uplift": 2.5`)])
   with_tool(() => {
-    expect run_command("rates -", input: input).stdout.lines() == [
+    expect printed("rates", entries).lines() == [
       "From        To          Cap  Post                  A year",
       "2026-04-01  2026-05-15    4  Leader             25,000.00",
       "2026-04-01  2026-05-15    4  Deputy Leader      12,399.60",
@@ -466,17 +400,17 @@ test "the rates list every post for each run of days" with scenarios {
 }
 
 // The example where the Leader's rise from May was recorded in time, and paid.
-fn with_paid_rise(changes: [Text]) -> Text {
-  amended_example(changes, [amend("S1", "2026-05-01", `"allowances": {"Leader": 30000}`)])
-    .replace(`"2026-05", "amount": 2000.00`, `"2026-05", "amount": 2500.00`)
-    .replace(`"2026-06", "amount": 2000.00`, `"2026-06", "amount": 2500.00`)
+fn with_paid_rise(changes: [Text]) -> Entries {
+  corrected_by(changes)
+    .with_amendments([amendment("S1", "2026-05-01", `"allowances": {"Leader": 30000}`)])
+    .replacing(`"2026-05", "amount": 2000.00`, `"2026-05", "amount": 2500.00`)
+    .replacing(`"2026-06", "amount": 2000.00`, `"2026-06", "amount": 2500.00`)
 }
 
 test "an amendment that was paid can be redated or canceled" with scenarios {
   with_tool(() => {
-    expect run_command("statement -", input: with_paid_rise([])).stdout
-      .starts_with("No arrears or recoveries.")
-    expect lines_in(with_paid_rise([`{"change": "redate", "id": "S1", "from": "2026-06-01"}`]))
+    expect printed("statement", with_paid_rise([])).starts_with("No arrears or recoveries.")
+    expect lines_in(with_paid_rise([begin("S1", "2026-06-01")]))
       == ["Ann Price  2026-05             500.00  S1: the scheme was amended from 2026-06-01"]
     expect lines_in(with_paid_rise([cancel("S1")])) == [
       "Ann Price  2026-05             500.00  S1: the amendment was canceled",
@@ -486,16 +420,16 @@ test "an amendment that was paid can be redated or canceled" with scenarios {
 }
 
 test "an amendment that's entered again keeps its turn on its day, and counts last" with scenarios {
-  input = amended_example([
+  entries = corrected_by([
     amend("S1", "2026-06-01", `"allowances": {"Leader": 3000}`),
     amend("S2", "2026-06-01", `"uplift": 10`),
     cancel("S1"),
     amend("S1", "2026-06-01", `"allowances": {"Leader": 30000}`),
   ])
   with_tool(() => {
-    expect rows_of("schedule", input)[1]
+    expect rows_of("schedule", entries)[1]
       == "Ann Price 2026-06-01 2026-06-30 Leader A1 33,000.00 payable"
-    expect lines_in(input) == [
+    expect lines_in(entries) == [
       "Ann Price  2026-06   200.00            S2: the scheme was amended from 2026-06-01",
       "Ann Price  2026-06   550.00            S1: the scheme was amended from 2026-06-01",
       "Bo Singh   2026-06   100.00            S2: the scheme was amended from 2026-06-01",
@@ -505,99 +439,68 @@ test "an amendment that's entered again keeps its turn on its day, and counts la
   })
 }
 
-fn expect_input_refused_by_all(input: Str, message: Str) {
-  for command in ["statement", "schedule", "rates"] {
-    expect run_command("{command} -", input: input)
-      == CommandResult { exit_code: 1, stderr: "allowances: {message}\n" }
-  }
-}
-
-fn expect_refused_by_all(changes: [Text], message: Str) {
-  expect_input_refused_by_all(amended_example(changes), message)
-}
-
-fn expect_fields_refused(fields: Str, message: Str) {
-  expect_refused_by_all([amend("S1", "2026-06-01", fields)], message)
+test "every command refuses an amendment that gives none of its four changes" with scenarios {
+  with_tool(
+    () => expect_refused(
+      corrected_by([`{"change": "amend", "id": "S1", "from": "2026-06-01"}`]),
+      `"corrections[0]": the amendment gives no uplift, allowances, cap or order`,
+    )
+  )
 }
 
 test "every command refuses a mistake in an amendment's fields" with scenarios {
-  with_tool(() => {
-    expect_refused_by_all(
-      [`{"change": "amend", "id": "S1", "from": "2026-06-01"}`],
-      `"corrections[0]": the amendment gives no uplift, allowances, cap or order`,
-    )
-    expect_fields_refused(`"allowances": {"leader": 1}`, `there's no post "leader"`)
-    expect_fields_refused(
-      order_with(["Planning", "Licensing"]),
-      `the order in "S1" leaves out "Audit Chair"`,
-    )
-    expect_fields_refused(
+  (fields, message) = each(
+    (`"allowances": {"leader": 1}`, `there's no post "leader"`),
+    (order_with(["Planning", "Licensing"]), `the order in "S1" leaves out "Audit Chair"`),
+    (
       order_with(["Planning", "Audit", "Licensing", "Audit"]),
       `the post "Audit Chair" is listed twice`,
-    )
-    expect_fields_refused(`"uplift": 100.01`, `"corrections[0].uplift": must be -100 to 100`)
-    expect_fields_refused(`"uplift": -100.01`, `"corrections[0].uplift": must be -100 to 100`)
-    expect_fields_refused(
-      `"uplift": 2.125`,
-      `"corrections[0].uplift": must have at most 2 digits after the point`,
-    )
-    expect_fields_refused(
+    ),
+    (`"uplift": 100.01`, `"corrections[0].uplift": must be -100 to 100`),
+    (`"uplift": -100.01`, `"corrections[0].uplift": must be -100 to 100`),
+    (`"uplift": 2.125`, `"corrections[0].uplift": must have at most 2 digits after the point`),
+    (
       `"allowances": {"Leader": 100000000000.01}`,
       `"corrections[0].allowances.*, line 27": must be 0 to 100000000000`,
-    )
-    expect_fields_refused(
+    ),
+    (
       `"allowances": {"Leader": 1, "Leader": 2}`,
       `"corrections[0].allowances.*, line 27": appears twice`,
-    )
-  })
+    ),
+  )
+  with_tool(() => expect_refused(corrected_by([amend("S1", "2026-06-01", fields)]), message))
 }
 
+fn small_rise(id: Str) -> Text { amend(id, "2026-06-01", `"uplift": 1`) }
+
 test "every command refuses an amendment that contradicts the other entries" with scenarios {
-  rise = amend("S1", "2026-06-01", `"uplift": 1`)
+  largest = amend("S2", "2026-05-01", `"allowances": {"Leader": 100000000000}`)
   with_tool(() => {
-    expect_refused_by_all(
-      [rise.replace("S1", "a1")],
+    expect_refused(
+      corrected_by([small_rise("a1")]),
       `the ids "A1" and "a1" differ only in case or outer spaces`,
     )
-    expect_refused_by_all(
-      [cancel("A1"), rise.replace("S1", "A1")],
+    expect_refused(
+      corrected_by([cancel("A1"), small_rise("A1")]),
       `the id "A1" is used for both an appointment and an amendment`,
     )
-    expect_refused_by_all(
-      [rise, end("S1", "2026-06-30")],
+    expect_refused(
+      corrected_by([small_rise("S1"), end("S1", "2026-06-30")]),
       `a correction gives the amendment "S1" a "to"`,
     )
-    expect_refused_by_all(
-      [rise, amend("S2", "2026-05-01", `"allowances": {"Leader": 100000000000}`)],
+    expect_refused(
+      corrected_by([small_rise("S1"), largest]),
       `"S1" takes the allowance of "Leader" over 100 billion`,
     )
   })
 }
 
-const award: Text = amend("S1", "2026-04-01", `"uplift": 5`)
-
-// A waiver that declines this id. `dates` are its `from` and any `to`.
-fn declining(member: Str, id: Str, dates: Str = `"from": "2026-04-01"`) -> Text {
-  "\{\"member\": \"{member}\", {dates}, \"declines\": \"{id}\"}"
-}
-
-// An amended example, with these waivers besides Flo Reid's.
-fn with_waivers(changes: [Text], waivers: [Text], in_time: [Text] = []) -> Text {
-  amended_example(changes, in_time)
-    .replace(`"waivers": [`, `"waivers": [` + waivers.join(", ") + ",")
-}
-
-// A member's lines, and then their earned, waived, paid, arrears, recoveries and net.
-fn account_of(member: Str, input: Str) -> List<Text> {
-  rows_of("statement", input).filter_map(row => row.strip_prefix("{member} ").map(rest => "{rest}"))
-}
-
 test "a member who declines an award has no arrears from it, and nothing else changes"
     with scenarios {
-  input = with_waivers([award], [declining("Bo Singh", "S1")])
+  entries = corrected_by([award]).with_more_waivers([declining("Bo Singh", "S1")])
   s1 = "S1: the scheme was amended from 2026-04-01"
   with_tool(() => {
-    expect lines_in(input) == [
+    expect lines_in(entries) == [
       "Ann Price  2026-04   100.00            {s1}",
       "Ann Price  2026-05   100.00            {s1}",
       "Ann Price  2026-06   100.00            {s1}",
@@ -608,35 +511,34 @@ test "a member who declines an award has no arrears from it, and nothing else ch
       "Di Evans   2026-05    25.00            {s1}",
       "Di Evans   2026-06    25.00            {s1}",
     ]
-    expect account_of("Bo Singh", input) == ["3,150.00 150.00 3,000.00 0.00 0.00 0.00"]
-    expect rows_of("schedule", input)[1]
+    expect account_of("Bo Singh", entries) == ["3,150.00 150.00 3,000.00 0.00 0.00 0.00"]
+    expect rows_of("schedule", entries)[1]
       == "Bo Singh 2026-04-01 2026-06-30 Deputy Leader A2 12,600.00 payable"
     for command in ["schedule", "rates"] {
-      expect rows_of(command, input) == rows_of(command, amended_example([award]))
+      expect rows_of(command, entries) == rows_of(command, corrected_by([award]))
     }
   })
 }
 
 test "a declined rise stays declined in the post that a correction moves a member to"
     with scenarios {
-  changes = [end("A1", "2026-05-31"), end("G2", "2026-04-30"), award]
-  input = with_waivers(changes, [declining("Bo Singh", "S1")])
+  changes = own_corrections + [award]
+  entries = corrected_by(changes).with_more_waivers([declining("Bo Singh", "S1")])
   with_tool(() => {
-    expect account_of("Bo Singh", input) == [
+    expect account_of("Bo Singh", entries) == [
       "2026-06 1,000.00 A1: Ann Price as Leader ended 2026-05-31",
       "4,200.00 200.00 3,000.00 1,000.00 0.00 1,000.00",
     ]
-    expect rows_of("statement", input).filter(row => not row.starts_with("Bo Singh"))
-      == rows_of("statement", amended_example(changes))
-        .filter(row => not row.starts_with("Bo Singh"))
+    expect rows_of("statement", entries).filter(row => not row.starts_with("Bo Singh"))
+      == rows_of("statement", corrected_by(changes)).filter(row => not row.starts_with("Bo Singh"))
   })
 }
 
 test "a rise can be declined for part of a month" with scenarios {
-  waiver = declining("Ann Price", "S1", `"from": "2026-05-16", "to": "2026-05-31"`)
+  in_may = waiver("Ann Price", `"to": "2026-05-31", "declines": "S1"`, from: "2026-05-16")
   s1 = "S1: the scheme was amended from 2026-04-01"
   with_tool(() => {
-    expect account_of("Ann Price", with_waivers([award], [waiver])) == [
+    expect account_of("Ann Price", corrected_by([award]).with_more_waivers([in_may])) == [
       "2026-04 100.00 {s1}",
       "2026-05 48.39 {s1}",
       "2026-06 100.00 {s1}",
@@ -649,39 +551,41 @@ test "a later uplift builds on the old rate, unless it's declined too" with scen
   changes = [award, amend("S2", "2026-06-01", `"uplift": 10`)]
   waivers = [declining("Ann Price", "S1"), declining("Ann Price", "S2")]
   with_tool(() => {
-    expect account_of("Ann Price", with_waivers(changes, waivers[..1])) == [
+    expect account_of("Ann Price", corrected_by(changes).with_more_waivers(waivers[..1])) == [
       "2026-06 200.00 S2: the scheme was amended from 2026-06-01",
       "6,510.00 310.00 6,000.00 200.00 0.00 200.00",
     ]
-    expect account_of("Ann Price", with_waivers(changes, waivers))
+    expect account_of("Ann Price", corrected_by(changes).with_more_waivers(waivers))
       == ["6,510.00 510.00 6,000.00 0.00 0.00 0.00"]
   })
 }
 
 test "a yearly waiver comes off what's left once a rise is declined" with scenarios {
-  yearly = `{"member": "Bo Singh", "from": "2026-06-01", "yearly": 1200}`
+  yearly = waiver("Bo Singh", `"yearly": 1200`, from: "2026-06-01")
   with_tool(() => {
-    expect account_of("Bo Singh", with_waivers([award], [declining("Bo Singh", "S1"), yearly]))
+    expect account_of("Bo Singh", corrected_by([award])
+        .with_more_waivers([declining("Bo Singh", "S1"), yearly]))
       == ["2026-06 100.00 A2: not paid as recorded", "3,150.00 250.00 3,000.00 0.00 100.00 -100.00"]
   })
 }
 
 test "a member can decline the place that a higher cap gives them" with scenarios {
-  input = with_waivers([amend("S1", "2026-06-01", `"cap": 5`)], [declining("Ed Novak", "S1")])
+  entries = corrected_by([amend("S1", "2026-06-01", `"cap": 5`)])
+    .with_more_waivers([declining("Ed Novak", "S1")])
   with_tool(() => {
-    expect run_command("statement -", input: input).stdout.starts_with("No arrears or recoveries.")
-    expect account_of("Ed Novak", input) == ["300.00 300.00 0.00 0.00 0.00 0.00"]
+    expect printed("statement", entries).starts_with("No arrears or recoveries.")
+    expect account_of("Ed Novak", entries) == ["300.00 300.00 0.00 0.00 0.00 0.00"]
   })
 }
 
 test "a waiver follows an id that's canceled, entered again or redated" with scenarios {
   waivers = [declining("Bo Singh", "S1")]
-  canceled = with_waivers([award, cancel("S1")], waivers)
-  again = with_waivers([award, cancel("S1"), amend("S1", "2026-05-01", `"uplift": 10`)], waivers)
-  redated = with_waivers([award, `{"change": "redate", "id": "S1", "from": "2026-06-01"}`], waivers)
+  canceled = corrected_by([award, cancel("S1")]).with_more_waivers(waivers)
+  again = corrected_by([award, cancel("S1"), amend("S1", "2026-05-01", `"uplift": 10`)])
+    .with_more_waivers(waivers)
+  redated = corrected_by([award, begin("S1", "2026-06-01")]).with_more_waivers(waivers)
   with_tool(() => {
-    expect run_command("statement -", input: canceled).stdout
-      .starts_with("No arrears or recoveries.")
+    expect printed("statement", canceled).starts_with("No arrears or recoveries.")
     expect account_of("Bo Singh", canceled) == ["3,000.00 0.00 3,000.00 0.00 0.00 0.00"]
     expect account_of("Bo Singh", again) == ["3,200.00 200.00 3,000.00 0.00 0.00 0.00"]
     expect account_of("Bo Singh", redated) == ["3,050.00 50.00 3,000.00 0.00 0.00 0.00"]
@@ -692,16 +596,16 @@ test "every command refuses a waiver that declines no amendment, or has a yearly
     with scenarios {
   with_tool(() => {
     for yearly in [600, 0] {
-      both = declining("Bo Singh", "S1", `"from": "2026-04-01", "yearly": ` + "{yearly}")
-      expect_input_refused_by_all(
-        with_waivers([award], [both]),
+      both = waiver("Bo Singh", `"declines": "S1", "yearly": ` + "{yearly}")
+      expect_refused(
+        corrected_by([award]).with_more_waivers([both]),
         `"waivers[0]": the waiver has both yearly and declines`,
       )
     }
 
     for id in ["S9", "s1", "A1", "S1 ", ""] {
-      expect_input_refused_by_all(
-        with_waivers([award], [declining("Bo Singh", id)]),
+      expect_refused(
+        corrected_by([award]).with_more_waivers([declining("Bo Singh", id)]),
         "there's no amendment \"{id}\"",
       )
     }
@@ -709,24 +613,31 @@ test "every command refuses a waiver that declines no amendment, or has a yearly
 }
 
 test "a waiver's null field counts as left out" with scenarios {
-  only_declines = declining("Bo Singh", "S1", `"from": "2026-04-01", "yearly": null`)
-  full = `{"member": "Bo Singh", "from": "2026-04-01", "declines": null}`
+  only_declines = waiver("Bo Singh", `"yearly": null, "declines": "S1"`)
+  full = waiver("Bo Singh", `"declines": null`)
   with_tool(() => {
-    expect account_of("Bo Singh", with_waivers([award], [only_declines]))
+    expect account_of("Bo Singh", corrected_by([award]).with_more_waivers([only_declines]))
       == ["3,150.00 150.00 3,000.00 0.00 0.00 0.00"]
-    expect account_of("Bo Singh", with_waivers([award], [full]))[3..]
+    expect account_of("Bo Singh", corrected_by([award]).with_more_waivers([full]))[3..]
       == ["3,150.00 3,150.00 3,000.00 0.00 3,000.00 -3,000.00"]
   })
 }
 
 // The example where a cut of 10%, S0, was recorded in time and paid. Bo Singh declines these ids.
-fn after_cut(changes: [Text], ids: [Str]) -> Text {
-  cut = amend("S0", "2026-04-01", `"uplift": -10`)
-  with_waivers(changes, ids.map(id => declining("Bo Singh", id)), [cut])
-    .replace("2000.00", "1800.00")
-    .replace("1000.00", "900.00")
-    .replace("600.00", "540.00")
-    .replace("500.00", "450.00")
+fn after_cut(changes: [Text], ids: [Str]) -> Entries {
+  monthly = [
+    ("Ann Price", "1800.00"),
+    ("Bo Singh", "900.00"),
+    ("Cy Okafor", "540.00"),
+    ("Di Evans", "450.00"),
+  ]
+  payments = ["2026-04", "2026-05", "2026-06"].flat_map(
+    month => monthly.map(((member, amount)) => payment(member, month, amount))
+  )
+  corrected_by(changes)
+    .with_amendments([amendment("S0", "2026-04-01", `"uplift": -10`)])
+    .with_more_waivers(ids.map(id => declining("Bo Singh", id)))
+    .with_only("payments", payments)
 }
 
 test "declining a cut as well as a rise doesn't pay the rise" with scenarios {
@@ -753,14 +664,13 @@ test "a member is due the least, even if that takes leaving out two of three" wi
 }
 
 test "declining a lower cap as well as a higher one doesn't pay for the place" with scenarios {
-  input = with_waivers(
-    [amend("S1", "2026-06-01", `"cap": 4`)],
-    [declining("Di Evans", "S0"), declining("Di Evans", "S1")],
-    [amend("S0", "2026-06-01", `"cap": 3`)],
-  ).replace(",\n    " + `{"member": "Di Evans", "month": "2026-06", "amount": 500.00}`, "")
+  entries = corrected_by([amend("S1", "2026-06-01", `"cap": 4`)])
+    .with_amendments([amendment("S0", "2026-06-01", `"cap": 3`)])
+    .with_more_waivers([declining("Di Evans", "S0"), declining("Di Evans", "S1")])
+    .without_payment("Di Evans", "2026-06", "500.00")
   with_tool(() => {
-    expect run_command("statement -", input: input).stdout.starts_with("No arrears or recoveries.")
-    expect account_of("Di Evans", input) == ["1,500.00 500.00 1,000.00 0.00 0.00 0.00"]
+    expect printed("statement", entries).starts_with("No arrears or recoveries.")
+    expect account_of("Di Evans", entries) == ["1,500.00 500.00 1,000.00 0.00 0.00 0.00"]
   })
 }
 
@@ -770,14 +680,14 @@ test "a member may decline ten amendments on one day, and every command refuses 
   waivers = List.filled_by(11, at => declining("Bo Singh", "S{at + 1}"))
   s11 = "S11: the scheme was amended from 2026-04-01"
   with_tool(() => {
-    expect account_of("Bo Singh", with_waivers(changes, waivers[..10])) == [
+    expect account_of("Bo Singh", corrected_by(changes).with_more_waivers(waivers[..10])) == [
       "2026-04 10.00 {s11}",
       "2026-05 10.00 {s11}",
       "2026-06 10.00 {s11}",
       "3,347.01 317.01 3,000.00 30.00 0.00 30.00",
     ]
-    expect_input_refused_by_all(
-      with_waivers(changes, waivers),
+    expect_refused(
+      corrected_by(changes).with_more_waivers(waivers),
       `"Bo Singh" declines more than ten amendments on 2026-04-01`,
     )
   })
@@ -785,44 +695,39 @@ test "a member may decline ten amendments on one day, and every command refuses 
 
 test "every command refuses an id that's entered again in another spelling" with scenarios {
   id = each("s1", "S1 ")
-  changes = [award, cancel("S1"), award.replace("S1", id)]
+  changes = [award, cancel("S1"), amend(id, "2026-04-01", `"uplift": 5`)]
   with_tool(() => {
-    for input in [with_waivers(changes, [declining("Bo Singh", "S1")]), amended_example(changes)] {
-      expect_input_refused_by_all(
-        input,
-        "the ids \"S1\" and \"{id}\" differ only in case or outer spaces",
-      )
+    for entries in [
+      corrected_by(changes).with_more_waivers([declining("Bo Singh", "S1")]),
+      corrected_by(changes),
+    ] {
+      expect_refused(entries, "the ids \"S1\" and \"{id}\" differ only in case or outer spaces")
     }
   })
 }
 
 test "that goes for an appointment too" with scenarios {
   with_tool(() => {
-    expect_refused_by_all(
-      [cancel("A5"), add("a5", "Ed Novak", "Audit Chair", "2025-05-20")],
+    expect_refused(
+      corrected_by([cancel("A5"), add("a5", "Ed Novak", "Audit Chair", "2025-05-20")]),
       `the ids "A5" and "a5" differ only in case or outer spaces`,
     )
   })
 }
 
 test "a rise that's entered again under just the same id stays declined" with scenarios {
-  input = with_waivers([award, cancel("S1"), award], [declining("Bo Singh", "S1")])
+  entries =
+    corrected_by([award, cancel("S1"), award]).with_more_waivers([declining("Bo Singh", "S1")])
   with_tool(() => {
-    expect account_of("Bo Singh", input) == ["3,150.00 150.00 3,000.00 0.00 0.00 0.00"]
+    expect account_of("Bo Singh", entries) == ["3,150.00 150.00 3,000.00 0.00 0.00 0.00"]
   })
-}
-
-// The example with a second waiver for Flo Reid, which has these fields after its `from`.
-fn with_second_waiver(fields: Str) -> Text {
-  second = `{"member": "Flo Reid", "from": "2026-04-01", ` + fields + "},"
-  example.replace(`"waivers": [`, `"waivers": [` + second)
 }
 
 test "every command refuses a yearly waiver that's entered twice" with scenarios {
   with_tool(() => {
     for fields in [`"yearly": 1200`, `"to": null, "yearly": 1200`, `"yearly": 1200.00`] {
-      expect_input_refused_by_all(
-        with_second_waiver(fields),
+      expect_refused(
+        example().with_more_waivers([waiver("Flo Reid", fields)]),
         `a yearly waiver by "Flo Reid" from 2026-04-01 is listed twice, so if both are meant, enter their sum`,
       )
     }
@@ -830,8 +735,9 @@ test "every command refuses a yearly waiver that's entered twice" with scenarios
 }
 
 test "yearly waivers of different amounts add up" with scenarios {
+  entries = example().with_more_waivers([waiver("Flo Reid", `"yearly": 600`)])
   with_tool(() => {
-    expect account_of("Flo Reid", with_second_waiver(`"yearly": 600`)) == [
+    expect account_of("Flo Reid", entries) == [
       "2026-06 50.00 G2: Ed Novak in group Green ended 2026-04-30",
       "200.00 150.00 0.00 50.00 0.00 50.00",
     ]
@@ -840,8 +746,9 @@ test "yearly waivers of different amounts add up" with scenarios {
 
 test "a row isn't split where a post with no allowance stops meeting its group's rule"
     with scenarios {
+  entries = example().replacing("7200", "0")
   with_tool(() => {
-    expect rows_of("schedule", example.replace("7200", "0")).filter(row => row.starts_with("Cy"))
+    expect rows_of("schedule", entries).filter(row => row.starts_with("Cy"))
       == ["Cy Okafor 2026-04-01 2026-06-30 Opposition Leader A3 0.00 no allowance"]
   })
 }
