@@ -11,7 +11,11 @@ pub fn corrected_by(changes: [Text]) -> Entries { example().with_only("correctio
 
 // Every variation is made here, so that none can miss its text or change more than it means to.
 pub fn Entries.replacing(self, text: Str, replacement: Str) -> Entries {
-  expect (text, @json.count(text)) == (text, 1)
+  matches = @json.count(text)
+  if matches != 1 {
+    panic("{text} has to be in the entries once, and is there {matches} times")
+  }
+
   Entries { json: @json.replace(text, replacement) }
 }
 
@@ -20,7 +24,10 @@ pub fn Entries.with_only(self, list: Str, items: [Text]) -> Entries {
   opening = "\"{list}\": ["
   rest = @json.cut_text(opening).1 else panic("the entries have that list")
   old_items = rest.cut(']').0
-  expect not old_items.contains("[")
+  if old_items.contains("[") {
+    panic("an item has a list of its own, so the end wasn't found")
+  }
+
   @replacing("{opening}{old_items}]", "{opening}{items.join(", ")}]")
 }
 
