@@ -32,7 +32,7 @@ pub fn Entries.with_only(self, list: Str, items: [Text]) -> Entries {
 }
 
 // Puts these items before those that a list already has.
-fn Entries.with_more(self, list: Str, items: [Text]) -> Entries {
+pub fn Entries.with_more(self, list: Str, items: [Text]) -> Entries {
   opening = "\"{list}\": ["
   @replacing(opening, "{opening}{items.join(", ")},")
 }

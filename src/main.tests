@@ -229,6 +229,77 @@ test "what's left of a recovery keeps its cause when its own end was corrected t
   })
 }
 
+test "an id that's canceled and added again leaves a version that payroll may be taken to have followed"
+    with scenarios {
+  again = add("A5", "Ed Novak", "Audit Chair", "2025-05-20")
+  with_tool(() => {
+    expect lines_in(corrected_by([end("A4", "2026-05-31"), cancel("A5"), again])) == [
+      "Di Evans  2026-06             500.00  A4: Di Evans as Planning Chair ended 2026-05-31",
+      "Ed Novak  2026-06   300.00            A5: Ed Novak as Audit Chair was recorded late, from 2025-05-20",
+    ]
+  })
+}
+
+test "a payment doesn't say which line it settles, so it comes off the earliest" with scenarios {
+  entries = corrected_by(own_corrections + [award])
+    .with_more_payments([payment("Bo Singh", "2026-06", "100.00")])
+  with_tool(() => {
+    expect account_of("Bo Singh", entries).filter(line => line.starts_with("2026-06")) == [
+      "2026-06 900.00 A1: Ann Price as Leader ended 2026-05-31",
+      "2026-06 100.00 S1: the scheme was amended from 2026-04-01",
+    ]
+  })
+}
+
+// ---- Deputies ----
+
+test "a deputy draws nothing if they cover a better-paid post that misses the cap" with scenarios {
+  entries = corrected_by([end("A6", "2026-05-31")])
+    .replacing(`"allowance": 2400}`, `"allowance": 9000, "deputy": "Planning Chair"}`)
+  with_tool(() => {
+    expect lines_in(entries) == [
+      "Di Evans  2026-06             500.00  A6: Flo Reid as Licensing Chair ended 2026-05-31",
+      "Ed Novak  2026-06   300.00            A6: Flo Reid as Licensing Chair ended 2026-05-31",
+    ]
+    expect rows_of("schedule", entries)
+      .has("Di Evans 2026-06-01 2026-06-30 Licensing Chair (acting) A4 9,000.00 outside the cap")
+  })
+}
+
+// The example with a Mayor, whose post is created on 2026-06-01 and filled three days later.
+fn with_new_mayor() -> Entries {
+  changes = [
+    amend("S1", "2026-06-01", `"allowances": {"Mayor": 30000}`),
+    add("A7", "Flo Reid", "Mayor", "2026-06-04"),
+  ]
+  corrected_by(changes)
+    .with_more("posts", [`{"name": "Mayor", "allowance": 0, "deputy": "Deputy Leader"}`])
+}
+
+test "a post was vacant before it was created, so its deputy is paid for a short gap"
+    with scenarios {
+  with_tool(() => {
+    expect lines_in(with_new_mayor()) == [
+      "Bo Singh  2026-06    150.00            S1: the scheme was amended from 2026-06-01",
+      "Di Evans  2026-06              450.00  A7: Flo Reid as Mayor was recorded late, from 2026-06-04",
+      "Flo Reid  2026-06  2,160.00            A7: Flo Reid as Mayor was recorded late, from 2026-06-04",
+    ]
+  })
+}
+
+test "a holder on the day before a post is created keeps its deputy from being paid for the gap"
+    with scenarios {
+  entries = with_new_mayor().with_more("appointments", [
+    `{"id": "A0", "member": "Flo Reid", "role": {"post": "Mayor"}, "from": "2026-05-31", "to": "2026-05-31"}`,
+  ])
+  with_tool(() => {
+    expect lines_in(entries) == [
+      "Di Evans  2026-06              450.00  A7: Flo Reid as Mayor was recorded late, from 2026-06-04",
+      "Flo Reid  2026-06  2,160.00            A7: Flo Reid as Mayor was recorded late, from 2026-06-04",
+    ]
+  })
+}
+
 // ---- Amendments ----
 
 test "a backdated award is named beside the corrections to appointments" with scenarios {
@@ -345,6 +416,15 @@ test "an amendment that's entered again keeps its turn on its day, and counts la
       "Cy Okafor  2026-06    60.00            S2: the scheme was amended from 2026-06-01",
       "Di Evans   2026-06    50.00            S2: the scheme was amended from 2026-06-01",
     ]
+  })
+}
+
+test "an amendment with only empty allowances changes no report" with scenarios {
+  entries = corrected_by(own_corrections + [amend("S1", "2026-05-01", `"allowances": {}`)])
+  with_tool(() => {
+    for command in every_command {
+      expect printed(command, entries) == printed(command, example())
+    }
   })
 }
 
@@ -495,6 +575,31 @@ test "a rise that's entered again under just the same id stays declined" with sc
     corrected_by([award, cancel("S1"), award]).with_more_waivers([declining("Bo Singh", "S1")])
   with_tool(() => {
     expect account_of("Bo Singh", entries) == ["3,150.00 150.00 3,000.00 0.00 0.00 0.00"]
+  })
+}
+
+test "a declined rise is due again if a later amendment's allowances include it" with scenarios {
+  restated = amend("S2", "2026-06-01", `"allowances": {"Deputy Leader": 12600}`)
+  entries = corrected_by([award, restated]).with_more_waivers([declining("Bo Singh", "S1")])
+  with_tool(() => {
+    expect account_of("Bo Singh", entries) == [
+      "2026-06 50.00 S2: the scheme was amended from 2026-06-01",
+      "3,150.00 100.00 3,000.00 50.00 0.00 50.00",
+    ]
+  })
+}
+
+test "a member draws nothing if a rise that they decline makes a post outside the cap their best-paid"
+    with scenarios {
+  entries = corrected_by([amend("S1", "2026-06-01", `"allowances": {"Licensing Chair": 9000}`)])
+    .replacing(`"A6", "member": "Flo Reid"`, `"A6", "member": "Di Evans"`)
+    .with_more_waivers([declining("Di Evans", "S1")])
+  with_tool(() => {
+    expect lines_in(entries) == [
+      "Di Evans  2026-06             500.00  S1: the scheme was amended from 2026-06-01",
+      "Ed Novak  2026-06   300.00            S1: the scheme was amended from 2026-06-01",
+    ]
+    expect account_of("Di Evans", entries).last() == "1,000.00 0.00 1,500.00 0.00 500.00 -500.00"
   })
 }
 
@@ -750,6 +855,17 @@ test "a statement's refusal says which payment is impossible" with scenarios {
   )
   entries = example().with_more_payments([payment("Ann Price", month, amount)])
   with_tool(() => expect_refused(entries, message, ["statement"]))
+}
+
+test "a payment to an unlisted member is refused by a statement, and ignored by the other commands"
+    with scenarios {
+  entries = example().with_more_payments([payment("Gil Shaw", "2026-07", "1.00")])
+  with_tool(() => {
+    expect_refused(entries, `there's no member "Gil Shaw"`, ["statement"])
+    for command in ["schedule", "rates"] {
+      expect printed(command, entries) == printed(command, example())
+    }
+  })
 }
 
 test "a statement refuses part of a month, and a schedule takes it" with scenarios {
