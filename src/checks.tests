@@ -1,7 +1,7 @@
 import time { Date }
-import ./council { Allowances, Cancellation, GroupRule, NewDates }
+import ./council { Allowances, GroupRule, NewDates }
 import ./samples {
-  appointed, award, date, declining, ended, full_council, joined, set_to, started, waiver,
+  appointed, award, canceled, date, declining, ended, full_council, joined, set_to, started, waiver,
 }
 
 // Why the sample council is refused after this change, or "" if it isn't.
@@ -38,7 +38,7 @@ test "an id that's added later can't be one that's in use" {
   expect check_entries(sample) fails Problem.listed_twice(:appointment, "A")
 
   // The clerk may have meant the new one, and this would cancel the Leader.
-  sample.corrections.push(:cancel(Cancellation { id: "A" }))
+  sample.corrections.push(canceled("A"))
   expect check_entries(sample) fails Problem.listed_twice(:appointment, "A")
 
   // Once it's canceled, the id is free.
@@ -61,7 +61,7 @@ test "no id is spelled two ways, whatever each is for and even if either is canc
   var sample = full_council()
   for id in ["X", other] {
     enter(edit sample, id, is_late: each(false, true))
-    if each(false, true) { sample.corrections.push(:cancel(Cancellation { id })) }
+    if each(false, true) { sample.corrections.push(canceled(id)) }
   }
 
   check_entries(sample) catch :spelled_two_ways(first, second) {
@@ -144,7 +144,7 @@ test "no allowance may pass the limit, even for a moment or after the period" {
   expect refusal_of([largest, Amendment { ..rise, allowances: largest.allowances }]) == ""
 }
 
-test "the limit holds in every version of the record" {
+test "the limit on allowances holds in every version of the record" {
   var sample = full_council()
   sample.amendments = [
     award("S", "2026-04-01", 1),
@@ -166,7 +166,7 @@ test "an amendment can't be given an end, or have one taken away" {
 
 test "a late amendment is checked too, even if it's then canceled" {
   var sample = full_council()
-  sample.corrections = [:amend(reordered([])), :cancel(Cancellation { id: "S" })]
+  sample.corrections = [:amend(reordered([])), canceled("S")]
   expect check_entries(sample) fails Problem.left_out_of_order("S", "Leader")
 }
 
@@ -175,7 +175,7 @@ test "an amendment's id is only free again for another amendment" {
   sample.corrections = [:amend(award("S", "2026-04-01", 2))]
   expect check_entries(sample) fails Problem.listed_twice(:amendment, "S")
 
-  sample.corrections.insert(0, :cancel(Cancellation { id: "S" }))
+  sample.corrections.insert(0, canceled("S"))
   check_entries(sample)
 
   sample.corrections[1] = :add(joined("S", "Ed", "Red", "2026-04-01"))
@@ -184,7 +184,7 @@ test "an amendment's id is only free again for another amendment" {
 
 test "a waiver may decline any amendment in the file, even one that's canceled" {
   var sample = Council { ..full_council(), amendments: [award("S", "2026-04-01", 1)] }
-  sample.corrections = [:cancel(Cancellation { id: "S" }), :amend(award("T", "2030-01-01", 2))]
+  sample.corrections = [canceled("S"), :amend(award("T", "2030-01-01", 2))]
   sample.waivers = [declining("Ann", each("S", "T"))]
   check_entries(sample)
 }
@@ -194,7 +194,7 @@ test "a waiver may decline any amendment in the file, even one that's canceled" 
 fn refusal_with_ten_declined(more: Waiver) -> Text {
   refusal(it => {
     it.amendments = List.filled_by(11, at => award("S{at}", "2040-01-01", 1))
-    it.corrections = [:cancel(Cancellation { id: "S0" })]
+    it.corrections = [canceled("S0")]
     it.waivers = List.filled_by(10, at => declining("Ann", "S{at}", "2030-01-01", "2030-12-31"))
     it.waivers.insert(5, more)
   })
@@ -207,7 +207,7 @@ test "the limit on what's declined counts any day, and any amendment in the file
     == `"Ann" declines more than ten amendments on 2030-01-01`
 }
 
-test "it only counts one member's different amendments on one day" {
+test "the limit on what's declined only counts one member's different amendments on one day" {
   expect refusal_with_ten_declined(declining("Ann", "S10", "2031-01-01")) == ""
   expect refusal_with_ten_declined(declining("Ann", "S10", "2020-01-01", "2029-12-31")) == ""
   expect refusal_with_ten_declined(declining("Ann", "S9")) == ""

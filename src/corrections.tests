@@ -1,6 +1,6 @@
-import ./council { Cancellation, NewDates }
+import ./council { NewDates }
 import ./counting { Plan }
-import ./samples { appointed, date, ended, small_council, started }
+import ./samples { appointed, canceled, date, ended, small_council, started }
 
 fn after(take changes: List<Correction>) -> List<Appointment> {
   var council = small_council([appointed("A", "Ann", "Leader", "2026-04-10", "2026-05-10")])
@@ -22,13 +22,13 @@ test "both dates can move past the old ones, and an end can be taken away" {
 
 test "corrections apply in order" {
   late = appointed("B", "Bo", "Deputy", "2026-04-01")
-  expect after([:add(late), ended("B", "2026-04-02"), :cancel(Cancellation { id: "A" })])
+  expect after([:add(late), ended("B", "2026-04-02"), canceled("A")])
     == [appointed("B", "Bo", "Deputy", "2026-04-01", "2026-04-02")]
 }
 
 test "a correction that can't apply is refused" {
   expect after([ended("B", "2026-04-02")]) fails Problem.unknown(:appointment, "B")
-  expect after([:cancel(Cancellation { id: "B" })]) fails Problem.unknown(:appointment, "B")
+  expect after([canceled("B")]) fails Problem.unknown(:appointment, "B")
   expect after([ended("A", "2026-04-09")]) fails Problem.ends_before_it_begins("A")
   expect after([:add(appointed("A", "Bo", "Deputy", "2026-04-01"))]) fails Problem.listed_twice(
     :appointment,
@@ -48,15 +48,13 @@ fn as_one(take changes: List<Correction>, count: Int = 0) -> List<Correction> {
   })
 }
 
-const cancel_a: Correction = :cancel(Cancellation { id: "A" })
-
 test "merged corrections give the dates that ended up different" {
   changes = [started("A", "2026-04-01"), ended("A", "2026-05-01"), started("A", "2026-04-10")]
   expect as_one(changes) == [ended("A", "2026-05-01")]
   expect as_one(changes, 1)
     == [:redate(NewDates { id: "A", from: date("2026-04-10"), to: some(date("2026-05-01")) })]
   expect as_one([ended("A", "2026-05-01"), ended("A", "2026-05-10")]).is_empty()
-  expect as_one([ended("A", "2026-05-01"), cancel_a]) == [cancel_a]
+  expect as_one([ended("A", "2026-05-01"), canceled("A")]) == [canceled("A")]
 }
 
 test "an appointment's only correction keeps a date that it merely repeats" {
@@ -65,11 +63,11 @@ test "an appointment's only correction keeps a date that it merely repeats" {
 }
 
 test "an id that's canceled and added again is compared with how it stood before" {
-  expect as_one([cancel_a, :add(appointed("A", "Ann", "Leader", "2026-04-10", "2026-05-10"))])
+  expect as_one([canceled("A"), :add(appointed("A", "Ann", "Leader", "2026-04-10", "2026-05-10"))])
     .is_empty()
-  expect as_one([cancel_a, :add(appointed("A", "Ann", "Leader", "2026-04-10", "2026-05-01"))])
+  expect as_one([canceled("A"), :add(appointed("A", "Ann", "Leader", "2026-04-10", "2026-05-01"))])
     == [ended("A", "2026-05-01")]
 
   other: Correction = :add(appointed("A", "Bo", "Leader", "2026-04-10", "2026-05-10"))
-  expect as_one([cancel_a, other]) == [other]
+  expect as_one([canceled("A"), other]) == [other]
 }

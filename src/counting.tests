@@ -1,5 +1,5 @@
-import ./council { Cancellation, Correction, NewDates }
-import ./samples { appointed, award, date, ended, full_council, joined, started }
+import ./council { Correction, NewDates }
+import ./samples { appointed, award, canceled, date, ended, full_council, joined, started }
 
 // The numbers of these corrections to the sample council, as they count from the version `since`.
 fn order_of(take changes: List<Correction>, since: Int = 0) -> List<Int> {
@@ -10,8 +10,6 @@ fn order_of(take changes: List<Correction>, since: Int = 0) -> List<Int> {
 fn ed_as(post: Str, from: Str, to: Str = "") -> Correction {
   :add(appointed("E", "Ed", post, from, to))
 }
-
-fn cancel(id: Str) -> Correction { :cancel(Cancellation { id }) }
 
 test "an appointment's corrections count once, in the place of the last" {
   changes = [ended("A", "2026-04-30"), ended("B", "2026-04-30"), ended("A", "2026-05-31")]
@@ -69,8 +67,8 @@ test "an amendment never waits, and its corrections count in the place of the la
 
 test "if every correction must wait, the earliest counts" {
   changes = [
-    cancel("C"),
-    cancel("D"),
+    canceled("C"),
+    canceled("D"),
     :add(appointed("C", "Cy", "Audit", "2025-05-20")),
     :add(appointed("D", "Di", "Planning", "2025-05-20")),
     ended("A", "2026-05-31"),
@@ -83,7 +81,7 @@ test "each version knows whether a post has two holders" {
     ed_as("Leader", "2026-06-01"),
     ended("B", "2026-04-30"),
     ended("A", "2026-05-31"),
-    cancel("C"),
+    canceled("C"),
   ]
   expect Plan.of(Council { ..full_council(), corrections: changes }).routes
       .map(route => route.has_two_holders)
@@ -102,7 +100,7 @@ test "a route's first stage is its version of the record" {
     ..full_council(),
     corrections: [
       ed_as("Leader", "2026-06-01"),
-      cancel("B"),
+      canceled("B"),
       ended("A", "2026-04-30"),
       ended("A", "2026-05-31"),
     ],

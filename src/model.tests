@@ -2,12 +2,13 @@
 // counts in whole days and pence, and calls none of the library's functions.
 import random
 import time { Date, YearMonth }
-import ./council { Appointment, Cancellation, Correction, Council, GroupRule, NewDates, Payment }
+import ./council { Appointment, Correction, Council, GroupRule, NewDates, Payment }
 import ./council { Allowances, Amendment, Period, Post, Role, Scheme, Uplift, Waiver }
 import ./money { Amount, Money }
 import ./places { Status }
 import ./rates
 import ./report
+import ./samples { canceled }
 import ./schedule
 import ./statement { Account, Amended, Cause, Corrected }
 
@@ -101,7 +102,7 @@ fn draw_council(seed: u64) -> (Council, List<Appointment>) {
       }
       2 => {
         sample.appointments.extend([actual, Appointment { ..mistaken, id: "X{actual.id}" }])
-        sample.corrections.push(:cancel(Cancellation { id: "X{actual.id}" }))
+        sample.corrections.push(canceled("X{actual.id}"))
       }
       else => sample.appointments.push(actual)
     }
@@ -437,7 +438,7 @@ fn named_by(correction: Correction) -> Text {
     :add(added) => added.id
     :amend(late) => late.id
     :redate(dates) => dates.id
-    :cancel(canceled) => canceled.id
+    :cancel(cancellation) => cancellation.id
   }
 }
 
@@ -446,7 +447,7 @@ fn Story.latest(self) -> List<Appointment> { @versions[@versions.size - 1] }
 // The one correction that takes an appointment from `was` to `now`, giving just what differs.
 fn change_between(id: Str, was: Appointment?, now: Appointment?) -> Correction? {
   if was == now { return none }
-  after = now else return :cancel(Cancellation { id })
+  after = now else return canceled(id)
   before = was else return :add(after)
   if (before.member, before.role) != (after.member, after.role) { return :add(after) }
   :redate(NewDates {
@@ -550,7 +551,7 @@ fn Story.correct_an_amendment(edit self, edit rng: random.Rng) {
       amendments[id] = Amendment { ..was, from }
     }
     else => {
-      @sample.corrections.push(:cancel(Cancellation { id }))
+      @sample.corrections.push(canceled(id))
       amendments[id] = none
     }
   }

@@ -32,10 +32,10 @@ test "a waiver covers only its own member and days" {
 }
 
 test "partial waivers add up, as far as the whole allowance" {
-  part = waiver("Ann", "2026-01-01", yearly: 1_440)
-  expect april_due(3_600, [part]) == 180
-  expect april_due(3_600, [part, part]) == 60
-  expect april_due(3_600, [part, part, part]) == 0
+  parts = ["2026-01-01", "2026-02-01", "2026-03-01"].map(from => waiver("Ann", from, yearly: 1_440))
+  expect april_due(3_600, parts[..1]) == 180
+  expect april_due(3_600, parts[..2]) == 60
+  expect april_due(3_600, parts) == 0
 }
 
 test "what's left of an allowance pays just what an allowance of that size does" {

@@ -1,6 +1,6 @@
-import ./council { Amendment, Cancellation }
+import ./council { Amendment }
 import ./problems { Problem }
-import ./samples { award, date, full_council, set_to, started }
+import ./samples { award, canceled, date, full_council, set_to, started }
 
 fn dates_of(sample: Council) -> List<Text> { runs(sample).map(run => "{run.from} {run.to}") }
 
@@ -29,7 +29,7 @@ test "a new cap, order or allowance begins a run, even for one day" {
   ]
 }
 
-test "an amendment that changes nothing, or is outside the period, doesn't" {
+test "an amendment that changes nothing, or is outside the period, begins no run" {
   var sample = full_council()
   sample.amendments = [
     award("S1", "2026-05-01", 0),
@@ -45,17 +45,17 @@ test "an amendment that changes nothing, or is outside the period, doesn't" {
 test "the runs are those after every correction" {
   var sample = full_council()
   sample.amendments = [award("S1", "2026-05-01", 1), award("S2", "2026-06-01", 1)]
-  sample.corrections = [started("S1", "2026-05-10"), :cancel(Cancellation { id: "S2" })]
+  sample.corrections = [started("S1", "2026-05-10"), canceled("S2")]
   expect dates_of(sample) == ["2026-04-01 2026-05-09", "2026-05-10 2026-06-30"]
 }
 
-test "it takes part of a month, and the calendar's last day" {
+test "the rates take part of a month, and the calendar's last day" {
   var sample = Council { ..full_council(), amendments: [award("S1", "9999-12-31", 1)] }
   sample.period.to = date("9999-12-31")
   sample.period.from = date("9999-12-20")
   expect dates_of(sample) == ["9999-12-20 9999-12-30", "9999-12-31 9999-12-31"]
 }
 
-test "entries are checked first" {
+test "the rates check the entries first" {
   expect runs(Council { ..full_council(), members: [] }) fails Problem.unknown(:member, "Ann")
 }

@@ -20,7 +20,7 @@ test "a redating reaches the days between its two dates" {
   expect reached(was, cy_as("Audit", "2026-04-10")) == "2026-06-11 2026-06-30"
 }
 
-test "any other change reaches every day on which either entry is in force" {
+test "a change other than a redating reaches every day on which either entry is in force" {
   was = cy_as("Audit", "2026-04-10", "2026-06-10")
   now: Entry? = each(none, some(cy_as("Planning", "2026-04-10", "2026-06-10")))
   expect reached(was, now) == "2026-04-10 2026-06-10"

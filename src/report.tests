@@ -1,5 +1,5 @@
-import ./council { Cancellation, Correction }
-import ./samples { appointed, date, joined, payment, small_council }
+import ./council { Correction }
+import ./samples { appointed, canceled, date, joined, payment, small_council }
 import ./schedule
 import ./statement { Mispaid }
 
@@ -13,7 +13,7 @@ test "each kind of cause is put into words" {
     == "G: Ann in group Red was recorded late, from 2026-04-01"
   expect cause_of(:redate(NewDates { id: "G", from: date("2026-04-01"), to: some(none) }))
     == "G: Ann in group Red began 2026-04-01 and hasn't ended"
-  expect cause_of(:cancel(Cancellation { id: "G" })) == "G: Ann in group Red was canceled"
+  expect cause_of(canceled("G")) == "G: Ann in group Red was canceled"
   expect describe_cause(:payment(Mispaid { appointments: ["A", "B"] }))
     == "A, B: not paid as recorded"
   expect describe_cause(:payment(Mispaid { appointments: [] })) == "paid when no post was payable"

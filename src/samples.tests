@@ -1,8 +1,8 @@
 // A small council for the tests to vary.
 import time { Date, YearMonth }
 import ./council {
-  Allowances, Amendment, Appointment, Correction, Council, NewDates, Payment, Period, Post, Scheme,
-  Uplift, Waiver,
+  Allowances, Amendment, Appointment, Cancellation, Correction, Council, NewDates, Payment, Period,
+  Post, Scheme, Uplift, Waiver,
 }
 import ./money { Amount, Money }
 
@@ -30,6 +30,8 @@ pub fn set_to(id: Str, from: Str, post: Str, amount: Amount) -> Amendment {
 pub fn started(id: Str, day: Str) -> Correction { :redate(NewDates { id, from: date(day) }) }
 
 pub fn ended(id: Str, day: Str) -> Correction { :redate(NewDates { id, to: some(date(day)) }) }
+
+pub fn canceled(id: Str) -> Correction { :cancel(Cancellation { id }) }
 
 pub fn waiver(member: Str, from: Str, to: Str = "", yearly: Amount? = none) -> Waiver {
   Waiver { member, from: date(from), to: end_date(to), yearly }

@@ -81,6 +81,6 @@ test "a post with no allowance has one spell, whether or not its holder meets it
     == ["Cy Planning 2026-04-01 2026-06-30 no_allowance"]
 }
 
-test "entries are checked first" {
+test "a schedule checks the entries first" {
   expect spells(Council { ..full_council(), members: [] }) fails Problem.unknown(:member, "Ann")
 }

@@ -1,7 +1,8 @@
-import ./council { Amendment, Cancellation, Correction, GroupRule }
+import ./council { Amendment, Correction, GroupRule }
 import ./problems { Problem }
 import ./samples {
-  appointed, award, date, declining, ended, full_council, joined, payment, set_to, started, waiver,
+  appointed, award, canceled, date, declining, ended, full_council, joined, payment, set_to,
+  started, waiver,
 }
 
 // The sample council in April and May, paid as it was first recorded.
@@ -85,7 +86,7 @@ test "the first record is started from if it leaves less unexplained than the cl
   expect differences(sample).first_items(2) == ["Cy 2026-04 -110.00 C", "Cy 2026-05 -500.00 C"]
 }
 
-test "otherwise only the corrections since the closest version are blamed" {
+test "only the corrections since the closest version are blamed if the first leaves no less unexplained" {
   var sample = paid_council([started("C", "2026-04-16"), started("C", "2026-04-07")])
   sample.payments.push(payment("Cy", "2026-04", -260))
   expect differences(sample).first_items(2)
@@ -105,7 +106,7 @@ test "a small underpayment isn't put down to a correction that was withdrawn" {
 }
 
 test "waived money doesn't come back when a place is refilled or a deputy is promoted" {
-  var sample = paid_council([:cancel(Cancellation { id: "A" })])
+  var sample = paid_council([canceled("A")])
   sample.waivers = [waiver("Di", "2026-01-01"), waiver("Bo", "2026-05-01", yearly: 12_000)]
   expect differences(sample)
     == ["Ann 2026-04 -2000.00 A", "Ann 2026-05 -2000.00 A", "Bo 2026-04 1000.00 A"]
@@ -148,7 +149,7 @@ test "an amendment that was recorded in time is never named" {
 }
 
 test "an amendment that's redated or canceled is named, apart from any appointment" {
-  change: Correction = each(started("S", "2026-06-01"), :cancel(Cancellation { id: "S" }))
+  change: Correction = each(started("S", "2026-06-01"), canceled("S"))
   var sample = paid_council([change, ended("B", "2026-04-30")])
   sample.amendments = [set_to("S", "2026-05-01", "Planning", 7_200)]
   sample.payments.push(payment("Cy", "2026-05", 100))
@@ -157,16 +158,13 @@ test "an amendment that's redated or canceled is named, apart from any appointme
 }
 
 test "an amendment that was withdrawn before it was paid isn't named" {
-  changes: List<Correction> = [
-    :amend(award("S", "2026-04-01", 5)),
-    :cancel(Cancellation { id: "S" }),
-  ]
+  changes: List<Correction> = [:amend(award("S", "2026-04-01", 5)), canceled("S")]
   expect differences(paid_council(changes)).is_empty()
 }
 
-test "one that's entered again as it was is only named if payroll followed its cancellation" {
+test "an amendment that's entered again as it was is only named if payroll followed its cancellation" {
   rise = set_to("S", "2026-05-01", "Planning", 7_200)
-  var sample = paid_council([:cancel(Cancellation { id: "S" }), :amend(rise)])
+  var sample = paid_council([canceled("S"), :amend(rise)])
   sample.amendments = [rise]
   expect differences(sample) == ["Cy 2026-05 100.00 amended(S)"]
 
@@ -176,7 +174,7 @@ test "one that's entered again as it was is only named if payroll followed its c
 
 test "a mix of amendments that no version has may pass the limit, and isn't refused" {
   var sample = paid_council([
-    :cancel(Cancellation { id: "S" }),
+    canceled("S"),
     :amend(award("T", "2026-05-01", 100)),
     :amend(set_to("S", "2026-05-01", "Planning", 6_600)),
   ])
@@ -217,7 +215,7 @@ test "the calendar's last month can be worked out" {
   expect reconcile(sample)[0].arrears() == 2_000
 }
 
-test "entries are checked first" {
+test "a statement checks the entries first" {
   expect reconcile(paid_council([
     :add(appointed("E", "Ed", "Leader", "2026-05-01")),
   ])) fails Problem.two_holders("A", "E", date("2026-05-01"))
