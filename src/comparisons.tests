@@ -2,13 +2,14 @@
 // always hold.
 import random
 import time { Date, YearMonth }
-import ./council { Council, Payment, Waiver }
+import ./council { Appointment, Council, Payment, Waiver }
 import ./generators {
   as_payments, draw_amended, draw_amendment, draw_council, draw_declining, draw_declining_all,
   draw_payments, draw_quarter, draw_reshuffle, draw_second_thoughts, members, period_days,
+  quarter_end, quarter_start,
 }
 import ./model {
-  Line, Story, date, day_of, dues, entry_for, followed_version, lasting_gap, merged_steps, named_by,
+  Line, Pence, Story, date, day_of, dues, entry_for, followed_version, lines_by_payment, named_by,
   paid_posts, range_of, scheme_on,
 }
 import ./money { Amount, Money }
@@ -16,14 +17,14 @@ import ./places { Status }
 import ./rates
 import ./report
 import ./schedule
-import ./statement { Account, Cause }
+import ./statement { Account }
 
 type Seat = Int where 0 <= it <= 3
 type MonthOfPeriod = Int where 1 <= it <= 3
 
 // ---- The schedule and the rates ----
 
-// Who is paid for what on this day, and how much a year.
+// Who the schedule pays for what on this day, and how much a year.
 fn paid_by(spells: [schedule.Spell], day: Int) -> List<(Text, Text, Amount)> {
   spells
     .filter(spell => spell.place.status == :paid and spell.from <= date(day) <= spell.to)
@@ -33,26 +34,27 @@ fn paid_by(spells: [schedule.Spell], day: Int) -> List<(Text, Text, Amount)> {
     .sorted()
 }
 
+// The same by the model.
+fn paid_by_model(sample: Council, record: [Appointment], day: Int) -> List<(Text, Text, Amount)> {
+  paid_posts(sample, record, day)
+    .map((member, post) => (member, post.name, post.allowance))
+    .sorted()
+}
+
 test "the schedule pays the same posts as the model, on every day" (seed: u64) {
   (sample, truth) = draw_council(seed)
   spells = schedule.spells(sample)
   for day in 0..period_days {
-    actual = spells
-      .filter(spell => spell.place.status == :paid and spell.from <= date(day) <= spell.to)
-      .map(spell => (spell.place.holding.member, spell.place.holding.post))
-    expected = paid_posts(sample, truth, day).map((member, post) => (member, post.name))
-    expect actual.sorted() == expected.sorted()
+    expect paid_by(spells, day) == paid_by_model(sample, truth, day)
   }
 }
 
 test "an amended schedule pays the same posts and allowances as the model" (seed: u64) {
   story = draw_amended(seed)
   spells = schedule.spells(story.sample)
-  finally = story.amended_by(story.last_amendments())
-  for day in -20..=70 {
-    expected = paid_posts(finally, story.latest(), day)
-    expect paid_by(spells, day)
-      == expected.map((member, post) => (member, post.name, post.allowance)).sorted()
+  finally = story.amended_by(story.latest().amendments)
+  for day in quarter_start..=quarter_end {
+    expect paid_by(spells, day) == paid_by_model(finally, story.latest().appointments, day)
   }
 }
 
@@ -81,8 +83,8 @@ test "no printed row runs on into one that differs only in its dates" (seed: u64
 
 test "the rates are the model's, in the longest runs" (seed: u64) {
   story = draw_amended(seed)
-  finally = story.amended_by(story.last_amendments())
-  days = range_of(-20, 71)
+  finally = story.amended_by(story.latest().amendments)
+  days = range_of(quarter_start, quarter_end + 1)
   expected = days.chunks_by(day => scheme_on(finally, day)).map(run => rates.Run {
     from: date(run[0]),
     to: date(run[run.size - 1]),
@@ -122,7 +124,7 @@ test "settling a statement leaves each member with what the model says is due" (
   }
 
   sample.payments.extend(settlement(statement.reconcile(sample)))
-  var had = Map<(Text, YearMonth), Int>(), expected = dues(sample, truth)
+  var had = Pence(), expected = dues(sample, truth)
   for each in sample.payments {
     had.get_or_insert((each.member, each.month), 0) += each.amount.units
   }
@@ -139,8 +141,8 @@ fn pence_in(figure: Str) -> Int {
 }
 
 // What the table of differences lists for each member and month, read by where its columns are.
-fn printed_differences(rows: [Str]) -> Map<(Text, YearMonth), Int> {
-  var listed = Map<(Text, YearMonth), Int>()
+fn printed_differences(rows: [Str]) -> Pence {
+  var listed = Pence()
   for row in rows[1..] {
     month_at = rows[0].cut_text("Month").0.size
     arrears_end = rows[0].cut_text("Arrears").0.size + "Arrears".size
@@ -195,7 +197,7 @@ test "one more amendment changes no earlier day, and brings nothing to a member 
   before = schedule.spells(sample)
   sample.corrections.push(:amend(late))
   after = schedule.spells(sample)
-  for day in -20..day_of(late.from) { expect paid_by(after, day) == paid_by(before, day) }
+  for day in quarter_start..day_of(late.from) { expect paid_by(after, day) == paid_by(before, day) }
 
   for line in settlement(statement.reconcile(sample)) {
     expect line.member != "Ann" and line.month >= late.from.year_month()
@@ -252,25 +254,9 @@ fn expect_lines_of_the_model(take drawn: Story, seed: u64) {
   due_by_version = story.due_by_version()
   draw_payments(edit story, seed, due_by_version)
   accounts = statement.reconcile(story.sample)
-  var merged = Map<Int, List<(Cause, Map<(Text, YearMonth), Int>)>>()
-  for Payment { member, month, amount } in story.sample.payments {
-    recorded = due_by_version.map(due => due.get((member, month)) else 0)
-    var expected = List<Line>()
-    for since in [followed_version(story, amount.units, recorded), 0] {
-      steps = merged.get_or_insert_by(since, () => merged_steps(story, since))
-      levels = [recorded[since]] + steps.map(((_, due)) => due.get((member, month)) else 0)
-      gaps = List.filled_by(levels.size, at => lasting_gap(amount.units, levels[at..]))
-      if expected.last() is some(left) and left.pence.abs() <= gaps[0].abs() { continue }
-
-      expected.clear()
-      for at, (cause, _) in steps {
-        expected.push(Line { pence: gaps[at + 1] - gaps[at], cause })
-      }
-
-      expected.push(Line { pence: gaps[0], cause: none })
-    }
-
-    expect lines_of(accounts, member, month) == expected.filter(line => line.pence != 0)
+  expected = lines_by_payment(story, due_by_version)
+  for at, payment in story.sample.payments {
+    expect lines_of(accounts, payment.member, payment.month) == expected[at]
   }
 }
 
@@ -279,12 +265,12 @@ test "when corrections are corrected, each line is the one that the model gives"
   expect_lines_of_the_model(draw_second_thoughts(seed), seed)
 }
 
-test "so it is when the scheme is amended too" (seed: u64) {
+test "when the scheme is amended, each line is the one that the model gives" (seed: u64) {
   set_time_limit(120s)
   expect_lines_of_the_model(draw_amended(seed), seed)
 }
 
-test "and when members decline amendments" (seed: u64) {
+test "when members decline amendments, each line is the one that the model gives" (seed: u64) {
   set_time_limit(120s)
   expect_lines_of_the_model(draw_declining(seed), seed)
 }
@@ -307,11 +293,11 @@ test "if payroll followed the first record, every difference names a corrected a
   expect_only_corrections_are_blamed(seed)
 }
 
-test "that holds if the first record has a member in one group twice" {
+test "only corrections are blamed if the first record has a member in one group twice" {
   expect_only_corrections_are_blamed(3073)
 }
 
-test "that holds if the first record has more holders of one post than there are places" {
+test "only corrections are blamed if the first record has more holders of one post than places" {
   expect_only_corrections_are_blamed(3858603631346972817)
 }
 
@@ -327,7 +313,7 @@ fn expect_nothing_blamed_that_payroll_had(seed: u64) {
     for line in lines_of(accounts, member, month) {
       some(:correction(cause)) = line.cause else panic("a payment that fits was blamed")
       id = cause.appointment.id
-      expect entry_for(version, id) != entry_for(story.latest(), id)
+      expect entry_for(version.appointments, id) != entry_for(story.latest().appointments, id)
     }
   }
 }
@@ -339,7 +325,7 @@ test "no appointment is blamed that stands as it did when payroll last agreed wi
   expect_nothing_blamed_that_payroll_had(seed)
 }
 
-test "that holds if a later version fits too, but gives a post two holders" {
+test "nothing that payroll had is blamed if a later version fits too, but has a shared post" {
   expect_nothing_blamed_that_payroll_had(7141067967459596878)
 }
 

@@ -1,20 +1,25 @@
 // Draws small councils from a seed, for comparisons.tests. Some of those tests keep a seed that
 // once found a bug, so a change to what's drawn, or in what order, takes their cases away.
 import random
-import time { Date, YearMonth }
+import time { Date }
 import ./council {
   Allowances, Amendment, Appointment, Correction, Council, GroupRule, NewDates, Payment, Period,
   Post, Role, Scheme, Uplift, Waiver,
 }
 import ./model {
-  Amendments, Story, change_between, date, day_of, dues, entry_for, named_by, with_entry,
+  Amendments, Pence, Story, Version, change_between, date, day_of, dues, entry_for, named_by,
+  with_entry,
 }
 import ./money { Amount, Money }
 import ./samples { canceled }
 
-// Day 0 is 21 January 2028. A schedule's period is days 0 to 49, so it has a leap February and two
-// part months. A statement's has the whole of those months.
+// The days of a schedule's period, which has February and two part months.
 pub const period_days = 50
+
+// A statement's period is the whole of those months, from 1 January to 31 March.
+pub const quarter_start = -20
+pub const quarter_end = 70
+
 pub const members: List<Text> = ["Ann", "Bo", "Cy", "Di"]
 const groups: List<Text> = ["Red", "Blue"]
 
@@ -27,7 +32,7 @@ fn pounds(edit rng: random.Rng) -> Amount {
   pick(edit rng, choices)
 }
 
-pub fn as_payments(pence: Map<(Text, YearMonth), Int>) -> List<Payment> {
+pub fn as_payments(pence: Pence) -> List<Payment> {
   pence.map((key, units) => Payment { member: key.0, month: key.1, amount: Money.units(units) })
 }
 
@@ -110,7 +115,7 @@ pub fn draw_council(seed: u64) -> (Council, List<Appointment>) {
 
   rng.shuffle(edit sample.corrections)
   for _ in 0..rng.below(4) {
-    from = rng.below(60) - 20
+    from = quarter_start + rng.below(60)
     waiver = Waiver {
       member: pick(edit rng, members),
       from: date(from),
@@ -128,31 +133,51 @@ pub fn draw_council(seed: u64) -> (Council, List<Appointment>) {
 // The same for whole months, which a statement needs.
 pub fn draw_quarter(seed: u64) -> (Council, List<Appointment>) {
   (drawn, truth) = draw_council(seed)
-  (Council { ..drawn, period: Period { ..drawn.period, from: date(-20), to: date(70) } }, truth)
+  (
+    Council {
+      ..drawn,
+      period: Period { ..drawn.period, from: date(quarter_start), to: date(quarter_end) },
+    },
+    truth,
+  )
 }
 
 // ---- Corrections that are themselves corrected ----
 
+// A story with no corrections yet, whose record is this version.
+fn story_from(sample: Council, take first: Version) -> Story {
+  Story { sample: Council { ..sample, corrections: [] }, versions: [first] }
+}
+
+// Enters a correction, which leaves the record as `after`.
+fn Story.enter(edit self, take correction: Correction, take after: Version) {
+  @sample.corrections.push(correction)
+  @versions.push(after)
+}
+
 // Enters whatever corrections make the appointment stand like this.
 fn Story.correct(edit self, id: Str, entry: Appointment?) {
-  was = entry_for(@latest(), id)
+  was = entry_for(@latest().appointments, id)
   correction = change_between(id, was, entry) else return
   if correction is :add(_) and was is not none { @correct(id, none) }
-  @sample.corrections.push(correction)
-  @versions.push(with_entry(@latest(), id, entry))
-  @amendments.push(@last_amendments())
+
+  var after = @latest()
+  after.appointments = with_entry(after.appointments, id, entry)
+  @enter(correction, after)
+}
+
+// Enters a correction to an amendment, which leaves it as `now`.
+fn Story.correct_amendment(edit self, correction: Correction, now: Amendment?) {
+  var after = @latest()
+  after.amendments[named_by(correction)] = now
+  @enter(correction, after)
 }
 
 // A council whose clerk gets a few appointments wrong again and again, before putting them right.
 pub fn draw_second_thoughts(seed: u64) -> Story {
   (drawn, truth) = draw_quarter(seed)
   var rng = random.new(~seed)
-  var story = Story {
-    sample: Council { ..drawn, corrections: [] },
-    versions: [drawn.appointments],
-    amendments: [Map()],
-  }
-
+  var story = story_from(drawn, Version { appointments: drawn.appointments, amendments: Map() })
   var troubled = List<Appointment>()
   for _ in 0..min(3, truth.size) {
     actual = truth[rng.below(1 + rng.below(truth.size))]
@@ -191,7 +216,7 @@ pub fn draw_second_thoughts(seed: u64) -> Story {
 }
 
 // Each month's payroll follows some version of the record, and some payments fit none.
-pub fn draw_payments(edit story: Story, seed: u64, due_by_version: [Map<(Text, YearMonth), Int>]) {
+pub fn draw_payments(edit story: Story, seed: u64, due_by_version: [Pence]) {
   var rng = random.new(seed / 2)
   for month in story.sample.period.months() {
     followed = due_by_version[rng.below(1 + rng.below(due_by_version.size))]
@@ -213,7 +238,7 @@ pub fn draw_reshuffle(seed: u64) -> Council {
   var rng = random.new(seed)
   var sample = Council {
     scheme: Scheme { cap: rng.below(6), long_vacancy_days: 0, posts: [] },
-    period: Period { from: date(-20), to: date(70) },
+    period: Period { from: date(quarter_start), to: date(quarter_end) },
     members: [],
     appointments: [],
   }
@@ -232,12 +257,12 @@ pub fn draw_reshuffle(seed: u64) -> Council {
     sample.appointments.push(outgoing)
     if rng.below(4) == 0 { continue }
 
-    day = rng.below(80) - 20
+    day = quarter_start + rng.below(80)
     incoming = Appointment { ..outgoing, id: "N{index}", member: "New {index}", from: date(day) }
     sample.corrections.push(:add(incoming))
     sample.corrections.push(:redate(NewDates { id: outgoing.id, to: some(date(day - 1)) }))
     if rng.below(6) == 0 {
-      slips.push(:redate(NewDates { id: outgoing.id, to: some(date(75)) }))
+      slips.push(:redate(NewDates { id: outgoing.id, to: some(date(quarter_end + 5)) }))
     }
   }
 
@@ -251,7 +276,9 @@ pub fn draw_reshuffle(seed: u64) -> Council {
 
 // Most begin on one of a few days, so that they often tie. Some are outside the period.
 fn draw_start(edit rng: random.Rng) -> Date {
-  date(if rng.below(3) == 0 { rng.below(120) - 40 } else { pick(edit rng, [-20, 11, 25]) })
+  date(
+    if rng.below(3) == 0 { rng.below(120) - 40 } else { pick(edit rng, [quarter_start, 11, 25]) }
+  )
 }
 
 pub fn draw_amendment(edit rng: random.Rng, id: Str) -> Amendment {
@@ -271,28 +298,19 @@ pub fn draw_amendment(edit rng: random.Rng, id: Str) -> Amendment {
 }
 
 // Enters one of three amendments late, or else redates or cancels it.
-fn Story.correct_an_amendment(edit self, edit rng: random.Rng) {
+fn draw_amendment_correction(edit rng: random.Rng, edit story: Story) {
   id = "S{rng.below(3)}"
-  var amendments = @last_amendments()
-  match amendments.get(id) else none {
+  match story.latest().amendments.get(id) else none {
     none => {
       late = draw_amendment(edit rng, id)
-      @sample.corrections.push(:amend(late))
-      amendments[id] = late
+      story.correct_amendment(:amend(late), late)
     }
     some(was) if rng.below(3) == 0 => {
       from = draw_start(edit rng)
-      @sample.corrections.push(:redate(NewDates { id, from }))
-      amendments[id] = Amendment { ..was, from }
+      story.correct_amendment(:redate(NewDates { id, from }), Amendment { ..was, from })
     }
-    else => {
-      @sample.corrections.push(canceled(id))
-      amendments[id] = none
-    }
+    else => story.correct_amendment(canceled(id), none)
   }
-
-  @versions.push(@latest())
-  @amendments.push(amendments)
 }
 
 // Second thoughts about the appointments, with amendments and their corrections among them.
@@ -303,17 +321,16 @@ pub fn draw_amended(seed: u64) -> Story {
     in_time["S{index}"] = draw_amendment(edit rng, "S{index}")
   }
 
-  var story = Story {
-    sample: Council { ..plain.amended_by(in_time), corrections: [] },
-    versions: [plain.versions[0]],
-    amendments: [in_time],
-  }
-
-  places = List.filled_by(rng.below(8), _ => rng.below(plain.versions.size))
+  var story =
+    story_from(plain.amended_by(in_time), Version { ..plain.versions[0], amendments: in_time })
+  positions = List.filled_by(rng.below(8), _ => rng.below(plain.versions.size))
   for at in 0..plain.versions.size {
-    for _ in 0..places.count(place => place == at) { story.correct_an_amendment(edit rng) }
-    correction = plain.sample.corrections.get(at) else break
-    story.correct(named_by(correction), entry_for(plain.versions[at + 1], named_by(correction)))
+    for _ in 0..positions.count(each => each == at) {
+      draw_amendment_correction(edit rng, edit story)
+    }
+
+    id = named_by(plain.sample.corrections.get(at) else break)
+    story.correct(id, entry_for(plain.versions[at + 1].appointments, id))
   }
 
   story
@@ -324,12 +341,8 @@ pub fn draw_amended(seed: u64) -> Story {
 pub fn draw_declining(seed: u64) -> Story {
   var story = draw_amended(seed), rng = random.new(seed / 7)
   award = Amendment { id: "R", from: draw_start(edit rng), uplift: 7.5 }
-  var amendments = story.last_amendments()
-  amendments[award.id] = award
-  story.sample.corrections.push(:amend(award))
-  story.versions.push(story.latest())
-  story.amendments.push(amendments)
-  for id, _ in story.last_amendments() {
+  story.correct_amendment(:amend(award), award)
+  for id, _ in story.latest().amendments {
     for _ in 0..rng.below(7) {
       from = draw_start(edit rng)
       story.sample.waivers.push(Waiver {

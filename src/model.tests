@@ -1,11 +1,14 @@
 // A slow, plain reading of the rules, which comparisons.tests checks the library against. It counts
 // in whole days and pence, and calls none of the library's functions.
 import time { Date, YearMonth }
-import ./council { Amendment, Appointment, Correction, Council, NewDates, Post, Role, Scheme }
+import ./council {
+  Amendment, Appointment, Correction, Council, NewDates, Payment, Post, Role, Scheme,
+}
 import ./money { Money }
 import ./samples { canceled }
 import ./statement { Amended, Cause, Corrected }
 
+// Day 0 is 21 January 2028, so the days around it include a leap February.
 pub fn date(day: Int) -> Date {
   Date { year: 2028, month: 1, day: 21 }.plus_days(day) else panic("it's near 2028")
 }
@@ -23,12 +26,21 @@ fn holders(record: [Appointment], role: Role, day: Int) -> List<Text> {
     .map(each => each.member)
 }
 
+// These are the days on which the model looks for a vacancy's ends.
+const first_day_searched = -40
+const last_day_searched = 79
+
 // Walks out from a vacant day to the holders on either side.
 fn vacancy_length(sample: Council, record: [Appointment], post: Str, day: Int) -> Int {
-  is_held = range_of(-40, 80).map(each => not holders(record, :post(post), each).is_empty())
-  last_held = is_held[..day + 40].find_last_where(held => held)
-  first = if last_held is some(at) { at - 39 } else { day_of(sample.period.from) }
-  if is_held[day + 40..].find_where(held => held) is some(ahead) { return day + ahead - first }
+  held = range_of(first_day_searched, last_day_searched + 1)
+    .filter(each => not holders(record, :post(post), each).is_empty())
+  first = if held.last_where(each => each < day) is some(before) {
+    before + 1
+  } else {
+    day_of(sample.period.from)
+  }
+
+  if held.first_where(each => each > day) is some(after) { return after - first }
 
   day_of(max(sample.period.to, sample.period.known_until else sample.period.to)) - first + 1
 }
@@ -99,9 +111,12 @@ pub fn paid_posts(sample: Council, record: [Appointment], day: Int) -> Map<Text,
 
 // ---- What's due for a month ----
 
-// What each member is due for each month, in pence.
-pub fn dues(sample: Council, record: [Appointment]) -> Map<(Text, YearMonth), Int> {
-  var earned = Map<(Text, YearMonth), Int>(), waived = Map<(Text, YearMonth), Int>()
+// An amount for each member and month.
+pub type Pence = Map<(Text, YearMonth), Int>
+
+// What each member is due for each month.
+pub fn dues(sample: Council, record: [Appointment]) -> Pence {
+  var earned = Pence(), waived = Pence()
   for today in sample.period.from.through(sample.period.to) {
     for member, post in paid_posts(sample, record, day_of(today)) {
       waivers = sample.waivers.filter(
@@ -130,7 +145,7 @@ pub fn dues(sample: Council, record: [Appointment]) -> Map<(Text, YearMonth), In
     }
   }
 
-  var due = Map<(Text, YearMonth), Int>()
+  var due = Pence()
   for key, total in earned {
     parts = 12 * if key.1.month == 2 { 29 } else { 31 }
     due[key] = (total - (waived.get(key) else 0) + parts / 2) / parts
@@ -144,30 +159,33 @@ pub fn dues(sample: Council, record: [Appointment]) -> Map<(Text, YearMonth), In
 // Each amendment by its id, in the order first entered. One that was canceled is none.
 pub type Amendments = Map<Text, Amendment?>
 
-// A council's entries, and its appointments and amendments before any correction and after each.
-pub data Story { sample: Council, versions: List<List<Appointment>>, amendments: List<Amendments> }
+// The record as it stood at first, or after a correction.
+pub data Version { appointments: List<Appointment>, amendments: Amendments }
 
-pub fn Story.latest(self) -> List<Appointment> { @versions[@versions.size - 1] }
+// A council's entries, and the version of its record before any correction and after each.
+pub data Story { sample: Council, versions: List<Version> }
 
-pub fn Story.last_amendments(self) -> Amendments { @amendments[@amendments.size - 1] }
+pub fn Story.latest(self) -> Version { @versions[@versions.size - 1] }
 
 // The sample with just these amendments, which are those that the model reads.
 pub fn Story.amended_by(self, amendments: Amendments) -> Council {
   Council { ..@sample, amendments: amendments.filter_map((_, each) => each) }
 }
 
-pub fn Story.due_by_version(self) -> List<Map<(Text, YearMonth), Int>> {
-  List.filled_by(@versions.size, at => dues(@amended_by(@amendments[at]), @versions[at]))
+fn Story.dues_by(self, version: Version) -> Pence {
+  dues(@amended_by(version.amendments), version.appointments)
 }
+
+pub fn Story.due_by_version(self) -> List<Pence> { @versions.map(version => @dues_by(version)) }
 
 pub fn entry_for(record: [Appointment], id: Str) -> Appointment? {
   record.first_where(each => each.id == id)
 }
 
 pub fn with_entry(record: [Appointment], id: Str, entry: Appointment?) -> List<Appointment> {
-  kept = entry else return record.filter(each => each.id != id)
-  if entry_for(record, id) is none { return record + [kept] }
-  record.map(each => if each.id == id { kept } else { each })
+  now = entry else return record.filter(each => each.id != id)
+  if entry_for(record, id) is none { return record + [now] }
+  record.map(each => if each.id == id { now } else { each })
 }
 
 pub fn named_by(correction: Correction) -> Text {
@@ -203,34 +221,37 @@ fn shares_its_post(record: [Appointment], entry: Appointment?) -> Bool {
   })
 }
 
-// Of the versions that fit what was paid, or that come closest, the latest in which no post has two
-// holders, or else the latest.
+fn Version.has_shared_post(self) -> Bool {
+  @appointments.any(each => shares_its_post(@appointments, each))
+}
+
+// Of the versions that fit what was paid, or that come closest, the latest with no shared post, or
+// else the latest.
 pub fn followed_version(story: Story, paid: Int, due_by_version: [Int]) -> Int {
   misses = due_by_version.map(due => (due - paid).abs())
   closest = range_of(0, misses.size).filter(version => misses[version] == misses.min())
-  closest.last_where(version => {
-    not story.versions[version].any(each => shares_its_post(story.versions[version], each))
-  }) else closest[closest.size - 1]
+  closest.last_where(version => not story.versions[version].has_shared_post())
+    else closest[closest.size - 1]
 }
 
 // What the corrections since this version did to an id, if anything. `number` is its last.
 fn cause_since(story: Story, since: Int, id: Str, number: Int) -> Cause? {
-  if story.last_amendments().get(id) is some(finally) {
-    before = story.amendments[since].get(id) else none
+  if story.latest().amendments.get(id) is some(finally) {
+    before = story.versions[since].amendments.get(id) else none
     if before == finally { return none }
     amendment = finally else before else panic("they differ")
     return :amendment(Amended { number, amendment, is_canceled: finally is none })
   }
 
-  was = entry_for(story.versions[since], id)
-  now = entry_for(story.latest(), id)
+  was = entry_for(story.versions[since].appointments, id)
+  now = entry_for(story.latest().appointments, id)
   correction = try change_between(id, was, now)
   :correction(Corrected { number, correction, appointment: now else was else panic("they differ") })
 }
 
 // Each id's corrections since this version as one, in the order in which they count, with what's
 // due once it's made.
-pub fn merged_steps(story: Story, since: Int) -> List<(Cause, Map<(Text, YearMonth), Int>)> {
+fn merged_steps(story: Story, since: Int) -> List<(Cause, Pence)> {
   ids = story.sample.corrections.map(named_by)
   var left = List<(Text, Cause)>()
   for at in since..ids.size {
@@ -239,29 +260,31 @@ pub fn merged_steps(story: Story, since: Int) -> List<(Cause, Map<(Text, YearMon
     left.push((ids[at], cause))
   }
 
-  var amendments = story.last_amendments()
-  for id, _ in story.last_amendments() {
-    amendments[id] = story.amendments[since].get(id) else none
-  }
+  latest = story.latest()
+  var so_far = story.versions[since], steps = List<(Cause, Pence)>()
 
-  var steps = List<(Cause, Map<(Text, YearMonth), Int>)>(), record = story.versions[since]
+  // An amendment has its turn by when its id was first entered, and not by when it counts.
+  for id, _ in latest.amendments { _ = so_far.amendments.get_or_insert(id, none) }
+
   while not left.is_empty() {
-    free = left.find_where(each => not shares_its_post(record, entry_for(story.latest(), each.0)))
+    free = left.find_where(
+      each => not shares_its_post(so_far.appointments, entry_for(latest.appointments, each.0))
+    )
     (id, cause) = left.remove(free else 0)
-    if story.last_amendments().get(id) is some(finally) {
-      amendments[id] = finally
+    if latest.amendments.get(id) is some(finally) {
+      so_far.amendments[id] = finally
     } else {
-      record = with_entry(record, id, entry_for(story.latest(), id))
+      so_far.appointments = with_entry(so_far.appointments, id, entry_for(latest.appointments, id))
     }
 
-    steps.push((cause, dues(story.amended_by(amendments), record)))
+    steps.push((cause, story.dues_by(so_far)))
   }
 
   steps
 }
 
 // How much of the gap in a month's pay is there by every one of these versions.
-pub fn lasting_gap(paid: Int, due_by_version: [Int]) -> Int {
+fn lasting_gap(paid: Int, due_by_version: [Int]) -> Int {
   gaps = due_by_version.map(due => due - paid)
   if gaps.all(gap => gap > 0) or gaps.all(gap => gap < 0) {
     gaps.min_by(gap => gap.abs()) else 0
@@ -272,3 +295,28 @@ pub fn lasting_gap(paid: Int, due_by_version: [Int]) -> Int {
 
 // A line of a statement in pence, with no cause if it's put down to the payments.
 pub data Line { pence: Int, cause: Cause? }
+
+// The lines for the member and month of each of the story's payments, in the order of those.
+pub fn lines_by_payment(story: Story, due_by_version: [Pence]) -> List<List<Line>> {
+  var by_payment = List<List<Line>>(), steps_from = Map<Int, List<(Cause, Pence)>>()
+  for Payment { member, month, amount } in story.sample.payments {
+    recorded = due_by_version.map(due => due.get((member, month)) else 0)
+    var lines = List<Line>()
+
+    // The first record is started from instead, if that leaves less unexplained.
+    for since in [followed_version(story, amount.units, recorded), 0] {
+      steps = steps_from.get_or_insert_by(since, () => merged_steps(story, since))
+      levels = [recorded[since]] + steps.map(((_, due)) => due.get((member, month)) else 0)
+      gaps = List.filled_by(levels.size, at => lasting_gap(amount.units, levels[at..]))
+      if lines.last() is some(left) and left.pence.abs() <= gaps[0].abs() { continue }
+
+      lines.clear()
+      for at, (cause, _) in steps { lines.push(Line { pence: gaps[at + 1] - gaps[at], cause }) }
+      lines.push(Line { pence: gaps[0], cause: none })
+    }
+
+    by_payment.push(lines.filter(line => line.pence != 0))
+  }
+
+  by_payment
+}
