@@ -1,104 +1,112 @@
-// Shares out the gap between what was paid and what's due among the corrections that opened it.
-import ./money { Amount, Money }
+// The causes that a statement's lines name, each of which is one id's corrections merged into one.
+import ./corrections { id_of, is_settled }
+import ./council { Amendment, Appointment, Cancellation, Correction, Council, NewDates }
+import ./records { Entry }
 
-// The part of the gap that one correction caused, by its taking `dues[step]` to `dues[step + 1]`.
-pub data Share { step: Size, amount: Money }
-
-// `unexplained` is the part that was wrong by every version of the record.
-pub data Explanation { shares: List<Share>, unexplained: Money }
-
-// Whether `part` is in the same direction as `whole`, and no larger.
-pub spec fn is_part_of(part: Int, whole: Int) -> Bool { 0 <= part <= whole or whole <= part <= 0 }
-
-// How much of the gap from what was paid is there by every one of these dues.
-pub spec fn lasting_gap(paid: Int, dues: [Int]) -> Int {
-  claim every due in dues { is_part_of(result, due - paid) }
-  claim result == 0 or any due in dues { result == due - paid }
-  claim if result == 0 and dues.size > 0 {
-    dues.any(due => due <= paid) and dues.any(due => due >= paid)
-  }
-
-  last = dues.last() else return 0
-  if dues.size == 1 { return last - paid }
-  others = lasting_gap(paid, dues[..dues.size - 1])
-  max(min(others, last - paid), 0) + min(max(others, last - paid), 0)
+// What one or more corrections did to an appointment.
+pub data Corrected {
+  number: Int,               // the last one's place in the council's list, from 1
+  correction: Correction,    // all of them as one
+  appointment: Appointment,  // as they left it, or as it was before them if they canceled it
 }
 
-// What a member was due by one version of the record, and whether a post has two holders in it.
-pub data Version { due: Amount, has_two_holders: Bool }
+// What one or more corrections did to an amendment.
+pub data Amended {
+  number: Int,           // the last one's place in the council's list, from 1
+  amendment: Amendment,  // as they left it, or as it was before them if they canceled it
+  is_canceled: Bool,
+}
 
-// The position of the version that a payment is taken to have followed. Of those that fit it, or
-// that come closest, it's the last in which no post has two holders, or else the last.
-pub fn latest_closest(paid: Amount, versions: [Version]) -> Int {
-  require versions.size > 0
-  claim 0 <= result < versions.size
-  spec best = (versions[result].due.units - paid.units).abs()
-  claim every i, other in versions {
-    miss = (other.due.units - paid.units).abs()
-    if miss != best {
-      best < miss
-    } else if other.has_two_holders != versions[result].has_two_holders {
-      other.has_two_holders
+// The corrections that a line of a statement names.
+pub type Named = appointment(Corrected) | amendment(Amended)
+
+pub spec fn Named.number(self) -> Int {
+  match self {
+    :appointment(corrected) => corrected.number
+    :amendment(amended) => amended.number
+  }
+}
+
+pub spec fn Named.id(self) -> Str {
+  match self {
+    :appointment(corrected) => corrected.appointment.id
+    :amendment(amended) => amended.amendment.id
+  }
+}
+
+spec fn is_true_of_appointment(record: [Entry], cause: Corrected) -> Bool {
+  named = cause.appointment
+  match cause.correction {
+    :add(added) => record.has(:appointment(named)) and added == named
+    :amend(_) => false
+    :redate(dates) => {
+      record.has(:appointment(named))
+        and dates.id == named.id
+        and (dates.from is none or dates.from == named.from)
+        and (dates.to is none or dates.to == some(named.to))
+    }
+    :cancel(canceled) => canceled.id == named.id and every each in record { each.id() != named.id }
+  }
+}
+
+// Whether all that the cause says about its appointment or its amendment is so in this record.
+pub spec fn is_true_of(record: [Entry], cause: Named) -> Bool {
+  match cause {
+    :appointment(corrected) => is_true_of_appointment(record, corrected)
+    :amendment(amended) if amended.is_canceled => every each in record { each.id() != cause.id() }
+    :amendment(amended) => record.has(:amendment(amended.amendment))
+  }
+}
+
+// Whether the cause is numbered for a correction to its id, and no later one is to that.
+pub spec fn is_last_word(council: Council, cause: Named) -> Bool {
+  council.corrections.get(cause.number() - 1) is some(correction)
+    and id_of(correction) == cause.id()
+    and is_settled(council, cause.id(), cause.number())
+}
+
+// The correction that takes an appointment from `was` to `now`. It gives the dates that differ, and
+// any that `stated` gives.
+fn redating(was: Appointment, now: Appointment, stated: NewDates?) -> Correction {
+  :redate(NewDates {
+    id: now.id,
+    from: if was.from != now.from or (stated is some(dates) and dates.from is not none) {
+      now.from
     } else {
-      i <= result
-    }
-  }
-
-  var closest = 0
-  for at, version in versions {
-    if version.rank(paid) <= versions[closest].rank(paid) { closest = at }
-  }
-
-  closest
+      none
+    },
+    to: if was.to != now.to or (stated is some(dates) and dates.to is not none) {
+      some(now.to)
+    } else {
+      none
+    },
+  })
 }
 
-fn Version.rank(self, paid: Amount) -> (Money, Bool) { ((@due - paid).abs(), @has_two_holders) }
-
-// `dues` is what was due by one version of the record, and then after each correction to it.
-//
-// It walks back from the last version toward what was paid, and blames each correction whose
-// undoing comes closer than any so far. So a change that was later reversed isn't listed, and nor
-// is one that payroll has already caught up with.
-pub fn explain(paid: Amount, dues: [Amount]) -> Explanation {
-  require dues.size > 0
-  spec gap = dues[dues.size - 1].units - paid.units
-  claim result.shares.sum(share => share.amount.units) + result.unexplained.units == gap
-  claim every share in result.shares { share.amount != 0 and is_part_of(share.amount.units, gap) }
-
-  // A correction is blamed for no more than it moved the member's pay, and in that direction.
-  claim every share in result.shares {
-    share.step + 1 < dues.size
-      and is_part_of(share.amount.units, dues[share.step + 1].units - dues[share.step].units)
-  }
-
-  claim every j, share in result.shares {
-    every i in 0..j { result.shares[i].step < share.step }
-  }
-
-  // None is blamed that came before a version that fits what was paid.
-  claim every share in result.shares {
-    every i in share.step + 1..dues.size { dues[i] != paid }
-  }
-
-  claim every due in dues { is_part_of(result.unexplained.units, due.units - paid.units) }
-  claim result.unexplained.units == lasting_gap(paid.units, dues.map(due => due.units))
-
-  var shares = List<Share>(), level = dues[dues.size - 1]
-  for step in reverse 0..dues.size - 1 {
-    // `level` is the closest that any later version comes to what was paid, without passing it.
-    invariant every i in step..dues.size {
-      is_part_of(level.units - paid.units, dues[i].units - paid.units)
+// One id's corrections since the first `count`, as one. `number` is the last of them, and they take
+// it from `before` to `after`. Returns none if they leave it as it was.
+pub fn merged(council: Council, count: Int, number: Int, before: Entry?, after: Entry?) -> Named? {
+  if before == after { return none }
+  appointment = match after else before else panic("the two differ") {
+    :appointment(appointment) => appointment
+    :amendment(amendment) => {
+      return :amendment(Amended { number, amendment, is_canceled: after is none })
     }
-
-    invariant every j, share in shares {
-      step <= share.step and every i in 0..j { shares[i].step < share.step }
-    }
-
-    closer = dues[step].clamp(min(paid, level), max(paid, level))
-    if closer != level { shares.insert(0, Share { step, amount: level - closer }) }
-    level = closer
   }
 
-  prove is_part_of(lasting_gap(paid.units, dues.map(due => due.units)), level.units - paid.units)
-  Explanation { shares, unexplained: level - paid }
+  last = council.corrections[number - 1]
+  id = id_of(last)
+  is_only = council.corrections[count..number - 1].all(earlier => id_of(earlier) != id)
+  stated: NewDates? = if is_only and last is :redate(dates) { dates } else { none }
+  correction: Correction = match (before, after) {
+    (_, none) => :cancel(Cancellation { id })
+    // An id that was canceled may have been used again, for another member or role.
+    (some(:appointment(was)), _)
+        if was.member == appointment.member and was.role == appointment.role => {
+      redating(was, appointment, stated)
+    }
+    else => :add(appointment)
+  }
+
+  :appointment(Corrected { number, correction, appointment })
 }

@@ -1,45 +1,38 @@
-fn blamed(shares: [(Size, Money)], unexplained: Money = 0) -> Explanation {
-  Explanation { shares: shares.map(((step, amount)) => Share { step, amount }), unexplained }
+import ./counting { Plan }
+import ./samples { appointed, canceled, date, ended, small_council, started }
+
+// These corrections to Ann's appointment "A", merged after the first `count`.
+fn as_one(take changes: List<Correction>, count: Int = 0) -> List<Correction> {
+  var council = small_council([appointed("A", "Ann", "Leader", "2026-04-10", "2026-05-10")])
+  council.corrections = changes
+  plan = Plan.of(council)
+  plan.routes[count].steps.filter_map(step => {
+    :appointment(cause) =
+      try plan.cause(council, count, step.number) else panic("there are no amendments")
+    cause.correction
+  })
 }
 
-test "each correction is blamed for its own part" {
-  expect explain(100, [100, 150, 150, 400]) == blamed([(0, 50), (2, 250)])
-  expect explain(400, [400, 150, 0]) == blamed([(0, -250), (1, -150)])
+test "merged corrections give the dates that ended up different" {
+  changes = [started("A", "2026-04-01"), ended("A", "2026-05-01"), started("A", "2026-04-10")]
+  expect as_one(changes) == [ended("A", "2026-05-01")]
+  expect as_one(changes, 1)
+    == [:redate(NewDates { id: "A", from: date("2026-04-10"), to: some(date("2026-05-01")) })]
+  expect as_one([ended("A", "2026-05-01"), ended("A", "2026-05-10")]).is_empty()
+  expect as_one([ended("A", "2026-05-01"), canceled("A")]) == [canceled("A")]
 }
 
-test "a change that was reversed isn't blamed" {
-  expect explain(100, [100, 300, 100]) == blamed([])
-  expect explain(100, [100, 300, 100, 250]) == blamed([(2, 150)])
+test "an appointment's only correction keeps a date that it merely repeats" {
+  both: Correction = :redate(NewDates { id: "A", from: date("2026-04-10"), to: some(none) })
+  expect as_one([both]) == [both]
 }
 
-test "a loss that was partly made good is blamed on the loss" {
-  expect explain(500, [500, 0, 200]) == blamed([(0, -300)])
-}
+test "an id that's canceled and added again is compared with how it stood before" {
+  expect as_one([canceled("A"), :add(appointed("A", "Ann", "Leader", "2026-04-10", "2026-05-10"))])
+    .is_empty()
+  expect as_one([canceled("A"), :add(appointed("A", "Ann", "Leader", "2026-04-10", "2026-05-01"))])
+    == [ended("A", "2026-05-01")]
 
-test "what payroll has caught up with isn't blamed, even if that's only a part" {
-  expect explain(150, [100, 150, 400]) == blamed([(1, 250)])
-  expect explain(200, [500, 0]) == blamed([(0, -200)])
-}
-
-test "a payment that was wrong all along is unexplained" {
-  expect explain(0, [100]) == blamed([], 100)
-  expect explain(90, [100, 150]) == blamed([(0, 50)], 10)
-}
-
-// The version that a payment of 100 followed, if those at `shared` give a post two holders.
-fn followed(dues: [Amount], shared: [Int]) -> Int {
-  latest_closest(100, List.filled_by(dues.size, at => Version {
-    due: dues[at],
-    has_two_holders: shared.has(at),
-  }))
-}
-
-test followed {
-  [100, 300, 100, 250], []    => 2
-  [100, 0, 250], []           => 0
-  [0, 120, 300], []           => 1
-  [90, 110, 300], []          => 1
-  [100, 100, 100, 250], [2]   => 1
-  [90, 110, 300], [1]         => 0
-  [99, 100, 100, 250], [1, 2] => 2
+  other: Correction = :add(appointed("A", "Bo", "Leader", "2026-04-10", "2026-05-10"))
+  expect as_one([canceled("A"), other]) == [other]
 }

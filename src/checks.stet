@@ -5,12 +5,12 @@ part proofs/checks
 import time { Date, epoch_day }
 import unicode
 import ./amendments { has_distinct_names, has_full_order, keeps_limit }
-import ./corrections { final_record, has_unique_ids, record_after }
-import ./holdings { is_in_force }
+import ./corrections { final_record, record_after }
 import ./council { Amendment, Appointment, Council, Period, Scheme, Waiver }
 import ./declines { declined_ids }
+import ./holdings { is_in_force }
 import ./problems { Kind, Problem }
-import ./records { amendments_in, appointments_in, first_record, without_repeats }
+import ./records { amendments_in, appointments_in, first_record, has_unique_ids, without_repeats }
 
 // Each amendment that a member declines on a day doubles the work of finding what they're due.
 const max_declined = 10

@@ -2,17 +2,17 @@
 part proofs/counting, proofs/stages
 
 import time { YearMonth, epoch_day }
+import ./causes { Named, is_last_word, is_true_of }
 import ./checks { are_apart, has_full_orders, has_no_clashes }
-import ./corrections {
-  Named, entry_for, final_record, has_unique_ids, is_corrected_again, is_last_word, is_settled,
-  is_true_of, record_after, with_entry,
-}
+import ./corrections { final_record, is_corrected_again, is_settled, record_after }
 import ./council { Appointment, Council }
 import ./declines { kept_by }
 import ./holdings { has_sole_holders, is_in_force }
 import ./pay { due_by }
 import ./reach { Reach }
-import ./records { Entry, appointments_in, first_record, keeps_posts }
+import ./records {
+  Entry, appointments_in, entry_for, first_record, has_unique_ids, keeps_posts, with_entry,
+}
 
 // Whether another appointment in the record has this one's post on any of its days. An amendment
 // has no post.
@@ -197,7 +197,7 @@ fn next_reach(council: Council, record: [Entry], count: Int) -> Reach {
   id = corrections.id_of(next)
   var after = copy record
   corrections.apply(edit after, next)
-  reach.of_change(council, corrections.entry_of(record, id), corrections.entry_of(after, id))
+  reach.of_change(council, records.entry_of(record, id), records.entry_of(after, id))
 }
 
 // The latest version, from `count` on, in which the entries that are pending still stand as they do
@@ -231,7 +231,7 @@ fn route_from(council: Council, outcomes: [Outcome], count: Int, was_sound: Bool
   record = corrections.version(council, count)
   proof if was_sound { sound_version_stays(council, count) }
   has_two_holders = if was_sound {
-    corrections.entry_of(record, outcomes[count - 1].id) is some(own) and shares_post(record, own)
+    records.entry_of(record, outcomes[count - 1].id) is some(own) and shares_post(record, own)
   } else {
     record.any(each => shares_post(record, each))
   }
@@ -276,9 +276,9 @@ fn route_from(council: Council, outcomes: [Outcome], count: Int, was_sound: Bool
     proof step_changes_one(council, count, pending, place, so_far)
     number = pending.remove(place)
     outcome = outcomes[number - 1]
-    was = corrections.entry_of(record, outcome.id)
+    was = records.entry_of(record, outcome.id)
     proof if not may_clash { sound_stays(so_far, outcome.id, outcome.entry) }
-    corrections.set_entry(edit so_far, outcome.id, outcome.entry)
+    records.set_entry(edit so_far, outcome.id, outcome.entry)
     steps.push(Step {
       number,
       place,
@@ -301,7 +301,7 @@ fn outcomes_of(council: Council) -> List<Outcome> {
     id = corrections.id_of(correction)
     outcomes.push(Outcome {
       id,
-      entry: corrections.entry_of(latest, id),
+      entry: records.entry_of(latest, id),
       is_last: not corrections.is_superseded(council, index),
     })
   }
@@ -340,7 +340,7 @@ pub fn Plan.record_at(self, stage: Stage) -> List<Entry> {
 
     outcome = @outcomes[index]
     if outcome.is_last and not stage.pending.has(index + 1) {
-      corrections.set_entry(edit record, outcome.id, outcome.entry)
+      records.set_entry(edit record, outcome.id, outcome.entry)
     }
   }
 
@@ -358,6 +358,6 @@ pub fn Plan.cause(self, council: Council, since: Int, number: Int) -> Named? {
   }
 
   outcome = @outcomes[number - 1]
-  before = corrections.entry_of(@routes[since].record, outcome.id)
-  corrections.merged(council, since, number, before, outcome.entry)
+  before = records.entry_of(@routes[since].record, outcome.id)
+  causes.merged(council, since, number, before, outcome.entry)
 }

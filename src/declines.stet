@@ -3,14 +3,15 @@ part proofs/declines
 
 import time { Date, epoch_day }
 import ./amendments { begun_by, quiet_day_keeps_scheme, scheme_by, scheme_keeps_posts, scheme_on }
-import ./corrections { has_unique_ids }
 import ./council { Amendment, Council, Scheme, Waiver }
 import ./holdings {
   Day, allowance_by, allowance_in, are_marked, has_sole_holders, places_on, places_under,
   roster_under, scheme_for,
 }
 import ./money { Amount }
-import ./records { Entry, all_but, amendments_in, appointments_in, keeps_posts, leaving_out }
+import ./records {
+  Entry, all_but, amendments_in, appointments_in, has_unique_ids, keeps_posts, leaving_out,
+}
 
 // The ids that this member's waivers decline on the day.
 pub spec fn declined_ids(waivers: [Waiver], member: Str, date: Date) -> [Text] {

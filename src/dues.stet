@@ -2,14 +2,14 @@
 part proofs/dues
 
 import time { YearMonth, epoch_day }
-import ./causes { Version }
 import ./corrections { record_after }
 import ./council { Amendment, Council }
 import ./counting {
   Plan, Stage, caught_up, has_shared_post, is_plan, pending_after, put_right, step_count,
 }
 import ./declines { kept_by }
-import ./holdings { Day, allowance_by, are_marked, places_on }
+import ./explanations { Version }
+import ./holdings { Day, are_marked, places_on }
 import ./money { Amount }
 import ./pay { due_by, due_on }
 import ./payments { paid_to }
@@ -142,7 +142,7 @@ pub fn Dues.closest_version(
     versions.push(Version { due, has_two_holders: route.has_two_holders })
   }
 
-  causes.latest_closest(paid, versions)
+  explanations.latest_closest(paid, versions)
 }
 
 pub fn is_between(paid: Amount, one: Amount, other: Amount) -> Bool {

@@ -7,11 +7,13 @@ import ./amendments {
   scheme_by, scheme_on,
 }
 import ./checks { are_apart }
-import ./corrections { entry_for, has_unique_ids, with_entry }
 import ./council { Amendment, Appointment, Council, Period, Post, Scheme }
 import ./money { Amount }
 import ./places { Holding, Place, Roster, places_of }
-import ./records { Entry, amendments_in, appointments_in, is_yet_to_begin, listed }
+import ./records {
+  Entry, amendments_in, appointments_in, entry_for, has_unique_ids, is_yet_to_begin, listed,
+  with_entry,
+}
 
 // Whether the appointment includes the day with this number.
 pub spec fn is_in_force(appointment: Appointment, day: Int) -> Bool {

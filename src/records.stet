@@ -3,7 +3,6 @@ part proofs/records
 
 import time { epoch_day }
 import ./amendments { begun_by, has_distinct_names, has_full_order }
-import ./corrections { entry_for, has_unique_ids, with_entry }
 import ./council { Amendment, Appointment, Council }
 
 pub type Entry = appointment(Appointment) | amendment(Amendment)
@@ -12,6 +11,32 @@ pub fn Entry.id(self) -> Str {
   match self {
     :appointment(appointment) => appointment.id
     :amendment(amendment) => amendment.id
+  }
+}
+
+pub spec fn has_unique_ids(record: [Entry]) -> Bool {
+  every j in 0..record.size {
+    every i in 0..j { record[i].id() != record[j].id() }
+  }
+}
+
+// Where this id's entry is, if it has one.
+pub spec fn place_of(record: [Entry], id: Str) -> Int? {
+  record.find_where(each => each.id() == id)
+}
+
+pub spec fn entry_for(record: [Entry], id: Str) -> Entry? {
+  at = place_of(record, id) else return none
+  record[at]
+}
+
+// The record with this id standing as `entry`, or gone if that's none.
+pub spec fn with_entry(record: [Entry], id: Str, entry: Entry?) -> [Entry] {
+  match (place_of(record, id), entry) {
+    (some(at), some(now)) => record.with_item_at(at, now)
+    (some(at), none) => record.without(at)
+    (none, some(now)) => record + [now]
+    (none, none) => record
   }
 }
 
@@ -53,6 +78,24 @@ pub spec fn amendments_in(council: Council, record: [Entry]) -> [Amendment] {
 // The record as it would be if the amendments with these ids had never been made.
 pub spec fn leaving_out(record: [Entry], ids: [Text]) -> [Entry] {
   record.filter(entry => not (entry is :amendment(each) and ids.has(each.id)))
+}
+
+pub fn entry_of(record: [Entry], id: Str) -> Entry? {
+  claim result == entry_for(record, id)
+
+  record.first_where(each => each.id() == id)
+}
+
+// Makes this id stand as `entry`, or removes it if that's none.
+pub fn set_entry(edit record: List<Entry>, id: Str, entry: Entry?) {
+  claim record == with_entry(old record, id, entry)
+
+  at = record.find_where(each => each.id() == id) else {
+    if entry is some(added) { record.push(added) }
+    return
+  }
+
+  if entry is some(now) { record[at] = now } else { record.remove(at) }
 }
 
 pub fn as_first_recorded(council: Council) -> List<Entry> {

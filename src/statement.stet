@@ -2,31 +2,30 @@
 part statement_rules, proofs/statement
 
 import time { Date, YearMonth, epoch_day }
-import ./causes { Explanation, Share, is_part_of, lasting_gap }
+import ./causes { Named, is_last_word, is_true_of }
 import ./checks {
   has_clear_ids, has_clear_waivers, has_full_orders, has_no_clashes, is_within_limit,
 }
-import ./corrections {
-  Named, entry_for, final_record, has_unique_ids, is_last_word, is_true_of, record_after,
-}
+import ./corrections { final_record, record_after }
 import ./council { Amendment, Council }
 import ./counting { Plan, caught_up, has_shared_post, is_plan, step_count, step_of }
 import ./declines { are_at_stake }
 import ./dues { Dues, are_kept, is_as_likely, miss_after }
+import ./explanations { Explanation, Share, is_part_of, lasting_gap }
 import ./holdings { Day, are_days_by, days_by, places_on }
 import ./money { Amount, Money }
 import ./pay { Pay, due_by, earned_by, has_waived_all, is_pay_for, parts_in, unwaived_by }
 import ./payments { Payroll, adds_up, paid_to }
 import ./places { Place }
-import ./records { Entry, appointments_in, first_record }
+import ./records { Entry, appointments_in, entry_for, first_record, has_unique_ids }
 
 pub type Cause =
   | correction(Corrected)  // An appointment was recorded late, redated or canceled.
   | amendment(Amended)     // An amendment to the scheme was.
   | payment(Mispaid)
 
-pub type Corrected = corrections.Corrected
-pub type Amended = corrections.Amended
+pub type Corrected = causes.Corrected
+pub type Amended = causes.Amended
 
 // The payments were wrong in a way that no correction explains.
 pub data Mispaid {
@@ -88,7 +87,7 @@ fn explanation_from(
 
   levels = dues.along(council, plan, since, seat, paid)
   skipped = plan.routes[since].steps.size + 1 - levels.size
-  found = causes.explain(paid, levels)
+  found = explanations.explain(paid, levels)
   proof late_dues_are_enough(
     paid.units,
     dues_from(council, member, dues.month, since),

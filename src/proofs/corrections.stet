@@ -16,30 +16,6 @@ pub proof fn members_stay_listed(council: Council, count: Int) {
   if count > 0 { members_stay_listed(council, count - 1) }
 }
 
-pub proof fn with_entry_changes_one(record: [Entry], id: Text, entry: Entry?) {
-  require has_unique_ids(record), if entry is some(now) { now.id() == id }
-
-  spec after = with_entry(record, id, entry)
-  claim has_unique_ids(after)
-  claim every other: Text {
-    entry_for(after, other) == if other == id { entry } else { entry_for(record, other) }
-  }
-}
-
-// Changes to two ids can be made in either order, unless both add an entry.
-pub proof fn changes_commute(
-  record: [Entry],
-  id: Text,
-  entry: Entry?,
-  other_id: Text,
-  other: Entry?,
-) {
-  require has_unique_ids(record), id != other_id, entry is none or entry_for(record, id) is not none
-  require if entry is some(now) { now.id() == id }, if other is some(now) { now.id() == other_id }
-  claim with_entry(with_entry(record, id, entry), other_id, other)
-    == with_entry(with_entry(record, other_id, other), id, entry)
-}
-
 // What a correction makes of its id.
 spec fn corrected_entry(record: [Entry], correction: Correction) -> Entry? {
   match correction {

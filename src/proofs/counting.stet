@@ -107,7 +107,7 @@ proof fn entry_put_right(council: Council, since: Int, pending: [Int], count: In
   } else {
     entry_put_right(council, since, pending, count - 1, id)
     last = id_at(council, count)
-    corrections.with_entry_changes_one(
+    records.with_entry_changes_one(
       put_right_to(council, since, pending, count - 1),
       last,
       entry_for(final_record(council), last),
@@ -163,7 +163,7 @@ proof fn step_changes_one(
   claim is_like(after, put_right(council, since, pending.without(place)))
 
   last = council.corrections.size
-  corrections.with_entry_changes_one(record, id, entry_for(final_record(council), id))
+  records.with_entry_changes_one(record, id, entry_for(final_record(council), id))
   entry_put_right(council, since, pending.without(place), last, id)
   prove every other: Text {
     entry_for(after, other) == entry_for(put_right(council, since, pending.without(place)), other)

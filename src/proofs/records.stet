@@ -1,5 +1,30 @@
-// What a record's appointments and amendments have to do with its entries.
+// What a change does to a record, and what its appointments and amendments have to do with its
+// entries.
 part of records
+
+pub proof fn with_entry_changes_one(record: [Entry], id: Text, entry: Entry?) {
+  require has_unique_ids(record), if entry is some(now) { now.id() == id }
+
+  spec after = with_entry(record, id, entry)
+  claim has_unique_ids(after)
+  claim every other: Text {
+    entry_for(after, other) == if other == id { entry } else { entry_for(record, other) }
+  }
+}
+
+// Changes to two ids can be made in either order, unless both add an entry.
+pub proof fn changes_commute(
+  record: [Entry],
+  id: Text,
+  entry: Entry?,
+  other_id: Text,
+  other: Entry?,
+) {
+  require has_unique_ids(record), id != other_id, entry is none or entry_for(record, id) is not none
+  require if entry is some(now) { now.id() == id }, if other is some(now) { now.id() == other_id }
+  claim with_entry(with_entry(record, id, entry), other_id, other)
+    == with_entry(with_entry(record, other_id, other), id, entry)
+}
 
 pub proof fn appointments_are_entries(record: [Entry]) {
   claim every each: Appointment {

@@ -201,7 +201,7 @@ proof fn step_keeps_order(council: Council, since: Int, pending: [Int], place: I
     other = entry_for(final_record(council), other_id)
     if count > pending[place] {
       if entry_for(record_after(council, since), id) is none {
-        corrections.changes_commute(
+        records.changes_commute(
           put_right_to(council, since, pending.without(place), count - 1),
           id,
           none,
@@ -209,7 +209,7 @@ proof fn step_keeps_order(council: Council, since: Int, pending: [Int], place: I
           other,
         )
       } else {
-        corrections.changes_commute(
+        records.changes_commute(
           put_right_to(council, since, pending, count - 1),
           id,
           entry_for(final_record(council), id),

@@ -1,0 +1,104 @@
+// Shares out the gap between what was paid and what's due among the corrections that opened it.
+import ./money { Amount, Money }
+
+// The part of the gap that one correction caused, by its taking `dues[step]` to `dues[step + 1]`.
+pub data Share { step: Size, amount: Money }
+
+// `unexplained` is the part that was wrong by every version of the record.
+pub data Explanation { shares: List<Share>, unexplained: Money }
+
+// Whether `part` is in the same direction as `whole`, and no larger.
+pub spec fn is_part_of(part: Int, whole: Int) -> Bool { 0 <= part <= whole or whole <= part <= 0 }
+
+// How much of the gap from what was paid is there by every one of these dues.
+pub spec fn lasting_gap(paid: Int, dues: [Int]) -> Int {
+  claim every due in dues { is_part_of(result, due - paid) }
+  claim result == 0 or any due in dues { result == due - paid }
+  claim if result == 0 and dues.size > 0 {
+    dues.any(due => due <= paid) and dues.any(due => due >= paid)
+  }
+
+  last = dues.last() else return 0
+  if dues.size == 1 { return last - paid }
+  others = lasting_gap(paid, dues[..dues.size - 1])
+  max(min(others, last - paid), 0) + min(max(others, last - paid), 0)
+}
+
+// What a member was due by one version of the record, and whether a post has two holders in it.
+pub data Version { due: Amount, has_two_holders: Bool }
+
+// The position of the version that a payment is taken to have followed. Of those that fit it, or
+// that come closest, it's the last in which no post has two holders, or else the last.
+pub fn latest_closest(paid: Amount, versions: [Version]) -> Int {
+  require versions.size > 0
+  claim 0 <= result < versions.size
+  spec best = (versions[result].due.units - paid.units).abs()
+  claim every i, other in versions {
+    miss = (other.due.units - paid.units).abs()
+    if miss != best {
+      best < miss
+    } else if other.has_two_holders != versions[result].has_two_holders {
+      other.has_two_holders
+    } else {
+      i <= result
+    }
+  }
+
+  var closest = 0
+  for at, version in versions {
+    if version.rank(paid) <= versions[closest].rank(paid) { closest = at }
+  }
+
+  closest
+}
+
+fn Version.rank(self, paid: Amount) -> (Money, Bool) { ((@due - paid).abs(), @has_two_holders) }
+
+// `dues` is what was due by one version of the record, and then after each correction to it.
+//
+// It walks back from the last version toward what was paid, and blames each correction whose
+// undoing comes closer than any so far. So a change that was later reversed isn't listed, and nor
+// is one that payroll has already caught up with.
+pub fn explain(paid: Amount, dues: [Amount]) -> Explanation {
+  require dues.size > 0
+  spec gap = dues[dues.size - 1].units - paid.units
+  claim result.shares.sum(share => share.amount.units) + result.unexplained.units == gap
+  claim every share in result.shares { share.amount != 0 and is_part_of(share.amount.units, gap) }
+
+  // A correction is blamed for no more than it moved the member's pay, and in that direction.
+  claim every share in result.shares {
+    share.step + 1 < dues.size
+      and is_part_of(share.amount.units, dues[share.step + 1].units - dues[share.step].units)
+  }
+
+  claim every j, share in result.shares {
+    every i in 0..j { result.shares[i].step < share.step }
+  }
+
+  // None is blamed that came before a version that fits what was paid.
+  claim every share in result.shares {
+    every i in share.step + 1..dues.size { dues[i] != paid }
+  }
+
+  claim every due in dues { is_part_of(result.unexplained.units, due.units - paid.units) }
+  claim result.unexplained.units == lasting_gap(paid.units, dues.map(due => due.units))
+
+  var shares = List<Share>(), level = dues[dues.size - 1]
+  for step in reverse 0..dues.size - 1 {
+    // `level` is the closest that any later version comes to what was paid, without passing it.
+    invariant every i in step..dues.size {
+      is_part_of(level.units - paid.units, dues[i].units - paid.units)
+    }
+
+    invariant every j, share in shares {
+      step <= share.step and every i in 0..j { shares[i].step < share.step }
+    }
+
+    closer = dues[step].clamp(min(paid, level), max(paid, level))
+    if closer != level { shares.insert(0, Share { step, amount: level - closer }) }
+    level = closer
+  }
+
+  prove is_part_of(lasting_gap(paid.units, dues.map(due => due.units)), level.units - paid.units)
+  Explanation { shares, unexplained: level - paid }
+}
