@@ -2,8 +2,7 @@
 part proofs/amendments
 
 import time { Date, epoch_day }
-import ./checks { are_distinct }
-import ./council { Amendment, Post, Scheme }
+import ./council { Amendment, Council, Post, Scheme }
 import ./money { Amount, Money, max_amount }
 import ./problems { Problem }
 

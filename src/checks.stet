@@ -2,24 +2,18 @@
 // from them would pay the wrong people.
 part proofs/checks
 
-import time { Date, epoch_day }
+import time { Date }
 import unicode
-import ./amendments { has_distinct_names, has_full_order, keeps_limit }
+import ./amendments { has_distinct_names, has_full_order, has_full_orders, keeps_limit }
+import ./clashes { has_no_clashes }
 import ./corrections { final_record, record_after }
 import ./council { Amendment, Appointment, Council, Period, Scheme, Waiver }
 import ./declines { declined_ids }
-import ./holdings { is_in_force }
 import ./problems { Kind, Problem }
 import ./records { amendments_in, appointments_in, first_record, has_unique_ids, without_repeats }
 
 // Each amendment that a member declines on a day doubles the work of finding what they're due.
 const max_declined = 10
-
-pub spec fn are_distinct(names: [Text]) -> Bool {
-  every j in 0..names.size {
-    every i in 0..j { names[i] != names[j] }
-  }
-}
 
 // No two differ only in case or outer spaces.
 spec fn are_unlike(names: [Text]) -> Bool {
@@ -52,17 +46,6 @@ pub spec fn is_within_limit(council: Council) -> Bool {
   every count in 0..=council.corrections.size {
     keeps_limit(council.scheme, amendments_in(council, record_after(council, count)))
   }
-}
-
-// No two posts share a name, and no amendment anywhere in the file leaves one out or repeats it.
-pub spec fn has_full_orders(council: Council) -> Bool {
-  opaque
-
-  has_distinct_names(council.scheme.posts)
-    and (every each in council.amendments { has_full_order(council.scheme, each) })
-    and every correction in council.corrections {
-      if correction is :amend(late) { has_full_order(council.scheme, late) }
-    }
 }
 
 // Whether some amendment in the file has just this id.
@@ -108,29 +91,9 @@ pub spec fn has_clear_waivers(council: Council) -> Bool {
     and declines_few(council.waivers)
 }
 
-spec fn are_exclusive(first: Appointment, second: Appointment) -> Bool {
-  match (first.role, second.role) {
-    (:post(one), :post(other)) => one == other
-    (:group(_), :group(_)) => first.member == second.member
-    else => false
-  }
-}
-
-// On no day has a post two holders, or a member two groups.
-pub spec fn has_no_clashes(record: [Appointment]) -> Bool {
-  every j in 0..record.size {
-    every i in 0..j { are_apart(record[i], record[j]) }
-  }
-}
-
-pub spec fn are_apart(first: Appointment, second: Appointment) -> Bool {
-  not are_exclusive(first, second)
-    or every day: Int { not (is_in_force(first, day) and is_in_force(second, day)) }
-}
-
 // Names that differ only in case or outer spaces are one name, or a member could draw under both.
 fn check_distinct(kind: Kind, names: [Text]) {
-  claim if succeeds { are_distinct(names) and are_unlike(names) }
+  claim if succeeds { names.all_distinct(name => name) and are_unlike(names) }
 
   var seen = Set<Text>()
   for at, name in names {
@@ -284,31 +247,6 @@ fn check_declined_counts(waivers: [Waiver]) {
   proof first_days_are_enough(waivers)
 }
 
-// A post has one holder at a time, and a member has one group.
-fn check_no_clashes(appointments: [Appointment]) {
-  claim succeeds == has_no_clashes(appointments)
-
-  for at, second in appointments {
-    for seen, first in appointments[..at] {
-      invariant every i in 0..seen { are_apart(appointments[i], second) }
-
-      day = max(first.from, second.from)
-      if not (first.covers(day) and second.covers(day)) { continue }
-      prove is_in_force(first, epoch_day(day)) and is_in_force(second, epoch_day(day))
-      prove are_apart(appointments[seen], appointments[at]) == not are_exclusive(first, second)
-      match (first.role, second.role) {
-        (:post(one), :post(other)) if one == other => {
-          fail Problem.two_holders(first.id, second.id, day)
-        }
-        (:group(_), :group(_)) if first.member == second.member => {
-          fail Problem.two_groups(first.id, second.id, day)
-        }
-        else => {}
-      }
-    }
-  }
-}
-
 // Payments are for whole months, so they can't be set against a period that has only part of one.
 pub fn check_whole_months(period: Period) {
   claim succeeds
@@ -322,7 +260,7 @@ pub fn check_whole_months(period: Period) {
 
 pub fn check_entries(council: Council) {
   claim if succeeds {
-    are_distinct(council.members) and has_unique_ids(first_record(council))
+    council.members.all_distinct(name => name) and has_unique_ids(first_record(council))
   }
 
   claim if succeeds { has_no_clashes(appointments_in(final_record(council))) }
@@ -360,5 +298,5 @@ pub fn check_entries(council: Council) {
   proof corrections.members_stay_listed(council, council.corrections.size)
 
   // Earlier versions of the record may clash, since that's what some corrections are there to mend.
-  check_no_clashes(records.appointments_of(latest))
+  clashes.check_no_clashes(records.appointments_of(latest))
 }

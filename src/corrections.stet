@@ -2,7 +2,7 @@
 // recorded.
 part proofs/corrections
 
-import ./checks { has_full_orders }
+import ./amendments { has_full_orders }
 import ./council { Amendment, Appointment, Correction, Council, NewDates }
 import ./problems { Problem }
 import ./records {

@@ -151,6 +151,12 @@ pub fn is_within(day: Date, from: Date, to: Date?) -> Bool { from <= day and day
 
 pub fn Appointment.covers(self, day: Date) -> Bool { is_within(day, @from, @to) }
 
+// Whether the appointment includes the day with this number.
+pub spec fn is_in_force(appointment: Appointment, day: Int) -> Bool {
+  has_ended = appointment.to is some(to) and epoch_day(to) < day
+  epoch_day(appointment.from) <= day and not has_ended
+}
+
 pub fn Appointment.is_to_post(self, post: Str) -> Bool { @role is :post(name) and name == post }
 
 pub fn Appointment.is_to_group(self, group: Str) -> Bool { @role is :group(name) and name == group }

@@ -2,29 +2,17 @@
 part proofs/counting, proofs/stages
 
 import time { YearMonth, epoch_day }
+import ./amendments { has_full_orders }
 import ./causes { Named, is_last_word, is_true_of }
-import ./checks { are_apart, has_full_orders, has_no_clashes }
+import ./clashes { has_no_clashes, has_rival, has_shared_post, shares_post }
 import ./corrections { final_record, is_corrected_again, is_settled, record_after }
-import ./council { Appointment, Council }
+import ./council { Council }
 import ./declines { kept_by }
-import ./holdings { has_sole_holders, is_in_force }
+import ./holdings { has_sole_holders }
 import ./pay { due_by }
 import ./reach { Reach }
 import ./records {
   Entry, appointments_in, entry_for, first_record, has_unique_ids, keeps_posts, with_entry,
-}
-
-// Whether another appointment in the record has this one's post on any of its days. An amendment
-// has no post.
-spec fn has_rival(record: [Entry], entry: Entry) -> Bool {
-  entry is :appointment(own) and own.role is :post(_) and any each in record {
-    each is :appointment(other) and other.id != own.id and not are_apart(other, own)
-  }
-}
-
-// Whether some post has two holders on some day.
-pub spec fn has_shared_post(record: [Entry]) -> Bool {
-  any each in record { has_rival(record, each) }
 }
 
 // The id that the correction with this number, from 1, is to.
@@ -151,24 +139,6 @@ pub data Route {
 
 // `routes[count]` starts from the version after that many corrections.
 pub type Plan { outcomes: List<Outcome>, pub readonly routes: List<Route> }
-
-fn are_rivals(other: Appointment, own: Appointment) -> Bool {
-  claim result == (own.role is :post(_) and other.id != own.id and not are_apart(other, own))
-
-  if other.role != own.role or own.role is not :post(_) or other.id == own.id { return false }
-
-  day = max(other.from, own.from)
-  prove (other.covers(day) and own.covers(day))
-    == (is_in_force(other, epoch_day(day)) and is_in_force(own, epoch_day(day)))
-  other.covers(day) and own.covers(day)
-}
-
-fn shares_post(record: [Entry], entry: Entry) -> Bool {
-  claim result == has_rival(record, entry)
-
-  :appointment(own) = entry else return false
-  record.any(each => each is :appointment(other) and are_rivals(other, own))
-}
 
 fn Outcome.waits(self, record: [Entry]) -> Bool { @entry is some(own) and shares_post(record, own) }
 

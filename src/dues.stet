@@ -2,11 +2,10 @@
 part proofs/dues
 
 import time { YearMonth, epoch_day }
+import ./clashes { has_shared_post }
 import ./corrections { record_after }
 import ./council { Amendment, Council }
-import ./counting {
-  Plan, Stage, caught_up, has_shared_post, is_plan, pending_after, put_right, step_count,
-}
+import ./counting { Plan, Stage, caught_up, is_plan, pending_after, put_right, step_count }
 import ./declines { kept_by }
 import ./explanations { Version }
 import ./holdings { Day, are_marked, places_on }

@@ -6,19 +6,13 @@ import ./amendments {
   are_same_posts, has_distinct_names, is_same_post, is_unamended_after, quiet_day_keeps_scheme,
   scheme_by, scheme_on,
 }
-import ./checks { are_apart }
-import ./council { Amendment, Appointment, Council, Period, Post, Scheme }
+import ./clashes { are_apart }
+import ./council { Amendment, Appointment, Council, Period, Post, Scheme, is_in_force }
 import ./money { Amount }
 import ./places { Holding, Place, Roster, places_of }
 import ./records {
   Entry, amendments_in, appointments_in, entry_for, has_unique_ids, is_yet_to_begin, listed,
   with_entry,
-}
-
-// Whether the appointment includes the day with this number.
-pub spec fn is_in_force(appointment: Appointment, day: Int) -> Bool {
-  has_ended = appointment.to is some(to) and epoch_day(to) < day
-  epoch_day(appointment.from) <= day and not has_ended
 }
 
 pub spec fn holds(appointment: Appointment, post: Str, day: Int) -> Bool {

@@ -2,7 +2,8 @@
 part proofs/schedule
 
 import time { Date, epoch_day }
-import ./checks { are_distinct, has_clear_ids, has_clear_waivers, has_no_clashes, is_within_limit }
+import ./checks { has_clear_ids, has_clear_waivers, is_within_limit }
+import ./clashes { has_no_clashes }
 import ./corrections { final_record }
 import ./council { Council }
 import ./holdings { Day, is_long_vacant, places_on, scheme_for }

@@ -2,13 +2,13 @@
 part statement_rules, proofs/statement
 
 import time { Date, YearMonth, epoch_day }
+import ./amendments { has_full_orders }
 import ./causes { Named, is_last_word, is_true_of }
-import ./checks {
-  has_clear_ids, has_clear_waivers, has_full_orders, has_no_clashes, is_within_limit,
-}
+import ./checks { has_clear_ids, has_clear_waivers, is_within_limit }
+import ./clashes { has_no_clashes, has_shared_post }
 import ./corrections { final_record, record_after }
 import ./council { Amendment, Council }
-import ./counting { Plan, caught_up, has_shared_post, is_plan, step_count, step_of }
+import ./counting { Plan, caught_up, is_plan, step_count, step_of }
 import ./declines { are_at_stake }
 import ./dues { Dues, are_kept, is_as_likely, miss_after }
 import ./explanations { Explanation, Share, is_part_of, lasting_gap }

@@ -16,13 +16,24 @@ pub proof fn quiet_day_keeps_scheme(original: Scheme, amendments: [Amendment], d
 // Whether any order that the amendment gives has each of the scheme's posts, and no name twice.
 pub spec fn has_full_order(original: Scheme, amendment: Amendment) -> Bool {
   order = amendment.order else return true
-  are_distinct(order) and every post in original.posts { order.has(post.name) }
+  order.all_distinct(name => name) and every post in original.posts { order.has(post.name) }
 }
 
 pub spec fn has_distinct_names(posts: [Post]) -> Bool {
   every j in 0..posts.size {
     every i in 0..j { posts[i].name != posts[j].name }
   }
+}
+
+// No two posts share a name, and no amendment anywhere in the file leaves one out or repeats it.
+pub spec fn has_full_orders(council: Council) -> Bool {
+  opaque
+
+  has_distinct_names(council.scheme.posts)
+    and (every each in council.amendments { has_full_order(council.scheme, each) })
+    and every correction in council.corrections {
+      if correction is :amend(late) { has_full_order(council.scheme, late) }
+    }
 }
 
 // Whether the two differ in nothing but their allowances.
@@ -42,7 +53,7 @@ pub spec fn are_same_posts(original: [Post], posts: [Post]) -> Bool {
 }
 
 proof fn order_keeps_posts(posts: [Post], order: [Text]) {
-  require has_distinct_names(posts), are_distinct(order)
+  require has_distinct_names(posts), order.all_distinct(name => name)
 
   spec ordered = in_order(posts, order)
   claim every post in ordered { posts.has(post) and order.has(post.name) }

@@ -126,7 +126,7 @@ proof fn one_more_member(members: [Text], next: Text, found: [Spell], day: Int, 
 }
 
 proof fn grouping_adds_none(members: [Text], found: [Spell], day: Int, member: Text?) {
-  require are_distinct(members)
+  require members.all_distinct(name => name)
   claim paid_spells(grouped(members, found), day, member) == paid_among(members, found, day, member)
   claim paid_among(members, found, day, member) <= paid_spells(found, day, member)
 
@@ -138,7 +138,7 @@ proof fn grouping_adds_none(members: [Text], found: [Spell], day: Int, member: T
 }
 
 proof fn grouping_keeps_limits(members: [Text], found: [Spell], day: Int, cap: Int) {
-  require are_distinct(members), keeps_limits(found, day, cap)
+  require members.all_distinct(name => name), keeps_limits(found, day, cap)
   claim keeps_limits(grouped(members, found), day, cap)
 
   grouping_adds_none(members, found, day, none)
