@@ -108,6 +108,10 @@ pub fn Period.days_of(self, month: YearMonth) -> List<Date> {
   max(@from, month.first_day()).through(min(@to, month.last_day()))
 }
 
+pub spec fn is_in_period(period: Period, date: Date) -> Bool {
+  epoch_day(period.from) <= epoch_day(date) <= epoch_day(period.to)
+}
+
 pub fn Period.last_known_day(self) -> Date {
   if @known_until is some(day) and day > @to { day } else { @to }
 }
@@ -155,6 +159,10 @@ pub fn Appointment.covers(self, day: Date) -> Bool { is_within(day, @from, @to) 
 pub spec fn is_in_force(appointment: Appointment, day: Int) -> Bool {
   has_ended = appointment.to is some(to) and epoch_day(to) < day
   epoch_day(appointment.from) <= day and not has_ended
+}
+
+pub spec fn holds(appointment: Appointment, post: Str, day: Int) -> Bool {
+  appointment.role is :post(name) and name == post and is_in_force(appointment, day)
 }
 
 pub fn Appointment.is_to_post(self, post: Str) -> Bool { @role is :post(name) and name == post }

@@ -4,14 +4,13 @@ part proofs/declines
 import time { Date, epoch_day }
 import ./amendments { begun_by, quiet_day_keeps_scheme, scheme_by, scheme_keeps_posts, scheme_on }
 import ./council { Amendment, Council, Scheme, Waiver }
-import ./holdings {
-  Day, allowance_by, allowance_in, are_marked, has_sole_holders, places_on, places_under,
-  roster_under, scheme_for,
-}
+import ./days { Day, are_marked }
+import ./holdings { allowance_by, allowance_in, has_sole_holders, places_on, scheme_for }
 import ./money { Amount }
 import ./records {
   Entry, all_but, amendments_in, appointments_in, has_unique_ids, keeps_posts, leaving_out,
 }
+import ./repricing { places_under, roster_under }
 
 // The ids that this member's waivers decline on the day.
 pub spec fn declined_ids(waivers: [Waiver], member: Str, date: Date) -> [Text] {

@@ -6,9 +6,10 @@ import ./clashes { has_shared_post }
 import ./corrections { record_after }
 import ./council { Amendment, Council }
 import ./counting { Plan, Stage, caught_up, is_plan, pending_after, put_right, step_count }
+import ./days { Day, are_marked, days_by }
 import ./declines { kept_by }
 import ./explanations { Version }
-import ./holdings { Day, are_marked, places_on }
+import ./holdings { places_on }
 import ./money { Amount }
 import ./pay { due_by, due_on }
 import ./payments { paid_to }
@@ -58,7 +59,7 @@ fn reckoning_at(council: Council, plan: Plan, month: YearMonth, stage: Stage) ->
 
   record = plan.record_at(stage)
   amendments = declines.amendments_at_stake(council, record)
-  days = holdings.days_by(council, record, council.period.days_of(month))
+  days = days_by(council, record, council.period.days_of(month))
   proof counting.stage_keeps_posts(council, stage.since, stage.pending, council.corrections.size)
   prove every member in council.members {
     due_on(council, amendments, month, days, member) == due_by(council, whole, member, month)

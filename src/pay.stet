@@ -4,8 +4,9 @@ part proofs/pay
 import time { Date, YearMonth }
 import ./corrections { record_after }
 import ./council { Amendment, Council, Waiver }
-import ./declines { are_at_stake, costliest, declined_ids, kept_by, kept_on, least_by }
-import ./holdings { Day, allowance_by, are_days_by, are_marked }
+import ./days { Day, are_days_by, are_marked }
+import ./declines { are_at_stake, costliest, declined_ids, kept_by, kept_on }
+import ./holdings { allowance_by }
 import ./money { Amount, Money }
 import ./records { Entry, keeps_posts, leaving_out }
 

@@ -4,14 +4,15 @@ part proofs/reach
 
 import time { Date, YearMonth, epoch_day }
 import ./amendments { begun_by, is_among }
-import ./council { Council, Post, Scheme }
+import ./council { Council, Post, Scheme, is_in_period }
 import ./declines { declined_ids, kept_by, least_by }
-import ./holdings { are_alike_on, holdings_of, is_in_period, keeps_vacancies, scheme_for }
+import ./holdings { are_alike_on, holdings_of, scheme_for }
 import ./pay { due_by }
 import ./records {
   Entry, amendments_in, appointment_in, appointments_in, entries_before, entry_for, has_unique_ids,
   keeps_posts, leaving_out, with_entry,
 }
+import ./vacancies { keeps_vacancies }
 
 // A run of days, by their numbers. It has none if `first` is after `last`.
 pub data Reach { first: Int, last: Int }

@@ -6,9 +6,11 @@ import ./checks { has_clear_ids, has_clear_waivers, is_within_limit }
 import ./clashes { has_no_clashes }
 import ./corrections { final_record }
 import ./council { Council }
-import ./holdings { Day, is_long_vacant, places_on, scheme_for }
+import ./days { Day, days_by }
+import ./holdings { places_on, scheme_for }
 import ./places { Holding, Place }
 import ./records { Entry, appointments_in }
+import ./vacancies { is_long_vacant }
 
 // A run of days on which a member held or covered a post, and its allowance and status stayed the
 // same. Its holding's `is_eligible` is only false if the status is `not_eligible`.
@@ -172,7 +174,7 @@ pub fn spells(council: Council) -> List<Spell> {
   spec record = final_record(council)
   var found = List<Spell>(), running = List<Int>()  // the positions of yesterday's spells
   dates = council.period.from.through(council.period.to)
-  for at, day in holdings.days_by(council, corrections.corrected(council), dates) {
+  for at, day in days_by(council, corrections.corrected(council), dates) {
     invariant is_between(found, first, first + at - 1)
     invariant are_running(found, running, first + at - 1) and are_joined(found)
 

@@ -9,10 +9,11 @@ import ./clashes { has_no_clashes, has_shared_post }
 import ./corrections { final_record, record_after }
 import ./council { Amendment, Council }
 import ./counting { Plan, caught_up, is_plan, step_count, step_of }
+import ./days { Day, are_days_by, days_by }
 import ./declines { are_at_stake }
 import ./dues { Dues, are_kept, is_as_likely, miss_after }
 import ./explanations { Explanation, Share, is_part_of, lasting_gap }
-import ./holdings { Day, are_days_by, days_by, places_on }
+import ./holdings { places_on }
 import ./money { Amount, Money }
 import ./pay { Pay, due_by, earned_by, has_waived_all, is_pay_for, parts_in, unwaived_by }
 import ./payments { Payroll, adds_up, paid_to }

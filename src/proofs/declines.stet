@@ -306,7 +306,7 @@ proof fn roster_gives_places(council: Council, record: [Entry], other: [Entry], 
 
   scheme_keeps_posts(council.scheme, amendments_in(council, record), day)
   scheme_keeps_posts(council.scheme, amendments_in(council, other), day)
-  holdings.scheme_keeps_holders(
+  repricing.scheme_keeps_holders(
     council,
     appointments_in(record),
     scheme_for(council, record, day),

@@ -1,66 +1,5 @@
-// Why one roster can stand for another: the next day's, a reordered record's or another scheme's.
+// Why a day's roster stays the same if the record is reordered, or is changed on other days.
 part of holdings
-
-// Whether the same appointments are in force on the next day.
-spec fn is_quiet_after(record: [Appointment], day: Int) -> Bool {
-  every each in record { is_in_force(each, day) == is_in_force(each, day + 1) }
-}
-
-spec fn is_quiet_in_period(period: Period, record: [Appointment], day: Int) -> Bool {
-  epoch_day(period.from) <= day < epoch_day(period.to) and is_quiet_after(record, day)
-}
-
-proof fn long_vacancy_spreads(
-  council: Council,
-  record: [Appointment],
-  post: Str,
-  day: Int,
-  next: Int,
-) {
-  require day - 1 <= next <= day + 1, -1_000_000 <= next <= 3_000_000
-  require is_long_vacant(council, record, post, day), is_vacant(council.period, record, post, next)
-  claim is_long_vacant(council, record, post, next)
-
-  prove every run: Vacancy {
-    if run.first <= day <= run.last
-        and run.last - run.first + 1 >= council.scheme.long_vacancy_days
-        and is_vacant_through(council.period, record, post, run.first, run.last) {
-      is_long_vacant(council, record, post, next)
-    }
-  } by {
-    wider = Vacancy { first: min(run.first, next), last: max(run.last, next) }
-    prove is_vacant_through(council.period, record, post, wider.first, wider.last)
-  }
-}
-
-proof fn quiet_day_keeps_holdings(council: Council, record: [Appointment], post: Post, day: Int) {
-  require is_quiet_in_period(council.period, record, day)
-  claim holdings_of(council, record, post, day) == holdings_of(council, record, post, day + 1)
-
-  if is_long_vacant(council, record, post.name, day) {
-    long_vacancy_spreads(council, record, post.name, day, day + 1)
-  }
-
-  if is_long_vacant(council, record, post.name, day + 1) {
-    long_vacancy_spreads(council, record, post.name, day + 1, day)
-  }
-
-  if post.reserved_for is some(rule) { quiet_day_keeps_group(record, rule.group, day) }
-
-  // Whoever fills the post is the same, be it the holder or the deputy.
-  quiet_day_keeps_holders(record, post.name, day)
-  quiet_day_keeps_holders(record, post.deputy else post.name, day)
-}
-
-proof fn quiet_day_keeps_holders(record: [Appointment], post: Str, day: Int) {
-  require is_quiet_after(record, day)
-  claim holders_of(record, post, day) == holders_of(record, post, day + 1)
-}
-
-proof fn quiet_day_keeps_group(record: [Appointment], group: Str, day: Int) {
-  require is_quiet_after(record, day)
-  claim identical(members_of(record, group, day), members_of(record, group, day + 1))
-}
 
 pub proof fn same_holdings_same_places(
   council: Council,
@@ -75,37 +14,6 @@ pub proof fn same_holdings_same_places(
   }
 
   claim places_by(council, one, scheme, day) == places_by(council, other, scheme, other_day)
-}
-
-proof fn quiet_day_keeps_places(council: Council, record: [Entry], day: Int) {
-  spec appointments = appointments_in(record)
-
-  require is_unamended_after(amendments_in(council, record), day)
-
-  claim scheme_for(council, record, day) == scheme_for(council, record, day + 1)
-  claim if is_quiet_in_period(council.period, appointments, day) {
-    places_on(council, record, day) == places_on(council, record, day + 1)
-  }
-
-  quiet_day_keeps_scheme(council.scheme, amendments_in(council, record), day)
-  if is_quiet_in_period(council.period, appointments, day) {
-    posts = scheme_for(council, record, day).posts
-    prove every post in posts {
-      holdings_of(council, appointments, post, day)
-        == holdings_of(council, appointments, post, day + 1)
-    } by {
-      quiet_day_keeps_holdings(council, appointments, post, day)
-    }
-
-    same_holdings_same_places(
-      council,
-      appointments,
-      appointments,
-      scheme_for(council, record, day),
-      day,
-      day + 1,
-    )
-  }
 }
 
 // Each place comes from an appointment in force, and nobody acts in a post unless it's long vacant.
@@ -237,89 +145,6 @@ pub proof fn order_keeps_places(council: Council, other: [Entry], record: [Entry
   )
 }
 
-// The same as `holdings_at`, before the holdings have their places.
-spec fn repriced(holdings: [Holding], post: Post) -> [Holding] {
-  holdings
-    .filter(each => each.post == post.name)
-    .map(each => Holding { ..each, allowance: post.allowance })
-}
-
-proof fn places_keep_holdings(places: [Place], holdings: [Holding], post: Post) {
-  require places.size == holdings.size, every i, place in places { place.holding == holdings[i] }
-  claim holdings_at(places, post) == repriced(holdings, post)
-
-  if places.size > 0 {
-    places_keep_holdings(places[..places.size - 1], holdings[..places.size - 1], post)
-  }
-}
-
-proof fn name_finds_holdings(
-  council: Council,
-  record: [Appointment],
-  posts: [Post],
-  name: Text,
-  day: Int,
-) {
-  require has_distinct_names(posts)
-
-  spec found = posts
-    .flat_map(post => holdings_of(council, record, post, day))
-    .filter(each => each.post == name)
-  claim every post in posts {
-    if post.name == name { found == holdings_of(council, record, post, day) }
-  }
-
-  claim if every post in posts { post.name != name } { found.is_empty() }
-
-  if posts.last() is some(last) {
-    name_finds_holdings(council, record, posts[..posts.size - 1], name, day)
-    own = holdings_of(council, record, last, day)
-    prove own.filter(each => each.post == name) == if last.name == name { own } else { [] }
-  }
-}
-
-proof fn same_post_same_holders(
-  council: Council,
-  record: [Appointment],
-  scheme: Scheme,
-  post: Post,
-  day: Int,
-) {
-  require has_distinct_names(scheme.posts), any each in scheme.posts { is_same_post(post, each) }
-  claim holdings_at(places_by(council, record, scheme, day), post)
-    == holdings_of(council, record, post, day)
-
-  holdings = scheme.posts.flat_map(each => holdings_of(council, record, each, day))
-  places_keep_holdings(places_by(council, record, scheme, day), holdings, post)
-  name_finds_holdings(council, record, scheme.posts, post.name, day)
-  if scheme.posts.first_where(each => is_same_post(post, each)) is some(same) {
-    prove holdings_of(council, record, same, day)
-        .map(each => Holding { ..each, allowance: post.allowance })
-      == holdings_of(council, record, post, day)
-  }
-}
-
-// A roster under another scheme with the same posts is the one that the appointments would give.
-pub proof fn scheme_keeps_holders(
-  council: Council,
-  record: [Appointment],
-  one: Scheme,
-  other: Scheme,
-  day: Int,
-) {
-  require are_same_posts(council.scheme.posts, one.posts),
-    are_same_posts(council.scheme.posts, other.posts)
-  claim places_under(places_by(council, record, one, day), other)
-    == places_by(council, record, other, day)
-
-  prove every post in other.posts {
-    holdings_at(places_by(council, record, one, day), post)
-      == holdings_of(council, record, post, day)
-  } by {
-    same_post_same_holders(council, record, one, post, day)
-  }
-}
-
 // Whether each acting post among these holdings has no holder on the day.
 spec fn are_all_covering(record: [Appointment], holdings: [Holding], date: Date) -> Bool {
   every holding in holdings {
@@ -350,78 +175,6 @@ pub spec fn are_alike_on(was: Appointment?, now: Appointment?, day: Int) -> Bool
   } else {
     not (now is some(other) and is_in_force(other, day))
   }
-}
-
-// Whether the appointment holds the post on this day, or shows that it was vacant outside the
-// period.
-spec fn bears_on(
-  period: Period,
-  appointment: Appointment?,
-  post: Str,
-  day: Int,
-) -> (Bool, Bool, Bool) {
-  each = appointment else return (false, false, false)
-  (
-    holds(each, post, day),
-    each.is_to_post(post) and epoch_day(each.from) < day < epoch_day(period.from),
-    each.is_to_post(post) and epoch_day(period.to) < day < epoch_day(each.from),
-  )
-}
-
-// Whether the post is vacant on the same days near this one, with either in the record.
-pub spec fn keeps_vacancies(
-  council: Council,
-  was: Appointment?,
-  now: Appointment?,
-  post: Str,
-  day: Int,
-) -> Bool {
-  nearby = council.scheme.long_vacancy_days
-  every near in day - nearby..=day + nearby {
-    bears_on(council.period, was, post, near) == bears_on(council.period, now, post, near)
-  }
-}
-
-proof fn long_vacancy_is_near(
-  council: Council,
-  one: [Appointment],
-  other: [Appointment],
-  post: Str,
-  day: Int,
-) {
-  spec nearby = council.scheme.long_vacancy_days
-
-  require -1_000_000 <= day <= 3_000_000, is_long_vacant(council, one, post, day)
-  require every near in day - nearby..=day + nearby {
-    is_vacant(council.period, one, post, near) == is_vacant(council.period, other, post, near)
-  }
-
-  claim is_long_vacant(council, other, post, day)
-
-  prove every run: Vacancy {
-    if run.first <= day <= run.last
-        and run.last - run.first + 1 >= nearby
-        and is_vacant_through(council.period, one, post, run.first, run.last) {
-      is_long_vacant(council, other, post, day)
-    }
-  } by {
-    cut = Vacancy { first: max(run.first, day - nearby), last: min(run.last, day + nearby) }
-    prove is_vacant_through(council.period, other, post, cut.first, cut.last)
-  }
-}
-
-proof fn swap_keeps_vacancy(
-  period: Period,
-  front: [Appointment],
-  was: Appointment?,
-  now: Appointment?,
-  back: [Appointment],
-  post: Str,
-  day: Int,
-) {
-  require bears_on(period, was, post, day) == bears_on(period, now, post, day)
-  claim is_vacant(period, front + listed(was) + back, post, day)
-    == is_vacant(period, front + listed(now) + back, post, day)
 }
 
 proof fn swap_keeps_group(
