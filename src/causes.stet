@@ -5,14 +5,14 @@ import ./records { Entry }
 
 // What one or more corrections did to an appointment.
 pub data Corrected {
-  number: Int,               // the last one's place in the council's list, from 1
+  number: Int,               // the last one's position in the council's list, from 1
   correction: Correction,    // all of them as one
   appointment: Appointment,  // as they left it, or as it was before them if they canceled it
 }
 
 // What one or more corrections did to an amendment.
 pub data Amended {
-  number: Int,           // the last one's place in the council's list, from 1
+  number: Int,           // the last one's position in the council's list, from 1
   amendment: Amendment,  // as they left it, or as it was before them if they canceled it
   is_canceled: Bool,
 }

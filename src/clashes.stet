@@ -18,7 +18,7 @@ pub spec fn are_apart(first: Appointment, second: Appointment) -> Bool {
     or every day: Int { not (is_in_force(first, day) and is_in_force(second, day)) }
 }
 
-// On no day has a post two holders, or a member two groups.
+// No post is shared, and no member is ever in two groups.
 pub spec fn has_no_clashes(record: [Appointment]) -> Bool {
   every j in 0..record.size {
     every i in 0..j { are_apart(record[i], record[j]) }

@@ -6,7 +6,7 @@ import ./amendments { has_full_orders }
 import ./council { Amendment, Appointment, Correction, Council, NewDates }
 import ./problems { Problem }
 import ./records {
-  Entry, entry_for, first_record, has_unique_ids, keeps_posts, place_of, with_entry,
+  Entry, entry_for, first_record, has_unique_ids, keeps_posts, position_of, with_entry,
   with_entry_changes_one,
 }
 
@@ -24,20 +24,20 @@ spec fn redated(entry: Entry, dates: NewDates) -> Entry {
 // The record after one correction. The code refuses one that can't apply.
 spec fn applied(record: [Entry], correction: Correction) -> [Entry] {
   match correction {
-    :add(added) => if place_of(record, added.id) is none {
+    :add(added) => if position_of(record, added.id) is none {
       record + [Entry.appointment(added)]
     } else {
       record
     }
     :amend(late) => {
-      if place_of(record, late.id) is none { record + [Entry.amendment(late)] } else { record }
+      if position_of(record, late.id) is none { record + [Entry.amendment(late)] } else { record }
     }
     :redate(dates) => {
-      at = place_of(record, dates.id) else return record
+      at = position_of(record, dates.id) else return record
       record.with_item_at(at, redated(record[at], dates))
     }
     :cancel(canceled) => {
-      at = place_of(record, canceled.id) else return record
+      at = position_of(record, canceled.id) else return record
       record.without(at)
     }
   }
@@ -67,7 +67,8 @@ pub spec fn is_corrected_again(council: Council, number: Int) -> Bool {
     and not is_settled(council, id_of(correction), number)
 }
 
-fn position(record: [Entry], id: Str) -> Int {
+// The position of the entry that a correction is to, which has to exist.
+fn position_to_correct(record: [Entry], id: Str) -> Int {
   record.find_where(each => each.id() == id) else fail Problem.unknown(:appointment, id)
 }
 
@@ -103,8 +104,8 @@ pub fn apply(edit record: List<Entry>, correction: Correction) {
       if record.any(each => each.id() == late.id) { fail Problem.listed_twice(:amendment, late.id) }
       record.push(:amendment(late))
     }
-    :redate(dates) => redate(edit record[position(record, dates.id)], dates)
-    :cancel(canceled) => record.remove(position(record, canceled.id))
+    :redate(dates) => redate(edit record[position_to_correct(record, dates.id)], dates)
+    :cancel(canceled) => record.remove(position_to_correct(record, canceled.id))
   }
 }
 

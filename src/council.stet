@@ -53,8 +53,8 @@ pub data Amendment {
 // The percentage by which every post's allowance changes.
 pub type Uplift = Decimal(2) where -100 <= it <= 100
 
-// Posts' names, with their new yearly amounts. It's a list because a proof can't put one Map in the
-// place of an equal one, but in JSON it's an object.
+// Posts' names, with their new yearly amounts. It's a list because a proof can't swap one Map for
+// an equal one, but in JSON it's an object.
 pub data Allowances { by_post: List<(Text, Amount)> }
 
 pub Allowances is StandIn {

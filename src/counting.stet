@@ -8,7 +8,6 @@ import ./clashes { has_no_clashes, has_rival, has_shared_post, shares_post }
 import ./corrections { final_record, is_corrected_again, is_settled, record_after }
 import ./council { Council }
 import ./declines { kept_by }
-import ./holdings { has_sole_holders }
 import ./pay { due_by }
 import ./reach { Reach }
 import ./records {
@@ -51,7 +50,7 @@ spec fn must_wait(council: Council, since: Int, pending: [Int], number: Int) -> 
 }
 
 // The next to count is the earliest that needn't wait, or the earliest of all if every one must.
-spec fn next_place(council: Council, since: Int, pending: [Int]) -> Int {
+spec fn next_position(council: Council, since: Int, pending: [Int]) -> Int {
   pending.find_where(number => not must_wait(council, since, pending, number)) else 0
 }
 
@@ -61,7 +60,7 @@ pub spec fn pending_after(council: Council, since: Int, steps: Int) -> [Int] {
 
   if steps <= 0 { return left_after(council, since) }
   pending = pending_after(council, since, steps - 1)
-  if pending.is_empty() { pending } else { pending.without(next_place(council, since, pending)) }
+  if pending.is_empty() { pending } else { pending.without(next_position(council, since, pending)) }
 }
 
 // How many steps lead from the version `since` to the final one.
@@ -75,7 +74,7 @@ pub spec fn caught_up(council: Council, since: Int, steps: Int) -> [Entry] {
 // The number of the correction that counts at this step, the first of which is 0.
 pub spec fn counted_at(council: Council, since: Int, step: Int) -> Int {
   pending = pending_after(council, since, step)
-  pending.get(next_place(council, since, pending)) else 0
+  pending.get(next_position(council, since, pending)) else 0
 }
 
 // The step at which the correction with this number counts, or -1 if it doesn't.
@@ -119,10 +118,10 @@ data Outcome { id: Text, entry: Entry?, is_last: Bool }
 // standing as it finally does unless its last correction is numbered in `pending`.
 pub data Stage { since: Int, pending: List<Int> }
 
-// Counts the correction with this number, which is at this place among those that are pending.
+// Counts the correction with this number, which is at this position among those that are pending.
 pub data Step {
   number: Int,
-  place: Int,
+  position: Int,
   since: Int,   // the version that names the stage before the step
   was: Entry?,  // how its entry stands in that stage
   reach: Reach,
@@ -130,9 +129,9 @@ pub data Step {
 
 // The way from one version of the record to the final one, an entry at a time.
 pub data Route {
-  record: List<Entry>,    // that version
-  has_two_holders: Bool,  // of any post, on any day
-  reach: Reach,           // of the next correction
+  record: List<Entry>,  // that version
+  has_shared_post: Bool,
+  reach: Reach,  // of the next correction
   first: Stage,
   steps: List<Step>,
 }
@@ -187,29 +186,29 @@ fn last_untouched(outcomes: [Outcome], count: Int, pending: [Int]) -> Int {
   latest
 }
 
-// The route from the version after `count` corrections. `was_sound` says that no post had two
+// The route from the version after `count` corrections. `was_unshared` says that no post had two
 // holders in the version before.
-fn route_from(council: Council, outcomes: [Outcome], count: Int, was_sound: Bool) -> Route {
+fn route_from(council: Council, outcomes: [Outcome], count: Int, was_unshared: Bool) -> Route {
   proved require has_unique_ids(first_record(council)) and are_outcomes(council, outcomes)
   proved require 0 <= count <= council.corrections.size
-  proved require if was_sound {
+  proved require if was_unshared {
     count > 0 and not has_shared_post(record_after(council, count - 1))
   }
 
   claim if succeeds { is_route(council, count, result) }
 
   record = corrections.version(council, count)
-  proof if was_sound { sound_version_stays(council, count) }
-  has_two_holders = if was_sound {
+  proof if was_unshared { only_correction_shares_post(council, count) }
+  is_shared = if was_unshared {
     records.entry_of(record, outcomes[count - 1].id) is some(own) and shares_post(record, own)
   } else {
     record.any(each => shares_post(record, each))
   }
 
-  prove has_two_holders == has_shared_post(record)
+  prove is_shared == has_shared_post(record)
   earliest = first_stage(council, outcomes, count)
   var so_far = copy record, pending = copy earliest.pending, steps = List<Step>()
-  var latest = count, may_clash = has_two_holders
+  var latest = count, may_share_post = is_shared
   proof route_starts_at_version(council, count)
   proof corrections.ids_stay_unique(council, count)
   while not pending.is_empty() {
@@ -219,21 +218,21 @@ fn route_from(council: Council, outcomes: [Outcome], count: Int, was_sound: Bool
     // Entries may have been added in another order, which makes no difference to who waits.
     invariant is_like(so_far, put_right(council, count, pending))
 
-    invariant may_clash or not has_shared_post(so_far)
+    invariant may_share_post or not has_shared_post(so_far)
     invariant is_untouched(council, count, latest, pending)
 
     proof one_fewer_is_pending(council, count, steps.size)
-    proof like_is_as_sound(so_far, put_right(council, count, pending))
+    proof like_has_same_shared_posts(so_far, put_right(council, count, pending))
 
-    // Nor does it to who is paid, unless a post has two holders. So routes from different versions
+    // Nor does it to who is paid, unless a post is shared. So routes from different versions
     // can share a stage once they've put right all that those differ in.
     latest = last_untouched(outcomes, latest, pending)
-    since = if may_clash { earliest.since } else { latest }
+    since = if may_share_post { earliest.since } else { latest }
     prove is_untouched(council, count, latest, pending)
 
     free = pending.find_where(number => not outcomes[number - 1].waits(so_far))
-    if free is none { may_clash = true }
-    place = free else 0
+    if free is none { may_share_post = true }
+    position = free else 0
     prove every number in pending {
       outcomes[number - 1].waits(so_far) == must_wait(council, count, pending, number)
     } by {
@@ -242,24 +241,30 @@ fn route_from(council: Council, outcomes: [Outcome], count: Int, was_sound: Bool
       }
     }
 
-    prove place == next_place(council, count, pending)
-    proof step_changes_one(council, count, pending, place, so_far)
-    number = pending.remove(place)
+    prove position == next_position(council, count, pending)
+    proof step_changes_one(council, count, pending, position, so_far)
+    number = pending.remove(position)
     outcome = outcomes[number - 1]
     was = records.entry_of(record, outcome.id)
-    proof if not may_clash { sound_stays(so_far, outcome.id, outcome.entry) }
+    proof if not may_share_post { only_change_shares_post(so_far, outcome.id, outcome.entry) }
     records.set_entry(edit so_far, outcome.id, outcome.entry)
     steps.push(Step {
       number,
-      place,
+      position,
       since,
       was,
       reach: reach.of_change(council, was, outcome.entry),
     })
   }
 
-  first = Stage { ..earliest, since: if has_two_holders { earliest.since } else { count } }
-  Route { record, has_two_holders, reach: next_reach(council, record, count), first, steps }
+  first = Stage { ..earliest, since: if is_shared { earliest.since } else { count } }
+  Route {
+    record,
+    has_shared_post: is_shared,
+    reach: next_reach(council, record, count),
+    first,
+    steps,
+  }
 }
 
 fn outcomes_of(council: Council) -> List<Outcome> {
@@ -287,8 +292,8 @@ pub fn Plan.of(council: Council) -> Plan {
   outcomes = outcomes_of(council)
   var routes = List<Route>()
   for count in 0..council.corrections.size + 1 {
-    was_sound = count > 0 and not routes[count - 1].has_two_holders
-    routes.push(route_from(council, outcomes, count, was_sound))
+    was_unshared = count > 0 and not routes[count - 1].has_shared_post
+    routes.push(route_from(council, outcomes, count, was_unshared))
   }
 
   Plan { outcomes, routes }

@@ -11,7 +11,7 @@ fn ed_as(post: Str, from: Str, to: Str = "") -> Correction {
   :add(appointed("E", "Ed", post, from, to))
 }
 
-test "an appointment's corrections count once, in the place of the last" {
+test "an appointment's corrections count once, when the last was entered" {
   changes = [ended("A", "2026-04-30"), ended("B", "2026-04-30"), ended("A", "2026-05-31")]
   expect order_of(changes) == [2, 3]
   expect order_of(changes, 2) == [3]
@@ -54,7 +54,7 @@ test "a party group isn't a post, and never waits" {
   expect order_of(changes, 1) == [2, 3, 4]
 }
 
-test "an amendment never waits, and its corrections count in the place of the last" {
+test "an amendment never waits, and its corrections count when the last was entered" {
   changes: List<Correction> = [
     :amend(award("S", "2026-04-01", 1)),
     ed_as("Leader", "2026-06-01"),
@@ -76,7 +76,7 @@ test "if every correction must wait, the earliest counts" {
   expect order_of(changes) == [5, 3, 4]
 }
 
-test "each version knows whether a post has two holders" {
+test "each version knows whether it has a shared post" {
   changes = [
     ed_as("Leader", "2026-06-01"),
     ended("B", "2026-04-30"),
@@ -84,7 +84,7 @@ test "each version knows whether a post has two holders" {
     canceled("C"),
   ]
   expect Plan.of(Council { ..full_council(), corrections: changes }).routes
-      .map(route => route.has_two_holders)
+      .map(route => route.has_shared_post)
     == [false, true, true, false, false]
 }
 

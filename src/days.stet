@@ -59,7 +59,7 @@ pub fn days_by(council: Council, take record: List<Entry>, dates: [Date]) -> Lis
     // A vacancy is long or short as a whole, so only a start, an end or an amendment can change
     // the roster.
     day = if days.last() is some(previous)
-        and is_unchanged(appointments, amendments, previous.date, date) {
+        and has_same_roster(appointments, amendments, previous.date, date) {
       proof quiet_day_keeps_places(council, whole, epoch_day(previous.date))
       Day { date, roster: previous.roster, is_repeat: true }
     } else {
@@ -74,7 +74,7 @@ pub fn days_by(council: Council, take record: List<Entry>, dates: [Date]) -> Lis
 }
 
 // Whether `date` is the day after `previous`, with the same appointments and amendments in force.
-fn is_unchanged(
+fn has_same_roster(
   appointments: [Appointment],
   amendments: [Amendment],
   previous: Date,

@@ -3,9 +3,10 @@ part proofs/declines
 
 import time { Date, epoch_day }
 import ./amendments { begun_by, quiet_day_keeps_scheme, scheme_by, scheme_keeps_posts, scheme_on }
+import ./clashes { has_shared_post }
 import ./council { Amendment, Council, Scheme, Waiver }
 import ./days { Day, are_marked }
-import ./holdings { allowance_by, allowance_in, has_sole_holders, places_on, scheme_for }
+import ./holdings { allowance_by, allowance_in, places_on, scheme_for }
 import ./money { Amount }
 import ./records {
   Entry, all_but, amendments_in, appointments_in, has_unique_ids, keeps_posts, leaving_out,
@@ -97,7 +98,7 @@ fn declined_part(council: Council, amendments: [Amendment], day: Day, member: St
 }
 
 // Whether `day` follows `previous`, with the same roster, amendments and waivers in force.
-fn is_unchanged(council: Council, amendments: [Amendment], previous: Day, day: Day) -> Bool {
+fn declines_the_same(council: Council, amendments: [Amendment], previous: Day, day: Day) -> Bool {
   proved require if day.is_repeat { previous.roster.places == day.roster.places }
   claim if result { is_quiet(council, amendments, previous, day) }
 
@@ -133,7 +134,7 @@ pub fn declined_parts(
     invariant parts.size == at and are_declined(council, amendments, days, member, parts)
 
     parts.push(
-      if at > 0 and is_unchanged(council, amendments, days[at - 1], day) {
+      if at > 0 and declines_the_same(council, amendments, days[at - 1], day) {
         proof quiet_day_keeps_part(council, amendments, days[at - 1], day, member)
         parts[at - 1]
       } else {

@@ -24,7 +24,7 @@ pub spec fn miss_after(council: Council, member: Str, month: YearMonth, count: I
 }
 
 // Whether the version after `count` corrections comes closer to what was paid than the `other`. Of
-// two that come as close, one in which no post has two holders is the likelier, or else the later.
+// two that come as close, one with no shared post is the likelier, or else the later.
 pub spec fn is_as_likely(
   council: Council,
   member: Str,
@@ -46,7 +46,7 @@ pub spec fn is_as_likely(
 // who has asked, in the order of the council's list.
 data Reckoning { days: List<Day>, amendments: List<Amendment>, dues: List<Amount?> }
 
-// A month is slow to work out, and most routes pass through the same stages. So this keeps each
+// A month is slow to work out, and most routes pass through the same stages. So this remembers each
 // stage that it has seen.
 pub type Dues { pub readonly month: YearMonth, by_stage: Map<Stage, Reckoning> }
 
@@ -70,10 +70,10 @@ fn reckoning_at(council: Council, plan: Plan, month: YearMonth, stage: Stage) ->
   Reckoning { days, amendments, dues: List<Amount?>.filled(council.members.size, none) }
 }
 
-// `seat` is the member's place in the council's list.
+// `seat` is the member's position in the council's list.
 fn Dues.at(edit self, council: Council, plan: Plan, stage: Stage, seat: Int) -> Amount {
-  proved require is_plan(council, plan) and are_kept(council, @month, self)
-  claim are_kept(council, old @month, self) and 0 <= seat < council.members.size
+  proved require is_plan(council, plan) and are_remembered(council, @month, self)
+  claim are_remembered(council, old @month, self) and 0 <= seat < council.members.size
   claim result.units == due_by(
     council,
     put_right(council, stage.since, stage.pending),
@@ -82,11 +82,13 @@ fn Dues.at(edit self, council: Council, plan: Plan, stage: Stage, seat: Int) -> 
   )
 
   month = @month
-  edit kept = @by_stage.get_or_insert_by(stage, () => reckoning_at(council, plan, month, stage))
-  if kept.dues[seat] is some(due) { return due }
+  edit reckoning =
+    @by_stage.get_or_insert_by(stage, () => reckoning_at(council, plan, month, stage))
+  if reckoning.dues[seat] is some(due) { return due }
 
-  due = pay.month_pay(council, kept.amendments, month, kept.days, council.members[seat]).due()
-  kept.dues[seat] = due
+  due = pay.month_pay(council, reckoning.amendments, month, reckoning.days, council.members[seat])
+    .due()
+  reckoning.dues[seat] = due
   due
 }
 
@@ -98,11 +100,11 @@ pub fn Dues.closest_version(
   seat: Int,
   paid: Amount,
 ) -> Int {
-  proved require is_plan(council, plan) and are_kept(council, @month, self)
+  proved require is_plan(council, plan) and are_remembered(council, @month, self)
   proved require 0 <= seat < council.members.size
   spec member = council.members[seat]
   proved require paid.units == paid_to(council.payments, member, @month)
-  claim are_kept(council, old @month, self) and 0 <= result <= council.corrections.size
+  claim are_remembered(council, old @month, self) and 0 <= result <= council.corrections.size
   claim every other in 0..=council.corrections.size {
     is_as_likely(council, member, @month, result, other)
   }
@@ -121,14 +123,14 @@ pub fn Dues.closest_version(
 
     proof counting.version_pays(council, plan, count, member, @month)
     if route.reach.meets(@month) { is_miss = false }
-    if is_miss or route.has_two_holders { continue }
+    if is_miss or route.has_shared_post { continue }
     if @at(council, plan, route.first, seat) == paid { return count }
     is_miss = true
   }
 
   var versions = List<Version>()
   for count, route in plan.routes {
-    invariant are_kept(council, old @month, self) and versions.size == count
+    invariant are_remembered(council, old @month, self) and versions.size == count
     invariant every i, version in versions { is_version(council, member, @month, i, version) }
 
     proof counting.version_pays(council, plan, count, member, @month)
@@ -139,7 +141,7 @@ pub fn Dues.closest_version(
       versions[count - 1].due
     }
 
-    versions.push(Version { due, has_two_holders: route.has_two_holders })
+    versions.push(Version { due, has_shared_post: route.has_shared_post })
   }
 
   explanations.latest_closest(paid, versions)
@@ -169,10 +171,10 @@ pub fn Dues.along(
   seat: Int,
   paid: Amount,
 ) -> List<Amount> {
-  proved require is_plan(council, plan) and are_kept(council, @month, self)
+  proved require is_plan(council, plan) and are_remembered(council, @month, self)
   proved require 0 <= since <= council.corrections.size and 0 <= seat < council.members.size
   spec steps = step_count(council, since)
-  claim are_kept(council, old @month, self) and 1 <= result.size <= steps + 1
+  claim are_remembered(council, old @month, self) and 1 <= result.size <= steps + 1
   claim every i, due in result {
     due.units == due_by(
       council,
@@ -203,7 +205,7 @@ pub fn Dues.along(
   proof counting.route_ends_at_final(council, since)
   proof counting.nothing_is_left(council, since)
   for done, step in reverse plan.routes[since].steps {
-    invariant are_kept(council, old @month, self)
+    invariant are_remembered(council, old @month, self)
       and stage.pending == pending_after(council, since, done)
     invariant dues.size == steps - done + 1 and dues[0] == finally and dues[dues.size - 1] == due
 
@@ -227,7 +229,7 @@ pub fn Dues.along(
     }
 
     stage.since = step.since
-    stage.pending.insert(step.place, step.number)
+    stage.pending.insert(step.position, step.number)
     if step.reach.meets(@month) {
       due = if own_ids.is_empty() { 0 } else { @at(council, plan, stage, seat) }
     }

@@ -6,7 +6,7 @@ pub data Entries { json: Text }
 
 pub fn example() -> Entries { Entries { json: example_json } }
 
-// The example with these corrections in place of its own.
+// The example with these corrections instead of its own.
 pub fn corrected_by(changes: [Text]) -> Entries { example().with_only("corrections", changes) }
 
 // Every variation is made here, so that none can miss its text or change more than it means to.

@@ -26,11 +26,11 @@ test "a payment that was wrong all along is unexplained" {
   expect explain(90, [100, 150]) == blamed([(0, 50)], 10)
 }
 
-// The version that a payment of 100 followed, if those at `shared` give a post two holders.
+// The version that a payment of 100 followed, if those at `shared` have a shared post.
 fn followed(dues: [Amount], shared: [Int]) -> Int {
   latest_closest(100, List.filled_by(dues.size, at => Version {
     due: dues[at],
-    has_two_holders: shared.has(at),
+    has_shared_post: shared.has(at),
   }))
 }
 

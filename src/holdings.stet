@@ -3,7 +3,7 @@ part proofs/holdings
 
 import time { Date, epoch_day }
 import ./amendments { scheme_by }
-import ./clashes { are_apart }
+import ./clashes { are_apart, has_shared_post }
 import ./council { Appointment, Council, Post, Scheme, holds, is_in_force, is_in_period }
 import ./money { Amount }
 import ./places { Holding, Place, Roster, places_of }

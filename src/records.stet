@@ -21,18 +21,18 @@ pub spec fn has_unique_ids(record: [Entry]) -> Bool {
 }
 
 // Where this id's entry is, if it has one.
-pub spec fn place_of(record: [Entry], id: Str) -> Int? {
+pub spec fn position_of(record: [Entry], id: Str) -> Int? {
   record.find_where(each => each.id() == id)
 }
 
 pub spec fn entry_for(record: [Entry], id: Str) -> Entry? {
-  at = place_of(record, id) else return none
+  at = position_of(record, id) else return none
   record[at]
 }
 
 // The record with this id standing as `entry`, or gone if that's none.
 pub spec fn with_entry(record: [Entry], id: Str, entry: Entry?) -> [Entry] {
-  match (place_of(record, id), entry) {
+  match (position_of(record, id), entry) {
     (some(at), some(now)) => record.with_item_at(at, now)
     (some(at), none) => record.without(at)
     (none, some(now)) => record + [now]

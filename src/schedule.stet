@@ -70,7 +70,7 @@ spec fn paid_spells(spells: [Spell], day: Int, member: Text?) -> Int {
   spells.count(spell => covers(spell, day) and is_paid_to(spell.place, member))
 }
 
-spec fn is_between(spells: [Spell], first: Int, last: Int) -> Bool {
+spec fn are_within(spells: [Spell], first: Int, last: Int) -> Bool {
   every spell in spells {
     first <= epoch_day(spell.from) <= epoch_day(spell.to) <= last
   }
@@ -147,7 +147,7 @@ pub fn spells(council: Council) -> List<Spell> {
   }
 
   claim if succeeds {
-    is_between(result, first, last) and has_no_clashes(appointments_in(final_record(council)))
+    are_within(result, first, last) and has_no_clashes(appointments_in(final_record(council)))
   }
 
   claim if succeeds {
@@ -175,7 +175,7 @@ pub fn spells(council: Council) -> List<Spell> {
   var found = List<Spell>(), running = List<Int>()  // the positions of yesterday's spells
   dates = council.period.from.through(council.period.to)
   for at, day in days_by(council, corrections.corrected(council), dates) {
-    invariant is_between(found, first, first + at - 1)
+    invariant are_within(found, first, first + at - 1)
     invariant are_running(found, running, first + at - 1) and are_joined(found)
 
     invariant every past in first..first + at {

@@ -11,7 +11,7 @@ import ./council { Amendment, Council }
 import ./counting { Plan, caught_up, is_plan, step_count, step_of }
 import ./days { Day, are_days_by, days_by }
 import ./declines { are_at_stake }
-import ./dues { Dues, are_kept, is_as_likely, miss_after }
+import ./dues { Dues, are_remembered, is_as_likely, miss_after }
 import ./explanations { Explanation, Share, is_part_of, lasting_gap }
 import ./holdings { places_on }
 import ./money { Amount, Money }
@@ -80,10 +80,10 @@ fn explanation_from(
   paid: Amount,
 ) -> Explanation {
   spec member = council.members[seat]
-  proved require is_plan(council, plan) and are_kept(council, dues.month, dues)
+  proved require is_plan(council, plan) and are_remembered(council, dues.month, dues)
   proved require 0 <= since <= council.corrections.size and 0 <= seat < council.members.size
   proved require paid.units == paid_to(council.payments, member, dues.month)
-  claim are_kept(council, old dues.month, dues)
+  claim are_remembered(council, old dues.month, dues)
   claim explains(council, member, dues.month, since, result)
 
   levels = dues.along(council, plan, since, seat, paid)
@@ -109,10 +109,10 @@ fn best_explanation(
   paid: Amount,
 ) -> (Int, Explanation) {
   spec member = council.members[seat]
-  proved require is_plan(council, plan) and are_kept(council, dues.month, dues)
+  proved require is_plan(council, plan) and are_remembered(council, dues.month, dues)
   proved require 0 <= seat < council.members.size
   proved require paid.units == paid_to(council.payments, member, dues.month)
-  claim are_kept(council, old dues.month, dues)
+  claim are_remembered(council, old dues.month, dues)
   claim result.0 == followed(council, member, dues.month)
   claim explains(council, member, dues.month, result.0, result.1)
 
@@ -187,7 +187,7 @@ fn month_accounts(
   prove are_days_by(council, final_record(council), council.period.days_of(month), days)
   var entries = List<MonthAccount>(), dues = Dues(month)
   for seat, member in council.members {
-    invariant are_kept(council, month, dues) and entries.size == seat
+    invariant are_remembered(council, month, dues) and entries.size == seat
 
     // The members so far have accounts that keep every rule.
     invariant every i, entry in entries {

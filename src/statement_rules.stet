@@ -225,17 +225,17 @@ spec fn blames_only_after(entry: MonthAccount, count: Int) -> Bool {
 }
 
 // If the member was paid just what some version made due, every line names a later correction. So
-// neither payroll nor a correction that it caught up with is blamed. A version in which a post has
-// two holders only counts if no other fits.
+// neither payroll nor a correction that it caught up with is blamed. A version with a shared
+// post only counts if no other fits.
 spec fn trusts_payroll(council: Council, member: Str, entry: MonthAccount) -> Bool {
   last = council.corrections.size
-  has_sound_fit = any count in 0..=last {
+  has_unshared_fit = any count in 0..=last {
     miss_after(council, member, entry.month, count) == 0
       and not has_shared_post(record_after(council, count))
   }
 
   every count in 0..=last {
-    is_passed_over = has_sound_fit and has_shared_post(record_after(council, count))
+    is_passed_over = has_unshared_fit and has_shared_post(record_after(council, count))
     if miss_after(council, member, entry.month, count) == 0 and not is_passed_over {
       blames_only_after(entry, count)
     }

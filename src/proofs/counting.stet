@@ -12,7 +12,7 @@ spec fn are_outcomes(council: Council, outcomes: [Outcome]) -> Bool {
 spec fn is_step(council: Council, since: Int, done: Int, step: Step) -> Bool {
   pending = pending_after(council, since, done)
   id = id_at(council, step.number)
-  step.place == next_place(council, since, pending)
+  step.position == next_position(council, since, pending)
     and step.number == counted_at(council, since, done)
     and names_stage(council, since, step.since, pending)
     and step.was == entry_for(record_after(council, since), id)
@@ -38,7 +38,7 @@ spec fn is_next_reach(council: Council, count: Int, days: Reach) -> Bool {
 // Whether the route is the one that the rules give from the version after `count` corrections.
 spec fn is_route(council: Council, count: Int, route: Route) -> Bool {
   route.record == record_after(council, count)
-    and route.has_two_holders == has_shared_post(route.record)
+    and route.has_shared_post == has_shared_post(route.record)
     and is_next_reach(council, count, route.reach)
     and 0 <= route.first.since <= count
     and (every number in route.first.since + 1..=count { not is_corrected_again(council, number) })
@@ -151,26 +151,27 @@ proof fn step_changes_one(
   council: Council,
   since: Int,
   pending: [Int],
-  place: Int,
+  position: Int,
   record: [Entry],
 ) {
   require has_unique_ids(first_record(council)), 0 <= since <= council.corrections.size
-  require are_left(council, since, pending), 0 <= place < pending.size
+  require are_left(council, since, pending), 0 <= position < pending.size
   require is_like(record, put_right(council, since, pending))
 
-  spec id = id_at(council, pending[place])
+  spec id = id_at(council, pending[position])
   spec after = with_entry(record, id, entry_for(final_record(council), id))
-  claim is_like(after, put_right(council, since, pending.without(place)))
+  claim is_like(after, put_right(council, since, pending.without(position)))
 
   last = council.corrections.size
   records.with_entry_changes_one(record, id, entry_for(final_record(council), id))
-  entry_put_right(council, since, pending.without(place), last, id)
+  entry_put_right(council, since, pending.without(position), last, id)
   prove every other: Text {
-    entry_for(after, other) == entry_for(put_right(council, since, pending.without(place)), other)
+    entry_for(after, other)
+      == entry_for(put_right(council, since, pending.without(position)), other)
   } by {
     entry_put_right(council, since, pending, last, other)
-    entry_put_right(council, since, pending.without(place), last, other)
-    prove is_counted(council, since, pending.without(place), last, other)
+    entry_put_right(council, since, pending.without(position), last, other)
+    prove is_counted(council, since, pending.without(position), last, other)
       == (other == id or is_counted(council, since, pending, last, other))
   }
 }
@@ -262,21 +263,27 @@ pub proof fn each_counts_once(council: Council, since: Int, step: Int) {
   prove range_list(0, step_count(council, since))[step] == step
 }
 
-proof fn undone_keeps_stage(council: Council, since: Int, pending: [Int], place: Int, count: Int) {
+proof fn undone_keeps_stage(
+  council: Council,
+  since: Int,
+  pending: [Int],
+  position: Int,
+  count: Int,
+) {
   require has_unique_ids(first_record(council)), 0 <= since <= count <= council.corrections.size
-  require are_left(council, since, pending), 0 <= place < pending.size
+  require are_left(council, since, pending), 0 <= position < pending.size
 
-  spec id = id_at(council, pending[place])
+  spec id = id_at(council, pending[position])
 
   require entry_for(record_after(council, since), id) == entry_for(final_record(council), id)
 
-  claim put_right_to(council, since, pending.without(place), count)
+  claim put_right_to(council, since, pending.without(position), count)
     == put_right_to(council, since, pending, count)
 
   decreases count
 
   if count > since {
-    undone_keeps_stage(council, since, pending, place, count - 1)
+    undone_keeps_stage(council, since, pending, position, count - 1)
     entry_put_right(council, since, pending, count - 1, id)
   }
 }
@@ -300,7 +307,7 @@ pub proof fn undone_changes_nothing(council: Council, since: Int, cause: Named) 
       council,
       since,
       pending,
-      next_place(council, since, pending),
+      next_position(council, since, pending),
       council.corrections.size,
     )
   }

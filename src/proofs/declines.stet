@@ -244,12 +244,12 @@ pub proof fn more_ids_give_less(
   none_gives_less(council, record, many, chosen, member, date)
   records.leaving_out_keeps_the_rest(council, record, worst)
   records.leaving_out_keeps_the_rest(council, record, chosen)
-  same_have_begun(amendments_in(council, record), worst, chosen, day)
+  same_choice_same_begun(amendments_in(council, record), worst, chosen, day)
   prove scheme_for(council, leaving_out(record, worst), day)
     == scheme_for(council, leaving_out(record, chosen), day)
 }
 
-proof fn same_have_begun(amendments: [Amendment], one: [Text], other: [Text], day: Int) {
+proof fn same_choice_same_begun(amendments: [Amendment], one: [Text], other: [Text], day: Int) {
   require every each in amendments {
     if epoch_day(each.from) <= day { one.has(each.id) == other.has(each.id) }
   }
@@ -257,7 +257,7 @@ proof fn same_have_begun(amendments: [Amendment], one: [Text], other: [Text], da
   claim begun_by(all_but(amendments, one), day) == begun_by(all_but(amendments, other), day)
 
   if amendments.size > 0 {
-    same_have_begun(amendments[..amendments.size - 1], one, other, day)
+    same_choice_same_begun(amendments[..amendments.size - 1], one, other, day)
   }
 }
 
@@ -342,7 +342,7 @@ pub proof fn kept_follows_record(
   }
 }
 
-// The order of the entries makes no difference, unless a post has two holders.
+// The order of the entries makes no difference, unless a post is shared.
 pub proof fn order_keeps_declines(
   council: Council,
   other: [Entry],
@@ -350,7 +350,7 @@ pub proof fn order_keeps_declines(
   member: Str,
   date: Date,
 ) {
-  require has_sole_holders(appointments_in(record)), has_unique_ids(other), has_unique_ids(record)
+  require not has_shared_post(record), has_unique_ids(other), has_unique_ids(record)
   require every each: Entry { other.has(each) == record.has(each) }
 
   claim kept_by(council, other, member, date) == kept_by(council, record, member, date)
@@ -373,7 +373,7 @@ proof fn order_keeps_least(
   member: Str,
   date: Date,
 ) {
-  require has_sole_holders(appointments_in(record)), has_unique_ids(other), has_unique_ids(record)
+  require not has_shared_post(record), has_unique_ids(other), has_unique_ids(record)
   require every each: Entry { other.has(each) == record.has(each) }
 
   claim least_by(council, other, ids, member, date) == least_by(council, record, ids, member, date)

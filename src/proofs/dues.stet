@@ -1,20 +1,25 @@
-// What it means for the dues that are kept to be right.
+// What it means for the dues that are remembered to be right.
 part of dues
 
-// Whether all that's kept is what the rules give for this month.
-pub spec fn are_kept(council: Council, month: YearMonth, dues: Dues) -> Bool {
-  dues.month == month and every stage, kept in dues.by_stage {
-    is_reckoning(council, put_right(council, stage.since, stage.pending), month, kept)
+// Whether all that's remembered is what the rules give for this month.
+pub spec fn are_remembered(council: Council, month: YearMonth, dues: Dues) -> Bool {
+  dues.month == month and every stage, reckoning in dues.by_stage {
+    is_reckoning(council, put_right(council, stage.since, stage.pending), month, reckoning)
   }
 }
 
-spec fn is_reckoning(council: Council, record: [Entry], month: YearMonth, kept: Reckoning) -> Bool {
-  are_marked(kept.days)
-    and kept.dues.size == council.members.size
+spec fn is_reckoning(
+  council: Council,
+  record: [Entry],
+  month: YearMonth,
+  reckoning: Reckoning,
+) -> Bool {
+  are_marked(reckoning.days)
+    and reckoning.dues.size == council.members.size
     and every seat, member in council.members {
       due = due_by(council, record, member, month)
-      due_on(council, kept.amendments, month, kept.days, member) == due
-        and if kept.dues[seat] is some(known) { known.units == due } else { true }
+      due_on(council, reckoning.amendments, month, reckoning.days, member) == due
+        and if reckoning.dues[seat] is some(known) { known.units == due } else { true }
     }
 }
 
@@ -26,7 +31,7 @@ spec fn is_version(
   version: Version,
 ) -> Bool {
   version.due.units == due_by(council, record_after(council, count), member, month)
-    and version.has_two_holders == has_shared_post(record_after(council, count))
+    and version.has_shared_post == has_shared_post(record_after(council, count))
 }
 
 // Whether these ids include that of each of the member's posts in the month.

@@ -32,18 +32,13 @@ pub proof fn place_is_from_record(council: Council, record: [Entry], day: Int, p
   }
 }
 
-// Whether no post has two holders on any day.
-pub spec fn has_sole_holders(record: [Appointment]) -> Bool {
-  every j in 0..record.size {
+// Whether `other` has the same appointments, in any order, as a record with no shared post.
+spec fn is_reordering(other: [Appointment], record: [Appointment]) -> Bool {
+  (every j in 0..record.size {
     every i in 0..j {
       record[j].role is not :post(_) or are_apart(record[i], record[j])
     }
-  }
-}
-
-// Whether `other` has the same appointments as a record with sole holders, in any order.
-pub spec fn is_reordering(other: [Appointment], record: [Appointment]) -> Bool {
-  has_sole_holders(record)
+  })
     and (every j in 0..other.size {
       every i in 0..j { other[i] != other[j] }
     })
@@ -115,11 +110,11 @@ proof fn order_keeps_holdings(
   order_keeps_holders(other, record, post.deputy else post.name, date)
 }
 
-// The order of the entries makes no difference, unless a post has two holders.
+// The order of the entries makes no difference, unless a post is shared.
 pub proof fn order_keeps_places(council: Council, other: [Entry], record: [Entry], date: Date) {
   spec day = epoch_day(date)
 
-  require has_sole_holders(appointments_in(record)), has_unique_ids(other), has_unique_ids(record)
+  require not has_shared_post(record), has_unique_ids(other), has_unique_ids(record)
   require every each: Entry { other.has(each) == record.has(each) }
 
   claim places_on(council, other, day) == places_on(council, record, day)
@@ -127,6 +122,8 @@ pub proof fn order_keeps_places(council: Council, other: [Entry], record: [Entry
   records.order_keeps_amendments(council, other, record)
   records.appointments_are_entries(other)
   records.appointments_are_distinct(other)
+  records.appointments_are_distinct(record)
+  prove is_reordering(appointments_in(other), appointments_in(record))
   posts = scheme_for(council, record, day).posts
   prove every post in posts {
     holdings_of(council, appointments_in(other), post, day)

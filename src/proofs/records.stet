@@ -98,7 +98,7 @@ spec fn has_begun(entry: Entry?, day: Int) -> Bool {
   entry is some(:amendment(amendment)) and epoch_day(amendment.from) <= day
 }
 
-proof fn same_have_begun(ids: [Text], one: [Entry], other: [Entry], day: Int) {
+proof fn same_entries_same_begun(ids: [Text], one: [Entry], other: [Entry], day: Int) {
   require every id in ids {
     entry_for(one, id) == entry_for(other, id)
       or not (has_begun(entry_for(one, id), day) or has_begun(entry_for(other, id), day))
@@ -107,7 +107,9 @@ proof fn same_have_begun(ids: [Text], one: [Entry], other: [Entry], day: Int) {
   claim begun_by(ids.filter_map(id => amendment_in(one, id)), day)
     == begun_by(ids.filter_map(id => amendment_in(other, id)), day)
 
-  if ids.size > 0 { same_have_begun(ids[..ids.size - 1], one, other, day) }
+  if ids.size > 0 {
+    same_entries_same_begun(ids[..ids.size - 1], one, other, day)
+  }
 }
 
 pub proof fn change_keeps_begun(
@@ -124,7 +126,7 @@ pub proof fn change_keeps_begun(
   claim begun_by(amendments_in(council, after), day)
     == begun_by(amendments_in(council, record), day)
 
-  same_have_begun(without_repeats(ids_entered(council)), after, record, day)
+  same_entries_same_begun(without_repeats(ids_entered(council)), after, record, day)
 }
 
 pub proof fn later_amendment_keeps_the_rest(

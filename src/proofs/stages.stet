@@ -19,15 +19,15 @@ spec fn names_stage(council: Council, count: Int, since: Int, pending: [Int]) ->
       and not has_shared_post(put_right(council, count, pending)))
 }
 
-proof fn like_is_as_sound(record: [Entry], other: [Entry]) {
+proof fn like_has_same_shared_posts(record: [Entry], other: [Entry]) {
   require is_like(record, other)
   claim has_shared_post(record) == has_shared_post(other)
 
   like_has_the_same(record, other)
 }
 
-// A change can only give a post a second holder through the entry that it's to.
-proof fn sound_stays(record: [Entry], id: Text, entry: Entry?) {
+// A change can only make a post shared through the entry that it's to.
+proof fn only_change_shares_post(record: [Entry], id: Text, entry: Entry?) {
   spec after = with_entry(record, id, entry)
 
   require has_unique_ids(record),
@@ -38,7 +38,7 @@ proof fn sound_stays(record: [Entry], id: Text, entry: Entry?) {
   claim if entry is some(own) and has_rival(after, own) { has_rival(record, own) }
 }
 
-proof fn sound_version_stays(council: Council, count: Int) {
+proof fn only_correction_shares_post(council: Council, count: Int) {
   spec record = record_after(council, count)
 
   require has_unique_ids(first_record(council)), 0 < count <= council.corrections.size
@@ -53,14 +53,7 @@ proof fn sound_version_stays(council: Council, count: Int) {
     record_after(council, count - 1),
     council.corrections[count - 1],
   )
-  sound_stays(record_after(council, count - 1), id, entry_for(record, id))
-}
-
-proof fn sound_has_sole_holders(record: [Entry]) {
-  require has_unique_ids(record), not has_shared_post(record)
-  claim has_sole_holders(appointments_in(record))
-
-  records.appointments_are_distinct(record)
+  only_change_shares_post(record_after(council, count - 1), id, entry_for(record, id))
 }
 
 proof fn order_keeps_due(
@@ -70,7 +63,7 @@ proof fn order_keeps_due(
   member: Str,
   month: YearMonth,
 ) {
-  require has_sole_holders(appointments_in(record)), has_unique_ids(other), has_unique_ids(record)
+  require not has_shared_post(record), has_unique_ids(other), has_unique_ids(record)
   require every each: Entry { other.has(each) == record.has(each) }
   claim due_by(council, other, member, month) == due_by(council, record, member, month)
 
@@ -165,7 +158,6 @@ proof fn name_pays_alike(
   if is_untouched(council, count, since, pending) and not has_shared_post(record) {
     untouched_is_like(council, count, since, pending)
     like_has_the_same(named, record)
-    sound_has_sole_holders(record)
     order_keeps_due(council, named, record, member, month)
   } else {
     stages_are_shared(council, since, count, pending, council.corrections.size)
@@ -174,14 +166,14 @@ proof fn name_pays_alike(
 
 // A step changes its own entry in place, and leaves the others in their order. An entry that it
 // adds may go anywhere.
-proof fn step_keeps_order(council: Council, since: Int, pending: [Int], place: Int, count: Int) {
+proof fn step_keeps_order(council: Council, since: Int, pending: [Int], position: Int, count: Int) {
   require has_unique_ids(first_record(council)), 0 <= since <= count <= council.corrections.size
-  require are_left(council, since, pending), 0 <= place < pending.size
+  require are_left(council, since, pending), 0 <= position < pending.size
 
-  spec id = id_at(council, pending[place])
+  spec id = id_at(council, pending[position])
   spec before = put_right_to(council, since, pending, count)
-  spec after = put_right_to(council, since, pending.without(place), count)
-  claim if count < pending[place] {
+  spec after = put_right_to(council, since, pending.without(position), count)
+  claim if count < pending[position] {
     after == before
   } else if entry_for(record_after(council, since), id) is none {
     before == with_entry(after, id, none)
@@ -192,17 +184,18 @@ proof fn step_keeps_order(council: Council, since: Int, pending: [Int], place: I
   decreases count
 
   if count > since {
-    step_keeps_order(council, since, pending, place, count - 1)
+    step_keeps_order(council, since, pending, position, count - 1)
     entry_put_right(council, since, pending, count - 1, id)
-    entry_put_right(council, since, pending.without(place), count - 1, id)
+    entry_put_right(council, since, pending.without(position), count - 1, id)
     prove not is_counted(council, since, pending, count - 1, id)
-    prove pending.without(place).has(count) == (pending.has(count) and count != pending[place])
+    prove pending.without(position).has(count)
+      == (pending.has(count) and count != pending[position])
     other_id = id_at(council, count)
     other = entry_for(final_record(council), other_id)
-    if count > pending[place] {
+    if count > pending[position] {
       if entry_for(record_after(council, since), id) is none {
         records.changes_commute(
-          put_right_to(council, since, pending.without(place), count - 1),
+          put_right_to(council, since, pending.without(position), count - 1),
           id,
           none,
           other_id,
@@ -225,30 +218,30 @@ proof fn unreached_step_pays_alike(
   council: Council,
   since: Int,
   pending: [Int],
-  place: Int,
+  position: Int,
   member: Str,
   month: YearMonth,
 ) {
   require has_unique_ids(first_record(council)), has_full_orders(council)
   require 0 <= since <= council.corrections.size,
     are_left(council, since, pending),
-    0 <= place < pending.size
+    0 <= position < pending.size
 
-  spec id = id_at(council, pending[place])
+  spec id = id_at(council, pending[position])
   spec was = entry_for(record_after(council, since), id)
   spec now = entry_for(final_record(council), id)
   spec before = put_right(council, since, pending)
-  spec after = put_right(council, since, pending.without(place))
+  spec after = put_right(council, since, pending.without(position))
 
   require not reach.of_change(council, was, now).meets(month)
 
   claim due_by(council, before, member, month) == due_by(council, after, member, month)
 
   last = council.corrections.size
-  step_keeps_order(council, since, pending, place, last)
+  step_keeps_order(council, since, pending, position, last)
   if was is none {
-    entry_put_right(council, since, pending.without(place), last, id)
-    stage_keeps_posts(council, since, pending.without(place), last)
+    entry_put_right(council, since, pending.without(position), last, id)
+    stage_keeps_posts(council, since, pending.without(position), last)
     reach.other_months_stay(council, after, id, none, member, month)
   } else {
     entry_at_stage(council, since, pending, id)
@@ -315,7 +308,7 @@ pub proof fn step_pays(
   prove is_step(council, since, done, step)
   name_pays_alike(council, since, step.since, pending, member, month)
   if not step.reach.meets(month) {
-    unreached_step_pays_alike(council, since, pending, step.place, member, month)
+    unreached_step_pays_alike(council, since, pending, step.position, member, month)
   }
 }
 
@@ -327,9 +320,9 @@ pub proof fn step_is_undone(council: Council, plan: Plan, since: Int, done: Int)
 
   spec step = plan.routes[since].steps[done]
   spec fewer = pending_after(council, since, done + 1)
-  claim 0 <= step.place <= fewer.size and 0 < step.number <= council.corrections.size
+  claim 0 <= step.position <= fewer.size and 0 < step.number <= council.corrections.size
   claim pending_after(council, since, done)
-    == fewer[..step.place] + [step.number] + fewer[step.place..]
+    == fewer[..step.position] + [step.number] + fewer[step.position..]
   claim every each in caught_up(council, since, done) {
     if each.id() == corrections.id_of(council.corrections[step.number - 1]) {
       step.was == each
@@ -341,7 +334,7 @@ pub proof fn step_is_undone(council: Council, plan: Plan, since: Int, done: Int)
   pending = pending_after(council, since, done)
   one_fewer_is_pending(council, since, done)
   prove is_step(council, since, done, step)
-  prove fewer == pending.without(step.place) and pending[step.place] == step.number
+  prove fewer == pending.without(step.position) and pending[step.position] == step.number
   prove every each in caught_up(council, since, done) {
     if each.id() == id_at(council, step.number) {
       step.was == each

@@ -47,8 +47,8 @@ proof fn one_more_month(
   require is_complete(council, member, entries, months), not months.has(entry.month)
   require settles(entry), has_true_amounts(council, member, entry)
 
-  spec kept = if entry.pay.earned > 0 or entry.paid > 0 { entries + [entry] } else { entries }
-  claim is_complete(council, member, kept, months + [entry.month])
+  spec listed = if entry.pay.earned > 0 or entry.paid > 0 { entries + [entry] } else { entries }
+  claim is_complete(council, member, listed, months + [entry.month])
 
   lines_go_one_way(entry)
   prove every each in entries { months.has(each.month) } by {
