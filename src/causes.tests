@@ -1,4 +1,4 @@
-import ./counting { Plan }
+import ./plans { Plan }
 import ./samples { appointed, canceled, date, ended, small_council, started }
 
 // These corrections to Ann's appointment "A", merged after the first `count`.

@@ -1,34 +1,37 @@
 // Decides the order in which corrections count, from each version of the record to the final one.
-part proofs/counting, proofs/stages
+//
+// A version is the record as it stood after some number of corrections. The route from it puts one
+// entry right at each step, and so passes through stages that need not be versions. `since` is
+// always the version that a route starts from.
+part proofs/counting
 
-import time { YearMonth, epoch_day }
+import time { YearMonth }
 import ./amendments { has_full_orders }
-import ./causes { Named, is_last_word, is_true_of }
+import ./causes { Named, is_last_word }
 import ./clashes { has_no_clashes, has_rival, has_shared_post, shares_post }
 import ./corrections { final_record, is_corrected_again, is_settled, record_after }
 import ./council { Council }
 import ./declines { kept_by }
 import ./pay { due_by }
-import ./reach { Reach }
 import ./records {
   Entry, appointments_in, entry_for, first_record, has_unique_ids, keeps_posts, with_entry,
 }
 
 // The id that the correction with this number, from 1, is to.
-spec fn id_at(council: Council, number: Int) -> Str {
+pub spec fn id_at(council: Council, number: Int) -> Str {
   correction = council.corrections.get(number - 1) else return ""
   corrections.id_of(correction)
 }
 
 // The numbers of each entry's last correction, if that's after the first `since`.
-spec fn left_after(council: Council, since: Int) -> [Int] {
+pub spec fn left_after(council: Council, since: Int) -> [Int] {
   range_list(since + 1, council.corrections.size + 1)
     .filter(number => not is_corrected_again(council, number))
 }
 
 // The record after `since` corrections, except that each entry stands as it finally does if
 // its last correction is among the first `count` and isn't pending.
-spec fn put_right_to(council: Council, since: Int, pending: [Int], count: Int) -> [Entry] {
+pub spec fn put_right_to(council: Council, since: Int, pending: [Int], count: Int) -> [Entry] {
   decreases max(count - since, 0)
 
   if count <= since { return record_after(council, since) }
@@ -50,7 +53,7 @@ spec fn must_wait(council: Council, since: Int, pending: [Int], number: Int) -> 
 }
 
 // The next to count is the earliest that needn't wait, or the earliest of all if every one must.
-spec fn next_position(council: Council, since: Int, pending: [Int]) -> Int {
+pub spec fn next_position(council: Council, since: Int, pending: [Int]) -> Int {
   pending.find_where(number => not must_wait(council, since, pending, number)) else 0
 }
 
@@ -112,162 +115,20 @@ pub proof fn gives_no_second_holder(council: Council, since: Int, order: [Int], 
 }
 
 // How the entry that a correction is to finally stands, and whether it's the last to that one.
-data Outcome { id: Text, entry: Entry?, is_last: Bool }
+pub data Outcome { id: Text, entry: Entry?, is_last: Bool }
 
-// A record that's partly put right. It's the one after `since` corrections, with each entry
-// standing as it finally does unless its last correction is numbered in `pending`.
-pub data Stage { since: Int, pending: List<Int> }
-
-// Counts the correction with this number, which is at this position among those that are pending.
+// Puts one entry right, by counting its last correction.
 pub data Step {
-  number: Int,
-  position: Int,
-  since: Int,   // the version that names the stage before the step
-  was: Entry?,  // how its entry stands in that stage
-  reach: Reach,
+  number: Int,      // of that correction
+  position: Int,    // of that correction among those that are pending
+  was: Entry?,      // how the entry stood before the step
+  is_forced: Bool,  // Every pending correction had to wait, so this one makes a post shared.
 }
 
-// The way from one version of the record to the final one, an entry at a time.
-pub data Route {
-  record: List<Entry>,  // that version
-  has_shared_post: Bool,
-  reach: Reach,  // of the next correction
-  first: Stage,
-  steps: List<Step>,
-}
+// A version of the record, and the way from it to the final one.
+pub data Route { record: List<Entry>, has_shared_post: Bool, steps: List<Step> }
 
-// `routes[count]` starts from the version after that many corrections.
-pub type Plan { outcomes: List<Outcome>, pub readonly routes: List<Route> }
-
-fn Outcome.waits(self, record: [Entry]) -> Bool { @entry is some(own) and shares_post(record, own) }
-
-// The version after `count` corrections is a stage of earlier ones too, back to the last correction
-// that's corrected again. Naming it by the earliest lets routes share their stages.
-fn first_stage(council: Council, outcomes: [Outcome], count: Int) -> Stage {
-  proved require are_outcomes(council, outcomes) and 0 <= count <= council.corrections.size
-  claim 0 <= result.since <= count and result.pending == left_after(council, count)
-  claim every number in result.since + 1..=count { not is_corrected_again(council, number) }
-
-  var pending = List<Int>()
-  for number in count + 1..outcomes.size + 1 {
-    if outcomes[number - 1].is_last { pending.push(number) }
-  }
-
-  superseded = outcomes[..count].find_last_where(outcome => not outcome.is_last)
-  Stage { since: if superseded is some(index) { index + 1 } else { 0 }, pending }
-}
-
-// The days that the next correction reaches, from `record`, which is the version after `count`.
-fn next_reach(council: Council, record: [Entry], count: Int) -> Reach {
-  proved require count >= 0 and record == record_after(council, count)
-  claim if succeeds { is_next_reach(council, count, result) }
-
-  next = council.corrections.get(count) else return reach.days_of(none)
-  id = corrections.id_of(next)
-  var after = copy record
-  corrections.apply(edit after, next)
-  reach.of_change(council, records.entry_of(record, id), records.entry_of(after, id))
-}
-
-// The latest version, from `count` on, in which the entries that are pending still stand as they do
-// in that one.
-fn last_untouched(outcomes: [Outcome], count: Int, pending: [Int]) -> Int {
-  claim count <= result <= max(count, outcomes.size)
-  claim every i in count..result {
-    every number in pending { outcomes[number - 1].id != outcomes[i].id }
-  }
-
-  var latest = count
-  while latest < outcomes.size
-      and pending.all(number => outcomes[number - 1].id != outcomes[latest].id) {
-    latest += 1
-  }
-
-  latest
-}
-
-// The route from the version after `count` corrections. `was_unshared` says that no post had two
-// holders in the version before.
-fn route_from(council: Council, outcomes: [Outcome], count: Int, was_unshared: Bool) -> Route {
-  proved require has_unique_ids(first_record(council)) and are_outcomes(council, outcomes)
-  proved require 0 <= count <= council.corrections.size
-  proved require if was_unshared {
-    count > 0 and not has_shared_post(record_after(council, count - 1))
-  }
-
-  claim if succeeds { is_route(council, count, result) }
-
-  record = corrections.version(council, count)
-  proof if was_unshared { only_correction_shares_post(council, count) }
-  is_shared = if was_unshared {
-    records.entry_of(record, outcomes[count - 1].id) is some(own) and shares_post(record, own)
-  } else {
-    record.any(each => shares_post(record, each))
-  }
-
-  prove is_shared == has_shared_post(record)
-  earliest = first_stage(council, outcomes, count)
-  var so_far = copy record, pending = copy earliest.pending, steps = List<Step>()
-  var latest = count, may_share_post = is_shared
-  proof route_starts_at_version(council, count)
-  proof corrections.ids_stay_unique(council, count)
-  while not pending.is_empty() {
-    invariant pending == pending_after(council, count, steps.size)
-      and are_steps(council, count, steps)
-
-    // Entries may have been added in another order, which makes no difference to who waits.
-    invariant is_like(so_far, put_right(council, count, pending))
-
-    invariant may_share_post or not has_shared_post(so_far)
-    invariant is_untouched(council, count, latest, pending)
-
-    proof one_fewer_is_pending(council, count, steps.size)
-    proof like_has_same_shared_posts(so_far, put_right(council, count, pending))
-
-    // Nor does it to who is paid, unless a post is shared. So routes from different versions
-    // can share a stage once they've put right all that those differ in.
-    latest = last_untouched(outcomes, latest, pending)
-    since = if may_share_post { earliest.since } else { latest }
-    prove is_untouched(council, count, latest, pending)
-
-    free = pending.find_where(number => not outcomes[number - 1].waits(so_far))
-    if free is none { may_share_post = true }
-    position = free else 0
-    prove every number in pending {
-      outcomes[number - 1].waits(so_far) == must_wait(council, count, pending, number)
-    } by {
-      if outcomes[number - 1].entry is some(own) {
-        like_has_same_rivals(so_far, put_right(council, count, pending), own)
-      }
-    }
-
-    prove position == next_position(council, count, pending)
-    proof step_changes_one(council, count, pending, position, so_far)
-    number = pending.remove(position)
-    outcome = outcomes[number - 1]
-    was = records.entry_of(record, outcome.id)
-    proof if not may_share_post { only_change_shares_post(so_far, outcome.id, outcome.entry) }
-    records.set_entry(edit so_far, outcome.id, outcome.entry)
-    steps.push(Step {
-      number,
-      position,
-      since,
-      was,
-      reach: reach.of_change(council, was, outcome.entry),
-    })
-  }
-
-  first = Stage { ..earliest, since: if is_shared { earliest.since } else { count } }
-  Route {
-    record,
-    has_shared_post: is_shared,
-    reach: next_reach(council, record, count),
-    first,
-    steps,
-  }
-}
-
-fn outcomes_of(council: Council) -> List<Outcome> {
+pub fn outcomes_of(council: Council) -> List<Outcome> {
   claim if succeeds { are_outcomes(council, result) }
 
   latest = corrections.corrected(council)
@@ -284,55 +145,94 @@ fn outcomes_of(council: Council) -> List<Outcome> {
   outcomes
 }
 
-pub fn Plan.of(council: Council) -> Plan {
-  proved require has_unique_ids(first_record(council)) and has_full_orders(council)
-  proved require has_no_clashes(appointments_in(final_record(council)))
-  claim if succeeds { is_plan(council, result) }
+fn Outcome.waits(self, record: [Entry]) -> Bool { @entry is some(own) and shares_post(record, own) }
 
-  outcomes = outcomes_of(council)
-  var routes = List<Route>()
-  for count in 0..council.corrections.size + 1 {
-    was_unshared = count > 0 and not routes[count - 1].has_shared_post
-    routes.push(route_from(council, outcomes, count, was_unshared))
+// The numbers of the corrections that the route from the version `since` has to count.
+pub fn pending_from(council: Council, outcomes: [Outcome], since: Int) -> List<Int> {
+  proved require are_outcomes(council, outcomes) and 0 <= since <= council.corrections.size
+  claim result == left_after(council, since)
+
+  var pending = List<Int>()
+  for number in since + 1..outcomes.size + 1 {
+    if outcomes[number - 1].is_last { pending.push(number) }
   }
 
-  Plan { outcomes, routes }
+  pending
 }
 
-// The record as it stands at this stage.
-pub fn Plan.record_at(self, stage: Stage) -> List<Entry> {
-  claim every council: Council {
-    if is_plan(council, self) { result == put_right(council, stage.since, stage.pending) }
-  }
+// The steps from `record`, which is the version `since`.
+fn steps_from(council: Council, outcomes: [Outcome], since: Int, record: [Entry]) -> List<Step> {
+  proved require has_unique_ids(first_record(council)) and are_outcomes(council, outcomes)
+  proved require 0 <= since <= council.corrections.size and record == record_after(council, since)
+  claim result.size == step_count(council, since) and are_steps(council, since, result)
 
-  var record = @routes[stage.since].record
-  for index in stage.since..@outcomes.size {
-    invariant every council: Council {
-      if is_plan(council, self) {
-        record == put_right_to(council, stage.since, stage.pending, index)
+  var so_far = copy record, pending = pending_from(council, outcomes, since), steps = List<Step>()
+  proof route_starts_at_version(council, since)
+  proof corrections.ids_stay_unique(council, since)
+  while not pending.is_empty() {
+    invariant pending == pending_after(council, since, steps.size)
+      and are_steps(council, since, steps)
+
+    // Entries may have been added in another order, which makes no difference to who waits.
+    invariant is_like(so_far, put_right(council, since, pending))
+
+    proof one_fewer_is_pending(council, since, steps.size)
+    prove every number in pending {
+      outcomes[number - 1].waits(so_far) == must_wait(council, since, pending, number)
+    } by {
+      if outcomes[number - 1].entry is some(own) {
+        like_has_same_rivals(so_far, put_right(council, since, pending), own)
       }
     }
 
-    outcome = @outcomes[index]
-    if outcome.is_last and not stage.pending.has(index + 1) {
-      records.set_entry(edit record, outcome.id, outcome.entry)
-    }
+    free = pending.find_where(number => not outcomes[number - 1].waits(so_far))
+    position = free else 0
+    prove position == next_position(council, since, pending)
+    proof step_changes_one(council, since, pending, position, so_far)
+    number = pending.remove(position)
+    outcome = outcomes[number - 1]
+    was = records.entry_of(record, outcome.id)
+    records.set_entry(edit so_far, outcome.id, outcome.entry)
+    steps.push(Step { number, position, was, is_forced: free is none })
   }
 
-  record
+  steps
 }
 
-// What the corrections since the version `since` did to the entry whose last one has this number.
-// Returns none if they left it as it was.
-pub fn Plan.cause(self, council: Council, since: Int, number: Int) -> Named? {
-  proved require is_plan(council, self) and not is_corrected_again(council, number)
-  claim if result is some(cause) {
-    cause.number() == number
-      and is_last_word(council, cause)
-      and is_true_of(final_record(council), cause)
+// The route from each version, starting with the record as first entered.
+pub fn routes_of(council: Council, outcomes: [Outcome]) -> List<Route> {
+  proved require has_unique_ids(first_record(council)) and are_outcomes(council, outcomes)
+  claim if succeeds {
+    result.size == council.corrections.size + 1 and are_routes(council, result)
   }
 
-  outcome = @outcomes[number - 1]
-  before = records.entry_of(@routes[since].record, outcome.id)
-  causes.merged(council, since, number, before, outcome.entry)
+  var routes = List<Route>()
+  for since in 0..council.corrections.size + 1 {
+    invariant routes.size == since and are_routes(council, routes)
+
+    record = corrections.version(council, since)
+    steps = steps_from(council, outcomes, since, record)
+    is_shared = is_any_post_shared(council, record, routes)
+    routes.push(Route { record, has_shared_post: is_shared, steps })
+  }
+
+  routes
+}
+
+// `record` is the version that follows those of the `earlier` routes.
+fn is_any_post_shared(council: Council, record: [Entry], earlier: [Route]) -> Bool {
+  proved require has_unique_ids(first_record(council)) and are_routes(council, earlier)
+  proved require earlier.size <= council.corrections.size
+    and record == record_after(council, earlier.size)
+  claim result == has_shared_post(record)
+
+  if earlier.is_empty() or earlier[earlier.size - 1].has_shared_post {
+    return record.any(each => shares_post(record, each))
+  }
+
+  // Shortcut: comparing every pair is slow, and since no post was shared in the version before,
+  // only the entry that was just corrected can share one now.
+  proof only_correction_shares_post(council, earlier.size)
+  id = corrections.id_of(council.corrections[earlier.size - 1])
+  records.entry_of(record, id) is some(own) and shares_post(record, own)
 }

@@ -1,4 +1,5 @@
 import ./council { Correction, NewDates }
+import ./plans { Plan }
 import ./samples { appointed, award, canceled, date, ended, full_council, joined, started }
 
 // The numbers of these corrections to the sample council, as they count from the version `since`.
@@ -86,27 +87,4 @@ test "each version knows whether it has a shared post" {
   expect Plan.of(Council { ..full_council(), corrections: changes }).routes
       .map(route => route.has_shared_post)
     == [false, true, true, false, false]
-}
-
-test "routes meet once they've put right what their versions differ in" {
-  changes = [ended("A", "2026-04-30"), ended("A", "2026-05-31"), ended("B", "2026-04-30")]
-  names = Plan.of(Council { ..full_council(), corrections: changes }).routes
-    .map(route => route.steps.map(step => step.since))
-  expect names == [[0, 2], [1, 2], [2], []]
-}
-
-test "a route's first stage is its version of the record" {
-  sample = Council {
-    ..full_council(),
-    corrections: [
-      ed_as("Leader", "2026-06-01"),
-      canceled("B"),
-      ended("A", "2026-04-30"),
-      ended("A", "2026-05-31"),
-    ],
-  }
-
-  plan = Plan.of(sample)
-  count = each(0..5)
-  expect plan.record_at(plan.routes[count].first) == corrections.version(sample, count)
 }

@@ -5,7 +5,7 @@ import time { YearMonth, epoch_day }
 import ./clashes { has_shared_post }
 import ./corrections { record_after }
 import ./council { Amendment, Council }
-import ./counting { Plan, Stage, caught_up, is_plan, pending_after, put_right, step_count }
+import ./counting { caught_up, pending_after, put_right, step_count }
 import ./days { Day, are_marked, days_by }
 import ./declines { kept_by }
 import ./explanations { Version }
@@ -13,7 +13,9 @@ import ./holdings { places_on }
 import ./money { Amount }
 import ./pay { due_by, due_on }
 import ./payments { paid_to }
+import ./plans { Plan, is_plan }
 import ./records { Entry }
+import ./shortcuts { Stage }
 
 // How far what the record made due, after `count` corrections, is from what the member was paid.
 pub spec fn miss_after(council: Council, member: Str, month: YearMonth, count: Int) -> Int {
@@ -53,14 +55,14 @@ pub type Dues { pub readonly month: YearMonth, by_stage: Map<Stage, Reckoning> }
 pub fn Dues.new(month: YearMonth) -> Dues { Dues { month, by_stage: Map() } }
 
 fn reckoning_at(council: Council, plan: Plan, month: YearMonth, stage: Stage) -> Reckoning {
-  spec whole = put_right(council, stage.since, stage.pending)
+  spec whole = put_right(council, stage.base, stage.pending)
   proved require is_plan(council, plan)
   claim is_reckoning(council, whole, month, result)
 
   record = plan.record_at(stage)
   amendments = declines.amendments_at_stake(council, record)
   days = days_by(council, record, council.period.days_of(month))
-  proof counting.stage_keeps_posts(council, stage.since, stage.pending, council.corrections.size)
+  proof counting.stage_keeps_posts(council, stage.base, stage.pending, council.corrections.size)
   prove every member in council.members {
     due_on(council, amendments, month, days, member) == due_by(council, whole, member, month)
   } by {
@@ -74,12 +76,8 @@ fn reckoning_at(council: Council, plan: Plan, month: YearMonth, stage: Stage) ->
 fn Dues.at(edit self, council: Council, plan: Plan, stage: Stage, seat: Int) -> Amount {
   proved require is_plan(council, plan) and are_remembered(council, @month, self)
   claim are_remembered(council, old @month, self) and 0 <= seat < council.members.size
-  claim result.units == due_by(
-    council,
-    put_right(council, stage.since, stage.pending),
-    council.members[seat],
-    @month,
-  )
+  claim result.units
+    == due_by(council, put_right(council, stage.base, stage.pending), council.members[seat], @month)
 
   month = @month
   edit reckoning =
@@ -121,10 +119,13 @@ pub fn Dues.closest_version(
         or miss_after(council, member, @month, later) != 0
     }
 
-    proof counting.version_pays(council, plan, count, member, @month)
-    if route.reach.meets(@month) { is_miss = false }
+    proof shortcuts.version_pays(council, plan.shortcuts, count, member, @month)
+    if count < council.corrections.size and plan.shortcuts.correction_reaches[count].meets(@month) {
+      is_miss = false
+    }
+
     if is_miss or route.has_shared_post { continue }
-    if @at(council, plan, route.first, seat) == paid { return count }
+    if @at(council, plan, plan.shortcuts.by_route[count].first_stage, seat) == paid { return count }
     is_miss = true
   }
 
@@ -133,10 +134,10 @@ pub fn Dues.closest_version(
     invariant are_remembered(council, old @month, self) and versions.size == count
     invariant every i, version in versions { is_version(council, member, @month, i, version) }
 
-    proof counting.version_pays(council, plan, count, member, @month)
-    proof counting.version_pays(council, plan, max(count - 1, 0), member, @month)
-    due = if count == 0 or plan.routes[count - 1].reach.meets(@month) {
-      @at(council, plan, route.first, seat)
+    proof shortcuts.version_pays(council, plan.shortcuts, count, member, @month)
+    proof shortcuts.version_pays(council, plan.shortcuts, max(count - 1, 0), member, @month)
+    due = if count == 0 or plan.shortcuts.correction_reaches[count - 1].meets(@month) {
+      @at(council, plan, plan.shortcuts.by_route[count].first_stage, seat)
     } else {
       versions[count - 1].due
     }
@@ -188,9 +189,9 @@ pub fn Dues.along(
 
   member = council.members[seat]
   end = plan.routes[council.corrections.size]
-  finally = @at(council, plan, end.first, seat)
+  finally = @at(council, plan, plan.shortcuts.by_route[council.corrections.size].first_stage, seat)
   var dues: List<Amount> = [finally], due = finally
-  var stage = Stage { since, pending: [] }
+  var stage = Stage { base: since, pending: [] }
 
   // A member who has no post that month is due nothing, whatever the others have.
   var own_ids = List<Str>()
@@ -200,7 +201,7 @@ pub fn Dues.along(
     if gives_post(entry, member, @month) { own_ids.push(entry.id()) }
   }
 
-  proof counting.version_pays(council, plan, council.corrections.size, member, @month)
+  proof shortcuts.version_pays(council, plan.shortcuts, council.corrections.size, member, @month)
   proof counting.last_stage_pays_as_final(council, since, member, @month)
   proof counting.route_ends_at_final(council, since)
   proof counting.nothing_is_left(council, since)
@@ -218,8 +219,8 @@ pub fn Dues.along(
 
     if is_between(paid, due, finally) { break }
 
-    proof counting.step_is_undone(council, plan, since, done)
-    proof counting.step_pays(council, plan, since, done, member, @month)
+    proof counting.step_is_undone(council, since, done, step)
+    proof shortcuts.step_pays(council, plan.shortcuts, since, done, member, @month)
     id = corrections.id_of(council.corrections[step.number - 1])
     own_ids.retain(each => each != id)
     if step.was is some(was) and gives_post(was, member, @month) { own_ids.push(id) }
@@ -228,9 +229,9 @@ pub fn Dues.along(
       no_post_no_due(council, caught_up(council, since, done), member, @month)
     }
 
-    stage.since = step.since
+    stage.base = plan.shortcuts.by_route[since].bases[done]
     stage.pending.insert(step.position, step.number)
-    if step.reach.meets(@month) {
+    if plan.shortcuts.by_route[since].reaches[done].meets(@month) {
       due = if own_ids.is_empty() { 0 } else { @at(council, plan, stage, seat) }
     }
 

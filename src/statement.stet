@@ -8,7 +8,7 @@ import ./checks { has_clear_ids, has_clear_waivers, is_within_limit }
 import ./clashes { has_no_clashes, has_shared_post }
 import ./corrections { final_record, record_after }
 import ./council { Amendment, Council }
-import ./counting { Plan, caught_up, is_plan, step_count, step_of }
+import ./counting { caught_up, step_count, step_of }
 import ./days { Day, are_days_by, days_by }
 import ./declines { are_at_stake }
 import ./dues { Dues, are_remembered, is_as_likely, miss_after }
@@ -18,6 +18,7 @@ import ./money { Amount, Money }
 import ./pay { Pay, due_by, earned_by, has_waived_all, is_pay_for, parts_in, unwaived_by }
 import ./payments { Payroll, adds_up, paid_to }
 import ./places { Place }
+import ./plans { Plan, is_plan }
 import ./records { Entry, appointments_in, entry_for, first_record, has_unique_ids }
 
 pub type Cause =

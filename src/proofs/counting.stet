@@ -1,7 +1,7 @@
 // Facts about the stages between a version of the record and the final one.
 part of counting
 
-spec fn are_outcomes(council: Council, outcomes: [Outcome]) -> Bool {
+pub spec fn are_outcomes(council: Council, outcomes: [Outcome]) -> Bool {
   outcomes.size == council.corrections.size and every i, outcome in outcomes {
     outcome.id == id_at(council, i + 1)
       and outcome.entry == entry_for(final_record(council), outcome.id)
@@ -9,55 +9,32 @@ spec fn are_outcomes(council: Council, outcomes: [Outcome]) -> Bool {
   }
 }
 
-spec fn is_step(council: Council, since: Int, done: Int, step: Step) -> Bool {
+pub spec fn is_step(council: Council, since: Int, done: Int, step: Step) -> Bool {
   pending = pending_after(council, since, done)
-  id = id_at(council, step.number)
   step.position == next_position(council, since, pending)
     and step.number == counted_at(council, since, done)
-    and names_stage(council, since, step.since, pending)
-    and step.was == entry_for(record_after(council, since), id)
-    and step.reach == reach.of_change(council, step.was, entry_for(final_record(council), id))
+    and step.was == entry_for(record_after(council, since), id_at(council, step.number))
+    and step.is_forced == must_wait(council, since, pending, step.number)
 }
 
 spec fn are_steps(council: Council, since: Int, steps: [Step]) -> Bool {
   every i, step in steps { is_step(council, since, i, step) }
 }
 
-spec fn is_next_reach(council: Council, count: Int, days: Reach) -> Bool {
-  opaque
-
-  id = id_at(council, count + 1)
-  count >= council.corrections.size
-    or days == reach.of_change(
-      council,
-      entry_for(record_after(council, count), id),
-      entry_for(record_after(council, count + 1), id),
-    )
-}
-
-// Whether the route is the one that the rules give from the version after `count` corrections.
-spec fn is_route(council: Council, count: Int, route: Route) -> Bool {
-  route.record == record_after(council, count)
+// Whether the route is the one that the rules give from the version `since`.
+pub spec fn is_route(council: Council, since: Int, route: Route) -> Bool {
+  route.record == record_after(council, since)
     and route.has_shared_post == has_shared_post(route.record)
-    and is_next_reach(council, count, route.reach)
-    and 0 <= route.first.since <= count
-    and (every number in route.first.since + 1..=count { not is_corrected_again(council, number) })
-    and route.first.pending == left_after(council, count)
-    and route.steps.size == step_count(council, count)
-    and are_steps(council, count, route.steps)
+    and route.steps.size == step_count(council, since)
+    and are_steps(council, since, route.steps)
 }
 
-pub spec fn is_plan(council: Council, plan: Plan) -> Bool {
-  has_unique_ids(first_record(council))
-    and has_full_orders(council)
-    and has_no_clashes(appointments_in(final_record(council)))
-    and are_outcomes(council, plan.outcomes)
-    and plan.routes.size == council.corrections.size + 1
-    and every count, route in plan.routes { is_route(council, count, route) }
+pub spec fn are_routes(council: Council, routes: [Route]) -> Bool {
+  every since, route in routes { is_route(council, since, route) }
 }
 
 // Whether these are the numbers, in order, of last corrections that come after the first `since`.
-spec fn are_left(council: Council, since: Int, pending: [Int]) -> Bool {
+pub spec fn are_left(council: Council, since: Int, pending: [Int]) -> Bool {
   every j, number in pending {
     since < number <= council.corrections.size
       and not is_corrected_again(council, number)
@@ -65,7 +42,7 @@ spec fn are_left(council: Council, since: Int, pending: [Int]) -> Bool {
   }
 }
 
-proof fn one_fewer_is_pending(council: Council, since: Int, steps: Int) {
+pub proof fn one_fewer_is_pending(council: Council, since: Int, steps: Int) {
   require 0 <= since <= council.corrections.size, 0 <= steps <= step_count(council, since)
   claim pending_after(council, since, steps).size == step_count(council, since) - steps
   claim are_left(council, since, pending_after(council, since, steps))
@@ -83,7 +60,7 @@ spec fn is_counted(council: Council, since: Int, pending: [Int], count: Int, id:
   }
 }
 
-proof fn entry_put_right(council: Council, since: Int, pending: [Int], count: Int, id: Text) {
+pub proof fn entry_put_right(council: Council, since: Int, pending: [Int], count: Int, id: Text) {
   require has_unique_ids(first_record(council)), 0 <= since <= count <= council.corrections.size
 
   spec record = put_right_to(council, since, pending, count)
@@ -125,13 +102,13 @@ pub proof fn stage_keeps_posts(council: Council, since: Int, pending: [Int], cou
 }
 
 // Whether the two records have the same entries, perhaps in another order.
-spec fn is_like(record: [Entry], other: [Entry]) -> Bool {
+pub spec fn is_like(record: [Entry], other: [Entry]) -> Bool {
   has_unique_ids(record)
     and has_unique_ids(other)
     and every id: Text { entry_for(record, id) == entry_for(other, id) }
 }
 
-proof fn like_has_the_same(record: [Entry], other: [Entry]) {
+pub proof fn like_has_the_same(record: [Entry], other: [Entry]) {
   require is_like(record, other)
   claim every each: Entry { record.has(each) == other.has(each) }
 
@@ -215,27 +192,6 @@ pub proof fn route_ends_at_final(council: Council, since: Int) {
   }
 
   like_has_the_same(record, final_record(council))
-}
-
-// Starting further back gives the same stages, unless that takes in a correction that was itself
-// corrected.
-proof fn stages_are_shared(council: Council, start: Int, since: Int, pending: [Int], count: Int) {
-  require has_unique_ids(first_record(council)),
-    0 <= start <= since <= count <= council.corrections.size
-  require every number in start + 1..=since { not is_corrected_again(council, number) }
-  require every number in pending { number > since }
-  claim put_right_to(council, start, pending, count) == put_right_to(council, since, pending, count)
-  decreases count
-
-  if count > since {
-    stages_are_shared(council, start, since, pending, count - 1)
-  } else if since > start {
-    stages_are_shared(council, start, since - 1, pending, since - 1)
-    last = council.corrections[since - 1]
-    corrections.settled_is_final(council, corrections.id_of(last), since)
-    corrections.ids_stay_unique(council, since - 1)
-    corrections.correction_changes_one(record_after(council, since - 1), last)
-  }
 }
 
 proof fn counted_is_not_pending(council: Council, since: Int, step: Int, later: Int) {
@@ -333,4 +289,221 @@ proof fn waiting_ends(council: Council, since: Int, pending: [Int], fewer: [Int]
       entry_put_right(council, since, pending, last, other.id())
     }
   }
+}
+
+proof fn like_has_same_shared_posts(record: [Entry], other: [Entry]) {
+  require is_like(record, other)
+  claim has_shared_post(record) == has_shared_post(other)
+
+  like_has_the_same(record, other)
+}
+
+// A change can only make a post shared through the entry that it's to.
+proof fn only_change_shares_post(record: [Entry], id: Text, entry: Entry?) {
+  spec after = with_entry(record, id, entry)
+
+  require has_unique_ids(record),
+    not has_shared_post(record),
+    if entry is some(now) { now.id() == id }
+
+  claim has_shared_post(after) == (entry is some(own) and has_rival(after, own))
+  claim if entry is some(own) and has_rival(after, own) { has_rival(record, own) }
+}
+
+proof fn only_correction_shares_post(council: Council, count: Int) {
+  spec record = record_after(council, count)
+
+  require has_unique_ids(first_record(council)), 0 < count <= council.corrections.size
+  require not has_shared_post(record_after(council, count - 1))
+
+  claim has_shared_post(record)
+    == (entry_for(record, id_at(council, count)) is some(own) and has_rival(record, own))
+
+  id = id_at(council, count)
+  corrections.ids_stay_unique(council, count - 1)
+  corrections.correction_changes_one(
+    record_after(council, count - 1),
+    council.corrections[count - 1],
+  )
+  only_change_shares_post(record_after(council, count - 1), id, entry_for(record, id))
+}
+
+// A step that isn't forced leaves no post shared, if none was before it.
+pub proof fn free_step_shares_no_post(council: Council, since: Int, done: Int, step: Step) {
+  require has_unique_ids(first_record(council)), 0 <= since <= council.corrections.size
+  require 0 <= done < step_count(council, since), is_step(council, since, done, step)
+  claim if not step.is_forced and not has_shared_post(caught_up(council, since, done)) {
+    not has_shared_post(caught_up(council, since, done + 1))
+  }
+
+  before = caught_up(council, since, done)
+  if not step.is_forced and not has_shared_post(before) {
+    pending = pending_after(council, since, done)
+    id = id_at(council, step.number)
+    now = entry_for(final_record(council), id)
+    one_fewer_is_pending(council, since, done)
+    entry_put_right(council, since, pending, council.corrections.size, id)
+    step_changes_one(council, since, pending, step.position, before)
+    only_change_shares_post(before, id, now)
+    like_has_same_shared_posts(with_entry(before, id, now), caught_up(council, since, done + 1))
+  }
+}
+
+pub proof fn order_keeps_due(
+  council: Council,
+  other: [Entry],
+  record: [Entry],
+  member: Str,
+  month: YearMonth,
+) {
+  require not has_shared_post(record), has_unique_ids(other), has_unique_ids(record)
+  require every each: Entry { other.has(each) == record.has(each) }
+  claim due_by(council, other, member, month) == due_by(council, record, member, month)
+
+  prove every date in council.period.days_of(month) {
+    kept_by(council, other, member, date) == kept_by(council, record, member, date)
+  } by {
+    declines.order_keeps_declines(council, other, record, member, date)
+  }
+}
+
+pub proof fn last_stage_pays_as_final(council: Council, since: Int, member: Str, month: YearMonth) {
+  require has_unique_ids(first_record(council)),
+    has_no_clashes(appointments_in(final_record(council)))
+  require 0 <= since <= council.corrections.size
+
+  spec record = caught_up(council, since, step_count(council, since))
+  claim due_by(council, record, member, month)
+    == due_by(council, final_record(council), member, month)
+
+  route_ends_at_final(council, since)
+  corrections.ids_stay_unique(council, council.corrections.size)
+  order_keeps_due(council, record, final_record(council), member, month)
+}
+
+// At a stage, an entry stands as it finally does unless it's pending.
+pub proof fn entry_at_stage(council: Council, since: Int, pending: [Int], id: Text) {
+  require has_unique_ids(first_record(council)), 0 <= since <= council.corrections.size
+  require are_left(council, since, pending)
+
+  claim has_unique_ids(put_right(council, since, pending))
+  claim entry_for(put_right(council, since, pending), id)
+    == if any number in pending { id_at(council, number) == id } {
+      entry_for(record_after(council, since), id)
+    } else {
+      entry_for(final_record(council), id)
+    }
+
+  entry_put_right(council, since, pending, council.corrections.size, id)
+  if is_settled(council, id, since) {
+    corrections.settled_is_final(council, id, since)
+  } else {
+    last = last_number(council, id, council.corrections.size)
+    prove since < last and id_at(council, last) == id and not is_corrected_again(council, last)
+  }
+}
+
+// The number of the last of the first `count` corrections that's to this id, or 0.
+spec fn last_number(council: Council, id: Text, count: Int) -> Int {
+  claim result == 0 or (0 < result <= count and id_at(council, result) == id)
+  claim every i in result..count { id_at(council, i + 1) != id }
+  decreases max(count, 0)
+
+  if count <= 0 { return 0 }
+  if id_at(council, count) == id { count } else { last_number(council, id, count - 1) }
+}
+
+// A step changes its own entry in place, and leaves the others in their order. An entry that it
+// adds may go anywhere.
+pub proof fn step_keeps_order(
+  council: Council,
+  since: Int,
+  pending: [Int],
+  position: Int,
+  count: Int,
+) {
+  require has_unique_ids(first_record(council)), 0 <= since <= count <= council.corrections.size
+  require are_left(council, since, pending), 0 <= position < pending.size
+
+  spec id = id_at(council, pending[position])
+  spec before = put_right_to(council, since, pending, count)
+  spec after = put_right_to(council, since, pending.without(position), count)
+  claim if count < pending[position] {
+    after == before
+  } else if entry_for(record_after(council, since), id) is none {
+    before == with_entry(after, id, none)
+  } else {
+    after == with_entry(before, id, entry_for(final_record(council), id))
+  }
+
+  decreases count
+
+  if count > since {
+    step_keeps_order(council, since, pending, position, count - 1)
+    entry_put_right(council, since, pending, count - 1, id)
+    entry_put_right(council, since, pending.without(position), count - 1, id)
+    prove not is_counted(council, since, pending, count - 1, id)
+    prove pending.without(position).has(count)
+      == (pending.has(count) and count != pending[position])
+    other_id = id_at(council, count)
+    other = entry_for(final_record(council), other_id)
+    if count > pending[position] {
+      if entry_for(record_after(council, since), id) is none {
+        records.changes_commute(
+          put_right_to(council, since, pending.without(position), count - 1),
+          id,
+          none,
+          other_id,
+          other,
+        )
+      } else {
+        records.changes_commute(
+          put_right_to(council, since, pending, count - 1),
+          id,
+          entry_for(final_record(council), id),
+          other_id,
+          other,
+        )
+      }
+    }
+  }
+}
+
+// How to get from the stage after a step to the one before it.
+pub proof fn step_is_undone(council: Council, since: Int, done: Int, step: Step) {
+  require has_unique_ids(first_record(council)), 0 <= since <= council.corrections.size
+  require 0 <= done < step_count(council, since), is_step(council, since, done, step)
+
+  spec fewer = pending_after(council, since, done + 1)
+  claim 0 <= step.position <= fewer.size and 0 < step.number <= council.corrections.size
+  claim pending_after(council, since, done)
+    == fewer[..step.position] + [step.number] + fewer[step.position..]
+  claim every each in caught_up(council, since, done) {
+    if each.id() == corrections.id_of(council.corrections[step.number - 1]) {
+      step.was == each
+    } else {
+      caught_up(council, since, done + 1).has(each)
+    }
+  }
+
+  pending = pending_after(council, since, done)
+  one_fewer_is_pending(council, since, done)
+  prove fewer == pending.without(step.position) and pending[step.position] == step.number
+  prove every each in caught_up(council, since, done) {
+    if each.id() == id_at(council, step.number) {
+      step.was == each
+    } else {
+      caught_up(council, since, done + 1).has(each)
+    }
+  } by {
+    entry_at_stage(council, since, pending, each.id())
+    entry_at_stage(council, since, fewer, each.id())
+  }
+}
+
+pub proof fn nothing_is_left(council: Council, since: Int) {
+  require 0 <= since <= council.corrections.size
+  claim pending_after(council, since, step_count(council, since)).is_empty()
+
+  one_fewer_is_pending(council, since, step_count(council, since))
 }

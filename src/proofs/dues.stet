@@ -4,7 +4,7 @@ part of dues
 // Whether all that's remembered is what the rules give for this month.
 pub spec fn are_remembered(council: Council, month: YearMonth, dues: Dues) -> Bool {
   dues.month == month and every stage, reckoning in dues.by_stage {
-    is_reckoning(council, put_right(council, stage.since, stage.pending), month, reckoning)
+    is_reckoning(council, put_right(council, stage.base, stage.pending), month, reckoning)
   }
 }
 
