@@ -2,47 +2,17 @@
 part proofs/dues
 
 import time { YearMonth, epoch_day }
-import ./clashes { has_shared_post }
 import ./corrections { record_after }
 import ./council { Amendment, Council }
 import ./counting { caught_up, pending_after, put_right, step_count }
 import ./days { Day, are_marked, days_by }
 import ./declines { kept_by }
-import ./explanations { Version }
 import ./holdings { places_on }
 import ./money { Amount }
 import ./pay { due_by, due_on }
-import ./payments { paid_to }
 import ./plans { Plan, is_plan }
 import ./records { Entry }
 import ./shortcuts { Stage }
-
-// How far what the record made due, after `count` corrections, is from what the member was paid.
-pub spec fn miss_after(council: Council, member: Str, month: YearMonth, count: Int) -> Int {
-  (
-    due_by(council, record_after(council, count), member, month)
-      - paid_to(council.payments, member, month)
-  ).abs()
-}
-
-// Whether the version after `count` corrections comes closer to what was paid than the `other`. Of
-// two that come as close, one with no shared post is the likelier, or else the later.
-pub spec fn is_as_likely(
-  council: Council,
-  member: Str,
-  month: YearMonth,
-  count: Int,
-  other: Int,
-) -> Bool {
-  miss = miss_after(council, member, month, count)
-  other_miss = miss_after(council, member, month, other)
-  if miss != other_miss { return miss < other_miss }
-
-  is_shared = has_shared_post(record_after(council, count))
-  if is_shared != has_shared_post(record_after(council, other)) { return not is_shared }
-
-  count >= other
-}
 
 // A month's rosters at one stage, the amendments at stake, and what they make due to each member
 // who has asked, in the order of the council's list.
@@ -90,62 +60,16 @@ fn Dues.at(edit self, council: Council, plan: Plan, stage: Stage, seat: Int) -> 
   due
 }
 
-// The version that fits what the member was paid, or that comes closest, as a count of corrections.
-pub fn Dues.closest_version(
-  edit self,
-  council: Council,
-  plan: Plan,
-  seat: Int,
-  paid: Amount,
-) -> Int {
+// What the member was due by the version after `count` corrections.
+pub fn Dues.by_version(edit self, council: Council, plan: Plan, count: Int, seat: Int) -> Amount {
   proved require is_plan(council, plan) and are_remembered(council, @month, self)
-  proved require 0 <= seat < council.members.size
+  proved require 0 <= count <= council.corrections.size and 0 <= seat < council.members.size
   spec member = council.members[seat]
-  proved require paid.units == paid_to(council.payments, member, @month)
-  claim are_remembered(council, old @month, self) and 0 <= result <= council.corrections.size
-  claim every other in 0..=council.corrections.size {
-    is_as_likely(council, member, @month, result, other)
-  }
+  claim are_remembered(council, old @month, self)
+  claim result.units == due_by(council, record_after(council, count), member, @month)
 
-  // This is how most payments are found, and it spares working out the other versions.
-  var is_miss = false  // The version that was just passed is known not to fit.
-  for count, route in reverse plan.routes {
-    invariant if is_miss {
-      count <= council.corrections.size and miss_after(council, member, @month, count) != 0
-    }
-
-    invariant every later in count..plan.routes.size {
-      has_shared_post(record_after(council, later))
-        or miss_after(council, member, @month, later) != 0
-    }
-
-    proof shortcuts.version_pays(council, plan.shortcuts, count, member, @month)
-    if count < council.corrections.size and plan.shortcuts.correction_reaches[count].meets(@month) {
-      is_miss = false
-    }
-
-    if is_miss or route.has_shared_post { continue }
-    if @at(council, plan, plan.shortcuts.by_route[count].first_stage, seat) == paid { return count }
-    is_miss = true
-  }
-
-  var versions = List<Version>()
-  for count, route in plan.routes {
-    invariant are_remembered(council, old @month, self) and versions.size == count
-    invariant every i, version in versions { is_version(council, member, @month, i, version) }
-
-    proof shortcuts.version_pays(council, plan.shortcuts, count, member, @month)
-    proof shortcuts.version_pays(council, plan.shortcuts, max(count - 1, 0), member, @month)
-    due = if count == 0 or plan.shortcuts.correction_reaches[count - 1].meets(@month) {
-      @at(council, plan, plan.shortcuts.by_route[count].first_stage, seat)
-    } else {
-      versions[count - 1].due
-    }
-
-    versions.push(Version { due, has_shared_post: route.has_shared_post })
-  }
-
-  explanations.latest_closest(paid, versions)
+  proof shortcuts.version_pays(council, plan.shortcuts, count, member, @month)
+  @at(council, plan, plan.shortcuts.by_route[count].first_stage, seat)
 }
 
 pub fn is_between(paid: Amount, one: Amount, other: Amount) -> Bool {
@@ -189,7 +113,7 @@ pub fn Dues.along(
 
   member = council.members[seat]
   end = plan.routes[council.corrections.size]
-  finally = @at(council, plan, plan.shortcuts.by_route[council.corrections.size].first_stage, seat)
+  finally = @by_version(council, plan, council.corrections.size, seat)
   var dues: List<Amount> = [finally], due = finally
   var stage = Stage { base: since, pending: [] }
 
@@ -201,7 +125,6 @@ pub fn Dues.along(
     if gives_post(entry, member, @month) { own_ids.push(entry.id()) }
   }
 
-  proof shortcuts.version_pays(council, plan.shortcuts, council.corrections.size, member, @month)
   proof counting.last_stage_pays_as_final(council, since, member, @month)
   proof counting.route_ends_at_final(council, since)
   proof counting.nothing_is_left(council, since)

@@ -24,36 +24,6 @@ pub spec fn lasting_gap(paid: Int, dues: [Int]) -> Int {
   max(min(others, last - paid), 0) + min(max(others, last - paid), 0)
 }
 
-// What a member was due by one version of the record, and whether that has a shared post.
-pub data Version { due: Amount, has_shared_post: Bool }
-
-// The position of the version that a payment is taken to have followed. Of those that fit it, or
-// that come closest, it's the last with no shared post, or else the last.
-pub fn latest_closest(paid: Amount, versions: [Version]) -> Int {
-  require versions.size > 0
-  claim 0 <= result < versions.size
-  spec best = (versions[result].due.units - paid.units).abs()
-  claim every i, other in versions {
-    miss = (other.due.units - paid.units).abs()
-    if miss != best {
-      best < miss
-    } else if other.has_shared_post != versions[result].has_shared_post {
-      other.has_shared_post
-    } else {
-      i <= result
-    }
-  }
-
-  var closest = 0
-  for at, version in versions {
-    if version.rank(paid) <= versions[closest].rank(paid) { closest = at }
-  }
-
-  closest
-}
-
-fn Version.rank(self, paid: Amount) -> (Money, Bool) { ((@due - paid).abs(), @has_shared_post) }
-
 // `dues` is what was due by one version of the record, and then after each correction to it.
 //
 // It walks back from the last version toward what was paid, and blames each correction whose

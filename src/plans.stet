@@ -1,11 +1,13 @@
 // All that the search for causes needs to know about the corrections, whichever member and month
 // it's for.
+import time { YearMonth }
 import ./amendments { has_full_orders }
 import ./causes { Named, is_last_word, is_true_of }
 import ./clashes { has_no_clashes }
-import ./corrections { final_record, is_corrected_again }
+import ./corrections { final_record, is_corrected_again, record_after }
 import ./council { Council }
 import ./counting { Outcome, Route, are_outcomes, are_routes, put_right, put_right_to }
+import ./pay { due_by }
 import ./records { Entry, appointments_in, first_record, has_unique_ids }
 import ./shortcuts { Shortcuts, Stage, are_shortcuts }
 
@@ -73,4 +75,20 @@ pub fn Plan.cause(self, council: Council, since: Int, number: Int) -> Named? {
   outcome = @outcomes[number - 1]
   before = records.entry_of(@routes[since].record, outcome.id)
   causes.merged(council, since, number, before, outcome.entry)
+}
+
+// Whether the version after `count` corrections is sure to pay this month just as the next one
+// does, since the correction between them doesn't reach it.
+pub fn Plan.pays_as_next(self, council: Council, count: Int, month: YearMonth) -> Bool {
+  proved require is_plan(council, self) and 0 <= count < council.corrections.size
+  claim every member: Text {
+    if result {
+      due_by(council, record_after(council, count), member, month)
+        == due_by(council, record_after(council, count + 1), member, month)
+    }
+  } by {
+    shortcuts.version_pays(council, @shortcuts, count, member, month)
+  }
+
+  not @shortcuts.correction_reaches[count].meets(month)
 }

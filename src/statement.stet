@@ -6,12 +6,13 @@ import ./amendments { has_full_orders }
 import ./causes { Named, is_last_word, is_true_of }
 import ./checks { has_clear_ids, has_clear_waivers, is_within_limit }
 import ./clashes { has_no_clashes, has_shared_post }
+import ./closest { closest_version, is_as_likely, miss_after }
 import ./corrections { final_record, record_after }
 import ./council { Amendment, Council }
 import ./counting { caught_up, step_count, step_of }
 import ./days { Day, are_days_by, days_by }
 import ./declines { are_at_stake }
-import ./dues { Dues, are_remembered, is_as_likely, miss_after }
+import ./dues { Dues, are_remembered }
 import ./explanations { Explanation, Share, is_part_of, lasting_gap }
 import ./holdings { places_on }
 import ./money { Amount, Money }
@@ -117,7 +118,7 @@ fn best_explanation(
   claim result.0 == followed(council, member, dues.month)
   claim explains(council, member, dues.month, result.0, result.1)
 
-  closest = dues.closest_version(council, plan, seat, paid)
+  closest = closest_version(council, plan, edit dues, seat, paid)
   prove closest == latest_closest(council, member, dues.month, council.corrections.size)
   from_closest = explanation_from(council, plan, edit dues, closest, seat, paid)
   if from_closest.unexplained != 0 {

@@ -23,17 +23,6 @@ spec fn is_reckoning(
     }
 }
 
-spec fn is_version(
-  council: Council,
-  member: Str,
-  month: YearMonth,
-  count: Int,
-  version: Version,
-) -> Bool {
-  version.due.units == due_by(council, record_after(council, count), member, month)
-    and version.has_shared_post == has_shared_post(record_after(council, count))
-}
-
 // Whether these ids include that of each of the member's posts in the month.
 spec fn has_own_posts(ids: [Str], record: [Entry], member: Str, month: YearMonth) -> Bool {
   every entry in record {
