@@ -1,7 +1,8 @@
-// Shares out the gap between what was paid and what's due among the corrections that opened it.
+// Explains the gap between what was paid and what's due, by dividing it among the corrections that
+// opened it.
 import ./money { Amount, Money }
 
-// The part of the gap that one correction caused, by its taking `dues[step]` to `dues[step + 1]`.
+// The part of the gap that one correction caused, at this step of a route.
 pub data Share { step: Size, amount: Money }
 
 // `unexplained` is the part that was wrong by every version of the record.
@@ -24,12 +25,12 @@ pub spec fn lasting_gap(paid: Int, dues: [Int]) -> Int {
   max(min(others, last - paid), 0) + min(max(others, last - paid), 0)
 }
 
-// `dues` is what was due by one version of the record, and then after each correction to it.
+// `dues` is what was due before the step `first_step`, and then after that and each later one.
 //
-// It walks back from the last version toward what was paid, and blames each correction whose
+// It walks back from the last due toward what was paid, and blames each correction whose
 // undoing comes closer than any so far. So a change that was later reversed isn't listed, and nor
 // is one that payroll has already caught up with.
-pub fn explain(paid: Amount, dues: [Amount]) -> Explanation {
+pub fn explain(paid: Amount, dues: [Amount], first_step: Size = 0) -> Explanation {
   require dues.size > 0
   spec gap = dues[dues.size - 1].units - paid.units
   claim result.shares.sum(share => share.amount.units) + result.unexplained.units == gap
@@ -37,8 +38,8 @@ pub fn explain(paid: Amount, dues: [Amount]) -> Explanation {
 
   // A correction is blamed for no more than it moved the member's pay, and in that direction.
   claim every share in result.shares {
-    share.step + 1 < dues.size
-      and is_part_of(share.amount.units, dues[share.step + 1].units - dues[share.step].units)
+    at = share.step - first_step
+    0 <= at < dues.size - 1 and is_part_of(share.amount.units, dues[at + 1].units - dues[at].units)
   }
 
   claim every j, share in result.shares {
@@ -47,25 +48,28 @@ pub fn explain(paid: Amount, dues: [Amount]) -> Explanation {
 
   // None is blamed that came before a version that fits what was paid.
   claim every share in result.shares {
-    every i in share.step + 1..dues.size { dues[i] != paid }
+    every i in share.step - first_step + 1..dues.size { dues[i] != paid }
   }
 
   claim every due in dues { is_part_of(result.unexplained.units, due.units - paid.units) }
   claim result.unexplained.units == lasting_gap(paid.units, dues.map(due => due.units))
 
   var shares = List<Share>(), level = dues[dues.size - 1]
-  for step in reverse 0..dues.size - 1 {
+  for at in reverse 0..dues.size - 1 {
     // `level` is the closest that any later version comes to what was paid, without passing it.
-    invariant every i in step..dues.size {
+    invariant every i in at..dues.size {
       is_part_of(level.units - paid.units, dues[i].units - paid.units)
     }
 
     invariant every j, share in shares {
-      step <= share.step and every i in 0..j { shares[i].step < share.step }
+      first_step + at <= share.step and every i in 0..j { shares[i].step < share.step }
     }
 
-    closer = dues[step].clamp(min(paid, level), max(paid, level))
-    if closer != level { shares.insert(0, Share { step, amount: level - closer }) }
+    closer = dues[at].clamp(min(paid, level), max(paid, level))
+    if closer != level {
+      shares.insert(0, Share { step: first_step + at, amount: level - closer })
+    }
+
     level = closer
   }
 

@@ -25,3 +25,7 @@ test "a payment that was wrong all along is unexplained" {
   expect explain(0, [100]) == blamed([], 100)
   expect explain(90, [100, 150]) == blamed([(0, 50)], 10)
 }
+
+test "shares are numbered from the step that the dues begin at" {
+  expect explain(100, [100, 150, 150, 400], first_step: 3) == blamed([(3, 50), (5, 250)])
+}

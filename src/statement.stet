@@ -1,4 +1,9 @@
 // Compares what each member was paid with what was due, and says why they differ.
+//
+// The search for a month's causes has three parts. closest.stet finds the version of the record
+// that the payment followed. walks.stet works out the member's due at each stage from there to the
+// final version, in the order that counting.stet gives. explanations.stet divides the gap among
+// those steps.
 part statement_rules, proofs/statement
 
 import time { Date, YearMonth, epoch_day }
@@ -21,6 +26,7 @@ import ./payments { Payroll, adds_up, paid_to }
 import ./places { Place }
 import ./plans { Plan, is_plan }
 import ./records { Entry, appointments_in, entry_for, first_record, has_unique_ids }
+import ./walks
 
 pub type Cause =
   | correction(Corrected)  // An appointment was recorded late, redated or canceled.
@@ -88,16 +94,13 @@ fn explanation_from(
   claim are_remembered(council, old dues.month, dues)
   claim explains(council, member, dues.month, since, result)
 
-  levels = dues.along(council, plan, since, seat, paid)
-  skipped = plan.routes[since].steps.size + 1 - levels.size
-  found = explanations.explain(paid, levels)
+  trail = walks.trail_from(council, plan, edit dues, since, seat, paid)
   proof late_dues_are_enough(
     paid.units,
     dues_from(council, member, dues.month, since),
-    levels.map(due => due.units),
+    trail.dues.map(due => due.units),
   )
-  shares = found.shares.map(share => Share { ..share, step: skipped + share.step })
-  Explanation { ..found, shares }
+  explanations.explain(paid, trail.dues, trail.first_step)
 }
 
 // How many corrections a member's payment is taken to have followed, and how the later ones explain
