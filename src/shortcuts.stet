@@ -14,11 +14,9 @@ import ./clashes { has_shared_post }
 import ./corrections { final_record, is_corrected_again, record_after }
 import ./council { Council }
 import ./counting {
-  Outcome, Route, are_left, are_outcomes, are_routes, caught_up, counted_at, entry_at_stage,
-  entry_put_right, free_step_shares_no_post, id_at, is_like, is_route, left_after,
-  like_has_the_same, next_position, one_fewer_is_pending, order_keeps_due, pending_after,
-  pending_from, put_right, put_right_to, route_starts_at_version, stage_keeps_posts, step_count,
-  step_keeps_order,
+  Outcome, Route, are_left, are_outcomes, are_routes, caught_up, counted_at, id_at, is_like,
+  is_route, left_after, next_position, pending_after, pending_from, put_right, put_right_to,
+  step_count,
 }
 import ./pay { due_by }
 import ./reach { Reach }
@@ -92,15 +90,15 @@ fn bases_along(council: Council, outcomes: [Outcome], since: Int, route: Route) 
   earliest = earliest_base(outcomes, since)
   var latest = since, may_be_shared = route.has_shared_post
   var pending = pending_from(council, outcomes, since), bases = List<Int>()
-  proof route_starts_at_version(council, since)
+  proof counting.route_starts_at_version(council, since)
   for done, step in route.steps {
     invariant pending == pending_after(council, since, done)
     invariant bases.size == done and are_bases(council, since, bases)
     invariant may_be_shared or not has_shared_post(caught_up(council, since, done))
     invariant is_untouched(council, since, latest, pending)
 
-    proof one_fewer_is_pending(council, since, done)
-    proof free_step_shares_no_post(council, since, done, step)
+    proof counting.one_fewer_is_pending(council, since, done)
+    proof counting.free_step_shares_no_post(council, since, done, step)
     latest = latest_base(outcomes, latest, pending)
     prove is_untouched(council, since, latest, pending)
     bases.push(if may_be_shared { earliest } else { latest })

@@ -89,14 +89,14 @@ proof fn untouched_is_like(council: Council, since: Int, base: Int, pending: [In
   require is_untouched(council, since, base, pending)
   claim is_like(put_right(council, base, pending), put_right(council, since, pending))
 
-  entry_at_stage(council, since, pending, "")
-  entry_at_stage(council, base, pending, "")
+  counting.entry_at_stage(council, since, pending, "")
+  counting.entry_at_stage(council, base, pending, "")
   prove every id: Text {
     entry_for(put_right(council, base, pending), id)
       == entry_for(put_right(council, since, pending), id)
   } by {
-    entry_at_stage(council, since, pending, id)
-    entry_at_stage(council, base, pending, id)
+    counting.entry_at_stage(council, since, pending, id)
+    counting.entry_at_stage(council, base, pending, id)
     if any number in pending { id_at(council, number) == id } {
       corrections.untouched_stays(council, id, since, base)
     }
@@ -121,8 +121,8 @@ proof fn base_pays_alike(
 
   if is_untouched(council, since, base, pending) and not has_shared_post(record) {
     untouched_is_like(council, since, base, pending)
-    like_has_the_same(on_base, record)
-    order_keeps_due(council, on_base, record, member, month)
+    counting.like_has_the_same(on_base, record)
+    counting.order_keeps_due(council, on_base, record, member, month)
   } else {
     earlier_base_is_the_same(council, base, since, pending, council.corrections.size)
   }
@@ -152,13 +152,13 @@ proof fn unreached_step_pays_alike(
   claim due_by(council, before, member, month) == due_by(council, after, member, month)
 
   last = council.corrections.size
-  step_keeps_order(council, since, pending, position, last)
+  counting.step_keeps_order(council, since, pending, position, last)
   if was is none {
-    entry_put_right(council, since, pending.without(position), last, id)
-    stage_keeps_posts(council, since, pending.without(position), last)
+    counting.entry_put_right(council, since, pending.without(position), last, id)
+    counting.stage_keeps_posts(council, since, pending.without(position), last)
     reach.other_months_stay(council, after, id, none, member, month)
   } else {
-    entry_at_stage(council, since, pending, id)
+    counting.entry_at_stage(council, since, pending, id)
     reach.other_months_stay(council, before, id, now, member, month)
   }
 }
@@ -186,8 +186,8 @@ pub proof fn version_pays(
     due_by(council, record_after(council, count + 1), member, month) == due
   }
 
-  route_starts_at_version(council, count)
-  one_fewer_is_pending(council, count, 0)
+  counting.route_starts_at_version(council, count)
+  counting.one_fewer_is_pending(council, count, 0)
   base_pays_alike(council, count, stage.base, stage.pending, member, month)
   if count < council.corrections.size and not shortcuts.correction_reaches[count].meets(month) {
     id = id_at(council, count + 1)
@@ -229,7 +229,7 @@ pub proof fn step_pays(
     due_by(council, caught_up(council, since, done + 1), member, month) == due
   }
 
-  one_fewer_is_pending(council, since, done)
+  counting.one_fewer_is_pending(council, since, done)
   base_pays_alike(council, since, along.bases[done], pending, member, month)
   if not along.reaches[done].meets(month) {
     position = next_position(council, since, pending)
