@@ -1,95 +1,84 @@
 #!/bin/sh
-# Runs four-year terms of 120 members in which all 60 posts change hands every year. Each new holder
-# is added with no end, and is ended when the next takes over, which makes 480 corrections. It starts
-# in an empty folder.
+# Runs four-year terms in which every post changes hands every year, which handovers.awk describes. Each
+# statement has to come in time, and be the same as it always was. It starts in an empty folder.
+#
+# The statements have thousands of lines, so only their checksums are kept. Those weren't worked out by
+# hand. They're of what the program printed at commit dc49c4c, when these terms took it up to minutes, so
+# they show that making it faster has changed no answer at this size.
+#
+# If one differs, build the last commit that passed too. Run this script in an empty folder for each
+# build, with PROGRAM as that build's whole path, and compare the two folders' .txt files. Only if a
+# change to the rules explains every line that differs, put the new checksum here, and say why in the
+# commit. Otherwise it's a bug.
 set -eu
+here=$(dirname "$0")
 
-# Prints a council with no payments, and so with no closing brace. Its arguments set these:
-#   rules=1     deputies, group rules, and a different allowance for each post
-#   days=one    all of a year's handovers are on one day
-#   days=mixed  they come in another order each year
-#   awards=1    a backdated award is entered at the end of each year
-#   declines=1  ten members each decline some of those
-#   month=M     the period is just this month, with the corrections that were entered before it
-council() {
-  awk 'function entry(text) { printf "%s%s\n", comma, text; comma = "," }
-  function correct(day, text) { if (!month || day < month) entry(text) }
-  function section(name) { printf "], \"%s\": [\n", name; comma = "" }
-  function last_day(y, m) { return m == 2 ? 28 + (y % 4 == 0) : 30 + (m + (m > 7)) % 2 }
-  function date(y, n,   m) {
-    for (m = 1; n > last_day(y, m); m++) n -= last_day(y, m)
-    return sprintf("%d-%02d-%02d", y, m, n)
-  }
-  function turn(y, p) { return days == "mixed" ? (p * (6 * (y - 2023) + 1) * 7 + 13 * y) % 61 : p }
-  function start(y, p) { return days == "one" ? 10 : 10 + 5 * turn(y, p) }
-  function held(y, p) {
-    return sprintf("\"id\": \"%d/%d\", \"member\": \"M%d\", \"role\": {\"post\": \"P%d\"}, \"from\": \"%s\"", y, p, (p + 17 * (y - 2023)) % 120, p, date(y, start(y, p)))
-  }
-  END {
-    from = month ? month "-01" : "2024-01-01"
-    printf "{\"period\": {\"from\": \"%s\", \"to\": \"%s\"},\n", from, month ? from : "2027-12-31"
-    printf "\"scheme\": {\"cap\": 40, \"long_vacancy_days\": 28, \"groups\": [\"G\", \"H\"], \"posts\": ["
-    for (p = 0; p < 60; p++) {
-      extra = rules && p < 10 ? sprintf(", \"deputy\": \"P%d\"", p + 10) : ""
-      if (rules && p % 10 == 0) extra = extra ", \"reserved_for\": {\"group\": \"G\", \"min_size\": 12}"
-      entry(sprintf("{\"name\": \"P%d\", \"allowance\": %d%s}", p, rules ? 24000 - 300 * p : 12000, extra))
-    }
-    print "]}, \"members\": ["; comma = ""
-    for (m = 0; m < 120; m++) entry(sprintf("\"M%d\"", m))
-    section("appointments")
-    for (p = 0; p < 60; p++) entry("{" held(2023, p) "}")
-    for (m = 0; m < 120; m++)
-      entry(sprintf("{\"id\": \"G%d\", \"member\": \"M%d\", \"role\": {\"group\": \"%s\"}, \"from\": \"2023-01-01\"}", m, m, rules && m % 2 ? "H" : "G"))
-    section("corrections")
-    for (y = 2024; y < 2028; y++) {
-      for (n = 0; n < 61; n++) for (p = 0; p < 60; p++) if (turn(y, p) == n) {
-        day = date(y, start(y, p))
-        correct(day, sprintf("{\"change\": \"redate\", \"id\": \"%d/%d\", \"to\": \"%s\"}", y - 1, p, date(y, start(y, p) - 1)))
-        correct(day, "{\"change\": \"add\", " held(y, p) "}")
-      }
-      if (awards)
-        correct(y "-12-31", sprintf("{\"change\": \"amend\", \"id\": \"S%d\", \"from\": \"%d-04-01\", \"uplift\": 10}", y, y))
-    }
-    section("waivers")
-    if (declines && !month) for (m = 20; m < 30; m++) for (y = 2024; y < 2028; y++) if (int((m - 14) / 2 ^ (y - 2024)) % 2)
-      entry(sprintf("{\"member\": \"M%d\", \"from\": \"2024-01-01\", \"declines\": \"S%d\"}", m, y))
-    print "]"
-  }' "$@" /dev/null
+# Prints a council. Its arguments are the options, and its input is the payments.
+council() { awk -f "$here/council.awk" -f "$here/handovers.awk" "$@" -; }
+
+# Prints a twelfth of each payable allowance in this schedule, to the nearest penny, as a payment for
+# this month.
+pay_month() {
+  awk -v month="$1" '$NF == "payable" {
+    yearly_pence = $(NF - 1)
+    gsub(/[,.]/, "", yearly_pence)
+    printf "%s %s %.2f\n", $1, month, int((yearly_pence + 6) / 12) / 100
+  }' "$2"
 }
 
-# Pays each month by the record as first entered, or if payroll is "behind", as it stood when the
+# Pays each month by the record as "first" entered, or if payroll is "behind", as it stood when the
 # month began. The other arguments are the council's.
 payments() {
-  payroll=$1; shift
-  for year in 2024 2025 2026 2027; do for m in 01 02 03 04 05 06 07 08 09 10 11 12; do
-    if [ "$payroll" = behind ] || [ "$year-$m" = 2024-01 ]; then
-      { council "$@" month="$year-$m"; echo '}'; } | "$PROGRAM" schedule - > paid
-    fi
-    awk -v month="$year-$m" '$NF == "payable" {
-      gsub(/[,.]/, "", $(NF - 1))
-      printf ",{\"member\": \"%s\", \"month\": \"%s\", \"amount\": %.2f}\n", $1, month, int(($(NF - 1) + 6) / 12) / 100
-    }' paid
-  done; done
+  payroll=$1
+  shift
+  for year in 2024 2025 2026 2027; do
+    for month in 01 02 03 04 05 06 07 08 09 10 11 12; do
+      if [ "$payroll" = behind ] || [ "$year-$month" = 2024-01 ]; then
+        council "$@" month="$year-$month" < /dev/null | "$PROGRAM" schedule - > schedule
+      fi
+
+      pay_month "$year-$month" schedule
+    done
+  done
 }
 
-# Expects a term's statement to have this checksum. The other arguments are those of `payments`. It
-# gets at least five times the CPU time that it needs.
+failures=0
+
+report() {
+  echo "$1"
+  failures=$((failures + 1))
+}
+
+# Writes a term's statement to NAME.txt, and expects it to have this checksum. The other arguments are
+# those of `payments`. It gets at least five times the CPU time that it needs.
 expect_statement() {
-  sum=$1; payroll=$2; shift 2
-  payments "$payroll" "$@" > list
-  { council "$@"; printf ', "payments": ['; sed '1s/^,//' list; echo ']}'; } > term.json
+  name=$1 expected=$2 payroll=$3
+  shift 3
+  payments "$payroll" "$@" > paid
+  council "$@" < paid > "$name.json"
+
   if [ "$payroll" = behind ]; then seconds=5; else seconds=20; fi
-  (ulimit -t $seconds; "$PROGRAM" statement term.json > out) || { echo "no statement: $payroll $*"; exit 1; }
-  [ "$(cksum < out)" = "$sum" ] || { echo "another statement: $payroll $*"; exit 1; }
+  if ! (ulimit -t $seconds; "$PROGRAM" statement "$name.json" > "$name.txt"); then
+    report "$name: the statement failed, or took over $seconds seconds"
+    return
+  fi
+
+  found=$(cksum < "$name.txt")
+  if [ "$found" != "$expected" ]; then
+    report "$name: the checksum is $found, and not $expected. The top of $0 says what to do."
+  fi
 }
 
-expect_statement '360042134 261109' first
-[ "$(grep -c ': ' out)" = 3205 ]
-[ "$(sed -n 2p out)" = 'M0      2024-01              709.68  2023/0: M0 as P0 ended 2024-01-09' ]
+rules='rules=1 pay=graded'
+expect_statement plain        '360042134 261109'  first
+expect_statement rules        '1361964239 326662' first $rules
+expect_statement one-day      '4220903601 319466' first $rules days=one
+expect_statement mixed        '2354794735 309686' first $rules days=mixed
+expect_statement behind       '3366227141 152121' behind $rules awards=1
+expect_statement behind-mixed '3919583683 157978' behind $rules awards=1 days=mixed
+expect_statement declined     '1410103901 393715' first $rules awards=1 declines=1
+[ $failures = 0 ]
 
-expect_statement '1361964239 326662' first rules=1
-expect_statement '4220903601 319466' first rules=1 days=one
-expect_statement '2354794735 309686' first rules=1 days=mixed
-expect_statement '3366227141 152121' behind rules=1 awards=1
-expect_statement '3919583683 157978' behind rules=1 awards=1 days=mixed
-expect_statement '1410103901 393715' first rules=1 awards=1 declines=1
+# M0 was paid 1,000.00 for January and left on the 9th, so 22 of its 31 days are recovered.
+[ "$(sed -n 2p plain.txt)" = 'M0      2024-01              709.68  2023/0: M0 as P0 ended 2024-01-09' ]
+[ "$(grep -c ': ' plain.txt)" = 3205 ]
