@@ -1,143 +1,283 @@
 # Council allowances after reshuffles
 
-A library that corrects councilors' responsibility allowances after backdated appointments, with a
-small command that drives it. From the scheme, the posts held, corrected dates and past payments, it
-works out each member's payable post day by day. Then it lists arrears and recoveries, each with the
-appointment that caused it, which may be someone else's, or the amendment to the scheme that did.
+A committee clerk often learns of a resignation, a change of party group or a pay award after the
+allowances have been paid. This program works out who was underpaid or overpaid as a result, and why.
+It's a library, with a small command that drives it.
 
-## The command
+You give it the council's scheme, the posts that members held, your corrections and the past payments.
+It works out which post each member should have been paid for on each day. A member draws only their
+best-paid post, a deputy is promoted in a long vacancy, and the number of paid posts is capped, so one
+member's resignation can change several others' pay. The program then lists each member's arrears and
+recoveries by month, with the correction that caused each. It covers responsibility allowances, and not
+the basic allowance.
 
-    stet build                                  # writes tmp/main
-    tmp/main statement examples/council.json    # arrears and recoveries, and each member's totals
-    tmp/main schedule examples/council.json     # each member's posts, and when each was payable
-    tmp/main rates examples/council.json        # the cap and each post's allowance, for payroll
+## Getting a statement
 
-In the example, the Leader turns out to have resigned, and a party group to have lost a member:
+All the entries go in one JSON file. In [examples/council.json](examples/council.json), April to June
+have been paid, and the clerk has since entered two corrections. The Leader resigned at the end of May,
+and the Green group lost a member at the end of April.
 
-    Member     Month     Arrears  Recovery  Cause
-    Ann Price  2026-06            2,000.00  A1: Ann Price as Leader ended 2026-05-31
-    Bo Singh   2026-06  1,000.00            A1: Ann Price as Leader ended 2026-05-31
-    Cy Okafor  2026-05              600.00  G2: Ed Novak in group Green ended 2026-04-30
-    …
+Run these commands in this folder. The first builds the program, and the second prints the statement.
 
-A file of `-` is standard input. It exits with 1 for a mistake in the entries, 2 for a wrong command
-line or a file that can't be read, and 3 if the output was lost.
+```sh
+stet build
+tmp/main statement examples/council.json
+```
 
-## The entries
+```text
+Member     Month     Arrears  Recovery  Cause
+Ann Price  2026-06            2,000.00  A1: Ann Price as Leader ended 2026-05-31
+Bo Singh   2026-06  1,000.00            A1: Ann Price as Leader ended 2026-05-31
+Cy Okafor  2026-05              600.00  G2: Ed Novak in group Green ended 2026-04-30
+Cy Okafor  2026-06              600.00  G2: Ed Novak in group Green ended 2026-04-30
+Ed Novak   2026-05    300.00            G2: Ed Novak in group Green ended 2026-04-30
+Ed Novak   2026-06    300.00            A1: Ann Price as Leader ended 2026-05-31
+Flo Reid   2026-06    100.00            G2: Ed Novak in group Green ended 2026-04-30
 
-[examples/council.json](examples/council.json) is a whole file to start from. Fields marked ? may be
-left out. `from` and `to` both include their day, and no `to` means that it hasn't ended.
+Member       Earned  Waived      Paid   Arrears  Recoveries        Net
+Ann Price  4,000.00    0.00  6,000.00      0.00    2,000.00  -2,000.00
+Bo Singh   4,000.00    0.00  3,000.00  1,000.00        0.00   1,000.00
+Cy Okafor    600.00    0.00  1,800.00      0.00    1,200.00  -1,200.00
+Di Evans   1,500.00    0.00  1,500.00      0.00        0.00       0.00
+Ed Novak     600.00    0.00      0.00    600.00        0.00     600.00
+Flo Reid     200.00  100.00      0.00    100.00        0.00     100.00
+```
+
+Arrears are what the council owes a member, and a recovery is what a member owes the council. A cause
+may be someone else's appointment. Here Bo Singh covered for the Leader in June, which freed a place
+under the cap for Ed Novak. A difference that no correction explains, such as a missed payment, reads
+"not paid as recorded", with the appointments that were payable that month. If there were none, it reads
+"paid when no post was payable".
+
+Two other commands read the same file. `schedule` lists each member's posts and says when each was
+payable, with a new row wherever an allowance changes. `rates` gives payroll the cap and every post's
+allowance, in order, for each run of days on which those stay the same.
+
+```sh
+tmp/main schedule examples/council.json
+tmp/main rates examples/council.json
+```
+
+If the file's name is `-`, a command reads standard input. It exits with 1 for a mistake in the entries,
+with 2 for a wrong command line or a file that can't be read, and with 3 if its output was lost.
+
+## Settling a statement
+
+Once you've paid the arrears and made the recoveries, add each line to the file's `payments`. Give the
+month that the line was for, whenever the money changed hands, and make a recovery negative. Leave the
+corrections where they are. These payments settle the statement above.
+
+```json
+{"member": "Ann Price", "month": "2026-06", "amount": -2000.00},
+{"member": "Bo Singh", "month": "2026-06", "amount": 1000.00},
+{"member": "Cy Okafor", "month": "2026-05", "amount": -600.00},
+{"member": "Cy Okafor", "month": "2026-06", "amount": -600.00},
+{"member": "Ed Novak", "month": "2026-05", "amount": 300.00},
+{"member": "Ed Novak", "month": "2026-06", "amount": 300.00},
+{"member": "Flo Reid", "month": "2026-06", "amount": 100.00}
+```
+
+[examples/settled.json](examples/settled.json) is the example with those added, and nothing is left to
+list.
+
+```sh
+tmp/main statement examples/settled.json
+```
+
+```text
+No arrears or recoveries.
+
+Member       Earned  Waived      Paid  Arrears  Recoveries   Net
+Ann Price  4,000.00    0.00  4,000.00     0.00        0.00  0.00
+Bo Singh   4,000.00    0.00  4,000.00     0.00        0.00  0.00
+Cy Okafor    600.00    0.00    600.00     0.00        0.00  0.00
+Di Evans   1,500.00    0.00  1,500.00     0.00        0.00  0.00
+Ed Novak     600.00    0.00    600.00     0.00        0.00  0.00
+Flo Reid     200.00  100.00    100.00     0.00        0.00  0.00
+```
+
+## Writing your own file
+
+Start from a copy of the example. In this table, a field that's marked ? may be left out. `from` and `to`
+both include their day, and an entry with no `to` hasn't ended.
 
 | Field | What it holds |
 |-|-|
-| `scheme` | `cap` on paid posts; `long_vacancy_days`, the shortest vacancy that promotes a deputy; `groups`?, the party groups' names; and `posts`, in the order in which they take the capped places |
-| a post | `name`; the yearly `allowance`; `deputy`?, the post whose holder covers it; and `reserved_for`?, a `group` with a `min_size`? |
-| `period` | `from` and `to`, the days to work out; and `known_until`?, a later day to which open vacancies are known to have lasted |
-| `members` | their names |
-| `appointments` | as first recorded: `id`, `member`, `role`, `from` and `to`?. The role is `{"post": NAME}` or `{"group": NAME}` |
-| `amendments`? | those recorded in time: `id`, `from`, and at least one of the four changes below |
-| `corrections`? | in the order learned. `"change": "redate"` takes an `id` and a new `from`, `to` or both, where `"to": null` takes the end away. `"add"` takes an appointment's fields, `"amend"` an amendment's, and `"cancel"` an `id` |
-| `waivers`? | `member`, `from` and `to`?. It gives up everything, unless it has either `yearly`?, an amount a year, or `declines`?, an amendment's id |
-| `payments`? | `member`, the `month` that it was for, and `amount`, which is negative for a recovery |
+| `scheme` | It has the `cap` on paid posts, and the `posts` in the order in which they take the capped places. `long_vacancy_days` is the shortest vacancy that promotes a deputy, and `groups`? names the party groups. |
+| a post | It has a `name` and a yearly `allowance`. Its `deputy`? is the post whose holder covers it. If it's `reserved_for`? a `group`, its holder has to be in that group, which may need a `min_size`?. |
+| `period` | The days from `from` to `to` are worked out. `known_until`? is a later day to which open vacancies are known to have lasted. |
+| `members` | This lists their names. |
+| `appointments` | These are as you first recorded them, each with an `id`, `member`, `role`, `from` and `to`?. The role is `{"post": NAME}` or `{"group": NAME}`. Enter all of a group's members, since they decide its size. |
+| `amendments`? | These are the changes to the scheme that you recorded in time. They're described below. |
+| `corrections`? | These are in the order in which you learned of them. `"change": "redate"` takes an `id` and a new `from`, `to` or both, and `"to": null` takes the end away. `"add"` takes an appointment's fields, `"amend"` takes an amendment's, and `"cancel"` takes an `id`. |
+| `waivers`? | Each has a `member`, `from` and `to`?. It gives up everything, unless it has a `yearly`? amount or `declines`? an amendment. |
+| `payments`? | Each has a `member`, the `month` that it was for, and an `amount`. |
 
-`yearly` waivers that overlap add up. But every command refuses two with the same member, `from`, `to`
-and amount, so if both are really meant, enter their sum.
+Payments are for whole months, so a statement's period has to begin on a month's first day and end on a
+month's last. Any other is refused, with the dates of the whole months that cover it. `schedule` and
+`rates` take any period, and every other date may be any day.
 
-Once a statement is settled, add its lines to `payments`, and they won't be listed again.
+`yearly` waivers that overlap add up. Two with the same member, dates and amount are refused, so if both
+are really meant, enter their sum.
 
-Payments are for whole months, so a statement's period has to begin on a month's first day and end on
-a month's last. Any other is refused, with the dates of the whole months that cover it. A schedule and
-`rates` take any period, and appointments, amendments, waivers and `known_until` take any day.
+Spell each id exactly. Two ids that differ only in case or outer spaces are refused, even if one was
+canceled first. An id can't serve both an appointment and an amendment anywhere in the file.
 
-[NOTES.md](NOTES.md) has the finer rules, and any open questions.
+[NOTES.md](NOTES.md) has the finer rules.
 
-## Amending the scheme
+### Amending the scheme
 
-One file can cover a whole term. An amendment changes the scheme from its `from`, which may be inside
-a month or outside the period. This correction is a pay award that's backdated to April:
+One file can cover a whole term. An amendment changes the scheme from its `from`, which may be inside a
+month or outside the period. This correction is a pay award that's backdated to April.
 
-    {"change": "amend", "id": "S1", "from": "2026-04-01", "uplift": 5}
+```json
+{"change": "amend", "id": "S1", "from": "2026-04-01", "uplift": 5}
+```
 
-| Field | What it changes |
+An amendment has at least one of these four fields. Deputies, group rules and `long_vacancy_days` can't
+be amended.
+
+| Field | What it does |
 |-|-|
-| `uplift` | every post's allowance, by a percentage from -100 to 100 with at most two decimals. Each is rounded to a penny, with a half going up |
-| `allowances` | the named posts' yearly amounts, as in `{"Leader": 27000}`. These override the same amendment's uplift. A post is created or abolished by moving its allowance from or to 0 |
-| `cap` | the cap |
-| `order` | the order in which posts take the capped places. It has every post's name once |
+| `uplift` | It changes every allowance by a percentage from -100 to 100, with at most two decimals. Each is rounded to a penny, with a half going up. |
+| `allowances` | It sets the named posts' yearly amounts, as in `{"Leader": 27000}`, and overrides the same amendment's uplift. To create or abolish a post, move its allowance from or to 0. |
+| `cap` | It sets the cap. |
+| `order` | It sets the order in which posts take the capped places, and has to name every post once. |
 
-**Deputies, group rules and `long_vacancy_days` can't be amended.**
+Amendments apply in order of `from`. So uplifts compound, and a late one carries through later uplifts,
+but not through amounts that are set later. Of two from the same day, the one whose id was first entered
+goes first, even if it has since been entered again. `redate` moves an amendment's `from`, and `cancel`
+withdraws it. To fix its figures, cancel it and enter its id again.
 
-A day's scheme is the original, with each amendment that has begun applied in order of `from`. So
-uplifts compound, and a late one carries through later uplifts, but not through amounts set later. Of
-two from the same day, the one whose id was first entered goes first, even if it has since been entered
-again. `redate` moves an amendment's `from`, and `cancel` withdraws it. To fix its figures, cancel it
-and enter its id again. An id can't serve both an appointment and an amendment. **Spell it exactly:**
-every command refuses two ids anywhere in the file that differ only in case or outer spaces, even if one
-was canceled first. That goes for appointments too.
+### Declining a rise
 
-A schedule starts a new row where an allowance changes. `rates` shows the scheme after every
-correction. It lists every post, in order, for each longest run of the period's days with the same cap,
-order and allowances.
+This waiver declines that award, whichever post Bo Singh turns out to have held.
 
-## Declining a rise
+```json
+{"member": "Bo Singh", "from": "2026-04-01", "declines": "S1"}
+```
 
-This waiver declines that award, whichever post Bo Singh turns out to have held:
+On each day that it covers, he's due what he'd have been due if the amendment had never been made, and
+the rest counts as waived. That includes a capped place that the amendment gave him. The schedule, the
+rates and everyone else's pay stay as they are. Other amendments still count, so a later uplift builds on
+his old rate, and any `yearly` waiver comes off what's left.
 
-    {"member": "Bo Singh", "from": "2026-04-01", "declines": "S1"}
+Declining never makes a member due more than they earned, so declining a cut brings nothing back. A
+member who declines several amendments on one day is due the least that they'd have had with none, some
+or all of them left out. They may decline at most ten on any day. That counts days outside the period,
+and amendments that are canceled or haven't begun.
 
-On each day that it covers, the member is due what they'd have been due if the amendment had never been
-made, and the rest counts as waived. That includes a capped place that the amendment gave them. The
-schedule, the rates and everyone else's pay stay as they are. **Declining never makes a member due more
-than they earned,** so declining a cut brings nothing back.
+The waiver follows its id if the amendment is redated or entered again, and gives up nothing while that
+is canceled or hasn't begun. It covers only that id. So the member is due the rise again if it's entered
+under another id, or if a later amendment's `allowances` include it.
 
-A member who declines several on one day is due the least that they'd have had with none, some or all
-of them left out. So declining a cut as well as a rise doesn't bring the rise back.
+## Limits to know about
 
-**A member can decline at most ten different amendments on one day.** Every command refuses more. That
-counts any day, in the period or not, and amendments that are canceled or haven't begun.
+- A post that's created by amending its allowance from 0 was vacant before that, so its deputy is paid
+  for even a short gap before its first holder. To avoid this, record a holder for the day before it's
+  created.
+- A member whose best-paid post misses the cap doesn't fall back to a lesser one. So a deputy draws
+  nothing if they cover a better-paid post that misses the cap. Nor does a member whose lesser post is
+  raised past their own and misses it, even if they decline that rise.
+- A vacancy that the period's start cuts short may not count as long. If no earlier holder is recorded,
+  its days before the period aren't counted.
+- Canceling an id and entering it again leaves a version of the record between the two, which payroll may
+  be guessed to have followed. A line may then name that id, though it ended up as it began.
+- A payment doesn't say which line it settles. If you settle just one of a member's lines for a month,
+  the total that's left is right, but the money may come off another line.
 
-Other amendments still count, so a later uplift builds on the member's old rate. A `yearly` waiver comes
-off what's left, and a month is still rounded once. The waiver follows its id if the amendment is
-redated or entered again, and gives up nothing while that stands canceled or hasn't begun. The id has to
-be that of an amendment somewhere in the file, spelled exactly.
+## What's proved, and what's only tested
 
-## Which corrections are blamed
+A proof covers every possible council, and a test covers only those that it tries. `stet prove` checks the
+proofs, and `stet test --scripts` runs the tests. The proofs are about the answers that the library
+returns. They don't show that valid entries get an answer, and they stop short of reading JSON and
+printing.
 
-A correction may itself be corrected. A member's month is put down to what has changed since the
-version of the record that its payment followed, and a cause gives only final dates.
+A *version* of the record is how it stood at first or after any one correction, and the *final record* is
+the last version. "The rules" are written out apart from the code, as `spec fn`s. To check them, read
+`final_record`, `scheme_by`, `places_on`, `least_by` and `due_by` first.
 
-**Payments don't say which version they followed, so that's a guess.** It never affects what's owed.
-The library starts from the version that fits what the member was paid for that month, or that comes
-closest. Of several, it takes the latest in which no post has two holders, or the latest of all if each
-has such a post. If starting from the record as first entered leaves less of the month unexplained, it
-starts there instead, so what's left of a part-settled difference keeps its cause.
+These are proved of the scheme:
+- The rates give each day the scheme that the rules give it by the final record. A schedule and a
+  statement use that same scheme.
+- The rates' runs of days cover the period in order, and no two in a row have the same scheme.
+- Each amendment that has begun applies once, in order of `from`.
+- Entering, redating or canceling an amendment changes nobody's posts or allowances on a day before its
+  `from`. For a redating, that's the earlier of its two dates.
 
-Each member's payment is matched by itself. If a mistaken correction happens to give that amount, or
-the closest to it, payroll is taken to have followed it, and its undoing may be named, even if other
-members' payments show otherwise. That's likeliest for someone who was outside the cap and was paid
-nothing. Give the example just three corrections, which end A4 on 2026-05-31, add a successor and
-cancel them, and Ed Novak's arrears name that cancellation, and not A4.
+These are proved of a schedule:
+- Each day shows the posts that the rules give it by the final record, and no others. That includes the
+  rules about party groups.
+- On no day is a member paid for two posts, and paid posts never outnumber that day's cap.
+- Only each member's best-paid eligible post competes for a place, and the places go to those posts in
+  that day's order. One goes unpaid only if earlier posts fill every place.
+- A deputy acts in a post exactly while it's vacant, if that vacancy is known to last at least
+  `long_vacancy_days`. A day outside the period only counts if a holder is recorded beyond it, or if
+  `known_until` reaches it.
+- No run of days is followed the next day by another that differs only in its dates.
 
-Corrections count in the order entered, each appointment's as one, in the place of its last. But they
-wait while the appointment, as it finally stands, would share its post with another holder on any day.
-So a reshuffle can be entered from the minutes, new holders first. Each time, the earliest that needn't
-wait counts next. Where a change of pay takes two appointments, the later in this order is named.
+These are proved of a statement's amounts:
+- What a month earned, and what's due after waivers, come from the schedule's days, each to the nearest
+  penny. What was waived is the difference, and what was paid is the sum of the month's payments.
+- Once the lines are settled, each member has had exactly what was due for each month of the period.
+- No month with earnings or pay is left out or repeated. A member's lines for a month are all arrears or
+  all recoveries, and an account's `arrears` and `recoveries` are the totals of its lines.
+- Waived money never comes back as arrears. Arrears never take a member past what's due, and a correction
+  only brings them if it raised the pay that wasn't waived. A month that's wholly waived has none.
+- On each day, a member keeps the least that they'd have had with none, some or all of the amendments
+  that they decline left out. Their other waivers come off that.
+- A member who declines an amendment all month is never due more than if that one had never been made,
+  whichever posts they hold and whatever else they decline.
+- One more waiver never makes a member due more, and no change to one member's waivers alters what
+  another is due.
 
-If every one must wait, as when two ids are canceled and added again with their posts swapped, the
-earliest counts anyway. That post then has two holders for a while, who both take capped places, and
-so it may be named for a loss that a later correction really caused.
+The next ones are proved of a statement's causes, and hold for amendments as well as appointments. The
+*starting version* is the one that a payment is guessed to have followed, so **none of them shows what
+payroll really did.** "Which corrections are blamed", below, describes that guess and the order.
+- A cause that names a correction is true of the final record. Its member, role and dates are the final
+  ones, or the appointment that it calls canceled is gone.
+- Appointments are put right one at a time from the starting version. A line only names a correction
+  whose step moved the member's due that way, and at least that far.
+- A month's lines are in the order of those steps, and name an appointment only once.
+- No appointment shares its post with another holder as it's put right, if any order can avoid that.
+- Only an appointment's last correction is named, and never if the appointment finally stands as it did
+  in the starting version.
+- If a member was paid just what some version made due, each line names a later correction, and none
+  blames the payments. A version with a shared post only counts here if no other kind fits.
+- If a member has had what the first version made due, and then any part of the difference, no line
+  blames the payments.
+- A line that blames the payments lists the member's appointments that were payable that month.
 
-An amendment's corrections count in the same way, but never wait. Their cause reads "S1: the scheme was
-amended from 2026-04-01" or "S1: the amendment was canceled". One that was recorded in time and never
-corrected is never named, so if payroll missed it, that's "not paid as recorded".
+These mistakes are proved never to get an answer:
+- Nothing is answered if an allowance passes 100 billion in any version, or if two ids differ only in
+  case or outer spaces, as `unicode.name_key` compares them. Nor is it if a waiver declines an id that's
+  no amendment's, a `yearly` waiver is repeated, or a member declines more than ten amendments on one day.
+- There's no schedule or statement if the final record has a shared post, or a member in two groups at
+  once.
+- There's no statement if the period has part of a month, a waiver or a payment is for an unlisted
+  member, or a payment is for a month outside the period.
 
-## The library
+The rest is only tested:
+- Tests show that valid entries are accepted, and that other mistakes, such as a misspelled post or a
+  correction to an unknown id, are refused. They also check each refusal's wording and dates.
+- They cover reading JSON, the exit codes and the printed reports, with their totals and wording.
+- They check the order of a schedule's rows, and that runs of days which differ are printed differently.
+- They check which of its true dates a cause gives, whether it reads as added or redated, and what it
+  gives besides the id for a canceled appointment or amendment.
+- They check that a named correction gets its whole share of a difference, and how much is put down to a
+  payment that fits no version.
+
+The tests also compare the rates, the schedule, the money, the causes and the printed amounts with a plain
+day-by-day model, on generated councils. Arithmetic and indexes are checked at run time where they aren't
+proved to fit.
+
+## Calling the library
 
 Build a `Council` (src/council.stet), or read one with `council.from_json`. `statement.reconcile`
-returns each member's account, `schedule.spells` their posts as runs of days, and `rates.runs` the
-scheme as runs of days. All are pure, and fail with a `Problem` (src/problems.stet) if the entries are
-misspelled or contradict each other. A difference's `Cause` is `:correction` for an appointment,
-`:amendment` for an amendment, or `:payment`.
+returns each member's account, `schedule.spells` returns their posts as runs of days, and `rates.runs`
+returns the scheme as runs of days. All three are pure, and fail with a `Problem` (src/problems.stet) if
+the entries are misspelled or contradict each other. A difference's `Cause` is `:correction` for an
+appointment, `:amendment` for an amendment, or `:payment`.
 
 The project isn't a package that `stet add` can take, so another project takes in a copy. With this
 one in a folder named `allowances`, run these from the folder that holds it. For a project that you
@@ -173,112 +313,52 @@ stet build
 tmp/main < ../allowances/examples/council.json
 ```
 
-## What's proved, and what's tested
+## Which corrections are blamed
 
-The proofs cover every answer that `rates.runs`, `schedule.spells` and `statement.reconcile` return for
-a `Council`. They don't show that valid entries get an answer, and they stop short of reading JSON and
-printing. Below, a *version* of the record is how it stood at first or after any one correction, and the
-*final record* is the last version. "The rules" are the `spec fn`s, which are kept apart from the code.
-Read `final_record`, `scheme_by`, `places_on`, `least_by` and `due_by` first.
+A month's difference is put down to what has changed since the version that its payment followed.
+Payments don't say which that was, so it's a guess, which never affects what's owed. For each member and
+month, the program takes the version whose due is closest to what was paid. Of several, it takes the
+latest with no shared post, which is one that has two holders at once, or else the latest of all. It
+starts from the first version instead if that leaves less unexplained. If a mistaken correction happens
+to fit a payment, its undoing may be named, even if other members' payments show that payroll never
+followed it.
 
-Proved of the scheme:
-- The rates give each day the scheme that the rules give it by the final record. A schedule and a
-  statement use that same scheme.
-- The rates' runs of days cover the period in order, and no two in a row have the same scheme.
-- Each amendment that has begun applies once, in order of `from`.
-- Entering, redating or canceling an amendment changes nobody's posts or allowances on a day before its
-  `from`. For a redating, that's the earlier of its two dates.
+From there, each id's corrections count as one, in the order in which their last was entered, and a cause
+gives only final dates. Where a change of pay takes two ids, the later to count is named. An appointment
+waits while it would share its post, as it finally stands, so a reshuffle can be entered from the minutes
+with the new holders first. The earliest that needn't wait counts next, and an amendment never waits. If
+every one must wait, the earliest counts anyway, and may be named for a loss that a later one really
+caused.
 
-Proved of a schedule:
-- Each day shows the posts that the rules give it by the final record, and no others. That includes the
-  rules about party groups.
-- Its runs of days are the longest. No run is followed the next day by another with the same member,
-  post, acting or not, appointment, allowance and status.
-- On no day is a member paid for two posts, and paid posts never outnumber that day's cap.
-- Only each member's best-paid eligible post competes for a place, and the places go to those posts in
-  that day's order. One goes unpaid only if earlier posts fill every place.
-- A deputy acts in a post exactly while it's vacant, if that vacancy is known to last at least
-  `long_vacancy_days`. A day outside the period only counts if a holder is recorded beyond it, or if
-  `known_until` reaches it.
-
-Proved of a statement's amounts:
-- What a month earned, and what's due after waivers, come from the schedule's days, each to the nearest
-  penny. What was waived is the difference. What was paid is the sum of the member's payments for it.
-- Once the lines are settled, each member has had exactly what was due for each month of the period.
-- No month with earnings or pay is left out or repeated. A member's lines for a month are all arrears or
-  all recoveries, and an account's `arrears` and `recoveries` are the totals of its lines.
-- Waived money never comes back as arrears. They never take a member past what's due, and a correction
-  only brings them if it raised the pay that wasn't waived. A month that's wholly waived has none.
-- On each day, a member keeps the least that they'd have had with none, some or all of the amendments
-  that they decline left out. Their other waivers come off that.
-- So a member who declines an amendment all month is never due more than if it had never been made,
-  whichever posts they hold and whatever else they decline. **That only covers the ids that they
-  decline.** They're still due a rise that's entered again under another id, or that a later amendment's
-  `allowances` include.
-- One more waiver never makes a member due more, in any month.
-- No change to one member's waivers alters what another is due.
-
-Proved of a statement's causes (src/statement_rules.stet and src/counting.stet). What's said here of an
-appointment holds for an amendment too. The *starting version* is the one that a payment is guessed to
-have followed, as described above, so **none of this shows what payroll really did.**
-- Appointments are put right one at a time from the starting version, in the order described above. A
-  line only names a correction whose step moved the member's due that way, and at least that far.
-- A month's lines are in that order, and name an appointment only once.
-- No appointment shares its post as it's put right, if any order can avoid that.
-- Only an appointment's last correction is named, and never if the appointment finally stands as it
-  did in the starting version.
-- If a member was paid just what some version made due, each line names a later correction, and none
-  blames the payments. A version in which a post has two holders only counts here if no other kind fits.
-- If a member has had what the first version made due, and then any part of the difference, no line
-  blames the payments.
-- A line that blames the payments lists the member's appointments that were payable that month.
-- A cause that names a correction is true of the final record: its member, role and dates are the final
-  ones, or the appointment that it calls canceled is gone.
-
-Proved never to get an answer:
-- From any of the three: an allowance past 100 billion in any version, two ids that differ only in case
-  or outer spaces (as `unicode.name_key` compares them), a waiver that declines an id that's no
-  amendment's, a repeated `yearly` waiver, or a member who declines more than ten amendments on one day.
-- From a schedule or a statement: a final record in which a post has two holders at once, or a member
-  two groups.
-- From a statement: a period with part of a month, a waiver or a payment for an unlisted member, or a
-  payment for a month outside the period.
-
-Only tested:
-- That valid entries are accepted.
-- The other refusals, such as for a misspelled post or a correction to an unknown id, and every
-  refusal's wording and dates.
-- Reading JSON, the exit codes, and the printed reports, with their totals and their causes' wording.
-- The order of a schedule's runs of days, and that runs which differ are printed differently.
-- Which of its true dates a cause gives, whether it reads as added or redated, and what it gives
-  besides the id for a canceled appointment or amendment.
-- That a named correction gets its whole share, and how much is put down to a payment that fits no
-  version.
-
-The rates, the schedule, the money, the causes and the printed amounts are also compared with a plain
-day-by-day model on generated councils. Arithmetic and indexes are checked at run time where they aren't
-proved to fit.
+An amendment's cause reads "S1: the scheme was amended from 2026-04-01" or "S1: the amendment was
+canceled". If payroll missed one that was recorded in time, the line reads "not paid as recorded".
 
 ## How long a statement takes
 
-These are for a four-year term with 120 members and 60 posts. The time grows faster than the corrections
-do.
+A four-year term with 120 members, 60 posts and 100 corrections takes under a second. If every post
+changes hands every year, which makes 480 corrections, it takes two to four seconds, and up to about 15
+if a post is shared until the last correction or the payments fit no version. The time grows faster than
+the number of corrections.
 
-| The term | Seconds |
+Each amendment that a member declines on a day doubles the work of finding what they're due. With ten
+declined throughout that first term, it takes about half a second for one member, four seconds for ten,
+and 45 seconds for all 120.
+
+## Finding your way in the code
+
+Each file in src/ begins by saying what it's for. Its longer proofs are in src/proofs/, and its tests are
+beside it.
+
+| To see | Read |
 |-|-|
-| 100 corrections and a backdated uplift each year, even if ten members each decline some of those | under 1 |
-| The same with 100 amendments, or with the corrections all entered twice | under 1 |
-| 100 amendments, and ten members who each decline some of four | about 2 |
-| 400 corrections, with many to the same appointments | 2 to 3 |
-| Every post changes hands every year, and each new holder is added with their end | under 1 |
-| The same, but each is added with no end and ended later, which is 480 corrections | about 2 |
-| Those handovers with deputies and group rules, or all on one day | 2 to 3 |
-| Those in another order each year, or with ten members who each decline some of four awards | about 4 |
-| Those with payroll only a month behind, and four late awards | under 1 |
-| Those with a deputy for every post, and payments that fit no version | about 9 |
-| Those with a post that has two holders until the last correction | about 15 |
+| the entries, and what's refused | council, checks, clashes, problems |
+| the versions of the record | records, corrections |
+| who is paid for what on a day | amendments, vacancies, holdings, places, days |
+| what's due for a month | pay, declines, repricing, payments |
+| the search for causes | statement, closest, counting, walks, explanations, causes |
+| what makes that search fast | plans, shortcuts, reach, dues |
+| the three reports | statement, statement_rules, schedule, rates, report, main |
 
-Each amendment that a member declines on a day doubles the work of finding what they're due. **At the
-limit of ten,** declined for the whole of a term with 100 corrections, it takes about half a second for
-one member, four seconds for ten, and 45 for all 120. One such member takes the term of handovers to
-about six.
+src/model.tests is the plain model, and src/comparisons.tests checks the library against it. The model and
+the `spec fn`s look like copies of the code on purpose. Keep them apart, so that one slip can't change
+both.

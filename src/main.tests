@@ -7,6 +7,8 @@ import ./example {
 
 const example_statement: Str = embed "../examples/statement.txt"
 const example_schedule: Str = embed "../examples/schedule.txt"
+const settled_example: Str = embed "../examples/settled.json"
+const readme: Str = embed "../README.md"
 
 const award: Text = amend("S1", "2026-04-01", `"uplift": 5`)
 const own_corrections: List<Text> = [end("A1", "2026-05-31"), end("G2", "2026-04-30")]
@@ -53,6 +55,15 @@ test "the example's statement and schedule are printed as examples/ has them" wi
     expect run_command("statement council.json") == CommandResult { stdout: example_statement }
     expect run_command("schedule -", input: example().json)
       == CommandResult { stdout: example_schedule }
+  })
+}
+
+test "the README shows the example's statement, and the one that's left once it's settled"
+    with scenarios {
+  with_tool(() => {
+    settled = printed("statement", Entries { json: settled_example })
+    expect settled.starts_with("No arrears or recoveries.")
+    expect readme.contains(example_statement) and readme.contains(settled)
   })
 }
 
