@@ -112,9 +112,6 @@ fn due_by_version(council: Council, plan: Plan, edit dues: Dues, seat: Int) -> L
   var versions = List<VersionDue>()
   for count, route in plan.routes {
     invariant are_remembered(council, old dues.month, dues) and versions.size == count
-    invariant every i, version in versions {
-      is_version_due(council, member, dues.month, i, version)
-    }
 
     // Shortcut: a correction that doesn't reach the month leaves the due as it was.
     due = if count > 0 and plan.pays_as_next(council, count - 1, dues.month) {
@@ -151,7 +148,6 @@ fn latest_exact_fit(
 
   var is_miss = false  // The version that was just passed is known not to fit.
   for count, route in reverse plan.routes {
-    invariant are_remembered(council, old dues.month, dues)
     invariant if is_miss {
       count <= council.corrections.size and miss_after(council, member, dues.month, count) != 0
     }

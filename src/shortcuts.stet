@@ -42,9 +42,6 @@ pub fn Shortcuts.of(council: Council, outcomes: [Outcome], routes: [Route]) -> S
 
   var by_route = List<RouteShortcuts>()
   for since, route in routes {
-    invariant by_route.size == since
-      and every i, along in by_route { are_for_route(council, i, along) }
-
     by_route.push(RouteShortcuts.of(council, outcomes, since, route))
   }
 

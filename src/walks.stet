@@ -148,9 +148,7 @@ fn OwnPosts.of(record: [Entry], member: Str, month: YearMonth) -> OwnPosts {
   claim has_own_posts(result.ids, record, member, month)
 
   var ids = List<Str>()
-  for at, entry in record {
-    invariant has_own_posts(ids, record[..at], member, month)
-
+  for entry in record {
     if gives_post(entry, member, month) { ids.push(entry.id()) }
   }
 

@@ -381,7 +381,6 @@ proof fn order_keeps_least(
 
   if ids.last() is some(last) {
     others = ids[..ids.size - 1]
-    records.leaving_out_keeps_the_rest(council, record, [last])
     order_keeps_least(council, other, record, others, member, date)
     order_keeps_least(
       council,

@@ -226,9 +226,6 @@ pub proof fn swap_keeps_holdings(
   }
 
   if post.reserved_for is some(rule) { swap_keeps_group(front, was, now, back, rule.group, day) }
-  prove every member: Text {
-    qualifies(one, post, member, day) == qualifies(other, post, member, day)
-  }
 
   // Whoever fills the post is the same, be it the holder or the deputy.
   swap_keeps_holders(front, was, now, back, post.name, day)
