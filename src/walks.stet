@@ -106,6 +106,7 @@ fn Walk.step_back(edit self, council: Council, plan: Plan) {
   @stage.pending.insert(step.position, step.number)
   @stage.base = plan.shortcuts.by_route[@since].bases[@done]
   @own_posts.set(corrections.id_of(council.corrections[step.number - 1]), step.was)
+  prove has_own_posts(@own_posts.ids, caught_up(council, @since, @done), member, month)
 }
 
 // Shortcut: once the due has reached or passed what was paid, the later steps explain the whole
@@ -158,6 +159,9 @@ fn OwnPosts.of(record: [Entry], member: Str, month: YearMonth) -> OwnPosts {
 // Takes note that this id now stands as `entry`.
 fn OwnPosts.set(edit self, id: Str, entry: Entry?) {
   from id
+  claim @member == old @member and @month == old @month
+  claim every other in old @ids { other == id or @ids.has(other) }
+  claim if entry is some(now) and gives_post(now, @member, @month) { @ids.has(id) }
 
   @ids.retain(each => each != id)
   if entry is some(now) and gives_post(now, @member, @month) { @ids.push(id) }
